@@ -1,0 +1,87 @@
+// The outline of one roof face, seen from above.
+//
+// Places on a face are measured from the left end of its eave: `along` the eave, and `up` the
+// slope. Water runs straight down the slope, so it keeps its `along`.
+import json { Json }
+import ./geometry { Coordinate, Point, Side, grid }
+
+pub const min_extent = 50
+pub const max_extent = 4000
+
+pub type Extent = Int where min_extent <= it <= max_extent and it % grid == 0
+
+// How a face ends at its left or right. `lean` is how far that edge moves toward the middle of the
+// face for each centimeter up the slope.
+pub table Edge | label: Str | lean: Int {
+  gable        | "Straight" | 0
+  hip          | "Hip"      | 1
+  valley       | "Valley"   | -1
+}
+
+pub Edge is Json
+
+// (x, y) is the left end of the eave, and `side` is the way that the face slopes.
+pub data Shape is Json {
+  x: Coordinate,
+  y: Coordinate,
+  side: Side,
+  length: Extent,
+  depth: Extent,
+  left: Edge = :gable,
+  right: Edge = :gable,
+}
+
+// A part of a line, by the distances of its ends from the line's start.
+pub data Span { from: Int, to: Int }
+
+pub fn Shape.point(self, along: Int, up: Int = 0) -> Point {
+  Point { x: @x, y: @y }.moved(@side.along, along).moved(@side.out, -up)
+}
+
+pub fn Shape.along(self, point: Point) -> Int { point.past(Point { x: @x, y: @y }, @side.along) }
+pub fn Shape.up(self, point: Point) -> Int { -point.past(Point { x: @x, y: @y }, @side.out) }
+
+// How far up the slope the face goes. That's less than its depth if its edges meet first.
+pub fn Shape.reach(self) -> Int {
+  narrowing = @left.lean + @right.lean
+  if narrowing > 0 { min(@depth, @length / narrowing) } else { @depth }
+}
+
+// The eave's left and right ends, and then the ridge's right and left ends.
+pub fn Shape.corners(self) -> List<Point> {
+  reach = @reach()
+  [
+    @point(0),
+    @point(@length),
+    @point(@length - @right.lean * reach, up: reach),
+    @point(@left.lean * reach, up: reach),
+  ]
+}
+
+// How far inside each of the four edges a point is. It's outside if any of them is negative.
+fn Shape.margins(self, point: Point) -> [Int; 4] {
+  (along, up) = (@along(point), @up(point))
+  [up, @depth - up, along - @left.lean * up, @length - along - @right.lean * up]
+}
+
+pub fn Shape.contains(self, point: Point) -> Bool { @margins(point).all(margin => margin >= 0) }
+
+// The part of a line that's on the face. The line runs from `start` in a compass direction, and is
+// `length` long.
+pub fn Shape.crossing(self, start: Point, direction: Point, length: Int) -> Span? {
+  var from = 0, to = length
+  further = @margins(start.moved(direction, 1))
+  for index, margin in @margins(start) {
+    // Every edge is square or at 45 degrees, so a margin changes by 1 for each centimeter or not
+    // at all.
+    if further[index] > margin {
+      from = max(from, -margin)
+    } else if further[index] < margin {
+      to = min(to, margin)
+    } else if margin < 0 {
+      return none
+    }
+  }
+
+  if from < to { Span { from, to } } else { none }
+}
