@@ -1,0 +1,103 @@
+// Small plans for the tests of the rules.
+import ./geometry { Side }
+import ./plan { Downspout, Face, Fixture, Id, Lead, Opening, Paving, Plan, Settings }
+import ./shape { Edge, Shape }
+
+// A rectangle that slopes south. The west end of its eave is at (x, y).
+pub fn lean_to(id: Id, x: Int, y: Int, length: Int, depth: Int, height: Int) -> Face {
+  shape = Shape { x, y, side: :south, length, depth }
+  Face { id, group: id, name: "Face {id}", shape, height }
+}
+
+pub fn downspout(id: Id, at: Int) -> Fixture {
+  Fixture { id, at, part: :downspout(Downspout { number: id }) }
+}
+
+pub fn high_point(id: Id, at: Int) -> Fixture { Fixture { id, at, part: :high_point } }
+
+pub fn window(id: Id, at: Int, width: Int, sill: Int = 90) -> Fixture {
+  Fixture { id, at, part: :opening(Opening { kind: :window, width, sill, height: 120 }) }
+}
+
+pub fn fitted(face: Face, fixtures: List<Fixture>) -> Face { Face { ..face, fixtures } }
+
+// At 36 mm an hour, each square meter sheds a hundredth of a liter a second.
+pub fn plan_of(faces: List<Face>, rainfall: Int = 36) -> Plan {
+  Plan { faces, pavings: [], settings: Settings { rainfall } }
+}
+
+// A hip roof of 10 m by 6 m, with its faces in the order south, east, north and west.
+pub fn hip_roof() -> List<Face> {
+  eaves = [(0, 600, Side.south), (1000, 600, Side.east), (1000, 0, Side.north), (0, 0, Side.west)]
+  List.filled_by(4, index => {
+    (x, y, side) = eaves[index]
+    length = if index % 2 == 0 { 1000 } else { 600 }
+    shape = Shape { x, y, side, length, depth: 300, left: :hip, right: :hip }
+    Face { id: index + 1, group: 1, name: side.label, shape, height: 500 }
+  })
+}
+
+// Generated plans are built from few and small numbers, so that their roofs often touch, overlap
+// and spill onto one another.
+pub type Few = Int where 0 <= it <= 4
+pub type Several = Int where 0 <= it <= 24
+
+pub type PartRecipe = plain | led(along: Few, out: Few) | drained | high | opening(width: Few)
+
+pub data FaceRecipe {
+  x: Few,
+  y: Few,
+  side: Side,
+  length: Few,
+  depth: Few,
+  left: Edge,
+  right: Edge,
+  storey: Few,
+  gutter: Few,
+  parts: List<(Several, PartRecipe)>,
+}
+
+pub fn generated_plan(recipes: [FaceRecipe], rainfall: Int = 200) -> Plan {
+  var plan = plan_of([], rainfall: rainfall)
+  for recipe in recipes[..min(recipes.size, 7)] {
+    plan.faces.push(generated_face(plan.fresh_id(), recipe))
+  }
+
+  id = plan.fresh_id()
+  plan.pavings.push(Paving { id, name: "Path", left: 0, top: 200, right: 400, bottom: 300 })
+  plan
+}
+
+fn generated_face(id: Id, recipe: FaceRecipe) -> Face {
+  shape = Shape {
+    x: recipe.x * 100,
+    y: recipe.y * 100,
+    side: recipe.side,
+    length: (recipe.length + 1) * 100,
+    depth: (recipe.depth + 1) * 100,
+    left: recipe.left,
+    right: recipe.right,
+  }
+
+  var face = Face { id, group: id, name: "Face {id}", shape, height: 200 + recipe.storey * 100 }
+  face.has_gutter = recipe.gutter > 0
+  face.capacity = max(recipe.gutter, 1) * 10
+  for index, (place, part) in recipe.parts[..min(recipe.parts.size, 6)] {
+    face.fixtures.push(generated_fixture(id + index + 1, face.nearest_seat(place * 20), part))
+  }
+
+  face
+}
+
+fn generated_fixture(id: Id, at: Int, recipe: PartRecipe) -> Fixture {
+  match recipe {
+    :plain => downspout(id, at)
+    :led(along, out) => {
+      lead = Lead { along: along * 100 - 200, out: out * 100 }
+      Fixture { id, at, part: :downspout(Downspout { number: id, lead }) }
+    }
+    :drained => Fixture { id, at, part: :downspout(Downspout { number: id, is_drained: true }) }
+    :high => high_point(id, at)
+    :opening(width) => window(id, at, 50 + width * 50)
+  }
+}
