@@ -32,6 +32,8 @@ pub fn Point.moved(self, direction: Point, distance: Int) -> Point {
   Point { x: @x + direction.x * distance, y: @y + direction.y * distance }
 }
 
+pub fn Point.reversed(self) -> Point { Point { x: -@x, y: -@y } }
+
 // How far this point is past `origin`, measured in one direction.
 pub fn Point.past(self, origin: Point, direction: Point) -> Int {
   (@x - origin.x) * direction.x + (@y - origin.y) * direction.y

@@ -1,0 +1,54 @@
+import ./samples { FaceRecipe, generated_plan, hip_roof, lean_to }
+
+fn square_meters(faces: [Face]) -> List<F64> {
+  List.filled_by(faces.size, index => F64(open_lengths(faces, index).sum() * grid) / 10_000.0)
+}
+
+test "the faces of a hip roof share its footprint" {
+  expect square_meters(hip_roof()) == [21.0, 9.0, 21.0, 9.0]
+}
+
+test "a valley brings its whole triangle to the end of the eave" {
+  var face = lean_to(1, 0, 0, 100, 200, 250)
+  face.shape.right = :valley
+  expect open_lengths([face], 0) == [200, 200, 200, 200, 200, 200, 200, 200, 200, 2200]
+}
+
+test "a roof that's under another catches only the rain that's left" {
+  lower = lean_to(1, 0, 300, 400, 300, 250)
+  upper = lean_to(2, 100, 100, 200, 400, 500)
+  expect square_meters([lower, upper]) == [10.0, 8.0]
+  expect square_meters([upper, lower]) == [8.0, 10.0]
+  expect square_meters([lower, lower]) == [0.0, 12.0]
+}
+
+// The slow way: drop rain on four points of each half meter square, and see which face it meets
+// first. No point is on an edge, and each stands for a triangle that no edge cuts.
+fn sampled_square_meters(faces: [Face]) -> List<F64> {
+  var areas = List.filled(faces.size, 0.0)
+  for x in -1000..1400 by 50 {
+    for y in -1000..1400 by 50 {
+      for (dx, dy) in [(25, 10), (40, 25), (25, 40), (10, 25)] {
+        if strip_below(faces, Point { x: x + dx, y: y + dy }, 9999) is some(strip) {
+          areas[strip.face] += 0.0625
+        }
+      }
+    }
+  }
+
+  areas
+}
+
+test "no rain is caught twice or missed, however the roofs overlap" (recipes: List<FaceRecipe>) {
+  faces = generated_plan(recipes).faces
+  expect square_meters(faces) == sampled_square_meters(faces)
+}
+
+test "dropped water lands on the highest roof that's below it" {
+  faces = [lean_to(1, 0, 300, 400, 300, 300), lean_to(2, 0, 500, 400, 500, 200)]
+  point = Point { x: 125, y: 100 }
+  expect strip_below(faces, point, 500) == Strip { face: 0, index: 12 }
+  expect strip_below(faces, point, 300) == Strip { face: 1, index: 12 }
+  expect strip_below(faces, point, 200) is none
+  expect strip_below(faces, Point { x: 405, y: 100 }, 500) is none
+}
