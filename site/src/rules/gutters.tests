@@ -1,0 +1,76 @@
+import ./samples {
+  FaceRecipe, downspout, fitted, generated_plan, high_point, hip_roof, lean_to, plan_of,
+}
+
+fn faces_of(gutters: [Gutter]) -> List<List<Size>> {
+  gutters.map(gutter => gutter.eaves.map(eave => eave.face))
+}
+
+fn places(gutter: Gutter) -> List<(Int, Int)> {
+  gutter.stretches.map(stretch => (stretch.start.at, stretch.end.at))
+}
+
+test "a hip roof has one gutter, which is a loop with four corners" {
+  [gutter] = gutters_of(plan_of(hip_roof())) else panic("there's one gutter")
+  expect gutter.is_loop and gutter.length == 3200
+  expect gutter.corners == [0, 1000, 1600, 2600]
+}
+
+test "a bare eave or a change of height breaks a gutter" {
+  var faces = hip_roof()
+  faces[1].has_gutter = false
+  expect faces_of(gutters_of(plan_of(faces))) == [[2, 3, 0]]
+  faces[3].height = 400
+  expect faces_of(gutters_of(plan_of(faces))) == [[0], [2], [3]]
+}
+
+test "eaves in a line join without a corner" {
+  plan = plan_of([lean_to(1, 300, 0, 200, 100, 250), lean_to(2, 0, 0, 300, 100, 250)])
+  expect faces_of(gutters_of(plan)) == [[1, 0]]
+  expect gutters_of(plan)[0].corners.is_empty()
+}
+
+test "a loop with one downspout is divided on the far side" {
+  var faces = hip_roof()
+  faces[0] = fitted(faces[0], [downspout(9, 200)])
+  gutter = gutters_of(plan_of(faces))[0]
+  expect places(gutter) == [(1800, 3400), (3400, 5000)]
+  expect gutter.pieces(gutter.stretches[0]).map(piece => (piece.face, piece.from, piece.to))
+    == [(2, 200, 1000), (3, 0, 600), (0, 0, 200)]
+}
+
+test "a loop is divided at its high point" {
+  var faces = hip_roof()
+  faces[0] = fitted(faces[0], [downspout(9, 200), high_point(8, 500)])
+  gutter = gutters_of(plan_of(faces))[0]
+  expect places(gutter) == [(500, 3400), (3400, 3700)]
+  expect gutter.stretches.map(stretch => gutter.turns_in(stretch)) == [true, false]
+}
+
+fn expect_covered_once(plan: Plan) {
+  var covered = plan.faces.map(face => List.filled(face.shape.length / grid, 0))
+  for gutter in gutters_of(plan) {
+    for piece in gutter.stretches.flat_map(stretch => gutter.pieces(stretch)) {
+      for at in piece.from..piece.to by grid { covered[piece.face][at / grid] += 1 }
+    }
+  }
+
+  for index, face in plan.faces {
+    expect covered[index].all(count => count == if face.has_gutter { 1 } else { 0 })
+  }
+}
+
+test "every step of a guttered eave is in exactly one stretch" (recipes: List<FaceRecipe>) {
+  expect_covered_once(generated_plan(recipes))
+}
+
+test "the same holds round a loop" (fixtures: List<(samples.Few, u8, Bool)>) {
+  var faces = hip_roof()
+  for index, (side, step, is_outlet) in fixtures {
+    edit face = faces[side % 4]
+    at = face.nearest_seat(Int(step) * grid)
+    face.fixtures.push(if is_outlet { downspout(index + 9, at) } else { high_point(index + 9, at) })
+  }
+
+  expect_covered_once(plan_of(faces))
+}
