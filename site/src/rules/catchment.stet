@@ -72,3 +72,27 @@ pub fn strip_below(faces: [Face], point: Point, height: Int) -> Strip? {
   shape = faces[face].shape
   Strip { face, index: strip_at(shape, shape.along(point)) }
 }
+
+// For each strip of each face, its open length and what's below its eave. None of this changes when
+// a downspout moves, so a search for a better place can reuse it.
+pub data Survey { open_lengths: List<List<Size>>, below: List<List<Strip?>> }
+
+pub fn survey(faces: [Face]) -> Survey {
+  claim result.open_lengths.size == faces.size
+  claim every index, lengths in result.open_lengths { lengths == open_lengths(faces, index) }
+
+  Survey {
+    open_lengths: List.filled_by(faces.size, index => open_lengths(faces, index)),
+    below: faces.map(face => {
+      List.filled_by(strip_count(face.shape), index => {
+        strip_below(faces, drip_point(face.shape, index * grid), face.height)
+      })
+    }),
+  }
+}
+
+// Water that leaves an eave falls in the middle of a grid square, and so never on a roof's very
+// edge. This is the square that's to the right of `along`, and beyond `out`.
+pub fn drip_point(shape: Shape, along: Int, out: Int = 0) -> Point {
+  shape.point(along + grid / 2, up: -out - grid / 2)
+}

@@ -1,0 +1,125 @@
+// Lets the rain fall on a plan, and reports where it all goes.
+import ./catchment { Strip, Survey, open_lengths, survey }
+import ./fall { Stretch }
+import ./gutters { Gutter, gutters_of }
+import ./network { Flow, route }
+import ./plan { Id, Plan }
+import ./wiring { Exit, Spout, Wiring, stretch_capacity, strips_downstream, wire }
+
+// The rain that one face catches, and how much of it gets to the ground by each exit.
+pub type Account { pub readonly rain: Int, pub readonly landed: List<Flow> }
+  claim @landed.sum() == @rain
+
+// `load` is all the water that's sent to a stretch, including any that it can't hold.
+pub data StretchFlow { stretch: Stretch, capacity: Flow, load: Int, overflow: Int }
+
+pub data GutterFlow { gutter: Gutter, stretches: List<StretchFlow> }
+
+// `shares` has the part of the load that fell as rain on each face.
+pub data SpoutFlow { spout: Spout, load: Int, overflow: Int, shares: List<Flow> }
+
+// The water in one grid step of an eave: what it passes along, and what falls over its edge.
+pub data StepFlow { passed: Int, spilled: Int }
+
+// `accounts` and `steps` have an item for each face.
+pub data Storm {
+  accounts: List<Account>,
+  exits: List<Exit>,
+  gutters: List<GutterFlow>,
+  spouts: List<SpoutFlow>,
+  steps: List<List<StepFlow>>,
+}
+
+pub fn storm_over(plan: Plan) -> Storm {
+  // Every face's rain is counted exactly once at the ground. A strip is 10 cm wide, so each
+  // centimeter of it catches a milliliter for each millimeter of rain.
+  claim result.accounts.size == plan.faces.size
+  claim every face, account in result.accounts {
+    account.landed.sum() == open_lengths(plan.faces, face).sum() * plan.settings.rainfall
+  }
+
+  surveyed_storm(plan, survey(plan.faces))
+}
+
+// The survey has to be of this plan's roofs.
+pub fn surveyed_storm(plan: Plan, roofs: Survey) -> Storm {
+  claim result.accounts.size == roofs.open_lengths.size
+  claim every face, account in result.accounts {
+    account.rain == roofs.open_lengths[face].sum() * plan.settings.rainfall
+  }
+
+  gutters = gutters_of(plan)
+  wiring = wire(plan, gutters, roofs)
+  rain = List.filled_by(roofs.open_lengths.size, face => {
+    rain_into(
+      wiring.strip_nodes[face],
+      roofs.open_lengths[face],
+      plan.settings.rainfall,
+      wiring.node_count(),
+    )
+  })
+
+  reached = route(wiring.channels, rain, wiring.node_count())
+  accounts = List.filled_by(reached.size, face => Account {
+    rain: roofs.open_lengths[face].sum() * plan.settings.rainfall,
+    landed: reached[face][wiring.channels.size..],
+  })
+
+  steps = wiring.strip_nodes.map(nodes => nodes.map(node => step_flow(wiring, reached, node)))
+  Storm {
+    accounts,
+    exits: wiring.exits,
+    gutters: gutters.map(gutter => gutter_flow(plan, gutter, steps)),
+    spouts: wiring.spouts.map(spout => spout_flow(wiring, reached, spout)),
+    steps,
+  }
+}
+
+// One face's rain, as it falls into each node of the network.
+fn rain_into(nodes: [Size], lengths: [Size], rainfall: Size, node_count: Size) -> List<Flow> {
+  claim result.size == node_count and result.sum() == lengths.sum() * rainfall
+
+  var rain = List.filled(node_count, Flow(0))
+  for strip, length in lengths {
+    invariant rain.size == node_count and rain.sum() == lengths[..strip].sum() * rainfall
+
+    rain[nodes[strip]] += length * rainfall
+  }
+
+  rain
+}
+
+fn step_flow(wiring: Wiring, reached: [List<Flow>], node: Size) -> StepFlow {
+  load = reached.sum(water => water[node])
+  passed = min(load, wiring.channels[node].capacity)
+  StepFlow { passed, spilled: load - passed }
+}
+
+fn gutter_flow(plan: Plan, gutter: Gutter, steps: [List<StepFlow>]) -> GutterFlow {
+  stretches = gutter.stretches.map(stretch => {
+    flows = strips_downstream(gutter, stretch).map(strip => steps[strip.face][strip.index])
+    overflow = flows.sum(step => step.spilled)
+    load = overflow + (flows.last()?.passed else 0)
+    StretchFlow { stretch, capacity: stretch_capacity(plan.faces, gutter, stretch), load, overflow }
+  })
+
+  GutterFlow { gutter, stretches }
+}
+
+fn spout_flow(wiring: Wiring, reached: [List<Flow>], spout: Spout) -> SpoutFlow {
+  node = wiring.spout_node(spout.id)
+  step = step_flow(wiring, reached, node)
+  shares = reached.map(water => water[node])
+  SpoutFlow { spout, load: shares.sum(), overflow: step.spilled, shares }
+}
+
+pub fn Storm.rain(self) -> Int { @accounts.sum(account => account.rain) }
+
+// How much water gets to the ground by the exit at this position.
+pub fn Storm.landed(self, exit: Size) -> Int { @accounts.sum(account => account.landed[exit]) }
+
+pub fn Storm.spout(self, id: Id) -> SpoutFlow? { @spouts.first_where(flow => flow.spout.id == id) }
+
+pub fn Storm.gutter_of(self, face: Size) -> GutterFlow? {
+  @gutters.first_where(flow => flow.gutter.eaves.any(eave => eave.face == face))
+}

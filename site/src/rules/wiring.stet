@@ -1,0 +1,199 @@
+// Turns a plan into a network. There's a channel for each grid step of each eave, and one for each
+// downspout.
+import ./catchment { Strip, Survey, drip_point, strip_below, strip_count }
+import ./fall { Stretch }
+import ./geometry { Point, grid }
+import ./gutters { Gutter }
+import ./network { Channel, Flow }
+import ./plan { Downspout, Face, Id, Lead, Plan }
+
+// A gutter that turns a corner carries this much of what a straight one does, as in EN 12056-3.
+const corner_percent = 85
+
+// A hundredth of a liter a second.
+pub const centiliter: Flow = 36_000
+
+// The ways that water gets to the ground: over the side of a gutter, off an eave that has none, or
+// out of a downspout.
+pub type Exit = overflow | drip | downspout(Id)
+
+pub type Landing = drain | ground | roof(Strip)
+
+// A downspout in its place. It hangs at `top`, and lets its water go at `mouth`.
+pub data Spout {
+  key id: Id,
+  face: Size,
+  at: Int,
+  downspout: Downspout,
+  top: Point,
+  mouth: Point,
+  landing: Landing,
+}
+
+// The nodes after the channels are the `exits`.
+pub data Wiring {
+  channels: List<Channel>,
+  exits: List<Exit>,
+  spouts: List<Spout>,
+  strip_nodes: List<List<Size>>,
+  spout_nodes: Map<Id, Size>,
+}
+
+pub fn wire(plan: Plan, gutters: [Gutter], survey: Survey) -> Wiring {
+  spouts = spouts_of(plan.faces)
+  var wiring = number_nodes(plan.faces, gutters, spouts)
+  for index, face in plan.faces {
+    if not face.has_gutter { wiring.wire_bare_eave(index, survey) }
+  }
+
+  for gutter in gutters {
+    for stretch in gutter.stretches {
+      wiring.wire_stretch(gutter, stretch, stretch_capacity(plan.faces, gutter, stretch), survey)
+    }
+  }
+
+  for spout in spouts {
+    wiring.wire_spout(spout, plan.settings.downspout_capacity * centiliter, survey)
+  }
+
+  wiring
+}
+
+pub fn stretch_capacity(faces: [Face], gutter: Gutter, stretch: Stretch) -> Flow {
+  if stretch.outlet() is none { return 0 }
+  straight = gutter.capacity(faces) * centiliter
+  if gutter.turns_in(stretch) { straight * corner_percent / 100 } else { straight }
+}
+
+// The grid steps of a stretch, in the order that its water passes them.
+pub fn strips_downstream(gutter: Gutter, stretch: Stretch) -> List<Strip> {
+  var strips = List<Strip>()
+  for place in stretch.start.at..stretch.end.at by grid { strips.push(gutter.strip(place)) }
+  if stretch.start.role.is_outlet() { strips.reverse() }
+  strips
+}
+
+// The downspouts of an eave whose gutter has been taken off are kept in the plan, but do nothing.
+pub fn spouts_of(faces: [Face]) -> List<Spout> {
+  var spouts = List<Spout>()
+  for index, face in faces {
+    if not face.has_gutter { continue }
+    for fixture in face.fixtures {
+      :downspout(downspout) = fixture.part else continue
+      lead = if downspout.is_drained { Lead {} } else { downspout.lead }
+      mouth = drip_point(face.shape, fixture.at + lead.along, out: lead.out)
+      landing: Landing = match strip_below(faces, mouth, face.height) {
+        _ if downspout.is_drained => :drain
+        some(strip) => :roof(strip)
+        none => :ground
+      }
+
+      (id, at) = (fixture.id, fixture.at)
+      spouts.push(Spout {
+        id,
+        face: index,
+        at,
+        downspout,
+        top: face.shape.point(at),
+        mouth,
+        landing,
+      })
+    }
+  }
+
+  spouts.sorted_by(spout => spout.downspout.number)
+}
+
+// Water only falls onto lower eaves, so the channels are numbered from the highest eave down. At
+// one height, each stretch is numbered downstream, and the downspouts come last.
+fn number_nodes(faces: [Face], gutters: [Gutter], spouts: [Spout]) -> Wiring {
+  var strip_nodes = faces.map(face => List.filled(strip_count(face.shape), Size(0)))
+  var spout_nodes = Map<Id, Size>(), count: Size = 0
+  heights = Set.of(faces.map(face => face.height).sorted().reversed())
+  for height in heights {
+    for strip in strips_at(height, faces, gutters) {
+      strip_nodes[strip.face][strip.index] = count
+      count += 1
+    }
+
+    for spout in spouts {
+      if faces[spout.face].height != height { continue }
+      spout_nodes[spout.id] = count
+      count += 1
+    }
+  }
+
+  Wiring {
+    channels: List.filled(count, Channel { capacity: 0, next: 0, spill: 0 }),
+    exits: [Exit.overflow, Exit.drip] + spouts.map(spout => Exit.downspout(spout.id)),
+    spouts,
+    strip_nodes,
+    spout_nodes,
+  }
+}
+
+fn strips_at(height: Int, faces: [Face], gutters: [Gutter]) -> List<Strip> {
+  var strips = List<Strip>()
+  for index, face in faces {
+    if face.has_gutter or face.height != height { continue }
+    for step in 0..strip_count(face.shape) { strips.push(Strip { face: index, index: step }) }
+  }
+
+  for gutter in gutters {
+    if faces[gutter.eaves[0].face].height != height { continue }
+    for stretch in gutter.stretches { strips.append(strips_downstream(gutter, stretch)) }
+  }
+
+  strips
+}
+
+pub fn Wiring.node_count(self) -> Size { @channels.size + @exits.size }
+pub fn Wiring.node(self, strip: Strip) -> Size { @strip_nodes[strip.face][strip.index] }
+
+pub fn Wiring.spout_node(self, id: Id) -> Size {
+  @spout_nodes.get(id) else panic("every outlet has a downspout")
+}
+
+fn Wiring.exit_node(self, exit: Exit) -> Size {
+  @channels.size + (@exits.find(exit) else panic("every exit is listed"))
+}
+
+// Where water goes when it falls off the edge of a strip.
+fn Wiring.node_below(self, strip: Strip, exit: Exit, survey: Survey) -> Size {
+  if survey.below[strip.face][strip.index] is some(lower) { @node(lower) } else { @exit_node(exit) }
+}
+
+fn Wiring.wire_bare_eave(edit self, face: Size, survey: Survey) {
+  for index in 0..@strip_nodes[face].size {
+    strip = Strip { face, index }
+    spill = @node_below(strip, :drip, survey)
+    @channels[@node(strip)] = Channel { capacity: 0, next: spill, spill }
+  }
+}
+
+fn Wiring.wire_stretch(
+  edit self,
+  gutter: Gutter,
+  stretch: Stretch,
+  capacity: Flow,
+  survey: Survey,
+) {
+  strips = strips_downstream(gutter, stretch)
+  for index, strip in strips {
+    spill = @node_below(strip, :overflow, survey)
+    next = match (strips.get(index + 1), stretch.outlet()) {
+      (_, none) => spill
+      (some(following), _) => @node(following)
+      (none, some(id)) => @spout_node(id)
+    }
+
+    @channels[@node(strip)] = Channel { capacity, next, spill }
+  }
+}
+
+// A downspout that's too small backs up, and the gutter overflows above it.
+fn Wiring.wire_spout(edit self, spout: Spout, capacity: Flow, survey: Survey) {
+  next = if spout.landing is :roof(strip) { @node(strip) } else { @exit_node(:downspout(spout.id)) }
+  spill = @node_below(Strip { face: spout.face, index: spout.at / grid }, :overflow, survey)
+  @channels[@spout_node(spout.id)] = Channel { capacity, next, spill }
+}
