@@ -1,0 +1,103 @@
+// Everything that's wrong with a plan in its storm, and where.
+import ./catchment { Strip, Survey, drip_point }
+import ./clearance { opening_behind }
+import ./geometry { Point, grid }
+import ./plan { Fixture, Id, Paving, Plan }
+import ./storm { GutterFlow, SpoutFlow, Storm, StretchFlow }
+import ./wiring { Spout, strips_downstream }
+
+// How far water splashes from where it hits the ground.
+pub const splash_radius = 50
+
+pub type Trouble =
+  | overflows(StretchFlow)
+  | no_outlet(StretchFlow)
+  | too_flat(StretchFlow)
+  | backs_up(SpoutFlow)
+  | soaks(Spout, Paving)
+  | drips_on(Paving)
+  | blocks(Spout, Fixture)
+
+// `face` is the position of the face whose eave it's on.
+pub data Problem { trouble: Trouble, face: Size, point: Point }
+
+pub fn problems_of(plan: Plan, roofs: Survey, storm: Storm) -> List<Problem> {
+  var problems = storm.gutters.flat_map(flow => gutter_problems(plan, storm, flow))
+  for flow in storm.spouts { problems.append(spout_problems(plan, flow)) }
+  for index, face in plan.faces {
+    if not face.has_gutter { problems.append(drip_problems(plan, roofs, index)) }
+  }
+
+  problems
+}
+
+// The downspout that a problem is about, if it's about one.
+pub fn Problem.spout(self) -> Id? {
+  match @trouble {
+    :backs_up(flow) => flow.spout.id
+    :soaks(spout, _) | :blocks(spout, _) => spout.id
+    else => none
+  }
+}
+
+fn gutter_problems(plan: Plan, storm: Storm, gutter: GutterFlow) -> List<Problem> {
+  var problems = List<Problem>()
+  for flow in gutter.stretches {
+    // Two marks in one place have a stretch between them, but there's no gutter in it.
+    strips = strips_downstream(gutter.gutter, flow.stretch)
+    middle = strips.get(strips.size / 2) else continue
+    if flow.stretch.fault is some(fault) {
+      trouble: Trouble = if fault == :no_outlet { :no_outlet(flow) } else { :too_flat(flow) }
+      problems.push(on_eave(plan, middle, trouble))
+    }
+
+    if flow.stretch.fault is some(:no_outlet) { continue }
+    spilling = strips.filter(strip => storm.steps[strip.face][strip.index].spilled > 0)
+    if spilling.get(spilling.size / 2) is some(strip) {
+      problems.push(on_eave(plan, strip, :overflows(flow)))
+    }
+  }
+
+  problems
+}
+
+fn on_eave(plan: Plan, strip: Strip, trouble: Trouble) -> Problem {
+  point = plan.faces[strip.face].shape.point(strip.index * grid + grid / 2)
+  Problem { trouble, face: strip.face, point }
+}
+
+fn spout_problems(plan: Plan, flow: SpoutFlow) -> List<Problem> {
+  spout = flow.spout
+  var problems = List<Problem>()
+  if flow.overflow > 0 {
+    problems.push(Problem { trouble: :backs_up(flow), face: spout.face, point: spout.top })
+  }
+
+  if opening_behind(spout.top, plan.faces[spout.face].height, plan.faces) is some(opening) {
+    problems.push(Problem { trouble: :blocks(spout, opening), face: spout.face, point: spout.top })
+  }
+
+  for paving in plan.pavings {
+    if spout.landing is :ground and paving.box().is_within(splash_radius, spout.mouth) {
+      problems.push(Problem {
+        trouble: :soaks(spout, paving),
+        face: spout.face,
+        point: spout.mouth,
+      })
+    }
+  }
+
+  problems
+}
+
+fn drip_problems(plan: Plan, roofs: Survey, face: Size) -> List<Problem> {
+  var drips = List<Point>()
+  for index, below in roofs.below[face] {
+    if below is none { drips.push(drip_point(plan.faces[face].shape, index * grid)) }
+  }
+
+  plan.pavings.filter_map(paving => {
+    wet = drips.filter(point => paving.box().is_within(splash_radius, point))
+    Problem { trouble: :drips_on(paving), face, point: try wet.get(wet.size / 2) }
+  })
+}
