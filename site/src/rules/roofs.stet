@@ -1,0 +1,184 @@
+// Drawing, moving and reshaping roofs and paving. A change that would leave the plan's limits does
+// nothing.
+import ./geometry { Box, Coordinate, Point, Side, snap }
+import ./plan { Face, Fixture, Id, Paving, Plan, max_faces }
+import ./shape { Edge, Extent, Shape, max_extent, min_extent }
+
+pub table RoofKind | label: Str   | height: Int | pitch: Int {
+  lean_to          | "Lean-to"    | 260         | 15
+  gable            | "Gable roof" | 520         | 35
+  hip              | "Hip roof"   | 520         | 30
+}
+
+// The edges of a face that can be pulled.
+pub type Grip = left | right | eave | ridge
+
+// The face that fills a box and slopes to one side of it.
+fn filling(box: Box, side: Side, ends: Edge = :gable) -> Shape? {
+  (x, y, length, depth) = match side {
+    :south => (box.left, box.bottom, box.width(), box.height())
+    :north => (box.right, box.top, box.width(), box.height())
+    :east => (box.right, box.bottom, box.height(), box.width())
+    :west => (box.left, box.top, box.height(), box.width())
+  }
+
+  Shape {
+    x: try Coordinate.of(x),
+    y: try Coordinate.of(y),
+    side,
+    length: try Extent.of(length),
+    depth: try Extent.of(depth),
+    left: ends,
+    right: ends,
+  }
+}
+
+// The faces of a roof that's drawn from one corner to the opposite one, or none if it's too small
+// or too large. Eaves go on the longer sides, and a lean-to's is the one where the drag ended.
+pub fn roof_shapes(kind: RoofKind, from: Point, to: Point) -> List<Shape>? {
+  box = Box.between(from, to)
+  is_wide = box.width() >= box.height()
+  span = min(box.width(), box.height())
+  if kind == :lean_to {
+    side: Side = match (is_wide, to.y >= from.y, to.x >= from.x) {
+      (true, true, _) => :south
+      (true, false, _) => :north
+      (false, _, true) => :east
+      (false, _, false) => :west
+    }
+
+    return [try filling(box, side)]
+  }
+
+  var shapes = List<Shape>()
+  for side in [Side.south, Side.east, Side.north, Side.west] {
+    is_long = is_wide == (side is :north | :south)
+    if kind == :gable and not is_long { continue }
+    depth = if is_long and side is :north | :west { span - snap(span / 2) } else { snap(span / 2) }
+    whole = try filling(box, side, ends: if kind == :hip { :hip } else { :gable })
+    shapes.push(Shape { ..whole, depth: try Extent.of(depth) })
+  }
+
+  shapes
+}
+
+// Returns the id of the roof's first face.
+pub fn add_roof(edit plan: Plan, kind: RoofKind, from: Point, to: Point) -> Id? {
+  shapes = try roof_shapes(kind, from, to)
+  if plan.faces.size + shapes.size > max_faces { return none }
+
+  group = max(plan.fresh_id(), (plan.faces.map(face => face.group).max() else 0) + 1)
+  roof = unused_name("Roof", plan.faces.map(face => face.name))
+  for index, shape in shapes {
+    name = if shapes.size == 1 { roof } else { "{roof}, {shape.side.name}" }
+    plan.faces.push(Face {
+      id: group + index,
+      group,
+      name,
+      shape,
+      height: kind.height,
+      pitch: kind.pitch,
+    })
+  }
+
+  group
+}
+
+pub fn add_paving(edit plan: Plan, from: Point, to: Point) -> Id? {
+  name = unused_name("Path", plan.pavings.map(paving => paving.name))
+  paving = try paving_in(Box.between(from, to), plan.fresh_id(), name)
+  plan.pavings.push(paving)
+  paving.id
+}
+
+fn unused_name(noun: Str, names: [Text]) -> Text {
+  var number = 1
+  while names.any(name => name.cut(',').0 == "{noun} {number}") { number += 1 }
+  "{noun} {number}"
+}
+
+fn paving_in(box: Box, id: Id, name: Str) -> Paving? {
+  if min(box.width(), box.height()) < 30 { return none }
+  (left, right) = (try Coordinate.of(box.left), try Coordinate.of(box.right))
+  Paving {
+    id,
+    name,
+    left,
+    right,
+    top: try Coordinate.of(box.top),
+    bottom: try Coordinate.of(box.bottom),
+  }
+}
+
+pub fn place_paving(edit plan: Plan, id: Id, box: Box) {
+  for edit paving in plan.pavings {
+    if paving.id == id { paving = paving_in(box, id, paving.name) else return }
+  }
+}
+
+// Moves a paving, or a face along with the others that were drawn with it.
+pub fn shift(edit plan: Plan, id: Id, by: Point) {
+  if plan.paving(id) is some(paving) {
+    corners = paving.box().corners()
+    return place_paving(
+      edit plan,
+      id,
+      Box.between(corners[0].moved(by, 1), corners[2].moved(by, 1)),
+    )
+  }
+
+  group = plan.face(id)?.group else return
+  var faces = copy plan.faces
+  for edit face in faces {
+    if face.group != group { continue }
+    face.shape.x = Coordinate.of(face.shape.x + by.x) else return
+    face.shape.y = Coordinate.of(face.shape.y + by.y) else return
+  }
+
+  plan.faces = faces
+}
+
+// The shape with one edge pulled to a point of the grid.
+pub fn pulled(shape: Shape, grip: Grip, point: Point) -> Shape? {
+  (along, up) = (shape.along(point), shape.up(point))
+  (length, depth) = match grip {
+    :left => (in_range(shape.length - along), shape.depth)
+    :right => (in_range(along), shape.depth)
+    :eave => (shape.length, in_range(shape.depth - up))
+    :ridge => (shape.length, in_range(up))
+  }
+
+  start = match grip {
+    :left => shape.point(shape.length - length)
+    :eave => shape.point(0, up: shape.depth - depth)
+    :right | :ridge => shape.point(0)
+  }
+
+  Shape { ..shape, x: try Coordinate.of(start.x), y: try Coordinate.of(start.y), length, depth }
+}
+
+fn in_range(extent: Int) -> Extent { extent.clamp(min_extent, max_extent) }
+
+// The shape that covers the same rectangle, and slopes another way.
+pub fn turned(shape: Shape, side: Side) -> Shape? {
+  box = Box.between(shape.point(0), shape.point(shape.length, up: shape.depth))
+  Shape { ..try filling(box, side), left: shape.left, right: shape.right }
+}
+
+// Fixtures stay where they are on the plan, as far as the new eave allows.
+pub fn reshape(edit plan: Plan, id: Id, shape: Shape) {
+  for edit face in plan.faces {
+    if face.id != id { continue }
+    bare = Face { ..face, shape, fixtures: [] }
+    offset = if shape.side == face.shape.side { shape.along(face.shape.point(0)) } else { 0 }
+    fixtures = face.fixtures.map(it => Fixture { ..it, at: bare.nearest_seat(it.at + offset) })
+    face = Face { ..bare, fixtures }
+  }
+}
+
+// Removes a face with its fixtures, a fixture or a paving.
+pub fn remove(edit plan: Plan, id: Id) {
+  plan.faces.retain(face => face.id != id)
+  plan.pavings.retain(paving => paving.id != id)
+  for edit face in plan.faces { face.fixtures.retain(fixture => fixture.id != id) }
+}

@@ -1,0 +1,61 @@
+import ./catchment { open_lengths }
+import ./gutters { gutters_of }
+import ./samples { downspout, fitted, hip_roof, lean_to, plan_of }
+
+const origin = Point { x: 0, y: 0 }
+
+test "a drawn hip roof is the one that the samples spell out" {
+  expect roof_shapes(:hip, origin, Point { x: 1000, y: 600 }) == hip_roof().map(face => face.shape)
+}
+
+test "a lean-to slopes the way that it was drawn" {
+  ends = [(400, 200), (400, -200), (200, 400), (-200, 400)]
+  sides = ends.flat_map(((x, y)) => roof_shapes(:lean_to, origin, Point { x, y }) else [])
+  expect sides.map(shape => shape.side) == [:south, :north, :east, :west]
+}
+
+test "a drawn roof covers its rectangle" (kind: RoofKind, width: u8, height: u8) {
+  corner = Point { x: 100 + Int(width) * 10, y: -100 - Int(height) * 10 }
+  var plan = Plan.empty()
+  expect add_roof(edit plan, kind, origin, corner) is not none
+
+  // A strip that's under the very tip of a hip is measured at its longest.
+  area = List.filled_by(plan.faces.size, index => open_lengths(plan.faces, index).sum() * 10).sum()
+  expect (area - corner.x * -corner.y).abs() <= if kind == :hip { 100 } else { 0 }
+  expect gutters_of(plan).size == if kind == :gable { 2 } else { 1 }
+}
+
+test "a roof that's too small, too large or one too many isn't added" {
+  var plan = Plan.empty()
+  expect add_roof(edit plan, :gable, origin, Point { x: 400, y: 80 }) is none
+  expect add_roof(edit plan, :gable, origin, Point { x: 4010, y: 400 }) is none
+  for _ in 0..11 {
+    _ = add_roof(edit plan, :hip, origin, Point { x: 400, y: 400 })
+  }
+
+  expect plan.faces.size == 40 and plan.faces[39].name == "Roof 10, west"
+}
+
+test "a roof moves as a whole, or not at all" {
+  var plan = plan_of(hip_roof() + [lean_to(9, 0, 0, 100, 100, 200)])
+  shift(edit plan, 3, Point { x: 50, y: 0 })
+  expect plan.faces.map(face => face.shape.x) == [50, 1050, 1050, 50, 0]
+  shift(edit plan, 3, Point { x: 19_500, y: 0 })
+  expect plan.faces.map(face => face.shape.x) == [50, 1050, 1050, 50, 0]
+}
+
+test "pulling an edge leaves the others, and the downspouts, where they were" {
+  face = fitted(lean_to(1, 0, 0, 1000, 400, 250), [downspout(2, 100), downspout(3, 800)])
+  expect pulled(face.shape, :eave, Point { x: 0, y: 100 })
+    == Shape { ..face.shape, y: 100, depth: 500 }
+  expect pulled(face.shape, :right, Point { x: -300, y: 0 })?.length == 50
+
+  var plan = plan_of([face])
+  reshape(edit plan, 1, pulled(face.shape, :left, Point { x: 300, y: 0 }) else panic("it fits"))
+  expect plan.fixtures().map(fixture => plan.faces[0].shape.point(fixture.at).x) == [310, 800]
+}
+
+test "a turned face covers the same ground" {
+  shape = lean_to(1, 0, 0, 1000, 400, 250).shape
+  expect turned(shape, :west) == Shape { x: 0, y: -400, side: :west, length: 400, depth: 1000 }
+}
