@@ -1,0 +1,134 @@
+// Placing and sliding downspouts, high points, doors and windows.
+import ./geometry { Point, grid, snap }
+import ./gutters { gutters_of }
+import ./plan { Downspout, Face, Fixture, Id, Lead, Opening, OpeningKind, Part, Plan, max_lead }
+
+// Downspouts and high points on one eave need this much gutter between them.
+const min_gap = 30
+
+// While a fixture is dragged, an eave at another height has to be this much nearer to take it.
+const loyalty = 60.0
+
+// A place on the eave of the face that has this id.
+pub data Seat { face: Id, at: Int }
+
+pub fn new_downspout(plan: Plan) -> Part {
+  taken = plan.fixtures().filter_map(fixture => {
+    if fixture.part is :downspout(downspout) { some(downspout.number) } else { none }
+  })
+
+  var number = 1
+  while taken.has(number) { number += 1 }
+  :downspout(Downspout { number })
+}
+
+pub fn new_opening(kind: OpeningKind) -> Part {
+  match kind {
+    :door => :opening(Opening { kind, width: 90, sill: 0, height: 210 })
+    :window => :opening(Opening { kind, width: 120, sill: 90, height: 120 })
+  }
+}
+
+// The place for a part that's nearest to a point, if there's one within `reach`. `height` is that
+// of the eave which the part is coming from.
+pub fn nearest_seat(
+  plan: Plan,
+  part: Part,
+  point: Point,
+  reach: F64,
+  height: Int? = none,
+) -> Seat? {
+  faces = plan.faces.filter(face => {
+    (face.has_gutter or part is :opening(_)) and distance(face, point) <= reach
+  })
+
+  face = try faces.min_by(face => {
+    handicap = if height is none or height == face.height { 0.0 } else { loyalty }
+    (distance(face, point) + handicap).to_int_clamped()
+  })
+
+  Seat { face: face.id, at: face.nearest_seat(face.shape.along(point)) }
+}
+
+fn distance(face: Face, point: Point) -> F64 {
+  nearest = face.shape.point(face.nearest_seat(face.shape.along(point)))
+  F64(point.x - nearest.x).hypot(F64(point.y - nearest.y))
+}
+
+// Whether a part can go at a seat. The fixture with this id is the one being placed.
+pub fn has_room(plan: Plan, seat: Seat, part: Part, id: Id) -> Bool {
+  face = plan.face(seat.face) else return false
+  if seat.at != face.nearest_seat(seat.at) { return false }
+  part is :opening(_)
+    or face.has_gutter and face.fixtures.all(other => {
+      other.id == id or other.part is :opening(_) or (other.at - seat.at).abs() >= min_gap
+    })
+}
+
+// Puts a part at a seat, in place of any fixture that has this id. Returns false, and changes
+// nothing, if there's no room.
+pub fn place(edit plan: Plan, id: Id, part: Part, seat: Seat) -> ignorable Bool {
+  if not has_room(plan, seat, part, id) { return false }
+  for edit face in plan.faces {
+    // The list is kept in the order of its ids, so that a move there and back changes nothing.
+    var fixtures = face.fixtures.filter(fixture => fixture.id != id)
+    if face.id == seat.face { fixtures.push(Fixture { id, at: seat.at, part }) }
+    face.fixtures = fixtures.sorted_by(fixture => fixture.id)
+  }
+
+  true
+}
+
+// Moves a fixture to the right, or to the left if `distance` is negative. One that's on a gutter
+// goes round its corners, and hops over whatever is in its way.
+pub fn slide(edit plan: Plan, id: Id, distance: Int) {
+  (some(fixture), some(face)) = (plan.fixture(id), plan.face_with(id)) else return
+  if fixture.part is :opening(_) {
+    seat = Seat { face: face.id, at: face.nearest_seat(fixture.at + distance) }
+    place(edit plan, id, fixture.part, seat)
+    return
+  }
+
+  for extra in 0..=2 * min_gap by grid {
+    further = distance + if distance < 0 { -extra } else { extra }
+    seat = seat_along(plan, Seat { face: face.id, at: fixture.at }, further) else return
+    if place(edit plan, id, fixture.part, seat) { return }
+  }
+}
+
+fn seat_along(plan: Plan, from: Seat, distance: Int) -> Seat? {
+  for gutter in gutters_of(plan) {
+    eave = gutter.eaves.first_where(eave => plan.faces[eave.face].id == from.face) else continue
+    wanted = eave.start + from.at + distance
+    place = if gutter.is_loop {
+      wanted.floor_mod(gutter.length)
+    } else {
+      wanted.clamp(grid, gutter.length - grid)
+    }
+
+    (target, at) = gutter.locate(place)
+    return Seat { face: plan.faces[target.face].id, at }
+  }
+
+  none
+}
+
+pub fn change_part(edit plan: Plan, id: Id, part: Part) {
+  for edit face in plan.faces {
+    for edit fixture in face.fixtures {
+      if fixture.id == id { fixture.part = part }
+    }
+  }
+}
+
+// Leads a downspout's water as near to a point as a pipe can.
+pub fn lead_to(edit plan: Plan, id: Id, point: Point) {
+  (some(fixture), some(face)) = (plan.fixture(id), plan.face_with(id)) else return
+  :downspout(downspout) = fixture.part else return
+  lead = Lead {
+    along: snap(face.shape.along(point) - fixture.at).clamp(-max_lead, max_lead),
+    out: snap(-face.shape.up(point)).clamp(0, max_lead),
+  }
+
+  change_part(edit plan, id, :downspout(Downspout { ..downspout, lead }))
+}
