@@ -30,6 +30,8 @@ pub data Spout {
   landing: Landing,
 }
 
+pub fn Spout.has_lead(self) -> Bool { not @downspout.is_drained and @downspout.lead != Lead {} }
+
 // The nodes after the channels are the `exits`.
 pub data Wiring {
   channels: List<Channel>,

@@ -1,0 +1,118 @@
+// The geometry behind the plan's picture, as SVG points and paths.
+import ../rules/geometry { Point, grid }
+import ../rules/gutters { Gutter, Piece }
+import ../rules/plan { Face }
+import ../rules/shape { Shape }
+import ../rules/storm { StepFlow }
+
+// A position that needn't be on a whole centimeter.
+pub data Dot { x: F64, y: F64 }
+
+// The position that's `out` beyond a place on the eave.
+pub fn beside(shape: Shape, along: Int, out: F64) -> Dot {
+  (point, direction) = (shape.point(along), shape.side.out)
+  Dot { x: F64(point.x) + F64(direction.x) * out, y: F64(point.y) + F64(direction.y) * out }
+}
+
+pub fn Dot.text(self) -> Text { "{@x.to_fixed(1)},{@y.to_fixed(1)}" }
+
+pub fn points(corners: [Point]) -> Text { corners.map(it => "{it.x},{it.y}").join(" ") }
+
+pub fn line(from: Point, to: Point) -> Text { "M{from.x},{from.y}L{to.x},{to.y}" }
+
+// A whole gutter as one line, so that its corners are mitered.
+pub fn course(faces: [Face], gutter: Gutter) -> Text {
+  start = faces[gutter.eaves[0].face].shape.point(0)
+  ends = gutter.eaves.map(eave => faces[eave.face].shape.point(eave.length))
+  "M{points([start] + ends)}" + if gutter.is_loop { "Z" } else { "" }
+}
+
+// The part of a face that drains to one piece of its gutter. A piece at an end of the eave gets the
+// valley that's beyond it.
+pub fn catchment_of(shape: Shape, piece: Piece) -> List<Point> {
+  var corners = shape.corners()
+  if piece.from > 0 {
+    corners = clipped(corners, shape.point(piece.from), shape.side.along)
+  }
+
+  if piece.to < shape.length {
+    corners = clipped(corners, shape.point(piece.to), shape.side.along.reversed())
+  }
+
+  corners
+}
+
+// The part of a polygon that's past `origin` in one direction.
+fn clipped(corners: [Point], origin: Point, direction: Point) -> List<Point> {
+  var kept = List<Point>()
+  for index, corner in corners {
+    next = corners[(index + 1) % corners.size]
+    (here, there) = (corner.past(origin, direction), next.past(origin, direction))
+    if here >= 0 { kept.push(corner) }
+    if here * there < 0 {
+      kept.push(Point {
+        x: corner.x + (next.x - corner.x) * here / (here - there),
+        y: corner.y + (next.y - corner.y) * here / (here - there),
+      })
+    }
+  }
+
+  kept
+}
+
+// Lines down the slope, for the rain to run along.
+pub fn rain_streaks(shape: Shape) -> Text {
+  var path = ""
+  for along in 35..shape.length by 70 {
+    span = shape.crossing(shape.point(along), shape.side.out.reversed(), shape.depth) else continue
+
+    // The lines start at different heights, so that their dashes aren't in step.
+    top = span.to - along * 37 % 50
+    if top > 30 {
+      path += line(shape.point(along, up: top), shape.point(along))
+    }
+  }
+
+  path
+}
+
+// The water in a piece of gutter, which is `width` across where the gutter is full.
+pub fn stream(shape: Shape, piece: Piece, steps: [StepFlow], capacity: Int, width: F64) -> Text {
+  var near = List<Text>(), far = List<Text>()
+  for at in piece.from..piece.to by grid {
+    half = width / 2.0 * (F64(steps[at / grid].passed) / F64(max(capacity, 1))).sqrt()
+    for along in [at, at + grid] {
+      near.push(beside(shape, along, half).text())
+      far.push(beside(shape, along, -half).text())
+    }
+  }
+
+  (near + far.reversed()).join(" ")
+}
+
+// Short lines out from the eave, wherever water falls over its edge.
+pub fn spills(shape: Shape, steps: [StepFlow], from: F64, to: F64) -> Text {
+  var path = ""
+  for index, step in steps {
+    if step.spilled == 0 { continue }
+    along = index * grid + grid / 2
+    stagger = (to - from) * F64(index * 7 % 5) / 12.0
+    path += "M{beside(shape, along, from).text()}L{beside(shape, along, to - stagger).text()}"
+  }
+
+  path
+}
+
+// Where a face's name goes.
+pub fn middle(shape: Shape) -> Point {
+  up = shape.reach() * 2 / 5
+  shape.point((shape.length + (shape.left.lean - shape.right.lean) * up) / 2, up: up)
+}
+
+test "a catchment is cut square to the eave, and keeps its hip or its valley" {
+  shape = Shape { x: 0, y: 0, side: :south, length: 600, depth: 300, left: :hip, right: :valley }
+  expect points(catchment_of(shape, Piece { face: 0, from: 0, to: 200, start: 0 }))
+    == "0,0 200,0 200,-200"
+  expect points(catchment_of(shape, Piece { face: 0, from: 400, to: 600, start: 0 }))
+    == "400,0 600,0 900,-300 400,-300"
+}

@@ -1,0 +1,133 @@
+// The house from above, in the storm. It only shows things: the handles are drawn over it.
+//
+// Its coordinates are the plan's centimeters, and `pixel` is how many of those a screen pixel is.
+import ../rules/catchment { stacking_order }
+import ../rules/fall { Stretch }
+import ../rules/geometry { Point, grid }
+import ../rules/gutters { Piece }
+import ../rules/plan { Face, Paving, Plan }
+import ../rules/problems { splash_radius }
+import ../rules/storm { SpoutFlow, Storm, StretchFlow }
+import ./outlines { catchment_of, course, line, middle, points, rain_streaks, spills, stream }
+
+const gutter_pixels = 9.0
+const hue_count = 8
+
+// Each downspout has a color, which is also given to the roof that drains to it.
+pub fn hue(number: Int) -> Int { (number - 1).floor_mod(hue_count) + 1 }
+
+// The color of a stretch's downspout, or 0 if it has none.
+pub fn hue_of(storm: Storm, stretch: Stretch) -> Int {
+  flow = storm.spout(stretch.outlet() else return 0) else return 0
+  hue(flow.spout.downspout.number)
+}
+
+// Every piece of gutter on one face's eave, with the stretch that it's part of.
+pub fn pieces_on(storm: Storm, face: Size) -> List<(Piece, StretchFlow)> {
+  flow = storm.gutter_of(face) else return []
+  flow.stretches.flat_map(it => {
+    flow.gutter.pieces(it.stretch).filter(piece => piece.face == face).map(piece => (piece, it))
+  })
+}
+
+pub view Picture(plan: Plan, storm: Storm, pixel: F64) {
+  <g class="picture" class.dry={plan.settings.rainfall == 0} style.font-size="{12.0 * pixel}px">
+    for paving in plan.pavings { <Paved paving={paving}/> }
+    for flow in storm.spouts key flow.spout.id {
+      if flow.spout.landing is :ground and flow.load > 0 { <Splash at={flow.spout.mouth}/> }
+    }
+    for index in stacking_order(plan.faces) {
+      <polygon class="shadow" points={points(shadow_of(plan.faces[index]))}/>
+      <Roof face={plan.faces[index]} pieces={pieces_on(storm, index)} storm={storm}/>
+    }
+    for i, flow in storm.gutters key i {
+      <path class="gutter-rim" d={course(plan.faces, flow.gutter)}/>
+      <path class="gutter-bed" d={course(plan.faces, flow.gutter)}/>
+    }
+    for index in stacking_order(plan.faces) {
+      <Eave face={plan.faces[index]} index={index} storm={storm} pixel={pixel}/>
+    }
+    for flow in storm.spouts key flow.spout.id { <Outflow flow={flow} plan={plan}/> }
+  </g>
+}
+
+// Only the eave casts a shadow, since a whole face's would fall on the next face of its own roof.
+fn shadow_of(face: Face) -> List<Point> {
+  (left, right) = (face.shape.point(0), face.shape.point(face.shape.length))
+  cast = Point { x: 1, y: 1 }
+  length = if face.shape.side is :south | :east { face.height / 12 } else { 0 }
+  [left, right, right.moved(cast, length), left.moved(cast, length)]
+}
+
+view Paved(paving: Paving) {
+  box = paving.box()
+
+  <polygon class="paving" points={points(box.corners())}/>
+  <polygon class="joints" points={points(box.corners())}/>
+  <text class="name" x={(box.left + box.right) / 2} y={box.top + box.height() * 2 / 3}>
+    {paving.name}
+  </text>
+}
+
+view Splash(at: Point) {
+  <g class="splash" transform="translate({at.x} {at.y})">
+    <circle r={splash_radius}/>
+    <circle class="ripple" r={splash_radius}/>
+  </g>
+}
+
+view Roof(face: Face, pieces: List<(Piece, StretchFlow)>, storm: Storm) {
+  outline = points(face.shape.corners())
+  center = middle(face.shape)
+
+  <g class="roof faces-{face.shape.side.name}">
+    <polygon class="catchment tint-0" points={outline}/>
+    for i, (piece, flow) in pieces key i {
+      <polygon
+        class="catchment tint-{hue_of(storm, flow.stretch)}"
+        points={points(catchment_of(face.shape, piece))}
+      />
+    }
+    <polygon class="tiles" points={outline}/>
+    <polygon class="shade" points={outline}/>
+    <path class="streaks" d={rain_streaks(face.shape)}/>
+    <text class="name" x={center.x} y={center.y}>{face.name}</text>
+  </g>
+}
+
+view Eave(face: Face, index: Size, storm: Storm, pixel: F64) {
+  (shape, steps) = (face.shape, storm.steps[index])
+
+  if face.has_gutter {
+    <path class="spill" d={spills(shape, steps, 4.0 * pixel, 34.0 * pixel)}/>
+  } else {
+    <path class="spill drip" d={spills(shape, steps, 0.0, 14.0 * pixel)}/>
+  }
+  for i, (piece, flow) in pieces_on(storm, index) key i {
+    (from, to) = (shape.point(piece.from), shape.point(piece.to))
+    <g class="piece" class.overflowing={flow.overflow > 0}>
+      <polygon
+        class="stream"
+        points={stream(shape, piece, steps, flow.capacity, gutter_pixels * pixel)}
+      />
+      if flow.stretch.fault is not none { <path class="fault" d={line(from, to)}/> }
+      if flow.stretch.outlet() is not none {
+        is_leftward = flow.stretch.start.role.is_outlet()
+        <path class="current" d={if is_leftward { line(to, from) } else { line(from, to) }}/>
+      }
+    </g>
+  }
+}
+
+// The pipe that leads a downspout's water away, and the water's way over the roof below.
+view Outflow(flow: SpoutFlow, plan: Plan) {
+  spout = flow.spout
+
+  if spout.landing is :roof(strip) and flow.load > 0 {
+    lower = plan.faces[strip.face].shape
+    trail = line(spout.mouth, lower.point(strip.index * grid + grid / 2))
+    <path class="trail" d={trail}/>
+    <path class="current" d={trail}/>
+  }
+  if spout.has_lead() { <path class="lead" d={line(spout.top, spout.mouth)}/> }
+}
