@@ -1,5 +1,5 @@
 // Everything that's wrong with a plan in its storm, and where.
-import ./catchment { Strip, Survey, drip_point }
+import ./catchment { Strip, drip_point, strip_below, strip_count }
 import ./clearance { opening_behind }
 import ./geometry { Point, grid }
 import ./plan { Fixture, Id, Paving, Plan }
@@ -21,11 +21,11 @@ pub type Trouble =
 // `face` is the position of the face whose eave it's on.
 pub data Problem { trouble: Trouble, face: Size, point: Point }
 
-pub fn problems_of(plan: Plan, roofs: Survey, storm: Storm) -> List<Problem> {
+pub fn problems_of(plan: Plan, storm: Storm) -> List<Problem> {
   var problems = storm.gutters.flat_map(flow => gutter_problems(plan, storm, flow))
   for flow in storm.spouts { problems.append(spout_problems(plan, flow)) }
   for index, face in plan.faces {
-    if not face.has_gutter { problems.append(drip_problems(plan, roofs, index)) }
+    if not face.has_gutter { problems.append(drip_problems(plan, index)) }
   }
 
   problems
@@ -90,11 +90,11 @@ fn spout_problems(plan: Plan, flow: SpoutFlow) -> List<Problem> {
   problems
 }
 
-fn drip_problems(plan: Plan, roofs: Survey, face: Size) -> List<Problem> {
-  var drips = List<Point>()
-  for index, below in roofs.below[face] {
-    if below is none { drips.push(drip_point(plan.faces[face].shape, index * grid)) }
-  }
+fn drip_problems(plan: Plan, face: Size) -> List<Problem> {
+  (shape, height) = (plan.faces[face].shape, plan.faces[face].height)
+  drips = List
+    .filled_by(strip_count(shape), index => drip_point(shape, index * grid))
+    .filter(point => strip_below(plan.faces, point, height) is none)
 
   plan.pavings.filter_map(paving => {
     wet = drips.filter(point => paving.box().is_within(splash_radius, point))

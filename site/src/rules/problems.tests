@@ -1,10 +1,9 @@
-import ./catchment { survey }
 import ./plan { Downspout, Face, Lead }
 import ./samples { downspout, fitted, high_point, lean_to, plan_of, window }
 import ./storm { storm_over }
 
 fn found(plan: Plan) -> List<Text> {
-  problems_of(plan, survey(plan.faces), storm_over(plan)).map(problem => {
+  problems_of(plan, storm_over(plan)).map(problem => {
     what = match problem.trouble {
       :overflows(_) => "overflows"
       :no_outlet(_) => "no outlet"

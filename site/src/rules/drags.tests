@@ -1,0 +1,72 @@
+import json
+import ./examples { Example }
+import ./plan { read_plan }
+import ./samples { downspout, fitted, hip_roof, lean_to, plan_of }
+import ./storm { storm_over }
+
+fn after(plan: Plan, drag: Drag, from: (Int, Int), to: (Int, Int)) -> Plan? {
+  stroke = Stroke {
+    from: Point { x: from.0, y: from.1 },
+    to: Point { x: to.0, y: to.1 },
+    pixel: 3.0,
+  }
+
+  dragged(plan, drag, stroke)?.plan
+}
+
+test "a downspout follows the pointer round a corner" {
+  var faces = hip_roof()
+  faces[0] = fitted(faces[0], [downspout(9, 200)])
+  plan = after(plan_of(faces), :fixture(9), (203, 604), (1090, 404)) else panic("it moves")
+  expect plan.faces[0].fixtures.is_empty() and plan.faces[1].fixtures == [downspout(9, 200)]
+}
+
+test "a roof snaps to its neighbor when it's near, and otherwise to the grid" {
+  plan = plan_of([lean_to(1, 0, 0, 400, 300, 500), lean_to(2, 70, 400, 200, 200, 250)])
+  expect after(plan, :body(2), (0, 0), (33, -183))?.faces[1] == lean_to(2, 100, 200, 200, 200, 250)
+  expect after(plan, :body(2), (0, 0), (33, -163))?.faces[1] == lean_to(2, 100, 240, 200, 200, 250)
+}
+
+test "a new fixture has to be near an eave" {
+  plan = plan_of([lean_to(1, 0, 0, 400, 300, 500)])
+  expect after(plan, :new_part(:high_point), (0, 0), (200, 140))?.fixtures().size == 1
+  expect after(plan, :new_part(:high_point), (0, 0), (200, 160)) is none
+}
+
+type Move =
+  | fixture
+  | midway
+  | mouth
+  | body
+  | edge(Grip)
+  | corner
+  | high_point
+  | roof(RoofKind)
+  | paving
+
+test "no series of drags makes a plan that can't be rained on or saved" (
+  moves: List<(Move, u8, i8, i8, i8, i8)>,
+) {
+  var plan = Example.wet_corner.plan()
+  for (move, number, x, y, to_x, to_y) in moves[..min(moves.size, 8)] {
+    id = Int(number) % 45
+    drag: Drag = match move {
+      :fixture => :fixture(id)
+      :midway => :midway(Seat { face: id, at: 10 })
+      :mouth => :mouth(id)
+      :body => :body(id)
+      :edge(grip) => :edge(id, grip)
+      :corner => :corner(id, id % 4)
+      :high_point => :new_part(:high_point)
+      :roof(kind) => :new_roof(kind)
+      :paving => :new_paving
+    }
+
+    from = (Int(x) * 13, Int(y) * 13)
+    to = (Int(to_x) * 13, Int(to_y) * 13)
+    plan = after(plan, drag, from, to) else continue
+  }
+
+  expect read_plan(json.encode(plan)) == plan
+  expect storm_over(plan).accounts.size == plan.faces.size
+}
