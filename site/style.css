@@ -13,6 +13,8 @@
   --ink: light-dark(#1d2935, #eef3f7);
   --gutter: light-dark(#d5dee6, #6d7c8a);
   --streak: light-dark(rgb(20 105 200 / 0.5), rgb(170 215 255 / 0.55));
+  --glass: #cdeeff;
+  --timber: #c9772f;
   --water: light-dark(#1683e0, #45aaff);
   --flood: light-dark(#dc2f26, #ff6155);
   --caution: light-dark(#e08a00, #ffb534);

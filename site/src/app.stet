@@ -1,15 +1,41 @@
+import icons { Icon }
+import widgets/tooltips
+import ./commands
+import ./document
 import ./drawing/patterns { Patterns }
-import ./drawing/picture { Picture }
-import ./rules/examples { Example }
-import ./rules/storm { storm_over }
-
-live plan = Example.wet_corner.plan()
+import ./plot { Plot }
 
 view Page() {
-  <main>
+  <div class="app" on.keydown={commands.hear(event)}>
+    <TopBar/>
+    <main class="workspace"><Plot/></main>
     <Patterns/>
-    <svg class="plot" viewBox="-700 -200 2500 1300" role="img" aria-label="Roof plan">
-      <Picture plan={@plan} storm={storm_over(@plan)} pixel={2.0}/>
-    </svg>
-  </main>
+    <tooltips.Tooltips/>
+  </div>
+}
+
+view TopBar() {
+  <header class="top-bar">
+    <h1><img src="/icon.svg" alt=""/><span>"Gutter and Downspout Planner"</span></h1>
+    <div class="actions">
+      <button
+        class="ghost icon"
+        aria-label="Undo"
+        data-tip="Undo"
+        disabled={not document.can_undo}
+        on.click={commands.run(:undo)}
+      >
+        <Icon name={icons.undo_2}/>
+      </button>
+      <button
+        class="ghost icon"
+        aria-label="Redo"
+        data-tip="Redo"
+        disabled={not document.can_redo}
+        on.click={commands.run(:redo)}
+      >
+        <Icon name={icons.redo_2}/>
+      </button>
+    </div>
+  </header>
 }

@@ -1,4 +1,5 @@
 import test_tabs { css, open_tab }
+import ./acting { first_loads, loads }
 
 with test_tabs
 
@@ -6,4 +7,5 @@ test "the first visit shows a house whose kitchen gutter overflows" {
   tab = open_tab("/")
   expect tab.count(css(".roof")) == 8
   expect tab.count(css(".piece.overflowing")) == 1
+  expect loads(tab) == first_loads
 }

@@ -8,6 +8,8 @@ import ../rules/storm { StepFlow }
 // A position that needn't be on a whole centimeter.
 pub data Dot { x: F64, y: F64 }
 
+pub fn Dot.at(point: Point) -> Dot { Dot { x: F64(point.x), y: F64(point.y) } }
+
 // The position that's `out` beyond a place on the eave.
 pub fn beside(shape: Shape, along: Int, out: F64) -> Dot {
   (point, direction) = (shape.point(along), shape.side.out)

@@ -1,0 +1,32 @@
+// What the page tests do and read again and again.
+import test_tabs { BrowserTab, css }
+
+const plot = "Roof plan"
+
+// These take the plan's own coordinates, in centimeters.
+pub fn hold(tab: BrowserTab, from: (F64, F64), to: (F64, F64)) {
+  tab.point_at(plot, from.0, from.1)
+  tab.pointer_down()
+  tab.point_at(plot, to.0, to.1)
+}
+
+pub fn drag(tab: BrowserTab, from: (F64, F64), to: (F64, F64)) {
+  hold(tab, from, to)
+  tab.pointer_up()
+}
+
+pub fn click_at(tab: BrowserTab, x: F64, y: F64) {
+  tab.point_at(plot, x, y)
+  tab.pointer_down()
+  tab.pointer_up()
+}
+
+// The liters a second that are written beside each downspout, in the order that they were added.
+pub fn loads(tab: BrowserTab) -> Text {
+  tab.texts(css("#plot .load text")).map(text => text.replace(" L/s", "")).join(" ")
+}
+
+// At 75 mm an hour, 48 m² shed a liter a second. D1 and D2 each have 35 m² of the main roof. D3
+// gets the 0.90 that the kitchen's gutter holds, and 1.9 m² from beyond it. D4 gets that, the log
+// store's 4.6 m², and 4.94 m² of overflow. The garage has 13.44 m² a side.
+pub const first_loads = "0.73 0.73 0.94 1.14 0.28 0.28"

@@ -1,0 +1,52 @@
+// The keyboard.
+import widgets/shortcuts { Command }
+import ./document
+import ./editor
+import ./rules/geometry { Side }
+
+pub type Action = undo | redo | remove | escape | fit
+
+pub const commands: List<Command<Action>> = [
+  Command { id: Action.undo, label: "Undo", keys: "mod+z" },
+  Command { id: Action.redo, label: "Redo", keys: "mod+shift+z" },
+  Command { id: Action.remove, label: "Delete the selection", keys: "delete" },
+  Command { id: Action.escape, label: "Cancel, or select nothing", keys: "escape" },
+  Command { id: Action.fit, label: "Show everything", keys: "0" },
+]
+
+// Other keys that people try, which the list of shortcuts leaves out.
+const synonyms: List<Command<Action>> = [
+  Command { id: Action.redo, label: "Redo", keys: "mod+y" },
+  Command { id: Action.remove, label: "Delete the selection", keys: "backspace" },
+]
+
+var listener = shortcuts.Listener()
+
+pub fn hear(event: KeyEvent) {
+  if @listener.press(event, commands + synonyms) is some(action) { run(action) }
+}
+
+pub fn run(action: Action) {
+  if action != :escape { editor.abandon() }
+  match action {
+    :undo => document.undo_step()
+    :redo => document.redo_step()
+    :remove => editor.remove_selected()
+    :escape => editor.escape()
+    :fit => editor.fit()
+  }
+}
+
+// The arrows are only heard on the drawings, since sliders and tabs have their own use for them.
+pub fn hear_arrow(event: KeyEvent) {
+  side: Side = match event.key {
+    "ArrowUp" => :north
+    "ArrowRight" => :east
+    "ArrowDown" => :south
+    "ArrowLeft" => :west
+    else => return
+  }
+
+  event.prevent_default()
+  editor.nudge(side.out, event.shift)
+}

@@ -1,0 +1,31 @@
+.handle, .knob { cursor: grab; outline: none }
+text { text-anchor: middle; dominant-baseline: central }
+
+.body { fill: transparent; stroke-width: 3; vector-effect: non-scaling-stroke; cursor: pointer }
+.handle:hover .body { fill: rgb(255 255 255 / 0.12) }
+.handle:focus-visible .body { stroke: var(--ink); stroke-dasharray: 6 4 }
+.handle[aria-pressed=true] .body { stroke: var(--primary-text); cursor: move }
+
+.halo { fill: transparent; stroke-width: 2.5 }
+:is(.handle, .knob):hover .halo { fill: rgb(255 255 255 / 0.5) }
+.handle:focus-visible .halo { stroke: var(--ink); stroke-dasharray: 4 3 }
+.handle[aria-pressed=true] .halo { fill: rgb(255 255 255 / 0.7); stroke: var(--primary-text) }
+
+.peak { fill: white; stroke: #33414f; stroke-width: 1.75; stroke-linejoin: round }
+.peak.placed { fill: #33414f; stroke: white }
+
+.disc { fill: var(--strong); stroke: white; stroke-width: 2 }
+.spout > text { fill: white; font-size: 11px; font-weight: 700 }
+.load { pointer-events: none }
+.load rect { fill: var(--card); stroke: var(--border) }
+.load text { fill: var(--foreground); font-size: 11px; font-variant-numeric: tabular-nums }
+
+.opening path { fill: none; vector-effect: non-scaling-stroke }
+.reach { stroke: transparent; stroke-width: 16; stroke-linecap: round }
+.frame { stroke: var(--outline); stroke-width: 7 }
+.pane { stroke: var(--glass); stroke-width: 4 }
+.door .pane { stroke: var(--timber) }
+.handle:is(:hover, :focus-visible) .reach { stroke: rgb(128 128 128 / 0.4) }
+.handle[aria-pressed=true] .reach { stroke: var(--primary-text) }
+
+.knob rect { fill: white; stroke: var(--primary); stroke-width: 2.5 }

@@ -1,0 +1,173 @@
+// The things on the plan that can be picked up. They keep their size on the screen at any zoom.
+import ../editor
+import ../rules/catchment { stacking_order }
+import ../rules/drags { Drag }
+import ../rules/fixtures { Seat }
+import ../rules/plan { Face, Fixture, Id, Opening, Plan }
+import ../rules/roofs { Grip }
+import ../rules/storm { SpoutFlow, Storm }
+import ../words
+import ./outlines { Dot, beside, points }
+import ./picture { hue }
+
+// Something that the pointer can drag and the keyboard can choose.
+view Handle(drag: Drag, label: Str, is_selected: Bool, children: view()) {
+  <g
+    class="handle"
+    role="button"
+    tabindex="0"
+    aria-label={label}
+    aria-pressed={is_selected}
+    on.pointerdown={editor.aim_at(drag)}
+    on.keydown.enter={
+      event.stop_propagation()
+      editor.activate(drag)
+    }
+    on.keydown.space.prevent={editor.activate(drag)}
+  >
+    children()
+  </g>
+}
+
+// Its children are drawn in pixels, around a position on the plan.
+pub view Pinned(at: Dot, pixel: F64, children: view()) {
+  <g transform="translate({at.x} {at.y}) scale({pixel})">children()</g>
+}
+
+pub view Bodies(plan: Plan, selected: Id?) {
+  for paving in plan.pavings {
+    <Handle drag={:body(paving.id)} label={paving.name} is_selected={selected == paving.id}>
+      <polygon class="body" points={points(paving.box().corners())}/>
+    </Handle>
+  }
+  for face in stacking_order(plan.faces).map(index => plan.faces[index]) {
+    <Handle drag={:body(face.id)} label={face.name} is_selected={selected == face.id}>
+      <polygon class="body" points={points(face.shape.corners())}/>
+    </Handle>
+  }
+}
+
+pub view Fixtures(plan: Plan, storm: Storm, selected: Id?, pixel: F64) {
+  // These are in one list, so that a fixture keeps the focus as it goes round a corner. Openings
+  // come first, and so are under the downspouts that pass them.
+  live mounted = plan.faces
+    .flat_map(face => face.fixtures.map(fixture => (face, fixture)))
+    .filter(((face, fixture)) => face.has_gutter or fixture.part is :opening(_))
+    .sorted_by(((_, fixture)) => (fixture.part is not :opening(_), fixture.id))
+
+  for i, (face, at) in midways(plan, storm) key i {
+    <Handle
+      drag={:midway(Seat { face: face.id, at })}
+      label="Halfway high point on {face.name}, at {words.meters(at)}"
+      is_selected={false}
+    >
+      <Pinned at={beside(face.shape, at, 0.0)} pixel={pixel}><Peak is_placed={false}/></Pinned>
+    </Handle>
+  }
+  for (face, fixture) in @mounted key fixture.id {
+    <Handle
+      drag={:fixture(fixture.id)}
+      label={name_of(face, fixture)}
+      is_selected={selected == fixture.id}
+    >
+      if fixture.part is :opening(opening) {
+        <OpeningMark face={face} at={fixture.at} opening={opening} pixel={pixel}/>
+      } else {
+        <Pinned at={beside(face.shape, fixture.at, 0.0)} pixel={pixel}>
+          if storm.spout(fixture.id) is some(flow) {
+            <SpoutMark flow={flow} face={face}/>
+          } else {
+            <Peak is_placed={true}/>
+          }
+        </Pinned>
+      }
+    </Handle>
+  }
+}
+
+fn name_of(face: Face, fixture: Fixture) -> Text {
+  if fixture.part is :downspout(_) { return fixture.label() }
+  "{fixture.label()} on {face.name}, at {words.meters(fixture.at)}"
+}
+
+// The high points that the owner hasn't placed. Each starts exactly one stretch.
+fn midways(plan: Plan, storm: Storm) -> List<(Face, Int)> {
+  storm.gutters.flat_map(flow => {
+    flow.gutter.stretches.filter(stretch => stretch.start.role is :midway).map(stretch => {
+      (eave, at) = flow.gutter.locate(stretch.start.at)
+      (plan.faces[eave.face], Int(at))
+    })
+  })
+}
+
+view Peak(is_placed: Bool) {
+  <circle class="halo" r="15"/>
+  <path class="peak" class.placed={is_placed} d="M0,-11L10,7H-10Z"/>
+}
+
+view SpoutMark(flow: SpoutFlow, face: Face) {
+  out = face.shape.side.out
+
+  <g class="spout tint-{hue(flow.spout.downspout.number)}">
+    <circle class="halo" r="18"/>
+    <g class="load" transform="translate({out.x * 44} {out.y * 25})">
+      <rect x="-28" y="-9" width="56" height="18" rx="9"/>
+      <text>{words.flow(flow.load)}</text>
+    </g>
+    <circle class="disc" r="12.5"/>
+    <text>{flow.spout.downspout.label()}</text>
+  </g>
+}
+
+view OpeningMark(face: Face, at: Int, opening: Opening, pixel: F64) {
+  (left, right) = (at - opening.width / 2, at + opening.width / 2)
+  path = "M{beside(face.shape, left, 11.0 * pixel).text()}L{beside(face.shape, right, 11.0 * pixel).text()}"
+
+  <g class="opening" class.door={opening.kind == :door}>
+    <path class="reach" d={path}/>
+    <path class="frame" d={path}/>
+    <path class="pane" d={path}/>
+  </g>
+}
+
+// The grips of whatever is selected. The side panel has a field for each, for the keyboard.
+pub view Grips(plan: Plan, storm: Storm, selected: Id, pixel: F64) {
+  if plan.face(selected) is some(face) {
+    for grip in Grip.all {
+      <Knob drag={:edge(face.id, grip)} at={grip_position(face, grip)} pixel={pixel}/>
+    }
+  }
+  if plan.paving(selected) is some(paving) {
+    for i, corner in paving.box().corners() key i {
+      <Knob drag={:corner(paving.id, i)} at={Dot.at(corner)} pixel={pixel}/>
+    }
+  }
+  if storm.spout(selected) is some(flow) and not flow.spout.downspout.is_drained {
+    spout = flow.spout
+
+    // With no pipe, the knob would be hidden under the downspout, so it waits beyond its label.
+    shape = plan.faces[spout.face].shape
+    gap = if shape.side is :north | :south { 46.0 } else { 84.0 }
+    at = if spout.has_lead() { Dot.at(spout.mouth) } else { beside(shape, spout.at, gap * pixel) }
+    <Knob drag={:mouth(spout.id)} at={at} pixel={pixel}/>
+  }
+}
+
+fn grip_position(face: Face, grip: Grip) -> Dot {
+  shape = face.shape
+  Dot.at(match grip {
+    :left => shape.point(0, up: shape.depth / 2)
+    :right => shape.point(shape.length, up: shape.depth / 2)
+    :eave => shape.point(shape.length / 2)
+    :ridge => shape.point(shape.length / 2, up: shape.depth)
+  })
+}
+
+view Knob(drag: Drag, at: Dot, pixel: F64) {
+  <g class="knob" on.pointerdown={editor.aim_at(drag)}>
+    <Pinned at={at} pixel={pixel}>
+      <circle class="halo" r="14"/>
+      <rect x="-6" y="-6" width="12" height="12" rx="3"/>
+    </Pinned>
+  </g>
+}
