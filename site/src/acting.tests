@@ -1,5 +1,7 @@
 // What the page tests do and read again and again.
-import test_tabs { BrowserTab, css }
+import json
+import test_tabs { BrowserTab, css, open_blank_tab }
+import ./rules/plan { Plan, read_plan }
 
 const plot = "Roof plan"
 
@@ -30,3 +32,14 @@ pub fn loads(tab: BrowserTab) -> Text {
 // gets the 0.90 that the kitchen's gutter holds, and 1.9 m² from beyond it. D4 gets that, the log
 // store's 4.6 m², and 4.94 m² of overflow. The garage has 13.44 m² a side.
 pub const first_loads = "0.73 0.73 0.94 1.14 0.28 0.28"
+
+pub fn open_plan(plan: Plan) -> BrowserTab {
+  tab = open_blank_tab()
+  tab.store(:local, "gutter-plan", json.encode(plan))
+  tab.visit("/")
+  tab
+}
+
+pub fn saved_plan(tab: BrowserTab) -> Plan {
+  read_plan(tab.stored(:local, "gutter-plan") else "") else panic("no plan is saved")
+}

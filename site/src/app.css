@@ -14,4 +14,4 @@ h1 { display: flex; align-items: center; gap: 10px; margin: 0; font-size: 1.15re
 h1 img { width: 28px; height: 28px }
 .actions { display: flex; gap: 2px; margin-left: auto }
 
-.workspace { display: grid; height: calc(100dvh - 52px) }
+.workspace { display: grid; grid-template-rows: auto 1fr; height: calc(100dvh - 52px) }

@@ -1,15 +1,18 @@
 import icons { Icon }
+import widgets/toasts
 import widgets/tooltips
 import ./commands
 import ./document
 import ./drawing/patterns { Patterns }
 import ./plot { Plot }
+import ./toolbar { Toolbar }
 
 view Page() {
   <div class="app" on.keydown={commands.hear(event)}>
     <TopBar/>
-    <main class="workspace"><Plot/></main>
+    <main class="workspace"><Toolbar/><Plot/></main>
     <Patterns/>
+    <toasts.ToastList/>
     <tooltips.Tooltips/>
   </div>
 }

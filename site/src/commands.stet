@@ -3,8 +3,9 @@ import widgets/shortcuts { Command }
 import ./document
 import ./editor
 import ./rules/geometry { Side }
+import ./tools { Tool }
 
-pub type Action = undo | redo | remove | escape | fit
+pub type Action = undo | redo | remove | escape | fit | choose(Tool)
 
 pub const commands: List<Command<Action>> = [
   Command { id: Action.undo, label: "Undo", keys: "mod+z" },
@@ -12,7 +13,7 @@ pub const commands: List<Command<Action>> = [
   Command { id: Action.remove, label: "Delete the selection", keys: "delete" },
   Command { id: Action.escape, label: "Cancel, or select nothing", keys: "escape" },
   Command { id: Action.fit, label: "Show everything", keys: "0" },
-]
+] + Tool.all.map(tool => Command { id: Action.choose(tool), label: tool.label, keys: tool.keys })
 
 // Other keys that people try, which the list of shortcuts leaves out.
 const synonyms: List<Command<Action>> = [
@@ -34,6 +35,7 @@ pub fn run(action: Action) {
     :remove => editor.remove_selected()
     :escape => editor.escape()
     :fit => editor.fit()
+    :choose(tool) => editor.choose(tool)
   }
 }
 

@@ -1,16 +1,19 @@
-// What's selected, where the plan is looked at from, and the gesture that's under way.
+// The tool and the selection, where the plan is looked at from, and the gesture that's under way.
 import extra/gestures { Motion }
+import widgets/toasts
 import ./camera { Camera, Frame }
 import ./document
-import ./rules/drags { Drag, Stroke, dragged }
+import ./rules/drags { Drag, Outcome, Stroke, clicked, dragged, seat_for }
 import ./rules/fixtures { slide }
 import ./rules/geometry { Point, grid }
 import ./rules/plan { Id }
 import ./rules/roofs { remove, shift }
+import ./tools { Tool }
 
 // A press on something that can be dragged. `subject` is set once there's a preview to keep.
 data Hold { drag: Drag, from: Point, subject: Id? = none }
 
+pub var tool = Tool.select
 pub var selected: Id? = none
 pub var camera = Camera.fitting(document.saved)
 var frame = Frame { width: 900.0, height: 500.0 }
@@ -24,12 +27,29 @@ var hold: Hold? = none
 // What a press that goes nowhere will select.
 var tapped: Id? = none
 
+var hover: Point? = none
+
 pub live pixel = @camera.pixel(@frame)
 pub live is_dragging = @hold?.subject is not none
 
 // A high point that's being made by a drag is shown as selected too.
 pub live subject = if @hold?.subject is some(id) { some(id) } else { @selected }
 
+// Where a click would put a new fixture.
+pub live landing_spot = spot_under(@hover)
+
+fn spot_under(pointer: Point?) -> Point? {
+  (some(:new_part(part)), some(point)) = (@tool.drag(document.saved), pointer) else return none
+  seat = try seat_for(document.saved, part, Stroke { from: point, to: point, pixel: @pixel })
+  document.saved.face(seat.face)?.shape.point(seat.at)
+}
+
+pub fn choose(tool: Tool) {
+  abandon()
+  @tool = tool
+}
+
+pub fn leave() { @hover = none }
 pub fn select(id: Id?) { @selected = id }
 pub fn resize(width: F64, height: F64) { @frame = Frame { width, height } }
 pub fn fit() { @camera = Camera.fitting(document.plan) }
@@ -52,7 +72,7 @@ fn point_under(event: PointerEvent) -> Point {
 }
 
 pub fn press(event: PointerEvent) {
-  target = @aim.take()
+  aimed = @aim.take()
   if event.button != 0 { return }
   @pointers.press(event)
   abandon()
@@ -60,6 +80,7 @@ pub fn press(event: PointerEvent) {
   // A second finger turns any drag into a pinch.
   if @pointers.count() > 1 { return }
   @tapped = none
+  target = if @tool == :select { aimed } else { @tool.drag(document.saved) }
   match target {
     // A roof only moves once it's selected, so that a near miss of a downspout doesn't shift it.
     some(:body(id)) if @selected != id => @tapped = id
@@ -69,6 +90,7 @@ pub fn press(event: PointerEvent) {
 }
 
 pub fn move(event: PointerEvent) {
+  @hover = if @tool != :select and @hold is none { point_under(event) } else { none }
   motion = @pointers.move(event) else return
   held = @hold else return @camera.follow(motion, @frame)
   stroke = Stroke { from: held.from, to: point_under(event), pixel: @pixel }
@@ -80,12 +102,19 @@ pub fn move(event: PointerEvent) {
 pub fn lift(event: PointerEvent) {
   is_tap = @pointers.lift(event)
   match @hold.take() {
-    some(held) if is_tap => activate(held.drag)
-    some(held) => {
-      @selected = held.subject else return
-      document.commit(document.plan)
-    }
+    some(held) if is_tap => activate(held.drag, at: held.from)
+    some(held) => finish(held.subject.map(id => Outcome { plan: document.plan, subject: id }))
     none => if is_tap { @selected = @tapped }
+  }
+}
+
+fn finish(outcome: Outcome?) {
+  if outcome is some(done) {
+    document.commit(done.plan)
+    @selected = done.subject
+    @tool = :select
+  } else if @tool != :select {
+    toasts.show(@tool.refusal(document.saved))
   }
 }
 
@@ -100,24 +129,38 @@ pub fn abandon() {
   document.drop_preview()
 }
 
+// Each press of Escape backs out of one thing: a drag, a tool, and then the selection.
 pub fn escape() {
-  if @hold is none { @selected = none } else { @pointers = gestures.Pointers.new() }
+  if @hold is not none {
+    @pointers = gestures.Pointers.new()
+  } else if @tool != :select {
+    @tool = :select
+  } else {
+    @selected = none
+  }
+
   abandon()
 }
 
-// A click, or Enter, on something that could have been dragged.
-pub fn activate(drag: Drag) {
+// A click, or Enter, where there could have been a drag.
+pub fn activate(drag: Drag, at: Point = Point { x: 0, y: 0 }) {
   match drag {
     :fixture(id) | :body(id) => @selected = id
-    :midway(_) => {
-      still = Point { x: 0, y: 0 }
-      outcome =
-        dragged(document.saved, drag, Stroke { from: still, to: still, pixel: @pixel }) else return
-      document.commit(outcome.plan)
-      @selected = outcome.subject
-    }
-    else => {}
+    :mouth(_) | :edge(..) | :corner(..) => {}
+    else => finish(clicked(document.saved, drag, at, @pixel))
   }
+}
+
+// The keyboard has no pointer, so a tool works on the middle of the view, or on the eave of the
+// face that's selected.
+pub fn use_tool() {
+  drag = @tool.drag(document.saved) else return
+  var at = @camera.point_under(@frame.width / 2.0, @frame.height / 2.0, @frame)
+  if drag is :new_part(_) and @selected is some(id) and document.saved.face(id) is some(face) {
+    at = face.shape.point(face.shape.length / 3)
+  }
+
+  activate(drag, at: at)
 }
 
 // Moves the selection for an arrow key. A fixture only goes along its eave.

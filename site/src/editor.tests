@@ -1,5 +1,5 @@
 import test_tabs { css, open_blank_tab, open_tab }
-import ./acting { click_at, drag, first_loads, hold, loads }
+import ./acting { click_at, drag, first_loads, hold, loads, saved_plan }
 
 with test_tabs
 
@@ -78,12 +78,7 @@ test "the keyboard takes a downspout round a corner" {
   tab.press_in("Downspout D1", "enter")
   for key in ["left", "left", "left", "shift+up"] { tab.press(key) }
   expect tab.is_focused("Downspout D1")
-  expect document_has(tab, `"name":"Main roof, west"`, `"id":20,"at":640`)
-}
-
-fn document_has(tab: test_tabs.BrowserTab, face: Str, fixture: Str) -> Bool {
-  saved = tab.stored(:local, "gutter-plan") else return false
-  (saved.cut_text(face).1 else "").contains(fixture)
+  expect saved_plan(tab).faces[3].fixtures.map(fixture => fixture.at) == [640]
 }
 
 test "a change in another tab cancels a drag here, and isn't undone from here" {

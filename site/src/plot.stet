@@ -3,16 +3,33 @@ import browser
 import icons { Icon }
 import ./commands
 import ./document
-import ./drawing/handles { Bodies, Fixtures, Grips }
+import ./drawing/handles { Bodies, Dimensions, Fixtures, Grips }
 import ./drawing/picture { Picture }
 import ./editor
 import ./rules/geometry { max_coordinate }
+import ./rules/plan { Plan }
 
 fn follow_size(element: HTMLElement) {
   ResizeObserver(_ => {
     box = element.get_bounding_client_rect()
     if box.width > 0.0 { editor.resize(box.width, box.height) }
   }).observe(element)
+}
+
+fn hint(plan: Plan) -> Text {
+  if editor.tool != :select { return editor.tool.hint }
+  if plan.faces.is_empty() {
+    return "Choose Lean-to, Gable roof or Hip roof, and drag to draw it."
+  }
+
+  id = editor.selected else return editor.tool.hint
+  if plan.face(id) is not none or plan.paving(id) is not none {
+    "Drag it to move it, or pull a square to change its size."
+  } else if document.storm.spout(id) is some(flow) and not flow.spout.downspout.is_drained {
+    "Drag it along the eaves, or pull the square to pipe its water away."
+  } else {
+    editor.tool.hint
+  }
 }
 
 pub view Plot() {
@@ -23,6 +40,7 @@ pub view Plot() {
       id="plot"
       class="plot"
       class.dragging={editor.is_dragging}
+      class.adding={editor.tool != :select}
       viewBox={editor.camera.view_box()}
       role="group"
       aria-label="Roof plan"
@@ -32,6 +50,8 @@ pub view Plot() {
       on.pointerup={editor.lift(event)}
       on.pointercancel={editor.cancel(event)}
       on.keydown={commands.hear_arrow(event)}
+      on.pointerleave={editor.leave()}
+      on.keydown.enter={editor.use_tool()}
       on.wheel={editor.turn_wheel(event)}
     >
       <rect
@@ -47,7 +67,14 @@ pub view Plot() {
       if editor.subject is some(id) {
         <Grips plan={plan} storm={storm} selected={id} pixel={pixel}/>
       }
+      if editor.landing_spot is some(spot) {
+        <circle class="landing-spot" cx={spot.x} cy={spot.y} r={11.0 * pixel}/>
+      }
+      if editor.is_dragging and editor.subject is some(id) {
+        <Dimensions plan={plan} id={id} pixel={pixel}/>
+      }
     </svg>
+    <p class="hint">{hint(plan)}</p>
     <div class="zoom">
       <button class="icon" aria-label="Zoom in" data-tip="Zoom in" on.click={editor.zoom(1.4)}>
         <Icon name={icons.plus}/>

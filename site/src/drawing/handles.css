@@ -29,3 +29,13 @@ text { text-anchor: middle; dominant-baseline: central }
 .handle[aria-pressed=true] .reach { stroke: var(--primary-text) }
 
 .knob rect { fill: white; stroke: var(--primary); stroke-width: 2.5 }
+
+.dimensions {
+  fill: var(--foreground);
+  stroke: var(--card);
+  stroke-width: 5;
+  stroke-linejoin: round;
+  paint-order: stroke;
+  font-size: 13px;
+  font-weight: 650;
+}

@@ -3,6 +3,7 @@ import ../editor
 import ../rules/catchment { stacking_order }
 import ../rules/drags { Drag }
 import ../rules/fixtures { Seat }
+import ../rules/geometry { Box, Point }
 import ../rules/plan { Face, Fixture, Id, Opening, Plan }
 import ../rules/roofs { Grip }
 import ../rules/storm { SpoutFlow, Storm }
@@ -170,4 +171,26 @@ view Knob(drag: Drag, at: Dot, pixel: F64) {
       <rect x="-6" y="-6" width="12" height="12" rx="3"/>
     </Pinned>
   </g>
+}
+
+// The measurements of what's being dragged.
+pub view Dimensions(plan: Plan, id: Id, pixel: F64) {
+  if measurements(plan, id) is some((point, text)) {
+    <Pinned at={Dot.at(point)} pixel={pixel}>
+      <text class="dimensions" y="-44">{text}</text>
+    </Pinned>
+  }
+}
+
+fn measurements(plan: Plan, id: Id) -> (Point, Text)? {
+  if plan.face_with(id) is some(face) {
+    at = try plan.fixture(id)?.at
+    return (face.shape.point(at), "{words.meters(at)} from the left")
+  }
+
+  group = plan.face(id)?.group
+  corners = plan.faces.filter(face => face.group == group).flat_map(face => face.shape.corners())
+  box = plan.paving(id)?.box() else try Box.around(corners)
+  center = Point { x: (box.left + box.right) / 2, y: (box.top + box.bottom) / 2 }
+  (center, "{words.meters(box.width())} × {words.meters(box.height())}")
 }

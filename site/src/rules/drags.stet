@@ -74,6 +74,18 @@ pub fn dragged(before: Plan, drag: Drag, stroke: Stroke) -> Outcome? {
   Outcome { plan, subject }
 }
 
+// A click makes a roof or a path of a usual size, around the place that was clicked.
+pub fn clicked(plan: Plan, drag: Drag, at: Point, pixel: F64) -> Outcome? {
+  half = match drag {
+    :new_roof(:lean_to) => Point { x: 200, y: 150 }
+    :new_roof(_) => Point { x: 450, y: 300 }
+    :new_paving => Point { x: 60, y: 200 }
+    else => Point { x: 0, y: 0 }
+  }
+
+  dragged(plan, drag, Stroke { from: at.moved(half, -1), to: at.moved(half, 1), pixel })
+}
+
 // Where a new fixture would go, if the pointer is near enough to an eave.
 pub fn seat_for(plan: Plan, part: Part, stroke: Stroke) -> Seat? {
   nearest_seat(plan, part, stroke.to, seat_pixels * stroke.pixel)

@@ -1,0 +1,63 @@
+import test_tabs { css, open_tab }
+import ./acting { click_at, drag, hold, loads, open_plan, saved_plan }
+import ./rules/plan { Plan }
+
+with test_tabs
+
+test "she draws a house with a lean-to, and the upper roof spills onto it" {
+  tab = open_plan(Plan.empty())
+  tab.click("Hip roof")
+  hold(tab, (200.0, 100.0), (1000.0, 700.0))
+  expect tab.texts(css(".dimensions")) == ["8.0 m × 6.0 m"]
+  tab.pointer_up()
+
+  // The lean-to is begun a little way from the wall, and snaps to it.
+  tab.click("Lean-to")
+  drag(tab, (400.0, 709.0), (800.0, 1000.0))
+  tab.click("Downspout")
+  click_at(tab, 500.0, 1010.0)
+
+  // It has its own 12 m², and 11 m² that pour over the edge of a gutter with no downspout.
+  expect loads(tab) == "0.48"
+
+  // The hip roof's 48 m² shed a liter a second. The lean-to's gutter holds 0.90 from the right of
+  // its downspout, and 3 m² come from the left.
+  tab.click("Downspout")
+  click_at(tab, 700.0, 690.0)
+  expect loads(tab) == "0.96 1.00"
+}
+
+test "a tool that can't add anything says why, and stays chosen" {
+  tab = open_plan(Plan.empty())
+  tab.click("Door")
+  click_at(tab, 500.0, 500.0)
+  expect tab.is_visible("Draw a roof first.")
+  tab.click("Gable roof")
+  drag(tab, (200.0, 100.0), (1000.0, 130.0))
+  expect tab.is_visible("Each face of a roof has to be from 0.5 to 40 m across.")
+  expect tab.attribute("Gable roof", "aria-pressed") == "true" and tab.is_disabled("Undo")
+  tab.press("escape")
+  expect tab.attribute("Select", "aria-pressed") == "true"
+}
+
+test "a downspout isn't hung on top of another" {
+  tab = open_tab("/")
+  tab.click("Downspout")
+  click_at(tab, 40.0, 700.0)
+  expect tab.count(css("#plot .spout")) == 6 and tab.is_disabled("Undo")
+}
+
+test "a roof and its downspout can be added with the keyboard alone" {
+  tab = open_plan(Plan.empty())
+  for key in ["l", "enter", "d", "enter"] { tab.press_in("Roof plan", key) }
+  expect loads(tab) == "0.25"
+}
+
+test "a path can be drawn, and resized by its corner" {
+  tab = open_plan(Plan.empty())
+  tab.click("Path")
+  drag(tab, (200.0, 100.0), (400.0, 700.0))
+  drag(tab, (400.0, 700.0), (500.0, 600.0))
+  expect saved_plan(tab).pavings.map(it => (it.left, it.top, it.right, it.bottom))
+    == [(200, 100, 500, 600)]
+}
