@@ -43,3 +43,10 @@ pub fn open_plan(plan: Plan) -> BrowserTab {
 pub fn saved_plan(tab: BrowserTab) -> Plan {
   read_plan(tab.stored(:local, "gutter-plan") else "") else panic("no plan is saved")
 }
+
+pub fn enter(tab: BrowserTab, field: Str, text: Str) {
+  tab.type(field, text)
+  tab.press("enter")
+}
+
+pub fn headlines(tab: BrowserTab) -> List<Text> { tab.texts(css(".finding strong")) }

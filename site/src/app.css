@@ -14,4 +14,8 @@ h1 { display: flex; align-items: center; gap: 10px; margin: 0; font-size: 1.15re
 h1 img { width: 28px; height: 28px }
 .actions { display: flex; gap: 2px; margin-left: auto }
 
-.workspace { display: grid; grid-template-rows: auto 1fr; height: calc(100dvh - 52px) }
+.workspace { display: grid; grid-template-columns: minmax(0, 1fr) 350px; height: calc(100dvh - 52px) }
+.drawings { display: grid; grid-template: auto minmax(200px, 1fr) auto / minmax(0, 1fr); min-height: 0 }
+
+.side-panel { overflow-y: auto; border-left: 1px solid var(--border); background: var(--card) }
+.side-panel > :global(*) { padding: 14px 16px; border-bottom: 1px solid var(--border) }

@@ -4,13 +4,17 @@ import widgets/tooltips
 import ./commands
 import ./document
 import ./drawing/patterns { Patterns }
+import ./findings { Findings, Rain }
 import ./plot { Plot }
 import ./toolbar { Toolbar }
 
 view Page() {
   <div class="app" on.keydown={commands.hear(event)}>
     <TopBar/>
-    <main class="workspace"><Toolbar/><Plot/></main>
+    <main class="workspace">
+      <div class="drawings"><Toolbar/><Plot/></div>
+      <aside class="side-panel"><Rain/><Findings/></aside>
+    </main>
     <Patterns/>
     <toasts.ToastList/>
     <tooltips.Tooltips/>

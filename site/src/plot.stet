@@ -3,6 +3,7 @@ import browser
 import icons { Icon }
 import ./commands
 import ./document
+import ./drawing/flags { Flags }
 import ./drawing/handles { Bodies, Dimensions, Fixtures, Grips }
 import ./drawing/picture { Picture }
 import ./editor
@@ -63,6 +64,7 @@ pub view Plot() {
       />
       <Picture plan={plan} storm={storm} pixel={pixel}/>
       <Bodies plan={plan} selected={editor.subject}/>
+      <Flags plan={plan} problems={document.problems} pixel={pixel}/>
       <Fixtures plan={plan} storm={storm} selected={editor.subject} pixel={pixel}/>
       if editor.subject is some(id) {
         <Grips plan={plan} storm={storm} selected={id} pixel={pixel}/>

@@ -4,6 +4,7 @@ import ./geometry { Box, Coordinate, Point, grid, snap }
 import ./shape { Shape }
 
 pub const max_faces = 40
+pub const max_rainfall = 300
 
 // How far a pipe can carry a downspout's water, sideways or outward.
 pub const max_lead = 800
@@ -63,7 +64,7 @@ pub data Paving is Json {
 } where left < right and top < bottom
 
 // In millimeters an hour.
-pub type Rainfall = Int where 0 <= it <= 300
+pub type Rainfall = Int where 0 <= it <= max_rainfall
 
 // In millimeters of drop for each meter of gutter.
 pub type Fall = Int where 1 <= it <= 20

@@ -40,6 +40,9 @@ pub fn Problem.spout(self) -> Id? {
   }
 }
 
+// Whether water is going over the side of a gutter.
+pub fn Problem.spills(self) -> Bool { @trouble is :overflows(_) | :no_outlet(_) | :backs_up(_) }
+
 fn gutter_problems(plan: Plan, storm: Storm, gutter: GutterFlow) -> List<Problem> {
   var problems = List<Problem>()
   for flow in gutter.stretches {

@@ -1,0 +1,67 @@
+import test_tabs { css, open_tab }
+import ./acting { enter, first_loads, headlines, loads, open_plan }
+import ./rules/plan { Face, Paving }
+import ./rules/samples { downspout, fitted, high_point, lean_to, plan_of, window }
+
+with test_tabs
+
+test "the example's two problems are listed, and flagged on the plan" {
+  tab = open_tab("/")
+  expect headlines(tab) == ["Kitchen: the gutter overflows", "D5 soaks Drive"]
+  expect tab.texts(css(".flag")) == ["1", "2"]
+
+  // The stretch gets 35 + 20.9 m² of the house's 124.28.
+  expect tab.is_visible("It gets 1.16 L/s and holds 0.90, so 0.26 L/s goes over the edge.")
+  expect tab.is_visible("2.59 L/s off the roofs")
+}
+
+test "the kitchen's gutter copes with 57 mm an hour, and not with 58" {
+  tab = open_tab("/")
+  enter(tab, "Rainfall", "57")
+  expect headlines(tab) == ["D5 soaks Drive"]
+  tab.type("Rainfall slider", "58")
+  expect tab.is_visible("It gets 0.90 L/s and holds 0.90, so <0.01 L/s goes over the edge.")
+  expect tab.value("Rainfall") == "58"
+}
+
+test "a rainfall that makes no sense is put back" {
+  tab = open_tab("/")
+  for typed in ["", "lots", "-5", "301"] {
+    enter(tab, "Rainfall", typed)
+    expect tab.value("Rainfall") == "75" and loads(tab) == first_loads
+  }
+
+  expect tab.is_visible("Rainfall has to be a number from 0 to 300 mm/h.")
+}
+
+test "piping the water off the drive, in lighter rain, leaves no problems" {
+  tab = open_tab("/")
+  enter(tab, "Rainfall", "50")
+  tab.click(css(".finding", showing: "D5"))
+  tab.hover(css(".knob"))
+  tab.pointer_down()
+  tab.point_at("Roof plan", -620.0, 600.0)
+  tab.pointer_up()
+  expect tab.is_visible("No problems at 50 mm/h")
+}
+
+test "each other kind of problem has its own words" {
+  long = fitted(lean_to(1, 0, 0, 2200, 300, 250), [
+    downspout(2, 100), window(3, 100, 90), high_point(4, 2100),
+  ])
+  var plan = plan_of([long, Face { ..lean_to(5, 0, 600, 300, 200, 250), has_gutter: false }])
+  plan.settings.downspout_capacity = 50
+  plan.pavings.push(Paving { id: 6, name: "Steps", left: 0, top: 600, right: 100, bottom: 700 })
+  expect open_plan(plan).texts(css(".finding strong, .finding small")) == [
+    "Face 1: a stretch is too flat",
+    "Its 20.0 m need a drop of 60 mm, and the fascia has room for 50.",
+    "Face 1: a stretch has no downspout",
+    "1.0 m of gutter has nowhere to drain.",
+    "D2 backs up",
+    "It gets 0.63 L/s and takes 0.50.",
+    "D2 passes in front of a window",
+    "A pipe needs 20 cm of wall beside an opening.",
+    "Face 5 drips on Steps",
+    "This eave has no gutter.",
+  ]
+}

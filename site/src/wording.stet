@@ -1,0 +1,48 @@
+// The sentences that describe a problem.
+import ./rules/fall { drop_needed }
+import ./rules/plan { Plan }
+import ./rules/problems { Problem }
+import ./words { flow, liters, meters }
+
+pub fn headline(plan: Plan, problem: Problem) -> Text {
+  eave = plan.faces[problem.face].name
+  match problem.trouble {
+    :overflows(_) => "{eave}: the gutter overflows"
+    :no_outlet(_) => "{eave}: a stretch has no downspout"
+    :too_flat(_) => "{eave}: a stretch is too flat"
+    :backs_up(spout) => "{spout.spout.downspout.label()} backs up"
+    :soaks(spout, paving) => "{spout.downspout.label()} soaks {paving.name}"
+    :drips_on(paving) => "{eave} drips on {paving.name}"
+    :blocks(spout, opening) => {
+      "{spout.downspout.label()} passes in front of a {opening.label().lower_ascii()}"
+    }
+  }
+}
+
+pub fn explanation(plan: Plan, problem: Problem) -> Text {
+  settings = plan.settings
+  match problem.trouble {
+    :overflows(it) => {
+      "It gets {flow(it.load)} and holds {liters(it.capacity)}, so {flow(it.overflow)} goes over the edge."
+    }
+    :no_outlet(it) => "{meters(it.stretch.length())} of gutter has nowhere to drain."
+    :too_flat(it) => {
+      needed = drop_needed(it.stretch.length(), settings)
+      "Its {meters(it.stretch.length())} need a drop of {needed} mm, and the fascia has room for {settings.max_drop}."
+    }
+    :backs_up(it) => "It gets {flow(it.load)} and takes {liters(it.load - it.overflow)}."
+    :soaks(..) => "Move it, pipe its water away, or connect it to a drain."
+    :drips_on(_) => "This eave has no gutter."
+    :blocks(..) => "A pipe needs 20 cm of wall beside an opening."
+  }
+}
+
+// What the weather would be called. The limits are only a guide.
+pub table weather(rainfall: Int) -> Str {
+  0         => "Dry"
+  1..=9     => "Steady rain"
+  10..=39   => "Heavy rain"
+  40..=99   => "Downpour"
+  100..=199 => "Cloudburst"
+  else      => "Tropical storm"
+}
