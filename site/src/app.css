@@ -18,4 +18,5 @@ h1 img { width: 28px; height: 28px }
 .drawings { display: grid; grid-template: auto minmax(200px, 1fr) auto / minmax(0, 1fr); min-height: 0 }
 
 .side-panel { overflow-y: auto; border-left: 1px solid var(--border); background: var(--card) }
-.side-panel > :global(*) { padding: 14px 16px; border-bottom: 1px solid var(--border) }
+.side-panel > :global(*) { padding: 14px 16px }
+.side-panel > :global(* + *) { border-top: 1px solid var(--border) }

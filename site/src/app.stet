@@ -5,6 +5,7 @@ import ./commands
 import ./document
 import ./drawing/patterns { Patterns }
 import ./findings { Findings, Rain }
+import ./inspector/inspector { Inspector }
 import ./plot { Plot }
 import ./toolbar { Toolbar }
 
@@ -13,7 +14,7 @@ view Page() {
     <TopBar/>
     <main class="workspace">
       <div class="drawings"><Toolbar/><Plot/></div>
-      <aside class="side-panel"><Rain/><Findings/></aside>
+      <aside class="side-panel"><Rain/><Findings/><Inspector/></aside>
     </main>
     <Patterns/>
     <toasts.ToastList/>

@@ -2,6 +2,7 @@
 import ./rules/fall { drop_needed }
 import ./rules/plan { Plan }
 import ./rules/problems { Problem }
+import ./rules/wiring { Spout }
 import ./words { flow, liters, meters }
 
 pub fn headline(plan: Plan, problem: Problem) -> Text {
@@ -34,6 +35,14 @@ pub fn explanation(plan: Plan, problem: Problem) -> Text {
     :soaks(..) => "Move it, pipe its water away, or connect it to a drain."
     :drips_on(_) => "This eave has no gutter."
     :blocks(..) => "A pipe needs 20 cm of wall beside an opening."
+  }
+}
+
+pub fn destination(plan: Plan, spout: Spout) -> Text {
+  match spout.landing {
+    :drain => "into a drain"
+    :ground => "onto the ground"
+    :roof(strip) => "onto {plan.faces[strip.face].name}"
   }
 }
 

@@ -1,0 +1,125 @@
+import widgets/toasts
+import ../document
+import ../fields { Measure }
+import ../rules/fixtures { Seat, change_part, has_room, place }
+import ../rules/geometry { grid }
+import ../rules/plan { Downspout, Fixture, Id, Lead, Opening, max_lead }
+import ../rules/storm { SpoutFlow }
+import ../wording { destination }
+import ../words
+
+pub view FixtureFields(fixture: Fixture) {
+  fn move_to(seat: Seat) {
+    if not has_room(document.saved, seat, fixture.part, fixture.id) {
+      return toasts.show("That’s within 0.3 m of another downspout or high point.", kind: :warning)
+    }
+
+    document.change(plan => place(edit plan, fixture.id, fixture.part, seat))
+  }
+
+  face = document.plan.face_with(fixture.id) else return
+
+  <p class="whole-row muted">"On {face.name}. Left and right are as you see them from outside."</p>
+  <Measure
+    label="From the left end"
+    amount={fixture.at}
+    unit={:meters}
+    low={grid}
+    high={face.shape.length - grid}
+    on.change={move_to(Seat { face: face.id, at: value })}
+  />
+  if fixture.part is :opening(opening) { <OpeningFields id={fixture.id} opening={opening}/> }
+  if document.storm.spout(fixture.id) is some(flow) {
+    <OutletFields id={fixture.id} downspout={flow.spout.downspout}/>
+    <Sources flow={flow}/>
+  }
+}
+
+view OpeningFields(id: Id, opening: Opening) {
+  fn set(changed: Opening) {
+    document.change(plan => change_part(edit plan, id, :opening(changed)))
+  }
+
+  <Measure
+    label="Width"
+    amount={opening.width}
+    unit={:meters}
+    low={30}
+    high={1000}
+    on.change={set(Opening { ..opening, width: value })}
+  />
+  <Measure
+    label="Above the ground"
+    amount={opening.sill}
+    unit={:meters}
+    low={0}
+    high={2000}
+    on.change={set(Opening { ..opening, sill: value })}
+  />
+  <Measure
+    label="Height"
+    amount={opening.height}
+    unit={:meters}
+    low={30}
+    high={1000}
+    on.change={set(Opening { ..opening, height: value })}
+  />
+}
+
+view OutletFields(id: Id, downspout: Downspout) {
+  fn set(changed: Downspout) {
+    document.change(plan => change_part(edit plan, id, :downspout(changed)))
+  }
+
+  lead = downspout.lead
+
+  <label class="beside-field">
+    <input
+      type="checkbox"
+      role="switch"
+      checked={downspout.is_drained}
+      on.change={set(Downspout { ..downspout, is_drained: checked })}
+    />
+    "Into a drain"
+  </label>
+  if not downspout.is_drained {
+    <Measure
+      label="Piped outward"
+      amount={lead.out}
+      unit={:meters}
+      low={0}
+      high={max_lead}
+      on.change={set(Downspout { ..downspout, lead: Lead { ..lead, out: value } })}
+    />
+    <Measure
+      label="Piped to the right"
+      amount={lead.along}
+      unit={:meters}
+      low={-max_lead}
+      high={max_lead}
+      on.change={set(Downspout { ..downspout, lead: Lead { ..lead, along: value } })}
+    />
+  }
+}
+
+// Where a downspout's water fell as rain, however many roofs it has crossed since.
+view Sources(flow: SpoutFlow) {
+  plan = document.plan
+
+  <div class="whole-row sources">
+    <p>
+      <strong>"{words.flow(flow.load - flow.overflow)} {destination(plan, flow.spout)}"</strong>
+    </p>
+    <ul aria-label="Where it fell">
+      for index, share in flow.shares key index {
+        face = plan.faces.get(index) else continue
+        if share > 0 {
+          <li><span>"From {face.name}"</span><span>{words.flow(share)}</span></li>
+        }
+      }
+      if flow.overflow > 0 {
+        <li><span>"Less what backs up"</span><span>{words.flow(flow.overflow)}</span></li>
+      }
+    </ul>
+  </div>
+}
