@@ -18,7 +18,7 @@ pub fn new_downspout(plan: Plan) -> Part {
   })
 
   var number = 1
-  while taken.has(number) { number += 1 }
+  while taken.has(Id(number)) { number += 1 }
   :downspout(Downspout { number })
 }
 
