@@ -7,13 +7,14 @@ import ./drawing/patterns { Patterns }
 import ./findings { Findings, Rain }
 import ./inspector/inspector { Inspector }
 import ./plot { Plot }
+import ./side_view { SideView }
 import ./toolbar { Toolbar }
 
 view Page() {
   <div class="app" on.keydown={commands.hear(event)}>
     <TopBar/>
     <main class="workspace">
-      <div class="drawings"><Toolbar/><Plot/></div>
+      <div class="drawings"><Toolbar/><Plot/><SideView/></div>
       <aside class="side-panel"><Rain/><Findings/><Inspector/></aside>
     </main>
     <Patterns/>

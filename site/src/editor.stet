@@ -16,7 +16,7 @@ data Hold { drag: Drag, from: Point, subject: Id? = none }
 pub var tool = Tool.select
 pub var selected: Id? = none
 pub var camera = Camera.fitting(document.saved)
-var frame = Frame { width: 900.0, height: 500.0 }
+pub var frame = Frame { width: 900.0, height: 500.0 }
 
 var pointers = gestures.Pointers.new()
 

@@ -1,5 +1,6 @@
 // The sentences that describe a problem.
 import ./rules/fall { drop_needed }
+import ./rules/gutters { Gutter }
 import ./rules/plan { Plan }
 import ./rules/problems { Problem }
 import ./rules/wiring { Spout }
@@ -44,6 +45,16 @@ pub fn destination(plan: Plan, spout: Spout) -> Text {
     :ground => "onto the ground"
     :roof(strip) => "onto {plan.faces[strip.face].name}"
   }
+}
+
+// A gutter is called after what its faces' names share, such as "Main roof", or else its first
+// face.
+pub fn gutter_name(plan: Plan, gutter: Gutter) -> Text {
+  names = gutter.eaves.map(eave => plan.faces[eave.face].name)
+  if names.size == 1 { return names[0] }
+  roof = names[0].cut(',').0
+  if names.all(name => name.cut(',').0 == roof) { return roof }
+  "{names[0]} and {(names.size - 1).with_noun("more eave", "more eaves")}"
 }
 
 // What the weather would be called. The limits are only a guide.

@@ -1,0 +1,145 @@
+// One gutter seen from outside, with its eaves unfolded into a line. Its fall is exaggerated, and
+// the wall below it is squashed.
+import ../rules/brackets { brackets_on, depth_at }
+import ../rules/fall { Stretch }
+import ../rules/gutters { Eave, Gutter, Piece }
+import ../rules/plan { Face, Plan }
+import ../rules/storm { GutterFlow, Storm, StretchFlow }
+import ../words
+import ./picture { hue, hue_of }
+
+const height = 168.0
+const margin = 24.0
+const fascia_top = 24.0
+const fall_room = 34.0
+const wall_top = 70.0
+const ground = 146.0
+
+// A stretch's label needs this many pixels.
+const label_width = 104.0
+
+// Turns the gutter's measurements into pixels.
+data Ruler { gutter: Gutter, width: F64, max_drop: Int }
+
+fn Ruler.across(self, length: Int) -> F64 {
+  F64(length) * (@width - 2.0 * margin) / F64(@gutter.length)
+}
+
+fn Ruler.x(self, face: Size, at: Int) -> F64 {
+  eave =
+    @gutter.eaves.first_where(eave => eave.face == face) else panic("the face is on the gutter")
+  margin + @across(eave.start + at)
+}
+
+fn Ruler.y(self, depth: Int) -> F64 { fascia_top + 6.0 + F64(depth) * fall_room / F64(@max_drop) }
+
+fn wall_y(face: Face, above_ground: Int) -> F64 {
+  ground - (ground - wall_top) * min(1.0, F64(above_ground) / F64(max(face.height, 1)))
+}
+
+pub view Elevation(plan: Plan, storm: Storm, flow: GutterFlow, width: F64) {
+  ruler = Ruler { gutter: flow.gutter, width, max_drop: plan.settings.max_drop }
+
+  <svg
+    class="elevation"
+    viewBox="0 0 {width} {height}"
+    role="img"
+    aria-label="The gutter from outside"
+  >
+    for eave in flow.gutter.eaves key eave.face {
+      <Wall face={plan.faces[eave.face]} eave={eave} ruler={ruler}/>
+    }
+    for i, stretch in flow.stretches key i {
+      <Slope flow={stretch} tint={hue_of(storm, stretch.stretch)} ruler={ruler}/>
+    }
+    for eave in flow.gutter.eaves key eave.face {
+      for bracket in brackets_on(flow.gutter, eave, plan.settings.bracket_spacing) key bracket.at {
+        <circle
+          class="bracket"
+          cx={ruler.x(eave.face, bracket.at)}
+          cy={ruler.y(bracket.depth)}
+          r="1.6"
+        />
+      }
+    }
+    for i, stretch in flow.gutter.stretches key i {
+      <Station plan={plan} storm={storm} stretch={stretch} ruler={ruler}/>
+    }
+  </svg>
+}
+
+view Wall(face: Face, eave: Eave, ruler: Ruler) {
+  (left, width) = (ruler.x(eave.face, 0), ruler.across(eave.length))
+
+  <rect class="wall" x={left} y={wall_top} width={width} height={ground - wall_top}/>
+  <rect class="fascia" x={left} y={fascia_top} width={width} height={wall_top - fascia_top}/>
+  for fixture in face.fixtures {
+    :opening(opening) = fixture.part else continue
+    top = wall_y(face, opening.sill + opening.height)
+    <rect
+      class="opening"
+      class.door={opening.kind == :door}
+      x={ruler.x(eave.face, fixture.at - opening.width / 2)}
+      y={top}
+      width={ruler.across(opening.width)}
+      height={wall_y(face, opening.sill) - top}
+    />
+  }
+  if width > F64(face.name.char_count()) * 6.0 {
+    <text class="eave-name" x={left + width / 2.0} y={ground + 12.0}>{face.name}</text>
+  }
+}
+
+view Slope(flow: StretchFlow, tint: Int, ruler: Ruler) {
+  stretch = flow.stretch
+  pieces = ruler.gutter.pieces(stretch)
+  longest = pieces.max_by(piece => piece.to - piece.from) else return
+
+  <g
+    class="slope tint-{tint}"
+    class.faulty={stretch.fault is not none}
+    class.overflowing={flow.overflow > 0}
+  >
+    <path d={pieces.map(piece => sloping_line(stretch, piece, ruler)).join("")}/>
+    if ruler.across(stretch.length()) >= label_width {
+      middle = ruler.x(longest.face, (longest.from + longest.to) / 2)
+      <text x={middle.clamp(label_width / 2.0, ruler.width - label_width / 2.0)} y="11">
+        {caption(stretch)}
+      </text>
+    }
+  </g>
+}
+
+fn sloping_line(stretch: Stretch, piece: Piece, ruler: Ruler) -> Text {
+  from = ruler.y(depth_at(stretch, piece.start))
+  to = ruler.y(depth_at(stretch, piece.start + piece.to - piece.from))
+  "M{ruler.x(piece.face, piece.from)},{from}L{ruler.x(piece.face, piece.to)},{to}"
+}
+
+fn caption(stretch: Stretch) -> Text {
+  length = words.meters(stretch.length())
+  if stretch.outlet() is none { return "{length}, no outlet" }
+  fall = "{stretch.drop()} mm in {length}"
+  if stretch.start.role.is_outlet() { "← {fall}" } else { "{fall} →" }
+}
+
+// Whatever is at the start of a stretch. The last stretch ends at a stop end, or back at the first.
+view Station(plan: Plan, storm: Storm, stretch: Stretch, ruler: Ruler) {
+  (eave, at) = ruler.gutter.locate(stretch.start.at)
+  (x, y) = (ruler.x(eave.face, at), ruler.y(stretch.start.depth))
+
+  match stretch.start.role {
+    :outlet(id) => if storm.spout(id) is some(flow) {
+      bottom = wall_y(plan.faces[eave.face], flow.spout.mouth_height(plan.faces))
+      <g class="pipe tint-{hue(flow.spout.downspout.number)}">
+        <path d="M{x},{y}V{bottom}"/>
+        <circle cx={x} cy={wall_top + 12.0} r="11"/>
+        <text x={x} y={wall_top + 12.0}>{flow.spout.downspout.label()}</text>
+      </g>
+    }
+    :midway | :high_point(_) => {
+      <path class="peak" class.placed={stretch.start.role != :midway} d="M{x},{y + 2.0}l7,12h-14Z"/>
+    }
+    :end => {}
+  }
+}

@@ -1,0 +1,31 @@
+import test_tabs { BrowserTab, css, open_tab }
+import ./acting { hold }
+
+with test_tabs
+
+fn captions(tab: BrowserTab) -> List<Text> { tab.texts(css(".side-view .slope text")) }
+
+test "the side view starts on the gutter that overflows, and follows a drag" {
+  tab = open_tab("/")
+  expect tab.texts(css(".side-view h2")) == ["Kitchen"]
+  expect captions(tab) == ["17 mm in 5.5 m →"]
+  hold(tab, (1380.0, 100.0), (1380.0, 450.0))
+  expect captions(tab) == ["6 mm in 2.0 m →", "← 12 mm in 4.0 m"]
+}
+
+test "a loop is unfolded, and its short stretches drop as far as the long ones that they meet" {
+  tab = open_tab("/")
+  tab.press_in("Downspout D1", "enter")
+  expect tab.texts(css(".side-view h2")) == ["Main roof"]
+  expect captions(tab)
+    == ["35 mm in 11.6 m →", "← 35 mm in 5.4 m", "35 mm in 5.4 m →", "← 35 mm in 11.6 m"]
+}
+
+test "the gutter is drawn lowest at its downspout" {
+  tab = open_tab("/")
+  brackets = tab.bounding_boxes(css(".side-view .bracket"))
+  pipe = tab.bounding_box(css(".side-view .pipe circle"))
+  lowest = brackets.max_by(box => box.y.sort_key()) else panic("there are brackets")
+  expect brackets.size == 9
+  expect (lowest.x + lowest.width / 2.0).is_near(pipe.x + pipe.width / 2.0, 1.0)
+}
