@@ -107,6 +107,8 @@ fn cut_loop(marks: [Mark], length: Size) -> List<Mark> {
   [Mark { at, role: :midway }] + outlets + [Mark { at: at + length, role: :midway }]
 }
 
+pub fn Gutter.is_on(self, face: Size) -> Bool { @eaves.any(eave => eave.face == face) }
+
 // The eave that a place is on, and how far along it. A corner belongs to the eave that it begins.
 pub fn Gutter.locate(self, place: Size) -> (Eave, Size) {
   at = if @is_loop { place % @length } else { place }

@@ -121,5 +121,5 @@ pub fn Storm.landed(self, exit: Size) -> Int { @accounts.sum(account => account.
 pub fn Storm.spout(self, id: Id) -> SpoutFlow? { @spouts.first_where(flow => flow.spout.id == id) }
 
 pub fn Storm.gutter_of(self, face: Size) -> GutterFlow? {
-  @gutters.first_where(flow => flow.gutter.eaves.any(eave => eave.face == face))
+  @gutters.first_where(flow => flow.gutter.is_on(face))
 }

@@ -1,0 +1,152 @@
+// Looks for one downspout to move or to add that would make a plan better.
+//
+// The search is only a heuristic. Whatever it comes up with has to become a Suggestion, and that
+// type is what keeps it away from the doors and windows.
+import ./catchment { Survey, survey }
+import ./clearance { misses_every_opening, opening_behind }
+import ./fixtures { Seat, new_downspout, place }
+import ./geometry { Point, grid }
+import ./gutters { Gutter }
+import ./plan { Downspout, Id, Part, Plan }
+import ./problems { Problem, problems_of }
+import ./storm { Storm, surveyed_storm }
+import ./wiring { centiliter }
+
+// How many places along a gutter are tried before the search closes in on the best of them.
+const first_tries = 40
+
+// A new downspout has to be worth this much more than a moved one.
+const cost_of_adding = 2000
+
+// `plan` is the whole plan with the suggestion taken, and `id` is the downspout that it places.
+pub type Suggestion { pub readonly plan: Plan, pub readonly id: Id }
+  claim every face in @plan.faces {
+    every fixture in face.fixtures {
+      fixture.id != @id
+        or misses_every_opening(face.shape.point(fixture.at), face.height, @plan.faces)
+    }
+  }
+
+fn checked(take plan: Plan, id: Id) -> Suggestion? {
+  is_blocking = plan.faces.any(face => face.fixtures.any(fixture => {
+    fixture.id == id
+      and opening_behind(face.shape.point(fixture.at), face.height, plan.faces) is not none
+  }))
+
+  if is_blocking { none } else { Suggestion { plan, id } }
+}
+
+// One downspout, old or new, to try along one gutter.
+pub data Search { id: Id, part: Part, gutter: Gutter, is_new: Bool }
+
+// A suggestion with the problems that it would leave. A lower `cost` is better.
+pub data Advice { suggestion: Suggestion, seat: Seat, is_new: Bool, left: List<Problem>, cost: Int }
+
+// It's worth adding a downspout to a gutter that has a problem, or moving one that's on that gutter
+// or pours into it. One that goes into a drain stays there, unless it's in the way.
+pub fn searches(plan: Plan, storm: Storm) -> List<Search> {
+  problems = problems_of(plan, storm)
+  troubled = storm.gutters
+    .map(flow => flow.gutter)
+    .filter(gutter => { problems.any(problem => gutter.is_on(problem.face)) })
+
+  var found = troubled.map(gutter => {
+    Search { id: plan.fresh_id(), part: new_downspout(plan), gutter, is_new: true }
+  })
+
+  for flow in storm.spouts {
+    spout = flow.spout
+    is_involved = troubled.any(gutter => {
+      gutter.is_on(spout.face) or spout.landing is :roof(strip) and gutter.is_on(strip.face)
+    })
+
+    is_in_the_way = problems.any(it => it.trouble is :blocks(other, _) and other.id == spout.id)
+    if not is_involved or spout.downspout.is_drained and not is_in_the_way { continue }
+
+    // Its drain and its pipe stay behind, since there may be no room for them in the new place.
+    part = Part.downspout(Downspout { number: spout.downspout.number })
+    gutter = storm.gutter_of(spout.face)?.gutter else panic("a downspout is on a gutter")
+    found.push(Search { id: spout.id, part, gutter, is_new: false })
+  }
+
+  found
+}
+
+// The best place that a search finds, or none if that's no better than the plan as it is.
+pub fn best_advice(plan: Plan, search: Search) -> Advice? {
+  roofs = survey(plan.faces)
+  seats = clear_seats(plan, search.gutter)
+  stride = max(1, seats.size / first_tries)
+  var spread = List<Seat>()
+  for index, seat in seats {
+    if index % stride == 0 or corner_distance(plan, seat) <= 2 * grid { spread.push(seat) }
+  }
+
+  rough = try cheapest(plan, roofs, search, spread)
+  middle = seats.find(rough.seat) else panic("it was chosen from these")
+  nearby = seats[max(0, middle - stride)..min(seats.size, middle + stride + 1)]
+  best = try cheapest(plan, roofs, search, nearby)
+  if harm(best.left) < harm(problems_of(plan, surveyed_storm(plan, roofs))) { best } else { none }
+}
+
+// Leaving out the places in front of openings first means that a narrow gap isn't stepped over.
+fn clear_seats(plan: Plan, gutter: Gutter) -> List<Seat> {
+  var seats = List<Seat>()
+  for eave in gutter.eaves {
+    face = plan.faces[eave.face]
+    for at in grid..eave.length by grid {
+      if opening_behind(face.shape.point(at), face.height, plan.faces) is none {
+        seats.push(Seat { face: face.id, at })
+      }
+    }
+  }
+
+  seats
+}
+
+fn cheapest(plan: Plan, roofs: Survey, search: Search, seats: [Seat]) -> Advice? {
+  tried = seats.filter_map(seat => try_seat(plan, roofs, search, seat))
+  tried.min_by(advice => advice.cost)
+}
+
+fn try_seat(before: Plan, roofs: Survey, search: Search, seat: Seat) -> Advice? {
+  var plan = before
+  if not place(edit plan, search.id, search.part, seat) { return none }
+  storm = surveyed_storm(plan, roofs)
+  left = problems_of(plan, storm)
+
+  // Among places that mend as much, it prefers room to spare, and then a pipe near a corner.
+  taste = fullness(storm) + min(corner_distance(plan, seat), 200) / grid
+  cost = harm(left) * 100 + taste + if search.is_new { cost_of_adding } else { 0 }
+  Advice { suggestion: try checked(plan, search.id), seat, is_new: search.is_new, left, cost }
+}
+
+// Water over the edge is the worst of the problems, and more of it is worse.
+fn harm(problems: [Problem]) -> Int {
+  problems.sum(problem => match problem.trouble {
+    :overflows(flow) => 100 + 4 * flow.overflow / centiliter
+    :no_outlet(flow) => 300 + 4 * flow.overflow / centiliter
+    :backs_up(flow) => 100 + 4 * flow.overflow / centiliter
+    :too_flat(flow) => 50 + flow.stretch.length() / 100
+    :blocks(..) => 80
+    :soaks(..) | :drips_on(_) => 50
+  })
+}
+
+// The sum, over the gutters, of how many percent full each one's fullest stretch is.
+fn fullness(storm: Storm) -> Int {
+  storm.gutters.sum(gutter => {
+    drained = gutter.stretches.filter(flow => flow.capacity > 0)
+    drained.map(flow => min(100, flow.load * 100 / flow.capacity)).max() else 0
+  })
+}
+
+fn corner_distance(plan: Plan, seat: Seat) -> Int {
+  face = plan.face(seat.face) else panic("a seat is on a face")
+  min(seat.at, face.shape.length - seat.at)
+}
+
+pub fn Advice.point(self) -> Point {
+  face = @suggestion.plan.face(@seat.face) else panic("a seat is on a face")
+  face.shape.point(@seat.at)
+}

@@ -1,0 +1,56 @@
+import ./examples { Example }
+import ./plan { Face }
+import ./roofs { remove }
+import ./samples { FaceRecipe, downspout, fitted, generated_plan, lean_to, plan_of, window }
+import ./storm { storm_over }
+
+fn advice_for(plan: Plan) -> List<Advice> {
+  found = searches(plan, storm_over(plan)).filter_map(search => best_advice(plan, search))
+  found.sorted_by(advice => advice.cost)
+}
+
+test "taking the best advice each time mends an example" (example: Example) {
+  var plan = example.plan()
+  for _ in 0..5 { plan = advice_for(plan).first()?.suggestion.plan else break }
+  expect problems_of(plan, storm_over(plan)).is_empty()
+}
+
+test "the one gap in a wall of glass is found" {
+  wall = fitted(lean_to(1, 0, 0, 2000, 100, 250), [window(2, 460, 920), window(3, 1480, 1040)])
+  expect advice_for(plan_of([wall])).map(advice => advice.seat.at) == [940]
+}
+
+test "nothing is suggested if every place is in front of a window" {
+  wall = fitted(lean_to(1, 0, 0, 600, 100, 250), [window(2, 300, 600)])
+  expect advice_for(plan_of([wall])).is_empty()
+}
+
+test "an overflow can be mended by moving the downspout above it" {
+  upper = fitted(lean_to(1, 0, 0, 1000, 400, 500), [downspout(3, 100)])
+  lower = fitted(lean_to(2, 0, 200, 300, 200, 250), [downspout(4, 280)])
+  best = advice_for(plan_of([upper, Face { ..lower, capacity: 20 }]))[0]
+  expect best.suggestion.id == 3 and best.seat.at >= 300 and best.left.is_empty()
+}
+
+test "a downspout that's in a drain is only moved out of a window's way" {
+  var face = fitted(lean_to(1, 0, 0, 1000, 400, 250), [downspout(2, 100)])
+  face.fixtures[0].part = :downspout(Downspout { number: 1, is_drained: true })
+  expect advice_for(plan_of([Face { ..face, capacity: 30 }])).map(it => it.is_new) == [true]
+  face.fixtures.push(window(3, 100, 100))
+  expect advice_for(plan_of([face])).map(it => it.is_new) == [false]
+}
+
+test "a suggestion places its downspout where it says, and changes nothing else" (
+  recipes: List<FaceRecipe>,
+) {
+  plan = generated_plan(recipes[..min(recipes.size, 3)])
+  for advice in advice_for(plan) {
+    id = advice.suggestion.id
+    var before = copy plan, after = copy advice.suggestion.plan
+    expect after.face_with(id)?.id == advice.seat.face and after.fixture(id)?.at == advice.seat.at
+    expect not advice.left.any(it => it.trouble is :blocks(spout, _) and spout.id == id)
+    remove(edit before, id)
+    remove(edit after, id)
+    expect before == after
+  }
+}
