@@ -3,6 +3,7 @@ import icons { Icon }
 import ./document
 import ./editor
 import ./fields { Measure }
+import ./offers { Offers }
 import ./rules/plan { Rainfall, max_rainfall }
 import ./rules/problems { Problem }
 import ./wording { explanation, headline, weather }
@@ -63,6 +64,7 @@ pub view Findings() {
       <ol>
         for i, problem in problems key i { <li><Finding problem={problem} number={i + 1}/></li> }
       </ol>
+      <Offers/>
     }
   </section>
 }

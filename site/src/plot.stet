@@ -1,9 +1,10 @@
 // The drawing board: the picture, its handles, and the buttons that zoom it.
 import browser
 import icons { Icon }
+import ./advisor
 import ./commands
 import ./document
-import ./drawing/flags { Flags }
+import ./drawing/flags { Flags, Ghosts }
 import ./drawing/handles { Bodies, Dimensions, Fixtures, Grips }
 import ./drawing/picture { Picture }
 import ./editor
@@ -69,6 +70,7 @@ pub view Plot() {
       if editor.subject is some(id) {
         <Grips plan={plan} storm={storm} selected={id} pixel={pixel}/>
       }
+      <Ghosts offers={advisor.advice else []} letters={advisor.letters} pixel={pixel}/>
       if editor.landing_spot is some(spot) {
         <circle class="landing-spot" cx={spot.x} cy={spot.y} r={11.0 * pixel}/>
       }

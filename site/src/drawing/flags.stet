@@ -1,6 +1,7 @@
-// The numbered flags that tie the list of problems to places on the plan.
+// The numbers and letters that tie the problems and the suggestions to places on the plan.
 import ../rules/plan { Plan }
 import ../rules/problems { Problem }
+import ../rules/suggestions { Advice }
 
 pub view Flags(plan: Plan, problems: List<Problem>, pixel: F64) {
   for i, problem in problems key i {
@@ -21,6 +22,21 @@ pub view Flags(plan: Plan, problems: List<Problem>, pixel: F64) {
       <path d="M{x / 4},{y / 4}L{x},{y}"/>
       <rect x={x - 10} y={y - 10} width="20" height="20" rx="5"/>
       <text x={x} y={y}>"{i + 1}"</text>
+    </g>
+  }
+}
+
+// Where each suggested downspout would hang.
+pub view Ghosts(offers: List<Advice>, letters: List<Text>, pixel: F64) {
+  for i, offer in offers key i {
+    at = offer.point()
+    crowd = offers[..i].count(other => other.point() == at)
+    <g
+      class="ghost-spout"
+      transform="translate({at.x} {at.y}) scale({pixel}) translate({crowd * 20} 0)"
+    >
+      <circle r="12"/>
+      <text>{letters[i]}</text>
     </g>
   }
 }

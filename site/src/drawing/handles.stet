@@ -149,7 +149,11 @@ pub view Grips(plan: Plan, storm: Storm, selected: Id, pixel: F64) {
     // With no pipe, the knob would be hidden under the downspout, so it waits beyond its label.
     shape = plan.faces[spout.face].shape
     gap = if shape.side is :north | :south { 46.0 } else { 84.0 }
-    at = if spout.has_lead() { Dot.at(spout.mouth) } else { beside(shape, spout.at, gap * pixel) }
+    at = if spout.downspout.has_lead() {
+      Dot.at(spout.mouth)
+    } else {
+      beside(shape, spout.at, gap * pixel)
+    }
     <Knob drag={:mouth(spout.id)} at={at} pixel={pixel}/>
   }
 }

@@ -129,5 +129,5 @@ view Outflow(flow: SpoutFlow, plan: Plan) {
     <path class="trail" d={trail}/>
     <path class="current" d={trail}/>
   }
-  if spout.has_lead() { <path class="lead" d={line(spout.top, spout.mouth)}/> }
+  if spout.downspout.has_lead() { <path class="lead" d={line(spout.top, spout.mouth)}/> }
 }

@@ -137,6 +137,8 @@ pub fn Paving.box(self) -> Box {
 
 pub fn Downspout.label(self) -> Text { "D{@number}" }
 
+pub fn Downspout.has_lead(self) -> Bool { not @is_drained and @lead != Lead {} }
+
 pub fn Fixture.label(self) -> Text {
   match @part {
     :downspout(downspout) => "Downspout {downspout.label()}"

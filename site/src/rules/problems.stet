@@ -43,6 +43,14 @@ pub fn Problem.spout(self) -> Id? {
 // Whether water is going over the side of a gutter.
 pub fn Problem.spills(self) -> Bool { @trouble is :overflows(_) | :no_outlet(_) | :backs_up(_) }
 
+pub fn Problem.overflow(self) -> Int {
+  match @trouble {
+    :overflows(flow) | :no_outlet(flow) => flow.overflow
+    :backs_up(flow) => flow.overflow
+    else => 0
+  }
+}
+
 fn gutter_problems(plan: Plan, storm: Storm, gutter: GutterFlow) -> List<Problem> {
   var problems = List<Problem>()
   for flow in gutter.stretches {

@@ -30,8 +30,6 @@ pub data Spout {
   landing: Landing,
 }
 
-pub fn Spout.has_lead(self) -> Bool { not @downspout.is_drained and @downspout.lead != Lead {} }
-
 // How far above the ground the pipe ends. A lower roof may rise as far as the pipe's own eave.
 pub fn Spout.mouth_height(self, faces: [Face]) -> Int {
   :roof(strip) = @landing else return 0

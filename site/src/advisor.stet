@@ -1,0 +1,46 @@
+// Runs the search for suggestions, and keeps what it finds.
+import ./document
+import ./editor
+import ./rules/plan { Plan }
+import ./rules/storm { storm_over }
+import ./rules/suggestions { Advice, best_advice, searches }
+
+pub const letters: List<Text> = ["A", "B", "C"]
+
+data Found { plan: Plan, advice: List<Advice> }
+
+pub var is_open = false
+var found: Found? = none
+
+// Advice is only offered for the very plan that it was found for. It's none until then.
+pub live advice: List<Advice>? = match @found {
+  some(latest) if @is_open and latest.plan == document.plan => some(latest.advice)
+  else => none
+}
+
+pub fn open() { @is_open = true }
+pub fn close() { @is_open = false }
+
+task search {
+  run while @is_open and not editor.is_dragging
+  restart on document.saved
+
+  plan = copy document.saved
+  var offers = List<Advice>()
+  for search in searches(plan, storm_over(plan)) {
+    // The page gets a turn between searches, so it goes on drawing and answering.
+    await sleep(10ms)
+    if best_advice(plan, search) is some(offer) { offers.push(offer) }
+  }
+
+  offers.sort_by(offer => (offer.left.size, offer.cost))
+  offers.truncate(letters.size)
+  @found = Found { plan, advice: offers }
+}
+
+pub fn accept(index: Size) {
+  offer = copy (@advice?.get(index) else return)
+  document.commit(offer.suggestion.plan)
+  editor.select(offer.suggestion.id)
+  if offer.left.is_empty() { close() }
+}

@@ -1,0 +1,92 @@
+// The suggested downspouts, as a list.
+import icons { Icon }
+import ./advisor { letters }
+import ./document
+import ./rules/plan { Plan }
+import ./rules/problems { Problem }
+import ./rules/suggestions { Advice }
+import ./wording { headline }
+import ./words
+
+pub view Offers() {
+  if not advisor.is_open {
+    <button
+      class="primary suggest"
+      on.click={
+        advisor.open()
+        Window.focus("offers")
+      }
+    >
+      <Icon name={icons.lightbulb}/>"Suggest a fix"
+    </button>
+    return
+  }
+
+  <div class="offers" id="offers" tabindex="-1">
+    <header>
+      <h3>"Clear of every door and window"</h3>
+      <button class="ghost small icon" aria-label="Close suggestions" on.click={advisor.close()}>
+        <Icon name={icons.x}/>
+      </button>
+    </header>
+    if advisor.advice is some(offers) {
+      for i, offer in offers key i { <Offer offer={offer} index={i}/> }
+      if offers.is_empty() {
+        <p>"No single downspout helps. Try a larger gutter, a drain, or moving a high point."</p>
+      }
+    } else {
+      <p class="muted"><span class="spinner"></span>" Trying places along the eaves…"</p>
+    }
+  </div>
+}
+
+view Offer(offer: Advice, index: Size) {
+  <div class="offer">
+    <span class="letter">{letters[index]}</span>
+    <div>
+      <strong>{proposal(document.saved, offer)}</strong>
+      <small>{outlook(document.problems, offer)}</small>
+    </div>
+    <button
+      class="small"
+      aria-label="Use suggestion {letters[index]}"
+      on.click={advisor.accept(index)}
+    >
+      "Use"
+    </button>
+  </div>
+}
+
+fn proposal(before: Plan, offer: Advice) -> Text {
+  eave = offer.suggestion.plan.face(offer.seat.face)?.name else ""
+  place = "{eave}, {words.meters(offer.seat.at)} from the left"
+  some(:downspout(moved)) =
+    before.fixture(offer.suggestion.id)?.part else return "Add one on {place}"
+  loss = if moved.is_drained {
+    ", off its drain"
+  } else if moved.has_lead() {
+    ", without its pipe"
+  } else {
+    ""
+  }
+
+  "Move {moved.label()} to {place}{loss}"
+}
+
+fn outlook(before: [Problem], offer: Advice) -> Text {
+  (spilled, still) = (before.sum(it => it.overflow()), offer.left.sum(it => it.overflow()))
+  gain = if still >= spilled {
+    ""
+  } else if still == 0 {
+    "Stops the overflow. "
+  } else {
+    "Cuts the overflow to {words.flow(still)}. "
+  }
+
+  left = offer.left.map(problem => headline(offer.suggestion.plan, problem))
+  match left.size {
+    0 => "{gain}Leaves no problems."
+    1 | 2 => "{gain}Left to mend: {left.join("; ")}."
+    else => "{gain}Leaves {left.size} problems."
+  }
+}
