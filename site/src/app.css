@@ -20,3 +20,8 @@ h1 img { width: 28px; height: 28px }
 .side-panel { overflow-y: auto; border-left: 1px solid var(--border); background: var(--card) }
 .side-panel > :global(*) { padding: 14px 16px }
 .side-panel > :global(* + *) { border-top: 1px solid var(--border) }
+
+.screen { margin: 0; padding: 0 }
+.top-bar :global([role=tablist]) { align-self: stretch; margin: 0; border: 0; box-shadow: none }
+
+@media print { .top-bar { display: none } }

@@ -1,4 +1,5 @@
 import icons { Icon }
+import widgets/tabs
 import widgets/toasts
 import widgets/tooltips
 import ./commands
@@ -7,15 +8,27 @@ import ./drawing/patterns { Patterns }
 import ./findings { Findings, Rain }
 import ./inspector/inspector { Inspector }
 import ./plot { Plot }
+import ./sheet/sheet { Sheet }
 import ./side_view { SideView }
 import ./toolbar { Toolbar }
 
+table Screen | label: Str {
+  plan       | "Plan"
+  sheet      | "Job sheet"
+}
+
+var screen = Screen.plan
+
 view Page() {
-  <div class="app" on.keydown={commands.hear(event)}>
+  <div class="app" on.keydown={commands.hear(event, is_on_plan: @screen == :plan)}>
     <TopBar/>
-    <main class="workspace">
-      <div class="drawings"><Toolbar/><Plot/><SideView/></div>
-      <aside class="side-panel"><Rain/><Findings/><Inspector/></aside>
+    <main>
+      <tabs.Panel id="screens" class="screen">
+        match @screen {
+          :plan => <Workspace/>
+          :sheet => <Sheet/>
+        }
+      </tabs.Panel>
     </main>
     <Patterns/>
     <toasts.ToastList/>
@@ -23,9 +36,25 @@ view Page() {
   </div>
 }
 
+view Workspace() {
+  <div class="workspace">
+    <div class="drawings"><Toolbar/><Plot/><SideView/></div>
+    <aside class="side-panel"><Rain/><Findings/><Inspector/></aside>
+  </div>
+}
+
 view TopBar() {
   <header class="top-bar">
     <h1><img src="/icon.svg" alt=""/><span>"Gutter and Downspout Planner"</span></h1>
+    <tabs.Tabs
+      id="screens"
+      aria-label="Screens"
+      items={Screen.all}
+      selected={@screen}
+      on.select={@screen = value}
+    >
+      view label(tab) { {tab.label} }
+    </tabs.Tabs>
     <div class="actions">
       <button
         class="ghost icon"

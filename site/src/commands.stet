@@ -23,8 +23,10 @@ const synonyms: List<Command<Action>> = [
 
 var listener = shortcuts.Listener()
 
-pub fn hear(event: KeyEvent) {
-  if @listener.press(event, commands + synonyms) is some(action) { run(action) }
+// Away from the plan, a key mustn't delete something that can't be seen.
+pub fn hear(event: KeyEvent, is_on_plan: Bool = true) {
+  active = (commands + synonyms).filter(command => is_on_plan or command.id is :undo | :redo)
+  if @listener.press(event, active) is some(action) { run(action) }
 }
 
 pub fn run(action: Action) {

@@ -2,7 +2,7 @@
 import icons { Icon }
 import ./document
 import ./editor
-import ./fields { Measure }
+import ./measure { Measure }
 import ./offers { Offers }
 import ./rules/plan { Rainfall, max_rainfall }
 import ./rules/problems { Problem }

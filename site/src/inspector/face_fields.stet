@@ -1,5 +1,5 @@
 import ../document
-import ../fields { Measure }
+import ../measure { Measure }
 import ../rules/catchment { open_lengths }
 import ../rules/faces { change_face, set_capacity, set_profile }
 import ../rules/geometry { Side }

@@ -1,6 +1,6 @@
 import widgets/toasts
 import ../document
-import ../fields { Measure }
+import ../measure { Measure }
 import ../rules/fixtures { Seat, change_part, has_room, place }
 import ../rules/geometry { grid }
 import ../rules/plan { Downspout, Fixture, Id, Lead, Opening, max_lead }

@@ -2,7 +2,7 @@
 import icons { Icon }
 import ../document
 import ../editor
-import ../fields { Measure }
+import ../measure { Measure }
 import ../rules/faces { rename }
 import ../rules/geometry { Box }
 import ../rules/plan { Id, Paving, Settings }

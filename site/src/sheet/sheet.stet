@@ -1,0 +1,169 @@
+// The job sheet: everything to take to the shop and up the ladder.
+import icons { Icon }
+import ../camera { Camera, Frame }
+import ../document
+import ../drawing/elevation { Elevation }
+import ../drawing/flags { Flags }
+import ../drawing/handles { Fixtures }
+import ../drawing/picture { Picture }
+import ../measure { Measure }
+import ../rules/plan { Plan }
+import ../rules/storm { GutterFlow, Storm }
+import ../wording { explanation, gutter_name, headline }
+import ../words
+import ./listing { Listing }
+import ./rows { bracket_rows, downspout_rows, shopping_lists, stretch_rows, water_rows }
+
+const drawing_size = Frame { width: 960.0, height: 480.0 }
+
+pub view Sheet() {
+  (plan, storm) = (document.plan, document.storm)
+
+  <article class="sheet">
+    <header>
+      <hgroup>
+        <h2>"Job sheet"</h2>
+        <p>
+          "For {plan.settings.rainfall} mm of rain an hour, and a fall of at least {plan.settings.fall} mm a meter."
+        </p>
+      </hgroup>
+      <button class="primary screen-only" on.click={Window.print()}>
+        <Icon name={icons.printer}/>"Print"
+      </button>
+    </header>
+    if plan.faces.is_empty() {
+      <p class="empty">"Draw a roof on the plan, and its gutters are listed here."</p>
+    } else {
+      <Overview plan={plan} storm={storm}/>
+      <Shopping plan={plan} storm={storm}/>
+      <Water plan={plan} storm={storm}/>
+      for i, flow in storm.gutters key i { <Hanging plan={plan} storm={storm} flow={flow}/> }
+    }
+  </article>
+}
+
+view Overview(plan: Plan, storm: Storm) {
+  camera = Camera.fitting(plan)
+  pixel = camera.pixel(drawing_size)
+
+  <div class="overview" inert={true}>
+    <svg class="plot" viewBox={camera.view_box()}>
+      <Picture plan={plan} storm={storm} pixel={pixel}/>
+      <Flags plan={plan} problems={document.problems} pixel={pixel}/>
+      <Fixtures plan={plan} storm={storm} selected={none} pixel={pixel}/>
+    </svg>
+  </div>
+  if not document.problems.is_empty() {
+    <div class="alert warning">
+      <ol aria-label="Still to mend">
+        for i, problem in document.problems key i {
+          <li><strong>"{headline(plan, problem)}. "</strong>{explanation(plan, problem)}</li>
+        }
+      </ol>
+    </div>
+  }
+}
+
+view Shopping(plan: Plan, storm: Storm) {
+  settings = plan.settings
+
+  <section>
+    <h3>"What to buy"</h3>
+    <div class="stock screen-only">
+      <Measure
+        label="Gutter comes in"
+        amount={settings.gutter_stock}
+        unit={:meters}
+        low={100}
+        high={1200}
+        on.change={document.change(it => it.settings.gutter_stock = value)}
+      />
+      <Measure
+        label="Pipe comes in"
+        amount={settings.pipe_stock}
+        unit={:meters}
+        low={100}
+        high={1200}
+        on.change={document.change(it => it.settings.pipe_stock = value)}
+      />
+      <Measure
+        label="Widest bracket gap"
+        amount={settings.bracket_spacing}
+        unit={:centimeters}
+        low={30}
+        high={120}
+        on.change={document.change(it => it.settings.bracket_spacing = value)}
+      />
+    </div>
+    <div class="side-by-side shopping">
+      for (title, items) in shopping_lists(plan, storm) key title {
+        <Listing
+          label={title}
+          headings={[title, "Buy"]}
+          numbers={["Buy"]}
+          rows={items}
+          is_narrow={true}
+        />
+      }
+    </div>
+    <p class="muted">"Offcuts are reused where they fit. Nothing is added for mistakes."</p>
+  </section>
+}
+
+view Water(plan: Plan, storm: Storm) {
+  if not storm.spouts.is_empty() {
+    <section>
+      <h3>"Downspouts"</h3>
+      <Listing
+        label="Downspouts"
+        headings={["Downspout", "Eave", "From the left", "Pipe", "Carries", "Empties"]}
+        numbers={["From the left", "Pipe", "Carries"]}
+        rows={downspout_rows(plan, storm)}
+      />
+    </section>
+  }
+  <section>
+    <h3>"Where the rain ends up"</h3>
+    <Listing
+      label="Where the rain ends up"
+      headings={["Roof face", "Area", "Catches", "Reaches the ground, in L/s"]}
+      numbers={["Area", "Catches"]}
+      rows={water_rows(plan, storm)}
+    />
+    <p class="muted">"Each figure is rounded by itself, so a sum may be out in its last place."</p>
+  </section>
+}
+
+view Hanging(plan: Plan, storm: Storm, flow: GutterFlow) {
+  name = gutter_name(plan, flow.gutter)
+
+  <section>
+    <h3>"Hanging {name} " <small class="muted">{words.meters(flow.gutter.length)}</small></h3>
+    <div class="side-drawing">
+      <Elevation plan={plan} storm={storm} flow={flow} width={drawing_size.width}/>
+    </div>
+    <Listing
+      label="Stretches of {name}"
+      headings={["From", "To", "Length", "Drop", "Gets", "In this storm"]}
+      numbers={["Length", "Drop", "Gets"]}
+      rows={stretch_rows(plan, storm, flow)}
+    />
+    <p class="muted">
+      "Measure each bracket from the left end of its eave, as you face it, and down from a level line at the eave’s height."
+    </p>
+    <div class="side-by-side">
+      for eave in flow.gutter.eaves key eave.face {
+        <div>
+          <h4>"Brackets on {plan.faces[eave.face].name}"</h4>
+          <Listing
+            label="Brackets on {plan.faces[eave.face].name}"
+            headings={["Along", "Down", "Height"]}
+            numbers={["Along", "Down", "Height"]}
+            rows={bracket_rows(plan, flow.gutter, eave)}
+            is_narrow={true}
+          />
+        </div>
+      }
+    </div>
+  </section>
+}

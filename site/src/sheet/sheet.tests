@@ -1,0 +1,104 @@
+import test_tabs { BrowserTab, css, open_tab }
+import ../acting { enter, open_plan }
+import ../rules/plan { Plan }
+
+with test_tabs
+
+fn open_sheet() -> BrowserTab {
+  tab = open_tab("/")
+  tab.resize(1280, 6000)
+  tab.click("Job sheet")
+  tab
+}
+
+fn rows(tab: BrowserTab, label: Str, columns: Size) -> List<Text> {
+  cells = tab.texts(css("table[aria-label=\"{label}\"] tbody td"))
+  List.filled_by(cells.size / columns, row => cells[row * columns..(row + 1) * columns].join(" | "))
+}
+
+test "the shopping list has each size of gutter, and the pipe" {
+  tab = open_sheet()
+
+  // The sides are 10, 7, 10, 7, 6, 5.6 and 5.6 m. That's nine whole lengths, and pieces of 3, 3,
+  // 2, 2, 2, 1.6 and 1.6 m, which take five more. The brackets are 15 + 11 + 14 + 10 on the main
+  // roof, and 9 on each of the others.
+  expect rows(tab, "Gutter that holds 0.90 L/s", 2) == [
+    "4.0 m lengths, for 51.2 m | 14", "Unions | 9", "Outside corners | 4", "Stop ends | 6",
+    "Outlets | 5", "Brackets | 77",
+  ]
+  expect rows(tab, "Gutter that holds 1.60 L/s", 2)
+    == ["4.0 m lengths, for 2.3 m | 1", "Stop ends | 2", "Outlets | 1", "Brackets | 5"]
+
+  // The pipes are 5.5, 1.67, 0.51, 1.9, 2.5 and 2.5 m.
+  expect rows(tab, "Pipe that takes 2.00 L/s", 2) == [
+    "2.5 m lengths, for 14.6 m | 6",
+    "Couplers | 2",
+    "Bends | 12",
+    "Wall clips | 18",
+    "Shoes | 5",
+    "Drain adapters | 1",
+  ]
+
+  enter(tab, "Gutter comes in", "10")
+  expect rows(tab, "Gutter that holds 0.90 L/s", 2)[..2]
+    == ["10.0 m lengths, for 51.2 m | 7", "Outside corners | 4"]
+}
+
+test "each downspout's place, pipe and water are listed" {
+  expect rows(open_sheet(), "Downspouts", 6)[..4] == [
+    "D1 | Main roof, south | 0.3 m | 5.5 m | 0.73 L/s | into a drain",
+    "D2 | Main roof, east | 1.1 m | 1.7 m | 0.73 L/s | onto Kitchen",
+    "D3 | Kitchen | 5.5 m | 0.5 m | 0.94 L/s | onto Log store",
+    "D4 | Log store | 2.0 m | 1.9 m | 1.14 L/s | onto the ground",
+  ]
+}
+
+test "each face's rain is shown once at the ground" {
+  tab = open_sheet()
+  tab.click("Plan")
+  enter(tab, "Rainfall", "36")
+  tab.click("Job sheet")
+
+  // Now a square meter sheds 0.01 L/s, and nothing overflows.
+  expect rows(tab, "Where the rain ends up", 4) == [
+    "Main roof, south | 22.8 m² | 0.23 L/s | 0.14 by D1, 0.09 by D4",
+    "Main roof, east | 12.3 m² | 0.12 L/s | 0.12 by D4",
+    "Main roof, north | 22.8 m² | 0.23 L/s | 0.09 by D1, 0.14 by D4",
+    "Main roof, west | 12.3 m² | 0.12 L/s | 0.12 by D1",
+    "Kitchen | 22.8 m² | 0.23 L/s | 0.23 by D4",
+    "Log store | 4.6 m² | 0.05 L/s | 0.05 by D4",
+    "Garage, south | 13.4 m² | 0.13 L/s | 0.13 by D5",
+    "Garage, north | 13.4 m² | 0.13 L/s | 0.13 by D6",
+    "All the roofs | 124.3 m² | 1.24 L/s | 1.24 L/s in all",
+  ]
+}
+
+test "a gutter's stretches and brackets are listed from the left" {
+  tab = open_sheet()
+  expect rows(tab, "Stretches of Kitchen", 6) == [
+    "Left end | D3 | 5.5 m | 17 mm | 1.16 L/s | ⚠ Overflows",
+    "Right end | D3 | 0.5 m | 2 mm | 0.04 L/s | 4% full",
+  ]
+
+  // This gets 21.22 m², and its corners leave it 85% of 0.90 L/s.
+  expect rows(tab, "Stretches of Main roof", 6)[0]
+    == "High point at 5.7 m on Main roof, north | D1 | 11.6 m | 35 mm | 0.44 L/s | 57% full"
+
+  brackets = rows(tab, "Brackets on Kitchen", 3)
+  expect brackets[..2] == ["0.10 m | 0 mm | 2900 mm", "0.87 m | 3 mm | 2897 mm"]
+  expect brackets[7..] == ["5.50 m | 17 mm | 2883 mm", "5.90 m | 15 mm | 2885 mm"]
+}
+
+test "Delete does nothing while the plan is out of sight" {
+  tab = open_tab("/")
+  tab.press_in("Kitchen", "enter")
+  tab.click("Job sheet")
+  tab.press("delete")
+  expect tab.is_disabled("Undo")
+}
+
+test "an empty plan's sheet says what to do" {
+  tab = open_plan(Plan.empty())
+  tab.click("Job sheet")
+  expect tab.is_visible("Draw a roof on the plan, and its gutters are listed here.")
+}
