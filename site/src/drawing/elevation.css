@@ -14,6 +14,7 @@ text { fill: var(--foreground); font-size: 12px; text-anchor: middle; dominant-b
 .bracket { fill: white }
 
 .pipe path { stroke: var(--strong); stroke-width: 5 }
+.pipe .lower-roof { stroke: var(--outline); stroke-width: 3 }
 .pipe circle { fill: var(--strong); stroke: white; stroke-width: 1.5 }
 .pipe text { fill: white; font-size: 10px; font-weight: 700 }
 .peak { fill: white; stroke: #33414f; stroke-width: 1.5; stroke-linejoin: round }

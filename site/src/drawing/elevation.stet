@@ -13,22 +13,26 @@ const margin = 24.0
 const fascia_top = 24.0
 const fall_room = 34.0
 const wall_top = 70.0
+const disc_y = 76.0
 const ground = 146.0
 
 // A stretch's label needs this many pixels.
 const label_width = 104.0
 
+// A short gutter isn't stretched to fill the width, or its doors would look like garages.
+const max_pixels_per_centimeter = 0.9
+
 // Turns the gutter's measurements into pixels.
 data Ruler { gutter: Gutter, width: F64, max_drop: Int }
 
 fn Ruler.across(self, length: Int) -> F64 {
-  F64(length) * (@width - 2.0 * margin) / F64(@gutter.length)
+  F64(length) * min((@width - 2.0 * margin) / F64(@gutter.length), max_pixels_per_centimeter)
 }
 
 fn Ruler.x(self, face: Size, at: Int) -> F64 {
   eave =
     @gutter.eaves.first_where(eave => eave.face == face) else panic("the face is on the gutter")
-  margin + @across(eave.start + at)
+  (@width - @across(@gutter.length)) / 2.0 + @across(eave.start + at)
 }
 
 fn Ruler.y(self, depth: Int) -> F64 { fascia_top + 6.0 + F64(depth) * fall_room / F64(@max_drop) }
@@ -133,8 +137,11 @@ view Station(plan: Plan, storm: Storm, stretch: Stretch, ruler: Ruler) {
       bottom = wall_y(plan.faces[eave.face], flow.spout.mouth_height(plan.faces))
       <g class="pipe tint-{hue(flow.spout.downspout.number)}">
         <path d="M{x},{y}V{bottom}"/>
-        <circle cx={x} cy={wall_top + 12.0} r="11"/>
-        <text x={x} y={wall_top + 12.0}>{flow.spout.downspout.label()}</text>
+        if flow.spout.landing is :roof(_) {
+          <path class="lower-roof" d="M{x - 20.0},{bottom + 2.0}h40"/>
+        }
+        <circle cx={x} cy={disc_y} r="11"/>
+        <text x={x} y={disc_y}>{flow.spout.downspout.label()}</text>
       </g>
     }
     :midway | :high_point(_) => {

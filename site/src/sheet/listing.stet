@@ -20,7 +20,10 @@ pub view Listing(
   })
 
   live records = List.filled_by(rows.size, index => Row { id: "{index}", cells: rows[index] })
-  live table = data_table.table(@records, row => row.id, @columns, is_paged: false)
+
+  // One page of all the rows sizes its columns to fit, which a scrolling list doesn't.
+  live query = data_table.Query { page_size: max(rows.size, 1) }
+  live table = data_table.table(@records, row => row.id, @columns, @query)
 
   <data_table.Table table={@table} label={label} cards={not is_narrow} class="listing">
     view cell(row, heading) {

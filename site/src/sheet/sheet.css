@@ -15,7 +15,20 @@ h4 { margin-bottom: 6px; font-size: 0.93rem }
 .side-by-side.shopping { grid-template-columns: repeat(auto-fill, minmax(290px, 1fr)) }
 .side-by-side > :global(*) { break-inside: avoid }
 
-.sheet :global(:is(th, td)) { height: auto; padding-block: 5px }
+.hanging { padding-top: 18px; border-top: 1px solid var(--border) }
+.hanging h3 { grid-column: 1 / -1; font-size: 1.1rem }
+
+@media (min-width: 980px) {
+  .short { grid-template-columns: minmax(0, 1fr) 228px; column-gap: 28px; align-items: start }
+}
+
+@media (min-width: 641px) {
+  .sheet :global(:is(tr, th, td)) { height: auto }
+  .sheet :global(:is(th, td)) { padding-block: 5px }
+}
+
+.brackets :global(:is(tr, th, td)) { height: auto; font-size: 0.93rem }
+.brackets :global(:is(th, td)) { padding: 2px 6px }
 
 @media print {
   .sheet { display: block; padding: 0; print-color-adjust: exact }

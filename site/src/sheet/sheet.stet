@@ -37,6 +37,15 @@ pub view Sheet() {
       <Overview plan={plan} storm={storm}/>
       <Shopping plan={plan} storm={storm}/>
       <Water plan={plan} storm={storm}/>
+      if not storm.gutters.is_empty() {
+        <section>
+          <h3>"Hanging the gutters"</h3>
+          <p class="muted">
+            "Face the wall, and set a level line at the eave’s height. Measure each bracket along from the left end, "
+            "and down from that line. Where an outlet is in the way, set the bracket just beside it."
+          </p>
+        </section>
+      }
       for i, flow in storm.gutters key i { <Hanging plan={plan} storm={storm} flow={flow}/> }
     }
   </article>
@@ -134,29 +143,35 @@ view Water(plan: Plan, storm: Storm) {
   </section>
 }
 
+// A gutter on one eave has room for its brackets beside it.
 view Hanging(plan: Plan, storm: Storm, flow: GutterFlow) {
-  name = gutter_name(plan, flow.gutter)
+  (name, is_short) = (gutter_name(plan, flow.gutter), flow.gutter.eaves.size == 1)
 
-  <section>
-    <h3>"Hanging {name} " <small class="muted">{words.meters(flow.gutter.length)}</small></h3>
-    <div class="side-drawing">
-      <Elevation plan={plan} storm={storm} flow={flow} width={drawing_size.width}/>
+  <section class="hanging" class.short={is_short}>
+    <h3>{name} " " <small class="muted">"{words.meters(flow.gutter.length)} of gutter"</small></h3>
+    <div class="stack">
+      <div class="side-drawing">
+        <Elevation
+          plan={plan}
+          storm={storm}
+          flow={flow}
+          width={if is_short { 700.0 } else { drawing_size.width }}
+        />
+      </div>
+      <Listing
+        label="Stretches of {name}"
+        headings={["From", "To", "Length", "Drop", "Gets", "In this storm"]}
+        numbers={["Length", "Drop", "Gets"]}
+        rows={stretch_rows(plan, storm, flow)}
+      />
     </div>
-    <Listing
-      label="Stretches of {name}"
-      headings={["From", "To", "Length", "Drop", "Gets", "In this storm"]}
-      numbers={["Length", "Drop", "Gets"]}
-      rows={stretch_rows(plan, storm, flow)}
-    />
-    <p class="muted">
-      "Measure each bracket from the left end of its eave, as you face it, and down from a level line at the eave’s height."
-    </p>
     <div class="side-by-side">
       for eave in flow.gutter.eaves key eave.face {
-        <div>
-          <h4>"Brackets on {plan.faces[eave.face].name}"</h4>
+        title = "Brackets on {plan.faces[eave.face].name}"
+        <div class="brackets">
+          <h4>{title}</h4>
           <Listing
-            label="Brackets on {plan.faces[eave.face].name}"
+            label={title}
             headings={["Along", "Down", "Height"]}
             numbers={["Along", "Down", "Height"]}
             rows={bracket_rows(plan, flow.gutter, eave)}

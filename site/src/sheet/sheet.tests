@@ -6,7 +6,6 @@ with test_tabs
 
 fn open_sheet() -> BrowserTab {
   tab = open_tab("/")
-  tab.resize(1280, 6000)
   tab.click("Job sheet")
   tab
 }
