@@ -5,7 +5,9 @@ import widgets/tooltips
 import ./commands
 import ./document
 import ./drawing/patterns { Patterns }
+import ./file_menu { FileMenu }
 import ./findings { Findings, Rain }
+import ./help { Help }
 import ./inspector/inspector { Inspector }
 import ./plot { Plot }
 import ./sheet/sheet { Sheet }
@@ -56,6 +58,7 @@ view TopBar() {
       view label(tab) { {tab.label} }
     </tabs.Tabs>
     <div class="actions">
+      <FileMenu/>
       <button
         class="ghost icon"
         aria-label="Undo"
@@ -74,6 +77,7 @@ view TopBar() {
       >
         <Icon name={icons.redo_2}/>
       </button>
+      <Help/>
     </div>
   </header>
 }

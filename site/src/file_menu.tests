@@ -1,0 +1,49 @@
+import json
+import test_tabs { css, open_blank_tab, open_tab }
+import ./acting { first_loads, headlines, loads }
+import ./rules/examples { Example }
+
+with test_tabs
+
+test "starting again can be undone" {
+  tab = open_tab("/")
+  tab.click("File")
+  tab.click("New: Empty plot")
+  expect tab.is_visible("Draw a roof, and the rain will find it.")
+  tab.click("Undo")
+  expect loads(tab) == first_loads
+}
+
+test "a plan is saved as a file, and a file is opened" {
+  tab = open_tab("/")
+  tab.click("File")
+  tab.click("Save as a file")
+  expect tab.downloads().map(file => file.text()) == [json.encode(Example.wet_corner.plan())]
+
+  tab.add_file("bungalow.json", "application/json", json.encode(Example.bungalow.plan()).bytes)
+  tab.type("Plan file", "bungalow.json")
+  expect headlines(tab).has("D3 passes in front of a door")
+}
+
+test "a file that isn't a plan changes nothing" {
+  tab = open_tab("/")
+  tab.add_file("notes.json", "application/json", `{"faces": 3}`.bytes)
+  tab.type("Plan file", "notes.json")
+  expect tab.is_visible("That file isn’t a gutter plan, so nothing has changed.")
+  expect loads(tab) == first_loads and tab.is_disabled("Undo")
+}
+
+test "a saved plan that's damaged is reported" {
+  tab = open_blank_tab()
+  tab.store(:local, "gutter-plan", "\{")
+  tab.visit("/")
+  expect tab.is_visible("The plan in this browser couldn’t be read, so this is the example.")
+}
+
+test "the plan can still be worked on when the browser won't save it" {
+  tab = open_tab("/")
+  tab.set_storage_full(true)
+  tab.press_in("Downspout D6", "enter")
+  tab.press("delete")
+  expect tab.count(css("#plot .spout")) == 5 and tab.is_visible(css("[role=alert]"))
+}

@@ -1,0 +1,62 @@
+import icons { Icon }
+import widgets/dialog
+import widgets/shortcuts
+import ./commands
+
+pub view Help() {
+  var is_open = false
+
+  <button class="ghost icon" aria-label="Help" data-tip="Help" on.click={@is_open = true}>
+    <Icon name={icons.circle_question_mark}/>
+  </button>
+  if @is_open {
+    <dialog.Dialog class="help" aria-label="How it works" on.close={@is_open = false}>
+      <header>
+        <h2>"How it works"</h2>
+        <button class="ghost icon" aria-label="Close help" on.click={@is_open = false}>
+          <Icon name={icons.x}/>
+        </button>
+      </header>
+      <div class="parts">
+        <div><Reading/><Assumptions/></div>
+        <div>
+          <h3>"Keys"</h3>
+          <p>
+            "Tab to something on the plan and press Enter to select it. The arrows move it by 10 cm, or 50 with Shift. With a tool chosen, Enter adds its thing."
+          </p>
+          <shortcuts.Sheet commands={commands.commands}/>
+        </div>
+      </div>
+    </dialog.Dialog>
+  }
+}
+
+view Reading() {
+  <h3>"Reading the plan"</h3>
+  <ul>
+    <li>"Each part of a roof has the color of the downspout that its gutter takes it to."</li>
+    <li>
+      "A gutter falls away from each high point. A hollow △ keeps halfway between two downspouts until you drag it, and a solid ▲ stays put."
+    </li>
+    <li>
+      "A gutter turns red where it gets more than it holds, and the rest spills onto whatever is below."
+    </li>
+    <li>
+      "Eaves that meet at the same height share one gutter. For an L-shaped roof, use lean-tos and give them hips and valleys."
+    </li>
+  </ul>
+}
+
+view Assumptions() {
+  <h3>"What it assumes"</h3>
+  <ul>
+    <li>"Rain falls straight down, and the gutters are clean."</li>
+    <li>
+      "A stretch holds the capacity that you enter, or 85% of it if it turns a corner. Use the maker’s figure if you can."
+    </li>
+    <li>"The eaves and the ground are level, and water splashes 50 cm from an outlet."</li>
+    <li>
+      "The rainfall to plan for is the worst few minutes of a storm. Your local building code has that figure."
+    </li>
+  </ul>
+}
