@@ -7,7 +7,7 @@ with test_tabs
 
 test "the example's two problems are listed, and flagged on the plan" {
   tab = open_tab("/")
-  expect headlines(tab) == ["Kitchen: the gutter overflows", "D5 soaks Drive"]
+  expect headlines(tab) == ["Kitchen overflows its gutter", "D5 soaks Drive"]
   expect tab.texts(css(".flag")) == ["1", "2"]
 
   // The stretch gets 35 + 20.9 m² of the house's 124.28.
@@ -53,9 +53,9 @@ test "each other kind of problem has its own words" {
   plan.settings.downspout_capacity = 50
   plan.pavings.push(Paving { id: 6, name: "Steps", left: 0, top: 600, right: 100, bottom: 700 })
   expect open_plan(plan).texts(css(".finding strong, .finding small")) == [
-    "Face 1: a stretch is too flat",
+    "Face 1 has a stretch that’s too flat",
     "Its 20.0 m need a drop of 60 mm, and the fascia has room for 50.",
-    "Face 1: a stretch has no downspout",
+    "Face 1 has a stretch with no downspout",
     "1.0 m of gutter has nowhere to drain.",
     "D2 backs up",
     "It gets 0.63 L/s and takes 0.50.",

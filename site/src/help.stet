@@ -22,7 +22,7 @@ pub view Help() {
         <div>
           <h3>"Keys"</h3>
           <p>
-            "Tab to something on the plan and press Enter to select it. The arrows move it by 10 cm, or 50 with Shift. With a tool chosen, Enter adds its thing."
+            "Tab to something on the plan and press Enter to select it. The arrows move it by 10 cm, or 50 with Shift. With a tool chosen, Enter adds to the middle of the view, or to the selected roof."
           </p>
           <shortcuts.Sheet commands={commands.commands}/>
         </div>
@@ -34,12 +34,12 @@ pub view Help() {
 view Reading() {
   <h3>"Reading the plan"</h3>
   <ul>
-    <li>"Each part of a roof has the color of the downspout that its gutter takes it to."</li>
+    <li>"Each part of a roof has the color of the downspout that drains it."</li>
     <li>
       "A gutter falls away from each high point. A hollow △ keeps halfway between two downspouts until you drag it, and a solid ▲ stays put."
     </li>
     <li>
-      "A gutter turns red where it gets more than it holds, and the rest spills onto whatever is below."
+      "A stretch of gutter turns red if it gets more than it holds, and the rest spills onto whatever is below."
     </li>
     <li>
       "Eaves that meet at the same height share one gutter. For an L-shaped roof, use lean-tos and give them hips and valleys."

@@ -58,8 +58,7 @@ view Offer(offer: Advice, index: Size) {
 }
 
 fn proposal(before: Plan, offer: Advice) -> Text {
-  eave = offer.suggestion.plan.face(offer.seat.face)?.name else ""
-  place = "{eave}, {words.meters(offer.seat.at)} from the left"
+  place = "{offer.face().name}, {words.meters(offer.seat.at)} from the left"
   some(:downspout(moved)) =
     before.fixture(offer.suggestion.id)?.part else return "Add one on {place}"
   loss = if moved.is_drained {

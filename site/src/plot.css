@@ -22,3 +22,8 @@
   font-size: 0.93rem;
   pointer-events: none;
 }
+
+@media (max-width: 760px) {
+  .hint { inset: 6px 6px auto; max-width: none; padding: 3px 8px; font-size: 0.85rem }
+  .zoom { right: 6px; bottom: 6px }
+}

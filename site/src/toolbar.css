@@ -20,3 +20,14 @@ button[aria-pressed=true] { background: var(--primary); color: var(--primary-for
   stroke-linecap: round;
   stroke-linejoin: round;
 }
+
+/* Where the names don't fit in a row, they go under the icons. */
+@media (max-width: 1220px) {
+  .toolbar { padding: 4px }
+  button { flex: 1 0 auto; flex-direction: column; gap: 1px; height: auto; padding: 4px 6px; font-size: 0.8rem }
+  .starts-group { margin-left: 0 }
+}
+
+@media (max-width: 560px) {
+  .toolbar { display: grid; grid-template-columns: repeat(5, 1fr) }
+}

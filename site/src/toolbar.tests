@@ -49,7 +49,8 @@ test "a downspout isn't hung on top of another" {
 
 test "a roof and its downspout can be added with the keyboard alone" {
   tab = open_plan(Plan.empty())
-  for key in ["l", "enter", "d", "enter"] { tab.press_in("Roof plan", key) }
+  for key in ["l", "enter"] { tab.press_in("Roof plan", key) }
+  for key in ["d", "enter"] { tab.press_in("Roof 1", key) }
   expect loads(tab) == "0.25"
 }
 

@@ -9,9 +9,9 @@ import ./words { flow, liters, meters }
 pub fn headline(plan: Plan, problem: Problem) -> Text {
   eave = plan.faces[problem.face].name
   match problem.trouble {
-    :overflows(_) => "{eave}: the gutter overflows"
-    :no_outlet(_) => "{eave}: a stretch has no downspout"
-    :too_flat(_) => "{eave}: a stretch is too flat"
+    :overflows(_) => "{eave} overflows its gutter"
+    :no_outlet(_) => "{eave} has a stretch with no downspout"
+    :too_flat(_) => "{eave} has a stretch that’s too flat"
     :backs_up(spout) => "{spout.spout.downspout.label()} backs up"
     :soaks(spout, paving) => "{spout.downspout.label()} soaks {paving.name}"
     :drips_on(paving) => "{eave} drips on {paving.name}"

@@ -1,18 +1,20 @@
 // The numbers and letters that tie the problems and the suggestions to places on the plan.
+import ../rules/geometry { Point }
 import ../rules/plan { Plan }
 import ../rules/problems { Problem }
 import ../rules/suggestions { Advice }
 
 pub view Flags(plan: Plan, problems: List<Problem>, pixel: F64) {
   for i, problem in problems key i {
-    side = plan.faces.get(problem.face)?.shape.side else continue
+    shape = plan.faces.get(problem.face)?.shape else continue
 
-    // A flag stands out from the eave and to one side, clear of a downspout's label. Flags for one
-    // place stand in a row.
-    crowd = problems[..i].count(other => other.point == problem.point)
-    (out, along) = (52, -26 - 24 * crowd)
-    x = side.out.x * out + side.along.x * along
-    y = side.out.y * out + side.along.y * along
+    // A flag stands out from the eave and toward its middle, clear of a downspout's label. Flags
+    // for one place stand in a row.
+    crowd = problems[..i].count(other => is_near(other.point, problem.point, pixel))
+    inward = if shape.along(problem.point) * 2 < shape.length { 1 } else { -1 }
+    Point { x, y } = Point { x: 0, y: 0 }
+      .moved(shape.side.out, 52)
+      .moved(shape.side.along, inward * (26 + 24 * crowd))
     at = problem.point
     <g
       class="flag"
@@ -26,17 +28,20 @@ pub view Flags(plan: Plan, problems: List<Problem>, pixel: F64) {
   }
 }
 
-// Where each suggested downspout would hang.
+// Where each suggested downspout would hang. One that would hide another steps up the roof, so
+// that it's still true to its place along the eave.
 pub view Ghosts(offers: List<Advice>, letters: List<Text>, pixel: F64) {
   for i, offer in offers key i {
     at = offer.point()
-    crowd = offers[..i].count(other => other.point() == at)
-    <g
-      class="ghost-spout"
-      transform="translate({at.x} {at.y}) scale({pixel}) translate({crowd * 20} 0)"
-    >
-      <circle r="12"/>
-      <text>{letters[i]}</text>
+    step = -26 * offers[..i].count(other => is_near(other.point(), at, pixel))
+    out = offer.face().shape.side.out
+    <g class="ghost-spout" transform="translate({at.x} {at.y}) scale({pixel})">
+      <circle cx={out.x * step} cy={out.y * step} r="12"/>
+      <text x={out.x * step} y={out.y * step}>{letters[i]}</text>
     </g>
   }
+}
+
+fn is_near(a: Point, b: Point, pixel: F64) -> Bool {
+  F64(a.x - b.x).hypot(F64(a.y - b.y)) < 20.0 * pixel
 }

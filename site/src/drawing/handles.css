@@ -14,6 +14,7 @@ text { text-anchor: middle; dominant-baseline: central }
 .peak { fill: white; stroke: #33414f; stroke-width: 1.75; stroke-linejoin: round }
 .peak.placed { fill: #33414f; stroke: white }
 
+.grate { fill: #5d6a76; stroke: white; stroke-width: 1.5; stroke-dasharray: 3 2 }
 .disc { fill: var(--strong); stroke: white; stroke-width: 2 }
 .spout > text { fill: white; font-size: 11px; font-weight: 700 }
 .load { pointer-events: none }
@@ -39,3 +40,5 @@ text { text-anchor: middle; dominant-baseline: central }
   font-size: 13px;
   font-weight: 650;
 }
+
+@media screen and (max-width: 760px) { .load { display: none } }

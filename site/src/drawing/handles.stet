@@ -21,6 +21,8 @@ view Handle(drag: Drag, label: Str, is_selected: Bool, children: view()) {
     aria-pressed={is_selected}
     on.pointerdown={editor.aim_at(drag)}
     on.keydown.enter={
+      // With a tool chosen, Enter is the tool's.
+      if editor.tool != :select { return }
       event.stop_propagation()
       editor.activate(drag)
     }
@@ -107,7 +109,9 @@ view Peak(is_placed: Bool) {
 }
 
 view SpoutMark(flow: SpoutFlow, face: Face) {
-  out = face.shape.side.out
+  // The label steps back over its own roof if it would hide the water on a lower one.
+  side = face.shape.side
+  out = if flow.spout.landing is :roof(_) { side.out.reversed() } else { side.out }
 
   <g class="spout tint-{hue(flow.spout.downspout.number)}">
     <circle class="halo" r="18"/>
@@ -115,6 +119,9 @@ view SpoutMark(flow: SpoutFlow, face: Face) {
       <rect x="-28" y="-9" width="56" height="18" rx="9"/>
       <text>{words.flow(flow.load)}</text>
     </g>
+    if flow.spout.landing is :drain {
+      <rect class="grate" x="-15" y="-15" width="30" height="30" rx="4"/>
+    }
     <circle class="disc" r="12.5"/>
     <text>{flow.spout.downspout.label()}</text>
   </g>

@@ -92,14 +92,19 @@ pub fn stream(shape: Shape, piece: Piece, steps: [StepFlow], capacity: Int, widt
   (near + far.reversed()).join(" ")
 }
 
-// Short lines out from the eave, wherever water falls over its edge.
-pub fn spills(shape: Shape, steps: [StepFlow], from: F64, to: F64) -> Text {
-  var path = ""
+// Lines out from the eave, up to `length` pixels long, wherever water falls over its edge.
+pub fn spills(shape: Shape, steps: [StepFlow], length: F64, pixel: F64) -> Text {
+  var path = "", next = 0.0
   for index, step in steps {
-    if step.spilled == 0 { continue }
     along = index * grid + grid / 2
-    stagger = (to - from) * F64(index * 7 % 5) / 12.0
-    path += "M{beside(shape, along, from).text()}L{beside(shape, along, to - stagger).text()}"
+    if step.spilled == 0 or F64(along) < next { continue }
+
+    // The lines are kept apart at any zoom, and start unevenly so that their drops aren't in step.
+    next = F64(along) + 6.0 * pixel
+    stagger = F64(index * index % 7)
+    (from, to) =
+      (beside(shape, along, stagger * pixel), beside(shape, along, (length - stagger) * pixel))
+    path += "M{from.text()}L{to.text()}"
   }
 
   path

@@ -3,7 +3,7 @@
 // Its coordinates are the plan's centimeters, and `pixel` is how many of those a screen pixel is.
 import ../rules/catchment { stacking_order }
 import ../rules/fall { Stretch }
-import ../rules/geometry { Point, grid }
+import ../rules/geometry { Box, Point, grid }
 import ../rules/gutters { Piece }
 import ../rules/plan { Face, Paving, Plan }
 import ../rules/problems { splash_radius }
@@ -11,6 +11,11 @@ import ../rules/storm { SpoutFlow, Storm, StretchFlow }
 import ./outlines { catchment_of, course, line, middle, points, rain_streaks, spills, stream }
 
 const gutter_pixels = 9.0
+
+// The room that a name needs, with enough above and below it to clear the gutters.
+const letter_pixels = 7.0
+const line_pixels = 44.0
+
 const hue_count = 8
 
 // Each downspout has a color, which is also given to the roof that drains to it.
@@ -32,13 +37,13 @@ pub fn pieces_on(storm: Storm, face: Size) -> List<(Piece, StretchFlow)> {
 
 pub view Picture(plan: Plan, storm: Storm, pixel: F64) {
   <g class="picture" class.dry={plan.settings.rainfall == 0} style.font-size="{12.0 * pixel}px">
-    for paving in plan.pavings { <Paved paving={paving}/> }
+    for paving in plan.pavings { <Paved paving={paving} pixel={pixel}/> }
     for flow in storm.spouts key flow.spout.id {
       if flow.spout.landing is :ground and flow.load > 0 { <Splash at={flow.spout.mouth}/> }
     }
     for index in stacking_order(plan.faces) {
       <polygon class="shadow" points={points(shadow_of(plan.faces[index]))}/>
-      <Roof face={plan.faces[index]} pieces={pieces_on(storm, index)} storm={storm}/>
+      <Roof face={plan.faces[index]} pieces={pieces_on(storm, index)} storm={storm} pixel={pixel}/>
     }
     for i, flow in storm.gutters key i {
       <path class="gutter-rim" d={course(plan.faces, flow.gutter)}/>
@@ -59,14 +64,36 @@ fn shadow_of(face: Face) -> List<Point> {
   [left, right, right.moved(cast, length), left.moved(cast, length)]
 }
 
-view Paved(paving: Paving) {
+view Paved(paving: Paving, pixel: F64) {
   box = paving.box()
 
   <polygon class="paving" points={points(box.corners())}/>
   <polygon class="joints" points={points(box.corners())}/>
-  <text class="name" x={(box.left + box.right) / 2} y={box.top + box.height() * 2 / 3}>
-    {paving.name}
-  </text>
+  <Name
+    text={paving.name}
+    at={Point { x: (box.left + box.right) / 2, y: box.top + box.height() * 2 / 3 }}
+    box={box}
+    pixel={pixel}
+  />
+}
+
+// A name goes on two lines if one is too wide for its box, and is left out if that's still so.
+view Name(text: Text, at: Point, box: Box, pixel: F64) {
+  (room, lines) =
+    (F64(box.width()) / pixel / letter_pixels, F64(box.height()) / pixel / line_pixels)
+  (first, rest) = if text.has(',') { text.cut(',') } else { text.cut_last(' ') }
+
+  if F64(text.char_count()) + 6.0 <= room and lines >= 1.0 {
+    <text class="name" x={at.x} y={at.y}>{text}</text>
+  } else if F64(max(first.char_count(), rest?.char_count() else 0)) <= room and lines >= 2.0 {
+    <text class="name" x={at.x} y={at.y}>
+      if rest is some(second) {
+        <tspan dy="-0.55em">{first}</tspan><tspan x={at.x} dy="1.15em">{second.trim()}</tspan>
+      } else {
+        {text}
+      }
+    </text>
+  }
 }
 
 view Splash(at: Point) {
@@ -76,9 +103,12 @@ view Splash(at: Point) {
   </g>
 }
 
-view Roof(face: Face, pieces: List<(Piece, StretchFlow)>, storm: Storm) {
+view Roof(face: Face, pieces: List<(Piece, StretchFlow)>, storm: Storm, pixel: F64) {
   outline = points(face.shape.corners())
-  center = middle(face.shape)
+  box = Box.between(
+    face.shape.point(0),
+    face.shape.point(face.shape.length, up: face.shape.reach()),
+  )
 
   <g class="roof faces-{face.shape.side.name}">
     <polygon class="catchment tint-0" points={outline}/>
@@ -91,7 +121,7 @@ view Roof(face: Face, pieces: List<(Piece, StretchFlow)>, storm: Storm) {
     <polygon class="tiles" points={outline}/>
     <polygon class="shade" points={outline}/>
     <path class="streaks" d={rain_streaks(face.shape)}/>
-    <text class="name" x={center.x} y={center.y}>{face.name}</text>
+    <Name text={face.name} at={middle(face.shape)} box={box} pixel={pixel}/>
   </g>
 }
 
@@ -99,9 +129,9 @@ view Eave(face: Face, index: Size, storm: Storm, pixel: F64) {
   (shape, steps) = (face.shape, storm.steps[index])
 
   if face.has_gutter {
-    <path class="spill" d={spills(shape, steps, 4.0 * pixel, 34.0 * pixel)}/>
+    <path class="spill" d={spills(shape, steps, 36.0, pixel)}/>
   } else {
-    <path class="spill drip" d={spills(shape, steps, 0.0, 14.0 * pixel)}/>
+    <path class="spill drip" d={spills(shape, steps, 20.0, pixel)}/>
   }
   for i, (piece, flow) in pieces_on(storm, index) key i {
     (from, to) = (shape.point(piece.from), shape.point(piece.to))

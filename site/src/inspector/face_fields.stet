@@ -9,12 +9,12 @@ import ../rules/shape { Edge, Shape, max_extent, min_extent }
 import ../words
 
 // Typical figures, for someone who doesn't have the maker's to hand.
-table Profile | label: Str           | capacity: Capacity {
-  mini        | "Mini, 75 mm"        | 40
-  half_round  | "Half-round, 112 mm" | 90
-  square      | "Square, 114 mm"     | 160
-  deep        | "Deep, 115 mm"       | 200
-  large       | "Large, 150 mm"      | 280
+table Profile | label: Str    | capacity: Capacity {
+  mini        | "Mini"        | 40
+  half_round  | "Half-round"  | 90
+  square      | "Square"      | 160
+  deep        | "Deep"        | 200
+  large       | "Extra large" | 280
 }
 
 pub view FaceFields(face: Face) {

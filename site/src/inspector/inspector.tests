@@ -7,7 +7,7 @@ test "a larger gutter stops the overflow, whether it's picked or typed" {
   tab = open_tab("/")
   tab.press_in("Kitchen", "enter")
   expect tab.is_visible("22.8 m² is open to the rain.")
-  tab.type("Typical gutter", "Square, 114 mm")
+  tab.type("Typical gutter", "Square")
   expect tab.value("Gutter capacity") == "1.60" and headlines(tab) == ["D5 soaks Drive"]
   enter(tab, "Gutter capacity", "1,16")
   expect headlines(tab).size == 2 and tab.value("Typical gutter") == ""

@@ -65,23 +65,25 @@ fn wet_corner() -> Plan {
 // One gutter goes all the way round, and the valley pours into its inside corner.
 fn bungalow() -> Plan {
   faces = [
-    face(1, "Front", Shape { ..shape(0, 700, :south, 700, 350, :hip), right: :valley }, [
+    face(1, "Bungalow, front", Shape { ..shape(0, 700, :south, 700, 350, :hip), right: :valley }, [
       downspout(20, 30, 1), window(21, 230), door(22, 520),
     ]),
-    face(2, "Wing, west", Shape { ..shape(700, 700, :west, 400, 350, :hip), left: :valley }, [
+    face(2, "Bungalow, side", Shape { ..shape(700, 700, :west, 400, 350, :hip), left: :valley }, [
       window(23, 210),
     ]),
-    face(3, "Wing, south", shape(700, 1100, :south, 700, 350, :hip), [window(24, 350, width: 240)]),
-    face(4, "East", shape(1400, 1100, :east, 1100, 350, :hip), [
+    face(3, "Bungalow, wing", shape(700, 1100, :south, 700, 350, :hip), [
+      window(24, 350, width: 240),
+    ]),
+    face(4, "Bungalow, east", shape(1400, 1100, :east, 1100, 350, :hip), [
       drained(25, 30, 2), window(26, 300), window(27, 800),
     ]),
-    face(5, "Back", shape(1400, 0, :north, 1400, 350, :hip), [
+    face(5, "Bungalow, back", shape(1400, 0, :north, 1400, 350, :hip), [
       window(28, 250),
       downspout(29, 640, 3),
       door(30, 700, width: 180),
       window(31, 1150),
     ]),
-    face(6, "West", shape(0, 0, :west, 700, 350, :hip), [window(32, 350)]),
+    face(6, "Bungalow, west", shape(0, 0, :west, 700, 350, :hip), [window(32, 350)]),
   ]
 
   Plan {
@@ -90,7 +92,7 @@ fn bungalow() -> Plan {
       Paving { id: 40, name: "Front path", left: 460, top: 700, right: 580, bottom: 1200 },
       Paving { id: 41, name: "Terrace", left: 450, top: -220, right: 950, bottom: 0 },
     ],
-    settings: Settings {},
+    settings: Settings { rainfall: 90 },
   }
 }
 

@@ -7,7 +7,7 @@ import ./clearance { misses_every_opening, opening_behind }
 import ./fixtures { Seat, new_downspout, place }
 import ./geometry { Point, grid }
 import ./gutters { Gutter }
-import ./plan { Downspout, Id, Part, Plan }
+import ./plan { Downspout, Face, Id, Part, Plan }
 import ./problems { Problem, problems_of }
 import ./storm { Storm, surveyed_storm }
 import ./wiring { centiliter }
@@ -146,7 +146,8 @@ fn corner_distance(plan: Plan, seat: Seat) -> Int {
   min(seat.at, face.shape.length - seat.at)
 }
 
-pub fn Advice.point(self) -> Point {
-  face = @suggestion.plan.face(@seat.face) else panic("a seat is on a face")
-  face.shape.point(@seat.at)
+pub fn Advice.face(self) -> Face {
+  @suggestion.plan.face(@seat.face) else panic("a seat is on a face")
 }
+
+pub fn Advice.point(self) -> Point { @face().shape.point(@seat.at) }

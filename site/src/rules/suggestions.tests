@@ -1,5 +1,4 @@
 import ./examples { Example }
-import ./plan { Face }
 import ./roofs { remove }
 import ./samples { FaceRecipe, downspout, fitted, generated_plan, lean_to, plan_of, window }
 import ./storm { storm_over }

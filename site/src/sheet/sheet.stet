@@ -14,7 +14,7 @@ import ../words
 import ./listing { Listing }
 import ./rows { bracket_rows, downspout_rows, shopping_lists, stretch_rows, water_rows }
 
-const drawing_size = Frame { width: 960.0, height: 480.0 }
+const full_width = 960.0
 
 pub view Sheet() {
   (plan, storm) = (document.plan, document.storm)
@@ -52,8 +52,10 @@ pub view Sheet() {
 }
 
 view Overview(plan: Plan, storm: Storm) {
+  var width = min(full_width, F64(Window.size().0))
+
   camera = Camera.fitting(plan)
-  pixel = camera.pixel(drawing_size)
+  pixel = camera.pixel(Frame { width: @width, height: @width / 2.0 })
 
   <div class="overview" inert={true}>
     <svg class="plot" viewBox={camera.view_box()}>
@@ -155,7 +157,7 @@ view Hanging(plan: Plan, storm: Storm, flow: GutterFlow) {
           plan={plan}
           storm={storm}
           flow={flow}
-          width={if is_short { 700.0 } else { drawing_size.width }}
+          width={if is_short { 700.0 } else { full_width }}
         />
       </div>
       <Listing
