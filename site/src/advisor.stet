@@ -7,6 +7,9 @@ import ./rules/suggestions { Advice, best_advice, searches }
 
 pub const letters: List<Text> = ["A", "B", "C"]
 
+// A plan that's full of problems has far more searches than anyone would wait for.
+const enough_searches = 10
+
 data Found { plan: Plan, advice: List<Advice> }
 
 pub var is_open = false
@@ -27,7 +30,9 @@ task search {
 
   plan = copy document.saved
   var offers = List<Advice>()
-  for search in searches(plan, storm_over(plan)) {
+  for index, search in searches(plan, storm_over(plan)) {
+    if index >= enough_searches and offers.size >= letters.size { break }
+
     // The page gets a turn between searches, so it goes on drawing and answering.
     await sleep(10ms)
     if best_advice(plan, search) is some(offer) { offers.push(offer) }

@@ -58,7 +58,9 @@ fn empty_channel(edit reached: List<List<Flow>>, channel: Channel, index: Size, 
         and reached[done][index + 1..].sum() == (old reached)[done][index..].sum()
     }
 
+    // Most channels only ever see water from a source or two.
     var kept = reached[source][index]
+    if kept == 0 { continue }
     if load > channel.capacity {
       share = kept * channel.capacity + carried
       (kept, carried) = (share / load, share % load)

@@ -69,7 +69,7 @@ pub fn searches(plan: Plan, storm: Storm) -> List<Search> {
     found.push(Search { id: spout.id, part, gutter, is_new: false })
   }
 
-  found
+  found.sorted_by(search => search.gutter.eaves[0].face)
 }
 
 // The best place that a search finds, or none if that's no better than the plan as it is.
