@@ -1,5 +1,5 @@
 import test_tabs { css, open_tab }
-import ./acting { enter, first_loads, headlines, loads, open_plan }
+import ./acting { enter, first_loads, headlines, loads, open_plan, saved_plan }
 import ./rules/plan { Face, Paving }
 import ./rules/samples { downspout, fitted, high_point, lean_to, plan_of, window }
 
@@ -64,4 +64,16 @@ test "each other kind of problem has its own words" {
     "Face 5 drips on Steps",
     "This eave has no gutter.",
   ]
+}
+
+test "a slide of the rainfall is saved, as one step to undo" {
+  tab = open_tab("/")
+  slider = tab.bounding_box("Rainfall slider")
+  tab.point_at("Rainfall slider", slider.width / 4.0, slider.height / 2.0)
+  tab.pointer_down()
+  for share in [0.5, 0.75, 1.2] { tab.point_at("Rainfall slider", slider.width * share, 5.0) }
+  tab.pointer_up()
+  expect saved_plan(tab).settings.rainfall == 300
+  tab.click("Undo")
+  expect tab.value("Rainfall") == "75" and tab.is_disabled("Undo")
 }

@@ -42,6 +42,7 @@ test "a suggestion goes in the gap between two windows, and there's none once th
   tab.click("Suggest a fix")
   expect offers(tab)
     == ["Add one on Face 1, 4.2 m from the left", "Stops the overflow. Leaves no problems."]
+  expect (tab.attribute(css(".ghost-spout"), "transform") else "").starts_with("translate(420 0)")
 
   tab.press_in("Window on Face 1, at 2.0 m", "enter")
   enter(tab, "Width", "4.2")

@@ -1,7 +1,7 @@
 import test_tabs { BrowserTab, css }
 import ./acting { click_at, drag, enter, loads, open_plan, saved_plan }
 import ./rules/plan { Face }
-import ./rules/samples { downspout, fitted, lean_to, plan_of }
+import ./rules/samples { downspout, fitted, lean_to, plan_of, window }
 
 with test_tabs
 
@@ -52,4 +52,10 @@ test "a drag still lands under the pointer after a zoom and a pan" {
   drag(tab, (500.0, 150.0), (400.0, 100.0))
   drag(tab, (100.0, 0.0), (250.0, 0.0))
   expect saved_plan(tab).fixtures().map(fixture => fixture.at) == [250, 900]
+}
+
+test "a window is drawn across its own width" {
+  tab = open_plan(plan_of([fitted(roof, [window(1, 300, 120)])]))
+  path = drawn(tab, ".opening .pane", "d")
+  expect path.starts_with("M240.0,") and path.contains("L360.0,")
 }

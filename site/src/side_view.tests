@@ -29,3 +29,14 @@ test "the gutter is drawn lowest at its downspout" {
   expect brackets.size == 9
   expect (lowest.x + lowest.width / 2.0).is_near(pipe.x + pipe.width / 2.0, 1.0)
 }
+
+test "the kitchen's door is drawn to scale on its wall" {
+  tab = open_tab("/")
+  wall = tab.bounding_box(css(".side-view .wall"))
+  door = tab.bounding_box(css(".side-view .door"))
+
+  // The wall is 6 m by 2.9, and the door is 0.9 m by 2.1, and starts 0.85 m along it.
+  expect ((door.x - wall.x) / wall.width * 6.0).is_near(0.85, 0.03)
+  expect (door.width / wall.width * 6.0).is_near(0.9, 0.03)
+  expect (door.height / wall.height * 2.9).is_near(2.1, 0.03)
+}

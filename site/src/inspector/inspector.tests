@@ -94,3 +94,24 @@ test "a steeper fall runs out of fascia" {
   enter(tab, "Room on the fascia", "58")
   expect headlines(tab).size == 2
 }
+
+test "a downspout is moved and piped by its fields" {
+  tab = open_tab("/")
+  tab.press_in("Downspout D5", "enter")
+  enter(tab, "From the left end", "0.8")
+  enter(tab, "Piped outward", "1")
+  enter(tab, "Piped to the right", "-1.2")
+  expect tab.attribute(css("#plot .lead"), "d") == "M-480,560L-595,665"
+  expect headlines(tab) == ["Kitchen overflows its gutter"]
+}
+
+test "a path is resized by its fields, and moved out of the splash by the arrows" {
+  tab = open_tab("/")
+  tab.press_in("Drive", "enter")
+  enter(tab, "North to south", "2")
+  enter(tab, "West to east", "0.5")
+  drive = saved_plan(tab).pavings[0]
+  expect (drive.left, drive.top, drive.right, drive.bottom) == (-540, 560, -490, 760)
+  for _ in 0..2 { tab.press_in("Drive", "shift+down") }
+  expect headlines(tab) == ["Kitchen overflows its gutter"]
+}

@@ -1,6 +1,7 @@
 import test_tabs { BrowserTab, css, open_tab }
 import ../acting { enter, open_plan }
-import ../rules/plan { Plan }
+import ../rules/plan { Downspout, Lead, Plan }
+import ../rules/samples { downspout, fitted, high_point, lean_to, plan_of }
 
 with test_tabs
 
@@ -100,4 +101,21 @@ test "an empty plan's sheet says what to do" {
   tab = open_plan(Plan.empty())
   tab.click("Job sheet")
   expect tab.is_visible("Draw a roof on the plan, and its gutters are listed here.")
+}
+
+test "flagged stretches, and a downspout that backs up, are on the sheet" {
+  face = fitted(lean_to(1, 0, 0, 2200, 300, 250), [downspout(2, 100), high_point(3, 2100)])
+  var plan = plan_of([face])
+  plan.settings.downspout_capacity = 50
+  plan.faces[0].fixtures[0].part = :downspout(Downspout { number: 2, lead: Lead { out: 150 } })
+  tab = open_plan(plan)
+  tab.click("Job sheet")
+  expect rows(tab, "Stretches of Face 1", 6)[1..] == [
+    "High point at 21.0 m on Face 1 | D2 | 20.0 m | 50 mm | 0.60 L/s | ⚠ Too flat",
+    "High point at 21.0 m on Face 1 | Right end | 1.0 m | 0 mm | 0.03 L/s | ⚠ No downspout",
+  ]
+  expect rows(tab, "Downspouts", 6)
+    == ["D2 | Face 1 | 1.0 m | 2.5 m + 1.5 m | 0.50 L/s | onto the ground"]
+  expect rows(tab, "Where the rain ends up", 4)[0]
+    == "Face 1 | 66.0 m² | 0.66 L/s | 0.16 as overflow, 0.50 by D2"
 }
