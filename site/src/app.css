@@ -10,14 +10,38 @@
   background: var(--card);
 }
 
-h1 { display: flex; align-items: center; gap: 10px; margin: 0; font-size: 1.15rem; white-space: nowrap }
+h1 {
+  display: flex;
+  align-items: center;
+  gap: 10px;
+  margin: 0;
+  font-size: 1.15rem;
+  white-space: nowrap;
+}
+
 h1 img { width: 28px; height: 28px }
 .actions { display: flex; gap: 2px; margin-left: auto }
 
-.workspace { display: grid; grid-template-columns: minmax(0, 1fr) 350px; height: calc(100dvh - 52px) }
-.drawings { display: grid; grid-template: auto minmax(200px, 1fr) auto / minmax(0, 1fr); min-height: 0 }
+.workspace {
+  display: grid;
+  grid-template-columns: minmax(0, 1fr) 350px;
+  height: calc(100dvh - 52px);
+}
 
-.side-panel { display: flex; flex-direction: column; min-height: 0; border-left: 1px solid var(--border); background: var(--card) }
+.drawings {
+  display: grid;
+  grid-template: auto minmax(200px, 1fr) auto / minmax(0, 1fr);
+  min-height: 0;
+}
+
+.side-panel {
+  display: flex;
+  flex-direction: column;
+  min-height: 0;
+  border-left: 1px solid var(--border);
+  background: var(--card);
+}
+
 .side-panel > :global(*) { padding: 14px 16px }
 .side-panel > :global(* + *) { border-top: 1px solid var(--border) }
 

@@ -2,7 +2,14 @@ h2 { display: flex; align-items: center; gap: 8px; margin: 0; font-size: 1.05rem
 p { margin: 0 }
 
 .rain { display: grid; grid-template-columns: 1fr 7.5rem; gap: 8px 14px; align-items: center }
-.rain header { grid-column: 1 / -1; display: flex; justify-content: space-between; align-items: center }
+
+.rain header {
+  grid-column: 1 / -1;
+  display: flex;
+  justify-content: space-between;
+  align-items: center;
+}
+
 .rain > :global(label) { font-size: 0; gap: 0 }
 .rain > :global(label > span) { font-size: 1rem }
 

@@ -12,7 +12,14 @@ header { display: flex; align-items: center; justify-content: space-between; mar
 h3 { margin: 0; color: var(--advice); font-size: 0.93rem }
 p { margin: 4px 0 }
 
-.offer { display: grid; grid-template-columns: 20px 1fr auto; gap: 8px; align-items: start; padding: 5px 0 }
+.offer {
+  display: grid;
+  grid-template-columns: 20px 1fr auto;
+  gap: 8px;
+  align-items: start;
+  padding: 5px 0;
+}
+
 strong { font-size: 0.93rem }
 small { display: block; color: var(--muted-foreground); font-size: 0.93rem }
 

@@ -1,6 +1,13 @@
 .side-view { min-height: 204px; border-top: 1px solid var(--border); background: var(--card) }
 
-header { display: flex; align-items: baseline; gap: 10px; padding: 9px 24px 4px; white-space: nowrap }
+header {
+  display: flex;
+  align-items: baseline;
+  gap: 10px;
+  padding: 9px 24px 4px;
+  white-space: nowrap;
+}
+
 h2, p { margin: 0; overflow: hidden; text-overflow: ellipsis }
 h2 { font-size: 1.05rem }
 p { flex: 1; font-size: 0.93rem }

@@ -3,7 +3,20 @@
 
 path { stroke: var(--color); stroke-width: 1.5 }
 rect { fill: var(--color); stroke: white; stroke-width: 1.5 }
-text { fill: var(--text); font-size: 12px; font-weight: 700; text-anchor: middle; dominant-baseline: central }
+
+text {
+  fill: var(--text);
+  font-size: 12px;
+  font-weight: 700;
+  text-anchor: middle;
+  dominant-baseline: central;
+}
 
 .ghost-spout { --text: var(--advice); pointer-events: none }
-.ghost-spout circle { fill: var(--card); stroke: var(--advice); stroke-width: 2.5; stroke-dasharray: 5 2.5 }
+
+.ghost-spout circle {
+  fill: var(--card);
+  stroke: var(--advice);
+  stroke-width: 2.5;
+  stroke-dasharray: 5 2.5;
+}

@@ -15,4 +15,9 @@ h2 { margin: 0 auto 0 0; font-size: 1.05rem }
 .inspector :global(select) { width: 100%; min-width: 0 }
 .inspector :global(.whole-row) { grid-column: 1 / -1 }
 .inspector :global(.beside-field) { align-self: end; padding-bottom: 6px }
-.inspector :global(.thirds) { display: grid; grid-template-columns: repeat(3, minmax(0, 1fr)); gap: 8px }
+
+.inspector :global(.thirds) {
+  display: grid;
+  grid-template-columns: repeat(3, minmax(0, 1fr));
+  gap: 8px;
+}

@@ -1,4 +1,12 @@
-.sheet { display: grid; grid-template-columns: minmax(0, 1fr); gap: 20px; max-width: 1008px; margin: 0 auto; padding: 28px 24px 64px }
+.sheet {
+  display: grid;
+  grid-template-columns: minmax(0, 1fr);
+  gap: 20px;
+  max-width: 1008px;
+  margin: 0 auto;
+  padding: 28px 24px 64px;
+}
+
 header { display: flex; align-items: center; justify-content: space-between; gap: 16px }
 section { display: grid; grid-template-columns: minmax(0, 1fr); gap: 12px; margin-top: 14px }
 h2, h3, h4, p, ol { margin: 0 }
@@ -11,7 +19,14 @@ h4 { margin-bottom: 6px; font-size: 0.93rem }
 .side-drawing > :global(svg) { min-width: 620px }
 
 .stock { display: grid; grid-template-columns: repeat(auto-fill, 150px); gap: 12px }
-.side-by-side { display: grid; grid-template-columns: repeat(auto-fill, minmax(225px, 1fr)); gap: 16px; align-items: start }
+
+.side-by-side {
+  display: grid;
+  grid-template-columns: repeat(auto-fill, minmax(225px, 1fr));
+  gap: 16px;
+  align-items: start;
+}
+
 .side-by-side.shopping { grid-template-columns: repeat(auto-fill, minmax(290px, 1fr)) }
 .side-by-side > :global(*) { break-inside: avoid }
 
