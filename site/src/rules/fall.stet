@@ -48,6 +48,10 @@ pub spec fn slopes_or_is_flagged(stretch: Stretch, settings: Settings) -> Bool {
     or drains(stretch.end, stretch.start, settings)
 }
 
+spec fn is_at(station: Station, mark: Mark) -> Bool {
+  station.at == mark.at and station.role == mark.role
+}
+
 spec fn is_given(station: Station, marks: [Mark]) -> Bool {
   station.role is :midway or marks.has(Mark { at: station.at, role: station.role })
 }
@@ -62,6 +66,11 @@ pub fn lay_out(marks: [Mark], settings: Settings) -> List<Stretch> {
   // An outlet is always one of the downspouts that were given, and is where that one is.
   claim every stretch in result {
     is_given(stretch.start, marks) and is_given(stretch.end, marks)
+  }
+
+  // And no downspout or high point is passed over.
+  claim every mark in marks {
+    any stretch in result { is_at(stretch.start, mark) or is_at(stretch.end, mark) }
   }
 
   // The stretches are the whole gutter, with no gap and no step between one and the next.
@@ -88,10 +97,17 @@ pub fn lay_out(marks: [Mark], settings: Settings) -> List<Stretch> {
 
   divided = with_midways(marks)
   stations = List.filled_by(divided.size, index => station(divided, index, settings))
-  List.filled_by(
-    stations.size - 1,
-    index => stretch(stations[index], stations[index + 1], settings),
-  )
+  stretches = List.filled_by(stations.size - 1, index => {
+    stretch(stations[index], stations[index + 1], settings)
+  })
+
+  // Each mark starts the stretch that has its position, apart from the last, which ends one.
+  prove every index, mark in divided {
+    is_at(stretches[min(index, stretches.size - 1)].start, mark)
+      or is_at(stretches[min(index, stretches.size - 1)].end, mark)
+  }
+
+  stretches
 }
 
 spec fn is_in_order(marks: [Mark]) -> Bool {
@@ -109,6 +125,7 @@ fn with_midways(marks: [Mark]) -> List<Mark> {
   claim result.size >= marks.size and result[0] == marks[0] and result.last() == marks.last()
   claim is_in_order(result) and keeps_outlets_apart(result)
   claim every mark in result { mark.role is :midway or marks.has(mark) }
+  claim every mark in marks { result.has(mark) }
 
   var divided = List<Mark>()
   for index, mark in marks {
@@ -116,6 +133,7 @@ fn with_midways(marks: [Mark]) -> List<Mark> {
     invariant index == 0 or divided[0] == marks[0]
     invariant is_in_order(divided) and keeps_outlets_apart(divided)
     invariant every other in divided { other.role is :midway or marks.has(other) }
+    invariant every done in marks[..index] { divided.has(done) }
 
     if divided.last() is some(previous) and previous.role.is_outlet() and mark.role.is_outlet() {
       at = previous.at + (mark.at - previous.at) / (2 * grid) * grid
