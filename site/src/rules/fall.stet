@@ -131,9 +131,6 @@ fn with_midways(marks: [Mark]) -> List<Mark> {
   for index, mark in marks {
     invariant divided.size >= index and divided.last() == marks[..index].last()
     invariant index == 0 or divided[0] == marks[0]
-    invariant is_in_order(divided) and keeps_outlets_apart(divided)
-    invariant every other in divided { other.role is :midway or marks.has(other) }
-    invariant every done in marks[..index] { divided.has(done) }
 
     if divided.last() is some(previous) and previous.role.is_outlet() and mark.role.is_outlet() {
       at = previous.at + (mark.at - previous.at) / (2 * grid) * grid

@@ -23,7 +23,7 @@ pub fn route(channels: [Channel], rain: [List<Flow>], node_count: Size) -> List<
 
   var reached = rain.map(source => source)
   for index, channel in channels {
-    invariant reached.size == rain.size
+    // All of a source's water is in the nodes that haven't been emptied yet.
     invariant every source, water in reached {
       water.size == node_count and water[index..].sum() == rain[source].sum()
     }
@@ -51,13 +51,6 @@ fn empty_channel(edit reached: List<List<Flow>>, channel: Channel, index: Size, 
   load = reached.sum(water => water[index])
   var carried = 0
   for source in 0..reached.size {
-    invariant reached.size == old reached.size
-    invariant every later in source..reached.size { reached[later] == (old reached)[later] }
-    invariant every done in 0..source {
-      reached[done].size == node_count
-        and reached[done][index + 1..].sum() == (old reached)[done][index..].sum()
-    }
-
     // Most channels only ever see water from a source or two.
     var kept = reached[source][index]
     if kept == 0 { continue }

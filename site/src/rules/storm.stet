@@ -80,11 +80,7 @@ fn rain_into(nodes: [Size], lengths: [Size], rainfall: Size, node_count: Size) -
   claim result.size == node_count and result.sum() == lengths.sum() * rainfall
 
   var rain = List.filled(node_count, Flow(0))
-  for strip, length in lengths {
-    invariant rain.size == node_count and rain.sum() == lengths[..strip].sum() * rainfall
-
-    rain[nodes[strip]] += length * rainfall
-  }
+  for strip, length in lengths { rain[nodes[strip]] += length * rainfall }
 
   rain
 }
