@@ -20,7 +20,10 @@ path { fill: none }
 .name {
   fill: var(--ink);
   font-weight: 550;
-  opacity: 0.85;
+  stroke: light-dark(rgb(255 255 255 / 0.6), rgb(0 0 0 / 0.35));
+  stroke-width: 0.25em;
+  stroke-linejoin: round;
+  paint-order: stroke;
   text-anchor: middle;
   dominant-baseline: middle;
 }

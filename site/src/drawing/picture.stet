@@ -7,7 +7,7 @@ import ../rules/geometry { Box, Point, grid }
 import ../rules/gutters { Piece }
 import ../rules/plan { Face, Paving, Plan }
 import ../rules/problems { splash_radius }
-import ../rules/storm { SpoutFlow, Storm, StretchFlow }
+import ../rules/storm { Storm, StretchFlow }
 import ./outlines { catchment_of, course, line, middle, points, rain_streaks, spills, stream }
 
 const gutter_pixels = 9.0
@@ -43,7 +43,7 @@ pub view Picture(plan: Plan, storm: Storm, pixel: F64) {
     }
     for index in stacking_order(plan.faces) {
       <polygon class="shadow" points={points(shadow_of(plan.faces[index]))}/>
-      <Roof face={plan.faces[index]} pieces={pieces_on(storm, index)} storm={storm} pixel={pixel}/>
+      <Roof face={plan.faces[index]} index={index} storm={storm} pixel={pixel}/>
     }
     for i, flow in storm.gutters key i {
       <path class="gutter-rim" d={course(plan.faces, flow.gutter)}/>
@@ -52,7 +52,10 @@ pub view Picture(plan: Plan, storm: Storm, pixel: F64) {
     for index in stacking_order(plan.faces) {
       <Eave face={plan.faces[index]} index={index} storm={storm} pixel={pixel}/>
     }
-    for flow in storm.spouts key flow.spout.id { <Outflow flow={flow} plan={plan}/> }
+    for flow in storm.spouts key flow.spout.id {
+      spout = flow.spout
+      if spout.downspout.has_lead() { <path class="lead" d={line(spout.top, spout.mouth)}/> }
+    }
   </g>
 }
 
@@ -103,7 +106,7 @@ view Splash(at: Point) {
   </g>
 }
 
-view Roof(face: Face, pieces: List<(Piece, StretchFlow)>, storm: Storm, pixel: F64) {
+view Roof(face: Face, index: Size, storm: Storm, pixel: F64) {
   outline = points(face.shape.corners())
   box = Box.between(
     face.shape.point(0),
@@ -112,7 +115,7 @@ view Roof(face: Face, pieces: List<(Piece, StretchFlow)>, storm: Storm, pixel: F
 
   <g class="roof faces-{face.shape.side.name}">
     <polygon class="catchment tint-0" points={outline}/>
-    for i, (piece, flow) in pieces key i {
+    for i, (piece, flow) in pieces_on(storm, index) key i {
       <polygon
         class="catchment tint-{hue_of(storm, flow.stretch)}"
         points={points(catchment_of(face.shape, piece))}
@@ -121,6 +124,7 @@ view Roof(face: Face, pieces: List<(Piece, StretchFlow)>, storm: Storm, pixel: F
     <polygon class="tiles" points={outline}/>
     <polygon class="shade" points={outline}/>
     <path class="streaks" d={rain_streaks(face.shape)}/>
+    <Trails face={face} index={index} storm={storm}/>
     <Name text={face.name} at={middle(face.shape)} box={box} pixel={pixel}/>
   </g>
 }
@@ -149,15 +153,13 @@ view Eave(face: Face, index: Size, storm: Storm, pixel: F64) {
   }
 }
 
-// The pipe that leads a downspout's water away, and the water's way over the roof below.
-view Outflow(flow: SpoutFlow, plan: Plan) {
-  spout = flow.spout
-
-  if spout.landing is :roof(strip) and flow.load > 0 {
-    lower = plan.faces[strip.face].shape
-    trail = line(spout.mouth, lower.point(strip.index * grid + grid / 2))
+// The way that the downspouts above send their water across a face.
+view Trails(face: Face, index: Size, storm: Storm) {
+  for flow in storm.spouts key flow.spout.id {
+    :roof(strip) = flow.spout.landing else continue
+    if strip.face != index or flow.load == 0 { continue }
+    trail = line(flow.spout.mouth, face.shape.point(strip.index * grid + grid / 2))
     <path class="trail" d={trail}/>
     <path class="current" d={trail}/>
   }
-  if spout.downspout.has_lead() { <path class="lead" d={line(spout.top, spout.mouth)}/> }
 }

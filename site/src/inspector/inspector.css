@@ -6,6 +6,9 @@
   outline: none;
 }
 
+/* With nothing selected, the problems get the room first. */
+.idle { flex-shrink: 100 }
+
 header { display: flex; align-items: center; margin: -4px -6px -4px 0 }
 h2 { margin: 0 auto 0 0; font-size: 1.05rem }
 

@@ -13,7 +13,13 @@ import ./fixture_fields { FixtureFields }
 pub view Inspector() {
   plan = document.plan
 
-  <section class="inspector" aria-label="Details" tabindex="-1" key={editor.subject}>
+  <section
+    class="inspector"
+    class.idle={editor.subject is none}
+    aria-label="Details"
+    tabindex="-1"
+    key={editor.subject}
+  >
     if editor.subject is some(id) and plan.face(id) is some(face) {
       <Heading title="Roof face"/>
       <Name id={id} name={face.name}/>
