@@ -1,6 +1,7 @@
 // Small plans for the tests of the rules.
-import ./geometry { Side }
+import ./geometry { Point, Side }
 import ./plan { Downspout, Face, Fixture, Id, Lead, Opening, Paving, Plan, Settings }
+import ./roofs { RoofKind, add_roof }
 import ./shape { Edge, Shape }
 
 // A rectangle that slopes south. The west end of its eave is at (x, y).
@@ -36,6 +37,20 @@ pub fn hip_roof() -> List<Face> {
     Face { id: index + 1, group: 1, name: side.label, shape, height: 500 }
   })
 }
+
+// An empty plot with roofs that were each dragged out from one corner to the opposite one.
+pub fn drawn(roofs: [(RoofKind, (Int, Int), (Int, Int))]) -> Plan {
+  var plan = Plan.empty()
+  for (kind, from, to) in roofs {
+    _ = add_roof(edit plan, kind, Point { x: from.0, y: from.1 }, Point { x: to.0, y: to.1 })
+  }
+
+  plan
+}
+
+// Two gable roofs of one height. The L's wing runs in under the main roof, and the T's butts on it.
+pub const house_l = drawn([(:gable, (0, 0), (1200, 600)), (:gable, (700, 300), (1200, 950))])
+pub const house_t = drawn([(:gable, (0, 0), (1200, 600)), (:gable, (350, 600), (850, 1200))])
 
 // Generated plans are built from few and small numbers, so that their roofs often touch, overlap
 // and spill onto one another.

@@ -1,6 +1,8 @@
 import ./examples { Example }
 import ./roofs { remove }
-import ./samples { FaceRecipe, downspout, fitted, generated_plan, lean_to, plan_of, window }
+import ./samples {
+  FaceRecipe, downspout, drawn, fitted, generated_plan, house_l, house_t, lean_to, plan_of, window,
+}
 import ./storm { storm_over }
 
 fn advice_for(plan: Plan) -> List<Advice> {
@@ -22,6 +24,38 @@ test "the one gap in a wall of glass is found" {
 test "nothing is suggested if every place is in front of a window" {
   wall = fitted(lean_to(1, 0, 0, 600, 100, 250), [window(2, 300, 600)])
   expect advice_for(plan_of([wall])).is_empty()
+}
+
+test "an L-shaped house is mended without a place indoors ever being offered" {
+  var plan = house_l
+  for _ in 0..4 {
+    offers = advice_for(plan)
+    for offer in offers {
+      expect not (offer.face().name == "Roof 2, west" and offer.seat.at < 300)
+      expect not (offer.face().name == "Roof 1, south" and offer.seat.at >= 700)
+    }
+
+    plan = offers[0].suggestion.plan
+  }
+
+  expect problems_of(plan, storm_over(plan)).is_empty()
+}
+
+test "a T-shaped house's main gutter gets its downspout beside the wing" {
+  offers = advice_for(house_t).filter(offer => offer.face().name == "Roof 1, south")
+  expect offers.size == 1 and offers[0].seat.at is not 350..=840
+}
+
+test "nothing is suggested for a gutter that's wholly under another roof" {
+  var plan = drawn([(:gable, (0, 0), (1200, 600)), (:lean_to, (200, 100), (600, 300))])
+  for _ in 0..2 {
+    offers = advice_for(plan)
+    expect offers.all(offer => offer.face().name != "Roof 2")
+    plan = offers[0].suggestion.plan
+  }
+
+  expect advice_for(plan).is_empty()
+  expect problems_of(plan, storm_over(plan)) is [Problem { trouble: :no_outlet(_), face: 2, .. }]
 }
 
 test "an overflow can be mended by moving the downspout above it" {
