@@ -64,6 +64,18 @@ fn Shape.margins(self, point: Point) -> [Int; 4] {
   [up, @depth - up, along - @left.lean * up, @length - along - @right.lean * up]
 }
 
+// Whether a face is over a spot, in the plan's own coordinates and without the code's help.
+pub spec fn is_under(x: Int, y: Int, shape: Shape) -> Bool {
+  (along, up) = match shape.side {
+    :north => (shape.x - x, y - shape.y)
+    :south => (x - shape.x, shape.y - y)
+    :east => (shape.y - y, shape.x - x)
+    :west => (y - shape.y, x - shape.x)
+  }
+
+  0 <= up <= shape.depth and shape.left.lean * up <= along <= shape.length - shape.right.lean * up
+}
+
 pub fn Shape.contains(self, point: Point) -> Bool { @margins(point).all(margin => margin >= 0) }
 
 // The part of a line that's on the face. The line runs from `start` in a compass direction, and is

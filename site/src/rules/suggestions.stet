@@ -7,6 +7,7 @@ import ./clearance { misses_every_opening, opening_behind }
 import ./fixtures { Seat, new_downspout, place }
 import ./geometry { Point, grid }
 import ./gutters { Gutter }
+import ./indoors { is_indoors }
 import ./plan { Downspout, Face, Id, Part, Plan }
 import ./problems { Problem, problems_of }
 import ./storm { Storm, surveyed_storm }
@@ -24,6 +25,11 @@ pub type Suggestion { pub readonly plan: Plan, pub readonly id: Id }
     every fixture in face.fixtures {
       fixture.id != @id
         or misses_every_opening(face.shape.point(fixture.at), face.height, @plan.faces)
+    }
+  }
+  claim every face in @plan.faces {
+    every fixture in face.fixtures {
+      fixture.id != @id or not is_indoors(face, fixture.at, 0, @plan.faces)
     }
   }
 

@@ -1,0 +1,17 @@
+// Whether a spot is indoors for a downspout. The plan has no walls, so it goes by the roofs.
+import ./plan { Face }
+import ./shape { is_under }
+
+// What "indoors" means, in the plan's own coordinates and without the code's help. Water that's let
+// go `along` an eave and `out` from it falls in the middle of the next grid square. That's beyond
+// the eave, so a face that's over it is always another one.
+pub spec fn is_indoors(own: Face, along: Int, out: Int, faces: [Face]) -> Bool {
+  (x, y) = match own.shape.side {
+    :north => (own.shape.x - along - 5, own.shape.y - out - 5)
+    :south => (own.shape.x + along + 5, own.shape.y + out + 5)
+    :east => (own.shape.x + out + 5, own.shape.y - along - 5)
+    :west => (own.shape.x - out - 5, own.shape.y + along + 5)
+  }
+
+  any other in faces { other.height >= own.height and is_under(x, y, other.shape) }
+}
