@@ -50,6 +50,12 @@ its side, and between 60 cm behind its eave and a meter in front (suggestions.st
 clearance.stet). That the search finds a good place, or any, is only tested. A downspout that you
 drag in front of an opening is allowed, and flagged.
 
+**No suggested downspout comes down indoors.** A spot is indoors for a downspout if it's under another
+face whose eave is as high as the downspout's own, or higher. A downspout comes down at the spot
+where its water would fall with no pipe. It's proved that no suggestion can exist that comes down
+indoors (suggestions.stet, indoors.stet). If no place outdoors helps, nothing is suggested for that
+gutter.
+
 Everything else is only tested: soaked paths, the shopping list, dragging, undo, saving, and what the
 page draws. The page tests compare its figures with answers that were worked out by hand.
 
@@ -61,6 +67,7 @@ It's an aid to planning, and no substitute for a building code or a maker's tabl
   and valleys are at 45° on the plan.
 - Rain falls straight down. Where faces overlap, the one with the higher eave catches it, and water
   only spills onto a face whose eave is lower.
+- The plan can't tell a room from a carport or an overhang, so those count as indoors.
 - A stretch holds the capacity that you enter, whatever its fall, or 85% of it if it turns a corner.
   The rest spills from where it's full. The typical capacities that are offered are rough.
 - The ground is level. An outlet soaks a path that's within 50 cm of it.

@@ -57,18 +57,23 @@ fn length_left(whole: Span, covered: [Span]) -> Size {
   length + whole.to - reached
 }
 
+// Of the faces that count, the one that's on top at a point.
+pub fn top_face(faces: [Face], point: Point, counts: fn(Face) -> Bool) -> Size? {
+  var found: Size? = none
+  for index, face in faces {
+    is_topmost = if found is some(other) { face.height >= faces[other].height } else { true }
+    if counts(face) and is_topmost and face.shape.contains(point) { found = index }
+  }
+
+  found
+}
+
 // The strip that catches water dropped at a point from an eave of this height, or none if the
 // water reaches the ground. It's always on a face with a lower eave, so water can't go in circles.
 pub fn strip_below(faces: [Face], point: Point, height: Int) -> Strip? {
   claim if result is some(strip) { faces[strip.face].height < height }
 
-  var found: Size? = none
-  for index, face in faces {
-    is_topmost = if found is some(other) { face.height >= faces[other].height } else { true }
-    if face.height < height and is_topmost and face.shape.contains(point) { found = index }
-  }
-
-  face = try found
+  face = try top_face(faces, point, it => it.height < height)
   shape = faces[face].shape
   Strip { face, index: strip_at(shape, shape.along(point)) }
 }

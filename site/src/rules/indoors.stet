@@ -1,4 +1,5 @@
 // Whether a spot is indoors for a downspout. The plan has no walls, so it goes by the roofs.
+import ./catchment { drip_point, top_face }
 import ./plan { Face }
 import ./shape { is_under }
 
@@ -14,4 +15,11 @@ pub spec fn is_indoors(own: Face, along: Int, out: Int, faces: [Face]) -> Bool {
   }
 
   any other in faces { other.height >= own.height and is_under(x, y, other.shape) }
+}
+
+// The position of the face that's on top at such a spot, or none if the spot is outdoors.
+pub fn roof_over(own: Face, along: Int, out: Int, faces: [Face]) -> Size? {
+  claim (result is not none) == is_indoors(own, along, out, faces)
+
+  top_face(faces, drip_point(own.shape, along, out: out), other => other.height >= own.height)
 }

@@ -76,7 +76,11 @@ pub spec fn is_under(x: Int, y: Int, shape: Shape) -> Bool {
   0 <= up <= shape.depth and shape.left.lean * up <= along <= shape.length - shape.right.lean * up
 }
 
-pub fn Shape.contains(self, point: Point) -> Bool { @margins(point).all(margin => margin >= 0) }
+pub fn Shape.contains(self, point: Point) -> Bool {
+  claim result == is_under(point.x, point.y, self)
+
+  @margins(point).all(margin => margin >= 0)
+}
 
 // The part of a line that's on the face. The line runs from `start` in a compass direction, and is
 // `length` long.

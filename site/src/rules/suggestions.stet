@@ -1,13 +1,13 @@
 // Looks for one downspout to move or to add that would make a plan better.
 //
 // The search is only a heuristic. Whatever it comes up with has to become a Suggestion, and that
-// type is what keeps it away from the doors and windows.
+// type is what keeps it outdoors, and away from the doors and windows.
 import ./catchment { Survey, survey }
 import ./clearance { misses_every_opening, opening_behind }
 import ./fixtures { Seat, new_downspout, place }
 import ./geometry { Point, grid }
 import ./gutters { Gutter }
-import ./indoors { is_indoors }
+import ./indoors { is_indoors, roof_over }
 import ./plan { Downspout, Face, Id, Part, Plan }
 import ./problems { Problem, problems_of }
 import ./storm { Storm, surveyed_storm }
@@ -34,12 +34,16 @@ pub type Suggestion { pub readonly plan: Plan, pub readonly id: Id }
   }
 
 fn checked(take plan: Plan, id: Id) -> Suggestion? {
-  is_blocking = plan.faces.any(face => face.fixtures.any(fixture => {
-    fixture.id == id
-      and opening_behind(face.shape.point(fixture.at), face.height, plan.faces) is not none
+  is_misplaced = plan.faces.any(face => face.fixtures.any(fixture => {
+    fixture.id == id and not is_clear(face, fixture.at, plan.faces)
   }))
 
-  if is_blocking { none } else { Suggestion { plan, id } }
+  if is_misplaced { none } else { Suggestion { plan, id } }
+}
+
+fn is_clear(face: Face, at: Int, faces: [Face]) -> Bool {
+  opening_behind(face.shape.point(at), face.height, faces) is none
+    and roof_over(face, at, 0, faces) is none
 }
 
 // One downspout, old or new, to try along one gutter.
@@ -95,15 +99,13 @@ pub fn best_advice(plan: Plan, search: Search) -> Advice? {
   if harm(best.left) < harm(problems_of(plan, surveyed_storm(plan, roofs))) { best } else { none }
 }
 
-// Leaving out the places in front of openings first means that a narrow gap isn't stepped over.
+// Leaving out the places that aren't clear first means that a narrow gap isn't stepped over.
 fn clear_seats(plan: Plan, gutter: Gutter) -> List<Seat> {
   var seats = List<Seat>()
   for eave in gutter.eaves {
     face = plan.faces[eave.face]
     for at in grid..eave.length by grid {
-      if opening_behind(face.shape.point(at), face.height, plan.faces) is none {
-        seats.push(Seat { face: face.id, at })
-      }
+      if is_clear(face, at, plan.faces) { seats.push(Seat { face: face.id, at }) }
     }
   }
 

@@ -46,6 +46,12 @@ test "a T-shaped house's main gutter gets its downspout beside the wing" {
   expect offers.size == 1 and offers[0].seat.at is not 350..=840
 }
 
+test "the one place where an eave is open to the sky is found" {
+  covers = [lean_to(2, 0, 100, 940, 300, 500), lean_to(3, 950, 100, 1050, 300, 500)]
+  faces = [lean_to(1, 0, 0, 2000, 100, 250)] + covers.map(it => Face { ..it, has_gutter: false })
+  expect advice_for(plan_of(faces)).map(advice => advice.seat.at) == [940]
+}
+
 test "nothing is suggested for a gutter that's wholly under another roof" {
   var plan = drawn([(:gable, (0, 0), (1200, 600)), (:lean_to, (200, 100), (600, 300))])
   for _ in 0..2 {
