@@ -1,7 +1,9 @@
 import test_tabs { css, open_tab }
-import ./acting { enter, first_loads, headlines, loads, open_plan, saved_plan }
-import ./rules/plan { Face, Paving }
-import ./rules/samples { downspout, fitted, high_point, lean_to, plan_of, window }
+import ./acting { drag, enter, first_loads, headlines, loads, open_plan, saved_plan }
+import ./rules/plan { Downspout, Face, Paving }
+import ./rules/samples {
+  downspout, fitted, fitted_l, high_point, house_t, hung, lean_to, plan_of, window,
+}
 
 with test_tabs
 
@@ -64,6 +66,59 @@ test "each other kind of problem has its own words" {
     "Face 5 drips on Steps",
     "This eave has no gutter.",
   ]
+}
+
+test "a downspout that comes down indoors is on the plan, in the list and on the job sheet" {
+  tab = open_plan(fitted_l(10))
+  expect loads(tab) == "0.75 0.44 0.34 0.34"
+  expect headlines(tab) == ["D4 comes down inside Roof 1, south"]
+  expect (tab.attribute(css(".flag"), "transform") else "").starts_with("translate(700 310)")
+
+  tab.click(css(".finding"))
+  enter(tab, "From the left end", "3.1")
+  expect tab.is_visible("No problems at 75 mm/h")
+  enter(tab, "From the left end", "2.9")
+  expect headlines(tab) == ["D4 comes down inside Roof 1, south"]
+  tab.click("Into a drain")
+  expect headlines(tab) == ["D4 comes down inside Roof 1, south"]
+  expect not tab.is_visible("No problems at 75 mm/h")
+
+  tab.click("Job sheet")
+  expect tab.texts(css(".sheet .alert strong")) == ["D4 comes down inside Roof 1, south."]
+  expect tab.texts(css(".sheet .flag")) == ["1"]
+}
+
+test "a downspout that's piped indoors is flagged where it empties, unless it's drained" {
+  tab = open_plan(fitted_l(640))
+  tab.press_in("Downspout D2", "enter")
+  enter(tab, "Piped outward", "1.0")
+  enter(tab, "Piped to the right", "2.0")
+  expect tab.is_visible("No problems at 75 mm/h")
+  enter(tab, "Piped to the right", "4.5")
+  expect headlines(tab) == ["D2 empties inside Roof 2, west"]
+  expect (tab.attribute(css(".flag"), "transform") else "").starts_with("translate(805 705)")
+  tab.click("Into a drain")
+  expect tab.is_visible("No problems at 75 mm/h")
+}
+
+test "a downspout is inside a wing that's as high or higher, and empties onto a lower one" {
+  inside = "D1 comes down inside Roof 2, west"
+  tab = open_plan(hung(house_t, "Roof 1, south", 500, Downspout { number: 1 }))
+  expect headlines(tab).has(inside)
+  tab.press_in("Roof 2, west", "enter")
+  enter(tab, "Eave height", "6.0")
+  expect headlines(tab).has(inside)
+  enter(tab, "Eave height", "2.6")
+  expect not headlines(tab).any(headline => headline.contains("inside"))
+  tab.press_in("Downspout D1", "enter")
+  expect tab.is_visible("0.75 L/s onto Roof 2, west")
+}
+
+test "moving a roof over a downspout puts it indoors" {
+  tab = open_plan(fitted_l(640))
+  expect tab.is_visible("No problems at 75 mm/h")
+  drag(tab, (850.0, 750.0), (250.0, 750.0))
+  expect headlines(tab) == ["D2 comes down inside Roof 2, east"]
 }
 
 test "a slide of the rainfall is saved, as one step to undo" {

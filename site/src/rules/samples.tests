@@ -1,4 +1,5 @@
 // Small plans for the tests of the rules.
+import ./fixtures { Seat, place }
 import ./geometry { Point, Side }
 import ./plan { Downspout, Face, Fixture, Id, Lead, Opening, Paving, Plan, Settings }
 import ./roofs { RoofKind, add_roof }
@@ -51,6 +52,21 @@ pub fn drawn(roofs: [(RoofKind, (Int, Int), (Int, Int))]) -> Plan {
 // Two gable roofs of one height. The L's wing runs in under the main roof, and the T's butts on it.
 pub const house_l = drawn([(:gable, (0, 0), (1200, 600)), (:gable, (700, 300), (1200, 950))])
 pub const house_t = drawn([(:gable, (0, 0), (1200, 600)), (:gable, (350, 600), (850, 1200))])
+
+// The plan with a downspout added to the eave that has this name, or moved there.
+pub fn hung(take plan: Plan, eave: Str, at: Int, spout: Downspout) -> Plan {
+  face = plan.faces.first_where(it => it.name == eave)?.id else panic("there's no {eave}")
+  is_placed = place(edit plan, 100 + spout.number, :downspout(spout), Seat { face, at })
+  if is_placed { plan } else { panic("there's no room on {eave}") }
+}
+
+// The L with a downspout on each eave. D4's is under the main roof for its first 3 m.
+pub fn fitted_l(d4_at: Int, is_drained: Bool = false) -> Plan {
+  var plan = hung(house_l, "Roof 1, north", 600, Downspout { number: 1 })
+  plan = hung(plan, "Roof 1, south", 350, Downspout { number: 2 })
+  plan = hung(plan, "Roof 2, east", 10, Downspout { number: 3 })
+  hung(plan, "Roof 2, west", d4_at, Downspout { number: 4, is_drained })
+}
 
 // Generated plans are built from few and small numbers, so that their roofs often touch, overlap
 // and spill onto one another.
