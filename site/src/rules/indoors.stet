@@ -1,6 +1,6 @@
 // Whether a spot is indoors for a downspout. The plan has no walls, so it goes by the roofs.
 import ./catchment { drip_point, top_face }
-import ./plan { Face }
+import ./plan { Downspout, Face }
 import ./shape { is_under }
 
 // What "indoors" means, in the plan's own coordinates and without the code's help. Water that's let
@@ -17,7 +17,14 @@ pub spec fn is_indoors(own: Face, along: Int, out: Int, faces: [Face]) -> Bool {
   any other in faces { other.height >= own.height and is_under(x, y, other.shape) }
 }
 
-// The position of the face that's on top at such a spot, or none if the spot is outdoors.
+// Whether a downspout comes down or empties indoors.
+pub spec fn goes_indoors(own: Face, at: Int, downspout: Downspout, faces: [Face]) -> Bool {
+  lead = downspout.lead
+  is_indoors(own, at, 0, faces)
+    or not downspout.is_drained and is_indoors(own, at + lead.along, lead.out, faces)
+}
+
+// The position of the face that's on top where such water falls, or none if that's outdoors.
 pub fn roof_over(own: Face, along: Int, out: Int, faces: [Face]) -> Size? {
   claim (result is not none) == is_indoors(own, along, out, faces)
 

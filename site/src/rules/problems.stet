@@ -2,6 +2,7 @@
 import ./catchment { Strip, drip_point, strip_below, strip_count }
 import ./clearance { opening_behind }
 import ./geometry { Point, grid }
+import ./indoors { goes_indoors }
 import ./plan { Fixture, Id, Paving, Plan }
 import ./storm { GutterFlow, SpoutFlow, Storm, StretchFlow }
 import ./wiring { Spout, strips_downstream }
@@ -22,6 +23,15 @@ pub type Trouble =
 pub data Problem { trouble: Trouble, face: Size, point: Point }
 
 pub fn problems_of(plan: Plan, storm: Storm) -> List<Problem> {
+  // There's always a problem while a downspout comes down or empties indoors.
+  claim every face in plan.faces {
+    every fixture in face.fixtures {
+      if face.has_gutter and fixture.part is :downspout(downspout) {
+        not (result.is_empty() and goes_indoors(face, fixture.at, downspout, plan.faces))
+      }
+    }
+  }
+
   var problems = storm.gutters.flat_map(flow => gutter_problems(plan, storm, flow))
   for flow in storm.spouts { problems.append(spout_problems(plan, flow)) }
   for index, face in plan.faces {
