@@ -56,6 +56,13 @@ where its water would fall with no pipe. It's proved that no suggestion can exis
 indoors (suggestions.stet, indoors.stet). If no place outdoors helps, nothing is suggested for that
 gutter.
 
+**A downspout that comes down or empties indoors is a problem.** You may put one there, or move a
+roof over one. One that comes down indoors is flagged, drained or not. So is one that comes down
+outdoors, isn't drained, and is piped to a spot indoors. The flag names the face that's on top
+there, and changes no flow, drop, bracket or fitting. It's proved that the list of problems is never
+empty while a gutter has either kind (problems.stet). Which kind and which face the flag names, and
+that the page says "No problems" only for an empty list, are only tested.
+
 Everything else is only tested: soaked paths, the shopping list, dragging, undo, saving, and what the
 page draws. The page tests compare its figures with answers that were worked out by hand.
 

@@ -117,6 +117,7 @@ test "a downspout is inside a wing that's as high or higher, and empties onto a 
 test "moving a roof over a downspout puts it indoors" {
   tab = open_plan(fitted_l(640))
   expect tab.is_visible("No problems at 75 mm/h")
+  tab.press_in("Roof 2, west", "enter")
   drag(tab, (850.0, 750.0), (250.0, 750.0))
   expect headlines(tab) == ["D2 comes down inside Roof 2, east"]
 }

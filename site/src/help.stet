@@ -54,6 +54,9 @@ view Assumptions() {
     <li>
       "A stretch holds the capacity that you enter, or 85% of it if it turns a corner. Use the maker’s figure if you can."
     </li>
+    <li>
+      "A downspout is indoors under any roof whose eave is as high as its own, even a carport or an overhang."
+    </li>
     <li>"The eaves and the ground are level, and water splashes 50 cm from an outlet."</li>
     <li>
       "The rainfall to plan for is the worst few minutes of a storm. Your local building code has that figure."

@@ -18,6 +18,12 @@ pub fn headline(plan: Plan, problem: Problem) -> Text {
     :blocks(spout, opening) => {
       "{spout.downspout.label()} passes in front of a {opening.label().lower_ascii()}"
     }
+    :comes_down_inside(spout, roof) => {
+      "{spout.downspout.label()} comes down inside {plan.faces[roof].name}"
+    }
+    :empties_inside(spout, roof) => {
+      "{spout.downspout.label()} empties inside {plan.faces[roof].name}"
+    }
   }
 }
 
@@ -36,6 +42,10 @@ pub fn explanation(plan: Plan, problem: Problem) -> Text {
     :soaks(..) => "Move it, pipe its water away, or connect it to a drain."
     :drips_on(_) => "This eave has no gutter."
     :blocks(..) => "A pipe needs 20 cm of wall beside an opening."
+    :comes_down_inside(..) =>
+      "Anywhere under that roof counts as indoors. Move it out along its gutter."
+    :empties_inside(..) =>
+      "Anywhere under that roof counts as indoors. Pipe its water somewhere else."
   }
 }
 

@@ -2,14 +2,15 @@
 import ./catchment { Strip, drip_point, strip_below, strip_count }
 import ./clearance { opening_behind }
 import ./geometry { Point, grid }
-import ./indoors { goes_indoors }
+import ./indoors { goes_indoors, roof_over }
 import ./plan { Fixture, Id, Paving, Plan }
 import ./storm { GutterFlow, SpoutFlow, Storm, StretchFlow }
-import ./wiring { Spout, strips_downstream }
+import ./wiring { Spout, spouts_of, strips_downstream }
 
 // How far water splashes from where it hits the ground.
 pub const splash_radius = 50
 
+// `roof` is the position of the face that's on top there.
 pub type Trouble =
   | overflows(StretchFlow)
   | no_outlet(StretchFlow)
@@ -18,6 +19,8 @@ pub type Trouble =
   | soaks(Spout, Paving)
   | drips_on(Paving)
   | blocks(Spout, Fixture)
+  | comes_down_inside(Spout, roof: Size)
+  | empties_inside(Spout, roof: Size)
 
 // `face` is the position of the face whose eave it's on.
 pub data Problem { trouble: Trouble, face: Size, point: Point }
@@ -32,7 +35,8 @@ pub fn problems_of(plan: Plan, storm: Storm) -> List<Problem> {
     }
   }
 
-  var problems = storm.gutters.flat_map(flow => gutter_problems(plan, storm, flow))
+  var problems = spouts_of(plan.faces).filter_map(spout => indoor_problem(plan, spout))
+  for flow in storm.gutters { problems.append(gutter_problems(plan, storm, flow)) }
   for flow in storm.spouts { problems.append(spout_problems(plan, flow)) }
   for index, face in plan.faces {
     if not face.has_gutter { problems.append(drip_problems(plan, index)) }
@@ -46,6 +50,7 @@ pub fn Problem.spout(self) -> Id? {
   match @trouble {
     :backs_up(flow) => flow.spout.id
     :soaks(spout, _) | :blocks(spout, _) => spout.id
+    :comes_down_inside(spout, _) | :empties_inside(spout, _) => spout.id
     else => none
   }
 }
@@ -59,6 +64,20 @@ pub fn Problem.overflow(self) -> Int {
     :backs_up(flow) => flow.overflow
     else => 0
   }
+}
+
+fn indoor_problem(plan: Plan, spout: Spout) -> Problem? {
+  claim (result is not none)
+    == goes_indoors(plan.faces[spout.face], spout.at, spout.downspout, plan.faces)
+
+  (face, lead) = (plan.faces[spout.face], spout.downspout.lead)
+  if roof_over(face, spout.at, 0, plan.faces) is some(roof) {
+    return Problem { trouble: :comes_down_inside(spout, roof), face: spout.face, point: spout.top }
+  }
+
+  if spout.downspout.is_drained { return none }
+  roof = try roof_over(face, spout.at + lead.along, lead.out, plan.faces)
+  Problem { trouble: :empties_inside(spout, roof), face: spout.face, point: spout.mouth }
 }
 
 fn gutter_problems(plan: Plan, storm: Storm, gutter: GutterFlow) -> List<Problem> {

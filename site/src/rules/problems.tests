@@ -1,5 +1,9 @@
+import ./catchment { stacking_order }
+import ./examples { Example }
 import ./plan { Downspout, Face, Lead }
-import ./samples { downspout, fitted, high_point, lean_to, plan_of, window }
+import ./samples {
+  FaceRecipe, downspout, fitted, generated_plan, high_point, hung, lean_to, plan_of, window,
+}
 import ./storm { storm_over }
 
 fn found(plan: Plan) -> List<Text> {
@@ -12,6 +16,8 @@ fn found(plan: Plan) -> List<Text> {
       :soaks(..) => "soaks"
       :drips_on(_) => "drips"
       :blocks(..) => "blocks"
+      :comes_down_inside(_, above) => "comes down inside {plan.faces[above].name}"
+      :empties_inside(_, above) => "empties inside {plan.faces[above].name}"
     }
 
     "{what} at {problem.point.x}"
@@ -68,4 +74,55 @@ test "a pipe can block the window of another wall, but not one that's above its 
   porch = fitted(roof, [downspout(2, 500)])
   expect found(plan_of([porch, fitted(wall, [window(5, 500, 100)])])) == ["blocks at 500"]
   expect found(plan_of([porch, fitted(wall, [window(5, 500, 100, sill: 350)])])).is_empty()
+}
+
+test "a downspout is inside the face that's on top, if that's as high as its own eave" {
+  porch = fitted(roof, [downspout(2, 500)])
+  (heights, inside) = each(
+    ([249, 249], List<Text>()),
+    ([250, 249], ["comes down inside Face 3 at 500"]),
+    ([400, 300], ["comes down inside Face 3 at 500"]),
+    ([300, 300], ["comes down inside Face 4 at 500"]),
+  )
+  covers = List.filled_by(2, index => {
+    Face { ..lean_to(3 + index, 400, 100, 200, 200, heights[index]), has_gutter: false }
+  })
+
+  expect found(plan_of([porch] + covers)) == inside
+  expect found(plan_of(covers + [porch])) == inside
+
+  // A downspout goes with its gutter.
+  expect found(plan_of([Face { ..porch, has_gutter: false }] + covers)).is_empty()
+}
+
+test "the examples have nothing indoors, even at the bungalow's inside corner" {
+  expect found(Example.wet_corner.plan()) == ["overflows at 1380", "soaks at -515"]
+  expect found(Example.bungalow.plan()) == ["overflows at 195", "blocks at 760", "soaks at 755"]
+
+  (eave, at) = each(("Bungalow, front", 690), ("Bungalow, side", 10))
+  plan = hung(Example.bungalow.plan(), eave, at, Downspout { number: 4 })
+  expect not found(plan).any(problem => problem.contains("inside"))
+}
+
+// The slow way: look down from the sky, and see whether the first face is as high as the eave.
+fn seen_over(plan: Plan, spout: Spout, point: Point) -> Text? {
+  stack = stacking_order(plan.faces).map(index => plan.faces[index])
+  top = try stack.last_where(face => face.shape.contains(point))
+  if top.height >= plan.faces[spout.face].height { top.name } else { none }
+}
+
+test "just the downspouts that go indoors are flagged, once each" (recipes: List<FaceRecipe>) {
+  plan = generated_plan(recipes)
+  var expected = List<Text>()
+  for flow in storm_over(plan).spouts {
+    spout = flow.spout
+    foot = drip_point(plan.faces[spout.face].shape, spout.at)
+    if seen_over(plan, spout, foot) is some(name) {
+      expected.push("comes down inside {name} at {spout.top.x}")
+    } else if seen_over(plan, spout, spout.mouth) is some(name) {
+      expected.push("empties inside {name} at {spout.mouth.x}")
+    }
+  }
+
+  expect found(plan).filter(problem => problem.contains("inside")) == expected
 }

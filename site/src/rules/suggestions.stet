@@ -136,7 +136,7 @@ fn harm(problems: [Problem]) -> Int {
     :no_outlet(flow) => 300 + 4 * flow.overflow / centiliter
     :backs_up(flow) => 100 + 4 * flow.overflow / centiliter
     :too_flat(flow) => 50 + flow.stretch.length() / 100
-    :blocks(..) => 80
+    :blocks(..) | :comes_down_inside(..) | :empties_inside(..) => 80
     :soaks(..) | :drips_on(_) => 50
   })
 }

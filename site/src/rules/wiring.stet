@@ -81,6 +81,14 @@ pub fn strips_downstream(gutter: Gutter, stretch: Stretch) -> List<Strip> {
 
 // The downspouts of an eave whose gutter has been taken off are kept in the plan, but do nothing.
 pub fn spouts_of(faces: [Face]) -> List<Spout> {
+  claim every index, face in faces {
+    every fixture in face.fixtures {
+      if face.has_gutter and fixture.part is :downspout(downspout) {
+        result.any(it => it.face == index and it.at == fixture.at and it.downspout == downspout)
+      }
+    }
+  }
+
   var spouts = List<Spout>()
   for index, face in faces {
     if not face.has_gutter { continue }
