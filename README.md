@@ -63,6 +63,9 @@ there, and changes no flow, drop, bracket or fitting. It's proved that the list 
 empty while a gutter has either kind (problems.stet). Which kind and which face the flag names, and
 that the page says "No problems" only for an empty list, are only tested.
 
+Suggest a fix offers to move either kind out before anything else, even off a drain, and even if its
+gutter would then overflow. It only looks along the downspout's own gutter. That's only tested.
+
 Everything else is only tested: soaked paths, the shopping list, dragging, undo, saving, and what the
 page draws. The page tests compare its figures with answers that were worked out by hand.
 

@@ -1,6 +1,7 @@
 import test_tabs { BrowserTab, css, open_tab, wait }
 import ./acting { enter, first_loads, headlines, hold, loads, open_plan }
-import ./rules/samples { fitted, lean_to, plan_of, window }
+import ./rules/plan { Downspout, Face, Lead }
+import ./rules/samples { downspout, fitted, fitted_l, house_l, hung, lean_to, plan_of, window }
 
 with test_tabs
 
@@ -47,4 +48,48 @@ test "a suggestion goes in the gap between two windows, and there's none once th
   tab.press_in("Window on Face 1, at 2.0 m", "enter")
   enter(tab, "Width", "4.2")
   expect offers(tab).is_empty() and tab.has_text(css(".offers"), "No single downspout helps.")
+}
+
+test "using suggestion A four times mends an L-shaped house, with every downspout outdoors" {
+  tab = open_plan(house_l)
+  tab.click("Suggest a fix")
+  var used = List<Text>()
+  for _ in 0..4 {
+    used.push(offers(tab)[0])
+    tab.click("Use suggestion A")
+  }
+
+  expect used == [
+    "Add one on Roof 1, north, 6.0 m from the left",
+    "Add one on Roof 1, south, 3.5 m from the left",
+    "Add one on Roof 2, east, 0.1 m from the left",
+    "Add one on Roof 2, west, 6.2 m from the left",
+  ]
+  expect tab.is_visible("No problems at 75 mm/h")
+}
+
+test "a downspout that comes down indoors is moved out, even off its drain" {
+  tab = open_plan(fitted_l(10, is_drained: true))
+  tab.click("Suggest a fix")
+  expect offers(tab)
+    == ["Move D4 to Roof 2, west, 6.2 m from the left, off its drain", "Leaves no problems."]
+  tab.click("Use suggestion A")
+  expect tab.is_visible("No problems at 75 mm/h")
+}
+
+test "a downspout that empties indoors is moved without its pipe" {
+  piped = Downspout { number: 2, lead: Lead { along: 450, out: 100 } }
+  tab = open_plan(hung(fitted_l(640), "Roof 1, south", 350, piped))
+  tab.click("Suggest a fix")
+  expect offers(tab)
+    == ["Move D2 to Roof 1, south, 3.5 m from the left, without its pipe", "Leaves no problems."]
+}
+
+test "moving a downspout out comes first on a plan full of problems, even if it then overflows" {
+  sheds = List.filled_by(11, index => lean_to(1 + index, index * 200, 500, 100, 100, 250))
+  porch = Face { ..fitted(lean_to(20, 0, 0, 1000, 400, 250), [downspout(21, 500)]), capacity: 25 }
+  cover = Face { ..lean_to(22, 20, 200, 980, 200, 500), has_gutter: false }
+  tab = open_plan(plan_of(sheds + [porch, cover]))
+  tab.click("Suggest a fix")
+  expect offers(tab)[..2] == ["Move D21 to Face 20, 0.1 m from the left", "Leaves 12 problems."]
 }

@@ -58,6 +58,10 @@ pub fn Problem.spout(self) -> Id? {
 // Whether water is going over the side of a gutter.
 pub fn Problem.spills(self) -> Bool { @trouble is :overflows(_) | :no_outlet(_) | :backs_up(_) }
 
+pub fn Problem.is_indoors(self) -> Bool {
+  @trouble is :comes_down_inside(..) | :empties_inside(..)
+}
+
 pub fn Problem.overflow(self) -> Int {
   match @trouble {
     :overflows(flow) | :no_outlet(flow) => flow.overflow

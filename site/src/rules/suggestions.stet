@@ -19,6 +19,9 @@ const first_tries = 40
 // A new downspout has to be worth this much more than a moved one.
 const cost_of_adding = 2000
 
+// A downspout indoors is worse than all the water that a plan can spill.
+const harm_indoors = 1_000_000_000
+
 // `plan` is the whole plan with the suggestion taken, and `id` is the downspout that it places.
 pub type Suggestion { pub readonly plan: Plan, pub readonly id: Id }
   claim every face in @plan.faces {
@@ -53,13 +56,15 @@ pub data Search { id: Id, part: Part, gutter: Gutter, is_new: Bool }
 pub data Advice { suggestion: Suggestion, seat: Seat, is_new: Bool, left: List<Problem>, cost: Int }
 
 // It's worth adding a downspout to a gutter that has a problem, or moving one that's on that gutter
-// or pours into it. One that goes into a drain stays there, unless it's in the way.
+// or pours into it. One that goes into a drain stays there, unless it's in the way or indoors.
+// Those that are indoors come first, since the page may not get to every search.
 pub fn searches(plan: Plan, storm: Storm) -> List<Search> {
   problems = problems_of(plan, storm)
   troubled = storm.gutters
     .map(flow => flow.gutter)
     .filter(gutter => { problems.any(problem => gutter.is_on(problem.face)) })
 
+  indoors = problems.filter(it => it.is_indoors()).filter_map(it => it.spout())
   var found = troubled.map(gutter => {
     Search { id: plan.fresh_id(), part: new_downspout(plan), gutter, is_new: true }
   })
@@ -71,7 +76,8 @@ pub fn searches(plan: Plan, storm: Storm) -> List<Search> {
     })
 
     is_in_the_way = problems.any(it => it.trouble is :blocks(other, _) and other.id == spout.id)
-    if not is_involved or spout.downspout.is_drained and not is_in_the_way { continue }
+    may_move = not spout.downspout.is_drained or is_in_the_way or indoors.has(spout.id)
+    if not (is_involved and may_move) { continue }
 
     // Its drain and its pipe stay behind, since there may be no room for them in the new place.
     part = Part.downspout(Downspout { number: spout.downspout.number })
@@ -79,7 +85,7 @@ pub fn searches(plan: Plan, storm: Storm) -> List<Search> {
     found.push(Search { id: spout.id, part, gutter, is_new: false })
   }
 
-  found.sorted_by(search => search.gutter.eaves[0].face)
+  found.sorted_by(search => (not indoors.has(search.id), search.gutter.eaves[0].face))
 }
 
 // The best place that a search finds, or none if that's no better than the plan as it is.
@@ -129,14 +135,15 @@ fn try_seat(before: Plan, roofs: Survey, search: Search, seat: Seat) -> Advice? 
   Advice { suggestion: try checked(plan, search.id), seat, is_new: search.is_new, left, cost }
 }
 
-// Water over the edge is the worst of the problems, and more of it is worse.
+// Water over the edge is the worst of the problems outdoors, and more of it is worse.
 fn harm(problems: [Problem]) -> Int {
   problems.sum(problem => match problem.trouble {
+    :comes_down_inside(..) | :empties_inside(..) => harm_indoors
     :overflows(flow) => 100 + 4 * flow.overflow / centiliter
     :no_outlet(flow) => 300 + 4 * flow.overflow / centiliter
     :backs_up(flow) => 100 + 4 * flow.overflow / centiliter
     :too_flat(flow) => 50 + flow.stretch.length() / 100
-    :blocks(..) | :comes_down_inside(..) | :empties_inside(..) => 80
+    :blocks(..) => 80
     :soaks(..) | :drips_on(_) => 50
   })
 }

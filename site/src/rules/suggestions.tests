@@ -1,4 +1,5 @@
 import ./examples { Example }
+import ./fixtures { has_room }
 import ./roofs { remove }
 import ./samples {
   FaceRecipe, downspout, drawn, fitted, generated_plan, house_l, house_t, lean_to, plan_of, window,
@@ -71,12 +72,29 @@ test "an overflow can be mended by moving the downspout above it" {
   expect best.suggestion.id == 3 and best.seat.at >= 300 and best.left.is_empty()
 }
 
-test "a downspout that's in a drain is only moved out of a window's way" {
+test "outdoors, a downspout that's in a drain is only moved out of a window's way" {
   var face = fitted(lean_to(1, 0, 0, 1000, 400, 250), [downspout(2, 100)])
   face.fixtures[0].part = :downspout(Downspout { number: 1, is_drained: true })
   expect advice_for(plan_of([Face { ..face, capacity: 30 }])).map(it => it.is_new) == [true]
   face.fixtures.push(window(3, 100, 100))
   expect advice_for(plan_of([face])).map(it => it.is_new) == [false]
+}
+
+test "a downspout indoors is moved out whenever its gutter has a place" (
+  recipes: List<FaceRecipe>,
+) {
+  plan = generated_plan(recipes[..min(recipes.size, 3)])
+  storm = storm_over(plan)
+  for problem in problems_of(plan, storm).filter(it => it.is_indoors()) {
+    [search] = searches(plan, storm).filter(it => it.id == problem.spout()) else panic("no search")
+    seats =
+      clear_seats(plan, search.gutter).filter(it => has_room(plan, it, search.part, search.id))
+    if best_advice(plan, search) is some(advice) {
+      expect not advice.left.any(it => it.is_indoors() and it.spout() == search.id)
+    } else {
+      expect seats.is_empty()
+    }
+  }
 }
 
 test "a suggestion places its downspout where it says, and changes nothing else" (
