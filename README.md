@@ -53,8 +53,8 @@ drag in front of an opening is allowed, and flagged.
 **No suggested downspout comes down indoors.** A spot is indoors for a downspout if it's under another
 face whose eave is as high as the downspout's own, or higher. A downspout comes down at the spot
 where its water would fall with no pipe. It's proved that no suggestion can exist that comes down
-indoors (suggestions.stet, indoors.stet). If no place outdoors helps, nothing is suggested for that
-gutter.
+indoors, and that the check takes no spot outdoors for one indoors (suggestions.stet, indoors.stet).
+If no place outdoors helps, nothing is suggested for that gutter.
 
 **A downspout that comes down or empties indoors is a problem.** You may put one there, or move a
 roof over one. One that comes down indoors is flagged, drained or not. So is one that comes down

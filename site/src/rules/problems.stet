@@ -58,9 +58,7 @@ pub fn Problem.spout(self) -> Id? {
 // Whether water is going over the side of a gutter.
 pub fn Problem.spills(self) -> Bool { @trouble is :overflows(_) | :no_outlet(_) | :backs_up(_) }
 
-pub fn Problem.is_indoors(self) -> Bool {
-  @trouble is :comes_down_inside(..) | :empties_inside(..)
-}
+pub fn Problem.is_indoors(self) -> Bool { @trouble is :comes_down_inside(..) | :empties_inside(..) }
 
 pub fn Problem.overflow(self) -> Int {
   match @trouble {
@@ -79,7 +77,7 @@ fn indoor_problem(plan: Plan, spout: Spout) -> Problem? {
     return Problem { trouble: :comes_down_inside(spout, roof), face: spout.face, point: spout.top }
   }
 
-  if spout.downspout.is_drained { return none }
+  if not spout.downspout.has_lead() { return none }
   roof = try roof_over(face, spout.at + lead.along, lead.out, plan.faces)
   Problem { trouble: :empties_inside(spout, roof), face: spout.face, point: spout.mouth }
 }

@@ -90,8 +90,10 @@ pub fn searches(plan: Plan, storm: Storm) -> List<Search> {
 
 // The best place that a search finds, or none if that's no better than the plan as it is.
 pub fn best_advice(plan: Plan, search: Search) -> Advice? {
-  roofs = survey(plan.faces)
   seats = clear_seats(plan, search.gutter)
+  if seats.is_empty() { return none }
+
+  roofs = survey(plan.faces)
   stride = max(1, seats.size / first_tries)
   var spread = List<Seat>()
   for index, seat in seats {
