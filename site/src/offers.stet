@@ -5,7 +5,7 @@ import ./document
 import ./rules/plan { Plan }
 import ./rules/problems { Problem }
 import ./rules/suggestions { Advice }
-import ./wording { headline }
+import ./wording { headline, suggested_place }
 import ./words
 
 pub view Offers() {
@@ -58,7 +58,7 @@ view Offer(offer: Advice, index: Size) {
 }
 
 fn proposal(before: Plan, offer: Advice) -> Text {
-  place = "{offer.face().name}, {words.meters(offer.seat.at)} from the left"
+  place = suggested_place(offer.suggestion)
   some(:downspout(moved)) =
     before.fixture(offer.suggestion.id)?.part else return "Add one on {place}"
   loss = if moved.is_drained {

@@ -3,6 +3,7 @@ import ./rules/fall { drop_needed }
 import ./rules/gutters { Gutter }
 import ./rules/plan { Plan }
 import ./rules/problems { Problem }
+import ./rules/suggestions { Suggestion }
 import ./rules/wiring { Spout }
 import ./words { flow, liters, meters }
 
@@ -47,6 +48,19 @@ pub fn explanation(plan: Plan, problem: Problem) -> Text {
     :empties_inside(..) =>
       "Anywhere under that roof counts as indoors. Pipe its water somewhere else."
   }
+}
+
+pub fn suggested_place(suggestion: Suggestion) -> Text {
+  // These words give the place where taking the suggestion puts a downspout.
+  claim any face in suggestion.plan.faces {
+    any fixture in face.fixtures {
+      fixture.id == suggestion.id
+        and fixture.part is :downspout(_)
+        and result == "{face.name}, {meters(fixture.at)} from the left"
+    }
+  }
+
+  "{suggestion.face().name}, {meters(suggestion.seat.at)} from the left"
 }
 
 pub fn destination(plan: Plan, spout: Spout) -> Text {

@@ -32,9 +32,9 @@ pub view Flags(plan: Plan, problems: List<Problem>, pixel: F64) {
 // that it's still true to its place along the eave.
 pub view Ghosts(offers: List<Advice>, letters: List<Text>, pixel: F64) {
   for i, offer in offers key i {
-    at = offer.point()
-    step = -26 * offers[..i].count(other => is_near(other.point(), at, pixel))
-    out = offer.face().shape.side.out
+    at = offer.suggestion.point()
+    step = -26 * offers[..i].count(other => is_near(other.suggestion.point(), at, pixel))
+    out = offer.suggestion.face().shape.side.out
     <g class="ghost-spout" transform="translate({at.x} {at.y}) scale({pixel})">
       <circle cx={out.x * step} cy={out.y * step} r="12"/>
       <text x={out.x * step} y={out.y * step}>{letters[i]}</text>

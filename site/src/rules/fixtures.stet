@@ -12,14 +12,17 @@ const loyalty = 60.0
 // A place on the eave of the face that has this id.
 pub data Seat { face: Id, at: Int }
 
-pub fn new_downspout(plan: Plan) -> Part {
+pub fn new_downspout(plan: Plan) -> Part { :downspout(Downspout { number: unused_number(plan) }) }
+
+// The lowest number that no downspout has.
+pub fn unused_number(plan: Plan) -> Id {
   taken = plan.fixtures().filter_map(fixture => {
     if fixture.part is :downspout(downspout) { some(downspout.number) } else { none }
   })
 
   var number = 1
   while taken.has(Id(number)) { number += 1 }
-  :downspout(Downspout { number })
+  number
 }
 
 pub fn new_opening(kind: OpeningKind) -> Part {
@@ -65,9 +68,44 @@ pub fn has_room(plan: Plan, seat: Seat, part: Part, id: Id) -> Bool {
     })
 }
 
+// The fixture with this id is this part, it's at this seat, and it's nowhere else.
+pub spec fn is_placed(plan: Plan, id: Id, part: Part, seat: Seat) -> Bool {
+  is_there = every face in plan.faces {
+    every fixture in face.fixtures {
+      if fixture.id == id {
+        face.id == seat.face and fixture.at == seat.at and fixture.part == part
+      }
+    }
+  }
+
+  is_there and every face in plan.faces {
+    if face.id == seat.face {
+      any fixture in face.fixtures { fixture.id == id }
+    }
+  }
+}
+
+spec fn keeps_the_rest(before: Face, after: Face, id: Id) -> Bool {
+  Face { ..before, fixtures: [] } == Face { ..after, fixtures: [] }
+    and (every fixture in before.fixtures { fixture.id == id or after.fixtures.has(fixture) })
+    and (every fixture in after.fixtures { fixture.id == id or before.fixtures.has(fixture) })
+}
+
+// Two plans are the same, apart from the fixture that has this id.
+pub spec fn differ_only_in(before: Plan, after: Plan, id: Id) -> Bool {
+  before.pavings == after.pavings
+    and before.settings == after.settings
+    and before.faces.size == after.faces.size
+    and every index, face in after.faces { keeps_the_rest(before.faces[index], face, id) }
+}
+
 // Puts a part at a seat, in place of any fixture that has this id. Returns false, and changes
 // nothing, if there's no room.
 pub fn place(edit plan: Plan, id: Id, part: Part, seat: Seat) -> ignorable Bool {
+  claim result == has_room(old plan, seat, part, id)
+  claim if result { is_placed(plan, id, part, seat) } else { identical(plan, old plan) }
+  claim differ_only_in(old plan, plan, id)
+
   if not has_room(plan, seat, part, id) { return false }
   for edit face in plan.faces {
     // The list is kept in the order of its ids, so that a move there and back changes nothing.

@@ -4,11 +4,11 @@
 // type is what keeps it outdoors, and away from the doors and windows.
 import ./catchment { Survey, survey }
 import ./clearance { misses_every_opening, opening_behind }
-import ./fixtures { Seat, new_downspout, place }
+import ./fixtures { Seat, differ_only_in, is_placed, place, unused_number }
 import ./geometry { Point, grid }
 import ./gutters { Gutter }
 import ./indoors { is_indoors, roof_over }
-import ./plan { Downspout, Face, Id, Part, Plan }
+import ./plan { Downspout, Face, Id, Plan }
 import ./problems { Problem, problems_of }
 import ./storm { Storm, surveyed_storm }
 import ./wiring { centiliter }
@@ -23,7 +23,15 @@ const cost_of_adding = 2000
 const harm_indoors = 1_000_000_000
 
 // `plan` is the whole plan with the suggestion taken, and `id` is the downspout that it places.
-pub type Suggestion { pub readonly plan: Plan, pub readonly id: Id }
+pub type Suggestion {
+  pub readonly plan: Plan,
+  pub readonly id: Id,
+  pub readonly number: Id,
+  pub readonly seat: Seat,
+}
+  // It really is a downspout, with no pipe or drain, and it's on a gutter at its seat.
+  claim is_placed(@plan, @id, :downspout(Downspout { number: @number }), @seat)
+  claim any face in @plan.faces { face.id == @seat.face and face.has_gutter }
   claim every face in @plan.faces {
     every fixture in face.fixtures {
       fixture.id != @id
@@ -36,12 +44,18 @@ pub type Suggestion { pub readonly plan: Plan, pub readonly id: Id }
     }
   }
 
-fn checked(take plan: Plan, id: Id) -> Suggestion? {
-  is_misplaced = plan.faces.any(face => face.fixtures.any(fixture => {
-    fixture.id == id and not is_clear(face, fixture.at, plan.faces)
-  }))
+// This is the only way to make a Suggestion.
+fn suggest(before: Plan, id: Id, number: Id, seat: Seat) -> Suggestion? {
+  claim if result is some(made) {
+    (made.id, made.number, made.seat) == (id, number, seat)
+      and differ_only_in(before, made.plan, id)
+  }
 
-  if is_misplaced { none } else { Suggestion { plan, id } }
+  var plan = before
+  if not place(edit plan, id, :downspout(Downspout { number }), seat) { return none }
+  is_misplaced =
+    plan.faces.any(face => face.id == seat.face and not is_clear(face, seat.at, plan.faces))
+  if is_misplaced { none } else { Suggestion { plan, id, number, seat } }
 }
 
 fn is_clear(face: Face, at: Int, faces: [Face]) -> Bool {
@@ -49,11 +63,12 @@ fn is_clear(face: Face, at: Int, faces: [Face]) -> Bool {
     and roof_over(face, at, 0, faces) is none
 }
 
-// One downspout, old or new, to try along one gutter.
-pub data Search { id: Id, part: Part, gutter: Gutter, is_new: Bool }
+// One downspout, old or new, to try along one gutter. An old one's drain and pipe stay behind,
+// since there may be no room for them in the new place.
+pub data Search { id: Id, number: Id, gutter: Gutter, is_new: Bool }
 
 // A suggestion with the problems that it would leave. A lower `cost` is better.
-pub data Advice { suggestion: Suggestion, seat: Seat, is_new: Bool, left: List<Problem>, cost: Int }
+pub data Advice { suggestion: Suggestion, is_new: Bool, left: List<Problem>, cost: Int }
 
 // It's worth adding a downspout to a gutter that has a problem, or moving one that's on that gutter
 // or pours into it. One that goes into a drain stays there, unless it's in the way or indoors.
@@ -66,7 +81,7 @@ pub fn searches(plan: Plan, storm: Storm) -> List<Search> {
 
   indoors = problems.filter(it => it.is_indoors()).filter_map(it => it.spout())
   var found = troubled.map(gutter => {
-    Search { id: plan.fresh_id(), part: new_downspout(plan), gutter, is_new: true }
+    Search { id: plan.fresh_id(), number: unused_number(plan), gutter, is_new: true }
   })
 
   for flow in storm.spouts {
@@ -79,17 +94,23 @@ pub fn searches(plan: Plan, storm: Storm) -> List<Search> {
     may_move = not spout.downspout.is_drained or is_in_the_way or indoors.has(spout.id)
     if not (is_involved and may_move) { continue }
 
-    // Its drain and its pipe stay behind, since there may be no room for them in the new place.
-    part = Part.downspout(Downspout { number: spout.downspout.number })
     gutter = storm.gutter_of(spout.face)?.gutter else panic("a downspout is on a gutter")
-    found.push(Search { id: spout.id, part, gutter, is_new: false })
+    found.push(Search { id: spout.id, number: spout.downspout.number, gutter, is_new: false })
   }
 
   found.sorted_by(search => (not indoors.has(search.id), search.gutter.eaves[0].face))
 }
 
+// The advice is about the search's downspout, and leaves every roof, door and window as it was.
+spec fn answers(advice: Advice, plan: Plan, search: Search) -> Bool {
+  made = advice.suggestion
+  made.id == search.id and made.number == search.number and differ_only_in(plan, made.plan, made.id)
+}
+
 // The best place that a search finds, or none if that's no better than the plan as it is.
 pub fn best_advice(plan: Plan, search: Search) -> Advice? {
+  claim if result is some(advice) { answers(advice, plan, search) }
+
   seats = clear_seats(plan, search.gutter)
   if seats.is_empty() { return none }
 
@@ -101,7 +122,7 @@ pub fn best_advice(plan: Plan, search: Search) -> Advice? {
   }
 
   rough = try cheapest(plan, roofs, search, spread)
-  middle = seats.find(rough.seat) else panic("it was chosen from these")
+  middle = seats.find(rough.suggestion.seat) else panic("it was chosen from these")
   nearby = seats[max(0, middle - stride)..min(seats.size, middle + stride + 1)]
   best = try cheapest(plan, roofs, search, nearby)
   if harm(best.left) < harm(problems_of(plan, surveyed_storm(plan, roofs))) { best } else { none }
@@ -121,20 +142,24 @@ fn clear_seats(plan: Plan, gutter: Gutter) -> List<Seat> {
 }
 
 fn cheapest(plan: Plan, roofs: Survey, search: Search, seats: [Seat]) -> Advice? {
+  claim if result is some(advice) { answers(advice, plan, search) }
+
   tried = seats.filter_map(seat => try_seat(plan, roofs, search, seat))
   tried.min_by(advice => advice.cost)
 }
 
 fn try_seat(before: Plan, roofs: Survey, search: Search, seat: Seat) -> Advice? {
-  var plan = before
-  if not place(edit plan, search.id, search.part, seat) { return none }
+  claim if result is some(advice) { answers(advice, before, search) }
+
+  suggestion = try suggest(before, search.id, search.number, seat)
+  plan = suggestion.plan
   storm = surveyed_storm(plan, roofs)
   left = problems_of(plan, storm)
 
   // Among places that mend as much, it prefers room to spare, and then a pipe near a corner.
   taste = fullness(storm) + min(corner_distance(plan, seat), 200) / grid
   cost = harm(left) * 100 + taste + if search.is_new { cost_of_adding } else { 0 }
-  Advice { suggestion: try checked(plan, search.id), seat, is_new: search.is_new, left, cost }
+  Advice { suggestion, is_new: search.is_new, left, cost }
 }
 
 // Water over the edge is the worst of the problems outdoors, and more of it is worse.
@@ -163,8 +188,11 @@ fn corner_distance(plan: Plan, seat: Seat) -> Int {
   min(seat.at, face.shape.length - seat.at)
 }
 
-pub fn Advice.face(self) -> Face {
-  @suggestion.plan.face(@seat.face) else panic("a seat is on a face")
+pub fn Suggestion.face(self) -> Face {
+  claim @plan.faces.has(result)
+  claim any fixture in result.fixtures { fixture.id == @id and fixture.at == @seat.at }
+
+  @plan.face(@seat.face) else panic("a seat is on a face")
 }
 
-pub fn Advice.point(self) -> Point { @face().shape.point(@seat.at) }
+pub fn Suggestion.point(self) -> Point { @face().shape.point(@seat.at) }

@@ -1,5 +1,5 @@
 import ./examples { Example }
-import ./fixtures { has_room }
+import ./fixtures { has_room, new_downspout }
 import ./roofs { remove }
 import ./samples {
   FaceRecipe, downspout, drawn, fitted, generated_plan, house_l, house_t, lean_to, plan_of, window,
@@ -19,7 +19,7 @@ test "taking the best advice each time mends an example" (example: Example) {
 
 test "the one gap in a wall of glass is found" {
   wall = fitted(lean_to(1, 0, 0, 2000, 100, 250), [window(2, 460, 920), window(3, 1480, 1040)])
-  expect advice_for(plan_of([wall])).map(advice => advice.seat.at) == [940]
+  expect advice_for(plan_of([wall])).map(advice => advice.suggestion.seat.at) == [940]
 }
 
 test "nothing is suggested if every place is in front of a window" {
@@ -32,8 +32,9 @@ test "an L-shaped house is mended without a place indoors ever being offered" {
   for _ in 0..4 {
     offers = advice_for(plan)
     for offer in offers {
-      expect not (offer.face().name == "Roof 2, west" and offer.seat.at < 300)
-      expect not (offer.face().name == "Roof 1, south" and offer.seat.at >= 700)
+      expect not (offer.suggestion.face().name == "Roof 2, west" and offer.suggestion.seat.at < 300)
+      expect not (offer.suggestion.face().name == "Roof 1, south"
+        and offer.suggestion.seat.at >= 700)
     }
 
     plan = offers[0].suggestion.plan
@@ -43,21 +44,21 @@ test "an L-shaped house is mended without a place indoors ever being offered" {
 }
 
 test "a T-shaped house's main gutter gets its downspout beside the wing" {
-  offers = advice_for(house_t).filter(offer => offer.face().name == "Roof 1, south")
-  expect offers.size == 1 and offers[0].seat.at is not 350..=840
+  offers = advice_for(house_t).filter(offer => offer.suggestion.face().name == "Roof 1, south")
+  expect offers.size == 1 and offers[0].suggestion.seat.at is not 350..=840
 }
 
 test "the one place where an eave is open to the sky is found" {
   covers = [lean_to(2, 0, 100, 940, 300, 500), lean_to(3, 950, 100, 1050, 300, 500)]
   faces = [lean_to(1, 0, 0, 2000, 100, 250)] + covers.map(it => Face { ..it, has_gutter: false })
-  expect advice_for(plan_of(faces)).map(advice => advice.seat.at) == [940]
+  expect advice_for(plan_of(faces)).map(advice => advice.suggestion.seat.at) == [940]
 }
 
 test "nothing is suggested for a gutter that's wholly under another roof" {
   var plan = drawn([(:gable, (0, 0), (1200, 600)), (:lean_to, (200, 100), (600, 300))])
   for _ in 0..2 {
     offers = advice_for(plan)
-    expect offers.all(offer => offer.face().name != "Roof 2")
+    expect offers.all(offer => offer.suggestion.face().name != "Roof 2")
     plan = offers[0].suggestion.plan
   }
 
@@ -69,7 +70,7 @@ test "an overflow can be mended by moving the downspout above it" {
   upper = fitted(lean_to(1, 0, 0, 1000, 400, 500), [downspout(3, 100)])
   lower = fitted(lean_to(2, 0, 200, 300, 200, 250), [downspout(4, 280)])
   best = advice_for(plan_of([upper, Face { ..lower, capacity: 20 }]))[0]
-  expect best.suggestion.id == 3 and best.seat.at >= 300 and best.left.is_empty()
+  expect best.suggestion.id == 3 and best.suggestion.seat.at >= 300 and best.left.is_empty()
 }
 
 test "outdoors, a downspout that's in a drain is only moved out of a window's way" {
@@ -87,8 +88,8 @@ test "a downspout indoors is moved out whenever its gutter has a place" (
   storm = storm_over(plan)
   for problem in problems_of(plan, storm).filter(it => it.is_indoors()) {
     [search] = searches(plan, storm).filter(it => it.id == problem.spout()) else panic("no search")
-    seats =
-      clear_seats(plan, search.gutter).filter(it => has_room(plan, it, search.part, search.id))
+    part = new_downspout(plan)
+    seats = clear_seats(plan, search.gutter).filter(it => has_room(plan, it, part, search.id))
     if best_advice(plan, search) is some(advice) {
       expect not advice.left.any(it => it.is_indoors() and it.spout() == search.id)
     } else {
@@ -104,7 +105,16 @@ test "a suggestion places its downspout where it says, and changes nothing else"
   for advice in advice_for(plan) {
     id = advice.suggestion.id
     var before = copy plan, after = copy advice.suggestion.plan
-    expect after.face_with(id)?.id == advice.seat.face and after.fixture(id)?.at == advice.seat.at
+    expect after.face_with(id)?.id == advice.suggestion.seat.face
+      and after.fixture(id)?.at == advice.suggestion.seat.at
+
+    // It takes the place of a downspout with the same number, or of nothing.
+    expect match before.fixture(id)?.part {
+      some(:downspout(moved)) => not advice.is_new and moved.number == advice.suggestion.number
+      some(_) => false
+      none => advice.is_new
+    }
+
     expect not advice.left.any(it => it.trouble is :blocks(spout, _) and spout.id == id)
     remove(edit before, id)
     remove(edit after, id)
