@@ -7,6 +7,12 @@ import ./shape { is_under }
 // go `along` an eave and `out` from it falls in the middle of the next grid square. That's beyond
 // the eave, so a face that's over it is always another one.
 pub spec fn is_indoors(own: Face, along: Int, out: Int, faces: [Face]) -> Bool {
+  any other in faces {
+    other.height >= own.height and is_over(other, own, along, out)
+  }
+}
+
+spec fn is_over(other: Face, own: Face, along: Int, out: Int) -> Bool {
   (x, y) = match own.shape.side {
     :north => (own.shape.x - along - 5, own.shape.y - out - 5)
     :south => (own.shape.x + along + 5, own.shape.y + out + 5)
@@ -14,7 +20,17 @@ pub spec fn is_indoors(own: Face, along: Int, out: Int, faces: [Face]) -> Bool {
     :west => (own.shape.x - out - 5, own.shape.y + along + 5)
   }
 
-  any other in faces { other.height >= own.height and is_under(x, y, other.shape) }
+  is_under(x, y, other.shape)
+}
+
+// The face at position `roof` puts that spot indoors, and no face there is higher.
+pub spec fn is_roof_over(roof: Int, own: Face, along: Int, out: Int, faces: [Face]) -> Bool {
+  0 <= roof < faces.size
+    and faces[roof].height >= own.height
+    and is_over(faces[roof], own, along, out)
+    and every other in faces {
+      other.height <= faces[roof].height or not is_over(other, own, along, out)
+    }
 }
 
 // Whether a downspout comes down or empties indoors.
@@ -27,6 +43,7 @@ pub spec fn goes_indoors(own: Face, at: Int, downspout: Downspout, faces: [Face]
 // The position of the face that's on top where such water falls, or none if that's outdoors.
 pub fn roof_over(own: Face, along: Int, out: Int, faces: [Face]) -> Size? {
   claim (result is not none) == is_indoors(own, along, out, faces)
+  claim if result is some(roof) { is_roof_over(roof, own, along, out, faces) }
 
   top_face(faces, drip_point(own.shape, along, out: out), other => other.height >= own.height)
 }

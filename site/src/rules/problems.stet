@@ -2,10 +2,10 @@
 import ./catchment { Strip, drip_point, strip_below, strip_count }
 import ./clearance { opening_behind }
 import ./geometry { Point, grid }
-import ./indoors { goes_indoors, roof_over }
-import ./plan { Fixture, Id, Paving, Plan }
+import ./indoors { goes_indoors, is_indoors, is_roof_over, roof_over }
+import ./plan { Face, Fixture, Id, Paving, Plan }
 import ./storm { GutterFlow, SpoutFlow, Storm, StretchFlow }
-import ./wiring { Spout, spouts_of, strips_downstream }
+import ./wiring { Spout, is_on_plan, is_spout_of, spouts_of, strips_downstream }
 
 // How far water splashes from where it hits the ground.
 pub const splash_radius = 50
@@ -25,13 +25,41 @@ pub type Trouble =
 // `face` is the position of the face whose eave it's on.
 pub data Problem { trouble: Trouble, face: Size, point: Point }
 
+// The problem says that this very downspout is indoors, in the right way and under the right roof.
+spec fn names_indoors(problem: Problem, spout: Spout, faces: [Face]) -> Bool {
+  if spout.face >= faces.size { return false }
+  (own, lead) = (faces[spout.face], spout.downspout.lead)
+  comes_down = is_indoors(own, spout.at, 0, faces)
+  problem.face == spout.face and match problem.trouble {
+    :comes_down_inside(named, roof) =>
+      named == spout and is_roof_over(roof, own, spout.at, 0, faces)
+    :empties_inside(named, roof) => named == spout
+      and not comes_down
+      and not spout.downspout.is_drained
+      and is_roof_over(roof, own, spout.at + lead.along, lead.out, faces)
+    else => false
+  }
+}
+
 pub fn problems_of(plan: Plan, storm: Storm) -> List<Problem> {
-  // There's always a problem while a downspout comes down or empties indoors.
-  claim every face in plan.faces {
+  // Each downspout that comes down or empties indoors is listed.
+  claim every index, face in plan.faces {
     every fixture in face.fixtures {
-      if face.has_gutter and fixture.part is :downspout(downspout) {
-        not (result.is_empty() and goes_indoors(face, fixture.at, downspout, plan.faces))
+      if face.has_gutter
+          and fixture.part is :downspout(downspout)
+          and goes_indoors(face, fixture.at, downspout, plan.faces) {
+        any problem in result {
+          problem.trouble is :comes_down_inside(spout, _) | :empties_inside(spout, _)
+            and is_spout_of(spout, index, fixture)
+        }
       }
+    }
+  }
+
+  // And what's said of it is true.
+  claim every problem in result {
+    if problem.trouble is :comes_down_inside(spout, _) | :empties_inside(spout, _) {
+      is_on_plan(spout, plan.faces) and names_indoors(problem, spout, plan.faces)
     }
   }
 
@@ -71,6 +99,7 @@ pub fn Problem.overflow(self) -> Int {
 fn indoor_problem(plan: Plan, spout: Spout) -> Problem? {
   claim (result is not none)
     == goes_indoors(plan.faces[spout.face], spout.at, spout.downspout, plan.faces)
+  claim if result is some(problem) { names_indoors(problem, spout, plan.faces) }
 
   (face, lead) = (plan.faces[spout.face], spout.downspout.lead)
   if roof_over(face, spout.at, 0, plan.faces) is some(roof) {
@@ -83,6 +112,8 @@ fn indoor_problem(plan: Plan, spout: Spout) -> Problem? {
 }
 
 fn gutter_problems(plan: Plan, storm: Storm, gutter: GutterFlow) -> List<Problem> {
+  claim every problem in result { not problem.is_indoors() }
+
   var problems = List<Problem>()
   for flow in gutter.stretches {
     // Two marks in one place have a stretch between them, but there's no gutter in it.
@@ -109,6 +140,8 @@ fn on_eave(plan: Plan, strip: Strip, trouble: Trouble) -> Problem {
 }
 
 fn spout_problems(plan: Plan, flow: SpoutFlow) -> List<Problem> {
+  claim every problem in result { not problem.is_indoors() }
+
   spout = flow.spout
   var problems = List<Problem>()
   if flow.overflow > 0 {
@@ -133,6 +166,8 @@ fn spout_problems(plan: Plan, flow: SpoutFlow) -> List<Problem> {
 }
 
 fn drip_problems(plan: Plan, face: Size) -> List<Problem> {
+  claim every problem in result { not problem.is_indoors() }
+
   (shape, height) = (plan.faces[face].shape, plan.faces[face].height)
   drips = List
     .filled_by(strip_count(shape), index => drip_point(shape, index * grid))

@@ -5,7 +5,7 @@ import ./fall { Stretch }
 import ./geometry { Point, grid }
 import ./gutters { Gutter }
 import ./network { Channel, Flow }
-import ./plan { Downspout, Face, Id, Lead, Plan }
+import ./plan { Downspout, Face, Fixture, Id, Lead, Plan }
 
 // A gutter that turns a corner carries this much of what a straight one does, as in EN 12056-3.
 const corner_percent = 85
@@ -79,15 +79,31 @@ pub fn strips_downstream(gutter: Gutter, stretch: Stretch) -> List<Strip> {
   strips
 }
 
+// The spout stands for this fixture, which is on the face at this position.
+pub spec fn is_spout_of(spout: Spout, face: Int, fixture: Fixture) -> Bool {
+  spout.face == face
+    and spout.id == fixture.id
+    and spout.at == fixture.at
+    and fixture.part == :downspout(spout.downspout)
+}
+
+pub spec fn is_on_plan(spout: Spout, faces: [Face]) -> Bool {
+  spout.face < faces.size
+    and faces[spout.face].has_gutter
+    and any fixture in faces[spout.face].fixtures { is_spout_of(spout, spout.face, fixture) }
+}
+
 // The downspouts of an eave whose gutter has been taken off are kept in the plan, but do nothing.
 pub fn spouts_of(faces: [Face]) -> List<Spout> {
   claim every index, face in faces {
     every fixture in face.fixtures {
-      if face.has_gutter and fixture.part is :downspout(downspout) {
-        result.any(it => it.face == index and it.at == fixture.at and it.downspout == downspout)
+      if face.has_gutter and fixture.part is :downspout(_) {
+        any spout in result { is_spout_of(spout, index, fixture) }
       }
     }
   }
+
+  claim every spout in result { is_on_plan(spout, faces) }
 
   var spouts = List<Spout>()
   for index, face in faces {
