@@ -78,6 +78,14 @@ pub fn lay_out(marks: [Mark], settings: Settings) -> List<Stretch> {
   claim result[result.size - 1].end.at == marks[marks.size - 1].at
   claim every i in 1..result.size { result[i - 1].end == result[i].start }
 
+  claim every stretch in result {
+    marks[0].at <= stretch.start.at <= stretch.end.at <= marks[marks.size - 1].at
+  }
+
+  claim if is_on_grid(marks) {
+    every stretch in result { stretch.start.at % grid == 0 and stretch.end.at % grid == 0 }
+  }
+
   // A flag is never a false alarm.
   claim every stretch in result {
     match stretch.fault {
@@ -96,6 +104,7 @@ pub fn lay_out(marks: [Mark], settings: Settings) -> List<Stretch> {
   }
 
   divided = with_midways(marks)
+  prove every mark in divided { divided[0].at <= mark.at <= divided[divided.size - 1].at }
   stations = List.filled_by(divided.size, index => station(divided, index, settings))
   stretches = List.filled_by(stations.size - 1, index => {
     stretch(stations[index], stations[index + 1], settings)
@@ -108,6 +117,10 @@ pub fn lay_out(marks: [Mark], settings: Settings) -> List<Stretch> {
   }
 
   stretches
+}
+
+pub spec fn is_on_grid(marks: [Mark]) -> Bool {
+  every mark in marks { mark.at % grid == 0 }
 }
 
 spec fn is_in_order(marks: [Mark]) -> Bool {
@@ -126,6 +139,7 @@ fn with_midways(marks: [Mark]) -> List<Mark> {
   claim is_in_order(result) and keeps_outlets_apart(result)
   claim every mark in result { mark.role is :midway or marks.has(mark) }
   claim every mark in marks { result.has(mark) }
+  claim if is_on_grid(marks) { is_on_grid(result) }
 
   var divided = List<Mark>()
   for index, mark in marks {

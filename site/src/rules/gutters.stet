@@ -3,32 +3,165 @@
 // A place on a gutter is its distance from the left end of the first eave. The stretches of a loop
 // begin at a high point and go once round, so there a place can be more than the gutter's length.
 import ./catchment { Strip }
-import ./fall { Mark, Role, Stretch, lay_out, slopes_or_is_flagged }
+import ./fall { Mark, Role, Stretch, is_on_grid, lay_out, slopes_or_is_flagged }
 import ./geometry { grid }
-import ./plan { Face, Plan, Settings }
+import ./plan { Face, Fixture, Plan, Settings }
+import ./shape { Shape, min_extent }
 
 // `face` is a position in the plan, and `start` is the place on the gutter where its eave begins.
 pub data Eave { face: Size, start: Size, length: Size }
 
+pub fn Eave.end(self) -> Int { @start + @length }
+
 // `corners` are the places where it turns.
-pub data Gutter {
-  eaves: List<Eave>,
-  corners: List<Size>,
-  length: Size,
-  is_loop: Bool,
-  stretches: List<Stretch>,
+pub type Gutter {
+  pub readonly eaves: List<Eave>,
+  pub readonly corners: List<Size>,
+  pub readonly length: Size,
+  pub readonly is_loop: Bool,
+  pub readonly stretches: List<Stretch>,
+}
+  claim are_end_to_end(@eaves, @length)
+  claim are_all_of(@stretches, @length) and (@is_loop or @stretches[0].start.at == 0)
+
+// The eaves make up this length, with no gap or overlap, and no face is there twice.
+spec fn are_end_to_end(eaves: [Eave], length: Int) -> Bool {
+  eaves.size > 0
+    and eaves[0].start == 0
+    and eaves[eaves.size - 1].end() == length
+    and (every eave in eaves {
+      eave.length >= min_extent and eave.start % grid == 0 and eave.length % grid == 0
+    })
+    and (every i in 1..eaves.size { eaves[i - 1].end() == eaves[i].start })
+    and every later, eave in eaves {
+      every earlier in 0..later {
+        eaves[earlier].face != eave.face and eaves[earlier].end() <= eave.start
+      }
+    }
+}
+
+// The stretches make up this length, with no gap, overlap or step.
+spec fn are_all_of(stretches: [Stretch], length: Int) -> Bool {
+  stretches.size > 0
+    and stretches[0].start.at < length
+    and stretches[stretches.size - 1].end.at == stretches[0].start.at + length
+    and (every i in 1..stretches.size { stretches[i - 1].end == stretches[i].start })
+    and every stretch in stretches {
+      stretches[0].start.at <= stretch.start.at <= stretch.end.at <= stretches[0].start.at + length
+        and stretch.start.at % grid == 0
+        and stretch.end.at % grid == 0
+    }
 }
 
 // The part of a stretch that's on one eave, measured along that eave. `start` is the place on the
 // gutter where it begins.
 pub data Piece { face: Size, from: Int, to: Int, start: Int }
 
+// Each eave with a gutter is in exactly one of these, and no other eave is in any.
+pub spec fn has_each_eave_once(gutters: [Gutter], faces: [Face]) -> Bool {
+  every index, face in faces {
+    gutters.sum(gutter => gutter.eaves.count(eave => eave.face == index)) == Int(face.has_gutter)
+  }
+}
+
+// A gutter's eaves are the plan's, at their full length. Each begins where the last one ends, and
+// they're all at one height.
+pub spec fn follows_its_eaves(gutter: Gutter, faces: [Face]) -> Bool {
+  (every eave in gutter.eaves {
+    eave.face < faces.size and eave.length == faces[eave.face].shape.length
+  })
+    and (every eave in gutter.eaves {
+      faces[eave.face].height == faces[gutter.eaves[0].face].height
+    })
+    and (every i in 1..gutter.eaves.size {
+      meets(faces[gutter.eaves[i - 1].face].shape, faces[gutter.eaves[i].face].shape)
+    })
+    and (not gutter.is_loop
+      or meets(
+        faces[gutter.eaves[gutter.eaves.size - 1].face].shape,
+        faces[gutter.eaves[0].face].shape,
+      ))
+}
+
+// One eave's right end is the next one's left end, in the plan's own coordinates.
+spec fn meets(shape: Shape, next: Shape) -> Bool {
+  (next.x, next.y) == match shape.side {
+    :north => (shape.x - shape.length, Int(shape.y))
+    :south => (shape.x + shape.length, Int(shape.y))
+    :east => (Int(shape.x), shape.y - shape.length)
+    :west => (Int(shape.x), shape.y + shape.length)
+  }
+}
+
+// Every outlet is a downspout that's drawn at that place, and every high point was drawn there too.
+// No downspout or high point that's drawn on the gutter is left out.
+pub spec fn follows_its_fixtures(gutter: Gutter, faces: [Face]) -> Bool {
+  (every stretch in gutter.stretches {
+    is_drawn(stretch.start.at, stretch.start.role, gutter.eaves, gutter.length, faces)
+      and is_drawn(stretch.end.at, stretch.end.role, gutter.eaves, gutter.length, faces)
+  })
+    and every eave in gutter.eaves {
+      eave.face < faces.size and every fixture in faces[eave.face].fixtures {
+        fixture.part is :opening(_) or any stretch in gutter.stretches {
+          stands_for(stretch.start.at, stretch.start.role, fixture, eave, gutter.length)
+            or stands_for(stretch.end.at, stretch.end.role, fixture, eave, gutter.length)
+        }
+      }
+    }
+}
+
+spec fn is_drawn(at: Int, role: Role, eaves: [Eave], length: Int, faces: [Face]) -> Bool {
+  role is :end | :midway or any eave in eaves {
+    eave.face < faces.size
+      and any fixture in faces[eave.face].fixtures { stands_for(at, role, fixture, eave, length) }
+  }
+}
+
+// On a loop, the place may be on the second lap.
+spec fn stands_for(at: Int, role: Role, fixture: Fixture, eave: Eave, length: Int) -> Bool {
+  (at == eave.start + fixture.at or at == eave.start + fixture.at + length) and match fixture.part {
+    :downspout(_) => role == :outlet(fixture.id)
+    :high_point => role == :high_point(fixture.id)
+    :opening(_) => false
+  }
+}
+
 pub fn gutters_of(plan: Plan) -> List<Gutter> {
+  claim has_each_eave_once(result, plan.faces)
+  claim every gutter in result {
+    follows_its_eaves(gutter, plan.faces) and follows_its_fixtures(gutter, plan.faces)
+  }
+
   claim every gutter in result {
     every stretch in gutter.stretches { slopes_or_is_flagged(stretch, plan.settings) }
   }
 
-  chains(plan.faces).map(chain => hang(plan.faces, chain, plan.settings))
+  joined = chains(plan.faces)
+  var gutters = List<Gutter>()
+  for done, chain in joined {
+    invariant every index in 0..plan.faces.size {
+      gutters.sum(gutter => gutter.eaves.count(eave => eave.face == index))
+        == joined[..done].sum(earlier => earlier.count(it => it == index))
+    }
+
+    gutters.push(hang(plan.faces, chain, plan.settings))
+  }
+
+  gutters
+}
+
+spec fn is_chain(chain: [Size], faces: [Face]) -> Bool {
+  chain.size > 0
+    and (every index in chain { index < faces.size })
+    and (every index in chain { faces[index].height == faces[chain[0]].height })
+    and (every i in 1..chain.size { meets(faces[chain[i - 1]].shape, faces[chain[i]].shape) })
+    and are_distinct(chain)
+}
+
+spec fn are_distinct(indexes: [Size]) -> Bool {
+  every later in 0..indexes.size {
+    every earlier in 0..later { indexes[earlier] != indexes[later] }
+  }
 }
 
 fn leads_into(face: Face, next: Face) -> Bool {
@@ -42,47 +175,158 @@ fn leads_into(face: Face, next: Face) -> Bool {
 // Every face with a gutter is in exactly one chain. Open ends are tried first, so that a chain
 // isn't begun in its middle.
 fn chains(faces: [Face]) -> List<List<Size>> {
+  claim every chain in result { is_chain(chain, faces) }
+  claim every index, face in faces {
+    result.sum(chain => chain.count(it => it == index)) == Int(face.has_gutter)
+  }
+
   indexes = List.filled_by(faces.size, index => Size(index))
   var left = indexes.filter(index => faces[index].has_gutter)
+  prove every index, face in faces { left.count(it => it == index) == Int(face.has_gutter) } by {
+    count_differs_at(indexes, index, it => it == index and faces[it].has_gutter, _ => false)
+  }
+
   left.sort_by(index => faces.any(other => leads_into(other, faces[index])))
 
   var chains = List<List<Size>>()
   while not left.is_empty() {
-    var chain: List<Size> = [left.remove(0)]
-    loop {
-      last = faces[chain[chain.size - 1]]
-      next = left.find_where(index => leads_into(last, faces[index])) else break
-      chain.push(left.remove(next))
+    invariant are_distinct(left) and every index in left { index < faces.size }
+    invariant every chain in chains { is_chain(chain, faces) }
+    invariant every index, face in faces {
+      chains.sum(chain => chain.count(it => it == index)) + left.count(it => it == index)
+        == Int(face.has_gutter)
     }
 
-    chains.push(chain)
+    chains.push(take_chain(edit left, faces))
   }
 
   chains.sorted_by(chain => chain[0])
 }
 
+// Takes the first of the faces that are left, and all that follow on from it.
+fn take_chain(edit left: List<Size>, faces: [Face]) -> List<Size> {
+  proved require left.size > 0 and are_distinct(left) and every index in left { index < faces.size }
+  claim is_chain(result, faces)
+  claim are_distinct(left) and every index in left { index < faces.size }
+  claim every index in 0..faces.size {
+    result.count(it => it == index) + left.count(it => it == index)
+      == (old left).count(it => it == index)
+  }
+
+  var chain: List<Size> = [left.remove(0)]
+  loop {
+    invariant is_chain(chain, faces)
+    invariant are_distinct(left) and every index in left { index < faces.size }
+    invariant every taken in chain {
+      every index in left { index != taken }
+    }
+
+    invariant every index in 0..faces.size {
+      chain.count(it => it == index) + left.count(it => it == index)
+        == (old left).count(it => it == index)
+    }
+
+    last = faces[chain[chain.size - 1]]
+    next = left.find_where(index => leads_into(last, faces[index])) else break
+    chain.push(left.remove(next))
+  }
+
+  chain
+}
+
 fn hang(faces: [Face], chain: [Size], settings: Settings) -> Gutter {
+  proved require is_chain(chain, faces)
+  claim every index in 0..faces.size {
+    result.eaves.count(eave => eave.face == index) == chain.count(it => it == index)
+  }
+
+  claim follows_its_eaves(result, faces) and follows_its_fixtures(result, faces)
+  claim every stretch in result.stretches { slopes_or_is_flagged(stretch, settings) }
+
   is_loop = leads_into(faces[chain[chain.size - 1]], faces[chain[0]])
-  var eaves = List<Eave>(), corners = List<Size>(), length: Size = 0
-  for order, index in chain {
-    shape = faces[index].shape
+  eaves = end_to_end(faces, chain)
+  length: Size = eaves[eaves.size - 1].end()
+  var corners = List<Size>()
+  for order, eave in eaves {
     previous = faces[chain[(order - 1).floor_mod(chain.size)]].shape
-    if (order > 0 or is_loop) and previous.side != shape.side { corners.push(length) }
-    eaves.push(Eave { face: index, start: length, length: shape.length })
-    length += shape.length
+    if (order > 0 or is_loop) and previous.side != faces[eave.face].shape.side {
+      corners.push(eave.start)
+    }
+  }
+
+  Gutter {
+    eaves,
+    corners,
+    length,
+    is_loop,
+    stretches: lay_out(marks_along(faces, eaves, length, is_loop), settings),
+  }
+}
+
+fn end_to_end(faces: [Face], chain: [Size]) -> List<Eave> {
+  proved require is_chain(chain, faces)
+  claim result.size == chain.size and are_end_to_end(result, result[result.size - 1].end())
+  claim every order, eave in result {
+    eave.face == chain[order] and eave.length == faces[eave.face].shape.length
+  }
+
+  var eaves = List<Eave>(), start: Size = 0
+  for order, face in chain {
+    invariant eaves.size == order
+      and if order == 0 { start == 0 } else { are_end_to_end(eaves, start) }
+    invariant every i, eave in eaves {
+      eave.face == chain[i] and eave.length == faces[eave.face].shape.length
+    }
+
+    eaves.push(Eave { face, start, length: faces[face].shape.length })
+    start += faces[face].shape.length
+  }
+
+  eaves
+}
+
+// The marks go along the whole length once, from the first to the last.
+spec fn spans(marks: [Mark], length: Int) -> Bool {
+  marks.size >= 2
+    and is_on_grid(marks)
+    and marks[0].at < length
+    and marks[marks.size - 1].at == marks[0].at + length
+}
+
+fn marks_along(faces: [Face], eaves: [Eave], length: Size, is_loop: Bool) -> List<Mark> {
+  proved require are_end_to_end(eaves, length)
+  proved require every eave in eaves {
+    eave.face < faces.size and eave.length == faces[eave.face].shape.length
+  }
+
+  claim spans(result, length) and (is_loop or result[0].at == 0)
+  claim every mark in result { is_drawn(mark.at, mark.role, eaves, length, faces) }
+  claim every eave in eaves {
+    every fixture in faces[eave.face].fixtures {
+      fixture.part is :opening(_)
+        or any mark in result { stands_for(mark.at, mark.role, fixture, eave, length) }
+    }
   }
 
   placed = eaves.flat_map(eave => marks_on(faces[eave.face], eave)).sorted_by(mark => mark.at)
-  marks = if is_loop and not placed.is_empty() {
+  prove every mark in placed { is_drawn(mark.at, mark.role, eaves, 0, faces) }
+  if is_loop and not placed.is_empty() {
     cut_loop(placed, length)
   } else {
     [Mark { at: 0, role: :end }] + placed + [Mark { at: length, role: :end }]
   }
-
-  Gutter { eaves, corners, length, is_loop, stretches: lay_out(marks, settings) }
 }
 
 fn marks_on(face: Face, eave: Eave) -> List<Mark> {
+  claim every mark in result {
+    any fixture in face.fixtures { stands_for(mark.at, mark.role, fixture, eave, 0) }
+  }
+
+  claim every fixture in face.fixtures {
+    fixture.part is :opening(_)
+      or any mark in result { stands_for(mark.at, mark.role, fixture, eave, 0) }
+  }
+
   face.fixtures.filter_map(fixture => {
     role: Role = match fixture.part {
       :downspout(_) => :outlet(fixture.id)
@@ -94,8 +338,23 @@ fn marks_on(face: Face, eave: Eave) -> List<Mark> {
   })
 }
 
+spec fn is_lap_of(mark: Mark, given: Mark, length: Int) -> Bool {
+  mark.role == given.role and (mark.at == given.at or mark.at == given.at + length)
+}
+
 // No water crosses a high point, so a loop can be cut there and laid out as a line.
 fn cut_loop(marks: [Mark], length: Size) -> List<Mark> {
+  proved require marks.size > 0 and is_on_grid(marks) and length % grid == 0
+  proved require every mark in marks { mark.at < length }
+  claim spans(result, length)
+  claim every mark in result {
+    mark.role is :midway or any given in marks { is_lap_of(mark, given, length) }
+  }
+
+  claim every given in marks {
+    any mark in result { is_lap_of(mark, given, length) }
+  }
+
   second_lap = marks.map(mark => Mark { ..mark, at: mark.at + length })
   if marks.find_where(mark => not mark.role.is_outlet()) is some(cut) {
     return marks[cut..] + second_lap[..cut + 1]
