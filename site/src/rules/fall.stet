@@ -42,10 +42,12 @@ spec fn drains(high: Station, low: Station, settings: Settings) -> Bool {
     and (low.depth - high.depth) * 100 >= (low.at - high.at).abs() * settings.fall
 }
 
+pub spec fn slopes(stretch: Stretch, settings: Settings) -> Bool {
+  drains(stretch.start, stretch.end, settings) or drains(stretch.end, stretch.start, settings)
+}
+
 pub spec fn slopes_or_is_flagged(stretch: Stretch, settings: Settings) -> Bool {
-  stretch.fault is not none
-    or drains(stretch.start, stretch.end, settings)
-    or drains(stretch.end, stretch.start, settings)
+  stretch.fault is not none or slopes(stretch, settings)
 }
 
 spec fn is_at(station: Station, mark: Mark) -> Bool {

@@ -1,10 +1,12 @@
 // Everything that's wrong with a plan in its storm, and where.
 import ./catchment { Strip, drip_point, strip_below, strip_count }
 import ./clearance { opening_behind }
+import ./fall { slopes }
 import ./geometry { Point, grid }
+import ./gutters { Gutter }
 import ./indoors { goes_indoors, is_indoors, is_roof_over, roof_over }
 import ./plan { Face, Fixture, Id, Paving, Plan }
-import ./storm { GutterFlow, SpoutFlow, Storm, StretchFlow }
+import ./storm { GutterFlow, SpoutFlow, Storm, StretchFlow, storm_over }
 import ./wiring { Spout, is_on_plan, is_spout_of, spouts_of, strips_downstream }
 
 // How far water splashes from where it hits the ground.
@@ -41,7 +43,56 @@ spec fn names_indoors(problem: Problem, spout: Spout, faces: [Face]) -> Bool {
   }
 }
 
+spec fn lists(problems: [Problem], trouble: Trouble, gutter: Gutter) -> Bool {
+  any problem in problems { problem.trouble == trouble and gutter.is_on(problem.face) }
+}
+
+// Whatever is wrong with a stretch is listed, on one of its gutter's eaves. Two marks in one place
+// have a stretch between them, but there's no gutter in it.
+spec fn lists_faults_of(problems: [Problem], flow: StretchFlow, gutter: Gutter) -> Bool {
+  if flow.stretch.length() == 0 { return true }
+  if flow.stretch.fault is some(:no_outlet) { return lists(problems, :no_outlet(flow), gutter) }
+  (flow.stretch.fault is none or lists(problems, :too_flat(flow), gutter))
+    and (flow.overflow <= 0 or lists(problems, :overflows(flow), gutter))
+}
+
+spec fn is_false_alarm(problem: Problem) -> Bool {
+  match problem.trouble {
+    :no_outlet(flow) => flow.stretch.fault is not some(:no_outlet)
+    :too_flat(flow) => flow.stretch.fault is not some(:too_flat)
+    :overflows(flow) => flow.overflow <= 0
+    :backs_up(flow) => flow.overflow <= 0
+    else => false
+  }
+}
+
+// The rule from the plan to the list: every eave with a gutter is on a gutter, and each stretch of
+// that slopes to a downspout or is listed as a problem.
+pub proof fn every_stretch_slopes_or_is_listed(plan: Plan, face: Size) {
+  require face < plan.faces.size and plan.faces[face].has_gutter
+  claim if storm_over(plan) returns storm and problems_of(plan, storm) returns problems {
+    any shown in storm.gutters {
+      shown.gutter.is_on(face) and every flow in shown.stretches {
+        flow.stretch.length() == 0
+          or slopes(flow.stretch, plan.settings)
+          or lists(problems, :no_outlet(flow), shown.gutter)
+          or lists(problems, :too_flat(flow), shown.gutter)
+      }
+    }
+  }
+}
+
 pub fn problems_of(plan: Plan, storm: Storm) -> List<Problem> {
+  claim every shown in storm.gutters {
+    every flow in shown.stretches { lists_faults_of(result, flow, shown.gutter) }
+  }
+
+  claim every flow in storm.spouts {
+    flow.overflow <= 0 or any problem in result { problem.trouble == :backs_up(flow) }
+  }
+
+  claim every problem in result { not is_false_alarm(problem) }
+
   // Each downspout that comes down or empties indoors is listed.
   claim every index, face in plan.faces {
     every fixture in face.fixtures {
@@ -112,11 +163,11 @@ fn indoor_problem(plan: Plan, spout: Spout) -> Problem? {
 }
 
 fn gutter_problems(plan: Plan, storm: Storm, gutter: GutterFlow) -> List<Problem> {
-  claim every problem in result { not problem.is_indoors() }
+  claim every flow in gutter.stretches { lists_faults_of(result, flow, gutter.gutter) }
+  claim every problem in result { not problem.is_indoors() and not is_false_alarm(problem) }
 
   var problems = List<Problem>()
   for flow in gutter.stretches {
-    // Two marks in one place have a stretch between them, but there's no gutter in it.
     strips = strips_downstream(gutter.gutter, flow.stretch)
     middle = strips.get(strips.size / 2) else continue
     if flow.stretch.fault is some(fault) {
@@ -124,11 +175,9 @@ fn gutter_problems(plan: Plan, storm: Storm, gutter: GutterFlow) -> List<Problem
       problems.push(on_eave(plan, middle, trouble))
     }
 
-    if flow.stretch.fault is some(:no_outlet) { continue }
+    if flow.stretch.fault is some(:no_outlet) or flow.overflow <= 0 { continue }
     spilling = strips.filter(strip => storm.steps[strip.face][strip.index].spilled > 0)
-    if spilling.get(spilling.size / 2) is some(strip) {
-      problems.push(on_eave(plan, strip, :overflows(flow)))
-    }
+    problems.push(on_eave(plan, spilling[spilling.size / 2], :overflows(flow)))
   }
 
   problems
@@ -140,7 +189,8 @@ fn on_eave(plan: Plan, strip: Strip, trouble: Trouble) -> Problem {
 }
 
 fn spout_problems(plan: Plan, flow: SpoutFlow) -> List<Problem> {
-  claim every problem in result { not problem.is_indoors() }
+  claim flow.overflow <= 0 or any problem in result { problem.trouble == :backs_up(flow) }
+  claim every problem in result { not problem.is_indoors() and not is_false_alarm(problem) }
 
   spout = flow.spout
   var problems = List<Problem>()
@@ -166,7 +216,7 @@ fn spout_problems(plan: Plan, flow: SpoutFlow) -> List<Problem> {
 }
 
 fn drip_problems(plan: Plan, face: Size) -> List<Problem> {
-  claim every problem in result { not problem.is_indoors() }
+  claim every problem in result { not problem.is_indoors() and not is_false_alarm(problem) }
 
   (shape, height) = (plan.faces[face].shape, plan.faces[face].height)
   drips = List

@@ -42,6 +42,12 @@ test "each fault of a gutter is found where it is" {
     == ["too flat at 495", "overflows at 195", "no outlet at 955", "backs up at 100"]
 }
 
+test "the shortest stretch with no downspout is listed, but not one that has no length" {
+  peaks = [downspout(2, 100), high_point(3, 500), downspout(5, 900)]
+  expect found(plan_of([fitted(roof, peaks + [high_point(4, 510)])])) == ["no outlet at 505"]
+  expect found(plan_of([fitted(roof, peaks + [high_point(4, 500)])])).is_empty()
+}
+
 test "a gutter that's exactly full doesn't overflow" {
   expect found(plan_of([Face { ..fitted(roof, [downspout(2, 100)]), capacity: 36 }])).is_empty()
 }

@@ -1,7 +1,7 @@
 // Lets the rain fall on a plan, and reports where it all goes.
 import ./catchment { Strip, Survey, open_lengths, survey }
-import ./fall { Stretch }
-import ./gutters { Gutter, gutters_of }
+import ./fall { Stretch, slopes_or_is_flagged }
+import ./gutters { Gutter, follows_its_eaves, follows_its_fixtures, gutters_of, has_each_eave_once }
 import ./network { Flow, route }
 import ./plan { Id, Plan }
 import ./wiring { Exit, Spout, Wiring, stretch_capacity, strips_downstream, wire }
@@ -13,7 +13,9 @@ pub type Account { pub readonly rain: Int, pub readonly landed: List<Flow> }
 // `load` is all the water that's sent to a stretch, including any that it can't hold.
 pub data StretchFlow { stretch: Stretch, capacity: Flow, load: Int, overflow: Int }
 
-pub data GutterFlow { gutter: Gutter, stretches: List<StretchFlow> }
+pub type GutterFlow { pub readonly gutter: Gutter, pub readonly stretches: List<StretchFlow> }
+  claim @stretches.size == @gutter.stretches.size
+  claim every index, flow in @stretches { flow.stretch == @gutter.stretches[index] }
 
 // `shares` has the part of the load that fell as rain on each face.
 pub data SpoutFlow { spout: Spout, load: Int, overflow: Int, shares: List<Flow> }
@@ -30,6 +32,16 @@ pub data Storm {
   steps: List<List<StepFlow>>,
 }
 
+// The storm's gutters are the plan's, all of them, and each stretch slopes or is flagged.
+pub spec fn shows_the_gutters(storm: Storm, plan: Plan) -> Bool {
+  has_each_eave_once(storm.gutters.map(flow => flow.gutter), plan.faces)
+    and every flow in storm.gutters {
+      follows_its_eaves(flow.gutter, plan.faces)
+        and follows_its_fixtures(flow.gutter, plan.faces)
+        and every stretch in flow.gutter.stretches { slopes_or_is_flagged(stretch, plan.settings) }
+    }
+}
+
 pub fn storm_over(plan: Plan) -> Storm {
   // Every face's rain is counted exactly once at the ground. A strip is 10 cm wide, so each
   // centimeter of it catches a milliliter for each millimeter of rain.
@@ -37,6 +49,8 @@ pub fn storm_over(plan: Plan) -> Storm {
   claim every face, account in result.accounts {
     account.landed.sum() == open_lengths(plan.faces, face).sum() * plan.settings.rainfall
   }
+
+  claim shows_the_gutters(result, plan)
 
   surveyed_storm(plan, survey(plan.faces))
 }
@@ -47,6 +61,8 @@ pub fn surveyed_storm(plan: Plan, roofs: Survey) -> Storm {
   claim every face, account in result.accounts {
     account.rain == roofs.open_lengths[face].sum() * plan.settings.rainfall
   }
+
+  claim shows_the_gutters(result, plan)
 
   gutters = gutters_of(plan)
   wiring = wire(plan, gutters, roofs)
@@ -92,12 +108,16 @@ fn step_flow(wiring: Wiring, reached: [List<Flow>], node: Size) -> StepFlow {
 }
 
 fn gutter_flow(plan: Plan, gutter: Gutter, steps: [List<StepFlow>]) -> GutterFlow {
-  stretches = gutter.stretches.map(stretch => {
+  claim result.gutter == gutter
+
+  var stretches = List<StretchFlow>()
+  for stretch in gutter.stretches {
     flows = strips_downstream(gutter, stretch).map(strip => steps[strip.face][strip.index])
     overflow = flows.sum(step => step.spilled)
     load = overflow + (flows.last()?.passed else 0)
-    StretchFlow { stretch, capacity: stretch_capacity(plan.faces, gutter, stretch), load, overflow }
-  })
+    capacity = stretch_capacity(plan.faces, gutter, stretch)
+    stretches.push(StretchFlow { stretch, capacity, load, overflow })
+  }
 
   GutterFlow { gutter, stretches }
 }

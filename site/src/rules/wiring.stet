@@ -73,6 +73,9 @@ pub fn stretch_capacity(faces: [Face], gutter: Gutter, stretch: Stretch) -> Flow
 
 // The grid steps of a stretch, in the order that its water passes them.
 pub fn strips_downstream(gutter: Gutter, stretch: Stretch) -> List<Strip> {
+  claim result.is_empty() == (stretch.length() <= 0)
+  claim every strip in result { gutter.is_on(strip.face) }
+
   var strips = List<Strip>()
   for place in stretch.start.at..stretch.end.at by grid { strips.push(gutter.strip(place)) }
   if stretch.start.role.is_outlet() { strips.reverse() }
