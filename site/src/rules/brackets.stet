@@ -34,20 +34,45 @@ pub proof fn brackets_follow_the_fall(stretch: Stretch, left: Int, right: Int) {
 // There's a bracket at each outlet and high point, and one just inside each end of the eave. The
 // rest are spread evenly between those. They're listed from left to right.
 pub fn brackets_on(gutter: Gutter, eave: Eave, spacing: Spacing) -> List<Bracket> {
-  var brackets = Map<Int, Bracket>()
+  var places: List<Int> = [grid]
+  while places[places.size - 1] < eave.length - grid {
+    from = places[places.size - 1]
+    places.append(spread(from, next_stop(gutter, eave, from), spacing))
+  }
+
+  places.map(at => Bracket { at, depth: hanging_depth(gutter, eave.start + at) })
+}
+
+// The next place along an eave that has to have a bracket.
+fn next_stop(gutter: Gutter, eave: Eave, from: Int) -> Int {
+  var stop = eave.length - grid
   for stretch in gutter.stretches {
-    for piece in gutter.pieces(stretch) {
-      if piece.face != eave.face { continue }
-      for at in spread(max(piece.from, grid), min(piece.to, eave.length - grid), spacing) {
-        brackets[at] = Bracket { at, depth: depth_at(stretch, piece.start + at - piece.from) }
-      }
+    at = stretch.start.at % gutter.length - eave.start
+    if from < at < stop { stop = at }
+  }
+
+  stop
+}
+
+// Evenly spaced places after `from`, up to and including `to`.
+fn spread(from: Int, to: Int, spacing: Spacing) -> List<Int> {
+  gaps = (to - from).ceil_div(spacing)
+  List.filled_by(gaps, index => from + (to - from) * (index + 1) / gaps)
+}
+
+// Shortening an eave can push a downspout into the same place as another, or as a high point. The
+// stretches on each side then want different depths there, and only the deeper lets both drain.
+fn hanging_depth(gutter: Gutter, place: Int) -> Int {
+  var deepest: Int? = none
+  for stretch in gutter.stretches {
+    for lap in [place, place + gutter.length] {
+      if has_place(stretch, lap) { deepest = max(deepest else 0, depth_at(stretch, lap)) }
     }
   }
 
-  brackets.values().sorted_by(bracket => bracket.at)
+  deepest else panic("the stretches cover the gutter")
 }
 
-fn spread(from: Int, to: Int, spacing: Spacing) -> List<Int> {
-  gaps = max(1, (to - from).ceil_div(spacing))
-  List.filled_by(gaps + 1, index => from + (to - from) * index / gaps)
+fn has_place(stretch: Stretch, place: Int) -> Bool {
+  stretch.start.at <= place <= stretch.end.at and stretch.start.at < stretch.end.at
 }

@@ -1,6 +1,9 @@
 import ./gutters { gutters_of }
 import ./plan { Plan }
-import ./samples { FaceRecipe, downspout, fitted, generated_plan, hip_roof, lean_to, plan_of }
+import ./roofs { reshape }
+import ./samples {
+  FaceRecipe, downspout, fitted, generated_plan, high_point, hip_roof, lean_to, plan_of,
+}
 
 fn listed(plan: Plan, eave: Size) -> Text {
   gutter = gutters_of(plan)[0]
@@ -18,6 +21,19 @@ test "the fall carries on round a corner" {
 
   // The stretches are 16 m long, so the outlet is 48 mm down, and the east eave is 5 to 11 m away.
   expect listed(plan_of(faces), 1) == "10:33 82:31 155:28 227:26 300:24 372:22 445:20 517:17 590:15"
+}
+
+test "a downspout that's pushed onto another, or onto a high point, keeps the lowest bracket" {
+  other = each(downspout(3, 900), high_point(3, 900))
+  var plan = plan_of([fitted(lean_to(1, 0, 0, 1000, 200, 250), [downspout(2, 800), other])])
+  reshape(edit plan, 1, lean_to(1, 0, 0, 500, 200, 250).shape)
+  expect listed(plan, 0) == "10:0 90:3 170:5 250:8 330:10 410:13 490:15"
+}
+
+test "so does one that's under the high point where a loop begins" {
+  var faces = hip_roof()
+  faces[0] = fitted(faces[0], [downspout(9, 990), high_point(8, 990), downspout(7, 590)])
+  expect listed(plan_of(faces), 0).ends_with("790:0 856:2 923:4 990:6")
 }
 
 test "no gap is wider than the spacing" (recipes: List<FaceRecipe>, spacing: Spacing) {
