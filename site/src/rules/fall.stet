@@ -84,6 +84,11 @@ pub fn lay_out(marks: [Mark], settings: Settings) -> List<Stretch> {
     marks[0].at <= stretch.start.at <= stretch.end.at <= marks[marks.size - 1].at
   }
 
+  claim every later, stretch in result {
+    every earlier in 0..later { result[earlier].end.at <= stretch.start.at }
+  }
+
+  claim if has_level_ends(marks) { result[0].start.depth == result[result.size - 1].end.depth }
   claim if is_on_grid(marks) {
     every stretch in result { stretch.start.at % grid == 0 and stretch.end.at % grid == 0 }
   }
@@ -119,6 +124,13 @@ pub fn lay_out(marks: [Mark], settings: Settings) -> List<Stretch> {
   }
 
   stretches
+}
+
+// Both ends are high points, or there's no downspout for them to fall to.
+pub spec fn has_level_ends(marks: [Mark]) -> Bool {
+  (every mark in marks { mark.role is not :outlet(_) })
+    or marks[0].role is :midway | :high_point(_)
+      and marks[marks.size - 1].role is :midway | :high_point(_)
 }
 
 pub spec fn is_on_grid(marks: [Mark]) -> Bool {

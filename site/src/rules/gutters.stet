@@ -3,7 +3,7 @@
 // A place on a gutter is its distance from the left end of the first eave. The stretches of a loop
 // begin at a high point and go once round, so there a place can be more than the gutter's length.
 import ./catchment { Strip }
-import ./fall { Mark, Role, Stretch, is_on_grid, lay_out, slopes_or_is_flagged }
+import ./fall { Mark, Role, Stretch, has_level_ends, is_on_grid, lay_out, slopes_or_is_flagged }
 import ./geometry { grid }
 import ./plan { Face, Fixture, Plan, Settings }
 import ./shape { Shape, min_extent }
@@ -23,6 +23,7 @@ pub type Gutter {
 }
   claim are_end_to_end(@eaves, @length)
   claim are_all_of(@stretches, @length) and (@is_loop or @stretches[0].start.at == 0)
+  claim not @is_loop or @stretches[0].start.depth == @stretches[@stretches.size - 1].end.depth
 
 // The eaves make up this length, with no gap or overlap, and no face is there twice.
 spec fn are_end_to_end(eaves: [Eave], length: Int) -> Bool {
@@ -46,6 +47,9 @@ spec fn are_all_of(stretches: [Stretch], length: Int) -> Bool {
     and stretches[0].start.at < length
     and stretches[stretches.size - 1].end.at == stretches[0].start.at + length
     and (every i in 1..stretches.size { stretches[i - 1].end == stretches[i].start })
+    and (every later, stretch in stretches {
+      every earlier in 0..later { stretches[earlier].end.at <= stretch.start.at }
+    })
     and every stretch in stretches {
       stretches[0].start.at <= stretch.start.at <= stretch.end.at <= stretches[0].start.at + length
         and stretch.start.at % grid == 0
@@ -300,6 +304,7 @@ fn marks_along(faces: [Face], eaves: [Eave], length: Size, is_loop: Bool) -> Lis
   }
 
   claim spans(result, length) and (is_loop or result[0].at == 0)
+  claim not is_loop or has_level_ends(result)
   claim every mark in result { is_drawn(mark.at, mark.role, eaves, length, faces) }
   claim every eave in eaves {
     every fixture in faces[eave.face].fixtures {
@@ -345,8 +350,8 @@ spec fn is_lap_of(mark: Mark, given: Mark, length: Int) -> Bool {
 // No water crosses a high point, so a loop can be cut there and laid out as a line.
 fn cut_loop(marks: [Mark], length: Size) -> List<Mark> {
   proved require marks.size > 0 and is_on_grid(marks) and length % grid == 0
-  proved require every mark in marks { mark.at < length }
-  claim spans(result, length)
+  proved require every mark in marks { mark.at < length and mark.role is not :end }
+  claim spans(result, length) and has_level_ends(result)
   claim every mark in result {
     mark.role is :midway or any given in marks { is_lap_of(mark, given, length) }
   }

@@ -151,10 +151,9 @@ fn verdict(it: StretchFlow) -> Text {
   }
 }
 
-// Heights take the top of the gutter to be at the eave's height.
 pub fn bracket_rows(plan: Plan, gutter: Gutter, eave: Eave) -> Rows {
-  top = plan.faces[eave.face].height * 10
+  face = plan.faces[eave.face]
   brackets_on(gutter, eave, plan.settings.bracket_spacing).map(bracket => {
-    ["{decimal(bracket.at, 2)} m", "{bracket.depth} mm", "{top - bracket.depth} mm"]
+    ["{decimal(bracket.at, 2)} m", "{bracket.depth} mm", "{bracket.height(face)} mm"]
   })
 }

@@ -1,7 +1,7 @@
 import test_tabs { BrowserTab, css, open_tab }
 import ../acting { enter, open_plan }
 import ../rules/plan { Downspout, Lead, Plan }
-import ../rules/samples { downspout, fitted, high_point, lean_to, plan_of }
+import ../rules/samples { downspout, fitted, high_point, hip_roof, lean_to, plan_of }
 
 with test_tabs
 
@@ -118,4 +118,17 @@ test "flagged stretches, and a downspout that backs up, are on the sheet" {
     == ["D2 | Face 1 | 1.0 m | 2.5 m + 1.5 m | 0.50 L/s | onto the ground"]
   expect rows(tab, "Where the rain ends up", 4)[0]
     == "Face 1 | 66.0 m² | 0.66 L/s | 0.16 as overflow, 0.50 by D2"
+}
+
+test "bracket heights carry on round a corner" {
+  var faces = hip_roof()
+  faces[0] = fitted(faces[0], [downspout(9, 500)])
+  tab = open_plan(plan_of(faces))
+  tab.click("Job sheet")
+
+  // The eaves are 5 m up, and the outlet is 48 mm down. The gutter rises 3 mm a meter from there.
+  expect rows(tab, "Brackets on South", 3).last() == "9.90 m | 33 mm | 4967 mm"
+  expect rows(tab, "Brackets on East", 3).first() == "0.10 m | 33 mm | 4967 mm"
+  expect rows(tab, "Brackets on East", 3).last() == "5.90 m | 15 mm | 4985 mm"
+  expect rows(tab, "Brackets on North", 3).has("5.00 m | 0 mm | 5000 mm")
 }

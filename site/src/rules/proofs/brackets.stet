@@ -1,0 +1,108 @@
+// That the brackets never make water climb.
+part of brackets
+
+// A bracket, the eave that it's on, and its place on the gutter.
+pub data Hung { bracket: Bracket, eave: Eave, place: Int }
+
+spec fn is_on_gutter(hung: Hung, gutter: Gutter) -> Bool {
+  first_lap = hung.eave.start + hung.bracket.at
+  gutter.eaves.has(hung.eave)
+    and (hung.place == first_lap or hung.place == first_lap + gutter.length)
+}
+
+// Of any two brackets on a stretch, even with a corner between them, the one nearer the low end is
+// no higher above the ground. One at the very top is an exception only if two marks share a place.
+pub proof fn brackets_fall_round_corners(
+  faces: [Face],
+  gutter: Gutter,
+  spacing: Spacing,
+  stretch: Stretch,
+  upper: Hung,
+  lower: Hung,
+) {
+  require follows_its_eaves(gutter, faces) and gutter.stretches.has(stretch)
+  require is_on_gutter(upper, gutter)
+    and brackets_on(gutter, upper.eave, spacing).has(upper.bracket)
+  require is_on_gutter(lower, gutter)
+    and brackets_on(gutter, lower.eave, spacing).has(lower.bracket)
+  require has_place(stretch, upper.place) and has_place(stretch, lower.place)
+  require if upper.place < lower.place {
+    stretch.start.depth <= stretch.end.depth
+  } else {
+    stretch.start.depth >= stretch.end.depth
+  }
+
+  require stretch.start.at < upper.place < stretch.end.at
+    or every other in gutter.stretches { other.length() > 0 }
+  claim upper.bracket.height(faces[upper.eave.face]) >= lower.bracket.height(faces[lower.eave.face])
+
+  is_on_its_stretch(gutter, stretch, upper)
+  prove lower.bracket.depth >= on_the_line(stretch, lower.place)
+  prove faces[upper.eave.face].height == faces[lower.eave.face].height
+  if upper.place < lower.place { brackets_follow_the_fall(stretch, upper.place, lower.place) }
+  if lower.place < upper.place { brackets_follow_the_fall(stretch, lower.place, upper.place) }
+}
+
+// Rounding never makes a hump: of two brackets on a stretch, the one nearer the low end is never
+// the higher.
+pub proof fn brackets_follow_the_fall(stretch: Stretch, left: Int, right: Int) {
+  require stretch.start.at <= left < right <= stretch.end.at
+  claim if stretch.start.depth <= stretch.end.depth {
+    on_the_line(stretch, left) <= on_the_line(stretch, right)
+  }
+
+  claim if stretch.start.depth >= stretch.end.depth {
+    on_the_line(stretch, left) >= on_the_line(stretch, right)
+  }
+}
+
+proof fn is_on_its_stretch(gutter: Gutter, stretch: Stretch, hung: Hung) {
+  require gutter.stretches.has(stretch) and has_place(stretch, hung.place)
+  require is_on_gutter(hung, gutter) and 0 < hung.bracket.at < hung.eave.length
+  require is_depth_of(
+    gutter.stretches,
+    hung.eave.start + hung.bracket.at,
+    gutter.length,
+    hung.bracket.depth,
+  )
+  require stretch.start.at < hung.place < stretch.end.at
+    or every other in gutter.stretches { other.length() > 0 }
+  claim hung.bracket.depth == on_the_line(stretch, hung.place)
+
+  prove every i in 0..gutter.stretches.size {
+    every j, own in gutter.stretches {
+      if own == stretch { agrees(gutter, i, j, hung.place) }
+    }
+  } by {
+    stretches_agree(gutter, i, j, hung.place)
+  }
+}
+
+// Where two stretches share a place, on either lap, they have the same depth there.
+spec fn agrees(gutter: Gutter, i: Int, j: Int, place: Int) -> Bool {
+  (other, own) = (gutter.stretches[i], gutter.stretches[j])
+  every lap in [place - gutter.length, place, place + gutter.length] {
+    not has_place(other, lap) or on_the_line(other, lap) == on_the_line(own, place)
+  }
+}
+
+proof fn stretches_agree(gutter: Gutter, i: Int, j: Int, place: Int) {
+  require 0 <= i < gutter.stretches.size
+    and 0 <= j < gutter.stretches.size
+    and has_place(gutter.stretches[j], place)
+  require gutter.stretches[j].start.at < place < gutter.stretches[j].end.at
+    or every other in gutter.stretches { other.length() > 0 }
+  require gutter.is_loop or 0 < place < gutter.length
+  claim agrees(gutter, i, j, place)
+
+  (other, own) = (gutter.stretches[i], gutter.stretches[j])
+  prove if i + 1 < j {
+    other.end.at <= gutter.stretches[i + 1].start.at
+      and gutter.stretches[i + 1].end.at <= own.start.at
+  }
+
+  prove if j + 1 < i {
+    own.end.at <= gutter.stretches[j + 1].start.at
+      and gutter.stretches[j + 1].end.at <= other.start.at
+  }
+}
