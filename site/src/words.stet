@@ -1,5 +1,5 @@
 // How measurements are written. The rules keep whole numbers, and they're only rounded here.
-import ./rules/geometry { grid }
+import ./rules/patches { patch_area }
 import ./rules/wiring { centiliter }
 
 // A whole number of tenths or hundredths, written with its decimal point.
@@ -18,9 +18,11 @@ pub fn liters(flow: Int) -> Text {
 
 pub fn flow(amount: Int) -> Text { "{liters(amount)} L/s" }
 
-// The area of strips that have these lengths.
-pub fn area(lengths: [Size]) -> Text { "{decimal(rounded(lengths.sum() * grid, 1000), 1)} m²" }
+// The area of strips that have this many patches.
+pub fn area(patches: [Size]) -> Text {
+  "{decimal(rounded(patches.sum() * patch_area, 1000), 1)} m²"
+}
 
 expect [meters(1234), meters(5), meters(-250)] == ["12.3 m", "0.1 m", "-2.5 m"]
-expect [0, 1, 18_000, 3_600_000].map(flow) == ["0.00 L/s", "<0.01 L/s", "0.01 L/s", "1.00 L/s"]
-expect area([400, 400, 450]) == "1.3 m²"
+expect [0, 1, 7200, 1_440_000].map(flow) == ["0.00 L/s", "<0.01 L/s", "0.01 L/s", "1.00 L/s"]
+expect area([160, 160, 180]) == "1.3 m²"

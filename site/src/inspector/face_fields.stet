@@ -1,6 +1,6 @@
 import ../document
 import ../measure { Measure }
-import ../rules/catchment { open_lengths }
+import ../rules/catchment { open_patches }
 import ../rules/faces { change_face, set_capacity, set_profile }
 import ../rules/geometry { Side }
 import ../rules/plan { Capacity, Face }
@@ -89,7 +89,7 @@ pub view FaceFields(face: Face) {
     />
   </div>
   <p class="whole-row muted">
-    "{words.area(open_lengths(plan.faces, index))} is open to the rain."
+    "{words.area(open_patches(plan.faces, index))} is open to the rain."
     if siblings > 0 {
       " It shares its height and pitch with {siblings.with_noun("other face", "other faces")}."
     }

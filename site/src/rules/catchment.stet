@@ -2,8 +2,9 @@
 //
 // A face is cut into strips that run straight down its slope, one for each grid step of its eave.
 import ./geometry { Point, grid }
+import ./patches { sky_over }
 import ./plan { Face }
-import ./shape { Shape, Span }
+import ./shape { Shape }
 
 // One strip of one face, by their positions in the plan and along the eave.
 pub data Strip { face: Size, index: Size }
@@ -21,40 +22,18 @@ pub fn stacking_order(faces: [Face]) -> List<Size> {
   List.filled_by(faces.size, index => Size(index)).sorted_by(index => faces[index].height)
 }
 
-// For each strip of a face, how many centimeters of it are open to the sky. Rain that a roof above
-// has already caught isn't counted again here.
-pub fn open_lengths(faces: [Face], index: Size) -> List<Size> {
-  shape = faces[index].shape
-  order = stacking_order(faces)
-  place = order.find(index) else panic("every face is in the order")
-  covers = order[place + 1..].map(other => faces[other].shape)
-
-  var lengths = List.filled(strip_count(shape), Size(0))
-  first = min(0, shape.left.lean * shape.depth) + grid / 2
-  end = shape.length - min(0, shape.right.lean * shape.depth)
-  for along in first..end by grid {
-    lengths[strip_at(shape, along)] += open_length(shape, along, covers)
+// For each strip of a face, how many of its patches are open to the sky. Rain that a roof above has
+// already caught isn't counted again here.
+pub fn open_patches(faces: [Face], index: Size) -> List<Size> {
+  (shape, sky) = (faces[index].shape, sky_over(faces, index))
+  var patches = List.filled(strip_count(shape), Size(0))
+  first = min(0, shape.left.lean * shape.depth) / grid
+  end = (shape.length - min(0, shape.right.lean * shape.depth)) / grid
+  for column in first..end {
+    patches[strip_at(shape, column * grid)] += sky.open_in(column)
   }
 
-  lengths
-}
-
-fn open_length(shape: Shape, along: Int, covers: [Shape]) -> Size {
-  (start, uphill) = (shape.point(along), shape.side.out.reversed())
-  own = shape.crossing(start, uphill, shape.depth) else return 0
-  covered = covers.filter_map(cover => cover.crossing(start, uphill, own.to))
-  length_left(own, covered.sorted_by(span => span.from))
-}
-
-// How much of `whole` none of the spans cover. They're in order, and end within it.
-fn length_left(whole: Span, covered: [Span]) -> Size {
-  var length = 0, reached = whole.from
-  for span in covered {
-    length += max(0, span.from - reached)
-    reached = max(reached, span.to)
-  }
-
-  length + whole.to - reached
+  patches
 }
 
 // Of the faces that count, the one that's on top at a point.
@@ -78,16 +57,16 @@ pub fn strip_below(faces: [Face], point: Point, height: Int) -> Strip? {
   Strip { face, index: strip_at(shape, shape.along(point)) }
 }
 
-// For each strip of each face, its open length and what's below its eave. None of this changes when
-// a downspout moves, so a search for a better place can reuse it.
-pub data Survey { open_lengths: List<List<Size>>, below: List<List<Strip?>> }
+// For each strip of each face, its open patches and what's below its eave. None of this changes
+// when a downspout moves, so a search for a better place can reuse it.
+pub data Survey { open_patches: List<List<Size>>, below: List<List<Strip?>> }
 
 pub fn survey(faces: [Face]) -> Survey {
-  claim result.open_lengths.size == faces.size
-  claim every index, lengths in result.open_lengths { lengths == open_lengths(faces, index) }
+  claim result.open_patches.size == faces.size
+  claim every index, patches in result.open_patches { patches == open_patches(faces, index) }
 
   Survey {
-    open_lengths: List.filled_by(faces.size, index => open_lengths(faces, index)),
+    open_patches: List.filled_by(faces.size, index => open_patches(faces, index)),
     below: faces.map(face => {
       List.filled_by(strip_count(face.shape), index => {
         strip_below(faces, drip_point(face.shape, index * grid), face.height)

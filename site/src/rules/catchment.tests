@@ -1,17 +1,26 @@
+import ./patches { patch_area }
 import ./samples { FaceRecipe, generated_plan, hip_roof, lean_to }
 
 fn square_meters(faces: [Face]) -> List<F64> {
-  List.filled_by(faces.size, index => F64(open_lengths(faces, index).sum() * grid) / 10_000.0)
+  List.filled_by(faces.size, index => F64(open_patches(faces, index).sum() * patch_area) / 10_000.0)
 }
 
 test "the faces of a hip roof share its footprint" {
   expect square_meters(hip_roof()) == [21.0, 9.0, 21.0, 9.0]
 }
 
+test "a hip end is a true triangle at every width, even if its peak is in the middle of a strip" {
+  for length in 50..=4000 by grid {
+    var face = lean_to(1, 0, 0, length, 4000, 250)
+    (face.shape.left, face.shape.right) = (:hip, :hip)
+    expect open_patches([face], 0).sum() * patch_area == length * length / 4
+  }
+}
+
 test "a valley brings its whole triangle to the end of the eave" {
   var face = lean_to(1, 0, 0, 100, 200, 250)
   face.shape.right = :valley
-  expect open_lengths([face], 0) == [200, 200, 200, 200, 200, 200, 200, 200, 200, 2200]
+  expect open_patches([face], 0) == [80, 80, 80, 80, 80, 80, 80, 80, 80, 880]
 }
 
 test "a roof that's under another catches only the rain that's left" {

@@ -61,6 +61,10 @@ pub fn Box.corners(self) -> List<Point> {
   ]
 }
 
+pub fn Box.meets(self, other: Box) -> Bool {
+  @left <= other.right and other.left <= @right and @top <= other.bottom and other.top <= @bottom
+}
+
 // Whether some part of the box is less than `distance` from the point.
 pub fn Box.is_within(self, distance: Int, point: Point) -> Bool {
   across = point.x - point.x.clamp(@left, @right)

@@ -3,7 +3,8 @@
 // The network's nodes are its channels, in the order that water can reach them, and then the places
 // on the ground. This file knows nothing of roofs.
 
-// In milliliters an hour, which is far finer than anything shown, so sums can be exact.
+// In steps of 2.5 mL an hour, which is what 25 cm² catch of a millimeter an hour. That's far finer
+// than anything shown, so sums can be exact.
 pub type Flow = Int where 0 <= it <= 1_000_000_000_000
 
 // Water goes on to the node `next`, but whatever is over the capacity goes to the node `spill`.

@@ -1,5 +1,6 @@
-import ./catchment { open_lengths }
+import ./catchment { open_patches }
 import ./gutters { gutters_of }
+import ./patches { patch_area }
 import ./samples { downspout, fitted, hip_roof, lean_to, plan_of }
 
 const origin = Point { x: 0, y: 0 }
@@ -19,9 +20,12 @@ test "a drawn roof covers its rectangle" (kind: RoofKind, width: u8, height: u8)
   var plan = Plan.empty()
   expect add_roof(edit plan, kind, origin, corner) is not none
 
-  // A strip that's under the very tip of a hip is measured at its longest.
-  area = List.filled_by(plan.faces.size, index => open_lengths(plan.faces, index).sum() * 10).sum()
-  expect (area - corner.x * -corner.y).abs() <= if kind == :hip { 100 } else { 0 }
+  // A hip roof's ridge has to be on the grid. If its span is an odd number of steps, that leaves
+  // one patch between the faces at each end of the ridge, or just one if it comes to a point.
+  is_odd_hip = kind == :hip and min(width, height) % 2 == 1
+  between = if not is_odd_hip { 0 } else if width == height { 1 } else { 2 }
+  patches = List.filled_by(plan.faces.size, index => open_patches(plan.faces, index).sum()).sum()
+  expect (patches + between) * patch_area == corner.x * -corner.y
   expect gutters_of(plan).size == if kind == :gable { 2 } else { 1 }
 }
 

@@ -3,7 +3,7 @@
 // Places on a face are measured from the left end of its eave: `along` the eave, and `up` the
 // slope. Water runs straight down the slope, so it keeps its `along`.
 import json { Json }
-import ./geometry { Coordinate, Point, Side, grid }
+import ./geometry { Box, Coordinate, Point, Side, grid }
 
 pub const min_extent = 50
 pub const max_extent = 4000
@@ -59,9 +59,15 @@ pub fn Shape.corners(self) -> List<Point> {
 }
 
 // How far inside each of the four edges a point is. It's outside if any of them is negative.
-fn Shape.margins(self, point: Point) -> [Int; 4] {
+pub fn Shape.margins(self, point: Point) -> [Int; 4] {
   (along, up) = (@along(point), @up(point))
   [up, @depth - up, along - @left.lean * up, @length - along - @right.lean * up]
+}
+
+// A box that holds the whole face.
+pub fn Shape.bounds(self) -> Box {
+  (first, last) = (min(0, @left.lean * @depth), @length - min(0, @right.lean * @depth))
+  Box.between(@point(first), @point(last, up: @depth))
 }
 
 // Whether a face is over a spot, in the plan's own coordinates and without the code's help.
@@ -79,7 +85,8 @@ pub spec fn is_under(x: Int, y: Int, shape: Shape) -> Bool {
 pub fn Shape.contains(self, point: Point) -> Bool {
   claim result == is_under(point.x, point.y, self)
 
-  @margins(point).all(margin => margin >= 0)
+  (along, up) = (@along(point), @up(point))
+  0 <= up <= @depth and @left.lean * up <= along <= @length - @right.lean * up
 }
 
 // The part of a line that's on the face. The line runs from `start` in a compass direction, and is

@@ -1,5 +1,5 @@
 // Lets the rain fall on a plan, and reports where it all goes.
-import ./catchment { Strip, Survey, open_lengths, survey }
+import ./catchment { Strip, Survey, open_patches, survey }
 import ./fall { Stretch, slopes_or_is_flagged }
 import ./gutters { Gutter, follows_its_eaves, follows_its_fixtures, gutters_of, has_each_eave_once }
 import ./network { Flow, route }
@@ -43,11 +43,11 @@ pub spec fn shows_the_gutters(storm: Storm, plan: Plan) -> Bool {
 }
 
 pub fn storm_over(plan: Plan) -> Storm {
-  // Every face's rain is counted exactly once at the ground. A strip is 10 cm wide, so each
-  // centimeter of it catches a milliliter for each millimeter of rain.
+  // Every face's rain is counted exactly once at the ground. A patch catches one step of flow for
+  // each millimeter of rain.
   claim result.accounts.size == plan.faces.size
   claim every face, account in result.accounts {
-    account.landed.sum() == open_lengths(plan.faces, face).sum() * plan.settings.rainfall
+    account.landed.sum() == open_patches(plan.faces, face).sum() * plan.settings.rainfall
   }
 
   claim shows_the_gutters(result, plan)
@@ -57,19 +57,19 @@ pub fn storm_over(plan: Plan) -> Storm {
 
 // The survey has to be of this plan's roofs.
 pub fn surveyed_storm(plan: Plan, roofs: Survey) -> Storm {
-  claim result.accounts.size == roofs.open_lengths.size
+  claim result.accounts.size == roofs.open_patches.size
   claim every face, account in result.accounts {
-    account.rain == roofs.open_lengths[face].sum() * plan.settings.rainfall
+    account.rain == roofs.open_patches[face].sum() * plan.settings.rainfall
   }
 
   claim shows_the_gutters(result, plan)
 
   gutters = gutters_of(plan)
   wiring = wire(plan, gutters, roofs)
-  rain = List.filled_by(roofs.open_lengths.size, face => {
+  rain = List.filled_by(roofs.open_patches.size, face => {
     rain_into(
       wiring.strip_nodes[face],
-      roofs.open_lengths[face],
+      roofs.open_patches[face],
       plan.settings.rainfall,
       wiring.node_count(),
     )
@@ -77,7 +77,7 @@ pub fn surveyed_storm(plan: Plan, roofs: Survey) -> Storm {
 
   reached = route(wiring.channels, rain, wiring.node_count())
   accounts = List.filled_by(reached.size, face => Account {
-    rain: roofs.open_lengths[face].sum() * plan.settings.rainfall,
+    rain: roofs.open_patches[face].sum() * plan.settings.rainfall,
     landed: reached[face][wiring.channels.size..],
   })
 
@@ -92,11 +92,11 @@ pub fn surveyed_storm(plan: Plan, roofs: Survey) -> Storm {
 }
 
 // One face's rain, as it falls into each node of the network.
-fn rain_into(nodes: [Size], lengths: [Size], rainfall: Size, node_count: Size) -> List<Flow> {
-  claim result.size == node_count and result.sum() == lengths.sum() * rainfall
+fn rain_into(nodes: [Size], patches: [Size], rainfall: Size, node_count: Size) -> List<Flow> {
+  claim result.size == node_count and result.sum() == patches.sum() * rainfall
 
   var rain = List.filled(node_count, Flow(0))
-  for strip, length in lengths { rain[nodes[strip]] += length * rainfall }
+  for strip, count in patches { rain[nodes[strip]] += count * rainfall }
 
   rain
 }

@@ -94,7 +94,8 @@ test "the largest plan in the heaviest rain stays in range" {
     fitted(Face { ..face, capacity: 2000 }, [downspout(100 + index, 10)])
   })
 
-  expect storm_over(plan_of(faces, rainfall: 300)).rain() == 40 * 1600 * 300 * 1000
+  liters_an_hour = 40 * 1600 * 300
+  expect storm_over(plan_of(faces, rainfall: 300)).rain() * 36 == liters_an_hour * centiliter
 }
 
 // This adds up what the page shows on the eaves and the downspouts, and not the accounts.

@@ -11,7 +11,7 @@ import ./plan { Downspout, Face, Fixture, Id, Lead, Plan }
 const corner_percent = 85
 
 // A hundredth of a liter a second.
-pub const centiliter: Flow = 36_000
+pub const centiliter: Flow = 14_400
 
 // The ways that water gets to the ground: over the side of a gutter, off an eave that has none, or
 // out of a downspout.

@@ -1,6 +1,6 @@
 // The rows of the job sheet's tables.
 import ../rules/brackets { brackets_on }
-import ../rules/catchment { open_lengths }
+import ../rules/catchment { open_patches }
 import ../rules/fall { Station }
 import ../rules/gutters { Eave, Gutter }
 import ../rules/materials { Cuts, GutterParts, gutter_parts, lead_length, pipe_height, pipe_parts }
@@ -78,20 +78,20 @@ pub fn downspout_rows(plan: Plan, storm: Storm) -> Rows {
 
 // The last row has the totals. Its two sides are added up separately.
 pub fn water_rows(plan: Plan, storm: Storm) -> Rows {
-  var rows = List<List<Text>>(), all_lengths = List<Size>()
+  var rows = List<List<Text>>(), all_patches = List<Size>()
   for index, account in storm.accounts {
-    lengths = open_lengths(plan.faces, index)
+    patches = open_patches(plan.faces, index)
     rows.push([
       plan.faces[index].name,
-      area(lengths),
+      area(patches),
       flow(account.rain),
       exits_taken(storm, account.landed.map(it => Int(it))),
     ])
-    all_lengths.extend(lengths)
+    all_patches.extend(patches)
   }
 
   landed = List.filled_by(storm.exits.size, exit => storm.landed(exit))
-  rows.push(["All the roofs", area(all_lengths), flow(storm.rain()), "{flow(landed.sum())} in all"])
+  rows.push(["All the roofs", area(all_patches), flow(storm.rain()), "{flow(landed.sum())} in all"])
   rows
 }
 
