@@ -2,7 +2,7 @@
 //
 // A face is cut into strips that run straight down its slope, one for each grid step of its eave.
 import ./geometry { Point, grid }
-import ./patches { sky_over }
+import ./patches { caught_by, caught_in, columns_of, open_in_columns }
 import ./plan { Face }
 import ./shape { Shape }
 
@@ -25,15 +25,42 @@ pub fn stacking_order(faces: [Face]) -> List<Size> {
 // For each strip of a face, how many of its patches are open to the sky. Rain that a roof above has
 // already caught isn't counted again here.
 pub fn open_patches(faces: [Face], index: Size) -> List<Size> {
-  (shape, sky) = (faces[index].shape, sky_over(faces, index))
+  require index < faces.size
+  claim is_measure_of(result, faces, index)
+
+  shape = faces[index].shape
+  (first, end) = (-shape.depth / grid, (shape.length + shape.depth) / grid)
+  columns = open_in_columns(faces, index, first, end)
   var patches = List.filled(strip_count(shape), Size(0))
-  first = min(0, shape.left.lean * shape.depth) / grid
-  end = (shape.length - min(0, shape.right.lean * shape.depth)) / grid
-  for column in first..end {
-    patches[strip_at(shape, column * grid)] += sky.open_in(column)
+  for done, count in columns {
+    invariant patches.size == shape.length / 10
+    invariant patches.sum()
+      == range_list(first, first + done).sum(column => caught_in(faces, index, column))
+    invariant every strip, total in patches {
+      total == range_list(first, first + done)
+        .sum(column => share(faces, index, column, strip, patches.size))
+    }
+
+    patches[strip_at(shape, (first + done) * grid)] += count
   }
 
   patches
+}
+
+// The counts are of just the patches where this face catches the rain, and each is in its strip.
+pub spec fn is_measure_of(patches: [Size], faces: [Face], index: Int) -> Bool {
+  0 <= index < faces.size
+    and patches.size == faces[index].shape.length / 10
+    and patches.sum() == caught_by(faces, index)
+    and every strip, count in patches {
+      count == columns_of(faces[index].shape)
+        .sum(column => share(faces, index, column, strip, patches.size))
+    }
+}
+
+// A strip gets its own column, and those beyond it if it's at an end of the eave.
+spec fn share(faces: [Face], index: Int, column: Int, strip: Int, strips: Int) -> Int {
+  if max(0, min(column, strips - 1)) == strip { caught_in(faces, index, column) } else { 0 }
 }
 
 // Of the faces that count, the one that's on top at a point.
@@ -63,7 +90,7 @@ pub data Survey { open_patches: List<List<Size>>, below: List<List<Strip?>> }
 
 pub fn survey(faces: [Face]) -> Survey {
   claim result.open_patches.size == faces.size
-  claim every index, patches in result.open_patches { patches == open_patches(faces, index) }
+  claim every index, patches in result.open_patches { is_measure_of(patches, faces, index) }
 
   Survey {
     open_patches: List.filled_by(faces.size, index => open_patches(faces, index)),

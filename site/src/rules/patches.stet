@@ -3,12 +3,65 @@
 // Area is counted in patches, which are the four triangles that a grid square's diagonals cut it
 // into. No roof's edge ever cuts a patch, so one spot in each tells which face catches its rain.
 // The squares are in columns along a face's eave, and in rows up its slope.
-import ./geometry { grid }
+import ./geometry { Point, grid }
 import ./plan { Face }
-import ./shape { Shape }
+import ./shape { Shape, is_under }
+
+part proofs/patches
 
 // In square centimeters.
 pub const patch_area = grid * grid / 4
+
+// Whether the rain on a spot meets this face first, in the plan's own coordinates and without the
+// code's help. The higher eave is on top, or else the face that was drawn later.
+pub spec fn catches(faces: [Face], index: Int, x: Int, y: Int) -> Bool {
+  0 <= index < faces.size
+    and is_under(x, y, faces[index].shape)
+    and every position, other in faces {
+      (other.height, position) <= (faces[index].height, index) or not is_under(x, y, other.shape)
+    }
+}
+
+// The spot on the plan that's this far along a face's eave, and up its slope.
+spec fn spot(shape: Shape, along: Int, up: Int) -> (Int, Int) {
+  match shape.side {
+    :north => (shape.x - along, shape.y + up)
+    :south => (shape.x + along, shape.y - up)
+    :east => (shape.x - up, shape.y - along)
+    :west => (shape.x + up, shape.y + along)
+  }
+}
+
+spec fn catches_at(faces: [Face], index: Int, along: Int, up: Int) -> Bool {
+  if not (0 <= index < faces.size) { return false }
+  (x, y) = spot(faces[index].shape, along, up)
+  catches(faces, index, x, y)
+}
+
+spec fn caught_rows(faces: [Face], index: Int, along: Int, up: Int) -> Int {
+  if not (0 <= index < faces.size) { return 0 }
+  range_list(0, faces[index].shape.depth / 10)
+    .count(row => catches_at(faces, index, along, row * 10 + up))
+}
+
+// The slow way to count a column's open patches, by looking at every one.
+pub spec fn caught_in(faces: [Face], index: Int, column: Int) -> Int {
+  caught_rows(faces, index, column * 10 + 5, 2)
+    + caught_rows(faces, index, column * 10 + 8, 5)
+    + caught_rows(faces, index, column * 10 + 5, 8)
+    + caught_rows(faces, index, column * 10 + 2, 5)
+}
+
+// The columns that a face could reach, with a valley at each end.
+pub spec fn columns_of(shape: Shape) -> List<Int> {
+  range_list(-shape.depth / 10, (shape.length + shape.depth) / 10)
+}
+
+// How many patches a face catches the rain on.
+pub spec fn caught_by(faces: [Face], index: Int) -> Int {
+  if not (0 <= index < faces.size) { return 0 }
+  columns_of(faces[index].shape).sum(column => caught_in(faces, index, column))
+}
 
 // No two places on a plan are further apart than this. Sums that have a range are quicker in a
 // browser.
@@ -21,15 +74,64 @@ data Border { margin: Near, sideways: Unit, climb: Unit }
 
 type Outline = [Border; 4]
 
+spec fn is_behind(border: Border, along: Int, up: Int) -> Bool {
+  border.margin + border.sideways * along + border.climb * up >= 0
+}
+
+spec fn is_inside(outline: Outline, along: Int, up: Int) -> Bool {
+  every border in outline { is_behind(border, along, up) }
+}
+
+spec fn is_open(own: Outline, covers: [Outline], along: Int, up: Int) -> Bool {
+  is_inside(own, along, up) and every cover in covers { not is_inside(cover, along, up) }
+}
+
+spec fn Sky.count_in(self, column: Int) -> Int {
+  @count(column * 10 + 5, 2)
+    + @count(column * 10 + 8, 5)
+    + @count(column * 10 + 5, 8)
+    + @count(column * 10 + 2, 5)
+}
+
+spec fn Sky.count(self, along: Int, up: Int) -> Int {
+  range_list(@rows.from, @rows.to).count(row => is_open(@own, @covers, along, row * 10 + up))
+}
+
 data Rows { from: Near, to: Near }
 
 // A face's own outline, and those of the roofs that may be over it.
-pub type Sky { own: Outline, covers: List<Outline>, rows: Rows }
+data Sky { own: Outline, covers: List<Outline>, rows: Rows }
 
-pub fn sky_over(faces: [Face], index: Size) -> Sky {
+// The sky is open at just the spots where the face catches the rain.
+spec fn Sky.is_over(self, faces: [Face], index: Int) -> Bool {
+  0 <= index < faces.size
+    and @rows.from == 0
+    and @rows.to == faces[index].shape.depth / 10
+    and every along: Int {
+      every up: Int {
+        is_open(@own, @covers, along, up) == catches_at(faces, index, along, up)
+      }
+    }
+}
+
+fn sky_over(faces: [Face], index: Size) -> Sky {
+  claim result.is_over(faces, index)
+
   (own, bounds) = (faces[index], faces[index].shape.bounds())
   var covers = List<Outline>()
   for position, face in faces {
+    invariant every along: Int {
+      every up: Int {
+        (x, y) = spot(own.shape, along, up)
+        if is_under(x, y, own.shape) {
+          (any cover in covers { is_inside(cover, along, up) }) == any earlier in 0..position {
+            (faces[earlier].height, earlier) > (own.height, index)
+              and is_under(x, y, faces[earlier].shape)
+          }
+        }
+      }
+    }
+
     is_above = face.height > own.height or face.height == own.height and position > index
     if is_above and face.shape.bounds().meets(bounds) {
       covers.push(outline_from(own.shape, face.shape))
@@ -44,6 +146,13 @@ pub fn sky_over(faces: [Face], index: Size) -> Sky {
 }
 
 fn outline_from(viewer: Shape, shape: Shape) -> Outline {
+  claim every along: Int {
+    every up: Int {
+      (x, y) = spot(viewer, along, up)
+      is_inside(result, along, up) == is_under(x, y, shape)
+    }
+  }
+
   here = shape.margins(viewer.point(0))
   (right, above) = (shape.margins(viewer.point(1)), shape.margins(viewer.point(0, up: 1)))
   [
@@ -54,8 +163,27 @@ fn outline_from(viewer: Shape, shape: Shape) -> Outline {
   ]
 }
 
-// How many patches are open in one column.
-pub fn Sky.open_in(self, column: Int) -> Size {
+// How many patches are open in each of these columns.
+pub fn open_in_columns(faces: [Face], index: Size, first: Int, end: Int) -> List<Size> {
+  claim result.size == max(0, end - first)
+  claim every i, count in result { count == caught_in(faces, index, first + i) }
+
+  sky = sky_over(faces, index)
+  var counts = List<Size>()
+  for column in first..end {
+    invariant counts.size == max(0, column - first)
+      and every i, count in counts { count == caught_in(faces, index, first + i) }
+
+    proof counts_the_same(sky, faces, index, column)
+    counts.push(sky.open_in(column))
+  }
+
+  counts
+}
+
+fn Sky.open_in(self, column: Int) -> Size {
+  claim result == @count_in(column)
+
   along = column * grid
   @open_rows(along + 5, 2)
     + @open_rows(along + 8, 5)
@@ -65,10 +193,17 @@ pub fn Sky.open_in(self, column: Int) -> Size {
 
 // In how many rows one spot is open. In the first row, it's this far `along` and `up`.
 fn Sky.open_rows(self, along: Near, up: Near) -> Size {
+  claim result == @count(along, up)
+
   var whole = rows_under(@own, along, up, @rows)
   if whole.from >= whole.to { return 0 }
   var covered = List<Rows>()
-  for cover in @covers {
+  for done, cover in @covers {
+    invariant @rows.from <= whole.from <= whole.to <= @rows.to and are_within(covered, whole)
+    invariant every row in @rows.from..@rows.to {
+      is_open(@own, @covers[..done], along, row * 10 + up) == is_left(whole, covered, row)
+    }
+
     rows = rows_under(cover, along, up, whole)
     if rows.from >= rows.to { continue }
 
@@ -83,20 +218,41 @@ fn Sky.open_rows(self, along: Near, up: Near) -> Size {
   }
 
   covered.sort_by(rows => rows.from)
+  prove every row in @rows.from..@rows.to {
+    is_open(@own, @covers, along, row * 10 + up) == is_left(whole, covered, row)
+  }
+
+  proof counts_within(@rows, whole, covered)
+  proof count_same(
+    range_list(@rows.from, @rows.to),
+    row => is_open(@own, @covers, along, row * 10 + up),
+    row => is_left(whole, covered, row),
+  )
   rows_left(whole, covered)
 }
 
 // Those of the rows in which the spot is inside an outline.
 fn rows_under(outline: Outline, along: Near, up: Near, rows: Rows) -> Rows {
+  claim rows.from <= result.from and result.to <= rows.to
+  claim every row in rows.from..rows.to {
+    (result.from <= row < result.to) == is_inside(outline, along, row * 10 + up)
+  }
+
   var from = rows.from, to = rows.to
-  for border in outline {
+  for done, border in outline {
+    invariant rows.from <= from and to <= rows.to
+    invariant every row in rows.from..rows.to {
+      (from <= row < to)
+        == every earlier in outline[..done] { is_behind(earlier, along, row * 10 + up) }
+    }
+
     steps = (border.margin + border.sideways * along + border.climb * up).floor_div(grid)
     if border.climb > 0 {
       from = max(from, -steps)
     } else if border.climb < 0 {
       to = min(to, steps + 1)
     } else if steps < 0 {
-      to = from
+      to = min(to, from)
     }
   }
 
@@ -105,11 +261,24 @@ fn rows_under(outline: Outline, along: Near, up: Near, rows: Rows) -> Rows {
 
 // How many rows of `whole` aren't covered. The covered ones are in order, and within it.
 fn rows_left(whole: Rows, covered: [Rows]) -> Size {
+  proved require whole.from <= whole.to and are_within(covered, whole)
+  proved require every later, rows in covered {
+    every earlier in 0..later { covered[earlier].from <= rows.from }
+  }
+
+  claim result == left_between(whole, covered, whole.from, whole.to)
+
   var count = 0, next = whole.from
-  for rows in covered {
+  for done, rows in covered {
+    invariant whole.from <= next <= whole.to
+      and count == left_between(whole, covered, whole.from, next)
+    invariant every earlier in covered[..done] { earlier.to <= next }
+
+    proof counts_on(whole, covered, next, max(next, rows.from), max(next, rows.to))
     count += max(0, rows.from - next)
     next = max(next, rows.to)
   }
 
+  proof counts_on(whole, covered, next, whole.to, whole.to)
   count + whole.to - next
 }

@@ -66,6 +66,14 @@ pub fn Shape.margins(self, point: Point) -> [Int; 4] {
 
 // A box that holds the whole face.
 pub fn Shape.bounds(self) -> Box {
+  claim every x: Int {
+    every y: Int {
+      if is_under(x, y, self) {
+        result.left <= x <= result.right and result.top <= y <= result.bottom
+      }
+    }
+  }
+
   (first, last) = (min(0, @left.lean * @depth), @length - min(0, @right.lean * @depth))
   Box.between(@point(first), @point(last, up: @depth))
 }

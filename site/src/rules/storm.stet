@@ -1,8 +1,9 @@
 // Lets the rain fall on a plan, and reports where it all goes.
-import ./catchment { Strip, Survey, open_patches, survey }
+import ./catchment { Strip, Survey, survey }
 import ./fall { Stretch, slopes_or_is_flagged }
 import ./gutters { Gutter, follows_its_eaves, follows_its_fixtures, gutters_of, has_each_eave_once }
 import ./network { Flow, route }
+import ./patches { caught_by }
 import ./plan { Id, Plan }
 import ./wiring { Exit, Spout, Wiring, stretch_capacity, strips_downstream, wire }
 
@@ -47,7 +48,7 @@ pub fn storm_over(plan: Plan) -> Storm {
   // each millimeter of rain.
   claim result.accounts.size == plan.faces.size
   claim every face, account in result.accounts {
-    account.landed.sum() == open_patches(plan.faces, face).sum() * plan.settings.rainfall
+    account.landed.sum() == caught_by(plan.faces, face) * plan.settings.rainfall
   }
 
   claim shows_the_gutters(result, plan)
