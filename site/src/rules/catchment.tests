@@ -1,5 +1,6 @@
+import ./model { Roofs }
 import ./patches { patch_area }
-import ./samples { FaceRecipe, generated_plan, hip_roof, lean_to }
+import ./samples { FaceRecipe, RoofRecipe, generated_house, generated_plan, hip_roof, lean_to }
 
 fn square_meters(faces: [Face]) -> List<F64> {
   List.filled_by(faces.size, index => F64(open_patches(faces, index).sum() * patch_area) / 10_000.0)
@@ -31,26 +32,17 @@ test "a roof that's under another catches only the rain that's left" {
   expect square_meters([lower, lower]) == [0.0, 12.0]
 }
 
-// The slow way: drop rain on four points of each half meter square, and see which face it meets
-// first. No point is on an edge, and each stands for a triangle that no edge cuts.
-fn sampled_square_meters(faces: [Face]) -> List<F64> {
-  var areas = List.filled(faces.size, 0.0)
-  for x in -1000..1400 by 50 {
-    for y in -1000..1400 by 50 {
-      for (dx, dy) in [(25, 10), (40, 25), (25, 40), (10, 25)] {
-        if strip_below(faces, Point { x: x + dx, y: y + dy }, 9999) is some(strip) {
-          areas[strip.face] += 0.0625
-        }
-      }
-    }
-  }
-
-  areas
+fn expect_areas_match(faces: [Face]) {
+  areas = survey(faces).open_patches.map(strips => strips.map(count => count * patch_area))
+  expect areas == Roofs(faces).areas()
 }
 
 test "no rain is caught twice or missed, however the roofs overlap" (recipes: List<FaceRecipe>) {
-  faces = generated_plan(recipes).faces
-  expect square_meters(faces) == sampled_square_meters(faces)
+  expect_areas_match(generated_plan(recipes).faces)
+}
+
+test "the same holds where whole roofs run into each other" (recipes: List<RoofRecipe>) {
+  expect_areas_match(generated_house(recipes).faces)
 }
 
 test "dropped water lands on the highest roof that's below it" {

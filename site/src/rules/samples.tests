@@ -75,6 +75,12 @@ pub type Several = Int where 0 <= it <= 24
 
 pub type PartRecipe = plain | led(along: Few, out: Few) | drained | high | opening(width: Few)
 
+// Steps of 10 cm that take a roof off the whole meters.
+pub type Digit = Int where 0 <= it <= 9
+pub data Nudge { x: Digit, y: Digit, length: Digit, depth: Digit }
+
+const no_nudge = Nudge { x: 0, y: 0, length: 0, depth: 0 }
+
 pub data FaceRecipe {
   x: Few,
   y: Few,
@@ -83,9 +89,53 @@ pub data FaceRecipe {
   depth: Few,
   left: Edge,
   right: Edge,
+  nudge: Nudge?,
   storey: Few,
   gutter: Few,
   parts: List<(Several, PartRecipe)>,
+}
+
+// Faces that are drawn one by one seldom meet at a corner, so these are whole roofs. Each part is
+// on one of the roof's faces.
+pub data RoofRecipe {
+  kind: RoofKind,
+  x: Few,
+  y: Few,
+  width: Few,
+  height: Few,
+  nudge: Nudge?,
+  storey: Few,
+  gutter: Few,
+  parts: List<(Few, Several, PartRecipe)>,
+}
+
+pub fn generated_house(recipes: [RoofRecipe], rainfall: Int = 200) -> Plan {
+  var plan = plan_of([], rainfall: rainfall)
+  for recipe in recipes[..min(recipes.size, 3)] {
+    nudge = recipe.nudge else no_nudge
+    from = Point { x: recipe.x * 100 + nudge.x * 10, y: recipe.y * 100 + nudge.y * 10 }
+    to = Point {
+      x: from.x + (recipe.width + 1) * 100 + nudge.length * 10,
+      y: from.y + (recipe.height + 1) * 100 + nudge.depth * 10,
+    }
+
+    first = plan.faces.size
+    _ = add_roof(edit plan, recipe.kind, from, to)
+    for index in first..plan.faces.size {
+      edit face = plan.faces[index]
+      face.height = 200 + recipe.storey * 100
+      face.has_gutter = recipe.gutter > 0 or index > first
+      face.capacity = 10 + recipe.gutter * (index - first + 1) * 2
+    }
+
+    for (side, place, part) in recipe.parts[..min(recipe.parts.size, 6)] {
+      id = plan.fresh_id()
+      edit face = plan.faces[first + side % (plan.faces.size - first)]
+      face.fixtures.push(generated_fixture(id, face.nearest_seat(place * 20), part))
+    }
+  }
+
+  plan
 }
 
 pub fn generated_plan(recipes: [FaceRecipe], rainfall: Int = 200) -> Plan {
@@ -100,12 +150,13 @@ pub fn generated_plan(recipes: [FaceRecipe], rainfall: Int = 200) -> Plan {
 }
 
 fn generated_face(id: Id, recipe: FaceRecipe) -> Face {
+  nudge = recipe.nudge else no_nudge
   shape = Shape {
-    x: recipe.x * 100,
-    y: recipe.y * 100,
+    x: recipe.x * 100 + nudge.x * 10,
+    y: recipe.y * 100 + nudge.y * 10,
     side: recipe.side,
-    length: (recipe.length + 1) * 100,
-    depth: (recipe.depth + 1) * 100,
+    length: (recipe.length + 1) * 100 + nudge.length * 10,
+    depth: (recipe.depth + 1) * 100 + nudge.depth * 10,
     left: recipe.left,
     right: recipe.right,
   }
