@@ -1,6 +1,7 @@
-// A slow, plain model of where rain falls. It's written from README.md, and calls none of the
-// rules' code, so keep it that way.
-import ./plan { Face }
+// A slow, plain model of where rain falls and where it goes. It's written from README.md, and calls
+// none of the rules' code, so keep it that way.
+import ./gutters { Gutter }
+import ./plan { Face, Fixture, Id, Plan }
 
 type Spot = (Int, Int)
 
@@ -79,4 +80,111 @@ pub fn Roofs.areas(self) -> List<List<Int>> {
   }
 
   areas
+}
+
+// The water at each place, in the same units as a Storm's. `stretches` and `spouts` have each one's
+// load and overflow, and `steps` has what each 10 cm of an eave passes on and spills.
+pub data Water {
+  steps: List<List<(Int, Int)>>,
+  stretches: Map<(Size, Size), (Int, Int)> = Map(),
+  spouts: Map<Id, (Int, Int)> = Map(),
+  overflowed: Int = 0,
+  dripped: Int = 0,
+  let_out: Map<Id, Int> = Map(),
+}
+
+// 25 cm² in a millimeter an hour is one unit, and so this is a hundredth of a liter a second.
+const units_of_capacity = 14_400
+
+data Flood { roofs: Roofs, arriving: List<List<Int>>, water: Water }
+
+// Follows the water from the highest eave down. It takes the gutters' stretches as they're given.
+pub fn water_on(plan: Plan, gutters: [Gutter]) -> Water {
+  roofs = Roofs(plan.faces)
+  arriving = roofs.areas().map(areas => areas.map(area => area / 25 * plan.settings.rainfall))
+  steps = arriving.map(amounts => amounts.map(_ => (0, 0)))
+  var flood = Flood { roofs, arriving, water: Water { steps } }
+  for height in Set.of(plan.faces.map(face => face.height).sorted().reversed()) {
+    for number, gutter in gutters {
+      if plan.faces[gutter.eaves[0].face].height == height { flood.fill(number, gutter) }
+    }
+
+    for index, face in plan.faces {
+      if face.height != height { continue }
+      if face.has_gutter {
+        for fixture in face.fixtures { flood.pour(face, fixture, plan.settings.downspout_capacity) }
+      } else {
+        flood.drip(index, face)
+      }
+    }
+  }
+
+  flood.water
+}
+
+// Drops water beside an eave, and returns how much of it gets to the ground.
+fn Flood.fall(edit self, amount: Int, from: Face, along: Int, out: Int) -> Int {
+  (face, step) = @roofs.hit(spot_on(from, along + 5, -out - 5), from.height) else return amount
+  @arriving[face][step] += amount
+  0
+}
+
+fn Flood.drip(edit self, index: Size, face: Face) {
+  for step in 0..face.shape.length / 10 {
+    amount = @arriving[index][step]
+    @water.steps[index][step] = (0, amount)
+    landed = @fall(amount, face, step * 10, 0)
+    @water.dripped += landed
+  }
+}
+
+fn Flood.fill(edit self, number: Size, gutter: Gutter) {
+  faces = copy @roofs.faces
+  one_lap = gutter.eaves.flat_map(eave => {
+    List.filled_by(faces[eave.face].shape.length / 10, step => (eave.face, step))
+  })
+
+  smallest = gutter.eaves.map(eave => faces[eave.face].capacity).min() else panic("it has an eave")
+  for order, stretch in gutter.stretches {
+    var steps: List<(Size, Int)> =
+      copy (one_lap + one_lap)[stretch.start.at / 10..stretch.end.at / 10]
+    var outlet: Id? = none
+    if stretch.end.role is :outlet(id) { outlet = id }
+    if stretch.start.role is :outlet(id) {
+      outlet = id
+      steps.reverse()
+    }
+
+    turns = steps.any(it => faces[it.0].shape.side != faces[steps[0].0].shape.side)
+    percent = if outlet is none { 0 } else if turns { 85 } else { 100 }
+    var load = 0, held = 0
+    for (face, step) in steps {
+      amount = @arriving[face][step]
+      spilled = max(0, held + amount - smallest * units_of_capacity * percent / 100)
+      (load, held) = (load + amount, held + amount - spilled)
+      @water.steps[face][step] = (held, spilled)
+      landed = @fall(spilled, faces[face], step * 10, 0)
+      @water.overflowed += landed
+    }
+
+    @water.stretches[(number, order)] = (load, load - held)
+    if outlet is some(id) { @water.spouts.get_or_insert(id, (0, 0)).0 += held }
+  }
+}
+
+fn Flood.pour(edit self, face: Face, fixture: Fixture, capacity: Int) {
+  :downspout(downspout) = fixture.part else return
+  load = @water.spouts[fixture.id].0
+  taken = min(load, capacity * units_of_capacity)
+  @water.spouts[fixture.id] = (load, load - taken)
+  backed_up = @fall(load - taken, face, fixture.at, 0)
+  @water.overflowed += backed_up
+  lead = downspout.lead
+  let_out = if downspout.is_drained {
+    taken
+  } else {
+    @fall(taken, face, fixture.at + lead.along, lead.out)
+  }
+
+  @water.let_out[fixture.id] = let_out
 }

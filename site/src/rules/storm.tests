@@ -1,6 +1,9 @@
+import ./examples { Example }
+import ./model { Water, water_on }
 import ./plan { Downspout, Face, Lead }
 import ./samples {
-  FaceRecipe, downspout, fitted, generated_plan, high_point, hip_roof, lean_to, plan_of,
+  FaceRecipe, Few, RoofRecipe, downspout, fitted, generated_house, generated_plan, high_point,
+  hip_roof, lean_to, plan_of,
 }
 import ./wiring { centiliter }
 
@@ -115,4 +118,43 @@ test "what's shown leaving the roofs is all the rain" (recipes: List<FaceRecipe>
   }
 
   expect total == storm.rain()
+}
+
+fn expect_the_models_water(plan: Plan) {
+  storm = storm_over(plan)
+  var shown = Water { steps: storm.steps.map(steps => steps.map(it => (it.passed, it.spilled))) }
+  for number, gutter in storm.gutters {
+    for order, flow in gutter.stretches {
+      shown.stretches[(number, order)] = (flow.load, flow.overflow)
+    }
+  }
+
+  for flow in storm.spouts { shown.spouts[flow.spout.id] = (flow.load, flow.overflow) }
+  for index, exit in storm.exits {
+    match exit {
+      :overflow => shown.overflowed = storm.landed(index)
+      :drip => shown.dripped = storm.landed(index)
+      :downspout(id) => shown.let_out[id] = storm.landed(index)
+    }
+  }
+
+  expect shown == water_on(plan, gutters_of(plan))
+}
+
+test "every load and overflow is the slow model's" (recipes: List<FaceRecipe>, pipe: Few) {
+  var plan = generated_plan(recipes)
+  plan.settings.downspout_capacity = 10 + pipe * pipe * 5
+  expect_the_models_water(plan)
+}
+
+test "the same holds round corners and loops" (recipes: List<RoofRecipe>, pipe: Few) {
+  var plan = generated_house(recipes, rainfall: 300)
+  plan.settings.downspout_capacity = 10 + pipe * pipe * 5
+  expect_the_models_water(plan)
+}
+
+test "and for the examples, in any rain" (example: Example, rainfall: plan.Rainfall) {
+  var plan = example.plan()
+  plan.settings.rainfall = rainfall
+  expect_the_models_water(plan)
 }
