@@ -10,6 +10,24 @@ pub type Flow = Int where 0 <= it <= 1_000_000_000_000
 // Water goes on to the node `next`, but whatever is over the capacity goes to the node `spill`.
 pub data Channel { capacity: Flow, next: Size, spill: Size }
 
+// All the water at a node, from every source.
+pub spec fn load_at(water: [List<Flow>], node: Int) -> Int {
+  water.sum(source => source.get(node) else 0)
+}
+
+// What a channel that has this load sends to a node.
+pub spec fn sent(channel: Channel, load: Int, node: Int) -> Int {
+  passed = min(load, channel.capacity)
+  (if channel.next == node { passed } else { 0 })
+    + if channel.spill == node { load - passed } else { 0 }
+}
+
+// What the first `count` channels send to a node.
+pub spec fn sent_by(channels: [Channel], count: Int, water: [List<Flow>], node: Int) -> Int {
+  range_list(0, min(count, channels.size))
+    .sum(index => sent(channels[index], load_at(water, index), node))
+}
+
 // Takes the rain that falls straight into each node, in a list for each source. Returns, in the
 // same way, all the water that reaches each node.
 pub fn route(channels: [Channel], rain: [List<Flow>], node_count: Size) -> List<List<Flow>> {
@@ -22,6 +40,12 @@ pub fn route(channels: [Channel], rain: [List<Flow>], node_count: Size) -> List<
     water.size == node_count and water[channels.size..].sum() == rain[source].sum()
   }
 
+  // Each node gets its own rain and what the channels send it. They pass on exactly what they can
+  // hold, and spill the rest.
+  claim every node in 0..node_count {
+    load_at(result, node) == load_at(rain, node) + sent_by(channels, channels.size, result, node)
+  }
+
   var reached = rain.map(source => source)
   for index, channel in channels {
     // All of a source's water is in the nodes that haven't been emptied yet.
@@ -29,7 +53,21 @@ pub fn route(channels: [Channel], rain: [List<Flow>], node_count: Size) -> List<
       water.size == node_count and water[index..].sum() == rain[source].sum()
     }
 
+    invariant every node in 0..node_count {
+      load_at(reached, node) == load_at(rain, node) + sent_by(channels, index, reached, node)
+    }
+
+    spec before = reached
     empty_channel(edit reached, channel, index, node_count)
+    prove every node in 0..node_count {
+      sent_by(channels, index, reached, node) == sent_by(channels, index, before, node)
+    } by {
+      sum_same(
+        range_list(0, index),
+        i => sent(channels[i], load_at(reached, i), node),
+        i => sent(channels[i], load_at(before, i), node),
+      )
+    }
   }
 
   reached
@@ -49,9 +87,36 @@ fn empty_channel(edit reached: List<List<Flow>>, channel: Channel, index: Size, 
     water.size == node_count and water[index + 1..].sum() == (old reached)[source][index..].sum()
   }
 
+  claim every node in 0..node_count {
+    load_at(reached, node)
+      == load_at(old reached, node) + sent(channel, load_at(old reached, index), node)
+  }
+
   load = reached.sum(water => water[index])
   var carried = 0
+  spec var passed = 0
   for source in 0..reached.size {
+    invariant reached.size == old reached.size
+      and every water in reached { water.size == node_count }
+    invariant every later in source..reached.size { reached[later] == (old reached)[later] }
+    invariant every done in 0..source {
+      reached[done][index + 1..].sum() == (old reached)[done][index..].sum()
+    }
+
+    invariant if load > channel.capacity {
+      0 <= carried < load
+        and passed * load + carried == load_at((old reached)[..source], index) * channel.capacity
+    } else {
+      passed == load_at((old reached)[..source], index)
+    }
+
+    invariant every node in 0..node_count {
+      load_at(reached, node)
+        == load_at(old reached, node)
+          + (if channel.next == node { passed } else { 0 })
+          + if channel.spill == node { load_at((old reached)[..source], index) - passed } else { 0 }
+    }
+
     // Most channels only ever see water from a source or two.
     var kept = reached[source][index]
     if kept == 0 { continue }
@@ -61,12 +126,22 @@ fn empty_channel(edit reached: List<List<Flow>>, channel: Channel, index: Size, 
     }
 
     pass_on(edit reached[source], channel, index, kept)
+    spec passed += kept
   }
+
+  prove load == load_at(old reached, index)
+  prove passed == min(load, channel.capacity)
 }
 
 fn pass_on(edit water: List<Flow>, channel: Channel, index: Size, kept: Flow) {
   proved require leads_onward(channel, index, water.size)
   claim water.size == old water.size and water[index + 1..].sum() == (old water)[index..].sum()
+  claim every node, amount in water {
+    amount
+      == (old water)[node]
+        + (if channel.next == node { kept } else { 0 })
+        + if channel.spill == node { (old water)[index] - kept } else { 0 }
+  }
 
   spilled: Flow = water[index] - kept
   water[channel.next] += kept
