@@ -4,7 +4,7 @@
 import ./geometry { Point, grid }
 import ./patches { caught_by, caught_in, columns_of, open_in_columns }
 import ./plan { Face }
-import ./shape { Shape }
+import ./shape { Shape, is_under, spot }
 
 // One strip of one face, by their positions in the plan and along the eave.
 pub data Strip { face: Size, index: Size }
@@ -74,10 +74,40 @@ pub fn top_face(faces: [Face], point: Point, counts: fn(Face) -> Bool) -> Size? 
   found
 }
 
+// Where water lands that's dropped from a height, in the plan's own coordinates and without the
+// code's help. It's on the top one of the lower faces, in the strip that's downhill from the spot.
+spec fn lands_on(landing: Strip?, x: Int, y: Int, height: Int, faces: [Face]) -> Bool {
+  strip = landing
+    else return every face in faces { face.height >= height or not is_under(x, y, face.shape) }
+  face = faces.get(strip.face) else return false
+  along = match face.shape.side {
+    :north => face.shape.x - x
+    :south => x - face.shape.x
+    :east => face.shape.y - y
+    :west => y - face.shape.y
+  }
+
+  face.height < height
+    and is_under(x, y, face.shape)
+    and strip.index == max(0, min(along, face.shape.length - 1)) / 10
+    and every position, other in faces {
+      other.height >= height
+        or (other.height, position) <= (face.height, strip.face)
+        or not is_under(x, y, other.shape)
+    }
+}
+
+// The same for water that leaves an eave, and falls in the middle of the next grid square.
+pub spec fn falls_on(landing: Strip?, own: Face, along: Int, out: Int, faces: [Face]) -> Bool {
+  (x, y) = spot(own.shape, along + 5, -out - 5)
+  lands_on(landing, x, y, own.height, faces)
+}
+
 // The strip that catches water dropped at a point from an eave of this height, or none if the
 // water reaches the ground. It's always on a face with a lower eave, so water can't go in circles.
 pub fn strip_below(faces: [Face], point: Point, height: Int) -> Strip? {
   claim if result is some(strip) { faces[strip.face].height < height }
+  claim lands_on(result, point.x, point.y, height, faces)
 
   face = try top_face(faces, point, it => it.height < height)
   shape = faces[face].shape
@@ -91,6 +121,11 @@ pub data Survey { open_patches: List<List<Size>>, below: List<List<Strip?>> }
 pub fn survey(faces: [Face]) -> Survey {
   claim result.open_patches.size == faces.size
   claim every index, patches in result.open_patches { is_measure_of(patches, faces, index) }
+  claim result.below.size == faces.size
+  claim every index, landings in result.below {
+    landings.size == faces[index].shape.length / 10
+      and every step, landing in landings { falls_on(landing, faces[index], step * 10, 0, faces) }
+  }
 
   Survey {
     open_patches: List.filled_by(faces.size, index => open_patches(faces, index)),

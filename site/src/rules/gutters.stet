@@ -380,8 +380,22 @@ pub fn Gutter.locate(self, place: Size) -> (Eave, Size) {
   (eave, at - eave.start)
 }
 
+pub spec fn Gutter.has_strip_at(self, strip: Strip, place: Int) -> Bool {
+  any eave in @eaves {
+    first_lap = eave.start + strip.index * 10
+    eave.face == strip.face
+      and strip.index * 10 < eave.length
+      and (place == first_lap or place == first_lap + @length)
+  }
+}
+
 // The strip of roof that drains into the grid step that begins at a place.
 pub fn Gutter.strip(self, place: Size) -> Strip {
+  claim @is_on(result.face)
+  claim if place % 10 == 0 and place < @stretches[0].start.at + @length {
+    @has_strip_at(result, place)
+  }
+
   (eave, at) = @locate(place)
   Strip { face: eave.face, index: at / grid }
 }

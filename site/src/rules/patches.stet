@@ -5,7 +5,7 @@
 // The squares are in columns along a face's eave, and in rows up its slope.
 import ./geometry { Point, grid }
 import ./plan { Face }
-import ./shape { Shape, is_under }
+import ./shape { Shape, is_under, spot }
 
 part proofs/patches
 
@@ -20,16 +20,6 @@ pub spec fn catches(faces: [Face], index: Int, x: Int, y: Int) -> Bool {
     and every position, other in faces {
       (other.height, position) <= (faces[index].height, index) or not is_under(x, y, other.shape)
     }
-}
-
-// The spot on the plan that's this far along a face's eave, and up its slope.
-spec fn spot(shape: Shape, along: Int, up: Int) -> (Int, Int) {
-  match shape.side {
-    :north => (shape.x - along, shape.y + up)
-    :south => (shape.x + along, shape.y - up)
-    :east => (shape.x - up, shape.y - along)
-    :west => (shape.x + up, shape.y + along)
-  }
 }
 
 spec fn catches_at(faces: [Face], index: Int, along: Int, up: Int) -> Bool {

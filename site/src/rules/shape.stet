@@ -90,6 +90,16 @@ pub spec fn is_under(x: Int, y: Int, shape: Shape) -> Bool {
   0 <= up <= shape.depth and shape.left.lean * up <= along <= shape.length - shape.right.lean * up
 }
 
+// The spot on the plan that's this far along a face's eave and up its slope, in the same way.
+pub spec fn spot(shape: Shape, along: Int, up: Int) -> (Int, Int) {
+  match shape.side {
+    :north => (shape.x - along, shape.y + up)
+    :south => (shape.x + along, shape.y - up)
+    :east => (shape.x - up, shape.y - along)
+    :west => (shape.x + up, shape.y + along)
+  }
+}
+
 pub fn Shape.contains(self, point: Point) -> Bool {
   claim result == is_under(point.x, point.y, self)
 

@@ -1,6 +1,6 @@
 // Turns a plan into a network. There's a channel for each grid step of each eave, and one for each
 // downspout.
-import ./catchment { Strip, Survey, drip_point, strip_below, strip_count }
+import ./catchment { Strip, Survey, drip_point, falls_on, strip_below, strip_count }
 import ./fall { Stretch }
 import ./geometry { Point, grid }
 import ./gutters { Gutter }
@@ -71,13 +71,32 @@ pub fn stretch_capacity(faces: [Face], gutter: Gutter, stretch: Stretch) -> Flow
   if gutter.turns_in(stretch) { straight * corner_percent / 100 } else { straight }
 }
 
-// The grid steps of a stretch, in the order that its water passes them.
+// The strips are all the grid steps of a stretch, in the order that its water passes them.
+pub spec fn run_down(strips: [Strip], gutter: Gutter, stretch: Stretch) -> Bool {
+  strips.size * 10 == stretch.length() and every order, strip in strips {
+    if stretch.start.role is :outlet(_) {
+      gutter.has_strip_at(strip, stretch.end.at - (order + 1) * 10)
+    } else {
+      gutter.has_strip_at(strip, stretch.start.at + order * 10)
+    }
+  }
+}
+
 pub fn strips_downstream(gutter: Gutter, stretch: Stretch) -> List<Strip> {
   claim result.is_empty() == (stretch.length() <= 0)
   claim every strip in result { gutter.is_on(strip.face) }
+  claim if gutter.stretches.has(stretch) { run_down(result, gutter, stretch) }
 
   var strips = List<Strip>()
-  for place in stretch.start.at..stretch.end.at by grid { strips.push(gutter.strip(place)) }
+  for step in 0..stretch.length().ceil_div(grid) {
+    invariant strips.size == max(step, 0) and every strip in strips { gutter.is_on(strip.face) }
+    invariant if gutter.stretches.has(stretch) {
+      every order, strip in strips { gutter.has_strip_at(strip, stretch.start.at + order * 10) }
+    }
+
+    strips.push(gutter.strip(stretch.start.at + step * grid))
+  }
+
   if stretch.start.role.is_outlet() { strips.reverse() }
   strips
 }
@@ -96,6 +115,16 @@ pub spec fn is_on_plan(spout: Spout, faces: [Face]) -> Bool {
     and any fixture in faces[spout.face].fixtures { is_spout_of(spout, spout.face, fixture) }
 }
 
+spec fn lands_as_drawn(spout: Spout, faces: [Face]) -> Bool {
+  own = faces.get(spout.face) else return false
+  (along, out) = (spout.at + spout.downspout.lead.along, spout.downspout.lead.out)
+  match spout.landing {
+    :drain => spout.downspout.is_drained
+    :ground => not spout.downspout.is_drained and falls_on(none, own, along, out, faces)
+    :roof(strip) => not spout.downspout.is_drained and falls_on(strip, own, along, out, faces)
+  }
+}
+
 // The downspouts of an eave whose gutter has been taken off are kept in the plan, but do nothing.
 pub fn spouts_of(faces: [Face]) -> List<Spout> {
   claim every index, face in faces {
@@ -106,7 +135,7 @@ pub fn spouts_of(faces: [Face]) -> List<Spout> {
     }
   }
 
-  claim every spout in result { is_on_plan(spout, faces) }
+  claim every spout in result { is_on_plan(spout, faces) and lands_as_drawn(spout, faces) }
 
   var spouts = List<Spout>()
   for index, face in faces {
