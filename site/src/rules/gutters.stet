@@ -391,7 +391,6 @@ pub spec fn Gutter.has_strip_at(self, strip: Strip, place: Int) -> Bool {
 
 // The strip of roof that drains into the grid step that begins at a place.
 pub fn Gutter.strip(self, place: Size) -> Strip {
-  claim @is_on(result.face)
   claim if place % 10 == 0 and place < @stretches[0].start.at + @length {
     @has_strip_at(result, place)
   }

@@ -7,7 +7,7 @@ import ./gutters { Gutter }
 import ./indoors { goes_indoors, is_indoors, is_roof_over, roof_over }
 import ./plan { Face, Fixture, Id, Paving, Plan }
 import ./storm { GutterFlow, SpoutFlow, Storm, StretchFlow, storm_over }
-import ./wiring { Spout, is_on_plan, is_spout_of, spouts_of, strips_downstream }
+import ./wiring { Spout, is_on_plan, is_spout_of, spouts_of }
 
 // How far water splashes from where it hits the ground.
 pub const splash_radius = 50
@@ -168,7 +168,7 @@ fn gutter_problems(plan: Plan, storm: Storm, gutter: GutterFlow) -> List<Problem
 
   var problems = List<Problem>()
   for flow in gutter.stretches {
-    strips = strips_downstream(gutter.gutter, flow.stretch)
+    strips = flow.strips
     middle = strips.get(strips.size / 2) else continue
     if flow.stretch.fault is some(fault) {
       trouble: Trouble = if fault == :no_outlet { :no_outlet(flow) } else { :too_flat(flow) }

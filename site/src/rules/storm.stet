@@ -1,22 +1,33 @@
 // Lets the rain fall on a plan, and reports where it all goes.
+import ./audit {
+  adds_up, overflows_by_the_excess, spouts_get_what_is_held, stretches_get_what_falls,
+}
 import ./catchment { Strip, Survey, survey }
 import ./fall { Stretch, slopes_or_is_flagged }
 import ./gutters { Gutter, follows_its_eaves, follows_its_fixtures, gutters_of, has_each_eave_once }
 import ./network { Flow, route }
 import ./patches { caught_by }
 import ./plan { Id, Plan }
-import ./wiring { Exit, Spout, Wiring, stretch_capacity, strips_downstream, wire }
+import ./wiring { Exit, Spout, Wiring, run_down, stretch_capacity, strips_downstream, wire }
 
 // The rain that one face catches, and how much of it gets to the ground by each exit.
 pub type Account { pub readonly rain: Int, pub readonly landed: List<Flow> }
   claim @landed.sum() == @rain
 
-// `load` is all the water that's sent to a stretch, including any that it can't hold.
-pub data StretchFlow { stretch: Stretch, capacity: Flow, load: Int, overflow: Int }
+// `load` is all the water that's sent to a stretch, including any that it can't hold. `strips` are
+// the ones that drain into it, from its high end down.
+pub data StretchFlow {
+  stretch: Stretch,
+  strips: List<Strip>,
+  capacity: Flow,
+  load: Int,
+  overflow: Int,
+}
 
 pub type GutterFlow { pub readonly gutter: Gutter, pub readonly stretches: List<StretchFlow> }
   claim @stretches.size == @gutter.stretches.size
   claim every index, flow in @stretches { flow.stretch == @gutter.stretches[index] }
+  claim every flow in @stretches { run_down(flow.strips, @gutter, flow.stretch) }
 
 // `shares` has the part of the load that fell as rain on each face.
 pub data SpoutFlow { spout: Spout, load: Int, overflow: Int, shares: List<Flow> }
@@ -53,7 +64,17 @@ pub fn storm_over(plan: Plan) -> Storm {
 
   claim shows_the_gutters(result, plan)
 
-  surveyed_storm(plan, survey(plan.faces))
+  // The loads that are shown agree with that. These hold because each storm is audited.
+  claim if survey(plan.faces) returns roofs {
+    adds_up(result, plan, roofs) and stretches_get_what_falls(result, plan, roofs)
+  }
+
+  claim overflows_by_the_excess(result, plan) and spouts_get_what_is_held(result)
+
+  roofs = survey(plan.faces)
+  storm = surveyed_storm(plan, roofs)
+  if not adds_up(storm, plan, roofs) { panic("the loads don't add up") }
+  storm
 }
 
 // The survey has to be of this plan's roofs.
@@ -113,11 +134,12 @@ fn gutter_flow(plan: Plan, gutter: Gutter, steps: [List<StepFlow>]) -> GutterFlo
 
   var stretches = List<StretchFlow>()
   for stretch in gutter.stretches {
-    flows = strips_downstream(gutter, stretch).map(strip => steps[strip.face][strip.index])
+    strips = strips_downstream(gutter, stretch)
+    flows = strips.map(strip => steps[strip.face][strip.index])
     overflow = flows.sum(step => step.spilled)
     load = overflow + (flows.last()?.passed else 0)
     capacity = stretch_capacity(plan.faces, gutter, stretch)
-    stretches.push(StretchFlow { stretch, capacity, load, overflow })
+    stretches.push(StretchFlow { stretch, strips, capacity, load, overflow })
   }
 
   GutterFlow { gutter, stretches }

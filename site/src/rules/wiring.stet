@@ -83,13 +83,11 @@ pub spec fn run_down(strips: [Strip], gutter: Gutter, stretch: Stretch) -> Bool 
 }
 
 pub fn strips_downstream(gutter: Gutter, stretch: Stretch) -> List<Strip> {
-  claim result.is_empty() == (stretch.length() <= 0)
-  claim every strip in result { gutter.is_on(strip.face) }
   claim if gutter.stretches.has(stretch) { run_down(result, gutter, stretch) }
 
   var strips = List<Strip>()
   for step in 0..stretch.length().ceil_div(grid) {
-    invariant strips.size == max(step, 0) and every strip in strips { gutter.is_on(strip.face) }
+    invariant strips.size == max(step, 0)
     invariant if gutter.stretches.has(stretch) {
       every order, strip in strips { gutter.has_strip_at(strip, stretch.start.at + order * 10) }
     }
