@@ -8,7 +8,9 @@ import ./gutters { Gutter, follows_its_eaves, follows_its_fixtures, gutters_of, 
 import ./network { Flow, route }
 import ./patches { caught_by }
 import ./plan { Id, Plan }
-import ./wiring { Exit, Spout, Wiring, run_down, stretch_capacity, strips_downstream, wire }
+import ./wiring {
+  Exit, Spout, Wiring, are_spouts_of, run_down, stretch_capacity, strips_downstream, wire,
+}
 
 // The rain that one face catches, and how much of it gets to the ground by each exit.
 pub type Account { pub readonly rain: Int, pub readonly landed: List<Flow> }
@@ -63,6 +65,7 @@ pub fn storm_over(plan: Plan) -> Storm {
   }
 
   claim shows_the_gutters(result, plan)
+  claim are_spouts_of(result.spouts.map(flow => flow.spout), plan.faces)
 
   // The loads that are shown agree with that. These hold because each storm is audited.
   claim if survey(plan.faces) returns roofs {
@@ -85,6 +88,7 @@ pub fn surveyed_storm(plan: Plan, roofs: Survey) -> Storm {
   }
 
   claim shows_the_gutters(result, plan)
+  claim are_spouts_of(result.spouts.map(flow => flow.spout), plan.faces)
 
   gutters = gutters_of(plan)
   wiring = wire(plan, gutters, roofs)

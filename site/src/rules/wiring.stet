@@ -46,6 +46,8 @@ pub data Wiring {
 }
 
 pub fn wire(plan: Plan, gutters: [Gutter], survey: Survey) -> Wiring {
+  claim are_spouts_of(result.spouts, plan.faces)
+
   spouts = spouts_of(plan.faces)
   var wiring = number_nodes(plan.faces, gutters, spouts)
   for index, face in plan.faces {
@@ -114,6 +116,7 @@ pub spec fn is_on_plan(spout: Spout, faces: [Face]) -> Bool {
 }
 
 spec fn lands_as_drawn(spout: Spout, faces: [Face]) -> Bool {
+  opaque
   own = faces.get(spout.face) else return false
   (along, out) = (spout.at + spout.downspout.lead.along, spout.downspout.lead.out)
   match spout.landing {
@@ -123,50 +126,60 @@ spec fn lands_as_drawn(spout: Spout, faces: [Face]) -> Bool {
   }
 }
 
-// The downspouts of an eave whose gutter has been taken off are kept in the plan, but do nothing.
-pub fn spouts_of(faces: [Face]) -> List<Spout> {
-  claim every index, face in faces {
-    every fixture in face.fixtures {
-      if face.has_gutter and fixture.part is :downspout(_) {
-        any spout in result { is_spout_of(spout, index, fixture) }
+// These are the plan's downspouts, all of them. Those of an eave whose gutter has been taken off
+// are kept in the plan, but do nothing.
+pub spec fn are_spouts_of(spouts: [Spout], faces: [Face]) -> Bool {
+  (every spout in spouts { is_on_plan(spout, faces) and lands_as_drawn(spout, faces) })
+    and every index, face in faces {
+      every fixture in face.fixtures {
+        if face.has_gutter and fixture.part is :downspout(_) {
+          any spout in spouts { is_spout_of(spout, index, fixture) }
+        }
       }
     }
-  }
+}
 
-  claim every spout in result { is_on_plan(spout, faces) and lands_as_drawn(spout, faces) }
+pub fn spouts_of(faces: [Face]) -> List<Spout> {
+  claim are_spouts_of(result, faces)
 
   var spouts = List<Spout>()
   for index, face in faces {
+    invariant every spout in spouts { is_on_plan(spout, faces) and lands_as_drawn(spout, faces) }
+
     if not face.has_gutter { continue }
     for fixture in face.fixtures {
-      :downspout(downspout) = fixture.part else continue
-      lead = if downspout.is_drained { Lead {} } else { downspout.lead }
-      mouth = drip_point(face.shape, fixture.at + lead.along, out: lead.out)
-      landing: Landing = match strip_below(faces, mouth, face.height) {
-        _ if downspout.is_drained => :drain
-        some(strip) => :roof(strip)
-        none => :ground
-      }
+      invariant every spout in spouts { is_on_plan(spout, faces) and lands_as_drawn(spout, faces) }
 
-      (id, at) = (fixture.id, fixture.at)
-      spouts.push(Spout {
-        id,
-        face: index,
-        at,
-        downspout,
-        top: face.shape.point(at),
-        mouth,
-        landing,
-      })
+      :downspout(downspout) = fixture.part else continue
+      spouts.push(spout_at(faces, index, fixture, downspout))
     }
   }
 
+  prove are_spouts_of(spouts, faces)
   spouts.sorted_by(spout => spout.downspout.number)
+}
+
+fn spout_at(faces: [Face], face: Size, fixture: Fixture, downspout: Downspout) -> Spout {
+  claim (result.id, result.face, result.at) == (fixture.id, face, fixture.at)
+  claim result.downspout == downspout and lands_as_drawn(result, faces)
+
+  (shape, at) = (faces[face].shape, fixture.at)
+  lead = if downspout.is_drained { Lead {} } else { downspout.lead }
+  mouth = drip_point(shape, at + lead.along, out: lead.out)
+  landing: Landing = match strip_below(faces, mouth, faces[face].height) {
+    _ if downspout.is_drained => :drain
+    some(strip) => :roof(strip)
+    none => :ground
+  }
+
+  Spout { id: fixture.id, face, at, downspout, top: shape.point(at), mouth, landing }
 }
 
 // Water only falls onto lower eaves, so the channels are numbered from the highest eave down. At
 // one height, each stretch is numbered downstream, and the downspouts come last.
 fn number_nodes(faces: [Face], gutters: [Gutter], spouts: [Spout]) -> Wiring {
+  claim result.spouts == spouts
+
   var strip_nodes = faces.map(face => List.filled(strip_count(face.shape), Size(0)))
   var spout_nodes = Map<Id, Size>(), count: Size = 0
   heights = Set.of(faces.map(face => face.height).sorted().reversed())
