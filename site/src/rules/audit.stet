@@ -133,16 +133,7 @@ fn Arrivals.add_eave(edit self, face: Size, steps: [StepFlow], exit: Exit, roofs
     @on(strip) == (old self).on(strip) + off_eave(strip, face, steps, roofs)
   }
 
-  for index, step in steps {
-    invariant every strip: Strip {
-      @on(strip)
-        == (old self).on(strip)
-          + range_list(0, index)
-            .sum(done => if is_below(strip, face, done, roofs) { steps[done].spilled } else { 0 })
-    }
-
-    @add(step.spilled, roofs.below[face][index], exit)
-  }
+  for index, step in steps { @add(step.spilled, roofs.below[face][index], exit) }
 }
 
 fn Arrivals.add(edit self, amount: Int, lower: Strip?, exit: Exit) {

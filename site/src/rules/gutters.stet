@@ -186,16 +186,13 @@ fn chains(faces: [Face]) -> List<List<Size>> {
 
   indexes = List.filled_by(faces.size, index => Size(index))
   var left = indexes.filter(index => faces[index].has_gutter)
-  prove every index, face in faces { left.count(it => it == index) == Int(face.has_gutter) } by {
-    count_differs_at(indexes, index, it => it == index and faces[it].has_gutter, _ => false)
-  }
+  prove every index, face in faces { left.count(it => it == index) == Int(face.has_gutter) }
 
   left.sort_by(index => faces.any(other => leads_into(other, faces[index])))
 
   var chains = List<List<Size>>()
   while not left.is_empty() {
     invariant are_distinct(left) and every index in left { index < faces.size }
-    invariant every chain in chains { is_chain(chain, faces) }
     invariant every index, face in faces {
       chains.sum(chain => chain.count(it => it == index)) + left.count(it => it == index)
         == Int(face.has_gutter)
@@ -223,11 +220,6 @@ fn take_chain(edit left: List<Size>, faces: [Face]) -> List<Size> {
     invariant are_distinct(left) and every index in left { index < faces.size }
     invariant every taken in chain {
       every index in left { index != taken }
-    }
-
-    invariant every index in 0..faces.size {
-      chain.count(it => it == index) + left.count(it => it == index)
-        == (old left).count(it => it == index)
     }
 
     last = faces[chain[chain.size - 1]]

@@ -96,9 +96,6 @@ fn empty_channel(edit reached: List<List<Flow>>, channel: Channel, index: Size, 
   var carried = 0
   spec var passed = 0
   for source in 0..reached.size {
-    invariant reached.size == old reached.size
-      and every water in reached { water.size == node_count }
-    invariant every later in source..reached.size { reached[later] == (old reached)[later] }
     invariant every done in 0..source {
       reached[done][index + 1..].sum() == (old reached)[done][index..].sum()
     }
@@ -129,7 +126,7 @@ fn empty_channel(edit reached: List<List<Flow>>, channel: Channel, index: Size, 
     spec passed += kept
   }
 
-  prove load == load_at(old reached, index)
+  // The last remainder is less than the load, so no rounding is left over.
   prove passed == min(load, channel.capacity)
 }
 

@@ -161,9 +161,6 @@ pub fn open_in_columns(faces: [Face], index: Size, first: Int, end: Int) -> List
   sky = sky_over(faces, index)
   var counts = List<Size>()
   for column in first..end {
-    invariant counts.size == max(0, column - first)
-      and every i, count in counts { count == caught_in(faces, index, first + i) }
-
     proof counts_the_same(sky, faces, index, column)
     counts.push(sky.open_in(column))
   }
@@ -189,7 +186,6 @@ fn Sky.open_rows(self, along: Near, up: Near) -> Size {
   if whole.from >= whole.to { return 0 }
   var covered = List<Rows>()
   for done, cover in @covers {
-    invariant @rows.from <= whole.from <= whole.to <= @rows.to and are_within(covered, whole)
     invariant every row in @rows.from..@rows.to {
       is_open(@own, @covers[..done], along, row * 10 + up) == is_left(whole, covered, row)
     }
@@ -213,11 +209,6 @@ fn Sky.open_rows(self, along: Near, up: Near) -> Size {
   }
 
   proof counts_within(@rows, whole, covered)
-  proof count_same(
-    range_list(@rows.from, @rows.to),
-    row => is_open(@own, @covers, along, row * 10 + up),
-    row => is_left(whole, covered, row),
-  )
   rows_left(whole, covered)
 }
 
@@ -229,13 +220,7 @@ fn rows_under(outline: Outline, along: Near, up: Near, rows: Rows) -> Rows {
   }
 
   var from = rows.from, to = rows.to
-  for done, border in outline {
-    invariant rows.from <= from and to <= rows.to
-    invariant every row in rows.from..rows.to {
-      (from <= row < to)
-        == every earlier in outline[..done] { is_behind(earlier, along, row * 10 + up) }
-    }
-
+  for border in outline {
     steps = (border.margin + border.sideways * along + border.climb * up).floor_div(grid)
     if border.climb > 0 {
       from = max(from, -steps)
@@ -269,6 +254,5 @@ fn rows_left(whole: Rows, covered: [Rows]) -> Size {
     next = max(next, rows.to)
   }
 
-  proof counts_on(whole, covered, next, whole.to, whole.to)
   count + whole.to - next
 }

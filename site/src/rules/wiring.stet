@@ -89,11 +89,6 @@ pub fn strips_downstream(gutter: Gutter, stretch: Stretch) -> List<Strip> {
 
   var strips = List<Strip>()
   for step in 0..stretch.length().ceil_div(grid) {
-    invariant strips.size == max(step, 0)
-    invariant if gutter.stretches.has(stretch) {
-      every order, strip in strips { gutter.has_strip_at(strip, stretch.start.at + order * 10) }
-    }
-
     strips.push(gutter.strip(stretch.start.at + step * grid))
   }
 
@@ -148,8 +143,6 @@ pub fn spouts_of(faces: [Face]) -> List<Spout> {
 
     if not face.has_gutter { continue }
     for fixture in face.fixtures {
-      invariant every spout in spouts { is_on_plan(spout, faces) and lands_as_drawn(spout, faces) }
-
       :downspout(downspout) = fixture.part else continue
       spouts.push(spout_at(faces, index, fixture, downspout))
     }

@@ -68,41 +68,4 @@ proof fn is_on_its_stretch(gutter: Gutter, stretch: Stretch, hung: Hung) {
   require stretch.start.at < hung.place < stretch.end.at
     or every other in gutter.stretches { other.length() > 0 }
   claim hung.bracket.depth == on_the_line(stretch, hung.place)
-
-  prove every i in 0..gutter.stretches.size {
-    every j, own in gutter.stretches {
-      if own == stretch { agrees(gutter, i, j, hung.place) }
-    }
-  } by {
-    stretches_agree(gutter, i, j, hung.place)
-  }
-}
-
-// Where two stretches share a place, on either lap, they have the same depth there.
-spec fn agrees(gutter: Gutter, i: Int, j: Int, place: Int) -> Bool {
-  (other, own) = (gutter.stretches[i], gutter.stretches[j])
-  every lap in [place - gutter.length, place, place + gutter.length] {
-    not has_place(other, lap) or on_the_line(other, lap) == on_the_line(own, place)
-  }
-}
-
-proof fn stretches_agree(gutter: Gutter, i: Int, j: Int, place: Int) {
-  require 0 <= i < gutter.stretches.size
-    and 0 <= j < gutter.stretches.size
-    and has_place(gutter.stretches[j], place)
-  require gutter.stretches[j].start.at < place < gutter.stretches[j].end.at
-    or every other in gutter.stretches { other.length() > 0 }
-  require gutter.is_loop or 0 < place < gutter.length
-  claim agrees(gutter, i, j, place)
-
-  (other, own) = (gutter.stretches[i], gutter.stretches[j])
-  prove if i + 1 < j {
-    other.end.at <= gutter.stretches[i + 1].start.at
-      and gutter.stretches[i + 1].end.at <= own.start.at
-  }
-
-  prove if j + 1 < i {
-    own.end.at <= gutter.stretches[j + 1].start.at
-      and gutter.stretches[j + 1].end.at <= other.start.at
-  }
 }

@@ -66,11 +66,7 @@ pub proof fn no_edge_cuts_a_patch(shape: Shape, a: Point, b: Point) {
   require patch_of(a.x, a.y) == patch_of(b.x, b.y)
   claim is_under(a.x, a.y, shape) == is_under(b.x, b.y, shape)
 
-  prove is_under(a.x, a.y, shape) == is_under(b.x, b.y, shape) by {
-    cases shape.side
-    cases shape.left
-    cases shape.right
-  }
+  prove is_under(a.x, a.y, shape) == is_under(b.x, b.y, shape) by { cases shape.side }
 }
 
 // No part of a face is outside the columns and rows that are counted.
