@@ -24,6 +24,9 @@ pub fn Stretch.drop(self) -> Int { (@end.depth - @start.depth).abs() }
 
 // The downspout that takes this stretch's water.
 pub fn Stretch.outlet(self) -> Id? {
+  claim (result is none) == (@start.role is not :outlet(_) and @end.role is not :outlet(_))
+  claim if result is some(id) { @start.role == :outlet(id) or @end.role == :outlet(id) }
+
   match (@start.role, @end.role) {
     (:outlet(id), _) | (_, :outlet(id)) => id
     else => none
@@ -46,8 +49,30 @@ pub spec fn slopes(stretch: Stretch, settings: Settings) -> Bool {
   drains(stretch.start, stretch.end, settings) or drains(stretch.end, stretch.start, settings)
 }
 
-pub spec fn slopes_or_is_flagged(stretch: Stretch, settings: Settings) -> Bool {
+spec fn slopes_or_is_flagged(stretch: Stretch, settings: Settings) -> Bool {
   stretch.fault is not none or slopes(stretch, settings)
+}
+
+// A flag is never a false alarm.
+spec fn is_rightly_flagged(stretch: Stretch, settings: Settings) -> Bool {
+  match stretch.fault {
+    some(:no_outlet) => stretch.start.role is not :outlet(_) and stretch.end.role is not :outlet(_)
+    some(:too_flat) => stretch.length() * settings.fall > settings.max_drop * 100
+    none => true
+  }
+}
+
+// Flagged or not, no stretch tips water away from a downspout, or hangs below the fascia.
+spec fn is_harmless(stretch: Stretch, settings: Settings) -> Bool {
+  (stretch.start.role is not :outlet(_) or stretch.start.depth >= stretch.end.depth)
+    and (stretch.end.role is not :outlet(_) or stretch.end.depth >= stretch.start.depth)
+    and max(stretch.start.depth, stretch.end.depth) <= settings.max_drop
+}
+
+pub spec fn is_well_laid(stretch: Stretch, settings: Settings) -> Bool {
+  slopes_or_is_flagged(stretch, settings)
+    and is_rightly_flagged(stretch, settings)
+    and is_harmless(stretch, settings)
 }
 
 spec fn is_at(station: Station, mark: Mark) -> Bool {
@@ -63,7 +88,7 @@ pub fn lay_out(marks: [Mark], settings: Settings) -> List<Stretch> {
   require marks.size >= 2
   require every i in 1..marks.size { marks[i - 1].at <= marks[i].at }
 
-  claim every stretch in result { slopes_or_is_flagged(stretch, settings) }
+  claim every stretch in result { is_well_laid(stretch, settings) }
 
   // An outlet is always one of the downspouts that were given, and is where that one is.
   claim every stretch in result {
@@ -91,23 +116,6 @@ pub fn lay_out(marks: [Mark], settings: Settings) -> List<Stretch> {
   claim if has_level_ends(marks) { result[0].start.depth == result[result.size - 1].end.depth }
   claim if is_on_grid(marks) {
     every stretch in result { stretch.start.at % grid == 0 and stretch.end.at % grid == 0 }
-  }
-
-  // A flag is never a false alarm.
-  claim every stretch in result {
-    match stretch.fault {
-      some(:no_outlet) =>
-        stretch.start.role is not :outlet(_) and stretch.end.role is not :outlet(_)
-      some(:too_flat) => stretch.length() * settings.fall > settings.max_drop * 100
-      none => true
-    }
-  }
-
-  // Flagged or not, no stretch tips water away from a downspout, or hangs below the fascia.
-  claim every stretch in result {
-    (stretch.start.role is not :outlet(_) or stretch.start.depth >= stretch.end.depth)
-      and (stretch.end.role is not :outlet(_) or stretch.end.depth >= stretch.start.depth)
-      and max(stretch.start.depth, stretch.end.depth) <= settings.max_drop
   }
 
   divided = with_midways(marks)

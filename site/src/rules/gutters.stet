@@ -3,7 +3,7 @@
 // A place on a gutter is its distance from the left end of the first eave. The stretches of a loop
 // begin at a high point and go once round, so there a place can be more than the gutter's length.
 import ./catchment { Strip }
-import ./fall { Mark, Role, Stretch, has_level_ends, is_on_grid, lay_out, slopes_or_is_flagged }
+import ./fall { Mark, Role, Stretch, has_level_ends, is_on_grid, is_well_laid, lay_out }
 import ./geometry { grid }
 import ./plan { Face, Fixture, Plan, Settings }
 import ./shape { Shape, min_extent }
@@ -137,7 +137,7 @@ pub fn gutters_of(plan: Plan) -> List<Gutter> {
   }
 
   claim every gutter in result {
-    every stretch in gutter.stretches { slopes_or_is_flagged(stretch, plan.settings) }
+    every stretch in gutter.stretches { is_well_laid(stretch, plan.settings) }
   }
 
   joined = chains(plan.faces)
@@ -237,7 +237,7 @@ fn hang(faces: [Face], chain: [Size], settings: Settings) -> Gutter {
   }
 
   claim follows_its_eaves(result, faces) and follows_its_fixtures(result, faces)
-  claim every stretch in result.stretches { slopes_or_is_flagged(stretch, settings) }
+  claim every stretch in result.stretches { is_well_laid(stretch, settings) }
 
   is_loop = leads_into(faces[chain[chain.size - 1]], faces[chain[0]])
   eaves = end_to_end(faces, chain)

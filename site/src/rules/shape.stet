@@ -35,6 +35,8 @@ pub data Shape is Json {
 pub data Span { from: Int, to: Int }
 
 pub fn Shape.point(self, along: Int, up: Int = 0) -> Point {
+  claim (result.x, result.y) == spot(self, along, up)
+
   Point { x: @x, y: @y }.moved(@side.along, along).moved(@side.out, -up)
 }
 

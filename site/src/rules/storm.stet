@@ -3,7 +3,7 @@ import ./audit {
   adds_up, overflows_by_the_excess, spouts_get_what_is_held, stretches_get_what_falls,
 }
 import ./catchment { Strip, Survey, survey }
-import ./fall { Stretch, slopes_or_is_flagged }
+import ./fall { Stretch, is_well_laid }
 import ./gutters { Gutter, follows_its_eaves, follows_its_fixtures, gutters_of, has_each_eave_once }
 import ./network { Flow, route }
 import ./patches { caught_by }
@@ -52,7 +52,7 @@ pub spec fn shows_the_gutters(storm: Storm, plan: Plan) -> Bool {
     and every flow in storm.gutters {
       follows_its_eaves(flow.gutter, plan.faces)
         and follows_its_fixtures(flow.gutter, plan.faces)
-        and every stretch in flow.gutter.stretches { slopes_or_is_flagged(stretch, plan.settings) }
+        and every stretch in flow.gutter.stretches { is_well_laid(stretch, plan.settings) }
     }
 }
 
