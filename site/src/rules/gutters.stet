@@ -198,16 +198,39 @@ fn chains(faces: [Face]) -> List<List<Size>> {
         == Int(face.has_gutter)
     }
 
-    chains.push(take_chain(edit left, faces))
+    invariant every chain in chains {
+      is_chain(chain, faces) and every taken in chain { not left.has(taken) }
+    }
+
+    var chain = take_chain(edit left, faces)
+
+    // Where three eaves meet, one is left with an open end, so a chain may have begun further on.
+    if chains.find_where(begun => continues(chain, begun, faces)) is some(at) {
+      chain.append(chains.remove(at))
+    }
+
+    chains.push(chain)
   }
 
   chains.sorted_by(chain => chain[0])
+}
+
+fn continues(chain: [Size], next: [Size], faces: [Face]) -> Bool {
+  not closes(chain, faces)
+    and not closes(next, faces)
+    and leads_into(faces[chain[chain.size - 1]], faces[next[0]])
+}
+
+fn closes(chain: [Size], faces: [Face]) -> Bool {
+  leads_into(faces[chain[chain.size - 1]], faces[chain[0]])
 }
 
 // Takes the first of the faces that are left, and all that follow on from it.
 fn take_chain(edit left: List<Size>, faces: [Face]) -> List<Size> {
   proved require left.size > 0 and are_distinct(left) and every index in left { index < faces.size }
   claim is_chain(result, faces)
+  claim every index in result { (old left).has(index) and not left.has(index) }
+  claim every index in left { (old left).has(index) }
   claim are_distinct(left) and every index in left { index < faces.size }
   claim every index in 0..faces.size {
     result.count(it => it == index) + left.count(it => it == index)
@@ -239,7 +262,7 @@ fn hang(faces: [Face], chain: [Size], settings: Settings) -> Gutter {
   claim follows_its_eaves(result, faces) and follows_its_fixtures(result, faces)
   claim every stretch in result.stretches { is_well_laid(stretch, settings) }
 
-  is_loop = leads_into(faces[chain[chain.size - 1]], faces[chain[0]])
+  is_loop = closes(chain, faces)
   eaves = end_to_end(faces, chain)
   length: Size = eaves[eaves.size - 1].end()
   var corners = List<Size>()

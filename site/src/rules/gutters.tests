@@ -1,3 +1,4 @@
+import ./geometry { Side }
 import ./samples {
   FaceRecipe, downspout, fitted, generated_plan, high_point, hip_roof, lean_to, plan_of,
 }
@@ -28,6 +29,34 @@ test "eaves in a line join without a corner" {
   plan = plan_of([lean_to(1, 300, 0, 200, 100, 250), lean_to(2, 0, 0, 300, 100, 250)])
   expect faces_of(gutters_of(plan)) == [[1, 0]]
   expect gutters_of(plan)[0].corners.is_empty()
+}
+
+test "where three eaves meet, the one that's left out still joins the eave after it" {
+  var faces = hip_roof()
+  faces[1].has_gutter = false
+  var wing = lean_to(9, 0, 0, 300, 100, 500)
+  wing.shape.side = :north
+  expect faces_of(gutters_of(plan_of([wing] + faces))) == [[3, 0], [4, 1]]
+}
+
+type Corner = Int where 0 <= it <= 2
+
+test "no gutter stops where it could run on into another" (eaves: List<(Corner, Corner, Side)>) {
+  faces = List.filled_by(min(eaves.size, 12), index => {
+    (x, y, side) = eaves[index]
+    var face = lean_to(index, x * 100, y * 100, 100, 100, 250)
+    face.shape.side = side
+    face
+  })
+
+  open = gutters_of(plan_of(faces)).filter(gutter => not gutter.is_loop)
+  for gutter in open {
+    last = faces[gutter.eaves[gutter.eaves.size - 1].face].shape
+    for first in open.map(other => faces[other.eaves[0].face].shape) {
+      turns_back = first.point(100) == last.point(0)
+      expect first.point(0) != last.point(100) or turns_back
+    }
+  }
 }
 
 test "a loop with one downspout is divided on the far side" {
