@@ -1,5 +1,5 @@
 import test_tabs { BrowserTab, css, open_tab, wait }
-import ./acting { enter, first_loads, headlines, hold, loads, open_plan }
+import ./acting { enter, first_loads, headlines, hold, loads, open_plan, saved_plan }
 import ./rules/plan { Downspout, Face, Lead }
 import ./rules/samples { downspout, fitted, fitted_l, house_l, hung, lean_to, plan_of, window }
 
@@ -25,6 +25,20 @@ test "two suggestions mend the example, as they say, and can be undone" {
   tab.click("Undo")
   tab.click("Undo")
   expect loads(tab) == first_loads and tab.is_visible("Suggest a fix")
+}
+
+test "each offer's button puts a downspout where that offer's words say" {
+  (index, letter) = each((0, "A"), (1, "B"), (2, "C"))
+  tab = open_plan(house_l)
+  tab.click("Suggest a fix")
+  said = offers(tab)[2 * index]
+  tab.click("Use suggestion {letter}")
+
+  placed = saved_plan(tab).faces.flat_map(face => face.fixtures.map(fixture => {
+    "Add one on {face.name}, {fixture.at / 100}.{fixture.at / 10 % 10} m from the left"
+  }))
+
+  expect placed == [said]
 }
 
 test "a suggestion is withdrawn as soon as the plan changes" {

@@ -24,6 +24,15 @@ test "a valley brings its whole triangle to the end of the eave" {
   expect open_patches([face], 0) == [80, 80, 80, 80, 80, 80, 80, 80, 80, 880]
 }
 
+test "the largest faces are measured at the plan's far corners" (side: geometry.Side) {
+  faces = [(-20_000, 20_000), (20_000, -20_000), (20_000, -20_000)].map(((x, y)) => {
+    shape = Shape { x, y, side, length: 4000, depth: 4000, left: :valley, right: :valley }
+    Face { ..lean_to(1, 0, 0, 100, 100, 250), shape }
+  })
+
+  expect square_meters(faces) == [3200.0, 0.0, 3200.0]
+}
+
 test "a roof that's under another catches only the rain that's left" {
   lower = lean_to(1, 0, 300, 400, 300, 250)
   upper = lean_to(2, 100, 100, 200, 400, 500)

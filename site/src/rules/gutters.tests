@@ -39,14 +39,33 @@ test "where three eaves meet, the one that's left out still joins the eave after
   expect faces_of(gutters_of(plan_of([wing] + faces))) == [[3, 0], [4, 1]]
 }
 
+fn sloping(side: Side, id: Int, x: Int, y: Int) -> Face {
+  var face = lean_to(id, x, y, 100, 100, 500)
+  face.shape.side = side
+  face
+}
+
+test "a gutter doesn't turn back on itself" {
+  faces = [sloping(:south, 1, 0, 0), sloping(:north, 2, 100, 0)]
+  expect faces_of(gutters_of(plan_of(faces))) == [[0], [1]]
+}
+
+test "a loop that's been closed isn't opened for an eave that touches its corner" {
+  expect faces_of(gutters_of(plan_of([sloping(:west, 5, 0, 600)] + hip_roof())))
+    == [[0], [1, 2, 3, 4]]
+
+  fork = [
+    sloping(:south, 5, -200, 600), sloping(:west, 6, -100, 600), sloping(:south, 7, -100, 600),
+  ]
+  expect faces_of(gutters_of(plan_of(hip_roof() + fork))) == [[0, 1, 2, 3], [4, 5], [6]]
+}
+
 type Corner = Int where 0 <= it <= 2
 
 test "no gutter stops where it could run on into another" (eaves: List<(Corner, Corner, Side)>) {
   faces = List.filled_by(min(eaves.size, 12), index => {
     (x, y, side) = eaves[index]
-    var face = lean_to(index, x * 100, y * 100, 100, 100, 250)
-    face.shape.side = side
-    face
+    sloping(side, index, x * 100, y * 100)
   })
 
   open = gutters_of(plan_of(faces)).filter(gutter => not gutter.is_loop)

@@ -69,6 +69,13 @@ test "a bare eave soaks the path under it" {
   expect found(with_path(Face { ..roof, has_gutter: false }, 0)) == ["drips at 175"]
 }
 
+test "water that lands on a lower roof doesn't soak the path under that roof" {
+  upper = each(fitted(roof, [downspout(2, 100)]), Face { ..roof, has_gutter: false })
+  var plan = with_path(upper, 0)
+  plan.faces.push(fitted(lean_to(3, 0, 300, 1000, 300, 200), [downspout(4, 900)]))
+  expect found(plan).is_empty()
+}
+
 test "a downspout has to leave 20 cm beside a window" {
   expect found(plan_of([fitted(roof, [downspout(2, 440), window(3, 500, 100)])]))
     == ["blocks at 440"]

@@ -66,6 +66,12 @@ test "nothing is suggested for a gutter that's wholly under another roof" {
   expect problems_of(plan, storm_over(plan)) is [Problem { trouble: :no_outlet(_), face: 2, .. }]
 }
 
+test "a new downspout gets the lowest number that's free" {
+  drained = fitted(lean_to(5, 0, 0, 500, 200, 250), [downspout(1, 100), downspout(3, 400)])
+  offers = advice_for(plan_of([drained, lean_to(6, 0, 900, 500, 200, 250)]))
+  expect offers.map(offer => offer.suggestion.number) == [2]
+}
+
 test "an overflow can be mended by moving the downspout above it" {
   upper = fitted(lean_to(1, 0, 0, 1000, 400, 500), [downspout(3, 100)])
   lower = fitted(lean_to(2, 0, 200, 300, 200, 250), [downspout(4, 280)])
@@ -114,6 +120,9 @@ test "a suggestion places its downspout where it says, and changes nothing else"
       some(_) => false
       none => advice.is_new
     }
+
+    label = after.fixture(id)?.label()
+    expect after.fixtures().count(fixture => fixture.label() == label) == 1
 
     expect not advice.left.any(it => it.trouble is :blocks(spout, _) and spout.id == id)
     remove(edit before, id)

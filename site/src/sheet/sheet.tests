@@ -132,3 +132,17 @@ test "bracket heights carry on round a corner" {
   expect rows(tab, "Brackets on East", 3).last() == "5.90 m | 15 mm | 4985 mm"
   expect rows(tab, "Brackets on North", 3).has("5.00 m | 0 mm | 5000 mm")
 }
+
+test "the spacing that's entered sets the brackets that are listed, bought and drawn" {
+  tab = open_plan(plan_of([fitted(lean_to(1, 0, 0, 320, 200, 250), [downspout(2, 310)])]))
+  tab.click("Job sheet")
+  enter(tab, "Widest bracket gap", "100")
+  expect rows(tab, "Brackets on Face 1", 3) == [
+    "0.10 m | 0 mm | 2500 mm",
+    "1.10 m | 4 mm | 2496 mm",
+    "2.10 m | 7 mm | 2493 mm",
+    "3.10 m | 10 mm | 2490 mm",
+  ]
+  expect rows(tab, "Gutter that holds 0.90 L/s", 2).last() == "Brackets | 4"
+  expect tab.count(css(".sheet .bracket")) == 4
+}
