@@ -27,28 +27,57 @@ The plan is kept in the browser, and can be saved as a file. Help lists the keys
 ## The rules that it keeps
 
 The rules are in site/src/rules/, which has no vars or views. What's proved is proved of calls that
-return.
+return. A check that's made on every call stops with an error if it fails.
 
-**Every roof face's water is counted exactly once at the ground.** It's proved that what reaches the
-ground from each face adds up to exactly the rain on its open area, however many roofs it crosses
-and wherever it overflows (storm.stet, network.stet). Measuring that area where roofs overlap is
-only tested, against a slow model, and so is sending the water to the right gutter. That water only
-runs onward, and never in a circle, is checked on every call.
+**Every roof face's water is counted exactly once at the ground.**
 
-**Each gutter stretch slopes toward its outlet or is flagged.** It's proved that a stretch with no
-flag has a downspout at one end, and drops to it by at least the fall that you set. It's also proved
-that a gutter's stretches cover it with no gap or step, that none tips away from a downspout or
-sinks below the fascia, and that a stretch is only flagged if it has no downspout or the fascia has
-no room for its drop (fall.stet). Rounding a bracket's height to the millimeter never makes a hump
-(brackets.stet). Joining eaves into gutters, spacing the brackets, and showing the flags are only
-tested.
+- It's proved that what reaches the ground from each face adds up to exactly the rain on its open
+  area, however many roofs it crosses and wherever it overflows (storm.stet, network.stet).
+- It's proved that this area is exact, at any size and however roofs overlap. The claims count it
+  from the plan's own coordinates, and exactly one face catches each spot that's under a roof
+  (patches.stet). Turning that count into square meters and liters is only tested.
+- It's proved that the place found for water that leaves an eave or a downspout is on the top one of
+  the lower faces there, or else on the ground (catchment.stet, wiring.stet).
+- The loads that are shown are checked on every call, and it's proved that none gets past the check
+  unless it adds up (audit.stet). A stretch's load is its own rain and what falls on it from above,
+  a downspout's is what its stretches hold, and each overflows by just the excess. The check also
+  compares those with what's counted at the ground. The overflow that an offer predicts skips it.
+- That water only runs onward, and never in a circle, is checked on every call.
+- A stretch's capacity, and each face's share of a downspout's load, are only tested.
+
+The tests also compare areas, loads and overflows with a slow model, which takes the gutters'
+stretches as given and shares no other code (model.tests).
+
+**Each gutter stretch slopes toward its outlet or is flagged.**
+
+- It's proved that each eave with a gutter is in exactly one gutter, whose eaves meet end to end at
+  one height. Its stretches cover it with no gap, and their outlets are the downspouts that you
+  drew, where you drew them (gutters.stet).
+- It's proved that a stretch with no flag has a downspout at one end, and drops to it by at least
+  the fall that you set. None tips away from a downspout or sinks below the fascia, and one is only
+  flagged if it has no downspout or the fascia has no room for its drop (fall.stet).
+- It's proved that each stretch that's flagged or overflows is in the list of problems, and so is
+  each downspout that backs up (problems.stet).
+- It's proved that an eave's brackets start and end 10 cm inside it, and that no gap is wider than
+  you set. Each hangs on its stretch's slope, to the nearest millimeter, so none is higher than the
+  one upstream of it, even round a corner (brackets.stet).
+- Shortening an eave can push two downspouts or high points into one place. The stretch between them
+  has no length and isn't listed, and the bracket there takes the lower height. On such a gutter,
+  the proof about heights leaves out the bracket at the very top of each stretch.
+- That eaves which meet are joined, and that a bracket isn't added where none is needed, are only
+  tested.
 
 **No suggested downspout passes in front of a door or window.** Each suggestion is checked as it's
 made, and dropped if it fails. It's proved that no suggestion can exist without passing, and that
 the check refuses exactly the pipes that come down from above an opening's sill, less than 20 cm to
 its side, and between 60 cm behind its eave and a meter in front (suggestions.stet,
-clearance.stet). That the search finds a good place, or any, is only tested. A downspout that you
-drag in front of an opening is allowed, and flagged.
+clearance.stet).
+
+It's also proved that a suggestion is a downspout on a gutter, at the place that the offer's words
+give, and that it changes nothing but the one fixture that it places (fixtures.stet,
+site/src/wording.stet). That this fixture is a new one or an old downspout, how a length is written,
+and that the search finds a good place, or any, are only tested. So is the flag on a downspout that
+you drag in front of an opening, which is allowed.
 
 **No suggested downspout comes down indoors.** A spot is indoors for a downspout if it's under another
 face whose eave is as high as the downspout's own, or higher. A downspout comes down at the spot
@@ -59,15 +88,17 @@ If no place outdoors helps, nothing is suggested for that gutter.
 **A downspout that comes down or empties indoors is a problem.** You may put one there, or move a
 roof over one. One that comes down indoors is flagged, drained or not. So is one that comes down
 outdoors, isn't drained, and is piped to a spot indoors. The flag names the face that's on top
-there, and changes no flow, drop, bracket or fitting. It's proved that the list of problems is never
-empty while a gutter has either kind (problems.stet). Which kind and which face the flag names, and
-that the page says "No problems" only for an empty list, are only tested.
+there, and changes no flow, drop, bracket or fitting. It's proved that each such downspout on a
+gutter is itself in the list of problems, that no other is listed as indoors, and that the problem
+gives the right kind and the highest face there (problems.stet). That it's listed only once, and
+which of two equally high faces it names, are only tested.
 
 Suggest a fix offers to move either kind out before anything else, even off a drain, and even if its
 gutter would then overflow. It only looks along the downspout's own gutter. That's only tested.
 
-Everything else is only tested: soaked paths, the shopping list, dragging, undo, saving, and what the
-page draws. The page tests compare its figures with answers that were worked out by hand.
+Everything else is only tested: soaked paths, the shopping list, dragging, undo, saving, and all
+that the page draws, including the flags and "No problems". The page tests compare its figures with
+answers that were worked out by hand.
 
 ## What it assumes
 
@@ -77,6 +108,9 @@ It's an aid to planning, and no substitute for a building code or a maker's tabl
   and valleys are at 45° on the plan.
 - Rain falls straight down. Where faces overlap, the one with the higher eave catches it, and water
   only spills onto a face whose eave is lower.
+- Where three eaves of one height meet at a point, only two of them share a gutter.
+- A hip roof's ridge is on the grid too. If the roof's span is an odd number of steps, up to 50 cm²
+  at the ends of the ridge belong to no face.
 - The plan can't tell a room from a carport or an overhang, so those count as indoors.
 - A stretch holds the capacity that you enter, whatever its fall, or 85% of it if it turns a corner.
   The rest spills from where it's full. The typical capacities that are offered are rough.
