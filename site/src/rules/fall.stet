@@ -131,6 +131,11 @@ pub fn lay_out(marks: [Mark], settings: Settings) -> List<Stretch> {
       or is_at(stretches[min(index, stretches.size - 1)].end, mark)
   }
 
+  // So every one of them is in some stretch, and those include the marks that were given.
+  prove every mark in divided {
+    any stretch in stretches { is_at(stretch.start, mark) or is_at(stretch.end, mark) }
+  }
+
   stretches
 }
 
