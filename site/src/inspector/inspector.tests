@@ -1,5 +1,6 @@
 import test_tabs { css, open_tab }
-import ../acting { click_at, enter, first_loads, headlines, loads, saved_plan }
+import ../acting { click_at, enter, first_loads, headlines, loads, open_plan, saved_plan }
+import ../rules/samples { downspout, fitted, high_point, lean_to, plan_of }
 
 with test_tabs
 
@@ -114,4 +115,18 @@ test "a path is resized by its fields, and moved out of the splash by the arrows
   expect (drive.left, drive.top, drive.right, drive.bottom) == (-540, 560, -490, 760)
   for _ in 0..2 { tab.press_in("Drive", "shift+down") }
   expect headlines(tab) == ["Kitchen overflows its gutter"]
+}
+
+test "a shorter eave keeps its downspouts and high points apart, or else is refused" {
+  marks = [downspout(2, 600), high_point(3, 700), downspout(4, 900)]
+  tab = open_plan(plan_of([fitted(lean_to(1, 0, 0, 1000, 400, 250), marks)]))
+  tab.press_in("Face 1", "enter")
+  enter(tab, "Eave length", "5")
+  expect saved_plan(tab).fixtures().map(fixture => fixture.at) == [430, 460, 490]
+
+  enter(tab, "Eave length", "0.7")
+  expect tab.is_visible("That eave would be too short for its downspouts and high points.")
+  expect tab.value("Eave length") == "5.0"
+  enter(tab, "Eave length", "0.8")
+  expect saved_plan(tab).fixtures().map(fixture => fixture.at) == [10, 40, 70]
 }
