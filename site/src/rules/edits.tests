@@ -1,0 +1,81 @@
+// Every change that the page can make to a plan, in any order, and what has to hold after each.
+import ./drags { Drag, Stroke, dragged }
+import ./faces { change_face }
+import ./fixtures { new_downspout, new_opening, slide }
+import ./geometry { Point, Side }
+import ./plan { Id, Plan }
+import ./roofs { Grip, RoofKind, remove, reshape, turned }
+import ./samples { Few, Several, downspout, fitted, high_point, lean_to, plan_of, window }
+import ./shape { Shape }
+
+type Spot = (Several, Several)
+
+// A Few picks one of the plan's faces or fixtures.
+type Edit =
+  | draw(RoofKind, Spot, Spot)
+  | pave(Spot, Spot)
+  | add_downspout(Spot)
+  | add_high_point(Spot)
+  | add_window(Spot)
+  | carry(Few, Spot, Spot)
+  | slide(Few, Several)
+  | pull(Few, Grip, Spot)
+  | set_length(Few, Several)
+  | turn(Few, Side)
+  | switch_gutter(Few)
+  | remove_face(Few)
+  | remove_fixture(Few)
+
+fn crowded_shed() -> Plan {
+  fixtures = [downspout(2, 40), high_point(3, 200), window(4, 210, 100), downspout(5, 400)]
+  plan_of([fitted(lean_to(1, 0, 200, 480, 200, 250), fixtures)])
+}
+
+fn pick(ids: [Id], choice: Few) -> Id {
+  if ids.is_empty() { 0 } else { ids[choice % ids.size] }
+}
+
+fn drag(edit plan: Plan, kind: Drag, from: Spot, to: Spot) {
+  points = [from, to].map(spot => Point { x: spot.0 * 20, y: spot.1 * 20 })
+  plan =
+    dragged(plan, kind, Stroke { from: points[0], to: points[1], pixel: 3.0 })?.plan else return
+}
+
+fn set_shape(edit plan: Plan, id: Id, changed: fn(Shape) -> Shape?) {
+  shape = changed(plan.face(id)?.shape else return) else return
+  reshape(edit plan, id, shape)
+}
+
+fn apply(edit plan: Plan, change: Edit) {
+  (faces, fixtures) = (plan.faces.map(it => it.id), plan.fixtures().map(it => it.id))
+  match change {
+    :draw(kind, from, to) => drag(edit plan, :new_roof(kind), from, to)
+    :pave(from, to) => drag(edit plan, :new_paving, from, to)
+    :add_downspout(at) => drag(edit plan, :new_part(new_downspout(plan)), at, at)
+    :add_high_point(at) => drag(edit plan, :new_part(:high_point), at, at)
+    :add_window(at) => drag(edit plan, :new_part(new_opening(:window)), at, at)
+    :carry(which, from, to) => drag(edit plan, :fixture(pick(fixtures, which)), from, to)
+    :slide(which, steps) => slide(edit plan, pick(fixtures, which), (steps - 12) * 10)
+    :pull(which, grip, to) => drag(edit plan, :edge(pick(faces, which), grip), to, to)
+    :set_length(which, steps) => {
+      set_shape(edit plan, pick(faces, which), it => Shape { ..it, length: 50 + steps * 20 })
+    }
+    :turn(which, side) => set_shape(edit plan, pick(faces, which), it => turned(it, side))
+    :switch_gutter(which) => {
+      change_face(edit plan, pick(faces, which), it => it.has_gutter = not it.has_gutter)
+    }
+    :remove_face(which) => remove(edit plan, pick(faces, which))
+    :remove_fixture(which) => remove(edit plan, pick(fixtures, which))
+  }
+}
+
+test "the downspouts and high points on an eave stay 30 cm apart" (changes: List<Edit>) {
+  var plan = crowded_shed()
+  for change in changes[..min(changes.size, 12)] {
+    apply(edit plan, change)
+    for face in plan.faces {
+      places = face.fixtures.filter(it => it.part is not :opening(_)).map(it => it.at).sorted()
+      for index in 1..places.size { expect places[index] - places[index - 1] >= 30 }
+    }
+  }
+}
