@@ -61,9 +61,11 @@ stretches as given and shares no other code (model.tests).
 - It's proved that an eave's brackets start and end 10 cm inside it, and that no gap is wider than
   you set. Each hangs on its stretch's slope, to the nearest millimeter, so none is higher than the
   one upstream of it, even round a corner (brackets.stet).
-- Shortening an eave can push two downspouts or high points into one place. The stretch between them
-  has no length and isn't listed, and the bracket there takes the lower height. On such a gutter,
-  the proof about heights leaves out the bracket at the very top of each stretch.
+- An eave's downspouts and high points stay 30 cm apart. Shortening it pushes them along, and is
+  refused if they wouldn't fit. That's only tested (edits.tests).
+- A plan that was saved earlier may have two of them in one place. The stretch between them has no
+  length and isn't listed, and the bracket there takes the lower height. On such a gutter, the proof
+  about heights leaves out the bracket at the very top of each stretch.
 - That eaves which meet are joined, and that a bracket isn't added where none is needed, are only
   tested.
 

@@ -1,3 +1,4 @@
+import widgets/toasts
 import ../document
 import ../measure { Measure }
 import ../rules/catchment { open_patches }
@@ -18,7 +19,11 @@ table Profile | label: Str    | capacity: Capacity {
 }
 
 pub view FaceFields(face: Face) {
-  fn set_shape(shape: Shape) { document.change(plan => reshape(edit plan, face.id, shape)) }
+  fn set_shape(shape: Shape) {
+    var changed = document.saved
+    if reshape(edit changed, face.id, shape) { return document.commit(changed) }
+    toasts.show("That eave would be too short for its downspouts and high points.", kind: :warning)
+  }
 
   (plan, shape) = (document.plan, face.shape)
   index = plan.faces.find_where(other => other.id == face.id) else return

@@ -134,7 +134,7 @@ fn spread(from: Int, to: Int, spacing: Spacing) -> List<Int> {
   List.filled_by(gaps, index => from + (to - from) * (index + 1) / gaps)
 }
 
-// Shortening an eave can push a downspout into the same place as another, or as a high point. The
+// A saved plan may have a downspout in the same place as another, or as a high point. The
 // stretches on each side then want different depths there, and only the deeper lets both drain.
 fn hanging_depth(gutter: Gutter, place: Int) -> Int {
   claim is_depth_of(gutter.stretches, place, gutter.length, result)

@@ -1,6 +1,5 @@
 import ./gutters { gutters_of }
 import ./plan { Plan }
-import ./roofs { reshape }
 import ./samples {
   FaceRecipe, downspout, fitted, generated_plan, high_point, hip_roof, lean_to, plan_of,
 }
@@ -23,10 +22,9 @@ test "the fall carries on round a corner" {
   expect listed(plan_of(faces), 1) == "10:33 82:31 155:28 227:26 300:24 372:22 445:20 517:17 590:15"
 }
 
-test "a downspout that's pushed onto another, or onto a high point, keeps the lowest bracket" {
-  other = each(downspout(3, 900), high_point(3, 900))
-  var plan = plan_of([fitted(lean_to(1, 0, 0, 1000, 200, 250), [downspout(2, 800), other])])
-  reshape(edit plan, 1, lean_to(1, 0, 0, 500, 200, 250).shape)
+test "a downspout that was saved on top of another, or of a high point, keeps the lowest bracket" {
+  other = each(downspout(3, 490), high_point(3, 490))
+  plan = plan_of([fitted(lean_to(1, 0, 0, 500, 200, 250), [downspout(2, 490), other])])
   expect listed(plan, 0) == "10:0 90:3 170:5 250:8 330:10 410:13 490:15"
 }
 

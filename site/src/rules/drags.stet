@@ -47,7 +47,8 @@ pub fn dragged(before: Plan, drag: Drag, stroke: Stroke) -> Outcome? {
     }
     :edge(id, grip) => {
       shape = try plan.face(id)?.shape
-      reshape(edit plan, id, try pulled(shape, grip, aimed(before, stroke.to, stroke)))
+      wanted = try pulled(shape, grip, aimed(before, stroke.to, stroke))
+      if not reshape(edit plan, id, wanted) { return none }
       id
     }
     :corner(id, index) => {

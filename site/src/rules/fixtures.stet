@@ -68,6 +68,22 @@ pub fn has_room(plan: Plan, seat: Seat, part: Part, id: Id) -> Bool {
     })
 }
 
+// An eave's fixtures, moved along by `offset` and brought within a new length, or none if they don't
+// fit. A downspout or high point leaves room for all the others that are on each side of it.
+pub fn refitted(fixtures: [Fixture], offset: Int, length: Int) -> List<Fixture>? {
+  marks = fixtures.filter(fixture => fixture.part is not :opening(_))
+  var moved = List<Fixture>()
+  for fixture in fixtures {
+    gap = if fixture.part is :opening(_) { 0 } else { min_gap }
+    first = grid + gap * marks.count(other => other.at < fixture.at)
+    last = length - grid - gap * marks.count(other => other.at > fixture.at)
+    if first > last { return none }
+    moved.push(Fixture { ..fixture, at: (fixture.at + offset).clamp(first, last) })
+  }
+
+  moved
+}
+
 // The fixture with this id is this part, it's at this seat, and it's nowhere else.
 pub spec fn is_placed(plan: Plan, id: Id, part: Part, seat: Seat) -> Bool {
   is_there = every face in plan.faces {

@@ -1,7 +1,8 @@
 // Drawing, moving and reshaping roofs and paving. A change that would leave the plan's limits does
 // nothing.
+import ./fixtures { refitted }
 import ./geometry { Box, Coordinate, Point, Side, snap }
-import ./plan { Face, Fixture, Id, Paving, Plan, max_faces }
+import ./plan { Face, Id, Paving, Plan, max_faces }
 import ./shape { Edge, Extent, Shape, max_extent, min_extent }
 
 pub table RoofKind | label: Str   | height: Int | pitch: Int {
@@ -165,15 +166,15 @@ pub fn turned(shape: Shape, side: Side) -> Shape? {
   Shape { ..try filling(box, side), left: shape.left, right: shape.right }
 }
 
-// Fixtures stay where they are on the plan, as far as the new eave allows.
-pub fn reshape(edit plan: Plan, id: Id, shape: Shape) {
-  for edit face in plan.faces {
-    if face.id != id { continue }
-    bare = Face { ..face, shape, fixtures: [] }
-    offset = if shape.side == face.shape.side { shape.along(face.shape.point(0)) } else { 0 }
-    fixtures = face.fixtures.map(it => Fixture { ..it, at: bare.nearest_seat(it.at + offset) })
-    face = Face { ..bare, fixtures }
-  }
+// Fixtures stay where they are on the plan, as far as the new eave allows. Returns false, and
+// changes nothing, if it has no room for them.
+pub fn reshape(edit plan: Plan, id: Id, shape: Shape) -> ignorable Bool {
+  index = plan.faces.find_where(face => face.id == id) else return false
+  face = plan.faces[index]
+  offset = if shape.side == face.shape.side { shape.along(face.shape.point(0)) } else { 0 }
+  fixtures = refitted(face.fixtures, offset, shape.length) else return false
+  plan.faces[index] = Face { ..face, shape, fixtures }
+  true
 }
 
 // Removes a face with its fixtures, a fixture or a paving.

@@ -1,7 +1,7 @@
 import ./catchment { open_patches }
 import ./gutters { gutters_of }
 import ./patches { patch_area }
-import ./samples { downspout, fitted, hip_roof, lean_to, plan_of }
+import ./samples { downspout, fitted, hip_roof, lean_to, plan_of, window }
 
 const origin = Point { x: 0, y: 0 }
 
@@ -62,4 +62,11 @@ test "pulling an edge leaves the others, and the downspouts, where they were" {
 test "a turned face covers the same ground" {
   shape = lean_to(1, 0, 0, 1000, 400, 250).shape
   expect turned(shape, :west) == Shape { x: 0, y: -400, side: :west, length: 400, depth: 1000 }
+}
+
+test "a pulled end keeps the downspouts that it pushes apart, and a window needs no room" {
+  fixtures = [downspout(2, 100), downspout(3, 200), window(4, 150, 100), downspout(5, 800)]
+  var plan = plan_of([fitted(lean_to(1, 0, 0, 1000, 400, 250), fixtures)])
+  expect reshape(edit plan, 1, lean_to(1, 300, 0, 700, 400, 250).shape)
+  expect plan.fixtures().map(fixture => fixture.at) == [10, 40, 10, 500]
 }
