@@ -1,6 +1,7 @@
-import test_tabs { css, open_tab }
+import test_tabs { BrowserTab, css, open_tab }
 import ./acting { click_at, drag, hold, loads, open_plan, saved_plan }
-import ./rules/plan { Plan }
+import ./rules/plan { Face, Plan }
+import ./rules/samples { downspout, fitted, lean_to, plan_of }
 
 with test_tabs
 
@@ -61,4 +62,33 @@ test "a path can be drawn, and resized by its corner" {
   drag(tab, (400.0, 700.0), (500.0, 600.0))
   expect saved_plan(tab).pavings.map(it => (it.left, it.top, it.right, it.bottom))
     == [(200, 100, 500, 600)]
+}
+
+// A bungalow with an upper floor whose front is flush with its own.
+const low_roof = lean_to(1, 0, 0, 1200, 400, 250)
+const high_roof = lean_to(2, 300, 0, 600, 400, 500)
+
+fn fixture_counts(tab: BrowserTab) -> List<Int> {
+  saved_plan(tab).faces.map(face => face.fixtures.size)
+}
+
+test "where two eaves are in line, a click is for the one on top" {
+  tab = open_plan(plan_of([low_roof, high_roof]))
+  tab.click("Downspout")
+  click_at(tab, 500.0, 0.0)
+  expect fixture_counts(tab) == [0, 1]
+}
+
+test "where two eaves are in line, Enter is for the selected one" {
+  (name, counts) = each(("Face 1", [1, 0]), ("Face 2", [0, 1]))
+  tab = open_plan(plan_of([low_roof, high_roof]))
+  for key in ["enter", "d", "enter"] { tab.press_in(name, key) }
+  expect fixture_counts(tab) == counts
+}
+
+test "where two eaves are in line, a dragged downspout stays on its own" {
+  level = Face { ..fitted(high_roof, [downspout(3, 100)]), height: 250 }
+  tab = open_plan(plan_of([low_roof, level]))
+  drag(tab, (400.0, 0.0), (600.0, 0.0))
+  expect saved_plan(tab).faces[1].fixtures == [downspout(3, 300)]
 }
