@@ -1,7 +1,7 @@
 import json
 import ./examples { Example }
 import ./plan { read_plan }
-import ./samples { downspout, fitted, hip_roof, lean_to, plan_of }
+import ./samples { RoofRecipe, downspout, fitted, generated_house, hip_roof, lean_to, plan_of }
 import ./storm { storm_over }
 
 fn after(plan: Plan, drag: Drag, from: (Int, Int), to: (Int, Int)) -> Plan? {
@@ -31,6 +31,19 @@ test "a new fixture has to be near an eave" {
   plan = plan_of([lean_to(1, 0, 0, 400, 300, 500)])
   expect after(plan, :new_part(:high_point), (0, 0), (200, 140))?.fixtures().size == 1
   expect after(plan, :new_part(:high_point), (0, 0), (200, 160)) is none
+}
+
+test "a fixture that's dragged along its own eave stays on it" (recipes: List<RoofRecipe>) {
+  var bare = generated_house(recipes)
+  for edit face in bare.faces { face.fixtures = [] }
+  id = bare.fresh_id()
+  for face in bare.faces {
+    var plan = copy bare
+    if not place(edit plan, id, :high_point, Seat { face: face.id, at: 10 }) { continue }
+    (from, to) = (face.shape.point(10), face.shape.point(50))
+    moved = after(plan, :fixture(id), (from.x, from.y), (to.x, to.y))
+    expect moved?.face_with(id)?.id == face.id and moved?.fixture(id)?.at == 50
+  }
 }
 
 type Move =
