@@ -3,8 +3,8 @@ import extra/gestures { Motion }
 import widgets/toasts
 import ./camera { Camera, Frame }
 import ./document
-import ./rules/drags { Drag, Outcome, Stroke, clicked, dragged, seat_for }
-import ./rules/fixtures { slide }
+import ./rules/drags { Drag, Outcome, Stroke, added, clicked, dragged, seat_for }
+import ./rules/fixtures { Seat, slide }
 import ./rules/geometry { Point, grid }
 import ./rules/plan { Id }
 import ./rules/roofs { remove, shift }
@@ -155,12 +155,12 @@ pub fn activate(drag: Drag, at: Point = Point { x: 0, y: 0 }) {
 // face that's selected.
 pub fn use_tool() {
   drag = @tool.drag(document.saved) else return
-  var at = @camera.point_under(@frame.width / 2.0, @frame.height / 2.0, @frame)
-  if drag is :new_part(_) and @selected is some(id) and document.saved.face(id) is some(face) {
-    at = face.shape.point(face.shape.length / 3)
+  if drag is :new_part(part) and @selected is some(id) and document.saved.face(id) is some(face) {
+    seat = Seat { face: id, at: face.nearest_seat(face.shape.length / 3) }
+    return finish(added(document.saved, part, seat))
   }
 
-  activate(drag, at: at)
+  activate(drag, at: @camera.point_under(@frame.width / 2.0, @frame.height / 2.0, @frame))
 }
 
 // Moves the selection for an arrow key. A fixture only goes along its eave.

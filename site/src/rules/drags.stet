@@ -57,11 +57,7 @@ pub fn dragged(before: Plan, drag: Drag, stroke: Stroke) -> Outcome? {
       if plan == before and offset != Point { x: 0, y: 0 } { return none }
       id
     }
-    :new_part(part) => {
-      id = plan.fresh_id()
-      if not place(edit plan, id, part, try seat_for(before, part, stroke)) { return none }
-      id
-    }
+    :new_part(part) => return added(before, part, try seat_for(before, part, stroke))
     :new_roof(kind) => {
       (from, to) = (aimed(plan, stroke.from, stroke), aimed(plan, stroke.to, stroke))
       try add_roof(edit plan, kind, from, to)
@@ -87,6 +83,13 @@ pub fn clicked(plan: Plan, drag: Drag, at: Point, pixel: F64) -> Outcome? {
   dragged(plan, drag, Stroke { from: at.moved(half, -1), to: at.moved(half, 1), pixel })
 }
 
+// The plan with a new fixture, or none if there's no room for it.
+pub fn added(before: Plan, part: Part, seat: Seat) -> Outcome? {
+  var plan = before
+  id = plan.fresh_id()
+  if place(edit plan, id, part, seat) { Outcome { plan, subject: id } } else { none }
+}
+
 // Where a new fixture would go, if the pointer is near enough to an eave.
 pub fn seat_for(plan: Plan, part: Part, stroke: Stroke) -> Seat? {
   nearest_seat(plan, part, stroke.to, seat_pixels * stroke.pixel)
@@ -95,7 +98,7 @@ pub fn seat_for(plan: Plan, part: Part, stroke: Stroke) -> Seat? {
 fn carry(edit plan: Plan, id: Id, part: Part, from: Seat, offset: Point) -> Id? {
   face = try plan.face(from.face)
   point = face.shape.point(from.at).moved(offset, 1)
-  seat = try nearest_seat(plan, part, point, F64.infinity(), height: face.height)
+  seat = try nearest_seat(plan, part, point, F64.infinity(), from: face)
   if place(edit plan, id, part, seat) { id } else { none }
 }
 

@@ -1,4 +1,5 @@
 // Placing and sliding downspouts, high points, doors and windows.
+import ./catchment { stacking_order }
 import ./geometry { Point, grid, snap }
 import ./gutters { gutters_of }
 import ./plan { Downspout, Face, Fixture, Id, Lead, Opening, OpeningKind, Part, Plan, max_lead }
@@ -32,22 +33,20 @@ pub fn new_opening(kind: OpeningKind) -> Part {
   }
 }
 
-// The place for a part that's nearest to a point, if there's one within `reach`. `height` is that
-// of the eave which the part is coming from.
-pub fn nearest_seat(
-  plan: Plan,
-  part: Part,
-  point: Point,
-  reach: F64,
-  height: Int? = none,
-) -> Seat? {
-  faces = plan.faces.filter(face => {
+// The place for a part that's nearest to a point, if there's one within `reach`. `from` is the face
+// that the part is coming from.
+pub fn nearest_seat(plan: Plan, part: Part, point: Point, reach: F64, from: Face? = none) -> Seat? {
+  top_down = stacking_order(plan.faces).reversed().map(index => plan.faces[index])
+  faces = top_down.filter(face => {
     (face.has_gutter or part is :opening(_)) and distance(face, point) <= reach
   })
 
+  // Eaves that are in line are equally near. Then the part keeps to its own face or roof, or else
+  // goes to the top one of those that the point is over.
   face = try faces.min_by(face => {
-    handicap = if height is none or height == face.height { 0.0 } else { loyalty }
-    (distance(face, point) + handicap).to_int_clamped()
+    handicap = if from is none or from?.height == face.height { 0.0 } else { loyalty }
+    nearness = (distance(face, point) + handicap).to_int_clamped()
+    (nearness, from?.id != face.id, from?.group != face.group, face.shape.up(point) < 0)
   })
 
   Seat { face: face.id, at: face.nearest_seat(face.shape.along(point)) }
@@ -68,8 +67,8 @@ pub fn has_room(plan: Plan, seat: Seat, part: Part, id: Id) -> Bool {
     })
 }
 
-// An eave's fixtures, moved along by `offset` and brought within a new length, or none if they don't
-// fit. A downspout or high point leaves room for all the others that are on each side of it.
+// An eave's fixtures, moved along by `offset` and brought within a new length, or none if they
+// don't fit. A downspout or high point leaves room for all the others that are on each side of it.
 pub fn refitted(fixtures: [Fixture], offset: Int, length: Int) -> List<Fixture>? {
   marks = fixtures.filter(fixture => fixture.part is not :opening(_))
   var moved = List<Fixture>()

@@ -1,4 +1,4 @@
-import ./samples { downspout, fitted, high_point, hip_roof, lean_to, plan_of }
+import ./samples { downspout, drawn, fitted, high_point, hip_roof, lean_to, plan_of }
 
 fn seat_of(plan: Plan, id: Id) -> Seat? {
   Seat { face: try plan.face_with(id)?.id, at: try plan.fixture(id)?.at }
@@ -37,7 +37,8 @@ test "a dragged downspout keeps to its own height where two eaves are close" {
   plan = plan_of([lean_to(1, 0, 0, 300, 100, 500), lean_to(2, 0, 50, 300, 50, 250)])
   point = Point { x: 104, y: 45 }
   expect nearest_seat(plan, :high_point, point, 100.0) == Seat { face: 2, at: 100 }
-  expect nearest_seat(plan, :high_point, point, 100.0, height: 500) == Seat { face: 1, at: 100 }
+  expect nearest_seat(plan, :high_point, point, 100.0, from: plan.faces[0])
+    == Seat { face: 1, at: 100 }
   expect nearest_seat(plan, :high_point, Point { x: 100, y: 200 }, 100.0) is none
 }
 
@@ -45,4 +46,10 @@ test "a pipe can't lead water back under the roof" {
   var plan = plan_of([fitted(lean_to(1, 0, 0, 300, 100, 250), [downspout(2, 120)])])
   lead_to(edit plan, 2, Point { x: 18, y: -50 })
   expect plan.fixtures()[0].part == :downspout(Downspout { number: 2, lead: Lead { along: -100 } })
+}
+
+test "between two roofs whose eaves are back to back, a part goes to the one that's pointed at" {
+  plan = drawn([(:gable, (0, 0), (1200, 600)), (:gable, (0, 600), (1200, 1200))])
+  seats = [595, 605].filter_map(y => nearest_seat(plan, :high_point, Point { x: 300, y }, 100.0))
+  expect seats.map(seat => plan.face(seat.face)?.name else "") == ["Roof 1, south", "Roof 2, north"]
 }
