@@ -64,6 +64,16 @@ test "a path can be drawn, and resized by its corner" {
     == [(200, 100, 500, 600)]
 }
 
+test "a path's corner can be dragged away and back" {
+  tab = open_plan(Plan.empty())
+  tab.click("Path")
+  drag(tab, (200.0, 100.0), (400.0, 700.0))
+  hold(tab, (400.0, 700.0), (500.0, 600.0))
+  tab.point_at("Roof plan", 403.0, 703.0)
+  tab.pointer_up()
+  expect saved_plan(tab).pavings.map(it => (it.right, it.bottom)) == [(400, 700)]
+}
+
 // A bungalow with an upper floor whose front is flush with its own.
 const low_roof = lean_to(1, 0, 0, 1200, 400, 250)
 const high_roof = lean_to(2, 300, 0, 600, 400, 500)
