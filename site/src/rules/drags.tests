@@ -46,6 +46,36 @@ test "a fixture that's dragged along its own eave stays on it" (recipes: List<Ro
   }
 }
 
+test "whatever is let go within 4 cm of where it was stays there" (example: Example) {
+  plan = example.plan()
+  var handles = List<(Drag, Point)>()
+  for face in plan.faces {
+    (shape, id) = (face.shape, face.id)
+    handles.push((:body(id), shape.point(0)))
+    handles.push((:edge(id, :left), shape.point(0, up: 30)))
+    handles.push((:edge(id, :right), shape.point(shape.length, up: 30)))
+    handles.push((:edge(id, :eave), shape.point(30)))
+    handles.push((:edge(id, :ridge), shape.point(30, up: shape.depth)))
+    for fixture in face.fixtures {
+      handles.push((:fixture(fixture.id), shape.point(fixture.at)))
+    }
+  }
+
+  for paving in plan.pavings {
+    for index, corner in paving.box().corners() {
+      handles.push((:body(paving.id), corner))
+      handles.push((:corner(paving.id, index), corner))
+    }
+  }
+
+  // It's zoomed in so far that nothing snaps to a neighbor.
+  (x, y) = (each(-4, 0, 4), each(-4, 0, 4))
+  for (drag, at) in handles {
+    stroke = Stroke { from: at, to: Point { x: at.x + x, y: at.y + y }, pixel: 0.5 }
+    expect dragged(plan, drag, stroke)?.plan == plan
+  }
+}
+
 type Move =
   | fixture
   | midway
