@@ -53,8 +53,8 @@ pub fn dragged(before: Plan, drag: Drag, stroke: Stroke) -> Outcome? {
     }
     :corner(id, index) => {
       opposite = (try plan.paving(id)).box().corners()[(index + 2) % 4]
-      place_paving(edit plan, id, Box.between(opposite, aimed(before, stroke.to, stroke)))
-      if plan == before and offset != Point { x: 0, y: 0 } { return none }
+      box = Box.between(opposite, aimed(before, stroke.to, stroke))
+      if not place_paving(edit plan, id, box) { return none }
       id
     }
     :new_part(part) => return added(before, part, try seat_for(before, part, stroke))

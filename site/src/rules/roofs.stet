@@ -111,21 +111,21 @@ fn paving_in(box: Box, id: Id, name: Str) -> Paving? {
   }
 }
 
-pub fn place_paving(edit plan: Plan, id: Id, box: Box) {
+// Returns false if the box is too small, or off the plot.
+pub fn place_paving(edit plan: Plan, id: Id, box: Box) -> ignorable Bool {
   for edit paving in plan.pavings {
-    if paving.id == id { paving = paving_in(box, id, paving.name) else return }
+    if paving.id == id { paving = paving_in(box, id, paving.name) else return false }
   }
+
+  true
 }
 
 // Moves a paving, or a face along with the others that were drawn with it.
 pub fn shift(edit plan: Plan, id: Id, by: Point) {
   if plan.paving(id) is some(paving) {
     corners = paving.box().corners()
-    return place_paving(
-      edit plan,
-      id,
-      Box.between(corners[0].moved(by, 1), corners[2].moved(by, 1)),
-    )
+    place_paving(edit plan, id, Box.between(corners[0].moved(by, 1), corners[2].moved(by, 1)))
+    return
   }
 
   group = plan.face(id)?.group else return
