@@ -1,6 +1,6 @@
 import ./geometry { Side }
 import ./samples {
-  FaceRecipe, downspout, fitted, generated_plan, high_point, hip_roof, lean_to, plan_of,
+  FaceRecipe, downspout, drawn, fitted, generated_plan, high_point, hip_roof, lean_to, plan_of,
 }
 
 fn faces_of(gutters: [Gutter]) -> List<List<Size>> {
@@ -58,6 +58,14 @@ test "a loop that's been closed isn't opened for an eave that touches its corner
     sloping(:south, 5, -200, 600), sloping(:west, 6, -100, 600), sloping(:south, 7, -100, 600),
   ]
   expect faces_of(gutters_of(plan_of(hip_roof() + fork))) == [[0, 1, 2, 3], [4, 5], [6]]
+}
+
+test "nor is it opened for a roof that's drawn later at its southwest corner" {
+  expect faces_of(gutters_of(plan_of(hip_roof() + [sloping(:west, 5, 0, 600)])))
+    == [[0, 1, 2, 3], [4]]
+
+  wing = drawn([(:hip, (0, 0), (1200, 600)), (:hip, (0, 600), (500, 1100))])
+  expect faces_of(gutters_of(wing)) == [[0, 1, 2, 3], [4, 5, 6, 7]]
 }
 
 type Corner = Int where 0 <= it <= 2
