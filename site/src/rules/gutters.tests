@@ -1,4 +1,5 @@
 import ./geometry { Side }
+import ./roofs { RoofKind }
 import ./samples {
   FaceRecipe, downspout, drawn, fitted, generated_plan, high_point, hip_roof, lean_to, plan_of,
 }
@@ -83,6 +84,19 @@ test "no gutter stops where it could run on into another" (eaves: List<(Corner, 
       turns_back = first.point(100) == last.point(0)
       expect first.point(0) != last.point(100) or turns_back
     }
+  }
+}
+
+test "hip roofs have a loop each, however they touch" (
+  boxes: List<(Corner, Corner, Corner, Corner)>,
+) {
+  plan = drawn(boxes[..min(boxes.size, 6)].map(((x, y, width, height)) => {
+    (RoofKind.hip, (x * 100, y * 100), ((x + width + 1) * 100, (y + height + 1) * 100))
+  }))
+
+  for gutter in gutters_of(plan) {
+    groups = gutter.eaves.map(eave => plan.faces[eave.face].group)
+    expect gutter.is_loop and groups == List.filled(4, groups[0])
   }
 }
 
