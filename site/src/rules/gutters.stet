@@ -225,7 +225,8 @@ fn closes(chain: [Size], faces: [Face]) -> Bool {
   leads_into(faces[chain[chain.size - 1]], faces[chain[0]])
 }
 
-// Takes the first of the faces that are left, and all that follow on from it.
+// Takes the first of the faces that are left, and all that follow on from it until they close a
+// loop.
 fn take_chain(edit left: List<Size>, faces: [Face]) -> List<Size> {
   proved require left.size > 0 and are_distinct(left) and every index in left { index < faces.size }
   claim is_chain(result, faces)
@@ -238,7 +239,7 @@ fn take_chain(edit left: List<Size>, faces: [Face]) -> List<Size> {
   }
 
   var chain: List<Size> = [left.remove(0)]
-  loop {
+  while not closes(chain, faces) {
     invariant is_chain(chain, faces)
     invariant are_distinct(left) and every index in left { index < faces.size }
     invariant every taken in chain {
