@@ -1,7 +1,7 @@
 import ./catchment { open_patches }
 import ./gutters { gutters_of }
 import ./patches { patch_area }
-import ./samples { downspout, fitted, hip_roof, lean_to, plan_of, window }
+import ./samples { downspout, drawn, fitted, hip_roof, lean_to, plan_of, window }
 
 const origin = Point { x: 0, y: 0 }
 
@@ -13,6 +13,12 @@ test "a lean-to slopes the way that it was drawn" {
   ends = [(400, 200), (400, -200), (200, 400), (-200, 400)]
   sides = ends.flat_map(((x, y)) => roof_shapes(:lean_to, origin, Point { x, y }) else [])
   expect sides.map(shape => shape.side) == [:south, :north, :east, :west]
+}
+
+test "a hip roof of 10 m by 6.1 m catches the rain on all 61 m²" {
+  plan = drawn([(:hip, (0, 0), (1000, 610))])
+  patches = List.filled_by(4, index => open_patches(plan.faces, index).sum()).sum()
+  expect patches * patch_area == 610_000
 }
 
 test "a drawn roof covers its rectangle" (kind: RoofKind, width: u8, height: u8) {
