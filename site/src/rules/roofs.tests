@@ -25,13 +25,8 @@ test "a drawn roof covers its rectangle" (kind: RoofKind, width: u8, height: u8)
   corner = Point { x: 100 + Int(width) * 10, y: -100 - Int(height) * 10 }
   var plan = Plan.empty()
   expect add_roof(edit plan, kind, origin, corner) is not none
-
-  // A hip roof's ridge has to be on the grid. If its span is an odd number of steps, that leaves
-  // one patch between the faces at each end of the ridge, or just one if it comes to a point.
-  is_odd_hip = kind == :hip and min(width, height) % 2 == 1
-  between = if not is_odd_hip { 0 } else if width == height { 1 } else { 2 }
   patches = List.filled_by(plan.faces.size, index => open_patches(plan.faces, index).sum()).sum()
-  expect (patches + between) * patch_area == corner.x * -corner.y
+  expect patches * patch_area == corner.x * -corner.y
   expect gutters_of(plan).size == if kind == :gable { 2 } else { 1 }
 }
 
