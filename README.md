@@ -111,8 +111,7 @@ It's an aid to planning, and no substitute for a building code or a maker's tabl
 - Rain falls straight down. Where faces overlap, the one with the higher eave catches it, and water
   only spills onto a face whose eave is lower.
 - Where three eaves of one height meet at a point, only two of them share a gutter.
-- A hip roof's ridge is on the grid too. If the roof's span is an odd number of steps, up to 50 cm²
-  at the ends of the ridge belong to no face.
+- A ridge is on the grid too, so it's 5 cm off center if the roof's span is an odd number of steps.
 - The plan can't tell a room from a carport or an overhang, so those count as indoors.
 - A stretch holds the capacity that you enter, whatever its fall, or 85% of it if it turns a corner.
   The rest spills from where it's full. The typical capacities that are offered are rough.

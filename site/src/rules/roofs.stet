@@ -55,7 +55,11 @@ pub fn roof_shapes(kind: RoofKind, from: Point, to: Point) -> List<Shape>? {
   for side in [Side.south, Side.east, Side.north, Side.west] {
     is_long = is_wide == (side is :north | :south)
     if kind == :gable and not is_long { continue }
-    depth = if is_long and side is :north | :west { span - snap(span / 2) } else { snap(span / 2) }
+
+    // An odd span can't be halved on the grid. A gable's second face takes what's left, but a hip
+    // roof's faces all reach past the middle, or there'd be a hole at each end of its ridge.
+    half = snap(span / 2)
+    depth = if kind == :gable and side is :north | :west { span - half } else { half }
     whole = try filling(box, side, ends: if kind == :hip { :hip } else { :gable })
     shapes.push(Shape { ..whole, depth: try Extent.of(depth) })
   }
