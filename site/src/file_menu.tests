@@ -2,6 +2,7 @@ import json
 import test_tabs { css, open_blank_tab, open_tab }
 import ./acting { first_loads, headlines, loads }
 import ./rules/examples { Example }
+import ./rules/samples { lean_to, plan_of }
 
 with test_tabs
 
@@ -46,4 +47,13 @@ test "the plan can still be worked on when the browser won't save it" {
   tab.press_in("Downspout D6", "enter")
   tab.press("delete")
   expect tab.count(css("#plot .spout")) == 5 and tab.is_visible(css("[role=alert]"))
+}
+
+test "a file that has the highest id can still be added to" {
+  tab = open_tab("/")
+  plan = plan_of([lean_to(1_000_000_000, 0, 0, 1000, 400, 250)])
+  tab.add_file("shed.json", "application/json", json.encode(plan).bytes)
+  tab.type("Plan file", "shed.json")
+  for key in ["enter", "d", "enter"] { tab.press_in("Face 1000000000", key) }
+  expect loads(tab) == "0.40"
 }
