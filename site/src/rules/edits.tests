@@ -1,9 +1,10 @@
 // Every change that the page can make to a plan, in any order, and what has to hold after each.
+import json
 import ./drags { Drag, Stroke, dragged }
 import ./faces { change_face }
 import ./fixtures { new_downspout, new_opening, slide }
 import ./geometry { Point, Side }
-import ./plan { Id, Plan }
+import ./plan { Id, Plan, read_plan }
 import ./roofs { Grip, RoofKind, remove, reshape, turned }
 import ./samples { Few, Several, downspout, fitted, high_point, lean_to, plan_of, window }
 import ./shape { Shape }
@@ -76,6 +77,22 @@ test "the downspouts and high points on an eave stay 30 cm apart" (changes: List
     for face in plan.faces {
       places = face.fixtures.filter(it => it.part is not :opening(_)).map(it => it.at).sorted()
       for index in 1..places.size { expect places[index] - places[index - 1] >= 30 }
+    }
+  }
+}
+
+test "a plan can be edited and read back, however it's numbered" (changes: List<Edit>) {
+  var plan = crowded_shed()
+  plan.faces[0].id = each(1, 7, 999_999_998, 1_000_000_000)
+  plan.faces[0].group = each(1, 6, 1_000_000_000)
+  for change in changes[..min(changes.size, 12)] {
+    before = copy plan
+    apply(edit plan, change)
+    expect read_plan(json.encode(plan)) == plan
+
+    // A new roof doesn't join one that's there.
+    for face in plan.faces {
+      expect before.face(face.id) is not none or before.faces.all(it => it.group != face.group)
     }
   }
 }
