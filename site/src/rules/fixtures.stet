@@ -2,7 +2,9 @@
 import ./catchment { stacking_order }
 import ./geometry { Point, grid, snap }
 import ./gutters { gutters_of }
-import ./plan { Downspout, Face, Fixture, Id, Lead, Opening, OpeningKind, Part, Plan, max_lead }
+import ./plan {
+  Downspout, Face, Fixture, Id, Lead, Opening, OpeningKind, Part, Plan, lowest_unused, max_lead,
+}
 
 // Downspouts and high points on one eave need this much gutter between them.
 const min_gap = 30
@@ -21,9 +23,7 @@ pub fn unused_number(plan: Plan) -> Id {
     if fixture.part is :downspout(downspout) { some(downspout.number) } else { none }
   })
 
-  var number = 1
-  while taken.has(Id(number)) { number += 1 }
-  number
+  lowest_unused(taken)
 }
 
 pub fn new_opening(kind: OpeningKind) -> Part {

@@ -106,7 +106,17 @@ fn Plan.ids(self) -> List<Id> {
 pub fn Plan.fixtures(self) -> List<Fixture> { @faces.flat_map(face => face.fixtures) }
 
 // An id that no face, fixture or paving has.
-pub fn Plan.fresh_id(self) -> Id { (@ids().max() else 0) + 1 }
+pub fn Plan.fresh_id(self) -> Id { lowest_unused(@ids()) }
+
+// It counts from 1, since a file may already use the highest number that there is.
+pub fn lowest_unused(numbers: [Id]) -> Id {
+  claim not numbers.has(result)
+
+  taken = Set.of(numbers)
+  var number: Id = 1
+  while taken.has(number) { number += 1 }
+  number
+}
 
 pub fn Plan.face(self, id: Id) -> Face? { @faces.first_where(face => face.id == id) }
 pub fn Plan.paving(self, id: Id) -> Paving? { @pavings.first_where(paving => paving.id == id) }

@@ -2,7 +2,7 @@
 // nothing.
 import ./fixtures { refitted }
 import ./geometry { Box, Coordinate, Point, Side, snap }
-import ./plan { Face, Id, Paving, Plan, max_faces }
+import ./plan { Face, Id, Paving, Plan, lowest_unused, max_faces }
 import ./shape { Edge, Extent, Shape, max_extent, min_extent }
 
 pub table RoofKind | label: Str   | height: Int | pitch: Int {
@@ -72,12 +72,12 @@ pub fn add_roof(edit plan: Plan, kind: RoofKind, from: Point, to: Point) -> Id? 
   shapes = try roof_shapes(kind, from, to)
   if plan.faces.size + shapes.size > max_faces { return none }
 
-  group = max(plan.fresh_id(), (plan.faces.map(face => face.group).max() else 0) + 1)
+  (first, group) = (plan.fresh_id(), lowest_unused(plan.faces.map(face => face.group)))
   roof = unused_name("Roof", plan.faces.map(face => face.name))
-  for index, shape in shapes {
+  for shape in shapes {
     name = if shapes.size == 1 { roof } else { "{roof}, {shape.side.name}" }
     plan.faces.push(Face {
-      id: group + index,
+      id: plan.fresh_id(),
       group,
       name,
       shape,
@@ -86,7 +86,7 @@ pub fn add_roof(edit plan: Plan, kind: RoofKind, from: Point, to: Point) -> Id? 
     })
   }
 
-  group
+  first
 }
 
 pub fn add_paving(edit plan: Plan, from: Point, to: Point) -> Id? {
