@@ -1,4 +1,4 @@
-import test_tabs { css, open_tab }
+import test_tabs { BrowserTab, css, open_blank_tab, open_tab }
 import ../acting { click_at, enter, first_loads, headlines, loads, open_plan, saved_plan }
 import ../rules/samples { downspout, fitted, high_point, lean_to, plan_of }
 
@@ -70,6 +70,22 @@ test "an entry that's left half made goes to the thing that it was typed for" {
   expect tab.value("Name") == "Garage, north" and saved_plan(tab).faces[4].name == "Sun room"
   enter(tab, "Name", "  ")
   expect tab.value("Name") == "Garage, north"
+}
+
+fn open_on_phone() -> BrowserTab {
+  tab = open_blank_tab()
+  tab.add_touch_screen()
+  tab.visit("/")
+  tab
+}
+
+test "so does one that's left by a tap" {
+  tab = open_on_phone()
+  tab.press_in("Kitchen", "enter")
+  tab.type("Name", "Sun room")
+  tab.finger_down("Roof plan", -300.0, 200.0)
+  tab.finger_up()
+  expect tab.value("Name") == "Garage, north" and tab.is_visible("Sun room overflows its gutter")
 }
 
 test "Backspace in a field doesn't delete the selection" {
