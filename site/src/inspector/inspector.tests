@@ -88,6 +88,25 @@ test "so does one that's left by a tap" {
   expect tab.value("Name") == "Garage, north" and tab.is_visible("Sun room overflows its gutter")
 }
 
+type WayOut = tap_the_lawn | drag_a_downspout | tap_a_downspout | close | problem | job_sheet
+
+test "an entry is kept however a finger leaves it" (way: WayOut) {
+  tab = open_on_phone()
+  tab.press_in("Kitchen", "enter")
+  tab.type("Gutter capacity", "1.5")
+  match way {
+    :tap_the_lawn => tab.finger_down("Roof plan", 200.0, 850.0)
+    :tap_a_downspout | :drag_a_downspout => tab.finger_down("Roof plan", 1380.0, 100.0)
+    :close => tab.tap("Close")
+    :problem => tab.tap(css(".finding", showing: "D5 soaks Drive"))
+    :job_sheet => tab.tap("Job sheet")
+  }
+
+  if way == :drag_a_downspout { tab.finger_move("Roof plan", 1380.0, 580.0) }
+  if way is :tap_the_lawn | :tap_a_downspout | :drag_a_downspout { tab.finger_up() }
+  expect tab.stored(:local, "gutter-plan") is not none and saved_plan(tab).faces[4].capacity == 150
+}
+
 test "Backspace in a field doesn't delete the selection" {
   tab = open_tab("/")
   tab.press_in("Kitchen", "enter")
