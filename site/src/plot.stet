@@ -18,6 +18,12 @@ fn follow_size(element: HTMLElement) {
   }).observe(element)
 }
 
+// A finger doesn't move the focus until it's lifted. By then the field that was being typed in may
+// be gone, and would never report its change.
+fn focus_when_pressed(element: Element) {
+  element.on_pointerdown(_ => element.focus(focus_visible: false, prevent_scroll: true))
+}
+
 fn hint(plan: Plan) -> Text {
   if editor.tool != :select { return editor.tool.hint }
   if plan.faces.is_empty() {
@@ -47,6 +53,7 @@ pub view Plot() {
       role="group"
       aria-label="Roof plan"
       tabindex="0"
+      on.mount={focus_when_pressed(element)}
       on.pointerdown={editor.press(event)}
       on.pointermove={editor.move(event)}
       on.pointerup={editor.lift(event)}

@@ -93,7 +93,7 @@ type WayOut = tap_the_lawn | drag_a_downspout | tap_a_downspout | close | proble
 test "an entry is kept however a finger leaves it" (way: WayOut) {
   tab = open_on_phone()
   tab.press_in("Kitchen", "enter")
-  tab.type("Gutter capacity", "1.5")
+  tab.type("Gutter capacity", "1.1")
   match way {
     :tap_the_lawn => tab.finger_down("Roof plan", 200.0, 850.0)
     :tap_a_downspout | :drag_a_downspout => tab.finger_down("Roof plan", 1380.0, 100.0)
@@ -104,7 +104,7 @@ test "an entry is kept however a finger leaves it" (way: WayOut) {
 
   if way == :drag_a_downspout { tab.finger_move("Roof plan", 1380.0, 580.0) }
   if way is :tap_the_lawn | :tap_a_downspout | :drag_a_downspout { tab.finger_up() }
-  expect tab.stored(:local, "gutter-plan") is not none and saved_plan(tab).faces[4].capacity == 150
+  expect tab.stored(:local, "gutter-plan") is not none and saved_plan(tab).faces[4].capacity == 110
 }
 
 test "Backspace in a field doesn't delete the selection" {
