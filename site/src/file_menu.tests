@@ -1,6 +1,6 @@
 import json
 import test_tabs { css, open_blank_tab, open_tab }
-import ./acting { first_loads, headlines, loads }
+import ./acting { first_loads, headlines, loads, open_plan, saved_plan }
 import ./rules/examples { Example }
 import ./rules/samples { lean_to, plan_of }
 
@@ -13,6 +13,16 @@ test "starting again can be undone" {
   expect tab.is_visible("Draw a roof, and the rain will find it.")
   tab.click("Undo")
   expect loads(tab) == first_loads
+}
+
+const own_plan = plan_of([lean_to(1, 0, 0, 1000, 400, 250)])
+
+test "looking at an example doesn't cost her her own plan" {
+  tab = open_plan(own_plan)
+  tab.click("File")
+  tab.click("New: Bungalow with a valley")
+  tab.reload()
+  expect saved_plan(tab) == own_plan
 }
 
 test "a plan is saved as a file, and a file is opened" {
