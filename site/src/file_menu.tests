@@ -25,6 +25,24 @@ test "looking at an example doesn't cost her her own plan" {
   expect saved_plan(tab) == own_plan
 }
 
+test "her own plan is replaced just when she agrees" {
+  (example, is_file, agrees) = (each(Example.all), each(false, true), each(false, true))
+  tab = open_plan(own_plan)
+  if is_file {
+    tab.add_file("plan.json", "application/json", json.encode(example.plan()).bytes)
+    tab.type("Plan file", "plan.json")
+  } else {
+    tab.click("File")
+    tab.click("New: {example.label}")
+  }
+
+  expect saved_plan(tab) == own_plan
+  tab.click(if agrees { "Replace it" } else { "Keep it" })
+  expect saved_plan(tab) == if agrees { example.plan() } else { own_plan }
+  if agrees { tab.click("Undo") }
+  expect saved_plan(tab) == own_plan
+}
+
 test "a plan is saved as a file, and a file is opened" {
   tab = open_tab("/")
   tab.click("File")
