@@ -22,7 +22,8 @@ It opens on a house with one wet corner. Drag D2 or D3 to dry it, or press **Sug
 - **Print the job sheet.** It has what to buy, where each face's rain ends up, and the place and
   height of every bracket.
 
-The plan is kept in the browser, and can be saved as a file. Help lists the keys.
+The browser keeps one plan, which can be saved as a file. New and Open ask before they replace a plan
+of your own, since Undo only lasts until the page is closed. Help lists the keys.
 
 ## The rules that it keeps
 

@@ -1,4 +1,5 @@
 import icons { Icon }
+import widgets/dialog
 import widgets/tabs
 import widgets/toasts
 import widgets/tooltips
@@ -33,6 +34,7 @@ view Page() {
       </tabs.Panel>
     </main>
     <Patterns/>
+    <dialog.ConfirmDialog/>
     <toasts.ToastList/>
     <tooltips.Tooltips/>
   </div>

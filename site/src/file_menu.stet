@@ -2,6 +2,7 @@
 import browser
 import icons { Icon }
 import json
+import widgets/dialog
 import widgets/menus
 import widgets/toasts
 import ./advisor
@@ -10,8 +11,23 @@ import ./editor
 import ./rules/examples { Example }
 import ./rules/plan { Plan, read_plan }
 
-// Nothing asks "Are you sure?", since Undo brings the old plan back.
-fn replace_plan(take plan: Plan) {
+// Undo only lasts until the page is closed, so it asks before it replaces a plan of her own.
+action replace_plan(plan: Plan) {
+  skip if running
+
+  is_own = plan != document.saved and Example.all.all(example => example.plan() != document.saved)
+  if is_own {
+    is_agreed = await dialog.confirm(
+      "Replace your plan?",
+      detail: "Undo can only bring it back until you close or reload this page. To have it for later, save it as a file first.",
+      accept: "Replace it",
+      decline: "Keep it",
+      is_destructive: true,
+    )
+
+    if not is_agreed { return }
+  }
+
   if plan != document.saved { toasts.show("Undo brings back the plan that you had.") }
   editor.choose(if plan.faces.is_empty() { :hip } else { :select })
   editor.select(none)
