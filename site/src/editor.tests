@@ -1,4 +1,4 @@
-import test_tabs { css, open_blank_tab, open_tab }
+import test_tabs { BrowserTab, css, open_blank_tab, open_tab }
 import ./acting { click_at, drag, first_loads, hold, loads, saved_plan }
 
 with test_tabs
@@ -79,6 +79,23 @@ test "the keyboard takes a downspout round a corner" {
   for key in ["left", "left", "left", "shift+up"] { tab.press(key) }
   expect tab.is_focused("Downspout D1")
   expect saved_plan(tab).faces[3].fixtures.map(fixture => fixture.at) == [640]
+}
+
+fn view_corner(tab: BrowserTab) -> List<Int> {
+  numbers = (tab.attribute("Roof plan", "viewBox") else "").words().list()
+  numbers[..2].filter_map(number => number.to_float()?.round().to_int_clamped())
+}
+
+test "with nothing selected, the arrows move the view" {
+  tab = open_tab("/")
+  tab.click("Zoom in")
+  for focused in ["Roof plan", "Kitchen"] {
+    start = view_corner(tab)
+    for key in ["right", "down"] { tab.press_in(focused, key) }
+    expect view_corner(tab)[0] > start[0] and view_corner(tab)[1] > start[1]
+    for key in ["left", "up"] { tab.press_in(focused, key) }
+    expect view_corner(tab) == start and tab.is_disabled("Undo")
+  }
 }
 
 test "a change in another tab cancels a drag here, and isn't undone from here" {
