@@ -163,9 +163,9 @@ pub fn use_tool() {
   activate(drag, at: @camera.point_under(@frame.width / 2.0, @frame.height / 2.0, @frame))
 }
 
-// Moves the selection for an arrow key. A fixture only goes along its eave.
+// Moves the selection for an arrow key, or else the view. A fixture only goes along its eave.
 pub fn nudge(direction: Point, is_large: Bool) {
-  id = @selected else return
+  id = @selected else return pan(direction)
   distance = if is_large { 5 * grid } else { grid }
   abandon()
   if document.saved.face_with(id) is some(face) {
@@ -177,6 +177,12 @@ pub fn nudge(direction: Point, is_large: Bool) {
     offset = Point { x: direction.x * distance, y: direction.y * distance }
     document.change(plan => shift(edit plan, id, offset))
   }
+}
+
+// gestures.key would ignore an arrow while the focus is on something in the plan.
+fn pan(direction: Point) {
+  (dx, dy) = (F64(-direction.x) * @frame.width / 10.0, F64(-direction.y) * @frame.height / 10.0)
+  @camera.follow(Motion { x: 0.0, y: 0.0, dx, dy }, @frame)
 }
 
 pub fn remove_selected() {

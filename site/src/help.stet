@@ -22,7 +22,7 @@ pub view Help() {
         <div>
           <h3>"Keys"</h3>
           <p>
-            "Tab to something on the plan and press Enter to select it. The arrows move it by 10 cm, or 50 with Shift. With a tool chosen, Enter adds to the middle of the view, or to the selected roof."
+            "Tab to something on the plan and press Enter to select it. The arrows move it by 10 cm, or 50 with Shift. With nothing selected, they move the view. With a tool chosen, Enter adds to the middle of the view, or to the selected roof."
           </p>
           <shortcuts.Sheet commands={commands.commands}/>
         </div>
