@@ -1,5 +1,6 @@
 import ./examples { Example }
 import ./fixtures { has_room, new_downspout }
+import ./plan { Paving, Settings }
 import ./roofs { remove }
 import ./samples {
   FaceRecipe, downspout, drawn, fitted, generated_plan, house_l, house_t, lean_to, plan_of, window,
@@ -20,6 +21,22 @@ test "taking the best advice each time mends an example" (example: Example) {
 test "the one gap in a wall of glass is found" {
   wall = fitted(lean_to(1, 0, 0, 2000, 100, 250), [window(2, 460, 920), window(3, 1480, 1040)])
   expect advice_for(plan_of([wall])).map(advice => advice.suggestion.seat.at) == [940]
+}
+
+// A downspout that soaks a path, on an eave with paving all along it apart from one gap.
+fn paved_but_for(gap: Int, width: Int, length: Int) -> Plan {
+  pavings = [
+    Paving { id: 8, name: "Left", left: -100, top: 0, right: gap, bottom: 100 },
+    Paving { id: 9, name: "Right", left: gap + width, top: 0, right: length + 200, bottom: 100 },
+  ]
+
+  plan = plan_of([fitted(lean_to(1, 0, 0, length, 100, 250), [downspout(2, 10)])])
+  Plan { ..plan, pavings, settings: Settings { ..plan.settings, max_drop: 300 } }
+}
+
+test "the one dry place between two paths is found" {
+  advice = advice_for(paved_but_for(600, 120, 1600))
+  expect advice.size == 1 and advice[0].left.is_empty()
 }
 
 test "nothing is suggested if every place is in front of a window" {
