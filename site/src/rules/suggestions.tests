@@ -3,7 +3,8 @@ import ./fixtures { has_room, new_downspout }
 import ./plan { Paving, Settings }
 import ./roofs { remove }
 import ./samples {
-  FaceRecipe, downspout, drawn, fitted, generated_plan, house_l, house_t, lean_to, plan_of, window,
+  FaceRecipe, Few, Several, downspout, drawn, fitted, generated_plan, house_l, house_t, lean_to,
+  plan_of, window,
 }
 import ./storm { storm_over }
 
@@ -37,6 +38,35 @@ fn paved_but_for(gap: Int, width: Int, length: Int) -> Plan {
 test "the one dry place between two paths is found" {
   advice = advice_for(paved_but_for(600, 120, 1600))
   expect advice.size == 1 and advice[0].left.is_empty()
+}
+
+// The same with two porches in place of the paving. Their gutters only hold their own rain.
+fn roofed_but_for(gap: Int, width: Int, length: Int) -> Plan {
+  var plan = paved_but_for(gap, width, length)
+  plan.pavings = []
+  for (id, from, to) in [(10, 0, gap), (20, gap + width, length)] {
+    porch = fitted(lean_to(id, from, 50, to - from, 50, 200), [downspout(id + 1, 10)])
+    plan.faces.push(Face { ..porch, capacity: max(10, (to - from) / 200 + 1) })
+  }
+
+  plan
+}
+
+test "a narrow place that mends everything is found, wherever it is" (
+  at: Several,
+  extra: Few,
+  size: Few,
+  is_paved: Bool,
+) {
+  (gap, length) = (600 + at * 10, 1600 + size * 200)
+  plan = if is_paved {
+    paved_but_for(gap, 110 + extra * 10, length)
+  } else {
+    roofed_but_for(gap, 10 + extra * 10, length)
+  }
+
+  [search] = searches(plan, storm_over(plan)).filter(it => it.id == 2) else panic("no search")
+  expect best_advice(plan, search)?.left.size == 0
 }
 
 test "nothing is suggested if every place is in front of a window" {
