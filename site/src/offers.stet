@@ -32,7 +32,9 @@ pub view Offers() {
     if advisor.advice is some(offers) {
       for i, offer in offers key i { <Offer offer={offer} index={i}/> }
       if offers.is_empty() {
-        <p>"No single downspout helps. Try a larger gutter, a drain, or moving a high point."</p>
+        <p>
+          "No place was found where one downspout helps. Try a larger gutter, a drain, or moving a high point."
+        </p>
       }
     } else {
       <p class="muted"><span class="spinner"></span>" Trying places along the eaves…"</p>

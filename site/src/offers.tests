@@ -61,7 +61,8 @@ test "a suggestion goes in the gap between two windows, and there's none once th
 
   tab.press_in("Window on Face 1, at 2.0 m", "enter")
   enter(tab, "Width", "4.2")
-  expect offers(tab).is_empty() and tab.has_text(css(".offers"), "No single downspout helps.")
+  expect offers(tab).is_empty()
+    and tab.has_text(css(".offers"), "No place was found where one downspout helps.")
 }
 
 test "using suggestion A four times mends an L-shaped house, with every downspout outdoors" {

@@ -2,14 +2,14 @@
 //
 // The search is only a heuristic. Whatever it comes up with has to become a Suggestion, and that
 // type is what keeps it outdoors, and away from the doors and windows.
-import ./catchment { Survey, survey }
+import ./catchment { Survey, drip_point, strip_below, survey }
 import ./clearance { misses_every_opening, opening_behind }
 import ./fixtures { Seat, differ_only_in, is_placed, place, unused_number }
 import ./geometry { Point, grid }
 import ./gutters { Gutter }
 import ./indoors { is_indoors, roof_over }
 import ./plan { Downspout, Face, Id, Plan }
-import ./problems { Problem, problems_of }
+import ./problems { Problem, problems_of, splash_radius }
 import ./storm { Storm, surveyed_storm }
 import ./wiring { centiliter }
 
@@ -116,9 +116,12 @@ pub fn best_advice(plan: Plan, search: Search) -> Advice? {
 
   roofs = survey(plan.faces)
   stride = max(1, seats.size / first_tries)
+  outfalls = seats.map(seat => outfall(plan, seat))
   var spread = List<Seat>()
   for index, seat in seats {
-    if index % stride == 0 or corner_distance(plan, seat) <= 2 * grid { spread.push(seat) }
+    // Each change in what's below is tried, so that a narrow gap there isn't stepped over.
+    is_sampled = index % stride == 0 or outfalls[index] != outfalls[index - 1]
+    if is_sampled or corner_distance(plan, seat) <= 2 * grid { spread.push(seat) }
   }
 
   rough = try cheapest(plan, roofs, search, spread)
@@ -126,6 +129,16 @@ pub fn best_advice(plan: Plan, search: Search) -> Advice? {
   nearby = seats[max(0, middle - stride)..min(seats.size, middle + stride + 1)]
   best = try cheapest(plan, roofs, search, nearby)
   if harm(best.left) < harm(problems_of(plan, surveyed_storm(plan, roofs))) { best } else { none }
+}
+
+// What a downspout would empty onto: a face, by its position, or the ground beside so many paths.
+type Outfall = roof(Size) | ground(paths: Int)
+
+fn outfall(plan: Plan, seat: Seat) -> Outfall {
+  face = plan.face(seat.face) else panic("a seat is on a face")
+  mouth = drip_point(face.shape, seat.at)
+  if strip_below(plan.faces, mouth, face.height) is some(strip) { return :roof(strip.face) }
+  :ground(plan.pavings.count(paving => paving.box().is_within(splash_radius, mouth)))
 }
 
 // Leaving out the places that aren't clear first means that a narrow gap isn't stepped over.
