@@ -42,7 +42,8 @@ return. A check that's made on every call stops with an error if it fails.
 - The loads that are shown are checked on every call, and it's proved that none gets past the check
   unless it adds up (audit.stet). A stretch's load is its own rain and what falls on it from above,
   a downspout's is what its stretches hold, and each overflows by just the excess. The check also
-  compares those with what's counted at the ground. The overflow that an offer predicts skips it.
+  compares those with what's counted at the ground. The overflow that an offer predicts skips it,
+  and is only tested against the storm that follows.
 - That water only runs onward, and never in a circle, is checked on every call.
 - A stretch's capacity, and each face's share of a downspout's load, are only tested.
 

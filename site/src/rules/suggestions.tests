@@ -3,8 +3,8 @@ import ./fixtures { has_room, new_downspout }
 import ./plan { Paving, Settings }
 import ./roofs { remove }
 import ./samples {
-  FaceRecipe, Few, Several, downspout, drawn, fitted, generated_plan, house_l, house_t, lean_to,
-  plan_of, window,
+  FaceRecipe, Few, RoofRecipe, Several, downspout, drawn, fitted, generated_house, generated_plan,
+  house_l, house_t, lean_to, plan_of, window,
 }
 import ./storm { storm_over }
 
@@ -175,5 +175,13 @@ test "a suggestion places its downspout where it says, and changes nothing else"
     remove(edit before, id)
     remove(edit after, id)
     expect before == after
+  }
+}
+
+test "an offer predicts just the problems that taking it leaves" (recipes: List<RoofRecipe>) {
+  plan = generated_house(recipes[..min(recipes.size, 2)])
+  for advice in advice_for(plan) {
+    taken = advice.suggestion.plan
+    expect advice.left == problems_of(taken, storm_over(taken))
   }
 }
