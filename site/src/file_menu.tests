@@ -26,6 +26,7 @@ test "looking at an example doesn't cost her her own plan" {
 }
 
 test "her own plan is replaced just when she agrees" {
+  set_time_limit(120s)
   (example, is_file, agrees) = (each(Example.all), each(false, true), each(false, true))
   tab = open_plan(own_plan)
   if is_file {

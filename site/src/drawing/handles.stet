@@ -138,7 +138,7 @@ view OpeningMark(face: Face, at: Int, opening: Opening, pixel: F64) {
   </g>
 }
 
-// The grips of whatever is selected. The side panel has a field for each, for the keyboard.
+// The grips of whatever is selected. For the keyboard, the side panel has its sizes.
 pub view Grips(plan: Plan, storm: Storm, selected: Id, pixel: F64) {
   if plan.face(selected) is some(face) {
     for grip in Grip.all {

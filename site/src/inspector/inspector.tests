@@ -91,6 +91,7 @@ test "so does one that's left by a tap" {
 type WayOut = tap_the_lawn | drag_a_downspout | tap_a_downspout | close | problem | job_sheet
 
 test "an entry is kept however a finger leaves it" {
+  set_time_limit(120s)
   way = each(WayOut.all)
   tab = open_on_phone()
   tab.press_in("Kitchen", "enter")

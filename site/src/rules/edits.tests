@@ -1,4 +1,4 @@
-// Every change that the page can make to a plan, in any order, and what has to hold after each.
+// The edits that add, move or remove a part, in any order, and what has to hold after each.
 import json
 import ./drags { Drag, Stroke, dragged }
 import ./faces { change_face }
