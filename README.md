@@ -10,6 +10,25 @@ only been tried in Chromium.
     stet test           # needs Node 22.15 or later, and Chromium
     stet release        # writes the site to site/dist
 
+## Open questions for the owner
+
+The spec doesn't settle these. The first two can put a suggested pipe in front of a real opening.
+
+1. **How far out is "in front of" a door?** It's one meter now, so on a porch that's 1.2 m deep a
+   downspout can be suggested in line with the door. A longer reach would refuse more places.
+2. **Should a gable end have doors and windows?** They can only be drawn under an eave, so a
+   suggestion for a lean-to against a gable can't avoid them.
+3. **Is a drained pipe that goes through a lower roof indoors?** It isn't now: draining the
+   example's D2 takes it down through the kitchen with no flag. Nor is there a flag for a pipe that
+   crosses a building, or a bare eave that drips under a higher roof.
+4. **Does a pipe that ends on a porch roof block the door under it?** It's flagged now, and never
+   suggested. The check could stop where the pipe does.
+5. **Should gutter that's under another roof be bought?** Where roofs overlap, the job sheet lists
+   every eave at its full length.
+6. **Can water land on a roof that has risen above its outlet?** Only the eaves' heights are
+   compared, so it does, by a pipe of no length. It could be flagged.
+7. **Should stock lengths be finer than 10 cm?** 3.66 m is taken as 3.7, which can buy one too few.
+
 ## Using it
 
 It opens on a house with one wet corner. Drag D2 or D3 to dry it, or press **Suggest a fix**.
@@ -112,14 +131,16 @@ It's an aid to planning, and no substitute for a building code or a maker's tabl
   and valleys are at 45° on the plan.
 - Rain falls straight down. Where faces overlap, the one with the higher eave catches it, and water
   only spills onto a face whose eave is lower.
-- Where three eaves of one height meet at a point, only two of them share a gutter.
+- Where three eaves of one height meet at a point, only two of them share a gutter. A gutter that
+  has come round to its own start ends there.
 - A ridge is on the grid too, so it's 5 cm off center if the roof's span is an odd number of steps.
 - The plan can't tell a room from a carport or an overhang, so those count as indoors.
 - A stretch holds the capacity that you enter, whatever its fall, or 85% of it if it turns a corner.
   The rest spills from where it's full. The typical capacities that are offered are rough.
 - The ground is level. An outlet soaks a path that's within 50 cm of it.
 - Doors and windows go under an eave, so one in a gable end can't be drawn.
-- A suggestion moves or adds one downspout. It never changes a gutter's size or a high point.
+- A suggestion moves or adds one downspout. It never changes a gutter's size or a high point. The
+  search tries a sample of the places on a long gutter, so it can miss one that helps.
 
 ## Stet's parts
 
