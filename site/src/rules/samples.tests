@@ -15,10 +15,18 @@ pub fn downspout(id: Id, at: Int) -> Fixture {
   Fixture { id, at, part: :downspout(Downspout { number: id }) }
 }
 
+pub fn drained(id: Id, at: Int) -> Fixture {
+  Fixture { id, at, part: :downspout(Downspout { number: id, is_drained: true }) }
+}
+
 pub fn high_point(id: Id, at: Int) -> Fixture { Fixture { id, at, part: :high_point } }
 
 pub fn window(id: Id, at: Int, width: Int, sill: Int = 90) -> Fixture {
   Fixture { id, at, part: :opening(Opening { kind: :window, width, sill, height: 120 }) }
+}
+
+pub fn door(id: Id, at: Int) -> Fixture {
+  Fixture { id, at, part: :opening(Opening { kind: :door, width: 90, sill: 0, height: 210 }) }
 }
 
 pub fn fitted(face: Face, fixtures: List<Fixture>) -> Face { Face { ..face, fixtures } }
@@ -178,7 +186,7 @@ fn generated_fixture(id: Id, at: Int, recipe: PartRecipe) -> Fixture {
       lead = Lead { along: along * 100 - 200, out: out * 100 }
       Fixture { id, at, part: :downspout(Downspout { number: id, lead }) }
     }
-    :drained => Fixture { id, at, part: :downspout(Downspout { number: id, is_drained: true }) }
+    :drained => drained(id, at)
     :high => high_point(id, at)
     :opening(width) => window(id, at, 50 + width * 50)
   }
