@@ -24,7 +24,8 @@ spec fn crosses(pipe: Point, height: Int, wall: Face, at: Int, opening: Opening)
     :west => (pipe.y - (y + at), x - pipe.x)
   }
 
-  height > opening.sill and sideways.abs() * 2 < opening.width + 40 and -60 <= outward <= 100
+  reach = if opening.kind == :door { 300 } else { 100 }
+  height > opening.sill and sideways.abs() * 2 < opening.width + 40 and -60 <= outward <= reach
 }
 
 pub spec fn misses_every_opening(pipe: Point, height: Int, faces: [Face]) -> Bool {
