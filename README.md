@@ -93,8 +93,8 @@ stretches as given and shares no other code (model.tests).
 **No suggested downspout passes in front of a door or window.** Each suggestion is checked as it's
 made, and dropped if it fails. It's proved that no suggestion can exist without passing, and that
 the check refuses exactly the pipes that come down from above an opening's sill, less than 20 cm to
-its side, and between 60 cm behind its eave and a meter in front (suggestions.stet,
-clearance.stet).
+its side, and between 60 cm behind its eave and 3 m in front of a door, or 1 m in front of a window
+(suggestions.stet, clearance.stet).
 
 It's also proved that a suggestion is a downspout on a gutter, at the place that the offer's words
 give, and that it changes nothing but the one fixture that it places (fixtures.stet,

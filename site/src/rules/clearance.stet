@@ -3,14 +3,18 @@
 // This goes by where things are, and not by which eave they belong to. So a pipe from an upper roof
 // also has to miss the door under the porch roof that's in line with it.
 import ./geometry { Point }
-import ./plan { Face, Fixture, Opening }
+import ./plan { Face, Fixture, Opening, OpeningKind }
 
 // The room that a pipe leaves on each side of an opening.
 const side_margin = 20
 
-// A pipe is in front of a wall if it's up to a meter outside that wall's eave, or under its
-// overhang.
-const front_reach = 100
+// A pipe is in front of an opening if it's up to this far outside the roof's edge, or under its
+// overhang. People walk out of a door, so that needs more room.
+table front_reach(kind: OpeningKind) -> Int {
+  :door   => 300
+  :window => 100
+}
+
 const overhang = 60
 
 // What mustn't happen, in the plan's own coordinates and without the code's help: a pipe that comes
@@ -54,5 +58,5 @@ fn is_behind(pipe: Point, height: Int, wall: Face, fixture: Fixture) -> Bool {
   gap = (wall.shape.along(pipe) - fixture.at).abs()
   height > opening.sill
     and 2 * gap < opening.width + 2 * side_margin
-    and -front_reach <= wall.shape.up(pipe) <= overhang
+    and -front_reach(opening.kind) <= wall.shape.up(pipe) <= overhang
 }
