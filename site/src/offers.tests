@@ -92,6 +92,18 @@ test "a downspout that comes down indoors is moved out, even off its drain" {
   expect tab.is_visible("No problems at 75 mm/h")
 }
 
+test "a drain takes the example's D2 down through the kitchen, until it's moved or turned off" {
+  tab = open_tab("/")
+  tab.press_in("Downspout D2", "enter")
+  tab.click("Into a drain")
+  expect headlines(tab) == ["D2 comes down inside Kitchen", "D5 soaks Drive"]
+  expect loads(tab) == "0.73 0.73 0.48 0.57 0.28 0.28"
+  tab.click("Suggest a fix")
+  expect offers(tab)[0].starts_with("Move D2 to ")
+  tab.click("Into a drain")
+  expect headlines(tab) == ["Kitchen overflows its gutter", "D5 soaks Drive"]
+}
+
 test "a downspout that empties indoors is moved without its pipe" {
   piped = Downspout { number: 2, lead: Lead { along: 450, out: 100 } }
   tab = open_plan(hung(fitted_l(640), "Roof 1, south", 350, piped))
