@@ -6,9 +6,10 @@ import ./shape { is_under }
 // What "indoors" means, in the plan's own coordinates and without the code's help. Water that's let
 // go `along` an eave and `out` from it falls in the middle of the next grid square. That's beyond
 // the eave, so a face that's over it is always another one.
-pub spec fn is_indoors(own: Face, along: Int, out: Int, faces: [Face]) -> Bool {
+// A drained pipe goes to the ground, so it's inside a lower face too.
+pub spec fn is_indoors(own: Face, along: Int, out: Int, is_drained: Bool, faces: [Face]) -> Bool {
   any other in faces {
-    other.height >= own.height and is_over(other, own, along, out)
+    (is_drained or other.height >= own.height) and is_over(other, own, along, out)
   }
 }
 
@@ -23,10 +24,9 @@ spec fn is_over(other: Face, own: Face, along: Int, out: Int) -> Bool {
   is_under(x, y, other.shape)
 }
 
-// The face at position `roof` puts that spot indoors, and no face there is higher.
+// The face at position `roof` is over that spot, and no face there is higher.
 pub spec fn is_roof_over(roof: Int, own: Face, along: Int, out: Int, faces: [Face]) -> Bool {
   0 <= roof < faces.size
-    and faces[roof].height >= own.height
     and is_over(faces[roof], own, along, out)
     and every other in faces {
       other.height <= faces[roof].height or not is_over(other, own, along, out)
@@ -36,13 +36,13 @@ pub spec fn is_roof_over(roof: Int, own: Face, along: Int, out: Int, faces: [Fac
 // Whether a downspout comes down or empties indoors.
 pub spec fn goes_indoors(own: Face, at: Int, downspout: Downspout, faces: [Face]) -> Bool {
   lead = downspout.lead
-  is_indoors(own, at, 0, faces)
-    or not downspout.is_drained and is_indoors(own, at + lead.along, lead.out, faces)
+  is_indoors(own, at, 0, downspout.is_drained, faces)
+    or not downspout.is_drained and is_indoors(own, at + lead.along, lead.out, false, faces)
 }
 
 // The position of the face that's on top where such water falls, or none if that's outdoors.
 pub fn roof_over(own: Face, along: Int, out: Int, faces: [Face]) -> Size? {
-  claim (result is not none) == is_indoors(own, along, out, faces)
+  claim (result is not none) == is_indoors(own, along, out, false, faces)
   claim if result is some(roof) { is_roof_over(roof, own, along, out, faces) }
 
   top_face(faces, drip_point(own.shape, along, out: out), other => other.height >= own.height)

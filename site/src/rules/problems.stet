@@ -31,13 +31,14 @@ pub data Problem { trouble: Trouble, face: Size, point: Point }
 spec fn names_indoors(problem: Problem, spout: Spout, faces: [Face]) -> Bool {
   if spout.face >= faces.size { return false }
   (own, lead) = (faces[spout.face], spout.downspout.lead)
-  comes_down = is_indoors(own, spout.at, 0, faces)
+  comes_down = is_indoors(own, spout.at, 0, spout.downspout.is_drained, faces)
   problem.face == spout.face and match problem.trouble {
     :comes_down_inside(named, roof) =>
-      named == spout and is_roof_over(roof, own, spout.at, 0, faces)
+      named == spout and comes_down and is_roof_over(roof, own, spout.at, 0, faces)
     :empties_inside(named, roof) => named == spout
       and not comes_down
       and not spout.downspout.is_drained
+      and is_indoors(own, spout.at + lead.along, lead.out, false, faces)
       and is_roof_over(roof, own, spout.at + lead.along, lead.out, faces)
     else => false
   }

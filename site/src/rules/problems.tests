@@ -117,11 +117,13 @@ test "the examples have nothing indoors, even at the bungalow's inside corner" {
   expect not found(plan).any(problem => problem.contains("inside"))
 }
 
-// The slow way: look down from the sky, and see whether the first face is as high as the eave.
+// The slow way: look down from the sky, and see whether the first face is as high as the eave, or
+// the pipe goes on through it to a drain.
 fn seen_over(plan: Plan, spout: Spout, point: Point) -> Text? {
   stack = stacking_order(plan.faces).map(index => plan.faces[index])
   top = try stack.last_where(face => face.shape.contains(point))
-  if top.height >= plan.faces[spout.face].height { top.name } else { none }
+  is_inside = spout.downspout.is_drained or top.height >= plan.faces[spout.face].height
+  if is_inside { top.name } else { none }
 }
 
 test "just the downspouts that go indoors are flagged, once each" (recipes: List<FaceRecipe>) {
