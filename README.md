@@ -103,7 +103,8 @@ and that the search finds a good place, or any, are only tested. So is the flag 
 you drag in front of an opening, which is allowed.
 
 **No suggested downspout comes down indoors.** A spot is indoors for a downspout if it's under another
-face whose eave is as high as the downspout's own, or higher. A downspout comes down at the spot
+face whose eave is as high as the downspout's own, or higher. A drained downspout goes to the
+ground, so it's indoors under a lower face too. A suggested one is never drained. A downspout comes down at the spot
 where its water would fall with no pipe. It's proved that no suggestion can exist that comes down
 indoors, and that the check takes no spot outdoors for one indoors (suggestions.stet, indoors.stet).
 If no place outdoors helps, nothing is suggested for that gutter.

@@ -55,7 +55,7 @@ view Assumptions() {
       "A stretch holds the capacity that you enter, or 85% of it if it turns a corner. Use the maker’s figure if you can."
     </li>
     <li>
-      "A downspout is indoors under any roof whose eave is as high as its own, even a carport or an overhang."
+      "A downspout is indoors under any roof whose eave is as high as its own, even a carport or an overhang. One that goes into a drain is indoors under a lower roof too."
     </li>
     <li>"The eaves and the ground are level, and water splashes 50 cm from an outlet."</li>
     <li>

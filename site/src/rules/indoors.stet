@@ -5,9 +5,9 @@ import ./shape { is_under }
 
 // What "indoors" means, in the plan's own coordinates and without the code's help. Water that's let
 // go `along` an eave and `out` from it falls in the middle of the next grid square. That's beyond
-// the eave, so a face that's over it is always another one.
-// A drained pipe goes to the ground, so it's inside a lower face too.
-pub spec fn is_indoors(own: Face, along: Int, out: Int, is_drained: Bool, faces: [Face]) -> Bool {
+// the eave, so a face that's over it is always another one. A drained pipe goes to the ground,
+// so it's inside a lower face too.
+pub spec fn is_indoors(own: Face, along: Int, out: Int, faces: [Face], is_drained: Bool) -> Bool {
   any other in faces {
     (is_drained or other.height >= own.height) and is_over(other, own, along, out)
   }
@@ -26,24 +26,29 @@ spec fn is_over(other: Face, own: Face, along: Int, out: Int) -> Bool {
 
 // The face at position `roof` is over that spot, and no face there is higher.
 pub spec fn is_roof_over(roof: Int, own: Face, along: Int, out: Int, faces: [Face]) -> Bool {
-  0 <= roof < faces.size
-    and is_over(faces[roof], own, along, out)
-    and every other in faces {
-      other.height <= faces[roof].height or not is_over(other, own, along, out)
-    }
+  0 <= roof < faces.size and is_over(faces[roof], own, along, out) and every other in faces {
+    other.height <= faces[roof].height or not is_over(other, own, along, out)
+  }
 }
 
 // Whether a downspout comes down or empties indoors.
 pub spec fn goes_indoors(own: Face, at: Int, downspout: Downspout, faces: [Face]) -> Bool {
   lead = downspout.lead
-  is_indoors(own, at, 0, downspout.is_drained, faces)
-    or not downspout.is_drained and is_indoors(own, at + lead.along, lead.out, false, faces)
+  is_indoors(own, at, 0, faces, downspout.is_drained)
+    or not downspout.is_drained and is_indoors(own, at + lead.along, lead.out, faces, false)
 }
 
 // The position of the face that's on top where such water falls, or none if that's outdoors.
-pub fn roof_over(own: Face, along: Int, out: Int, faces: [Face]) -> Size? {
-  claim (result is not none) == is_indoors(own, along, out, false, faces)
+pub fn roof_over(
+  own: Face,
+  along: Int,
+  out: Int,
+  faces: [Face],
+  is_drained: Bool = false,
+) -> Size? {
+  claim (result is not none) == is_indoors(own, along, out, faces, is_drained)
   claim if result is some(roof) { is_roof_over(roof, own, along, out, faces) }
 
-  top_face(faces, drip_point(own.shape, along, out: out), other => other.height >= own.height)
+  spot = drip_point(own.shape, along, out: out)
+  top_face(faces, spot, other => is_drained or other.height >= own.height)
 }

@@ -31,14 +31,14 @@ pub data Problem { trouble: Trouble, face: Size, point: Point }
 spec fn names_indoors(problem: Problem, spout: Spout, faces: [Face]) -> Bool {
   if spout.face >= faces.size { return false }
   (own, lead) = (faces[spout.face], spout.downspout.lead)
-  comes_down = is_indoors(own, spout.at, 0, spout.downspout.is_drained, faces)
+  comes_down = is_indoors(own, spout.at, 0, faces, spout.downspout.is_drained)
   problem.face == spout.face and match problem.trouble {
     :comes_down_inside(named, roof) =>
       named == spout and comes_down and is_roof_over(roof, own, spout.at, 0, faces)
     :empties_inside(named, roof) => named == spout
       and not comes_down
       and not spout.downspout.is_drained
-      and is_indoors(own, spout.at + lead.along, lead.out, false, faces)
+      and is_indoors(own, spout.at + lead.along, lead.out, faces, false)
       and is_roof_over(roof, own, spout.at + lead.along, lead.out, faces)
     else => false
   }
@@ -154,7 +154,8 @@ fn indoor_problem(plan: Plan, spout: Spout) -> Problem? {
   claim if result is some(problem) { names_indoors(problem, spout, plan.faces) }
 
   (face, lead) = (plan.faces[spout.face], spout.downspout.lead)
-  if roof_over(face, spout.at, 0, plan.faces) is some(roof) {
+  is_drained = spout.downspout.is_drained
+  if roof_over(face, spout.at, 0, plan.faces, is_drained: is_drained) is some(roof) {
     return Problem { trouble: :comes_down_inside(spout, roof), face: spout.face, point: spout.top }
   }
 

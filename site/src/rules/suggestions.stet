@@ -40,7 +40,7 @@ pub type Suggestion {
   }
   claim every face in @plan.faces {
     every fixture in face.fixtures {
-      fixture.id != @id or not is_indoors(face, fixture.at, 0, false, @plan.faces)
+      fixture.id != @id or not is_indoors(face, fixture.at, 0, @plan.faces, false)
     }
   }
 
