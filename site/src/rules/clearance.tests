@@ -1,5 +1,5 @@
 import ../wording { headline }
-import ./plan { Plan, Settings }
+import ./plan { Downspout, Lead, Plan, Settings }
 import ./problems { problems_of }
 import ./samples { door, downspout, drained, fitted, lean_to, window }
 import ./storm { storm_over }
@@ -42,4 +42,41 @@ test "in front of a door reaches 3 m out, and in front of a window 1 m" {
 
   expect headlines(narrow_porch(opening, reach, [downspout(2, 40)])) == [flag]
   expect headlines(narrow_porch(opening, reach + 10, [downspout(2, 40)])).is_empty()
+}
+
+// The porch runs from 3.5 to 6.5 m, and the house has a door in the middle of it.
+fn wide_porch(height: Int, fixtures: List<Fixture>) -> Plan {
+  porch = fitted(lean_to(11, 350, 750, 300, 150, height), [downspout(2, 10)])
+  house_with([door(20, 500)] + fixtures, porch)
+}
+
+test "a pipe that ends on the porch roof only passes what's above that roof's eave" {
+  pipe = downspout(1, 500)
+  expect headlines(wide_porch(240, [pipe])).is_empty()
+  expect headlines(wide_porch(210, [pipe])).is_empty()
+  expect headlines(wide_porch(200, [pipe])) == ["D1 passes in front of a door"]
+  expect headlines(wide_porch(240, [pipe, window(21, 500, 120, sill: 360)]))
+    == ["D1 passes in front of a window"]
+  expect headlines(wide_porch(240, [drained(1, 500)]))
+    == ["D1 comes down inside Porch", "D1 passes in front of a door"]
+}
+
+fn piped(at: Int, lead: Lead) -> Fixture {
+  Fixture { id: 1, at, part: :downspout(Downspout { number: 1, lead }) }
+}
+
+test "a piped downspout ends where it empties, and not on what's under it" {
+  expect headlines(wide_porch(240, [piped(500, Lead { out: 200 })]))
+    == ["D1 passes in front of a door"]
+
+  side_door = door(21, 280)
+  expect headlines(wide_porch(240, [side_door, piped(280, Lead { along: 100 })])).is_empty()
+  expect headlines(wide_porch(240, [side_door, piped(280, Lead {})]))
+    == ["D1 passes in front of a door"]
+}
+
+test "a place over the porch's door is suggested, if the rest of the wall is glass" {
+  glass = [window(21, 210, 440, sill: 300), window(22, 790, 440, sill: 300)]
+  [at] = suggested_on(wide_porch(240, glass), "Face 10") else panic("there's one")
+  expect 450 <= at <= 550
 }
