@@ -3,7 +3,8 @@
 // This goes by where things are, and not by which eave they belong to. So a pipe from an upper roof
 // also has to miss the door under the porch roof that's in line with it.
 import ./geometry { Point }
-import ./plan { Face, Fixture, Opening, OpeningKind }
+import ./plan { Downspout, Face, Fixture, Opening, OpeningKind }
+import ./shape { is_under, spot }
 
 // The room that a pipe leaves on each side of an opening.
 const side_margin = 20
@@ -18,32 +19,45 @@ table front_reach(kind: OpeningKind) -> Int {
 const overhang = 60
 
 // What mustn't happen, in the plan's own coordinates and without the code's help: a pipe that comes
-// down from `height` at `pipe` crosses the opening that's `at` this far along the wall's eave.
-spec fn crosses(pipe: Point, height: Int, wall: Face, at: Int, opening: Opening) -> Bool {
-  (x, y) = (wall.shape.x, wall.shape.y)
+// down to the ground from a place on its `own` eave crosses an opening.
+spec fn crosses(own: Face, at: Int, wall: Face, fixture: Fixture, opening: Opening) -> Bool {
+  (x, y) = spot(own.shape, at, 0)
+  (middle_x, middle_y) = spot(wall.shape, fixture.at, 0)
   (sideways, outward) = match wall.shape.side {
-    :north => (pipe.x - (x - at), y - pipe.y)
-    :south => (pipe.x - (x + at), pipe.y - y)
-    :east => (pipe.y - (y - at), pipe.x - x)
-    :west => (pipe.y - (y + at), x - pipe.x)
+    :north => (x - middle_x, middle_y - y)
+    :south => (x - middle_x, y - middle_y)
+    :east => (y - middle_y, x - middle_x)
+    :west => (y - middle_y, middle_x - x)
   }
 
   reach = if opening.kind == :door { 300 } else { 100 }
-  height > opening.sill and sideways.abs() * 2 < opening.width + 40 and -60 <= outward <= reach
+  own.height > opening.sill and sideways.abs() * 2 < opening.width + 40 and -60 <= outward <= reach
 }
 
-pub spec fn misses_every_opening(pipe: Point, height: Int, faces: [Face]) -> Bool {
+// The downspout empties onto a lower face whose eave is at least this high, so it ends there.
+spec fn ends_above(top: Int, own: Face, at: Int, downspout: Downspout, faces: [Face]) -> Bool {
+  (x, y) = spot(own.shape, at + downspout.lead.along + 5, -downspout.lead.out - 5)
+  not downspout.is_drained and any lower in faces {
+    top <= lower.height < own.height and is_under(x, y, lower.shape)
+  }
+}
+
+pub spec fn misses_every_opening(own: Face, at: Int, downspout: Downspout, faces: [Face]) -> Bool {
   every wall in faces {
     every fixture in wall.fixtures {
-      if fixture.part is :opening(opening) { not crosses(pipe, height, wall, fixture.at, opening) }
+      if fixture.part is :opening(opening) {
+        not crosses(own, at, wall, fixture, opening)
+          or ends_above(opening.sill + opening.height, own, at, downspout, faces)
+      }
     }
   }
 }
 
-// The first door or window that a pipe would pass on its way down from this height.
-pub fn opening_behind(pipe: Point, height: Int, faces: [Face]) -> Fixture? {
-  claim (result is none) == misses_every_opening(pipe, height, faces)
+// The first door or window that a downspout would pass on its way down from this place on an eave.
+pub fn opening_behind(own: Face, at: Int, downspout: Downspout, faces: [Face]) -> Fixture? {
+  claim (result is none) == misses_every_opening(own, at, downspout, faces)
 
+  (pipe, height) = (own.shape.point(at), own.height)
   for wall in faces {
     for fixture in wall.fixtures {
       if is_behind(pipe, height, wall, fixture) { return fixture }

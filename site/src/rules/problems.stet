@@ -200,7 +200,8 @@ fn spout_problems(plan: Plan, flow: SpoutFlow) -> List<Problem> {
     problems.push(Problem { trouble: :backs_up(flow), face: spout.face, point: spout.top })
   }
 
-  if opening_behind(spout.top, plan.faces[spout.face].height, plan.faces) is some(opening) {
+  if opening_behind(plan.faces[spout.face], spout.at, spout.downspout, plan.faces)
+      is some(opening) {
     problems.push(Problem { trouble: :blocks(spout, opening), face: spout.face, point: spout.top })
   }
 

@@ -35,7 +35,7 @@ pub type Suggestion {
   claim every face in @plan.faces {
     every fixture in face.fixtures {
       fixture.id != @id
-        or misses_every_opening(face.shape.point(fixture.at), face.height, @plan.faces)
+        or misses_every_opening(face, fixture.at, Downspout { number: @number }, @plan.faces)
     }
   }
   claim every face in @plan.faces {
@@ -58,8 +58,9 @@ fn suggest(before: Plan, id: Id, number: Id, seat: Seat) -> Suggestion? {
   if is_misplaced { none } else { Suggestion { plan, id, number, seat } }
 }
 
+// Whether a downspout with no pipe or drain can go here.
 fn is_clear(face: Face, at: Int, faces: [Face]) -> Bool {
-  opening_behind(face.shape.point(at), face.height, faces) is none
+  opening_behind(face, at, Downspout { number: 0 }, faces) is none
     and roof_over(face, at, 0, faces) is none
 }
 
