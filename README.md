@@ -94,7 +94,9 @@ stretches as given and shares no other code (model.tests).
 made, and dropped if it fails. It's proved that no suggestion can exist without passing, and that
 the check refuses exactly the pipes that come down from above an opening's sill, less than 20 cm to
 its side, and between 60 cm behind its eave and 3 m in front of a door, or 1 m in front of a window
-(suggestions.stet, clearance.stet).
+(suggestions.stet, clearance.stet). The exception, which is proved too, is a downspout that empties
+onto a lower face, piped or not. It ends there, and passes no opening whose top is at or below that
+face's eave. One that goes to the ground or a drain goes all the way down.
 
 It's also proved that a suggestion is a downspout on a gutter, at the place that the offer's words
 give, and that it changes nothing but the one fixture that it places (fixtures.stet,

@@ -2,6 +2,7 @@
 //
 // This goes by where things are, and not by which eave they belong to. So a pipe from an upper roof
 // also has to miss the door under the porch roof that's in line with it.
+import ./catchment { drip_point, strip_below }
 import ./geometry { Point }
 import ./plan { Downspout, Face, Fixture, Opening, OpeningKind }
 import ./shape { is_under, spot }
@@ -57,20 +58,36 @@ pub spec fn misses_every_opening(own: Face, at: Int, downspout: Downspout, faces
 pub fn opening_behind(own: Face, at: Int, downspout: Downspout, faces: [Face]) -> Fixture? {
   claim (result is none) == misses_every_opening(own, at, downspout, faces)
 
-  (pipe, height) = (own.shape.point(at), own.height)
+  (pipe, roof_height) = (own.shape.point(at), ending_height(own, at, downspout, faces))
   for wall in faces {
     for fixture in wall.fixtures {
-      if is_behind(pipe, height, wall, fixture) { return fixture }
+      :opening(opening) = fixture.part else continue
+      is_covered = roof_height is some(eave) and opening.sill + opening.height <= eave
+      if own.height > opening.sill
+          and not is_covered
+          and is_in_front(pipe, wall, fixture, opening) {
+        return fixture
+      }
     }
   }
 
   none
 }
 
-fn is_behind(pipe: Point, height: Int, wall: Face, fixture: Fixture) -> Bool {
-  :opening(opening) = fixture.part else return false
+// The height of the eave of the face that a downspout empties onto, or none if it goes all the way
+// down.
+fn ending_height(own: Face, at: Int, downspout: Downspout, faces: [Face]) -> Int? {
+  claim every top: Int {
+    ends_above(top, own, at, downspout, faces) == (result is some(eave) and top <= eave)
+  }
+
+  if downspout.is_drained { return none }
+  mouth = drip_point(own.shape, at + downspout.lead.along, out: downspout.lead.out)
+  faces[(try strip_below(faces, mouth, own.height)).face].height
+}
+
+fn is_in_front(pipe: Point, wall: Face, fixture: Fixture, opening: Opening) -> Bool {
   gap = (wall.shape.along(pipe) - fixture.at).abs()
-  height > opening.sill
-    and 2 * gap < opening.width + 2 * side_margin
+  2 * gap < opening.width + 2 * side_margin
     and -front_reach(opening.kind) <= wall.shape.up(pipe) <= overhang
 }
