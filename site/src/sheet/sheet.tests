@@ -44,6 +44,22 @@ test "the shopping list has each size of gutter, and the pipe" {
     == ["10.0 m lengths, for 51.2 m | 7", "Outside corners | 4"]
 }
 
+test "gutter in lengths of 3.66 m and pipe in 3.05 m aren't rounded, even by a reload" {
+  tab = open_plan(plan_of([fitted(lean_to(1, 0, 0, 1110, 200, 310), [downspout(2, 10)])]))
+  tab.click("Job sheet")
+  expect (tab.value("Gutter comes in"), tab.value("Pipe comes in")) == ("4.0", "2.5")
+  enter(tab, "Gutter comes in", "3.66")
+  enter(tab, "Pipe comes in", "3.05")
+  expect rows(tab, "Gutter that holds 0.90 L/s", 2)[..2]
+    == ["3.66 m lengths, for 11.1 m | 4", "Unions | 3"]
+  expect rows(tab, "Pipe that takes 2.00 L/s", 2)[..2]
+    == ["3.05 m lengths, for 3.1 m | 2", "Couplers | 1"]
+
+  tab.reload()
+  tab.click("Job sheet")
+  expect (tab.value("Gutter comes in"), tab.value("Pipe comes in")) == ("3.66", "3.05")
+}
+
 test "each downspout's place, pipe and water are listed" {
   expect rows(open_sheet(), "Downspouts", 6)[..4] == [
     "D1 | Main roof, south | 0.3 m | 5.5 m | 0.73 L/s | into a drain",
