@@ -1,5 +1,5 @@
 import test_tabs { BrowserTab, css, open_tab }
-import ../acting { enter, open_plan }
+import ../acting { enter, open_plan, saved_plan }
 import ../rules/plan { Downspout, Lead, Plan }
 import ../rules/samples { downspout, fitted, high_point, hip_roof, lean_to, plan_of }
 
@@ -58,6 +58,21 @@ test "gutter in lengths of 3.66 m and pipe in 3.05 m aren't rounded, even by a r
   tab.reload()
   tab.click("Job sheet")
   expect (tab.value("Gutter comes in"), tab.value("Pipe comes in")) == ("3.66", "3.05")
+}
+
+test "a stock length is saved, shown and bought just as it's typed, whatever its last digit" {
+  tab = open_sheet()
+  (field, list) = each(
+    ("Gutter comes in", "Gutter that holds 0.90 L/s"),
+    ("Pipe comes in", "Pipe that takes 2.00 L/s"),
+  )
+  for length in [100, 101, 112, 203, 244, 305, 366, 457, 488, 549, 610, 1199, 1200] {
+    typed = "{length / 100}.{length / 10 % 10}" + if length % 10 > 0 { "{length % 10}" } else { "" }
+    enter(tab, field, typed)
+    settings = saved_plan(tab).settings
+    expect [settings.gutter_stock, settings.pipe_stock].has(length)
+    expect tab.value(field) == typed and rows(tab, list, 2)[0].starts_with("{typed} m lengths")
+  }
 }
 
 test "each downspout's place, pipe and water are listed" {
