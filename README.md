@@ -131,7 +131,7 @@ answers that were worked out by hand.
 It's an aid to planning, and no substitute for a building code or a maker's tables.
 
 - It's metric, on a grid of 10 cm, with up to 40 faces. Eaves run north–south or east–west, and hips
-  and valleys are at 45° on the plan.
+  and valleys are at 45° on the plan. Only the stock lengths are to the centimeter.
 - Rain falls straight down. Where faces overlap, the one with the higher eave catches it, and water
   only spills onto a face whose eave is lower.
 - Where three eaves of one height meet at a point, only two of them share a gutter. A gutter that

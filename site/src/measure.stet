@@ -6,6 +6,7 @@ import ./words
 // place. So centimeters are shown as meters, to the nearest 10.
 pub table Unit | symbol: Str | places: Size | per_step: Int {
   meters       | "m"         | 1            | 10
+  exact_meters | "m"         | 2            | 1
   centimeters  | "cm"        | 0            | 1
   millimeters  | "mm"        | 0            | 1
   fall         | "mm/m"      | 0            | 1
@@ -14,7 +15,10 @@ pub table Unit | symbol: Str | places: Size | per_step: Int {
   flow         | "L/s"       | 2            | 1
 }
 
-fn Unit.write(self, amount: Int) -> Text { words.decimal(amount / @per_step, @places) }
+fn Unit.write(self, amount: Int) -> Text {
+  if self == :exact_meters { return words.exact_meters(amount) }
+  words.decimal(amount / @per_step, @places)
+}
 
 // A comma is taken as a decimal mark, since no measurement here is in the thousands.
 fn Unit.read(self, typed: Str, low: Int, high: Int) -> Int? {

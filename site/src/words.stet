@@ -11,6 +11,11 @@ fn rounded(amount: Int, unit: Int) -> Int { (amount + unit / 2).floor_div(unit) 
 
 pub fn meters(centimeters: Int) -> Text { "{decimal(rounded(centimeters, 10), 1)} m" }
 
+// Meters to the centimeter, with no unit. A round length has just one decimal, like the others.
+pub fn exact_meters(centimeters: Int) -> Text {
+  if centimeters % 10 == 0 { decimal(centimeters / 10, 1) } else { decimal(centimeters, 2) }
+}
+
 // A trickle is never written as nothing, since it may be the overflow that a warning is about.
 pub fn liters(flow: Int) -> Text {
   if 0 < flow < centiliter / 2 { "<0.01" } else { decimal(rounded(flow, centiliter), 2) }

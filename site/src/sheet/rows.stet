@@ -8,7 +8,7 @@ import ../rules/plan { Plan }
 import ../rules/storm { GutterFlow, Storm, StretchFlow }
 import ../rules/wiring { Exit, centiliter }
 import ../wording { destination }
-import ../words { area, decimal, flow, liters, meters }
+import ../words { area, decimal, exact_meters, flow, liters, meters }
 
 pub type Rows = List<List<Text>>
 
@@ -54,7 +54,7 @@ fn gutter_items(parts: GutterParts, stock: Int) -> Rows {
 }
 
 fn lengths(cuts: Cuts, stock: Int) -> (Text, Int) {
-  ("{meters(stock)} lengths, for {meters(cuts.length)}", cuts.lengths)
+  ("{exact_meters(stock)} m lengths, for {meters(cuts.length)}", cuts.lengths)
 }
 
 fn items(counted: List<(Text, Int)>) -> Rows {

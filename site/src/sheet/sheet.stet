@@ -84,7 +84,7 @@ view Shopping(plan: Plan, storm: Storm) {
       <Measure
         label="Gutter comes in"
         amount={settings.gutter_stock}
-        unit={:meters}
+        unit={:exact_meters}
         low={100}
         high={1200}
         on.change={document.change(it => it.settings.gutter_stock = value)}
@@ -92,7 +92,7 @@ view Shopping(plan: Plan, storm: Storm) {
       <Measure
         label="Pipe comes in"
         amount={settings.pipe_stock}
-        unit={:meters}
+        unit={:exact_meters}
         low={100}
         high={1200}
         on.change={document.change(it => it.settings.pipe_stock = value)}
