@@ -41,6 +41,9 @@ It opens on a house with one wet corner. Drag D2 or D3 to dry it, or press **Sug
 - **Print the job sheet.** It has what to buy, where each face's rain ends up, and the place and
   height of every bracket.
 
+What you type is taken when you press Enter or leave its field. If you leave it by a click or a tap
+in the side panel, that also acts on what you pressed, unless the entry does away with it.
+
 The browser keeps one plan, which can be saved as a file. New and Open ask before they replace a plan
 of your own, since Undo only lasts until the page is closed. Help lists the keys.
 

@@ -1,8 +1,10 @@
+import browser
 import icons { Icon }
 import widgets/dialog
 import widgets/tabs
 import widgets/toasts
 import widgets/tooltips
+import ./clicks { focus_on_release }
 import ./commands
 import ./document
 import ./drawing/patterns { Patterns }
@@ -43,7 +45,9 @@ view Page() {
 view Workspace() {
   <div class="workspace">
     <div class="drawings"><Toolbar/><Plot/><SideView/></div>
-    <aside class="side-panel"><Rain/><Findings/><Inspector/></aside>
+    <aside class="side-panel" on.mount={focus_on_release(element)}>
+      <Rain/><Findings/><Inspector/>
+    </aside>
   </div>
 }
 

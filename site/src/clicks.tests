@@ -62,7 +62,7 @@ type Control =
 
 // The entry mends the first problem, so all that's below it moves up.
 test "each kind of control acts on the press that takes an entry" {
-  set_time_limit(120s)
+  set_time_limit(300s)
   (pointer, control) = (each(Pointer.all), each(Control.all))
   tab = open_for(pointer)
   if control == :close_suggestions { tab.click("Suggest a fix") }

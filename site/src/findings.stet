@@ -1,5 +1,7 @@
 // The storm's controls, and what goes wrong in it.
+import browser
 import icons { Icon }
+import ./clicks { focus_when_pressed }
 import ./document
 import ./editor
 import ./measure { Measure }
@@ -31,6 +33,7 @@ pub view Rain() {
       min="0"
       max={max_rainfall}
       value={rainfall}
+      on.mount={focus_when_pressed(element)}
       on.input={try_rainfall(value)}
       on.change={set_rainfall(value)}
     />
@@ -62,7 +65,9 @@ pub view Findings() {
     } else {
       <h2 role="status">{problems.size.with_noun("problem", "problems")}</h2>
       <ol>
-        for i, problem in problems key i { <li><Finding problem={problem} number={i + 1}/></li> }
+        for i, problem in problems key problem.identity(document.plan) {
+          <li><Finding problem={problem} number={i + 1}/></li>
+        }
       </ol>
       <Offers/>
     }

@@ -2,6 +2,7 @@
 import browser
 import icons { Icon }
 import ./advisor
+import ./clicks { focus_when_pressed }
 import ./commands
 import ./document
 import ./drawing/flags { Flags, Ghosts }
@@ -16,12 +17,6 @@ fn follow_size(element: HTMLElement) {
     box = element.get_bounding_client_rect()
     if box.width > 0.0 { editor.resize(box.width, box.height) }
   }).observe(element)
-}
-
-// A finger doesn't move the focus until it's lifted. By then the field that was being typed in may
-// be gone, and would never report its change.
-fn focus_when_pressed(element: Element) {
-  element.on_pointerdown(_ => element.focus(focus_visible: false, prevent_scroll: true))
 }
 
 fn hint(plan: Plan) -> Text {

@@ -22,6 +22,14 @@ pub fn Role.is_outlet(self) -> Bool { self is :outlet(_) }
 pub fn Stretch.length(self) -> Int { @end.at - @start.at }
 pub fn Stretch.drop(self) -> Int { (@end.depth - @start.depth).abs() }
 
+// The fixtures that a stretch runs between. No other stretch of its gutter has the same two.
+pub fn Stretch.ends(self) -> Text {
+  [@start.role, @end.role].map(role => match role {
+    :high_point(id) | :outlet(id) => "{id}"
+    :end | :midway => "-"
+  }).join(" ")
+}
+
 // The downspout that takes this stretch's water.
 pub fn Stretch.outlet(self) -> Id? {
   claim (result is none) == (@start.role is not :outlet(_) and @end.role is not :outlet(_))

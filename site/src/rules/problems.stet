@@ -135,6 +135,22 @@ pub fn Problem.spout(self) -> Id? {
   }
 }
 
+// What tells a problem from the others, and stays the same as its figures, names and places change.
+pub fn Problem.identity(self, plan: Plan) -> Text {
+  what = match @trouble {
+    :overflows(flow) => "overflows {flow.stretch.ends()}"
+    :no_outlet(flow) => "no outlet {flow.stretch.ends()}"
+    :too_flat(flow) => "too flat {flow.stretch.ends()}"
+    :backs_up(flow) => "backs up {flow.spout.id}"
+    :soaks(spout, paving) => "soaks {spout.id} {paving.id}"
+    :drips_on(paving) => "drips {paving.id}"
+    :blocks(spout, _) => "blocks {spout.id}"
+    :comes_down_inside(spout, _) | :empties_inside(spout, _) => "indoors {spout.id}"
+  }
+
+  "{plan.faces[@face].id} {what}"
+}
+
 // Whether water is going over the side of a gutter.
 pub fn Problem.spills(self) -> Bool { @trouble is :overflows(_) | :no_outlet(_) | :backs_up(_) }
 

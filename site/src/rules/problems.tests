@@ -2,7 +2,8 @@ import ./catchment { stacking_order }
 import ./examples { Example }
 import ./plan { Downspout, Face, Lead }
 import ./samples {
-  FaceRecipe, downspout, fitted, generated_plan, high_point, hung, lean_to, plan_of, window,
+  FaceRecipe, RoofRecipe, downspout, fitted, generated_house, generated_plan, high_point, hung,
+  lean_to, plan_of, window,
 }
 import ./storm { storm_over }
 
@@ -115,6 +116,13 @@ test "the examples have nothing indoors, even at the bungalow's inside corner" {
   (eave, at) = each(("Bungalow, front", 690), ("Bungalow, side", 10))
   plan = hung(Example.bungalow.plan(), eave, at, Downspout { number: 4 })
   expect not found(plan).any(problem => problem.contains("inside"))
+}
+
+test "no two problems have one identity" (faces: List<FaceRecipe>, roofs: List<RoofRecipe>) {
+  for plan in [generated_plan(faces), generated_house(roofs)] {
+    problems = problems_of(plan, storm_over(plan))
+    expect Set.of(problems.map(problem => problem.identity(plan))).size == problems.size
+  }
 }
 
 // The slow way: look down from the sky, and see whether the first face is as high as the eave, or
