@@ -1,6 +1,6 @@
 // Whether a downspout would pass in front of a door or a window.
 //
-// This goes by where things are, and not by which eave they belong to. So a pipe from an upper roof
+// This goes by where things are, and not by which face they belong to. So a pipe from an upper roof
 // also has to miss the door under the porch roof that's in line with it.
 import ./catchment { drip_point, strip_below }
 import ./geometry { Point }
@@ -21,14 +21,20 @@ const overhang = 60
 
 // What mustn't happen, in the plan's own coordinates and without the code's help: a pipe that comes
 // down to the ground from a place on its `own` eave crosses an opening.
-spec fn crosses(own: Face, at: Int, wall: Face, fixture: Fixture, opening: Opening) -> Bool {
+spec fn crosses(own: Face, at: Int, face: Face, fixture: Fixture, opening: Opening) -> Bool {
   (x, y) = spot(own.shape, at, 0)
-  (middle_x, middle_y) = spot(wall.shape, fixture.at, 0)
-  (sideways, outward) = match wall.shape.side {
-    :north => (x - middle_x, middle_y - y)
-    :south => (x - middle_x, y - middle_y)
-    :east => (y - middle_y, x - middle_x)
-    :west => (y - middle_y, middle_x - x)
+  shape = face.shape
+  (along, up) = match shape.side {
+    :north => (shape.x - x, y - shape.y)
+    :south => (x - shape.x, shape.y - y)
+    :east => (shape.y - y, shape.x - x)
+    :west => (y - shape.y, x - shape.x)
+  }
+
+  (sideways, outward) = match fixture.wall {
+    :eave => (along - fixture.at, -up)
+    :left => (up - fixture.at, -along)
+    :right => (up - fixture.at, along - shape.length)
   }
 
   reach = if opening.kind == :door { 300 } else { 100 }
@@ -44,10 +50,10 @@ spec fn ends_above(top: Int, own: Face, at: Int, downspout: Downspout, faces: [F
 }
 
 pub spec fn misses_every_opening(own: Face, at: Int, downspout: Downspout, faces: [Face]) -> Bool {
-  every wall in faces {
-    every fixture in wall.fixtures {
+  every face in faces {
+    every fixture in face.fixtures {
       if fixture.part is :opening(opening) {
-        not crosses(own, at, wall, fixture, opening)
+        not crosses(own, at, face, fixture, opening)
           or ends_above(opening.sill + opening.height, own, at, downspout, faces)
       }
     }
@@ -59,13 +65,13 @@ pub fn opening_behind(own: Face, at: Int, downspout: Downspout, faces: [Face]) -
   claim (result is none) == misses_every_opening(own, at, downspout, faces)
 
   (pipe, roof_height) = (own.shape.point(at), ending_height(own, at, downspout, faces))
-  for wall in faces {
-    for fixture in wall.fixtures {
+  for face in faces {
+    for fixture in face.fixtures {
       :opening(opening) = fixture.part else continue
       is_covered = roof_height is some(eave) and opening.sill + opening.height <= eave
       if own.height > opening.sill
           and not is_covered
-          and is_in_front(pipe, wall, fixture, opening) {
+          and is_in_front(pipe, face, fixture, opening) {
         return fixture
       }
     }
@@ -86,8 +92,8 @@ fn ending_height(own: Face, at: Int, downspout: Downspout, faces: [Face]) -> Int
   faces[(try strip_below(faces, mouth, own.height)).face].height
 }
 
-fn is_in_front(pipe: Point, wall: Face, fixture: Fixture, opening: Opening) -> Bool {
-  gap = (wall.shape.along(pipe) - fixture.at).abs()
-  2 * gap < opening.width + 2 * side_margin
-    and -front_reach(opening.kind) <= wall.shape.up(pipe) <= overhang
+fn is_in_front(pipe: Point, face: Face, fixture: Fixture, opening: Opening) -> Bool {
+  wall = face.shape.frontage(fixture.wall)
+  2 * (wall.place_of(pipe) - fixture.at).abs() < opening.width + 2 * side_margin
+    and -overhang <= wall.distance_out(pipe) <= front_reach(opening.kind)
 }

@@ -1,7 +1,8 @@
 import ../wording { headline }
 import ./plan { Downspout, Lead, Plan, Settings }
 import ./problems { problems_of }
-import ./samples { door, downspout, drained, fitted, lean_to, window }
+import ./samples { door, downspout, drained, fitted, gabled_house, in_gable, lean_to, window }
+import ./shape { Wall }
 import ./storm { storm_over }
 import ./suggestions { best_advice, searches }
 
@@ -79,4 +80,33 @@ test "a place over the porch's door is suggested, if the rest of the wall is gla
   glass = [window(21, 210, 440, sill: 300), window(22, 790, 440, sill: 300)]
   [at] = suggested_on(wide_porch(240, glass), "Face 10") else panic("there's one")
   expect 450 <= at <= 550
+}
+
+test "a door in the gable, under the ridge, keeps the porch's downspout from its middle" {
+  openings: List<Fixture> = [in_gable(:right, door(20, 300))]
+  for at in 10..200 by 10 {
+    flags: List<Text> = if 40 <= at <= 160 { ["D13 passes in front of a door"] } else { [] }
+    expect headlines(gabled_house(openings, [downspout(13, at)])) == flags
+  }
+
+  [offered] = suggested_on(gabled_house(openings, []), "Porch") else panic("there's one")
+  expect offered is not 40..=160
+}
+
+test "the distances from a gable are the same as from an eave" {
+  (opening, half_width, reach) = each((door(20, 200), 60, 300), (window(20, 200, 120), 70, 100))
+  (wall, x, out) = each((Wall.left, 0, -1), (Wall.right, 1000, 1))
+  house = fitted(lean_to(1, 0, 0, 1000, 400, 520), [in_gable(wall, opening)])
+  for (aside, outward, is_in_front) in [
+    (half_width, reach, true),
+    (-half_width, -60, true),
+    (half_width + 10, 0, false),
+    (-half_width - 10, 0, false),
+    (0, reach + 10, false),
+    (0, -70, false),
+  ] {
+    shed = lean_to(2, x + out * outward - 10, aside - 200, 100, 100, 240)
+    passed = opening_behind(shed, 10, Downspout { number: 1 }, [house, shed])
+    expect (passed is not none) == is_in_front
+  }
 }

@@ -24,10 +24,12 @@ pub fn Stretch.drop(self) -> Int { (@end.depth - @start.depth).abs() }
 
 // The fixtures that a stretch runs between. No other stretch of its gutter has the same two.
 pub fn Stretch.ends(self) -> Text {
-  [@start.role, @end.role].map(role => match role {
-    :high_point(id) | :outlet(id) => "{id}"
-    :end | :midway => "-"
-  }).join(" ")
+  [@start.role, @end.role]
+    .map(role => match role {
+      :high_point(id) | :outlet(id) => "{id}"
+      :end | :midway => "-"
+    })
+    .join(" ")
 }
 
 // The downspout that takes this stretch's water.

@@ -5,6 +5,7 @@ import ./gutters { gutters_of }
 import ./plan {
   Downspout, Face, Fixture, Id, Lead, Opening, OpeningKind, Part, Plan, lowest_unused, max_lead,
 }
+import ./shape { Shape }
 
 // Downspouts and high points on one eave need this much gutter between them.
 const min_gap = 30
@@ -67,15 +68,23 @@ pub fn has_room(plan: Plan, seat: Seat, part: Part, id: Id) -> Bool {
     })
 }
 
-// An eave's fixtures, moved along by `offset` and brought within a new length, or none if they
-// don't fit. A downspout or high point leaves room for all the others that are on each side of it.
-pub fn refitted(fixtures: [Fixture], offset: Int, length: Int) -> List<Fixture>? {
-  marks = fixtures.filter(fixture => fixture.part is not :opening(_))
+// Whether a new shape would take away a gable that has a door or a window in it.
+pub fn loses_a_wall(face: Face, shape: Shape) -> Bool {
+  face.fixtures.any(fixture => not shape.has_wall(fixture.wall))
+}
+
+// A face's fixtures, each brought within its wall on a new shape, or none if they don't fit. A
+// downspout or high point leaves room for all the others that are on each side of it.
+pub fn refitted(face: Face, shape: Shape) -> List<Fixture>? {
+  if loses_a_wall(face, shape) { return none }
+  marks = face.fixtures.filter(fixture => fixture.part is not :opening(_))
   var moved = List<Fixture>()
-  for fixture in fixtures {
+  for fixture in face.fixtures {
+    (before, after) = (face.shape.frontage(fixture.wall), shape.frontage(fixture.wall))
+    offset = if shape.side == face.shape.side { after.place_of(before.start) } else { 0 }
     gap = if fixture.part is :opening(_) { 0 } else { min_gap }
     first = grid + gap * marks.count(other => other.at < fixture.at)
-    last = length - grid - gap * marks.count(other => other.at > fixture.at)
+    last = after.last - gap * marks.count(other => other.at > fixture.at)
     if first > last { return none }
     moved.push(Fixture { ..fixture, at: (fixture.at + offset).clamp(first, last) })
   }

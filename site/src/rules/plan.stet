@@ -1,7 +1,7 @@
 // Everything that the owner draws or enters. All else is worked out from a Plan.
 import json { Json }
 import ./geometry { Box, Coordinate, Point, grid, snap }
-import ./shape { Shape }
+import ./shape { Shape, Wall }
 
 pub const max_faces = 40
 pub const max_rainfall = 300
@@ -36,11 +36,18 @@ pub data Opening is Json { kind: OpeningKind, width: Height, sill: Height, heigh
 pub type Part = downspout(Downspout) | high_point | opening(Opening)
 pub Part is Json
 
-// Something on an eave or on the wall below it. Its middle is `at` this far from the left end.
-pub data Fixture is Json { key id: Id, at: Coordinate, part: Part }
+// Something on an eave, on the wall below it, or in a gable. Its middle is `at` this far from the
+// eave's left end, or in a gable, from the eave.
+pub data Fixture is Json { key id: Id, at: Coordinate, part: Part, wall: Wall = :eave }
+
+// A gable only has doors and windows.
+fn Fixture.fits(self, shape: Shape) -> Bool {
+  if @wall == :eave { return 0 < @at < shape.length }
+  @part is :opening(_) and shape.has_wall(@wall) and 0 < @at <= shape.reach()
+}
 
 // Faces that were drawn as one roof share a `group`. `height` is that of the eave, and `capacity`
-// is that of its gutter. Fixtures stay off the very ends, so that none belongs to two eaves.
+// is that of its gutter. Fixtures stay off the eave's very ends, so that none belongs to two eaves.
 pub data Face is Json {
   key id: Id,
   group: Id,
@@ -51,7 +58,7 @@ pub data Face is Json {
   has_gutter: Bool = true,
   capacity: Capacity = 90,
   fixtures: List<Fixture> = [],
-} where fixtures.all(fixture => 0 < fixture.at < shape.length)
+} where fixtures.all(fixture => fixture.fits(shape))
 
 // A path, a patio or any other paving that should stay dry.
 pub data Paving is Json {

@@ -170,13 +170,12 @@ pub fn turned(shape: Shape, side: Side) -> Shape? {
   Shape { ..try filling(box, side), left: shape.left, right: shape.right }
 }
 
-// Fixtures stay where they are on the plan, as far as the new eave allows. Returns false, and
+// Fixtures stay where they are on the plan, as far as the new shape allows. Returns false, and
 // changes nothing, if it has no room for them.
 pub fn reshape(edit plan: Plan, id: Id, shape: Shape) -> ignorable Bool {
   index = plan.faces.find_where(face => face.id == id) else return false
   face = plan.faces[index]
-  offset = if shape.side == face.shape.side { shape.along(face.shape.point(0)) } else { 0 }
-  fixtures = refitted(face.fixtures, offset, shape.length) else return false
+  fixtures = refitted(face, shape) else return false
   plan.faces[index] = Face { ..face, shape, fixtures }
   true
 }

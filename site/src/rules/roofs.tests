@@ -1,7 +1,7 @@
 import ./catchment { open_patches }
 import ./gutters { gutters_of }
 import ./patches { patch_area }
-import ./samples { downspout, drawn, fitted, hip_roof, lean_to, plan_of, window }
+import ./samples { door, downspout, drawn, fitted, hip_roof, in_gable, lean_to, plan_of, window }
 
 const origin = Point { x: 0, y: 0 }
 
@@ -70,4 +70,35 @@ test "a pulled end keeps the downspouts that it pushes apart, and a window needs
   var plan = plan_of([fitted(lean_to(1, 0, 0, 1000, 400, 250), fixtures)])
   expect reshape(edit plan, 1, lean_to(1, 300, 0, 700, 400, 250).shape)
   expect plan.fixtures().map(fixture => fixture.at) == [10, 40, 10, 500]
+}
+
+const gabled_shed = fitted(lean_to(1, 0, 0, 1000, 400, 250), [
+  in_gable(:left, door(2, 50)), in_gable(:right, door(3, 400)),
+])
+
+test "a gable's doors stay where they are, until a shallower face pushes them along" {
+  shape = gabled_shed.shape
+  (changed, places) = each(
+    (Shape { ..shape, depth: 600 }, [50, 400]),
+    (Shape { ..shape, depth: 250 }, [50, 250]),
+    (Shape { ..shape, y: -100, depth: 300 }, [10, 300]),
+    (Shape { ..shape, y: 100, depth: 500 }, [150, 500]),
+    (Shape { ..shape, x: 900, length: 100 }, [50, 400]),
+  )
+
+  var plan = plan_of([gabled_shed])
+  expect reshape(edit plan, 1, changed)
+  expect plan.fixtures().map(fixture => Int(fixture.at)) == places
+}
+
+test "an end with a door stays a gable, and a hip at the other end can cut it short" {
+  var plan = plan_of([gabled_shed])
+  edge = each(Edge.hip, Edge.valley)
+  expect not reshape(edit plan, 1, Shape { ..gabled_shed.shape, left: edge })
+  expect not reshape(edit plan, 1, Shape { ..gabled_shed.shape, right: edge })
+  expect plan == plan_of([gabled_shed])
+
+  remove(edit plan, 2)
+  expect reshape(edit plan, 1, Shape { ..gabled_shed.shape, left: edge, length: 300 })
+  expect plan.fixtures()[0].at == if edge == :hip { 300 } else { 400 }
 }

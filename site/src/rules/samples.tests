@@ -3,7 +3,7 @@ import ./fixtures { Seat, place }
 import ./geometry { Point, Side }
 import ./plan { Downspout, Face, Fixture, Id, Lead, Opening, Paving, Plan, Settings }
 import ./roofs { RoofKind, add_roof }
-import ./shape { Edge, Shape }
+import ./shape { Edge, Shape, Wall }
 
 // A rectangle that slopes south. The west end of its eave is at (x, y).
 pub fn lean_to(id: Id, x: Int, y: Int, length: Int, depth: Int, height: Int) -> Face {
@@ -28,6 +28,8 @@ pub fn window(id: Id, at: Int, width: Int, sill: Int = 90) -> Fixture {
 pub fn door(id: Id, at: Int) -> Fixture {
   Fixture { id, at, part: :opening(Opening { kind: :door, width: 90, sill: 0, height: 210 }) }
 }
+
+pub fn in_gable(wall: Wall, opening: Fixture) -> Fixture { Fixture { ..opening, wall } }
 
 pub fn fitted(face: Face, fixtures: List<Fixture>) -> Face { Face { ..face, fixtures } }
 
@@ -61,6 +63,16 @@ pub fn drawn(roofs: [(RoofKind, (Int, Int), (Int, Int))]) -> Plan {
 pub const house_l = drawn([(:gable, (0, 0), (1200, 600)), (:gable, (700, 300), (1200, 950))])
 pub const house_t = drawn([(:gable, (0, 0), (1200, 600)), (:gable, (350, 600), (850, 1200))])
 
+// A gable roof over (0, 0) to (10, 6), with a porch against the middle of its east end.
+pub fn gabled_house(openings: List<Fixture>, on_porch: List<Fixture>) -> Plan {
+  var plan = drawn([(:gable, (0, 0), (1000, 600))])
+  plan.faces[0].fixtures = [drained(11, 500)] + openings
+  plan.faces[1].fixtures = [drained(12, 500)]
+  shape = Shape { x: 1150, y: 400, side: :east, length: 200, depth: 150 }
+  plan.faces.push(Face { id: 3, group: 3, name: "Porch", shape, height: 240, fixtures: on_porch })
+  plan
+}
+
 // The plan with a downspout added to the eave that has this name, or moved there.
 pub fn hung(take plan: Plan, eave: Str, at: Int, spout: Downspout) -> Plan {
   face = plan.faces.first_where(it => it.name == eave)?.id else panic("there's no {eave}")
@@ -81,7 +93,13 @@ pub fn fitted_l(d4_at: Int, is_drained: Bool = false) -> Plan {
 pub type Few = Int where 0 <= it <= 4
 pub type Several = Int where 0 <= it <= 24
 
-pub type PartRecipe = plain | led(along: Few, out: Few) | drained | high | opening(width: Few)
+pub type PartRecipe =
+  | plain
+  | led(along: Few, out: Few)
+  | drained
+  | high
+  | opening(width: Few)
+  | door(Wall)
 
 // Steps of 10 cm that take a roof off the whole meters.
 pub type Digit = Int where 0 <= it <= 9
@@ -139,7 +157,7 @@ pub fn generated_house(recipes: [RoofRecipe], rainfall: Int = 200) -> Plan {
     for (side, place, part) in recipe.parts[..min(recipe.parts.size, 6)] {
       id = plan.fresh_id()
       edit face = plan.faces[first + side % (plan.faces.size - first)]
-      face.fixtures.push(generated_fixture(id, face.nearest_seat(place * 20), part))
+      face.fixtures.push(generated_fixture(id, face, place, part))
     }
   }
 
@@ -173,13 +191,14 @@ fn generated_face(id: Id, recipe: FaceRecipe) -> Face {
   face.has_gutter = recipe.gutter > 0
   face.capacity = max(recipe.gutter, 1) * 10
   for index, (place, part) in recipe.parts[..min(recipe.parts.size, 6)] {
-    face.fixtures.push(generated_fixture(id + index + 1, face.nearest_seat(place * 20), part))
+    face.fixtures.push(generated_fixture(id + index + 1, face, place, part))
   }
 
   face
 }
 
-fn generated_fixture(id: Id, at: Int, recipe: PartRecipe) -> Fixture {
+fn generated_fixture(id: Id, face: Face, place: Several, recipe: PartRecipe) -> Fixture {
+  at = face.nearest_seat(place * 20)
   match recipe {
     :plain => downspout(id, at)
     :led(along, out) => {
@@ -189,5 +208,9 @@ fn generated_fixture(id: Id, at: Int, recipe: PartRecipe) -> Fixture {
     :drained => drained(id, at)
     :high => high_point(id, at)
     :opening(width) => window(id, at, 50 + width * 50)
+    :door(wall) if wall != :eave and face.shape.has_wall(wall) => {
+      in_gable(wall, door(id, min(at, face.shape.reach())))
+    }
+    :door(_) => door(id, at)
   }
 }

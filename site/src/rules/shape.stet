@@ -20,6 +20,18 @@ pub table Edge | label: Str | lean: Int {
 
 pub Edge is Json
 
+// The edges of a face that can have a wall under them. An end only has one if it's a gable.
+pub type Wall = eave | left | right
+pub Wall is Json
+
+// A wall's line on the plan. A place on it is measured `along` from its `start`, which for a gable
+// is at the eave, and nothing can be further along than `last`. `out` points away from the face.
+pub data Frontage { start: Point, along: Point, out: Point, last: Int }
+
+pub fn Frontage.point(self, at: Int) -> Point { @start.moved(@along, at) }
+pub fn Frontage.place_of(self, point: Point) -> Int { point.past(@start, @along) }
+pub fn Frontage.distance_out(self, point: Point) -> Int { point.past(@start, @out) }
+
 // (x, y) is the left end of the eave, and `side` is the way that the face slopes.
 pub data Shape is Json {
   x: Coordinate,
@@ -47,6 +59,25 @@ pub fn Shape.up(self, point: Point) -> Int { -point.past(Point { x: @x, y: @y },
 pub fn Shape.reach(self) -> Int {
   narrowing = @left.lean + @right.lean
   if narrowing > 0 { min(@depth, @length / narrowing) } else { @depth }
+}
+
+pub fn Shape.has_wall(self, wall: Wall) -> Bool {
+  match wall {
+    :eave => true
+    :left => @left == :gable
+    :right => @right == :gable
+  }
+}
+
+// Nothing goes at a corner of the eave, where it would belong to two walls. But a gable goes on
+// past the ridge, so a door can be right under that.
+pub fn Shape.frontage(self, wall: Wall) -> Frontage {
+  (along, out, up) = (@side.along, @side.out, @side.out.reversed())
+  match wall {
+    :eave => Frontage { start: @point(0), along, out, last: @length - grid }
+    :left => Frontage { start: @point(0), along: up, out: along.reversed(), last: @reach() }
+    :right => Frontage { start: @point(@length), along: up, out: along, last: @reach() }
+  }
 }
 
 // The eave's left and right ends, and then the ridge's right and left ends.
