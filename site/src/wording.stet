@@ -1,8 +1,9 @@
 // The sentences that describe a problem.
 import ./rules/fall { drop_needed }
 import ./rules/gutters { Gutter }
-import ./rules/plan { Plan }
+import ./rules/plan { Face, Plan }
 import ./rules/problems { Problem }
+import ./rules/shape { Wall }
 import ./rules/suggestions { Suggestion }
 import ./rules/wiring { Spout }
 import ./words { flow, liters, meters }
@@ -69,6 +70,10 @@ pub fn destination(plan: Plan, spout: Spout) -> Text {
     :ground => "onto the ground"
     :roof(strip) => "onto {plan.faces[strip.face].name}"
   }
+}
+
+pub fn wall_name(face: Face, wall: Wall) -> Text {
+  if wall == :eave { face.name } else { "the {wall.name} end of {face.name}" }
 }
 
 // A gutter is called after what its faces' names share, such as "Main roof", or else its first

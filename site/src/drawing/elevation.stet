@@ -78,7 +78,7 @@ view Wall(face: Face, eave: Eave, ruler: Ruler) {
   <rect class="wall" x={left} y={wall_top} width={width} height={ground - wall_top}/>
   <rect class="fascia" x={left} y={fascia_top} width={width} height={wall_top - fascia_top}/>
   for fixture in face.fixtures {
-    :opening(opening) = fixture.part else continue
+    (:opening(opening), :eave) = (fixture.part, fixture.wall) else continue
     top = wall_y(face, opening.sill + opening.height)
     <rect
       class="opening"

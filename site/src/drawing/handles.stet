@@ -7,6 +7,7 @@ import ../rules/geometry { Box, Point }
 import ../rules/plan { Face, Fixture, Id, Opening, Plan }
 import ../rules/roofs { Grip }
 import ../rules/storm { SpoutFlow, Storm }
+import ../wording { wall_name }
 import ../words
 import ./outlines { Dot, beside, points }
 import ./picture { hue }
@@ -74,7 +75,7 @@ pub view Fixtures(plan: Plan, storm: Storm, selected: Id?, pixel: F64) {
       is_selected={selected == fixture.id}
     >
       if fixture.part is :opening(opening) {
-        <OpeningMark face={face} at={fixture.at} opening={opening} pixel={pixel}/>
+        <OpeningMark face={face} fixture={fixture} opening={opening} pixel={pixel}/>
       } else {
         <Pinned at={beside(face.shape, fixture.at, 0.0)} pixel={pixel}>
           if storm.spout(fixture.id) is some(flow) {
@@ -90,7 +91,7 @@ pub view Fixtures(plan: Plan, storm: Storm, selected: Id?, pixel: F64) {
 
 fn name_of(face: Face, fixture: Fixture) -> Text {
   if fixture.part is :downspout(_) { return fixture.label() }
-  "{fixture.label()} on {face.name}, at {words.meters(fixture.at)}"
+  "{fixture.label()} on {wall_name(face, fixture.wall)}, at {words.meters(fixture.at)}"
 }
 
 // The high points that the owner hasn't placed. Each starts exactly one stretch.
@@ -127,9 +128,11 @@ view SpoutMark(flow: SpoutFlow, face: Face) {
   </g>
 }
 
-view OpeningMark(face: Face, at: Int, opening: Opening, pixel: F64) {
-  (left, right) = (at - opening.width / 2, at + opening.width / 2)
-  path = "M{beside(face.shape, left, 11.0 * pixel).text()}L{beside(face.shape, right, 11.0 * pixel).text()}"
+view OpeningMark(face: Face, fixture: Fixture, opening: Opening, pixel: F64) {
+  ends = [fixture.at - opening.width / 2, fixture.at + opening.width / 2].map(
+    at => beside(face.shape, at, 11.0 * pixel, wall: fixture.wall).text()
+  )
+  path = "M{ends[0]}L{ends[1]}"
 
   <g class="opening" class.door={opening.kind == :door}>
     <path class="reach" d={path}/>
@@ -195,8 +198,9 @@ pub view Dimensions(plan: Plan, id: Id, pixel: F64) {
 
 fn measurements(plan: Plan, id: Id) -> (Point, Text)? {
   if plan.face_with(id) is some(face) {
-    at = try plan.fixture(id)?.at
-    return (face.shape.point(at), "{words.meters(at)} from the left")
+    Fixture { at, wall, .. } = try plan.fixture(id)
+    start = if wall == :eave { "left" } else { "eave" }
+    return (face.shape.frontage(wall).point(at), "{words.meters(at)} from the {start}")
   }
 
   group = plan.face(id)?.group

@@ -2,7 +2,7 @@
 import ../rules/geometry { Point, grid }
 import ../rules/gutters { Gutter, Piece }
 import ../rules/plan { Face }
-import ../rules/shape { Shape }
+import ../rules/shape { Shape, Wall }
 import ../rules/storm { StepFlow }
 
 // A position that needn't be on a whole centimeter.
@@ -10,9 +10,10 @@ pub data Dot { x: F64, y: F64 }
 
 pub fn Dot.at(point: Point) -> Dot { Dot { x: F64(point.x), y: F64(point.y) } }
 
-// The position that's `out` beyond a place on the eave.
-pub fn beside(shape: Shape, along: Int, out: F64) -> Dot {
-  (point, direction) = (shape.point(along), shape.side.out)
+// The position that's `out` beyond a place on the eave, or on a gable.
+pub fn beside(shape: Shape, along: Int, out: F64, wall: Wall = :eave) -> Dot {
+  frontage = shape.frontage(wall)
+  (point, direction) = (frontage.point(along), frontage.out)
   Dot { x: F64(point.x) + F64(direction.x) * out, y: F64(point.y) + F64(direction.y) * out }
 }
 

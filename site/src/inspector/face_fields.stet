@@ -3,6 +3,7 @@ import ../document
 import ../measure { Measure }
 import ../rules/catchment { open_patches }
 import ../rules/faces { change_face, set_capacity, set_profile }
+import ../rules/fixtures { loses_a_wall }
 import ../rules/geometry { Side }
 import ../rules/plan { Capacity, Face }
 import ../rules/roofs { reshape, turned }
@@ -22,7 +23,13 @@ pub view FaceFields(face: Face) {
   fn set_shape(shape: Shape) {
     var changed = document.saved
     if reshape(edit changed, face.id, shape) { return document.commit(changed) }
-    toasts.show("That eave would be too short for its downspouts and high points.", kind: :warning)
+    reason = if loses_a_wall(face, shape) {
+      "That end has a door or a window, which a hip or a valley has no wall for. Move or delete it first."
+    } else {
+      "That eave would be too short for its downspouts and high points."
+    }
+
+    toasts.show(reason, kind: :warning)
   }
 
   (plan, shape) = (document.plan, face.shape)

@@ -5,7 +5,7 @@ import ../rules/fixtures { Seat, change_part, has_room, place }
 import ../rules/geometry { grid }
 import ../rules/plan { Downspout, Fixture, Id, Lead, Opening, max_lead }
 import ../rules/storm { SpoutFlow }
-import ../wording { destination }
+import ../wording { destination, wall_name }
 import ../words
 
 pub view FixtureFields(fixture: Fixture) {
@@ -18,15 +18,23 @@ pub view FixtureFields(fixture: Fixture) {
   }
 
   face = document.plan.face_with(fixture.id) else return
+  wall = fixture.wall
+  (label, seen) = if wall == :eave {
+    ("From the left end", "them")
+  } else {
+    ("From the eave", "its eave")
+  }
 
-  <p class="whole-row muted">"On {face.name}. Left and right are as you see them from outside."</p>
+  <p class="whole-row muted">
+    "On {wall_name(face, wall)}. Left and right are as you see {seen} from outside."
+  </p>
   <Measure
-    label="From the left end"
+    label={label}
     amount={fixture.at}
     unit={:meters}
     low={grid}
-    high={face.shape.length - grid}
-    on.change={move_to(Seat { face: face.id, at: value })}
+    high={face.shape.frontage(wall).last}
+    on.change={move_to(Seat { face: face.id, at: value, wall })}
   />
   if fixture.part is :opening(opening) { <OpeningFields id={fixture.id} opening={opening}/> }
   if document.storm.spout(fixture.id) is some(flow) {

@@ -5,7 +5,7 @@ import ./gutters { gutters_of }
 import ./plan {
   Downspout, Face, Fixture, Id, Lead, Opening, OpeningKind, Part, Plan, lowest_unused, max_lead,
 }
-import ./shape { Shape }
+import ./shape { Shape, Wall }
 
 // Downspouts and high points on one eave need this much gutter between them.
 const min_gap = 30
@@ -13,8 +13,8 @@ const min_gap = 30
 // While a fixture is dragged, an eave at another height has to be this much nearer to take it.
 const loyalty = 60.0
 
-// A place on the eave of the face that has this id.
-pub data Seat { face: Id, at: Int }
+// A place on the eave, or in a gable, of the face that has this id.
+pub data Seat { face: Id, at: Int, wall: Wall = :eave }
 
 pub fn new_downspout(plan: Plan) -> Part { :downspout(Downspout { number: unused_number(plan) }) }
 
@@ -58,14 +58,21 @@ fn distance(face: Face, point: Point) -> F64 {
   F64(point.x - nearest.x).hypot(F64(point.y - nearest.y))
 }
 
+// A door or a window needs a wall, and any other part needs a gutter.
+fn takes(face: Face, wall: Wall, part: Part) -> Bool {
+  if part is :opening(_) { face.shape.has_wall(wall) } else { wall == :eave and face.has_gutter }
+}
+
 // Whether a part can go at a seat. The fixture with this id is the one being placed.
 pub fn has_room(plan: Plan, seat: Seat, part: Part, id: Id) -> Bool {
   face = plan.face(seat.face) else return false
-  if seat.at != face.nearest_seat(seat.at) { return false }
-  part is :opening(_)
-    or face.has_gutter and face.fixtures.all(other => {
-      other.id == id or other.part is :opening(_) or (other.at - seat.at).abs() >= min_gap
-    })
+  if not takes(face, seat.wall, part) or seat.at != face.nearest_seat(seat.at, wall: seat.wall) {
+    return false
+  }
+
+  part is :opening(_) or face.fixtures.all(other => {
+    other.id == id or other.part is :opening(_) or (other.at - seat.at).abs() >= min_gap
+  })
 }
 
 // Whether a new shape would take away a gable that has a door or a window in it.
@@ -97,7 +104,10 @@ pub spec fn is_placed(plan: Plan, id: Id, part: Part, seat: Seat) -> Bool {
   is_there = every face in plan.faces {
     every fixture in face.fixtures {
       if fixture.id == id {
-        face.id == seat.face and fixture.at == seat.at and fixture.part == part
+        face.id == seat.face
+          and fixture.wall == seat.wall
+          and fixture.at == seat.at
+          and fixture.part == part
       }
     }
   }
@@ -134,7 +144,10 @@ pub fn place(edit plan: Plan, id: Id, part: Part, seat: Seat) -> ignorable Bool 
   for edit face in plan.faces {
     // The list is kept in the order of its ids, so that a move there and back changes nothing.
     var fixtures = face.fixtures.filter(fixture => fixture.id != id)
-    if face.id == seat.face { fixtures.push(Fixture { id, at: seat.at, part }) }
+    if face.id == seat.face {
+      fixtures.push(Fixture { id, at: seat.at, part, wall: seat.wall })
+    }
+
     face.fixtures = fixtures.sorted_by(fixture => fixture.id)
   }
 

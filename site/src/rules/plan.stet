@@ -146,7 +146,9 @@ pub fn Face.height_at(self, point: Point) -> Int {
 }
 
 // The nearest place to `at` where a fixture can be.
-pub fn Face.nearest_seat(self, at: Int) -> Coordinate { snap(at).clamp(grid, @shape.length - grid) }
+pub fn Face.nearest_seat(self, at: Int, wall: Wall = :eave) -> Coordinate {
+  snap(at).clamp(grid, @shape.frontage(wall).last)
+}
 
 pub fn Paving.box(self) -> Box {
   Box { left: @left, top: @top, right: @right, bottom: @bottom }

@@ -1,0 +1,65 @@
+// Doors and windows in a gable, from the tools to the list of problems.
+import test_tabs { BrowserTab, css }
+import ./acting { enter, headlines, open_plan, saved_plan }
+import ./rules/samples { door, downspout, gabled_house, in_gable }
+
+with test_tabs
+
+const blocked: List<Text> = ["D13 passes in front of a door"]
+
+// Where the doors and windows are on the plan.
+fn openings(tab: BrowserTab) -> List<(Int, Int)> {
+  saved_plan(tab).faces.flat_map(face => {
+    face.fixtures.filter(fixture => fixture.part is :opening(_)).map(fixture => {
+      point = face.shape.frontage(fixture.wall).point(fixture.at)
+      (point.x, point.y)
+    })
+  })
+}
+
+fn open_with_door() -> BrowserTab {
+  open_plan(gabled_house([in_gable(:right, door(20, 300))], [downspout(13, 100)]))
+}
+
+test "a gable's door is drawn outside that end, and not in the view of the eave" {
+  tab = open_with_door()
+  path = tab.attribute(css("#plot .door .pane"), "d") else ""
+  expect path.starts_with("M10") and path.contains(",345.0L10") and path.ends_with(",255.0")
+  tab.press_in("Roof 1, south", "enter")
+  expect tab.count(css(".elevation .wall")) == 1 and tab.count(css(".elevation .opening")) == 0
+}
+
+test "it's moved and widened by its fields, and deleted" {
+  tab = open_with_door()
+  tab.press_in("Door on the right end of Roof 1, south, at 3.0 m", "enter")
+  expect headlines(tab) == blocked
+  enter(tab, "From the eave", "3.1")
+  expect tab.is_visible("From the eave has to be a number from 0.1 to 3.0 m.")
+  enter(tab, "From the eave", "2.3")
+  expect openings(tab) == [(1000, 370)] and headlines(tab).is_empty()
+  enter(tab, "Width", "1.1")
+  expect openings(tab) == [(1000, 370)] and headlines(tab) == blocked
+  tab.click("Delete")
+  expect openings(tab).is_empty() and headlines(tab).is_empty()
+}
+
+test "it moves with its roof, and a shallower face pushes it along" {
+  tab = open_with_door()
+  for key in ["enter", "shift+left"] { tab.press_in("Roof 1, south", key) }
+  expect openings(tab) == [(950, 300)]
+  enter(tab, "Depth on the plan", "2")
+  expect openings(tab) == [(950, 400)]
+}
+
+test "its end can't be made a hip or a valley, but the other end can" {
+  tab = open_with_door()
+  tab.press_in("Roof 1, south", "enter")
+  for edge in ["Hip", "Valley"] {
+    tab.type("Right end", edge)
+    expect tab.value("Right end") == "gable" and tab.is_disabled("Undo")
+  }
+
+  expect tab.has_text(css("body"), "That end has a door or a window")
+  tab.type("Left end", "Hip")
+  expect saved_plan(tab).faces[0].shape.left == :hip
+}
