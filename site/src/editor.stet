@@ -41,7 +41,7 @@ pub live landing_spot = spot_under(@hover)
 fn spot_under(pointer: Point?) -> Point? {
   (some(:new_part(part)), some(point)) = (@tool.drag(document.saved), pointer) else return none
   seat = try seat_for(document.saved, part, Stroke { from: point, to: point, pixel: @pixel })
-  document.saved.face(seat.face)?.shape.point(seat.at)
+  document.saved.face(seat.face)?.shape.frontage(seat.wall).point(seat.at)
 }
 
 pub fn choose(tool: Tool) {
@@ -163,13 +163,13 @@ pub fn use_tool() {
   activate(drag, at: @camera.point_under(@frame.width / 2.0, @frame.height / 2.0, @frame))
 }
 
-// Moves the selection for an arrow key, or else the view. A fixture only goes along its eave.
+// Moves the selection for an arrow key, or else the view. A fixture only goes along its wall.
 pub fn nudge(direction: Point, is_large: Bool) {
   id = @selected else return pan(direction)
   distance = if is_large { 5 * grid } else { grid }
   abandon()
-  if document.saved.face_with(id) is some(face) {
-    along = direction.past(Point { x: 0, y: 0 }, face.shape.side.along)
+  if document.saved.face_with(id) is some(face) and document.saved.fixture(id) is some(fixture) {
+    along = direction.past(Point { x: 0, y: 0 }, face.shape.frontage(fixture.wall).along)
     if along != 0 {
       document.change(plan => slide(edit plan, id, along * distance))
     }

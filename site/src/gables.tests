@@ -1,6 +1,6 @@
 // Doors and windows in a gable, from the tools to the list of problems.
 import test_tabs { BrowserTab, css }
-import ./acting { enter, headlines, open_plan, saved_plan }
+import ./acting { click_at, drag, enter, headlines, open_plan, saved_plan }
 import ./rules/samples { door, downspout, gabled_house, in_gable }
 
 with test_tabs
@@ -62,4 +62,48 @@ test "its end can't be made a hip or a valley, but the other end can" {
   expect tab.has_text(css("body"), "That end has a door or a window")
   tab.type("Left end", "Hip")
   expect saved_plan(tab).faces[0].shape.left == :hip
+}
+
+fn flags_at(tab: BrowserTab, places: [Str]) -> List<Bool> {
+  tab.press_in("Downspout D13", "enter")
+  places.map(place => {
+    enter(tab, "From the left end", place)
+    headlines(tab) == blocked
+  })
+}
+
+test "a click under the ridge puts a door in the gable, which a reload keeps" {
+  tab = open_plan(gabled_house([], [downspout(13, 100)]))
+  tab.click("Door")
+  click_at(tab, 1000.0, 300.0)
+  for _ in 0..2 {
+    expect openings(tab) == [(1000, 300)]
+    expect flags_at(tab, ["0.3", "0.4", "1.6", "1.7"]) == [false, true, true, false]
+    tab.reload()
+  }
+}
+
+test "it's dragged along the gable as one step to undo, which a refused hip doesn't add to" {
+  tab = open_with_door()
+  drag(tab, (1018.0, 330.0), (1018.0, 480.0))
+  expect openings(tab) == [(1000, 450)]
+  expect flags_at(tab, ["0.1", "0.2"]) == [true, false]
+  for _ in 0..2 { tab.click("Undo") }
+
+  tab.press_in("Roof 1, south", "enter")
+  tab.type("Right end", "Hip")
+  expect openings(tab) == [(1000, 450)] and saved_plan(tab).faces[0].shape.right == :gable
+  tab.click("Undo")
+  expect openings(tab) == [(1000, 300)]
+}
+
+test "the arrows move it along the gable, under the ridge and back" {
+  tab = open_with_door()
+  tab.press_in("Door on the right end of Roof 1, south, at 3.0 m", "enter")
+  for (key, y) in [
+    ("down", 310), ("left", 310), ("shift+up", 260), ("up", 250), ("shift+down", 300),
+  ] {
+    tab.press(key)
+    expect openings(tab) == [(1000, y)]
+  }
 }

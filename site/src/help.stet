@@ -44,6 +44,9 @@ view Reading() {
     <li>
       "Eaves that meet at the same height share one gutter. For an L-shaped roof, use lean-tos and give them hips and valleys."
     </li>
+    <li>
+      "A door or a window goes under an eave, or in a gable, which is any straight end of a face."
+    </li>
   </ul>
 }
 

@@ -10,8 +10,8 @@ pub table Tool | label: Str   | keys: Str | hint: Str {
   lean_to      | "Lean-to"    | "l"       | "Drag from a top corner down to the far end of the eave."
   gable        | "Gable roof" | "g"       | "Drag from one corner of the roof to the opposite one."
   hip          | "Hip roof"   | "r"       | "Drag from one corner of the roof to the opposite one."
-  door         | "Door"       | "o"       | "Click the eave that's above the door."
-  window       | "Window"     | "w"       | "Click the eave that's above the window."
+  door         | "Door"       | "o"       | "Click the eave or the gable end that's above the door."
+  window       | "Window"     | "w"       | "Click the eave or the gable end that's above the window."
   paving       | "Path"       | "p"       | "Drag across a path, a drive or a patio that should stay dry."
 }
 
@@ -39,7 +39,7 @@ pub fn Tool.refusal(self, plan: Plan) -> Text {
     :lean_to | :gable | :hip => "Each face of a roof has to be from 0.5 to 40 m across."
     :paving => "A path has to be at least 0.3 m across."
     _ if plan.faces.is_empty() => "Draw a roof first."
-    :door | :window => "Click nearer to an eave."
+    :door | :window => "Click nearer to an eave or a gable end."
     else => "Click on a gutter, at least 0.3 m from its other downspouts and high points."
   }
 }

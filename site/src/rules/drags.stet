@@ -33,7 +33,8 @@ pub fn dragged(before: Plan, drag: Drag, stroke: Stroke) -> Outcome? {
   subject = match drag {
     :fixture(id) => {
       (fixture, face) = (try plan.fixture(id), try plan.face_with(id))
-      try carry(edit plan, id, fixture.part, Seat { face: face.id, at: fixture.at }, offset)
+      seat = Seat { face: face.id, at: fixture.at, wall: fixture.wall }
+      try carry(edit plan, id, fixture.part, seat, offset)
     }
     :midway(seat) => try carry(edit plan, before.fresh_id(), :high_point, seat, offset)
     :mouth(id) => {
@@ -90,14 +91,14 @@ pub fn added(before: Plan, part: Part, seat: Seat) -> Outcome? {
   if place(edit plan, id, part, seat) { Outcome { plan, subject: id } } else { none }
 }
 
-// Where a new fixture would go, if the pointer is near enough to an eave.
+// Where a new fixture would go, if the pointer is near enough to an eave or a gable.
 pub fn seat_for(plan: Plan, part: Part, stroke: Stroke) -> Seat? {
   nearest_seat(plan, part, stroke.to, seat_pixels * stroke.pixel)
 }
 
 fn carry(edit plan: Plan, id: Id, part: Part, from: Seat, offset: Point) -> Id? {
   face = try plan.face(from.face)
-  point = face.shape.point(from.at).moved(offset, 1)
+  point = face.shape.frontage(from.wall).point(from.at).moved(offset, 1)
   seat = try nearest_seat(plan, part, point, F64.infinity(), from: face)
   if place(edit plan, id, part, seat) { id } else { none }
 }

@@ -1,7 +1,9 @@
 import json
 import ./examples { Example }
+import ./fixtures { new_opening }
 import ./plan { read_plan }
 import ./samples { RoofRecipe, downspout, fitted, generated_house, hip_roof, lean_to, plan_of }
+import ./shape { Wall }
 import ./storm { storm_over }
 
 fn after(plan: Plan, drag: Drag, from: (Int, Int), to: (Int, Int)) -> Plan? {
@@ -43,6 +45,24 @@ test "a fixture that's dragged along its own eave stays on it" (recipes: List<Ro
     (from, to) = (face.shape.point(10), face.shape.point(50))
     moved = after(plan, :fixture(id), (from.x, from.y), (to.x, to.y))
     expect moved?.face_with(id)?.id == face.id and moved?.fixture(id)?.at == 50
+  }
+}
+
+test "a door that's dragged along its own gable stays on it" (recipes: List<RoofRecipe>) {
+  bare = generated_house(recipes)
+  id = bare.fresh_id()
+  wall = each(Wall.left, Wall.right)
+  for face in bare.faces {
+    var plan = copy bare
+    if not place(edit plan, id, new_opening(:door), Seat { face: face.id, at: 10, wall }) {
+      continue
+    }
+
+    frontage = face.shape.frontage(wall)
+    (from, to) = (frontage.point(10), frontage.point(frontage.last))
+    moved = after(plan, :fixture(id), (from.x, from.y), (to.x, to.y))
+    expect moved?.face_with(id)?.id == face.id
+    expect moved?.fixture(id)?.wall == wall and moved?.fixture(id)?.at == frontage.last
   }
 }
 

@@ -6,8 +6,10 @@ import ./fixtures { new_downspout, new_opening, slide }
 import ./geometry { Point, Side }
 import ./plan { Id, Plan, read_plan }
 import ./roofs { Grip, RoofKind, remove, reshape, turned }
-import ./samples { Few, Several, downspout, fitted, high_point, lean_to, plan_of, window }
-import ./shape { Shape }
+import ./samples {
+  Few, Several, door, downspout, fitted, high_point, in_gable, lean_to, plan_of, window,
+}
+import ./shape { Edge, Shape }
 
 type Spot = (Several, Several)
 
@@ -22,6 +24,8 @@ type Edit =
   | slide(Few, Several)
   | pull(Few, Grip, Spot)
   | set_length(Few, Several)
+  | set_depth(Few, Several)
+  | set_ends(Few, Edge, Edge)
   | turn(Few, Side)
   | switch_gutter(Few)
   | remove_face(Few)
@@ -29,7 +33,8 @@ type Edit =
 
 fn crowded_shed() -> Plan {
   fixtures = [downspout(2, 40), high_point(3, 200), window(4, 210, 100), downspout(5, 400)]
-  plan_of([fitted(lean_to(1, 0, 200, 480, 200, 250), fixtures)])
+  gable_door = in_gable(:right, door(8, 200))
+  plan_of([fitted(lean_to(1, 0, 200, 480, 200, 250), fixtures + [gable_door])])
 }
 
 fn pick(ids: [Id], choice: Few) -> Id {
@@ -60,6 +65,12 @@ fn apply(edit plan: Plan, change: Edit) {
     :pull(which, grip, to) => drag(edit plan, :edge(pick(faces, which), grip), to, to)
     :set_length(which, steps) => {
       set_shape(edit plan, pick(faces, which), it => Shape { ..it, length: 50 + steps * 20 })
+    }
+    :set_depth(which, steps) => {
+      set_shape(edit plan, pick(faces, which), it => Shape { ..it, depth: 50 + steps * 20 })
+    }
+    :set_ends(which, left, right) => {
+      set_shape(edit plan, pick(faces, which), it => Shape { ..it, left, right })
     }
     :turn(which, side) => set_shape(edit plan, pick(faces, which), it => turned(it, side))
     :switch_gutter(which) => {

@@ -10,7 +10,7 @@ import ./shape { Shape, Wall }
 // Downspouts and high points on one eave need this much gutter between them.
 const min_gap = 30
 
-// While a fixture is dragged, an eave at another height has to be this much nearer to take it.
+// While a fixture is dragged, a wall at another height has to be this much nearer to take it.
 const loyalty = 60.0
 
 // A place on the eave, or in a gable, of the face that has this id.
@@ -38,23 +38,40 @@ pub fn new_opening(kind: OpeningKind) -> Part {
 // that the part is coming from.
 pub fn nearest_seat(plan: Plan, part: Part, point: Point, reach: F64, from: Face? = none) -> Seat? {
   top_down = stacking_order(plan.faces).reversed().map(index => plan.faces[index])
-  faces = top_down.filter(face => {
-    (face.has_gutter or part is :opening(_)) and distance(face, point) <= reach
-  })
+  walls = top_down
+    .flat_map(face => Wall.all.map(wall => (face, wall)))
+    .filter(((face, wall)) => takes(face, wall, part) and distance(face, wall, point) <= reach)
 
-  // Eaves that are in line are equally near. Then the part keeps to its own face or roof, or else
-  // goes to the top one of those that the point is over.
-  face = try faces.min_by(face => {
+  // Walls that are in line are equally near. Then the part keeps to its own face or roof.
+  ranks = walls.map(((face, wall)) => {
     handicap = if from is none or from?.height == face.height { 0.0 } else { loyalty }
-    nearness = (distance(face, point) + handicap).to_int_clamped()
-    (nearness, from?.id != face.id, from?.group != face.group, face.shape.up(point) < 0)
+    nearness = (distance(face, wall, point) + handicap).to_int_clamped()
+    (nearness, from?.id != face.id, from?.group != face.group)
   })
 
-  Seat { face: face.id, at: face.nearest_seat(face.shape.along(point)) }
+  best = try ranks.min()
+  var tied = List<(Face, Wall)>()
+  for index, rank in ranks {
+    if rank == best { tied.push(walls[index]) }
+  }
+
+  // Otherwise it goes to the top one of those that the point is over. But a porch's end may butt on
+  // the house, and a door there is the house's, so with a gable the higher wall comes first.
+  has_gable = tied.any(((_, wall)) => wall != :eave)
+  (face, wall) = try tied.min_by(((face, wall)) => {
+    is_outside = face.shape.frontage(wall).distance_out(point) > 0
+    (if has_gable { -face.height } else { 0 }, wall != :eave, is_outside)
+  })
+
+  Seat { face: face.id, at: place_nearest(face, wall, point), wall }
 }
 
-fn distance(face: Face, point: Point) -> F64 {
-  nearest = face.shape.point(face.nearest_seat(face.shape.along(point)))
+fn place_nearest(face: Face, wall: Wall, point: Point) -> Int {
+  face.nearest_seat(face.shape.frontage(wall).place_of(point), wall: wall)
+}
+
+fn distance(face: Face, wall: Wall, point: Point) -> F64 {
+  nearest = face.shape.frontage(wall).point(place_nearest(face, wall, point))
   F64(point.x - nearest.x).hypot(F64(point.y - nearest.y))
 }
 
@@ -154,13 +171,12 @@ pub fn place(edit plan: Plan, id: Id, part: Part, seat: Seat) -> ignorable Bool 
   true
 }
 
-// Moves a fixture to the right, or to the left if `distance` is negative. One that's on a gutter
-// goes round its corners, and hops over whatever is in its way.
+// Moves a fixture along its wall, or back if `distance` is negative. One that's on a gutter goes
+// round its corners, and hops over whatever is in its way.
 pub fn slide(edit plan: Plan, id: Id, distance: Int) {
   (some(fixture), some(face)) = (plan.fixture(id), plan.face_with(id)) else return
   if fixture.part is :opening(_) {
-    seat = Seat { face: face.id, at: face.nearest_seat(fixture.at + distance) }
-    place(edit plan, id, fixture.part, seat)
+    place(edit plan, id, fixture.part, seat_on_wall(plan, face, fixture, fixture.at + distance))
     return
   }
 
@@ -169,6 +185,17 @@ pub fn slide(edit plan: Plan, id: Id, distance: Int) {
     seat = seat_along(plan, Seat { face: face.id, at: fixture.at }, further) else return
     if place(edit plan, id, fixture.part, seat) { return }
   }
+}
+
+// Past the ridge, a gable goes on as the end of another face of the same roof.
+fn seat_on_wall(plan: Plan, face: Face, fixture: Fixture, at: Int) -> Seat {
+  (wall, frontage) = (fixture.wall, face.shape.frontage(fixture.wall))
+  if wall != :eave and at > frontage.last {
+    roof = Plan { ..plan, faces: plan.faces.filter(other => other.group == face.group) }
+    if nearest_seat(roof, fixture.part, frontage.point(at), 0.0) is some(seat) { return seat }
+  }
+
+  Seat { face: face.id, at: face.nearest_seat(at, wall: wall), wall }
 }
 
 fn seat_along(plan: Plan, from: Seat, distance: Int) -> Seat? {

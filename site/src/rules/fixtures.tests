@@ -1,4 +1,8 @@
-import ./samples { downspout, drawn, fitted, high_point, hip_roof, lean_to, plan_of }
+import ./geometry { Side }
+import ./samples {
+  door, downspout, drawn, fitted, gabled_house, high_point, hip_roof, house_t, in_gable, lean_to,
+  plan_of,
+}
 
 fn seat_of(plan: Plan, id: Id) -> Seat? {
   Seat { face: try plan.face_with(id)?.id, at: try plan.fixture(id)?.at }
@@ -52,4 +56,51 @@ test "between two roofs whose eaves are back to back, a part goes to the one tha
   plan = drawn([(:gable, (0, 0), (1200, 600)), (:gable, (0, 600), (1200, 1200))])
   seats = [595, 605].filter_map(y => nearest_seat(plan, :high_point, Point { x: 300, y }, 100.0))
   expect seats.map(seat => plan.face(seat.face)?.name else "") == ["Roof 1, south", "Roof 2, north"]
+}
+
+test "a window goes anywhere along either end of a lean-to, whichever way it slopes" {
+  var face = lean_to(1, 0, 0, 600, 300, 250)
+  face.shape.side = each(Side.all)
+  (wall, along) = each((Wall.left, -5), (Wall.right, 605))
+  for at in 10..=300 by 10 {
+    point = face.shape.point(along, up: at)
+    expect nearest_seat(plan_of([face]), new_opening(:window), point, 100.0)
+      == Seat { face: 1, at, wall }
+  }
+}
+
+test "a gable takes no downspout, and a hip takes no door" {
+  var plan = plan_of([lean_to(1, 0, 0, 600, 300, 250)])
+  (point, seat) = (Point { x: 600, y: -200 }, Seat { face: 1, at: 200, wall: :right })
+  expect nearest_seat(plan, new_downspout(plan), point, 100.0) is none
+  expect not place(edit plan, 2, new_downspout(plan), seat)
+  plan.faces[0].shape.right = :hip
+  expect nearest_seat(plan, new_opening(:door), point, 100.0) is none
+  expect not place(edit plan, 2, new_opening(:door), seat)
+}
+
+test "where a porch's end butts on the house, a door is the house's unless it's from the porch" {
+  plan = plan_of([lean_to(1, 0, 0, 600, 300, 500), lean_to(2, 600, -50, 300, 200, 250)])
+  point = Point { x: each(595, 605), y: -100 }
+  expect nearest_seat(plan, new_opening(:door), point, 100.0)
+    == Seat { face: 1, at: 100, wall: :right }
+  expect nearest_seat(plan, new_opening(:door), point, 100.0, from: plan.faces[1])
+    == Seat { face: 2, at: 50, wall: :left }
+}
+
+test "where a wing's gable butts on an eave that's as high, a door is under the eave" {
+  point = Point { x: 500, y: each(595, 605) }
+  expect nearest_seat(house_t, new_opening(:door), point, 100.0) == Seat { face: 1, at: 500 }
+}
+
+test "a door slides from one half of a gable to the other, and stops at each eave" {
+  var plan = gabled_house([in_gable(:right, door(20, 280))], [])
+  slide(edit plan, 20, 50)
+  expect plan.faces[1].fixtures.has(in_gable(:left, door(20, 270)))
+  slide(edit plan, 20, -500)
+  expect plan.faces[1].fixtures.has(in_gable(:left, door(20, 10)))
+
+  var shed = plan_of([fitted(lean_to(1, 0, 0, 600, 300, 250), [in_gable(:left, door(2, 280))])])
+  slide(edit shed, 2, 50)
+  expect shed.fixtures() == [in_gable(:left, door(2, 300))]
 }

@@ -158,3 +158,13 @@ test "and for the examples, in any rain" (example: Example, rainfall: plan.Rainf
   plan.settings.rainfall = rainfall
   expect_the_models_water(plan)
 }
+
+test "doors and windows change no flow" (recipes: List<RoofRecipe>) {
+  plan = generated_house(recipes)
+  var bare = copy plan
+  for edit face in bare.faces {
+    face.fixtures.retain(fixture => fixture.part is not :opening(_))
+  }
+
+  expect storm_over(bare) == storm_over(plan)
+}
