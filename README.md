@@ -10,25 +10,6 @@ only been tried in Chromium.
     stet test           # needs Node 22.15 or later, and Chromium
     stet release        # writes the site to site/dist
 
-## Open questions for the owner
-
-The spec doesn't settle these. The first two can put a suggested pipe in front of a real opening.
-
-1. **How far out is "in front of" a door?** It's one meter now, so on a porch that's 1.2 m deep a
-   downspout can be suggested in line with the door. A longer reach would refuse more places.
-2. **Should a gable end have doors and windows?** They can only be drawn under an eave, so a
-   suggestion for a lean-to against a gable can't avoid them.
-3. **Is a drained pipe that goes through a lower roof indoors?** It isn't now: draining the
-   example's D2 takes it down through the kitchen with no flag. Nor is there a flag for a pipe that
-   crosses a building, or a bare eave that drips under a higher roof.
-4. **Does a pipe that ends on a porch roof block the door under it?** It's flagged now, and never
-   suggested. The check could stop where the pipe does.
-5. **Should gutter that's under another roof be bought?** Where roofs overlap, the job sheet lists
-   every eave at its full length.
-6. **Can water land on a roof that has risen above its outlet?** Only the eaves' heights are
-   compared, so it does, by a pipe of no length. It could be flagged.
-7. **Should stock lengths be finer than 10 cm?** 3.66 m is taken as 3.7, which can buy one too few.
-
 ## Using it
 
 It opens on a house with one wet corner. Drag D2 or D3 to dry it, or press **Suggest a fix**.
@@ -36,6 +17,9 @@ It opens on a house with one wet corner. Drag D2 or D3 to dry it, or press **Sug
 - **Draw your own** with File → New: Empty plot. Drag out lean-tos, gable roofs and hip roofs, and
   add downspouts, doors, windows and paths. Select a roof to set its height, its gutter's capacity,
   and its hips and valleys.
+- **Put doors and windows** under an eave, or in a gable, which is any end of a face that's set to
+  Straight. There they're measured from the eave, and can be right under the ridge. A shallower face
+  pushes them along, and an end that has one can't be made a hip or a valley.
 - **Set the rainfall,** and drag downspouts and high points. The strip under the plan shows how far
   each stretch drops. Pull the square beside a selected downspout to pipe its water away.
 - **Print the job sheet.** It has what to buy, where each face's rain ends up, and the place and
@@ -44,8 +28,8 @@ It opens on a house with one wet corner. Drag D2 or D3 to dry it, or press **Sug
 What you type is taken when you press Enter or leave its field. If you leave it by a click or a tap
 in the side panel, that also acts on what you pressed, unless the entry does away with it.
 
-The browser keeps one plan, which can be saved as a file. New and Open ask before they replace a plan
-of your own, since Undo only lasts until the page is closed. Help lists the keys.
+The browser keeps one plan, which can be saved as a file. New and Open ask before they replace a
+plan of your own, since Undo only lasts until the page is closed. Help lists the keys.
 
 ## The rules that it keeps
 
@@ -93,13 +77,17 @@ stretches as given and shares no other code (model.tests).
 - That eaves which meet are joined, and that a bracket isn't added where none is needed, are only
   tested.
 
-**No suggested downspout passes in front of a door or window.** Each suggestion is checked as it's
-made, and dropped if it fails. It's proved that no suggestion can exist without passing, and that
-the check refuses exactly the pipes that come down from above an opening's sill, less than 20 cm to
-its side, and between 60 cm behind its eave and 3 m in front of a door, or 1 m in front of a window
-(suggestions.stet, clearance.stet). The exception, which is proved too, is a downspout that empties
-onto a lower face, piped or not. It ends there, and passes no opening whose top is at or below that
-face's eave. One that goes to the ground or a drain goes all the way down.
+**No suggested downspout passes in front of a door or window,** under an eave or in a gable. Each
+suggestion is checked as it's made, and dropped if it fails. It's proved that no suggestion can
+exist without passing, and that the check refuses exactly these pipes (suggestions.stet,
+clearance.stet):
+
+- The pipe comes down from above the opening's sill, and less than 20 cm to its side.
+- It's between 60 cm behind that eave or gable end and 3 m in front of a door, or 1 m in front of a
+  window. Both ends of that are included.
+- It hasn't ended above the opening. A downspout that empties onto a lower face, piped or not, ends
+  there, and passes no opening whose top is at or below that face's eave. One that goes to the
+  ground or a drain goes all the way down.
 
 It's also proved that a suggestion is a downspout on a gutter, at the place that the offer's words
 give, and that it changes nothing but the one fixture that it places (fixtures.stet,
@@ -107,12 +95,12 @@ site/src/wording.stet). That this fixture is a new one or an old downspout, how 
 and that the search finds a good place, or any, are only tested. So is the flag on a downspout that
 you drag in front of an opening, which is allowed.
 
-**No suggested downspout comes down indoors.** A spot is indoors for a downspout if it's under another
-face whose eave is as high as the downspout's own, or higher. A drained downspout goes to the
-ground, so it's indoors under a lower face too. A suggested one is never drained. A downspout comes down at the spot
-where its water would fall with no pipe. It's proved that no suggestion can exist that comes down
-indoors, and that the check takes no spot outdoors for one indoors (suggestions.stet, indoors.stet).
-If no place outdoors helps, nothing is suggested for that gutter.
+**No suggested downspout comes down indoors.** A spot is indoors for a downspout if it's under
+another face whose eave is as high as the downspout's own, or higher. A drained downspout goes to
+the ground, so it's indoors under a lower face too. A suggested one is never drained. A downspout
+comes down at the spot where its water would fall with no pipe. It's proved that no suggestion can
+exist that comes down indoors, and that the check takes no spot outdoors for one indoors
+(suggestions.stet, indoors.stet). If no place outdoors helps, nothing is suggested for that gutter.
 
 **A downspout that comes down or empties indoors is a problem.** You may put one there, or move a
 roof over one. One that comes down indoors is flagged, drained or not. So is one that comes down
@@ -125,9 +113,9 @@ which of two equally high faces it names, are only tested.
 Suggest a fix offers to move either kind out before anything else, even off a drain, and even if its
 gutter would then overflow. It only looks along the downspout's own gutter. That's only tested.
 
-Everything else is only tested: soaked paths, the shopping list, dragging, undo, saving, and all
-that the page draws, including the flags and "No problems". The page tests compare its figures with
-answers that were worked out by hand.
+Everything else is only tested: soaked paths, the shopping list, clicks, dragging, undo, saving, and
+all that the page draws, including the flags and "No problems". The page tests compare its figures
+with answers that were worked out by hand.
 
 ## What it assumes
 
@@ -144,7 +132,16 @@ It's an aid to planning, and no substitute for a building code or a maker's tabl
 - A stretch holds the capacity that you enter, whatever its fall, or 85% of it if it turns a corner.
   The rest spills from where it's full. The typical capacities that are offered are rough.
 - The ground is level. An outlet soaks a path that's within 50 cm of it.
-- Doors and windows go under an eave, so one in a gable end can't be drawn.
+- Only the eaves' heights decide which roof is lower. So water can land on a roof that has risen
+  above its outlet, by a pipe of no length.
+- A pipe that's led across a building isn't flagged, nor is a bare eave under a higher roof.
+- Gutter that's under another roof is bought, since the job sheet lists every eave at its full
+  length.
+- Shortening an eave pushes its doors and windows along.
+- Where a gable is in line with another wall, a new door or window goes in the higher one, or under
+  the eave if they're as high. To reach the other, drag one there from its own face.
+- A door or window under a ridge belongs to just one of the two faces. The view under the plan only
+  shows those that are under an eave.
 - A suggestion moves or adds one downspout. It never changes a gutter's size or a high point. The
   search tries a sample of the places on a long gutter, so it can miss one that helps.
 
