@@ -72,10 +72,15 @@ fn flags_at(tab: BrowserTab, places: [Str]) -> List<Bool> {
   })
 }
 
-test "a click under the ridge puts a door in the gable, which a reload keeps" {
+fn add_door_under_ridge() -> BrowserTab {
   tab = open_plan(gabled_house([], [downspout(13, 100)]))
   tab.click("Door")
   click_at(tab, 1000.0, 300.0)
+  tab
+}
+
+test "a click under the ridge puts a door in the gable, which a reload keeps" {
+  tab = add_door_under_ridge()
   for _ in 0..2 {
     expect openings(tab) == [(1000, 300)]
     expect flags_at(tab, ["0.3", "0.4", "1.6", "1.7"]) == [false, true, true, false]
@@ -84,7 +89,7 @@ test "a click under the ridge puts a door in the gable, which a reload keeps" {
 }
 
 test "it's dragged along the gable as one step to undo, which a refused hip doesn't add to" {
-  tab = open_with_door()
+  tab = add_door_under_ridge()
   drag(tab, (1018.0, 330.0), (1018.0, 480.0))
   expect openings(tab) == [(1000, 450)]
   expect flags_at(tab, ["0.1", "0.2"]) == [true, false]
