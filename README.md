@@ -31,6 +31,40 @@ in the side panel, that also acts on what you pressed, unless the entry does awa
 The browser keeps one plan, which can be saved as a file. New and Open ask before they replace a
 plan of your own, since Undo only lasts until the page is closed. Help lists the keys.
 
+## Wings
+
+For an L, a T or a U, draw one roof and then another against it or into it. They join by themselves,
+as you drag and when a plan is opened. A join changes nothing that you drew, so all is as it was
+once they part.
+
+**When.** A gable or hip roof is a wing of another roof if all of this holds:
+
+- Their eaves are equally high.
+- It touches or crosses one eave of the other, and stands at least 0.5 m out from it. All that's
+  behind that eave lies under the other roof.
+- It's no wider than the other's span, or twice a lean-to's depth.
+- On each side, it's flush with that eave's end, or leaves at least 0.5 m of it free.
+- A gable's ridge is square to that eave. The Gable roof tool draws it so whenever that makes a wing.
+
+A roof may have several wings. If either of two roofs could be the wing, the later one is.
+
+**Shape.** However far in it was drawn, the wing's two sides run on into the other face, and meet it
+in valleys at 45°, whatever the pitches. The rest that's behind the eave is gone, a hip end too.
+
+**Gutter.** There's none on that eave across the wing's width, nor on the wing behind it. The pieces
+that are left share a gutter where they meet. Downspouts, high points and brackets are measured from
+the left end of their own piece, and the pieces of one eave are numbered from the left.
+
+**Water.** Whatever runs into a valley goes to its foot, and onto its own face's eave there, or onto
+the wing's if that face has none left. The line of the wing's ridge divides the two valleys' water.
+
+**What was there.** Doors and windows stay, and count as before. A downspout on a part that's gone,
+or exactly at a piece's end, carries nothing, isn't bought, and is a problem that Suggest a fix puts
+first. A high point there does nothing. You can move or delete either, but can't put one there.
+
+**Otherwise.** Where a gutter still runs under or along another roof of its own height, the roofs
+just overlap. A problem says that they aren't joined, once for the pair, and why.
+
 ## The rules that it keeps
 
 The rules are in site/src/rules/, which has no vars or views. What's proved is proved of calls that
