@@ -49,14 +49,22 @@ pub fn hip_roof() -> List<Face> {
   })
 }
 
+pub type Corners = (RoofKind, (Int, Int), (Int, Int))
+
 // An empty plot with roofs that were each dragged out from one corner to the opposite one.
-pub fn drawn(roofs: [(RoofKind, (Int, Int), (Int, Int))]) -> Plan {
+pub fn drawn(roofs: [Corners]) -> Plan {
   var plan = Plan.empty()
   for (kind, from, to) in roofs {
     _ = add_roof(edit plan, kind, Point { x: from.0, y: from.1 }, Point { x: to.0, y: to.1 })
   }
 
   plan
+}
+
+// A gable roof from (0, 0) to (12, 6), and then these.
+pub fn with_main(roofs: List<Corners>) -> Plan {
+  main: List<Corners> = [(:gable, (0, 0), (1200, 600))]
+  drawn(main + roofs)
 }
 
 // Two gable roofs of one height. The L's wing runs in under the main roof, and the T's butts on it.
