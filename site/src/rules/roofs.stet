@@ -2,6 +2,7 @@
 // nothing.
 import ./fixtures { refitted }
 import ./geometry { Box, Coordinate, Point, Side, snap }
+import ./joins { joins_of }
 import ./plan { Face, Id, Paving, Plan, lowest_unused, max_faces }
 import ./shape { Edge, Extent, Shape, max_extent, min_extent }
 
@@ -35,11 +36,17 @@ fn filling(box: Box, side: Side, ends: Edge = :gable) -> Shape? {
 }
 
 // The faces of a roof that's drawn from one corner to the opposite one, or none if it's too small
-// or too large. Eaves go on the longer sides, and a lean-to's is the one where the drag ended.
-pub fn roof_shapes(kind: RoofKind, from: Point, to: Point) -> List<Shape>? {
+// or too large. Eaves go on the longer sides unless it's turned, and a lean-to's is the one where
+// the drag ended.
+pub fn roof_shapes(
+  kind: RoofKind,
+  from: Point,
+  to: Point,
+  is_turned: Bool = false,
+) -> List<Shape>? {
   box = Box.between(from, to)
-  is_wide = box.width() >= box.height()
-  span = min(box.width(), box.height())
+  is_wide = (box.width() >= box.height()) != is_turned
+  span = if is_wide { box.height() } else { box.width() }
   if kind == :lean_to {
     side: Side = match (is_wide, to.y >= from.y, to.x >= from.x) {
       (true, true, _) => :south
@@ -67,12 +74,24 @@ pub fn roof_shapes(kind: RoofKind, from: Point, to: Point) -> List<Shape>? {
   shapes
 }
 
-// Returns the id of the roof's first face.
+// Returns the id of the roof's first face. A gable's ridge goes the short way if that's what makes
+// it a wing.
 pub fn add_roof(edit plan: Plan, kind: RoofKind, from: Point, to: Point) -> Id? {
-  shapes = try roof_shapes(kind, from, to)
+  (first, position) = (plan.fresh_id(), plan.faces.size)
+  ways = [false, true].filter(is_turned => not is_turned or kind == :gable)
+  plans = ways.map(way => with_roof(plan, kind, try roof_shapes(kind, from, to, is_turned: way)))
+  joined = plans.find_where(made => {
+    made is some(it) and joins_of(it.faces).any(join => join.wing.faces[0] == position)
+  })
+
+  plan = try plans[joined else 0]
+  first
+}
+
+fn with_roof(take plan: Plan, kind: RoofKind, shapes: [Shape]) -> Plan? {
   if plan.faces.size + shapes.size > max_faces { return none }
 
-  (first, group) = (plan.fresh_id(), lowest_unused(plan.faces.map(face => face.group)))
+  group = lowest_unused(plan.faces.map(face => face.group))
   roof = unused_name("Roof", plan.faces.map(face => face.name))
   for shape in shapes {
     name = if shapes.size == 1 { roof } else { "{roof}, {shape.side.name}" }
@@ -86,7 +105,7 @@ pub fn add_roof(edit plan: Plan, kind: RoofKind, from: Point, to: Point) -> Id? 
     })
   }
 
-  first
+  plan
 }
 
 pub fn add_paving(edit plan: Plan, from: Point, to: Point) -> Id? {

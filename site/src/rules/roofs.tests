@@ -1,7 +1,9 @@
 import ./catchment { open_patches }
 import ./gutters { gutters_of }
 import ./patches { patch_area }
-import ./samples { door, downspout, drawn, fitted, hip_roof, in_gable, lean_to, plan_of, window }
+import ./samples {
+  door, downspout, drawn, fitted, hip_roof, in_gable, lean_to, plan_of, window, with_main,
+}
 
 const origin = Point { x: 0, y: 0 }
 
@@ -28,6 +30,25 @@ test "a drawn roof covers its rectangle" (kind: RoofKind, width: u8, height: u8)
   patches = List.filled_by(plan.faces.size, index => open_patches(plan.faces, index).sum()).sum()
   expect patches * patch_area == corner.x * -corner.y
   expect gutters_of(plan).size == if kind == :gable { 2 } else { 1 }
+}
+
+fn sides_drawn(from: (Int, Int), to: (Int, Int)) -> List<Side> {
+  with_main([(:gable, from, to)]).faces[2..].map(face => face.shape.side)
+}
+
+test "a gable's ridge is square to the eave whenever that makes a wing, however short it is" {
+  for out in [50, 90, 200, 400, 900] {
+    expect sides_drawn((100, 600), (500, 600 + out)) == [:east, :west]
+    expect sides_drawn((700, 0), (100, -out)) == [:east, :west]
+  }
+
+  expect sides_drawn((100, 600), (500, 640)).is_empty()
+  for (from, to) in [((0, 600), (1200, 1200)), ((30, 600), (500, 800)), ((100, 610), (500, 800))] {
+    expect sides_drawn(from, to) == [:south, :north]
+  }
+
+  beside_a_hip = drawn([(:hip, (0, 0), (1200, 600)), (:gable, (1200, 100), (1400, 500))])
+  expect beside_a_hip.faces[4..].map(face => face.shape.side) == [:south, :north]
 }
 
 test "a roof that's too small, too large or one too many isn't added" {
