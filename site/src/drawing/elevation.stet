@@ -2,7 +2,7 @@
 // the wall below it is squashed.
 import ../rules/brackets { brackets_on, depth_at }
 import ../rules/fall { Stretch }
-import ../rules/gutters { Eave, Gutter, Piece }
+import ../rules/gutters { Eave, Gutter, Leg }
 import ../rules/plan { Face, Plan }
 import ../rules/storm { GutterFlow, Storm, StretchFlow }
 import ../words
@@ -96,15 +96,15 @@ view Wall(face: Face, eave: Eave, ruler: Ruler) {
 
 view Slope(flow: StretchFlow, tint: Int, ruler: Ruler) {
   stretch = flow.stretch
-  pieces = ruler.gutter.pieces(stretch)
-  longest = pieces.max_by(piece => piece.to - piece.from) else return
+  legs = ruler.gutter.legs(stretch)
+  longest = legs.max_by(leg => leg.to - leg.from) else return
 
   <g
     class="slope tint-{tint}"
     class.faulty={stretch.fault is not none}
     class.overflowing={flow.overflow > 0}
   >
-    <path d={pieces.map(piece => sloping_line(stretch, piece, ruler)).join("")}/>
+    <path d={legs.map(leg => sloping_line(stretch, leg, ruler)).join("")}/>
     if ruler.across(stretch.length()) >= label_width {
       middle = ruler.x(longest.face, (longest.from + longest.to) / 2)
       <text x={middle.clamp(label_width / 2.0, ruler.width - label_width / 2.0)} y="11">
@@ -114,10 +114,10 @@ view Slope(flow: StretchFlow, tint: Int, ruler: Ruler) {
   </g>
 }
 
-fn sloping_line(stretch: Stretch, piece: Piece, ruler: Ruler) -> Text {
-  from = ruler.y(depth_at(stretch, piece.start))
-  to = ruler.y(depth_at(stretch, piece.start + piece.to - piece.from))
-  "M{ruler.x(piece.face, piece.from)},{from}L{ruler.x(piece.face, piece.to)},{to}"
+fn sloping_line(stretch: Stretch, leg: Leg, ruler: Ruler) -> Text {
+  from = ruler.y(depth_at(stretch, leg.start))
+  to = ruler.y(depth_at(stretch, leg.start + leg.to - leg.from))
+  "M{ruler.x(leg.face, leg.from)},{from}L{ruler.x(leg.face, leg.to)},{to}"
 }
 
 fn caption(stretch: Stretch) -> Text {

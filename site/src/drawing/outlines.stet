@@ -1,6 +1,6 @@
 // The geometry behind the plan's picture, as SVG points and paths.
 import ../rules/geometry { Point, grid }
-import ../rules/gutters { Gutter, Piece }
+import ../rules/gutters { Gutter, Leg }
 import ../rules/plan { Face }
 import ../rules/shape { Shape, Wall }
 import ../rules/storm { StepFlow }
@@ -30,16 +30,16 @@ pub fn course(faces: [Face], gutter: Gutter) -> Text {
   "M{points([start] + ends)}" + if gutter.is_loop { "Z" } else { "" }
 }
 
-// The part of a face that drains to one piece of its gutter. A piece at an end of the eave gets the
+// The part of a face that drains to one leg of its gutter. A leg at an end of the eave gets the
 // valley that's beyond it.
-pub fn catchment_of(shape: Shape, piece: Piece) -> List<Point> {
+pub fn catchment_of(shape: Shape, leg: Leg) -> List<Point> {
   var corners = shape.corners()
-  if piece.from > 0 {
-    corners = clipped(corners, shape.point(piece.from), shape.side.along)
+  if leg.from > 0 {
+    corners = clipped(corners, shape.point(leg.from), shape.side.along)
   }
 
-  if piece.to < shape.length {
-    corners = clipped(corners, shape.point(piece.to), shape.side.along.reversed())
+  if leg.to < shape.length {
+    corners = clipped(corners, shape.point(leg.to), shape.side.along.reversed())
   }
 
   corners
@@ -79,10 +79,10 @@ pub fn rain_streaks(shape: Shape) -> Text {
   path
 }
 
-// The water in a piece of gutter, which is `width` across where the gutter is full.
-pub fn stream(shape: Shape, piece: Piece, steps: [StepFlow], capacity: Int, width: F64) -> Text {
+// The water in a leg of gutter, which is `width` across where the gutter is full.
+pub fn stream(shape: Shape, leg: Leg, steps: [StepFlow], capacity: Int, width: F64) -> Text {
   var near = List<Text>(), far = List<Text>()
-  for at in piece.from..piece.to by grid {
+  for at in leg.from..leg.to by grid {
     half = width / 2.0 * (F64(steps[at / grid].passed) / F64(max(capacity, 1))).sqrt()
     for along in [at, at + grid] {
       near.push(beside(shape, along, half).text())
@@ -119,8 +119,8 @@ pub fn middle(shape: Shape) -> Point {
 
 test "a catchment is cut square to the eave, and keeps its hip or its valley" {
   shape = Shape { x: 0, y: 0, side: :south, length: 600, depth: 300, left: :hip, right: :valley }
-  expect points(catchment_of(shape, Piece { face: 0, from: 0, to: 200, start: 0 }))
+  expect points(catchment_of(shape, Leg { face: 0, from: 0, to: 200, start: 0 }))
     == "0,0 200,0 200,-200"
-  expect points(catchment_of(shape, Piece { face: 0, from: 400, to: 600, start: 0 }))
+  expect points(catchment_of(shape, Leg { face: 0, from: 400, to: 600, start: 0 }))
     == "400,0 600,0 900,-300 400,-300"
 }

@@ -4,7 +4,7 @@
 import ../rules/catchment { stacking_order }
 import ../rules/fall { Stretch }
 import ../rules/geometry { Box, Point, grid }
-import ../rules/gutters { Piece }
+import ../rules/gutters { Leg }
 import ../rules/plan { Face, Paving, Plan }
 import ../rules/problems { splash_radius }
 import ../rules/storm { Storm, StretchFlow }
@@ -27,11 +27,11 @@ pub fn hue_of(storm: Storm, stretch: Stretch) -> Int {
   hue(flow.spout.downspout.number)
 }
 
-// Every piece of gutter on one face's eave, with the stretch that it's part of.
-pub fn pieces_on(storm: Storm, face: Size) -> List<(Piece, StretchFlow)> {
+// Every leg of gutter on one face's eave, with the stretch that it's part of.
+pub fn legs_on(storm: Storm, face: Size) -> List<(Leg, StretchFlow)> {
   flow = storm.gutter_of(face) else return []
   flow.stretches.flat_map(it => {
-    flow.gutter.pieces(it.stretch).filter(piece => piece.face == face).map(piece => (piece, it))
+    flow.gutter.legs(it.stretch).filter(leg => leg.face == face).map(leg => (leg, it))
   })
 }
 
@@ -115,10 +115,10 @@ view Roof(face: Face, index: Size, storm: Storm, pixel: F64) {
 
   <g class="roof faces-{face.shape.side.name}">
     <polygon class="catchment tint-0" points={outline}/>
-    for i, (piece, flow) in pieces_on(storm, index) key i {
+    for i, (leg, flow) in legs_on(storm, index) key i {
       <polygon
         class="catchment tint-{hue_of(storm, flow.stretch)}"
-        points={points(catchment_of(face.shape, piece))}
+        points={points(catchment_of(face.shape, leg))}
       />
     }
     <polygon class="tiles" points={outline}/>
@@ -137,12 +137,12 @@ view Eave(face: Face, index: Size, storm: Storm, pixel: F64) {
   } else {
     <path class="spill drip" d={spills(shape, steps, 20.0, pixel)}/>
   }
-  for i, (piece, flow) in pieces_on(storm, index) key i {
-    (from, to) = (shape.point(piece.from), shape.point(piece.to))
+  for i, (leg, flow) in legs_on(storm, index) key i {
+    (from, to) = (shape.point(leg.from), shape.point(leg.to))
     <g class="piece" class.overflowing={flow.overflow > 0}>
       <polygon
         class="stream"
-        points={stream(shape, piece, steps, flow.capacity, gutter_pixels * pixel)}
+        points={stream(shape, leg, steps, flow.capacity, gutter_pixels * pixel)}
       />
       if flow.stretch.fault is not none { <path class="fault" d={line(from, to)}/> }
       if flow.stretch.outlet() is not none {

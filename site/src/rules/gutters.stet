@@ -59,7 +59,7 @@ spec fn are_all_of(stretches: [Stretch], length: Int) -> Bool {
 
 // The part of a stretch that's on one eave, measured along that eave. `start` is the place on the
 // gutter where it begins.
-pub data Piece { face: Size, from: Int, to: Int, start: Int }
+pub data Leg { face: Size, from: Int, to: Int, start: Int }
 
 // Each eave with a gutter is in exactly one of these, and no other eave is in any.
 pub spec fn has_each_eave_once(gutters: [Gutter], faces: [Face]) -> Bool {
@@ -415,16 +415,16 @@ pub fn Gutter.strip(self, place: Size) -> Strip {
   Strip { face: eave.face, index: at / grid }
 }
 
-pub fn Gutter.pieces(self, stretch: Stretch) -> List<Piece> {
-  var pieces = List<Piece>(), start = stretch.start.at
+pub fn Gutter.legs(self, stretch: Stretch) -> List<Leg> {
+  var legs = List<Leg>(), start = stretch.start.at
   while start < stretch.end.at {
     (eave, from) = @locate(start)
     to = min(eave.length, from + stretch.end.at - start)
-    pieces.push(Piece { face: eave.face, from, to, start })
+    legs.push(Leg { face: eave.face, from, to, start })
     start += to - from
   }
 
-  pieces
+  legs
 }
 
 pub fn Gutter.turns_in(self, stretch: Stretch) -> Bool {

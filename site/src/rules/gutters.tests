@@ -105,7 +105,7 @@ test "a loop with one downspout is divided on the far side" {
   faces[0] = fitted(faces[0], [downspout(9, 200)])
   gutter = gutters_of(plan_of(faces))[0]
   expect places(gutter) == [(1800, 3400), (3400, 5000)]
-  expect gutter.pieces(gutter.stretches[0]).map(piece => (piece.face, piece.from, piece.to))
+  expect gutter.legs(gutter.stretches[0]).map(leg => (leg.face, leg.from, leg.to))
     == [(2, 200, 1000), (3, 0, 600), (0, 0, 200)]
 }
 
@@ -120,8 +120,8 @@ test "a loop is divided at its high point" {
 fn expect_covered_once(plan: Plan) {
   var covered = plan.faces.map(face => List.filled(face.shape.length / grid, 0))
   for gutter in gutters_of(plan) {
-    for piece in gutter.stretches.flat_map(stretch => gutter.pieces(stretch)) {
-      for at in piece.from..piece.to by grid { covered[piece.face][at / grid] += 1 }
+    for leg in gutter.stretches.flat_map(stretch => gutter.legs(stretch)) {
+      for at in leg.from..leg.to by grid { covered[leg.face][at / grid] += 1 }
     }
   }
 
