@@ -30,7 +30,7 @@ task search {
 
   plan = copy document.saved
   var offers = List<Advice>()
-  for index, search in searches(plan, storm_over(plan)) {
+  for index, search in searches(storm_over(plan)) {
     if index >= enough_searches and offers.size >= letters.size { break }
 
     // The page gets a turn between searches, so it goes on drawing and answering.
@@ -45,7 +45,7 @@ task search {
 
 pub fn accept(index: Size) {
   offer = copy (@advice?.get(index) else return)
-  document.commit(offer.suggestion.plan)
+  document.commit(offer.suggestion.house.plan)
   editor.select(offer.suggestion.id)
   if offer.left.is_empty() { close() }
 }

@@ -21,7 +21,7 @@ var draft: Plan? = none
 pub live saved = @store.value
 pub live plan = @draft else @saved
 pub live storm = storm_over(@plan)
-pub live problems = problems_of(@plan, @storm)
+pub live problems = problems_of(@storm)
 pub live is_unreadable = @store.is_unreadable
 pub live can_undo = @history.can_undo()
 pub live can_redo = @history.can_redo()

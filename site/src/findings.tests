@@ -115,7 +115,12 @@ test "a downspout is inside a wing that's as high or higher, and empties onto a 
 }
 
 test "moving a roof over a downspout puts it indoors" {
-  tab = open_plan(fitted_l(640))
+  var plan = fitted_l(640)
+  for index in 2..4 {
+    plan.faces[index] = Face { ..plan.faces[index], group: 2, height: 530 }
+  }
+
+  tab = open_plan(plan)
   expect tab.is_visible("No problems at 75 mm/h")
   tab.press_in("Roof 2, west", "enter")
   drag(tab, (850.0, 750.0), (250.0, 750.0))

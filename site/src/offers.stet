@@ -84,7 +84,7 @@ fn outlook(before: [Problem], offer: Advice) -> Text {
     "Cuts the overflow to {words.flow(still)}. "
   }
 
-  left = offer.left.map(problem => headline(offer.suggestion.plan, problem))
+  left = offer.left.map(problem => headline(offer.suggestion.house.plan, problem))
   match left.size {
     0 => "{gain}Leaves no problems."
     1 | 2 => "{gain}Left to mend: {left.join("; ")}."

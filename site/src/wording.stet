@@ -53,7 +53,7 @@ pub fn explanation(plan: Plan, problem: Problem) -> Text {
 
 pub fn suggested_place(suggestion: Suggestion) -> Text {
   // These words give the place where taking the suggestion puts a downspout.
-  claim any face in suggestion.plan.faces {
+  claim any face in suggestion.house.plan.faces {
     any fixture in face.fixtures {
       fixture.id == suggestion.id
         and fixture.part is :downspout(_)

@@ -101,7 +101,7 @@ pub view FaceFields(face: Face) {
     />
   </div>
   <p class="whole-row muted">
-    "{words.area(open_patches(plan.faces, index))} is open to the rain."
+    "{words.area(open_patches(document.storm.house.surfaces, index))} is open to the rain."
     if siblings > 0 {
       " It shares its height and pitch with {siblings.with_noun("other face", "other faces")}."
     }

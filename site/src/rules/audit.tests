@@ -7,7 +7,7 @@ type Slip = rainfall | pipe | spout_load | spout_overflow | passed | spilled | l
 test "a storm with one thing wrong doesn't add up" (slip: Slip) {
   var plan = Example.wet_corner.plan()
   var storm = storm_over(plan)
-  roofs = survey(plan.faces)
+  roofs = survey(storm.house.surfaces)
   expect adds_up(storm, plan, roofs)
 
   match slip {

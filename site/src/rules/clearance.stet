@@ -1,11 +1,12 @@
 // Whether a downspout would pass in front of a door or a window.
 //
 // This goes by where things are, and not by which face they belong to. So a pipe from an upper roof
-// also has to miss the door under the porch roof that's in line with it.
+// also has to miss the door under the porch roof that's in line with it. A join moves no opening.
 import ./catchment { drip_point, strip_below }
 import ./geometry { Point }
+import ./house { House, is_over }
 import ./plan { Downspout, Face, Fixture, Opening, OpeningKind }
-import ./shape { is_under, spot }
+import ./shape { spot }
 
 // The room that a pipe leaves on each side of an opening.
 const side_margin = 20
@@ -42,30 +43,29 @@ spec fn crosses(own: Face, at: Int, face: Face, fixture: Fixture, opening: Openi
 }
 
 // The downspout empties onto a lower face whose eave is at least this high, so it ends there.
-spec fn ends_above(top: Int, own: Face, at: Int, downspout: Downspout, faces: [Face]) -> Bool {
+spec fn ends_above(top: Int, own: Face, at: Int, downspout: Downspout, house: House) -> Bool {
   (x, y) = spot(own.shape, at + downspout.lead.along + 5, -downspout.lead.out - 5)
-  not downspout.is_drained and any lower in faces {
-    top <= lower.height < own.height and is_under(x, y, lower.shape)
-  }
+  not downspout.is_drained
+    and any lower in house.surfaces { top <= lower.height < own.height and is_over(lower, x, y) }
 }
 
-pub spec fn misses_every_opening(own: Face, at: Int, downspout: Downspout, faces: [Face]) -> Bool {
-  every face in faces {
+pub spec fn misses_every_opening(own: Face, at: Int, downspout: Downspout, house: House) -> Bool {
+  every face in house.plan.faces {
     every fixture in face.fixtures {
       if fixture.part is :opening(opening) {
         not crosses(own, at, face, fixture, opening)
-          or ends_above(opening.sill + opening.height, own, at, downspout, faces)
+          or ends_above(opening.sill + opening.height, own, at, downspout, house)
       }
     }
   }
 }
 
 // The first door or window that a downspout would pass on its way down from this place on an eave.
-pub fn opening_behind(own: Face, at: Int, downspout: Downspout, faces: [Face]) -> Fixture? {
-  claim (result is none) == misses_every_opening(own, at, downspout, faces)
+pub fn opening_behind(own: Face, at: Int, downspout: Downspout, house: House) -> Fixture? {
+  claim (result is none) == misses_every_opening(own, at, downspout, house)
 
-  (pipe, roof_height) = (own.shape.point(at), ending_height(own, at, downspout, faces))
-  for face in faces {
+  (pipe, roof_height) = (own.shape.point(at), ending_height(own, at, downspout, house))
+  for face in house.plan.faces {
     for fixture in face.fixtures {
       :opening(opening) = fixture.part else continue
       is_covered = roof_height is some(eave) and opening.sill + opening.height <= eave
@@ -82,14 +82,14 @@ pub fn opening_behind(own: Face, at: Int, downspout: Downspout, faces: [Face]) -
 
 // The height of the eave of the face that a downspout empties onto, or none if it goes all the way
 // down.
-fn ending_height(own: Face, at: Int, downspout: Downspout, faces: [Face]) -> Int? {
+fn ending_height(own: Face, at: Int, downspout: Downspout, house: House) -> Int? {
   claim every top: Int {
-    ends_above(top, own, at, downspout, faces) == (result is some(eave) and top <= eave)
+    ends_above(top, own, at, downspout, house) == (result is some(eave) and top <= eave)
   }
 
   if downspout.is_drained { return none }
   mouth = drip_point(own.shape, at + downspout.lead.along, out: downspout.lead.out)
-  faces[(try strip_below(faces, mouth, own.height)).face].height
+  house.surfaces[(try strip_below(house.surfaces, mouth, own.height)).face].height
 }
 
 fn is_in_front(pipe: Point, face: Face, fixture: Fixture, opening: Opening) -> Bool {

@@ -1,18 +1,20 @@
 import ../wording { headline }
 import ./plan { Downspout, Lead, Plan, Settings }
 import ./problems { problems_of }
-import ./samples { door, downspout, drained, fitted, gabled_house, in_gable, lean_to, window }
+import ./samples {
+  door, downspout, drained, fitted, gabled_house, in_gable, lean_to, plan_of, window,
+}
 import ./shape { Wall }
 import ./storm { storm_over }
 import ./suggestions { best_advice, searches }
 
 fn headlines(plan: Plan) -> List<Text> {
-  problems_of(plan, storm_over(plan)).map(problem => headline(plan, problem))
+  problems_of(storm_over(plan)).map(problem => headline(plan, problem))
 }
 
 // How far from the left the suggestions for one face are.
 fn suggested_on(plan: Plan, name: Str) -> List<Int> {
-  offers = searches(plan, storm_over(plan)).filter_map(search => best_advice(plan, search))
+  offers = searches(storm_over(plan)).filter_map(search => best_advice(plan, search))
   offers.filter(it => it.suggestion.face().name == name).map(it => it.suggestion.seat.at)
 }
 
@@ -106,7 +108,7 @@ test "the distances from a gable are the same as from an eave" {
     (0, -70, false),
   ] {
     shed = lean_to(2, x + out * outward - 10, aside - 200, 100, 100, 240)
-    passed = opening_behind(shed, 10, Downspout { number: 1 }, [house, shed])
+    passed = opening_behind(shed, 10, Downspout { number: 1 }, House(plan_of([house, shed])))
     expect (passed is not none) == is_in_front
   }
 }

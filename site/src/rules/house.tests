@@ -1,5 +1,4 @@
 import ./examples { Example }
-import ./roofs { RoofKind }
 import ./samples { Corners, drawn, with_main }
 
 fn pieces(house: House, face: Size) -> List<(Int, Int)> {

@@ -1,19 +1,25 @@
 // Whether a spot is indoors for a downspout. The plan has no walls, so it goes by the roofs.
 import ./catchment { drip_point, top_face }
+import ./house { Surface, is_over }
 import ./plan { Downspout, Face }
-import ./shape { is_under }
 
 // What "indoors" means, in the plan's own coordinates and without the code's help. Water that's let
 // go `along` an eave and `out` from it falls in the middle of the next grid square. That's beyond
 // the eave, so a face that's over it is always another one. A drained pipe goes to the ground,
 // so it's inside a lower face too.
-pub spec fn is_indoors(own: Face, along: Int, out: Int, faces: [Face], is_drained: Bool) -> Bool {
-  any other in faces {
-    (is_drained or other.height >= own.height) and is_over(other, own, along, out)
+pub spec fn is_indoors(
+  own: Face,
+  along: Int,
+  out: Int,
+  surfaces: [Surface],
+  is_drained: Bool,
+) -> Bool {
+  any other in surfaces {
+    (is_drained or other.height >= own.height) and is_over_drip(other, own, along, out)
   }
 }
 
-spec fn is_over(other: Face, own: Face, along: Int, out: Int) -> Bool {
+spec fn is_over_drip(other: Surface, own: Face, along: Int, out: Int) -> Bool {
   (x, y) = match own.shape.side {
     :north => (own.shape.x - along - 5, own.shape.y - out - 5)
     :south => (own.shape.x + along + 5, own.shape.y + out + 5)
@@ -21,21 +27,23 @@ spec fn is_over(other: Face, own: Face, along: Int, out: Int) -> Bool {
     :west => (own.shape.x - out - 5, own.shape.y + along + 5)
   }
 
-  is_under(x, y, other.shape)
+  is_over(other, x, y)
 }
 
 // The face at position `roof` is over that spot, and no face there is higher.
-pub spec fn is_roof_over(roof: Int, own: Face, along: Int, out: Int, faces: [Face]) -> Bool {
-  0 <= roof < faces.size and is_over(faces[roof], own, along, out) and every other in faces {
-    other.height <= faces[roof].height or not is_over(other, own, along, out)
-  }
+pub spec fn is_roof_over(roof: Int, own: Face, along: Int, out: Int, surfaces: [Surface]) -> Bool {
+  0 <= roof < surfaces.size
+    and is_over_drip(surfaces[roof], own, along, out)
+    and every other in surfaces {
+      other.height <= surfaces[roof].height or not is_over_drip(other, own, along, out)
+    }
 }
 
 // Whether a downspout comes down or empties indoors.
-pub spec fn goes_indoors(own: Face, at: Int, downspout: Downspout, faces: [Face]) -> Bool {
+pub spec fn goes_indoors(own: Face, at: Int, downspout: Downspout, surfaces: [Surface]) -> Bool {
   lead = downspout.lead
-  is_indoors(own, at, 0, faces, downspout.is_drained)
-    or not downspout.is_drained and is_indoors(own, at + lead.along, lead.out, faces, false)
+  is_indoors(own, at, 0, surfaces, downspout.is_drained)
+    or not downspout.is_drained and is_indoors(own, at + lead.along, lead.out, surfaces, false)
 }
 
 // The position of the face that's on top where such water falls, or none if that's outdoors.
@@ -43,12 +51,12 @@ pub fn roof_over(
   own: Face,
   along: Int,
   out: Int,
-  faces: [Face],
+  surfaces: [Surface],
   is_drained: Bool = false,
 ) -> Size? {
-  claim (result is not none) == is_indoors(own, along, out, faces, is_drained)
-  claim if result is some(roof) { is_roof_over(roof, own, along, out, faces) }
+  claim (result is not none) == is_indoors(own, along, out, surfaces, is_drained)
+  claim if result is some(roof) { is_roof_over(roof, own, along, out, surfaces) }
 
   spot = drip_point(own.shape, along, out: out)
-  top_face(faces, spot, other => is_drained or other.height >= own.height)
+  top_face(surfaces, spot, other => is_drained or other.height >= own.height)
 }

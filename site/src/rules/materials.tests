@@ -1,5 +1,6 @@
 import ./examples { Example }
 import ./gutters { gutters_of }
+import ./house { House }
 import ./plan { Downspout, Lead, StockLength }
 import ./samples { downspout, fitted, lean_to, plan_of }
 import ./wiring { spouts_of }
@@ -36,7 +37,7 @@ test "a pipe stops at the roof below, and a lead adds its own length" {
   plan = plan_of([upper, lower])
 
   // The lower roof has risen by 195 cm under the upper pipe, which leaves 205 cm.
-  expect pipe_parts(plan, spouts_of(plan.faces)) == PipeParts {
+  expect pipe_parts(plan, spouts_of(House(plan))) == PipeParts {
     cuts: Cuts { length: 205 + 300 + 50, lengths: 3, joints: 1 },
     bends: 5,
     clips: 6,

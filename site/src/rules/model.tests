@@ -1,7 +1,9 @@
 // A slow, plain model of where rain falls and where it goes. It's written from README.md, and calls
-// none of the rules' code, so keep it that way.
+// none of the rules' code, so keep it that way. It's told which roofs are wings on which eaves, and
+// which faces are raised over a third roof, and works out their shapes itself.
 import ./gutters { Gutter }
-import ./plan { Face, Fixture, Id, Plan }
+import ./house { House }
+import ./plan { Face, Fixture, Id }
 
 type Spot = (Int, Int)
 
@@ -46,23 +48,111 @@ fn is_in(corners: [Spot], spot: Spot) -> Bool {
   true
 }
 
-pub type Roofs { faces: List<Face>, polygons: List<List<Spot>> }
+// How far a spot is along a face's eave, and up its slope.
+fn place_on(face: Face, spot: Spot) -> Spot {
+  ((right, uphill), (x, y)) = (axes(face), (spot.0 - face.shape.x, spot.1 - face.shape.y))
+  (x * right.0 + y * right.1, x * uphill.0 + y * uphill.1)
+}
 
-pub fn Roofs.new(faces: [Face]) -> Roofs { Roofs { faces, polygons: faces.map(polygon) } }
+// A wing's faces, and where it is on the eave of its `host`, which is a face of the roof `over`.
+data Wing { faces: List<Size>, over: List<Size>, host: Size, from: Int, to: Int, out: Int }
+
+pub type Roofs {
+  faces: List<Face>,
+  polygons: List<List<Spot>>,
+  wings: List<Wing>,
+  raised: List<Bool>,
+}
+
+pub fn Roofs.new(house: House) -> Roofs {
+  faces = house.plan.faces
+  wings = house.joins.map(join => {
+    places =
+      join.wing.faces.flat_map(it => polygon(faces[it])).map(it => place_on(faces[join.face], it))
+    (alongs, ups) = (places.map(it => it.0).sorted(), places.map(it => it.1).sorted())
+    Wing {
+      faces: join.wing.faces,
+      over: join.host.faces,
+      host: join.face,
+      from: alongs[0],
+      to: alongs[alongs.size - 1],
+      out: -ups[0],
+    }
+  })
+
+  Roofs {
+    faces,
+    polygons: faces.map(polygon),
+    wings,
+    raised: house.surfaces.map(it => it.is_raised),
+  }
+}
+
+type Role = left | right | front | back
+
+fn Roofs.role(self, wing: Wing, index: Size) -> Role {
+  ((right, uphill), own) = (axes(@faces[wing.host]), axes(@faces[index]).1)
+  if own == right {
+    :left
+  } else if own == uphill {
+    :front
+  } else if own == (-right.0, -right.1) {
+    :right
+  } else {
+    :back
+  }
+}
+
+fn Roofs.side_depth(self, wing: Wing, index: Size) -> Int {
+  if wing.faces.size == 4 {
+    (wing.to - wing.from).ceil_div(20) * 10
+  } else {
+    @faces[index].shape.depth
+  }
+}
+
+// A wing's sides go on as far as the valleys, and nothing else that's behind the eave is left.
+fn Roofs.is_on_wing(self, wing: Wing, index: Size, spot: Spot) -> Bool {
+  (along, up) = place_on(@faces[wing.host], spot)
+  (from_left, from_right, from_front) = (along - wing.from, wing.to - along, up + wing.out)
+  inward = match @role(wing, index) {
+    :back => return false
+    :front => return 0 <= from_front <= min(from_left, from_right)
+    :left => from_left
+    :right => from_right
+  }
+
+  0 <= inward <= @side_depth(wing, index)
+    and up <= inward
+    and from_front >= if wing.faces.size == 4 { inward } else { 0 }
+}
+
+fn Roofs.is_on(self, index: Size, spot: Spot) -> Bool {
+  if @wings.first_where(it => it.faces.has(index)) is some(wing) {
+    return @is_on_wing(wing, index, spot)
+  }
+
+  is_in(@polygons[index], spot)
+    and not @wings.any(
+      wing => wing.over.has(index) and wing.faces.any(it => @is_on_wing(wing, it, spot))
+    )
+}
 
 // The face and the 10 cm of its eave that get what falls on a spot from this height.
 fn Roofs.hit(self, spot: Spot, height: Int) -> (Size, Size)? {
   var top: Size? = none
   for index, face in @faces {
-    if face.height >= height or not is_in(@polygons[index], spot) { continue }
-    if top is some(other) and @faces[other].height > face.height { continue }
+    if face.height >= height or not @is_on(index, spot) { continue }
+    if top is some(other)
+        and (@faces[other].height, @raised[other]) > (face.height, @raised[index]) {
+      continue
+    }
+
     top = index
   }
 
   face = @faces[try top]
-  right = axes(face).0
-  along = (spot.0 - face.shape.x) * right.0 + (spot.1 - face.shape.y) * right.1
-  (try top, along.clamp(0, face.shape.length - 1) / 10)
+  (try top, place_on(face, spot).0.clamp(0, face.shape.length - 1) / 10)
 }
 
 // Drops rain on each quarter of each grid square, and returns the square centimeters that drain to
@@ -99,8 +189,8 @@ const units_of_capacity = 14_400
 data Flood { roofs: Roofs, arriving: List<List<Int>>, water: Water }
 
 // Follows the water from the highest eave down. It takes the gutters' stretches as they're given.
-pub fn water_on(plan: Plan, gutters: [Gutter]) -> Water {
-  roofs = Roofs(plan.faces)
+pub fn water_on(house: House, gutters: [Gutter]) -> Water {
+  (plan, roofs) = (house.plan, Roofs(house))
   arriving = roofs.areas().map(areas => areas.map(area => area / 25 * plan.settings.rainfall))
   steps = arriving.map(amounts => amounts.map(_ => (0, 0)))
   var flood = Flood { roofs, arriving, water: Water { steps } }

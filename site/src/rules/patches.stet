@@ -2,9 +2,9 @@
 //
 // Area is counted in patches, which are the four triangles that a grid square's diagonals cut it
 // into. No roof's edge ever cuts a patch, so one spot in each tells which face catches its rain.
-// The squares are in columns along a face's eave, and in rows up its slope.
+// The squares are in columns along the eave of a face's outline, and in rows up its slope.
 import ./geometry { Point, grid }
-import ./plan { Face }
+import ./house { Surface, is_over }
 import ./shape { Shape, is_under, spot }
 
 part proofs/patches
@@ -13,33 +13,33 @@ part proofs/patches
 pub const patch_area = grid * grid / 4
 
 // Whether the rain on a spot meets this face first, in the plan's own coordinates and without the
-// code's help. The higher eave is on top, or else the face that was drawn later.
-pub spec fn catches(faces: [Face], index: Int, x: Int, y: Int) -> Bool {
-  0 <= index < faces.size
-    and is_under(x, y, faces[index].shape)
-    and every position, other in faces {
-      (other.height, position) <= (faces[index].height, index) or not is_under(x, y, other.shape)
+// code's help. The higher level is on top, or else the face that was drawn later.
+pub spec fn catches(surfaces: [Surface], index: Int, x: Int, y: Int) -> Bool {
+  0 <= index < surfaces.size
+    and is_over(surfaces[index], x, y)
+    and every position, other in surfaces {
+      (other.level(), position) <= (surfaces[index].level(), index) or not is_over(other, x, y)
     }
 }
 
-spec fn catches_at(faces: [Face], index: Int, along: Int, up: Int) -> Bool {
-  if not (0 <= index < faces.size) { return false }
-  (x, y) = spot(faces[index].shape, along, up)
-  catches(faces, index, x, y)
+spec fn catches_at(surfaces: [Surface], index: Int, along: Int, up: Int) -> Bool {
+  if not (0 <= index < surfaces.size) { return false }
+  (x, y) = spot(surfaces[index].outline, along, up)
+  catches(surfaces, index, x, y)
 }
 
-spec fn caught_rows(faces: [Face], index: Int, along: Int, up: Int) -> Int {
-  if not (0 <= index < faces.size) { return 0 }
-  range_list(0, faces[index].shape.depth / 10)
-    .count(row => catches_at(faces, index, along, row * 10 + up))
+spec fn caught_rows(surfaces: [Surface], index: Int, along: Int, up: Int) -> Int {
+  if not (0 <= index < surfaces.size) { return 0 }
+  range_list(0, surfaces[index].outline.depth / 10)
+    .count(row => catches_at(surfaces, index, along, row * 10 + up))
 }
 
 // The slow way to count a column's open patches, by looking at every one.
-pub spec fn caught_in(faces: [Face], index: Int, column: Int) -> Int {
-  caught_rows(faces, index, column * 10 + 5, 2)
-    + caught_rows(faces, index, column * 10 + 8, 5)
-    + caught_rows(faces, index, column * 10 + 5, 8)
-    + caught_rows(faces, index, column * 10 + 2, 5)
+pub spec fn caught_in(surfaces: [Surface], index: Int, column: Int) -> Int {
+  caught_rows(surfaces, index, column * 10 + 5, 2)
+    + caught_rows(surfaces, index, column * 10 + 8, 5)
+    + caught_rows(surfaces, index, column * 10 + 5, 8)
+    + caught_rows(surfaces, index, column * 10 + 2, 5)
 }
 
 // The columns that a face could reach, with a valley at each end.
@@ -48,9 +48,9 @@ pub spec fn columns_of(shape: Shape) -> List<Int> {
 }
 
 // How many patches a face catches the rain on.
-pub spec fn caught_by(faces: [Face], index: Int) -> Int {
-  if not (0 <= index < faces.size) { return 0 }
-  columns_of(faces[index].shape).sum(column => caught_in(faces, index, column))
+pub spec fn caught_by(surfaces: [Surface], index: Int) -> Int {
+  if not (0 <= index < surfaces.size) { return 0 }
+  columns_of(surfaces[index].outline).sum(column => caught_in(surfaces, index, column))
 }
 
 // No two places on a plan are further apart than this. Sums that have a range are quicker in a
@@ -93,45 +93,47 @@ data Rows { from: Near, to: Near }
 data Sky { own: Outline, covers: List<Outline>, rows: Rows }
 
 // The sky is open at just the spots where the face catches the rain.
-spec fn Sky.is_over(self, faces: [Face], index: Int) -> Bool {
-  0 <= index < faces.size
+spec fn Sky.is_over(self, surfaces: [Surface], index: Int) -> Bool {
+  0 <= index < surfaces.size
     and @rows.from == 0
-    and @rows.to == faces[index].shape.depth / 10
+    and @rows.to == surfaces[index].outline.depth / 10
     and every along: Int {
       every up: Int {
-        is_open(@own, @covers, along, up) == catches_at(faces, index, along, up)
+        is_open(@own, @covers, along, up) == catches_at(surfaces, index, along, up)
       }
     }
 }
 
-fn sky_over(faces: [Face], index: Size) -> Sky {
-  claim result.is_over(faces, index)
+fn sky_over(surfaces: [Surface], index: Size) -> Sky {
+  claim result.is_over(surfaces, index)
 
-  (own, bounds) = (faces[index], faces[index].shape.bounds())
+  (own, bounds) = (surfaces[index], surfaces[index].outline.bounds())
   var covers = List<Outline>()
-  for position, face in faces {
+  for position, surface in surfaces {
     invariant every along: Int {
       every up: Int {
-        (x, y) = spot(own.shape, along, up)
-        if is_under(x, y, own.shape) {
+        (x, y) = spot(own.outline, along, up)
+        if is_under(x, y, own.outline) {
           (any cover in covers { is_inside(cover, along, up) }) == any earlier in 0..position {
-            (faces[earlier].height, earlier) > (own.height, index)
-              and is_under(x, y, faces[earlier].shape)
+            (surfaces[earlier].level(), earlier) > (own.level(), index)
+              and is_over(surfaces[earlier], x, y)
           }
         }
       }
     }
 
-    is_above = face.height > own.height or face.height == own.height and position > index
-    if is_above and face.shape.bounds().meets(bounds) {
-      covers.push(outline_from(own.shape, face.shape))
+    is_above = surface.level() > own.level() or surface.level() == own.level() and position > index
+    if is_above and not surface.is_gone and surface.outline.bounds().meets(bounds) {
+      covers.push(outline_from(own.outline, surface.outline))
     }
   }
 
+  // A face that's gone has nothing open.
+  if own.is_gone { covers.push(outline_from(own.outline, own.outline)) }
   Sky {
-    own: outline_from(own.shape, own.shape),
+    own: outline_from(own.outline, own.outline),
     covers,
-    rows: Rows { from: 0, to: own.shape.depth / grid },
+    rows: Rows { from: 0, to: own.outline.depth / grid },
   }
 }
 
@@ -154,14 +156,14 @@ fn outline_from(viewer: Shape, shape: Shape) -> Outline {
 }
 
 // How many patches are open in each of these columns.
-pub fn open_in_columns(faces: [Face], index: Size, first: Int, end: Int) -> List<Size> {
+pub fn open_in_columns(surfaces: [Surface], index: Size, first: Int, end: Int) -> List<Size> {
   claim result.size == max(0, end - first)
-  claim every i, count in result { count == caught_in(faces, index, first + i) }
+  claim every i, count in result { count == caught_in(surfaces, index, first + i) }
 
-  sky = sky_over(faces, index)
+  sky = sky_over(surfaces, index)
   var counts = List<Size>()
   for column in first..end {
-    proof counts_the_same(sky, faces, index, column)
+    proof counts_the_same(sky, surfaces, index, column)
     counts.push(sky.open_in(column))
   }
 

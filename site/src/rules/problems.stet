@@ -4,8 +4,9 @@ import ./clearance { opening_behind }
 import ./fall { slopes }
 import ./geometry { Point, grid }
 import ./gutters { Gutter }
+import ./house { House }
 import ./indoors { goes_indoors, is_indoors, is_roof_over, roof_over }
-import ./plan { Face, Fixture, Id, Paving, Plan }
+import ./plan { Fixture, Id, Paving, Plan }
 import ./storm { GutterFlow, SpoutFlow, Storm, StretchFlow, storm_over }
 import ./wiring { Spout, is_on_plan, is_spout_of, spouts_of }
 
@@ -28,18 +29,18 @@ pub type Trouble =
 pub data Problem { trouble: Trouble, face: Size, point: Point }
 
 // The problem says that this very downspout is indoors, in the right way and under the right roof.
-spec fn names_indoors(problem: Problem, spout: Spout, faces: [Face]) -> Bool {
-  if spout.face >= faces.size { return false }
-  (own, lead) = (faces[spout.face], spout.downspout.lead)
-  comes_down = is_indoors(own, spout.at, 0, faces, spout.downspout.is_drained)
+spec fn names_indoors(problem: Problem, spout: Spout, house: House) -> Bool {
+  own = house.plan.faces.get(spout.face) else return false
+  (surfaces, lead) = (house.surfaces, spout.downspout.lead)
+  comes_down = is_indoors(own, spout.at, 0, surfaces, spout.downspout.is_drained)
   problem.face == spout.face and match problem.trouble {
     :comes_down_inside(named, roof) =>
-      named == spout and comes_down and is_roof_over(roof, own, spout.at, 0, faces)
+      named == spout and comes_down and is_roof_over(roof, own, spout.at, 0, surfaces)
     :empties_inside(named, roof) => named == spout
       and not comes_down
       and not spout.downspout.is_drained
-      and is_indoors(own, spout.at + lead.along, lead.out, faces, false)
-      and is_roof_over(roof, own, spout.at + lead.along, lead.out, faces)
+      and is_indoors(own, spout.at + lead.along, lead.out, surfaces, false)
+      and is_roof_over(roof, own, spout.at + lead.along, lead.out, surfaces)
     else => false
   }
 }
@@ -71,7 +72,7 @@ spec fn is_false_alarm(problem: Problem) -> Bool {
 // that slopes to a downspout or is listed as a problem.
 pub proof fn every_stretch_slopes_or_is_listed(plan: Plan, face: Size) {
   require face < plan.faces.size and plan.faces[face].has_gutter
-  claim if storm_over(plan) returns storm and problems_of(plan, storm) returns problems {
+  claim if storm_over(plan) returns storm and problems_of(storm) returns problems {
     any shown in storm.gutters {
       shown.gutter.is_on(face) and every flow in shown.stretches {
         flow.stretch.length() == 0
@@ -83,7 +84,7 @@ pub proof fn every_stretch_slopes_or_is_listed(plan: Plan, face: Size) {
   }
 }
 
-pub fn problems_of(plan: Plan, storm: Storm) -> List<Problem> {
+pub fn problems_of(storm: Storm) -> List<Problem> {
   claim every shown in storm.gutters {
     every flow in shown.stretches { lists_faults_of(result, flow, shown.gutter) }
   }
@@ -95,11 +96,11 @@ pub fn problems_of(plan: Plan, storm: Storm) -> List<Problem> {
   claim every problem in result { not is_false_alarm(problem) }
 
   // Each downspout that comes down or empties indoors is listed.
-  claim every index, face in plan.faces {
+  claim every index, face in storm.house.plan.faces {
     every fixture in face.fixtures {
       if face.has_gutter
           and fixture.part is :downspout(downspout)
-          and goes_indoors(face, fixture.at, downspout, plan.faces) {
+          and goes_indoors(face, fixture.at, downspout, storm.house.surfaces) {
         any problem in result {
           problem.trouble is :comes_down_inside(spout, _) | :empties_inside(spout, _)
             and is_spout_of(spout, index, fixture)
@@ -111,15 +112,16 @@ pub fn problems_of(plan: Plan, storm: Storm) -> List<Problem> {
   // And what's said of it is true.
   claim every problem in result {
     if problem.trouble is :comes_down_inside(spout, _) | :empties_inside(spout, _) {
-      is_on_plan(spout, plan.faces) and names_indoors(problem, spout, plan.faces)
+      is_on_plan(spout, storm.house) and names_indoors(problem, spout, storm.house)
     }
   }
 
-  var problems = spouts_of(plan.faces).filter_map(spout => indoor_problem(plan, spout))
+  (house, plan) = (storm.house, storm.house.plan)
+  var problems = spouts_of(house).filter_map(spout => indoor_problem(house, spout))
   for flow in storm.gutters { problems.append(gutter_problems(plan, storm, flow)) }
-  for flow in storm.spouts { problems.append(spout_problems(plan, flow)) }
+  for flow in storm.spouts { problems.append(spout_problems(house, flow)) }
   for index, face in plan.faces {
-    if not face.has_gutter { problems.append(drip_problems(plan, index)) }
+    if not face.has_gutter { problems.append(drip_problems(house, index)) }
   }
 
   problems
@@ -164,19 +166,19 @@ pub fn Problem.overflow(self) -> Int {
   }
 }
 
-fn indoor_problem(plan: Plan, spout: Spout) -> Problem? {
+fn indoor_problem(house: House, spout: Spout) -> Problem? {
   claim (result is not none)
-    == goes_indoors(plan.faces[spout.face], spout.at, spout.downspout, plan.faces)
-  claim if result is some(problem) { names_indoors(problem, spout, plan.faces) }
+    == goes_indoors(house.plan.faces[spout.face], spout.at, spout.downspout, house.surfaces)
+  claim if result is some(problem) { names_indoors(problem, spout, house) }
 
-  (face, lead) = (plan.faces[spout.face], spout.downspout.lead)
+  (face, lead) = (house.plan.faces[spout.face], spout.downspout.lead)
   is_drained = spout.downspout.is_drained
-  if roof_over(face, spout.at, 0, plan.faces, is_drained: is_drained) is some(roof) {
+  if roof_over(face, spout.at, 0, house.surfaces, is_drained: is_drained) is some(roof) {
     return Problem { trouble: :comes_down_inside(spout, roof), face: spout.face, point: spout.top }
   }
 
   if not spout.downspout.has_lead() { return none }
-  roof = try roof_over(face, spout.at + lead.along, lead.out, plan.faces)
+  roof = try roof_over(face, spout.at + lead.along, lead.out, house.surfaces)
   Problem { trouble: :empties_inside(spout, roof), face: spout.face, point: spout.mouth }
 }
 
@@ -206,18 +208,17 @@ fn on_eave(plan: Plan, strip: Strip, trouble: Trouble) -> Problem {
   Problem { trouble, face: strip.face, point }
 }
 
-fn spout_problems(plan: Plan, flow: SpoutFlow) -> List<Problem> {
+fn spout_problems(house: House, flow: SpoutFlow) -> List<Problem> {
   claim flow.overflow <= 0 or any problem in result { problem.trouble == :backs_up(flow) }
   claim every problem in result { not problem.is_indoors() and not is_false_alarm(problem) }
 
-  spout = flow.spout
+  (plan, spout) = (house.plan, flow.spout)
   var problems = List<Problem>()
   if flow.overflow > 0 {
     problems.push(Problem { trouble: :backs_up(flow), face: spout.face, point: spout.top })
   }
 
-  if opening_behind(plan.faces[spout.face], spout.at, spout.downspout, plan.faces)
-      is some(opening) {
+  if opening_behind(plan.faces[spout.face], spout.at, spout.downspout, house) is some(opening) {
     problems.push(Problem { trouble: :blocks(spout, opening), face: spout.face, point: spout.top })
   }
 
@@ -234,15 +235,15 @@ fn spout_problems(plan: Plan, flow: SpoutFlow) -> List<Problem> {
   problems
 }
 
-fn drip_problems(plan: Plan, face: Size) -> List<Problem> {
+fn drip_problems(house: House, face: Size) -> List<Problem> {
   claim every problem in result { not problem.is_indoors() and not is_false_alarm(problem) }
 
-  (shape, height) = (plan.faces[face].shape, plan.faces[face].height)
+  (shape, height) = (house.surfaces[face].shape, house.surfaces[face].height)
   drips = List
     .filled_by(strip_count(shape), index => drip_point(shape, index * grid))
-    .filter(point => strip_below(plan.faces, point, height) is none)
+    .filter(point => strip_below(house.surfaces, point, height) is none)
 
-  plan.pavings.filter_map(paving => {
+  house.plan.pavings.filter_map(paving => {
     wet = drips.filter(point => paving.box().is_within(splash_radius, point))
     Problem { trouble: :drips_on(paving), face, point: try wet.get(wet.size / 2) }
   })

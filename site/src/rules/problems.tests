@@ -8,7 +8,7 @@ import ./samples {
 import ./storm { storm_over }
 
 fn found(plan: Plan) -> List<Text> {
-  problems_of(plan, storm_over(plan)).map(problem => {
+  problems_of(storm_over(plan)).map(problem => {
     what = match problem.trouble {
       :overflows(_) => "overflows"
       :no_outlet(_) => "no outlet"
@@ -120,7 +120,7 @@ test "the examples have nothing indoors, even at the bungalow's inside corner" {
 
 test "no two problems have one identity" (faces: List<FaceRecipe>, roofs: List<RoofRecipe>) {
   for plan in [generated_plan(faces), generated_house(roofs)] {
-    problems = problems_of(plan, storm_over(plan))
+    problems = problems_of(storm_over(plan))
     expect Set.of(problems.map(problem => problem.identity(plan))).size == problems.size
   }
 }

@@ -2,7 +2,8 @@ import ./catchment { open_patches }
 import ./gutters { gutters_of }
 import ./patches { patch_area }
 import ./samples {
-  door, downspout, drawn, fitted, hip_roof, in_gable, lean_to, plan_of, window, with_main,
+  door, downspout, drawn, fitted, hip_roof, in_gable, lean_to, plan_of, surfaces_of, window,
+  with_main,
 }
 
 const origin = Point { x: 0, y: 0 }
@@ -19,7 +20,7 @@ test "a lean-to slopes the way that it was drawn" {
 
 test "a hip roof of 10 m by 6.1 m catches the rain on all 61 m²" {
   plan = drawn([(:hip, (0, 0), (1000, 610))])
-  patches = List.filled_by(4, index => open_patches(plan.faces, index).sum()).sum()
+  patches = List.filled_by(4, index => open_patches(surfaces_of(plan.faces), index).sum()).sum()
   expect patches * patch_area == 610_000
 }
 
@@ -27,7 +28,9 @@ test "a drawn roof covers its rectangle" (kind: RoofKind, width: u8, height: u8)
   corner = Point { x: 100 + Int(width) * 10, y: -100 - Int(height) * 10 }
   var plan = Plan.empty()
   expect add_roof(edit plan, kind, origin, corner) is not none
-  patches = List.filled_by(plan.faces.size, index => open_patches(plan.faces, index).sum()).sum()
+  patches = List
+    .filled_by(plan.faces.size, index => open_patches(surfaces_of(plan.faces), index).sum())
+    .sum()
   expect patches * patch_area == corner.x * -corner.y
   expect gutters_of(plan).size == if kind == :gable { 2 } else { 1 }
 }

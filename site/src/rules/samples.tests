@@ -1,6 +1,7 @@
 // Small plans for the tests of the rules.
 import ./fixtures { Seat, place }
 import ./geometry { Point, Side }
+import ./house { House, Surface }
 import ./plan { Downspout, Face, Fixture, Id, Lead, Opening, Paving, Plan, Settings }
 import ./roofs { RoofKind, add_roof }
 import ./shape { Edge, Shape, Wall }
@@ -38,6 +39,8 @@ pub fn plan_of(faces: List<Face>, rainfall: Int = 36) -> Plan {
   Plan { faces, pavings: [], settings: Settings { rainfall } }
 }
 
+pub fn surfaces_of(faces: List<Face>) -> List<Surface> { House(plan_of(faces)).surfaces }
+
 // A hip roof of 10 m by 6 m, with its faces in the order south, east, north and west.
 pub fn hip_roof() -> List<Face> {
   eaves = [(0, 600, Side.south), (1000, 600, Side.east), (1000, 0, Side.north), (0, 0, Side.west)]
@@ -67,9 +70,16 @@ pub fn with_main(roofs: List<Corners>) -> Plan {
   drawn(main + roofs)
 }
 
-// Two gable roofs of one height. The L's wing runs in under the main roof, and the T's butts on it.
-pub const house_l = drawn([(:gable, (0, 0), (1200, 600)), (:gable, (700, 300), (1200, 950))])
-pub const house_t = drawn([(:gable, (0, 0), (1200, 600)), (:gable, (350, 600), (850, 1200))])
+// Each side of the last gable roof becomes a lean-to of its own, which is never a wing.
+fn unjoined(take plan: Plan) -> Plan {
+  plan.faces[3].group = 3
+  plan
+}
+
+// Roofs of one height that just overlap. The L's wing runs in under the main roof, and the T's
+// butts on it.
+pub const house_l = unjoined(with_main([(:gable, (700, 300), (1200, 950))]))
+pub const house_t = unjoined(with_main([(:gable, (350, 600), (850, 1200))]))
 
 // A gable roof over (0, 0) to (10, 6), with a porch against the middle of its east end.
 pub fn gabled_house(openings: List<Fixture>, on_porch: List<Fixture>) -> Plan {
@@ -167,6 +177,81 @@ pub fn generated_house(recipes: [RoofRecipe], rainfall: Int = 200) -> Plan {
       edit face = plan.faces[first + side % (plan.faces.size - first)]
       face.fixtures.push(generated_fixture(id, face, place, part))
     }
+  }
+
+  plan
+}
+
+// One wing, on the eave that `side` picks. It's flush with an end if its `place` is 0 or 1.
+pub data Wing {
+  is_hip: Bool,
+  side: Side,
+  place: Several,
+  width: Several,
+  behind: Several,
+  out: Digit,
+}
+
+// Roofs at random are seldom wings, so these are put where they're likely to be. The host is drawn
+// after some of them, and each part is on one of the faces.
+pub data WingRecipe {
+  host: RoofKind,
+  nudge: Nudge,
+  first: Wing,
+  more: List<Wing>,
+  drawn_after: Few,
+  other: RoofRecipe?,
+  bare: Several,
+  parts: List<(Several, Several, PartRecipe)>,
+}
+
+pub fn generated_wings(recipe: WingRecipe) -> Plan {
+  corner = (400 + recipe.nudge.length * 10, 200 + recipe.nudge.depth * 10)
+  wings: List<Wing> = [recipe.first] + recipe.more[..min(recipe.more.size, 3)]
+  var plan = plan_of([], rainfall: 300)
+  var host = drawn([(recipe.host, (0, 0), corner)])
+  for edit face in host.faces { face.height = RoofKind.gable.height }
+
+  // The wings are drawn against the host, so that the tool turns their ridges.
+  eaves = host.faces.map(face => face.shape)
+  for wing in wings {
+    eave = eaves.first_where(it => it.side == wing.side) else eaves[0]
+    width = min(100 + wing.width * 10, corner.1)
+    along = if wing.place == 1 { eave.length - width } else { wing.place / 2 * 30 }
+    (from, to) = (
+      eave.point(along, up: wing.behind / 3 * 30),
+      eave.point(along + width, up: -50 - wing.out * 30),
+    )
+    _ = add_roof(edit host, if wing.is_hip { :hip } else { :gable }, from, to)
+  }
+
+  plan.faces = host.faces.sorted_by(face => if face.group == 1 {
+    2 * recipe.drawn_after + 1
+  } else {
+    2 * face.group
+  })
+
+  for index, edit face in plan.faces {
+    face.has_gutter = index + 1 != recipe.bare
+    face.capacity = 10 + index % 3 * 10
+  }
+
+  for (which, place, part) in recipe.parts[..min(recipe.parts.size, 8)] {
+    (id, index) = (plan.fresh_id(), which % plan.faces.size)
+    fixture = generated_fixture(id, plan.faces[index], place, part)
+    plan.faces[index].fixtures.push(fixture)
+  }
+
+  other = generated_house(if recipe.other is some(it) { [it][..] } else { [] })
+  for face in other.faces {
+    fixtures = face.fixtures.map(it => Fixture { ..it, id: it.id + 100 })
+    plan.faces.push(Face {
+      ..face,
+      id: face.id + 100,
+      group: 100,
+      height: face.height + 120,
+      fixtures,
+    })
   }
 
   plan

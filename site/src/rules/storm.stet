@@ -5,6 +5,7 @@ import ./audit {
 import ./catchment { Strip, Survey, survey }
 import ./fall { Stretch, is_well_laid }
 import ./gutters { Gutter, follows_its_eaves, follows_its_fixtures, gutters_of, has_each_eave_once }
+import ./house { House }
 import ./network { Flow, route }
 import ./patches { caught_by }
 import ./plan { Id, Plan }
@@ -39,6 +40,7 @@ pub data StepFlow { passed: Int, spilled: Int }
 
 // `accounts` and `steps` have an item for each face.
 pub data Storm {
+  house: House,
   accounts: List<Account>,
   exits: List<Exit>,
   gutters: List<GutterFlow>,
@@ -59,39 +61,43 @@ pub spec fn shows_the_gutters(storm: Storm, plan: Plan) -> Bool {
 pub fn storm_over(plan: Plan) -> Storm {
   // Every face's rain is counted exactly once at the ground. A patch catches one step of flow for
   // each millimeter of rain.
+  claim result.house.plan == plan
   claim result.accounts.size == plan.faces.size
   claim every face, account in result.accounts {
-    account.landed.sum() == caught_by(plan.faces, face) * plan.settings.rainfall
+    account.landed.sum() == caught_by(result.house.surfaces, face) * plan.settings.rainfall
   }
 
   claim shows_the_gutters(result, plan)
-  claim are_spouts_of(result.spouts.map(flow => flow.spout), plan.faces)
+  claim are_spouts_of(result.spouts.map(flow => flow.spout), result.house)
 
   // The loads that are shown agree with that. These hold because each storm is audited.
-  claim if survey(plan.faces) returns roofs {
+  claim if survey(result.house.surfaces) returns roofs {
     adds_up(result, plan, roofs) and stretches_get_what_falls(result, plan, roofs)
   }
 
   claim overflows_by_the_excess(result, plan) and spouts_get_what_is_held(result)
 
-  roofs = survey(plan.faces)
-  storm = surveyed_storm(plan, roofs)
+  house = House(plan)
+  roofs = survey(house.surfaces)
+  storm = surveyed_storm(house, roofs)
   if not adds_up(storm, plan, roofs) { panic("the loads don't add up") }
   storm
 }
 
-// The survey has to be of this plan's roofs.
-pub fn surveyed_storm(plan: Plan, roofs: Survey) -> Storm {
+// The survey has to be of this house's roofs.
+pub fn surveyed_storm(house: House, roofs: Survey) -> Storm {
+  claim result.house == house
   claim result.accounts.size == roofs.open_patches.size
   claim every face, account in result.accounts {
-    account.rain == roofs.open_patches[face].sum() * plan.settings.rainfall
+    account.rain == roofs.open_patches[face].sum() * house.plan.settings.rainfall
   }
 
-  claim shows_the_gutters(result, plan)
-  claim are_spouts_of(result.spouts.map(flow => flow.spout), plan.faces)
+  claim shows_the_gutters(result, house.plan)
+  claim are_spouts_of(result.spouts.map(flow => flow.spout), result.house)
 
+  plan = house.plan
   gutters = gutters_of(plan)
-  wiring = wire(plan, gutters, roofs)
+  wiring = wire(house, gutters, roofs)
   rain = List.filled_by(roofs.open_patches.size, face => {
     rain_into(
       wiring.strip_nodes[face],
@@ -109,6 +115,7 @@ pub fn surveyed_storm(plan: Plan, roofs: Survey) -> Storm {
 
   steps = wiring.strip_nodes.map(nodes => nodes.map(node => step_flow(wiring, reached, node)))
   Storm {
+    house,
     accounts,
     exits: wiring.exits,
     gutters: gutters.map(gutter => gutter_flow(plan, gutter, steps)),

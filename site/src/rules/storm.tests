@@ -104,7 +104,8 @@ test "the largest plan in the heaviest rain stays in range" {
 // This adds up what the page shows on the eaves and the downspouts, and not the accounts.
 test "what's shown leaving the roofs is all the rain" (recipes: List<FaceRecipe>) {
   plan = generated_plan(recipes)
-  (storm, roofs) = (storm_over(plan), survey(plan.faces))
+  storm = storm_over(plan)
+  roofs = survey(storm.house.surfaces)
   var total = 0
   for face, steps in storm.steps {
     for index, step in steps {
@@ -138,7 +139,7 @@ fn expect_the_models_water(plan: Plan) {
     }
   }
 
-  expect shown == water_on(plan, gutters_of(plan))
+  expect shown == water_on(storm.house, gutters_of(plan))
 }
 
 test "every load and overflow is the slow model's" (recipes: List<FaceRecipe>, pipe: Few) {
@@ -166,5 +167,6 @@ test "doors and windows change no flow" (recipes: List<RoofRecipe>) {
     face.fixtures.retain(fixture => fixture.part is not :opening(_))
   }
 
-  expect storm_over(bare) == storm_over(plan)
+  storm = storm_over(plan)
+  expect Storm { ..storm_over(bare), house: storm.house } == storm
 }

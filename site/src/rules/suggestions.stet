@@ -7,6 +7,7 @@ import ./clearance { misses_every_opening, opening_behind }
 import ./fixtures { Seat, differ_only_in, is_placed, place, unused_number }
 import ./geometry { Point, grid }
 import ./gutters { Gutter }
+import ./house { House }
 import ./indoors { is_indoors, roof_over }
 import ./plan { Downspout, Face, Id, Plan }
 import ./problems { Problem, problems_of, splash_radius }
@@ -22,25 +23,25 @@ const cost_of_adding = 2000
 // A downspout indoors is worse than all the water that a plan can spill.
 const harm_indoors = 1_000_000_000
 
-// `plan` is the whole plan with the suggestion taken, and `id` is the downspout that it places.
+// `house` has the whole plan with the suggestion taken, and `id` is the downspout that it places.
 pub type Suggestion {
-  pub readonly plan: Plan,
+  pub readonly house: House,
   pub readonly id: Id,
   pub readonly number: Id,
   pub readonly seat: Seat,
 }
   // It really is a downspout, with no pipe or drain, and it's on a gutter at its seat.
-  claim is_placed(@plan, @id, :downspout(Downspout { number: @number }), @seat)
-  claim any face in @plan.faces { face.id == @seat.face and face.has_gutter }
-  claim every face in @plan.faces {
+  claim is_placed(@house.plan, @id, :downspout(Downspout { number: @number }), @seat)
+  claim any face in @house.plan.faces { face.id == @seat.face and face.has_gutter }
+  claim every face in @house.plan.faces {
     every fixture in face.fixtures {
       fixture.id != @id
-        or misses_every_opening(face, fixture.at, Downspout { number: @number }, @plan.faces)
+        or misses_every_opening(face, fixture.at, Downspout { number: @number }, @house)
     }
   }
-  claim every face in @plan.faces {
+  claim every face in @house.plan.faces {
     every fixture in face.fixtures {
-      fixture.id != @id or not is_indoors(face, fixture.at, 0, @plan.faces, false)
+      fixture.id != @id or not is_indoors(face, fixture.at, 0, @house.surfaces, false)
     }
   }
 
@@ -48,20 +49,21 @@ pub type Suggestion {
 fn suggest(before: Plan, id: Id, number: Id, seat: Seat) -> Suggestion? {
   claim if result is some(made) {
     (made.id, made.number, made.seat) == (id, number, seat)
-      and differ_only_in(before, made.plan, id)
+      and differ_only_in(before, made.house.plan, id)
   }
 
   var plan = before
   if not place(edit plan, id, :downspout(Downspout { number }), seat) { return none }
+  house = House(plan)
   is_misplaced =
-    plan.faces.any(face => face.id == seat.face and not is_clear(face, seat.at, plan.faces))
-  if is_misplaced { none } else { Suggestion { plan, id, number, seat } }
+    house.plan.faces.any(face => face.id == seat.face and not is_clear(face, seat.at, house))
+  if is_misplaced { none } else { Suggestion { house, id, number, seat } }
 }
 
 // Whether a downspout with no pipe or drain can go here.
-fn is_clear(face: Face, at: Int, faces: [Face]) -> Bool {
-  opening_behind(face, at, Downspout { number: 0 }, faces) is none
-    and roof_over(face, at, 0, faces) is none
+fn is_clear(face: Face, at: Int, house: House) -> Bool {
+  opening_behind(face, at, Downspout { number: 0 }, house) is none
+    and roof_over(face, at, 0, house.surfaces) is none
 }
 
 // One downspout, old or new, to try along one gutter. An old one's drain and pipe stay behind,
@@ -74,8 +76,8 @@ pub data Advice { suggestion: Suggestion, is_new: Bool, left: List<Problem>, cos
 // It's worth adding a downspout to a gutter that has a problem, or moving one that's on that gutter
 // or pours into it. One that goes into a drain stays there, unless it's in the way or indoors.
 // Those that are indoors come first, since the page may not get to every search.
-pub fn searches(plan: Plan, storm: Storm) -> List<Search> {
-  problems = problems_of(plan, storm)
+pub fn searches(storm: Storm) -> List<Search> {
+  (plan, problems) = (storm.house.plan, problems_of(storm))
   troubled = storm.gutters
     .map(flow => flow.gutter)
     .filter(gutter => { problems.any(problem => gutter.is_on(problem.face)) })
@@ -105,19 +107,22 @@ pub fn searches(plan: Plan, storm: Storm) -> List<Search> {
 // The advice is about the search's downspout, and leaves every roof, door and window as it was.
 spec fn answers(advice: Advice, plan: Plan, search: Search) -> Bool {
   made = advice.suggestion
-  made.id == search.id and made.number == search.number and differ_only_in(plan, made.plan, made.id)
+  made.id == search.id
+    and made.number == search.number
+    and differ_only_in(plan, made.house.plan, made.id)
 }
 
 // The best place that a search finds, or none if that's no better than the plan as it is.
 pub fn best_advice(plan: Plan, search: Search) -> Advice? {
   claim if result is some(advice) { answers(advice, plan, search) }
 
-  seats = clear_seats(plan, search.gutter)
+  house = House(plan)
+  seats = clear_seats(house, search.gutter)
   if seats.is_empty() { return none }
 
-  roofs = survey(plan.faces)
+  roofs = survey(house.surfaces)
   stride = max(1, seats.size / first_tries)
-  outfalls = seats.map(seat => outfall(plan, seat))
+  outfalls = seats.map(seat => outfall(house, seat))
   var spread = List<Seat>()
   for index, seat in seats {
     // Each change in what's below is tried, so that a narrow gap there isn't stepped over.
@@ -129,26 +134,26 @@ pub fn best_advice(plan: Plan, search: Search) -> Advice? {
   middle = seats.find(rough.suggestion.seat) else panic("it was chosen from these")
   nearby = seats[max(0, middle - stride)..min(seats.size, middle + stride + 1)]
   best = try cheapest(plan, roofs, search, nearby)
-  if harm(best.left) < harm(problems_of(plan, surveyed_storm(plan, roofs))) { best } else { none }
+  if harm(best.left) < harm(problems_of(surveyed_storm(house, roofs))) { best } else { none }
 }
 
 // What a downspout would empty onto: a face, by its position, or the ground beside so many paths.
 type Outfall = roof(Size) | ground(paths: Int)
 
-fn outfall(plan: Plan, seat: Seat) -> Outfall {
-  face = plan.face(seat.face) else panic("a seat is on a face")
+fn outfall(house: House, seat: Seat) -> Outfall {
+  face = house.plan.face(seat.face) else panic("a seat is on a face")
   mouth = drip_point(face.shape, seat.at)
-  if strip_below(plan.faces, mouth, face.height) is some(strip) { return :roof(strip.face) }
-  :ground(plan.pavings.count(paving => paving.box().is_within(splash_radius, mouth)))
+  if strip_below(house.surfaces, mouth, face.height) is some(strip) { return :roof(strip.face) }
+  :ground(house.plan.pavings.count(paving => paving.box().is_within(splash_radius, mouth)))
 }
 
 // Leaving out the places that aren't clear first means that a narrow gap isn't stepped over.
-fn clear_seats(plan: Plan, gutter: Gutter) -> List<Seat> {
+fn clear_seats(house: House, gutter: Gutter) -> List<Seat> {
   var seats = List<Seat>()
   for eave in gutter.eaves {
-    face = plan.faces[eave.face]
+    face = house.plan.faces[eave.face]
     for at in grid..eave.length by grid {
-      if is_clear(face, at, plan.faces) { seats.push(Seat { face: face.id, at }) }
+      if is_clear(face, at, house) { seats.push(Seat { face: face.id, at }) }
     }
   }
 
@@ -166,12 +171,11 @@ fn try_seat(before: Plan, roofs: Survey, search: Search, seat: Seat) -> Advice? 
   claim if result is some(advice) { answers(advice, before, search) }
 
   suggestion = try suggest(before, search.id, search.number, seat)
-  plan = suggestion.plan
-  storm = surveyed_storm(plan, roofs)
-  left = problems_of(plan, storm)
+  storm = surveyed_storm(suggestion.house, roofs)
+  left = problems_of(storm)
 
   // Among places that mend as much, it prefers room to spare, and then a pipe near a corner.
-  taste = fullness(storm) + min(corner_distance(plan, seat), 200) / grid
+  taste = fullness(storm) + min(corner_distance(before, seat), 200) / grid
   cost = harm(left) * 100 + taste + if search.is_new { cost_of_adding } else { 0 }
   Advice { suggestion, is_new: search.is_new, left, cost }
 }
@@ -203,10 +207,10 @@ fn corner_distance(plan: Plan, seat: Seat) -> Int {
 }
 
 pub fn Suggestion.face(self) -> Face {
-  claim @plan.faces.has(result)
+  claim @house.plan.faces.has(result)
   claim any fixture in result.fixtures { fixture.id == @id and fixture.at == @seat.at }
 
-  @plan.face(@seat.face) else panic("a seat is on a face")
+  @house.plan.face(@seat.face) else panic("a seat is on a face")
 }
 
 pub fn Suggestion.point(self) -> Point { @face().shape.point(@seat.at) }

@@ -9,14 +9,17 @@ import ./samples {
 import ./storm { storm_over }
 
 fn advice_for(plan: Plan) -> List<Advice> {
-  found = searches(plan, storm_over(plan)).filter_map(search => best_advice(plan, search))
+  found = searches(storm_over(plan)).filter_map(search => best_advice(plan, search))
   found.sorted_by(advice => advice.cost)
 }
 
 test "taking the best advice each time mends an example" (example: Example) {
   var plan = example.plan()
-  for _ in 0..5 { plan = advice_for(plan).first()?.suggestion.plan else break }
-  expect problems_of(plan, storm_over(plan)).is_empty()
+  for _ in 0..5 {
+    plan = advice_for(plan).first()?.suggestion.house.plan else break
+  }
+
+  expect problems_of(storm_over(plan)).is_empty()
 }
 
 test "the one gap in a wall of glass is found" {
@@ -65,7 +68,7 @@ test "a narrow place that mends everything is found, wherever it is" (
     roofed_but_for(gap, 10 + extra * 10, length)
   }
 
-  [search] = searches(plan, storm_over(plan)).filter(it => it.id == 2) else panic("no search")
+  [search] = searches(storm_over(plan)).filter(it => it.id == 2) else panic("no search")
   expect best_advice(plan, search)?.left.size == 0
 }
 
@@ -84,10 +87,10 @@ test "an L-shaped house is mended without a place indoors ever being offered" {
         and offer.suggestion.seat.at >= 700)
     }
 
-    plan = offers[0].suggestion.plan
+    plan = offers[0].suggestion.house.plan
   }
 
-  expect problems_of(plan, storm_over(plan)).is_empty()
+  expect problems_of(storm_over(plan)).is_empty()
 }
 
 test "a T-shaped house's main gutter gets its downspout beside the wing" {
@@ -106,11 +109,11 @@ test "nothing is suggested for a gutter that's wholly under another roof" {
   for _ in 0..2 {
     offers = advice_for(plan)
     expect offers.all(offer => offer.suggestion.face().name != "Roof 2")
-    plan = offers[0].suggestion.plan
+    plan = offers[0].suggestion.house.plan
   }
 
   expect advice_for(plan).is_empty()
-  expect problems_of(plan, storm_over(plan)) is [Problem { trouble: :no_outlet(_), face: 2, .. }]
+  expect problems_of(storm_over(plan)) is [Problem { trouble: :no_outlet(_), face: 2, .. }]
 }
 
 test "a new downspout gets the lowest number that's free" {
@@ -139,10 +142,11 @@ test "a downspout indoors is moved out whenever its gutter has a place" (
 ) {
   plan = generated_plan(recipes[..min(recipes.size, 3)])
   storm = storm_over(plan)
-  for problem in problems_of(plan, storm).filter(it => it.is_indoors()) {
-    [search] = searches(plan, storm).filter(it => it.id == problem.spout()) else panic("no search")
+  for problem in problems_of(storm).filter(it => it.is_indoors()) {
+    [search] = searches(storm).filter(it => it.id == problem.spout()) else panic("no search")
     part = new_downspout(plan)
-    seats = clear_seats(plan, search.gutter).filter(it => has_room(plan, it, part, search.id))
+    seats =
+      clear_seats(storm.house, search.gutter).filter(it => has_room(plan, it, part, search.id))
     if best_advice(plan, search) is some(advice) {
       expect not advice.left.any(it => it.is_indoors() and it.spout() == search.id)
     } else {
@@ -157,7 +161,7 @@ test "a suggestion places its downspout where it says, and changes nothing else"
   plan = generated_plan(recipes[..min(recipes.size, 3)])
   for advice in advice_for(plan) {
     id = advice.suggestion.id
-    var before = copy plan, after = copy advice.suggestion.plan
+    var before = copy plan, after = copy advice.suggestion.house.plan
     expect after.face_with(id)?.id == advice.suggestion.seat.face
       and after.fixture(id)?.at == advice.suggestion.seat.at
 
@@ -181,7 +185,7 @@ test "a suggestion places its downspout where it says, and changes nothing else"
 test "an offer predicts just the problems that taking it leaves" (recipes: List<RoofRecipe>) {
   plan = generated_house(recipes[..min(recipes.size, 2)])
   for advice in advice_for(plan) {
-    taken = advice.suggestion.plan
-    expect advice.left == problems_of(taken, storm_over(taken))
+    taken = advice.suggestion.house.plan
+    expect advice.left == problems_of(storm_over(taken))
   }
 }

@@ -4,8 +4,9 @@ import ./catchment { Strip, Survey, drip_point, falls_on, strip_below, strip_cou
 import ./fall { Stretch }
 import ./geometry { Point, grid }
 import ./gutters { Gutter }
+import ./house { House, Surface }
 import ./network { Channel, Flow }
-import ./plan { Downspout, Face, Fixture, Id, Lead, Plan }
+import ./plan { Downspout, Face, Fixture, Id, Lead }
 
 // A gutter that turns a corner carries this much of what a straight one does, as in EN 12056-3.
 const corner_percent = 85
@@ -45,10 +46,10 @@ pub data Wiring {
   spout_nodes: Map<Id, Size>,
 }
 
-pub fn wire(plan: Plan, gutters: [Gutter], survey: Survey) -> Wiring {
-  claim are_spouts_of(result.spouts, plan.faces)
+pub fn wire(house: House, gutters: [Gutter], survey: Survey) -> Wiring {
+  claim are_spouts_of(result.spouts, house)
 
-  spouts = spouts_of(plan.faces)
+  (plan, spouts) = (house.plan, spouts_of(house))
   var wiring = number_nodes(plan.faces, gutters, spouts)
   for index, face in plan.faces {
     if not face.has_gutter { wiring.wire_bare_eave(index, survey) }
@@ -104,28 +105,29 @@ pub spec fn is_spout_of(spout: Spout, face: Int, fixture: Fixture) -> Bool {
     and fixture.part == :downspout(spout.downspout)
 }
 
-pub spec fn is_on_plan(spout: Spout, faces: [Face]) -> Bool {
-  spout.face < faces.size
-    and faces[spout.face].has_gutter
-    and any fixture in faces[spout.face].fixtures { is_spout_of(spout, spout.face, fixture) }
+pub spec fn is_on_plan(spout: Spout, house: House) -> Bool {
+  face = house.plan.faces.get(spout.face) else return false
+  face.has_gutter and any fixture in face.fixtures { is_spout_of(spout, spout.face, fixture) }
 }
 
-spec fn lands_as_drawn(spout: Spout, faces: [Face]) -> Bool {
+spec fn lands_as_drawn(spout: Spout, surfaces: [Surface]) -> Bool {
   opaque
-  own = faces.get(spout.face) else return false
+  own = surfaces.get(spout.face) else return false
   (along, out) = (spout.at + spout.downspout.lead.along, spout.downspout.lead.out)
   match spout.landing {
     :drain => spout.downspout.is_drained
-    :ground => not spout.downspout.is_drained and falls_on(none, own, along, out, faces)
-    :roof(strip) => not spout.downspout.is_drained and falls_on(strip, own, along, out, faces)
+    :ground => not spout.downspout.is_drained and falls_on(none, own, along, out, surfaces)
+    :roof(strip) => not spout.downspout.is_drained and falls_on(strip, own, along, out, surfaces)
   }
 }
 
 // These are the plan's downspouts, all of them. Those of an eave whose gutter has been taken off
 // are kept in the plan, but do nothing.
-pub spec fn are_spouts_of(spouts: [Spout], faces: [Face]) -> Bool {
-  (every spout in spouts { is_on_plan(spout, faces) and lands_as_drawn(spout, faces) })
-    and every index, face in faces {
+pub spec fn are_spouts_of(spouts: [Spout], house: House) -> Bool {
+  (every spout in spouts {
+    is_on_plan(spout, house) and lands_as_drawn(spout, house.surfaces)
+  })
+    and every index, face in house.plan.faces {
       every fixture in face.fixtures {
         if face.has_gutter and fixture.part is :downspout(_) {
           any spout in spouts { is_spout_of(spout, index, fixture) }
@@ -134,32 +136,34 @@ pub spec fn are_spouts_of(spouts: [Spout], faces: [Face]) -> Bool {
     }
 }
 
-pub fn spouts_of(faces: [Face]) -> List<Spout> {
-  claim are_spouts_of(result, faces)
+pub fn spouts_of(house: House) -> List<Spout> {
+  claim are_spouts_of(result, house)
 
   var spouts = List<Spout>()
-  for index, face in faces {
-    invariant every spout in spouts { is_on_plan(spout, faces) and lands_as_drawn(spout, faces) }
+  for index, face in house.plan.faces {
+    invariant every spout in spouts {
+      is_on_plan(spout, house) and lands_as_drawn(spout, house.surfaces)
+    }
 
     if not face.has_gutter { continue }
     for fixture in face.fixtures {
       :downspout(downspout) = fixture.part else continue
-      spouts.push(spout_at(faces, index, fixture, downspout))
+      spouts.push(spout_at(house.surfaces, index, fixture, downspout))
     }
   }
 
-  prove are_spouts_of(spouts, faces)
+  prove are_spouts_of(spouts, house)
   spouts.sorted_by(spout => spout.downspout.number)
 }
 
-fn spout_at(faces: [Face], face: Size, fixture: Fixture, downspout: Downspout) -> Spout {
+fn spout_at(surfaces: [Surface], face: Size, fixture: Fixture, downspout: Downspout) -> Spout {
   claim (result.id, result.face, result.at) == (fixture.id, face, fixture.at)
-  claim result.downspout == downspout and lands_as_drawn(result, faces)
+  claim result.downspout == downspout and lands_as_drawn(result, surfaces)
 
-  (shape, at) = (faces[face].shape, fixture.at)
+  (shape, at) = (surfaces[face].shape, fixture.at)
   lead = if downspout.is_drained { Lead {} } else { downspout.lead }
   mouth = drip_point(shape, at + lead.along, out: lead.out)
-  landing: Landing = match strip_below(faces, mouth, faces[face].height) {
+  landing: Landing = match strip_below(surfaces, mouth, surfaces[face].height) {
     _ if downspout.is_drained => :drain
     some(strip) => :roof(strip)
     none => :ground

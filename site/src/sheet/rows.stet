@@ -80,7 +80,7 @@ pub fn downspout_rows(plan: Plan, storm: Storm) -> Rows {
 pub fn water_rows(plan: Plan, storm: Storm) -> Rows {
   var rows = List<List<Text>>(), all_patches = List<Size>()
   for index, account in storm.accounts {
-    patches = open_patches(plan.faces, index)
+    patches = open_patches(storm.house.surfaces, index)
     rows.push([
       plan.faces[index].name,
       area(patches),

@@ -34,21 +34,27 @@ proof fn counts_within(all: Rows, whole: Rows, covered: [Rows]) {
   range_list_join(all.from, whole.to, all.to)
 }
 
-proof fn counts_the_same(sky: Sky, faces: [Face], index: Int, column: Int) {
-  require sky.is_over(faces, index)
-  claim if -20_000 <= column <= 20_000 { sky.count_in(column) == caught_in(faces, index, column) }
+proof fn counts_the_same(sky: Sky, surfaces: [Surface], index: Int, column: Int) {
+  require sky.is_over(surfaces, index)
+  claim if -20_000 <= column <= 20_000 {
+    sky.count_in(column) == caught_in(surfaces, index, column)
+  }
 }
 
 // The rain on a spot is caught by exactly one face, if any is over it.
-pub proof fn one_face_catches_each_spot(faces: [Face], x: Int, y: Int) {
-  claim every a in 0..faces.size {
-    every b in 0..a { not (catches(faces, a, x, y) and catches(faces, b, x, y)) }
+pub proof fn one_face_catches_each_spot(surfaces: [Surface], x: Int, y: Int) {
+  claim every a in 0..surfaces.size {
+    every b in 0..a {
+      not (catches(surfaces, a, x, y) and catches(surfaces, b, x, y))
+    }
   }
 
-  claim (any face in faces { is_under(x, y, face.shape) })
-    == any index in 0..faces.size { catches(faces, index, x, y) }
+  claim (any surface in surfaces { is_over(surface, x, y) })
+    == any index in 0..surfaces.size { catches(surfaces, index, x, y) }
 
-  if faces.size > 0 { one_face_catches_each_spot(faces[..faces.size - 1], x, y) }
+  if surfaces.size > 0 {
+    one_face_catches_each_spot(surfaces[..surfaces.size - 1], x, y)
+  }
 }
 
 // Which patch a spot is in, by the grid lines and the diagonals that it's between.
