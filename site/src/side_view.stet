@@ -11,8 +11,8 @@ fn gutter_shown() -> GutterFlow? {
   (plan, storm) = (document.plan, document.storm)
   id = editor.subject
   selected = plan.faces.find_where(face => face.id == id or face.fixtures.any(it => it.id == id))
-  if selected is some(face) { return storm.gutter_of(face) }
-  troubled = document.problems.filter_map(problem => storm.gutter_of(problem.face))
+  if selected is some(face) { return storm.gutters_on(face).first() }
+  troubled = document.problems.filter_map(problem => storm.gutters_on(problem.face).first())
   troubled.first() else try storm.gutters.first()
 }
 

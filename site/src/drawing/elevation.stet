@@ -29,10 +29,12 @@ fn Ruler.across(self, length: Int) -> F64 {
   F64(length) * min((@width - 2.0 * margin) / F64(@gutter.length), max_pixels_per_centimeter)
 }
 
-fn Ruler.x(self, face: Size, at: Int) -> F64 {
-  eave =
-    @gutter.eaves.first_where(eave => eave.face == face) else panic("the face is on the gutter")
-  (@width - @across(@gutter.length)) / 2.0 + @across(eave.start + at)
+// Where a place on the gutter's first lap is.
+fn Ruler.x(self, place: Int) -> F64 { (@width - @across(@gutter.length)) / 2.0 + @across(place) }
+
+fn Ruler.ends(self, leg: Leg) -> (F64, F64) {
+  start = leg.start % @gutter.length
+  (@x(start), @x(start + leg.to - leg.from))
 }
 
 fn Ruler.y(self, depth: Int) -> F64 { fascia_top + 6.0 + F64(depth) * fall_room / F64(@max_drop) }
@@ -50,17 +52,17 @@ pub view Elevation(plan: Plan, storm: Storm, flow: GutterFlow, width: F64) {
     role="img"
     aria-label="The gutter from outside"
   >
-    for eave in flow.gutter.eaves key eave.face {
+    for eave in flow.gutter.eaves key eave.piece {
       <Wall face={plan.faces[eave.face]} eave={eave} ruler={ruler}/>
     }
     for i, stretch in flow.stretches key i {
       <Slope flow={stretch} tint={hue_of(storm, stretch.stretch)} ruler={ruler}/>
     }
-    for eave in flow.gutter.eaves key eave.face {
+    for eave in flow.gutter.eaves key eave.piece {
       for bracket in brackets_on(flow.gutter, eave, plan.settings.bracket_spacing) key bracket.at {
         <circle
           class="bracket"
-          cx={ruler.x(eave.face, bracket.at)}
+          cx={ruler.x(eave.start + bracket.at)}
           cy={ruler.y(bracket.depth)}
           r="1.6"
         />
@@ -73,17 +75,18 @@ pub view Elevation(plan: Plan, storm: Storm, flow: GutterFlow, width: F64) {
 }
 
 view Wall(face: Face, eave: Eave, ruler: Ruler) {
-  (left, width) = (ruler.x(eave.face, 0), ruler.across(eave.length))
+  (left, width) = (ruler.x(eave.start), ruler.across(eave.length))
 
   <rect class="wall" x={left} y={wall_top} width={width} height={ground - wall_top}/>
   <rect class="fascia" x={left} y={fascia_top} width={width} height={wall_top - fascia_top}/>
   for fixture in face.fixtures {
     (:opening(opening), :eave) = (fixture.part, fixture.wall) else continue
+    if not (eave.from <= fixture.at <= eave.from + eave.length) { continue }
     top = wall_y(face, opening.sill + opening.height)
     <rect
       class="opening"
       class.door={opening.kind == :door}
-      x={ruler.x(eave.face, fixture.at - opening.width / 2)}
+      x={ruler.x(eave.place_of(fixture.at - opening.width / 2))}
       y={top}
       width={ruler.across(opening.width)}
       height={wall_y(face, opening.sill) - top}
@@ -106,7 +109,7 @@ view Slope(flow: StretchFlow, tint: Int, ruler: Ruler) {
   >
     <path d={legs.map(leg => sloping_line(stretch, leg, ruler)).join("")}/>
     if ruler.across(stretch.length()) >= label_width {
-      middle = ruler.x(longest.face, (longest.from + longest.to) / 2)
+      middle = ruler.x(longest.start % ruler.gutter.length + (longest.to - longest.from) / 2)
       <text x={middle.clamp(label_width / 2.0, ruler.width - label_width / 2.0)} y="11">
         {caption(stretch)}
       </text>
@@ -117,7 +120,8 @@ view Slope(flow: StretchFlow, tint: Int, ruler: Ruler) {
 fn sloping_line(stretch: Stretch, leg: Leg, ruler: Ruler) -> Text {
   from = ruler.y(depth_at(stretch, leg.start))
   to = ruler.y(depth_at(stretch, leg.start + leg.to - leg.from))
-  "M{ruler.x(leg.face, leg.from)},{from}L{ruler.x(leg.face, leg.to)},{to}"
+  (left, right) = ruler.ends(leg)
+  "M{left},{from}L{right},{to}"
 }
 
 fn caption(stretch: Stretch) -> Text {
@@ -130,7 +134,7 @@ fn caption(stretch: Stretch) -> Text {
 // Whatever is at the start of a stretch. The last stretch ends at a stop end, or back at the first.
 view Station(plan: Plan, storm: Storm, stretch: Stretch, ruler: Ruler) {
   (eave, at) = ruler.gutter.locate(stretch.start.at)
-  (x, y) = (ruler.x(eave.face, at), ruler.y(stretch.start.depth))
+  (x, y) = (ruler.x(eave.start + at), ruler.y(stretch.start.depth))
 
   match stretch.start.role {
     :outlet(id) => if storm.spout(id) is some(flow) {

@@ -99,7 +99,7 @@ fn midways(plan: Plan, storm: Storm) -> List<(Face, Int)> {
   storm.gutters.flat_map(flow => {
     flow.gutter.stretches.filter(stretch => stretch.start.role is :midway).map(stretch => {
       (eave, at) = flow.gutter.locate(stretch.start.at)
-      (plan.faces[eave.face], Int(at))
+      (plan.faces[eave.face], eave.from + at)
     })
   })
 }

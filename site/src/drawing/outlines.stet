@@ -25,8 +25,8 @@ pub fn line(from: Point, to: Point) -> Text { "M{from.x},{from.y}L{to.x},{to.y}"
 
 // A whole gutter as one line, so that its corners are mitered.
 pub fn course(faces: [Face], gutter: Gutter) -> Text {
-  start = faces[gutter.eaves[0].face].shape.point(0)
-  ends = gutter.eaves.map(eave => faces[eave.face].shape.point(eave.length))
+  start = faces[gutter.eaves[0].face].shape.point(gutter.eaves[0].from)
+  ends = gutter.eaves.map(eave => faces[eave.face].shape.point(eave.from + eave.length))
   "M{points([start] + ends)}" + if gutter.is_loop { "Z" } else { "" }
 }
 

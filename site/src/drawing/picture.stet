@@ -29,10 +29,9 @@ pub fn hue_of(storm: Storm, stretch: Stretch) -> Int {
 
 // Every leg of gutter on one face's eave, with the stretch that it's part of.
 pub fn legs_on(storm: Storm, face: Size) -> List<(Leg, StretchFlow)> {
-  flow = storm.gutter_of(face) else return []
-  flow.stretches.flat_map(it => {
+  storm.gutters_on(face).flat_map(flow => flow.stretches.flat_map(it => {
     flow.gutter.legs(it.stretch).filter(leg => leg.face == face).map(leg => (leg, it))
-  })
+  }))
 }
 
 pub view Picture(plan: Plan, storm: Storm, pixel: F64) {

@@ -47,7 +47,7 @@ pub view FaceFields(face: Face) {
     />
     "Has a gutter"
   </label>
-  if document.storm.gutter_of(index) is some(flow) {
+  if document.storm.gutters_on(index).first() is some(flow) {
     <GutterFields face={face} capacity={flow.gutter.capacity(plan.faces)}/>
   }
   <Measure

@@ -20,8 +20,9 @@ pub fn adds_up(storm: Storm, plan: Plan, roofs: Survey) -> Bool {
 
   arrivals = arrivals_in(storm, plan, roofs)
   for index, face in plan.faces {
-    if face.has_gutter { continue }
+    surface = storm.house.surfaces[index]
     for step, amount in arrivals.on_strips[index] {
+      if face.has_gutter and surface.gap_at(step * grid) is none { continue }
       if storm.steps[index][step] != (StepFlow { passed: 0, spilled: amount }) { return false }
     }
   }

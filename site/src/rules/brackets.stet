@@ -2,6 +2,7 @@
 import ./fall { Stretch }
 import ./geometry { grid }
 import ./gutters { Eave, Gutter, follows_its_eaves }
+import ./house { House }
 import ./plan { Face, Spacing }
 
 part proofs/brackets

@@ -5,7 +5,7 @@ import ./samples {
 }
 
 fn listed(plan: Plan, eave: Size) -> Text {
-  gutter = gutters_of(plan)[0]
+  gutter = gutters_of(House(plan))[0]
   brackets_on(gutter, gutter.eaves[eave], 80).map(it => "{it.at}:{it.depth}").join(" ")
 }
 
@@ -35,7 +35,7 @@ test "so does one that's under the high point where a loop begins" {
 }
 
 test "no gap is wider than the spacing" (recipes: List<FaceRecipe>, spacing: Spacing) {
-  for gutter in gutters_of(generated_plan(recipes)) {
+  for gutter in gutters_of(House(generated_plan(recipes))) {
     for eave in gutter.eaves {
       places = brackets_on(gutter, eave, spacing).map(bracket => bracket.at)
       expect places.first() == 10 and places.last() == eave.length - 10

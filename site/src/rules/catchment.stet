@@ -127,6 +127,15 @@ pub spec fn falls_on(
   lands_on(landing, x, y, own.height, surfaces)
 }
 
+// Where water goes from the bottom of a strip, if no gutter holds it.
+spec fn is_next_after(landing: Strip?, own: Surface, along: Int, surfaces: [Surface]) -> Bool {
+  if any gap in own.gaps { gap.from <= along < gap.to } {
+    any gap in own.gaps { gap.from <= along < gap.to and landing == gap.foot }
+  } else {
+    falls_on(landing, own, along, 0, surfaces)
+  }
+}
+
 // The strip that catches water dropped at a point from an eave of this height, or none if the
 // water reaches the ground. It's always on a face with a lower eave, so water can't go in circles.
 pub fn strip_below(surfaces: [Surface], point: Point, height: Int) -> Strip? {
@@ -138,8 +147,9 @@ pub fn strip_below(surfaces: [Surface], point: Point, height: Int) -> Strip? {
   Strip { face, index: strip_at(shape, shape.along(point)) }
 }
 
-// For each strip of each face, its open patches and what's below its eave. None of this changes
-// when a downspout moves, so a search for a better place can reuse it.
+// For each strip of each face, its open patches and what's below its eave. Where a join took the
+// eave away, that's the foot of a valley. None of this changes when a downspout moves, so a search
+// for a better place can reuse it.
 pub data Survey { open_patches: List<List<Size>>, below: List<List<Strip?>> }
 
 pub fn survey(surfaces: [Surface]) -> Survey {
@@ -148,7 +158,7 @@ pub fn survey(surfaces: [Surface]) -> Survey {
   claim result.below.size == surfaces.size
   claim every index, landings in result.below {
     landings.size == surfaces[index].shape.length / 10 and every step, landing in landings {
-      falls_on(landing, surfaces[index], step * 10, 0, surfaces)
+      is_next_after(landing, surfaces[index], step * 10, surfaces)
     }
   }
 
@@ -156,6 +166,7 @@ pub fn survey(surfaces: [Surface]) -> Survey {
     open_patches: List.filled_by(surfaces.size, index => open_patches(surfaces, index)),
     below: surfaces.map(surface => {
       List.filled_by(strip_count(surface.shape), index => {
+        if surface.gap_at(index * grid) is some(gap) { return some(gap.foot) }
         strip_below(surfaces, drip_point(surface.shape, index * grid), surface.height)
       })
     }),

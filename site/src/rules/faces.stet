@@ -1,5 +1,6 @@
 // Changes to a face that reach its neighbors too.
 import ./gutters { gutters_of }
+import ./house { House }
 import ./plan { Capacity, Degrees, Face, Height, Id, Plan }
 
 pub fn change_face(edit plan: Plan, id: Id, make_change: fn(edit Face)) {
@@ -20,7 +21,7 @@ pub fn set_profile(edit plan: Plan, id: Id, height: Height, pitch: Degrees) {
 
 // Sets the capacity of the whole gutter that this face's eave is part of.
 pub fn set_capacity(edit plan: Plan, id: Id, capacity: Capacity) {
-  for gutter in gutters_of(plan) {
+  for gutter in gutters_of(House(plan)) {
     if not gutter.eaves.any(eave => plan.faces[eave.face].id == id) { continue }
     for eave in gutter.eaves { plan.faces[eave.face].capacity = capacity }
   }

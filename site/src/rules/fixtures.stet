@@ -2,6 +2,7 @@
 import ./catchment { stacking_order }
 import ./geometry { Point, grid, snap }
 import ./gutters { gutters_of }
+import ./house { House }
 import ./plan {
   Downspout, Face, Fixture, Id, Lead, Opening, OpeningKind, Part, Plan, lowest_unused, max_lead,
 }
@@ -199,9 +200,10 @@ fn seat_on_wall(plan: Plan, face: Face, fixture: Fixture, at: Int) -> Seat {
 }
 
 fn seat_along(plan: Plan, from: Seat, distance: Int) -> Seat? {
-  for gutter in gutters_of(plan) {
-    eave = gutter.eaves.first_where(eave => plan.faces[eave.face].id == from.face) else continue
-    wanted = eave.start + from.at + distance
+  for gutter in gutters_of(House(plan)) {
+    eave = gutter.eaves.first_where(it => plan.faces[it.face].id == from.face and it.holds(from.at))
+      else continue
+    wanted = eave.place_of(from.at) + distance
     place = if gutter.is_loop {
       wanted.floor_mod(gutter.length)
     } else {
@@ -209,7 +211,7 @@ fn seat_along(plan: Plan, from: Seat, distance: Int) -> Seat? {
     }
 
     (target, at) = gutter.locate(place)
-    return Seat { face: plan.faces[target.face].id, at }
+    return Seat { face: plan.faces[target.face].id, at: target.from + at }
   }
 
   none

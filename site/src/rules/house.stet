@@ -205,3 +205,16 @@ pub fn House.pieces_of(self, face: Size) -> List<Piece> { @pieces.filter(it => i
 pub fn House.piece_at(self, face: Size, at: Int) -> Piece? {
   @pieces.first_where(piece => piece.face == face and piece.from < at < piece.to())
 }
+
+// A face has a gutter at a place that's on a piece of its eave, and not at the piece's very end.
+pub spec fn has_gutter_at(house: House, face: Int, at: Int) -> Bool {
+  0 <= face < house.plan.faces.size
+    and house.plan.faces[face].has_gutter
+    and any piece in house.pieces { piece.face == face and piece.from < at < piece.to() }
+}
+
+pub fn House.has_gutter(self, face: Size, at: Int) -> Bool {
+  claim result == has_gutter_at(self, face, at)
+
+  @plan.faces[face].has_gutter and @piece_at(face, at) is not none
+}

@@ -22,7 +22,7 @@ test "there's always enough, and never more than without offcuts" (
 
 test "an L-shaped house has five outside corners and one inside" {
   plan = Example.bungalow.plan()
-  [parts] = gutter_parts(plan, gutters_of(plan)) else panic("there's one size")
+  [parts] = gutter_parts(plan, gutters_of(House(plan))) else panic("there's one size")
   expect (parts.outside_corners, parts.inside_corners, parts.stop_ends, parts.outlets)
     == (5, 1, 0, 3)
 

@@ -195,6 +195,10 @@ pub fn water_on(house: House, gutters: [Gutter]) -> Water {
   steps = arriving.map(amounts => amounts.map(_ => (0, 0)))
   var flood = Flood { roofs, arriving, water: Water { steps } }
   for height in Set.of(plan.faces.map(face => face.height).sorted().reversed()) {
+    for wing in flood.roofs.wings.filter(it => plan.faces[it.host].height == height) {
+      flood.run_valleys(wing)
+    }
+
     for number, gutter in gutters {
       if plan.faces[gutter.eaves[0].face].height == height { flood.fill(number, gutter) }
     }
@@ -202,7 +206,12 @@ pub fn water_on(house: House, gutters: [Gutter]) -> Water {
     for index, face in plan.faces {
       if face.height != height { continue }
       if face.has_gutter {
-        for fixture in face.fixtures { flood.pour(face, fixture, plan.settings.downspout_capacity) }
+        for fixture in face.fixtures {
+          if flood.roofs.has_eave(index, fixture.at - 5)
+              and flood.roofs.has_eave(index, fixture.at + 5) {
+            flood.pour(face, fixture, plan.settings.downspout_capacity)
+          }
+        }
       } else {
         flood.drip(index, face)
       }
@@ -219,8 +228,58 @@ fn Flood.fall(edit self, amount: Int, from: Face, along: Int, out: Int) -> Int {
   0
 }
 
+// There's no eave across a wing's width, nor on the wing behind its host's.
+pub fn Roofs.has_eave(self, index: Size, along: Int) -> Bool {
+  @wings.all(wing => {
+    if wing.host == index { return not (wing.from < along < wing.to) }
+    not wing.faces.has(index) or place_on(@faces[wing.host], spot_on(@faces[index], along, 0)).1 < 0
+  })
+}
+
+// The 10 cm of a face's eave that's left beside a spot, if there is one.
+fn Roofs.step_beside(self, index: Size, spot: Spot) -> Int? {
+  along = place_on(@faces[index], spot).0
+  sides = [along - 5, along + 5].filter(
+    it => 0 < it < @faces[index].shape.length and @has_eave(index, it)
+  )
+  try sides.first() / 10
+}
+
+// What comes down to where there's no eave goes to the foot of the valley on its side of the ridge.
+fn Flood.run_valleys(edit self, wing: Wing) {
+  roofs = copy @roofs
+  host = roofs.faces[wing.host]
+  [left, right] = [Role.left, Role.right].filter_map(
+    role => wing.faces.first_where(it => roofs.role(wing, it) == role)
+  ) else panic("a wing has two sides")
+  ridge = if left > right {
+    wing.from + roofs.side_depth(wing, left)
+  } else {
+    wing.to - roofs.side_depth(wing, right)
+  }
+
+  for index in [wing.host] + wing.faces {
+    for step in 0..roofs.faces[index].shape.length / 10 {
+      along = place_on(host, spot_on(roofs.faces[index], step * 10 + 5, 0)).0
+      if roofs.has_eave(index, step * 10 + 5) or not (wing.from <= along <= wing.to) { continue }
+      foot = spot_on(host, if along < ridge { wing.from } else { wing.to }, 0)
+      side = if along < ridge { left } else { right }
+      to = if index == wing.host and roofs.step_beside(index, foot) is not none {
+        index
+      } else {
+        side
+      }
+
+      amount = @arriving[index][step]
+      @water.steps[index][step] = (0, amount)
+      @arriving[to][roofs.step_beside(to, foot) else panic("a wing has an eave")] += amount
+    }
+  }
+}
+
 fn Flood.drip(edit self, index: Size, face: Face) {
   for step in 0..face.shape.length / 10 {
+    if not @roofs.has_eave(index, step * 10 + 5) { continue }
     amount = @arriving[index][step]
     @water.steps[index][step] = (0, amount)
     landed = @fall(amount, face, step * 10, 0)
@@ -231,7 +290,7 @@ fn Flood.drip(edit self, index: Size, face: Face) {
 fn Flood.fill(edit self, number: Size, gutter: Gutter) {
   faces = copy @roofs.faces
   one_lap = gutter.eaves.flat_map(eave => {
-    List.filled_by(faces[eave.face].shape.length / 10, step => (eave.face, step))
+    List.filled_by(eave.length / 10, step => (eave.face, eave.from / 10 + step))
   })
 
   smallest = gutter.eaves.map(eave => faces[eave.face].capacity).min() else panic("it has an eave")

@@ -4,7 +4,7 @@ import ./clearance { opening_behind }
 import ./fall { slopes }
 import ./geometry { Point, grid }
 import ./gutters { Gutter }
-import ./house { House }
+import ./house { House, has_gutter_at }
 import ./indoors { goes_indoors, is_indoors, is_roof_over, roof_over }
 import ./plan { Fixture, Id, Paving, Plan }
 import ./storm { GutterFlow, SpoutFlow, Storm, StretchFlow, storm_over }
@@ -68,13 +68,15 @@ spec fn is_false_alarm(problem: Problem) -> Bool {
   }
 }
 
-// The rule from the plan to the list: every eave with a gutter is on a gutter, and each stretch of
-// that slopes to a downspout or is listed as a problem.
-pub proof fn every_stretch_slopes_or_is_listed(plan: Plan, face: Size) {
-  require face < plan.faces.size and plan.faces[face].has_gutter
-  claim if storm_over(plan) returns storm and problems_of(storm) returns problems {
+// The rule from the plan to the list: every piece of an eave with a gutter is on a gutter, and each
+// stretch of that slopes to a downspout or is listed as a problem.
+pub proof fn every_stretch_slopes_or_is_listed(plan: Plan, index: Size) {
+  claim if storm_over(plan) returns storm
+      and problems_of(storm) returns problems
+      and storm.house.pieces.get(index) is some(piece)
+      and plan.faces[piece.face].has_gutter {
     any shown in storm.gutters {
-      shown.gutter.is_on(face) and every flow in shown.stretches {
+      shown.gutter.eaves.any(eave => eave.piece == index) and every flow in shown.stretches {
         flow.stretch.length() == 0
           or slopes(flow.stretch, plan.settings)
           or lists(problems, :no_outlet(flow), shown.gutter)
@@ -98,7 +100,7 @@ pub fn problems_of(storm: Storm) -> List<Problem> {
   // Each downspout that comes down or empties indoors is listed.
   claim every index, face in storm.house.plan.faces {
     every fixture in face.fixtures {
-      if face.has_gutter
+      if has_gutter_at(storm.house, index, fixture.at)
           and fixture.part is :downspout(downspout)
           and goes_indoors(face, fixture.at, downspout, storm.house.surfaces) {
         any problem in result {
@@ -240,7 +242,9 @@ fn drip_problems(house: House, face: Size) -> List<Problem> {
 
   (shape, height) = (house.surfaces[face].shape, house.surfaces[face].height)
   drips = List
-    .filled_by(strip_count(shape), index => drip_point(shape, index * grid))
+    .filled_by(strip_count(shape), index => index * grid)
+    .filter(at => house.surfaces[face].gap_at(at) is none)
+    .map(at => drip_point(shape, at))
     .filter(point => strip_below(house.surfaces, point, height) is none)
 
   house.plan.pavings.filter_map(paving => {

@@ -1,5 +1,6 @@
 import ./catchment { open_patches }
 import ./gutters { gutters_of }
+import ./house { House }
 import ./patches { patch_area }
 import ./samples {
   door, downspout, drawn, fitted, hip_roof, in_gable, lean_to, plan_of, surfaces_of, window,
@@ -32,7 +33,7 @@ test "a drawn roof covers its rectangle" (kind: RoofKind, width: u8, height: u8)
     .filled_by(plan.faces.size, index => open_patches(surfaces_of(plan.faces), index).sum())
     .sum()
   expect patches * patch_area == corner.x * -corner.y
-  expect gutters_of(plan).size == if kind == :gable { 2 } else { 1 }
+  expect gutters_of(House(plan)).size == if kind == :gable { 2 } else { 1 }
 }
 
 fn sides_drawn(from: (Int, Int), to: (Int, Int)) -> List<Side> {

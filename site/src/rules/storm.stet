@@ -35,7 +35,8 @@ pub type GutterFlow { pub readonly gutter: Gutter, pub readonly stretches: List<
 // `shares` has the part of the load that fell as rain on each face.
 pub data SpoutFlow { spout: Spout, load: Int, overflow: Int, shares: List<Flow> }
 
-// The water in one grid step of an eave: what it passes along, and what falls over its edge.
+// The water in one grid step of an eave: what it passes along, and what falls over its edge. Where
+// a join took the eave away, all of it is spilled, into a valley.
 pub data StepFlow { passed: Int, spilled: Int }
 
 // `accounts` and `steps` have an item for each face.
@@ -48,13 +49,15 @@ pub data Storm {
   steps: List<List<StepFlow>>,
 }
 
-// The storm's gutters are the plan's, all of them, and each stretch slopes or is flagged.
-pub spec fn shows_the_gutters(storm: Storm, plan: Plan) -> Bool {
-  has_each_eave_once(storm.gutters.map(flow => flow.gutter), plan.faces)
+// The storm's gutters are its house's, all of them, and each stretch slopes or is flagged.
+pub spec fn shows_the_gutters(storm: Storm) -> Bool {
+  has_each_eave_once(storm.gutters.map(flow => flow.gutter), storm.house)
     and every flow in storm.gutters {
-      follows_its_eaves(flow.gutter, plan.faces)
-        and follows_its_fixtures(flow.gutter, plan.faces)
-        and every stretch in flow.gutter.stretches { is_well_laid(stretch, plan.settings) }
+      follows_its_eaves(flow.gutter, storm.house)
+        and follows_its_fixtures(flow.gutter, storm.house.plan.faces)
+        and every stretch in flow.gutter.stretches {
+          is_well_laid(stretch, storm.house.plan.settings)
+        }
     }
 }
 
@@ -67,7 +70,7 @@ pub fn storm_over(plan: Plan) -> Storm {
     account.landed.sum() == caught_by(result.house.surfaces, face) * plan.settings.rainfall
   }
 
-  claim shows_the_gutters(result, plan)
+  claim shows_the_gutters(result)
   claim are_spouts_of(result.spouts.map(flow => flow.spout), result.house)
 
   // The loads that are shown agree with that. These hold because each storm is audited.
@@ -92,11 +95,11 @@ pub fn surveyed_storm(house: House, roofs: Survey) -> Storm {
     account.rain == roofs.open_patches[face].sum() * house.plan.settings.rainfall
   }
 
-  claim shows_the_gutters(result, house.plan)
+  claim shows_the_gutters(result)
   claim are_spouts_of(result.spouts.map(flow => flow.spout), result.house)
 
   plan = house.plan
-  gutters = gutters_of(plan)
+  gutters = gutters_of(house)
   wiring = wire(house, gutters, roofs)
   rain = List.filled_by(roofs.open_patches.size, face => {
     rain_into(
@@ -170,6 +173,12 @@ pub fn Storm.landed(self, exit: Size) -> Int { @accounts.sum(account => account.
 
 pub fn Storm.spout(self, id: Id) -> SpoutFlow? { @spouts.first_where(flow => flow.spout.id == id) }
 
-pub fn Storm.gutter_of(self, face: Size) -> GutterFlow? {
-  @gutters.first_where(flow => flow.gutter.is_on(face))
+// The gutter that has the grid step which begins this far along a face's eave.
+pub fn Storm.gutter_at(self, face: Size, at: Int) -> GutterFlow? {
+  @gutters.first_where(flow => flow.gutter.is_at(face, at))
+}
+
+// Each piece of a face's eave may be on a gutter of its own.
+pub fn Storm.gutters_on(self, face: Size) -> List<GutterFlow> {
+  @gutters.filter(flow => flow.gutter.is_on(face))
 }

@@ -3,7 +3,7 @@ import ./model { Water, water_on }
 import ./plan { Downspout, Face, Lead }
 import ./samples {
   FaceRecipe, Few, RoofRecipe, downspout, fitted, generated_house, generated_plan, high_point,
-  hip_roof, lean_to, plan_of,
+  hip_roof, lean_to, plan_of, WingRecipe, generated_wings,
 }
 import ./wiring { centiliter }
 
@@ -139,7 +139,7 @@ fn expect_the_models_water(plan: Plan) {
     }
   }
 
-  expect shown == water_on(storm.house, gutters_of(plan))
+  expect shown == water_on(storm.house, gutters_of(House(plan)))
 }
 
 test "every load and overflow is the slow model's" (recipes: List<FaceRecipe>, pipe: Few) {
@@ -150,6 +150,12 @@ test "every load and overflow is the slow model's" (recipes: List<FaceRecipe>, p
 
 test "the same holds round corners and loops" (recipes: List<RoofRecipe>, pipe: Few) {
   var plan = generated_house(recipes, rainfall: 300)
+  plan.settings.downspout_capacity = 10 + pipe * pipe * 5
+  expect_the_models_water(plan)
+}
+
+test "and down the valleys of joined roofs" (recipe: WingRecipe, pipe: Few) {
+  var plan = generated_wings(recipe)
   plan.settings.downspout_capacity = 10 + pipe * pipe * 5
   expect_the_models_water(plan)
 }

@@ -97,7 +97,7 @@ pub fn searches(storm: Storm) -> List<Search> {
     may_move = not spout.downspout.is_drained or is_in_the_way or indoors.has(spout.id)
     if not (is_involved and may_move) { continue }
 
-    gutter = storm.gutter_of(spout.face)?.gutter else panic("a downspout is on a gutter")
+    gutter = storm.gutter_at(spout.face, spout.at)?.gutter else panic("a downspout is on a gutter")
     found.push(Search { id: spout.id, number: spout.downspout.number, gutter, is_new: false })
   }
 
@@ -152,7 +152,7 @@ fn clear_seats(house: House, gutter: Gutter) -> List<Seat> {
   var seats = List<Seat>()
   for eave in gutter.eaves {
     face = house.plan.faces[eave.face]
-    for at in grid..eave.length by grid {
+    for at in eave.from + grid..eave.from + eave.length by grid {
       if is_clear(face, at, house) { seats.push(Seat { face: face.id, at }) }
     }
   }

@@ -4,7 +4,7 @@ import ./catchment { Strip, Survey, drip_point, falls_on, strip_below, strip_cou
 import ./fall { Stretch }
 import ./geometry { Point, grid }
 import ./gutters { Gutter }
-import ./house { House, Surface }
+import ./house { House, Surface, has_gutter_at }
 import ./network { Channel, Flow }
 import ./plan { Downspout, Face, Fixture, Id, Lead }
 
@@ -50,10 +50,8 @@ pub fn wire(house: House, gutters: [Gutter], survey: Survey) -> Wiring {
   claim are_spouts_of(result.spouts, house)
 
   (plan, spouts) = (house.plan, spouts_of(house))
-  var wiring = number_nodes(plan.faces, gutters, spouts)
-  for index, face in plan.faces {
-    if not face.has_gutter { wiring.wire_bare_eave(index, survey) }
-  }
+  var wiring = number_nodes(house, gutters, spouts)
+  for strip in bare_strips(house) { wiring.wire_bare_strip(strip, survey) }
 
   for gutter in gutters {
     for stretch in gutter.stretches {
@@ -107,7 +105,8 @@ pub spec fn is_spout_of(spout: Spout, face: Int, fixture: Fixture) -> Bool {
 
 pub spec fn is_on_plan(spout: Spout, house: House) -> Bool {
   face = house.plan.faces.get(spout.face) else return false
-  face.has_gutter and any fixture in face.fixtures { is_spout_of(spout, spout.face, fixture) }
+  has_gutter_at(house, spout.face, spout.at)
+    and any fixture in face.fixtures { is_spout_of(spout, spout.face, fixture) }
 }
 
 spec fn lands_as_drawn(spout: Spout, surfaces: [Surface]) -> Bool {
@@ -121,15 +120,15 @@ spec fn lands_as_drawn(spout: Spout, surfaces: [Surface]) -> Bool {
   }
 }
 
-// These are the plan's downspouts, all of them. Those of an eave whose gutter has been taken off
-// are kept in the plan, but do nothing.
+// These are the plan's downspouts, all of them. Those of an eave whose gutter has been taken off,
+// or of a part that a join took away, are kept in the plan, but do nothing.
 pub spec fn are_spouts_of(spouts: [Spout], house: House) -> Bool {
   (every spout in spouts {
     is_on_plan(spout, house) and lands_as_drawn(spout, house.surfaces)
   })
     and every index, face in house.plan.faces {
       every fixture in face.fixtures {
-        if face.has_gutter and fixture.part is :downspout(_) {
+        if has_gutter_at(house, index, fixture.at) and fixture.part is :downspout(_) {
           any spout in spouts { is_spout_of(spout, index, fixture) }
         }
       }
@@ -145,9 +144,9 @@ pub fn spouts_of(house: House) -> List<Spout> {
       is_on_plan(spout, house) and lands_as_drawn(spout, house.surfaces)
     }
 
-    if not face.has_gutter { continue }
     for fixture in face.fixtures {
       :downspout(downspout) = fixture.part else continue
+      if not house.has_gutter(index, fixture.at) { continue }
       spouts.push(spout_at(house.surfaces, index, fixture, downspout))
     }
   }
@@ -173,15 +172,17 @@ fn spout_at(surfaces: [Surface], face: Size, fixture: Fixture, downspout: Downsp
 }
 
 // Water only falls onto lower eaves, so the channels are numbered from the highest eave down. At
-// one height, each stretch is numbered downstream, and the downspouts come last.
-fn number_nodes(faces: [Face], gutters: [Gutter], spouts: [Spout]) -> Wiring {
+// one height, the valleys come first, each stretch is numbered downstream, and the downspouts come
+// last.
+fn number_nodes(house: House, gutters: [Gutter], spouts: [Spout]) -> Wiring {
   claim result.spouts == spouts
 
+  (faces, bare) = (house.plan.faces, bare_strips(house))
   var strip_nodes = faces.map(face => List.filled(strip_count(face.shape), Size(0)))
   var spout_nodes = Map<Id, Size>(), count: Size = 0
   heights = Set.of(faces.map(face => face.height).sorted().reversed())
   for height in heights {
-    for strip in strips_at(height, faces, gutters) {
+    for strip in strips_at(height, faces, bare, gutters) {
       strip_nodes[strip.face][strip.index] = count
       count += 1
     }
@@ -202,13 +203,28 @@ fn number_nodes(faces: [Face], gutters: [Gutter], spouts: [Spout]) -> Wiring {
   }
 }
 
-fn strips_at(height: Int, faces: [Face], gutters: [Gutter]) -> List<Strip> {
+// The strips that have no gutter at the bottom. Those that end in a valley come first, since its
+// foot may be one of the others.
+fn bare_strips(house: House) -> List<Strip> {
   var strips = List<Strip>()
-  for index, face in faces {
-    if face.has_gutter or face.height != height { continue }
-    for step in 0..strip_count(face.shape) { strips.push(Strip { face: index, index: step }) }
+  for face, surface in house.surfaces {
+    for gap in surface.gaps { strips.append(strips_between(face, gap.from, gap.to)) }
   }
 
+  for piece in house.pieces {
+    if house.plan.faces[piece.face].has_gutter { continue }
+    strips.append(strips_between(piece.face, piece.from, piece.to()))
+  }
+
+  strips
+}
+
+fn strips_between(face: Size, from: Int, to: Int) -> List<Strip> {
+  List.filled_by((to - from) / grid, step => Strip { face, index: from / grid + step })
+}
+
+fn strips_at(height: Int, faces: [Face], bare: [Strip], gutters: [Gutter]) -> List<Strip> {
+  var strips = bare.filter(strip => faces[strip.face].height == height)
   for gutter in gutters {
     if faces[gutter.eaves[0].face].height != height { continue }
     for stretch in gutter.stretches { strips.append(strips_downstream(gutter, stretch)) }
@@ -233,12 +249,9 @@ fn Wiring.node_below(self, strip: Strip, exit: Exit, survey: Survey) -> Size {
   if survey.below[strip.face][strip.index] is some(lower) { @node(lower) } else { @exit_node(exit) }
 }
 
-fn Wiring.wire_bare_eave(edit self, face: Size, survey: Survey) {
-  for index in 0..@strip_nodes[face].size {
-    strip = Strip { face, index }
-    spill = @node_below(strip, :drip, survey)
-    @channels[@node(strip)] = Channel { capacity: 0, next: spill, spill }
-  }
+fn Wiring.wire_bare_strip(edit self, strip: Strip, survey: Survey) {
+  spill = @node_below(strip, :drip, survey)
+  @channels[@node(strip)] = Channel { capacity: 0, next: spill, spill }
 }
 
 fn Wiring.wire_stretch(

@@ -168,7 +168,7 @@ view Hanging(plan: Plan, storm: Storm, flow: GutterFlow) {
       />
     </div>
     <div class="side-by-side">
-      for eave in flow.gutter.eaves key eave.face {
+      for eave in flow.gutter.eaves key eave.piece {
         title = "Brackets on {plan.faces[eave.face].name}"
         <div class="brackets">
           <h4>{title}</h4>

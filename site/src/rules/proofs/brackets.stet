@@ -13,14 +13,14 @@ spec fn is_on_gutter(hung: Hung, gutter: Gutter) -> Bool {
 // Of any two brackets on a stretch, even with a corner between them, the one nearer the low end is
 // no higher above the ground. One at the very top is an exception only if two marks share a place.
 pub proof fn brackets_fall_round_corners(
-  faces: [Face],
+  house: House,
   gutter: Gutter,
   spacing: Spacing,
   stretch: Stretch,
   upper: Hung,
   lower: Hung,
 ) {
-  require follows_its_eaves(gutter, faces) and gutter.stretches.has(stretch)
+  require follows_its_eaves(gutter, house) and gutter.stretches.has(stretch)
   require is_on_gutter(upper, gutter)
     and brackets_on(gutter, upper.eave, spacing).has(upper.bracket)
   require is_on_gutter(lower, gutter)
@@ -34,11 +34,12 @@ pub proof fn brackets_fall_round_corners(
 
   require stretch.start.at < upper.place < stretch.end.at
     or every other in gutter.stretches { other.length() > 0 }
-  claim upper.bracket.height(faces[upper.eave.face]) >= lower.bracket.height(faces[lower.eave.face])
+  claim upper.bracket.height(house.plan.faces[upper.eave.face])
+    >= lower.bracket.height(house.plan.faces[lower.eave.face])
 
   is_on_its_stretch(gutter, stretch, upper)
   prove lower.bracket.depth >= on_the_line(stretch, lower.place)
-  prove faces[upper.eave.face].height == faces[lower.eave.face].height
+  prove house.plan.faces[upper.eave.face].height == house.plan.faces[lower.eave.face].height
   if upper.place < lower.place { brackets_follow_the_fall(stretch, upper.place, lower.place) }
   if lower.place < upper.place { brackets_follow_the_fall(stretch, lower.place, upper.place) }
 }
