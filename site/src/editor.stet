@@ -4,7 +4,7 @@ import widgets/toasts
 import ./camera { Camera, Frame }
 import ./document
 import ./rules/drags { Drag, Outcome, Stroke, added, clicked, dragged, seat_for }
-import ./rules/fixtures { Seat, slide }
+import ./rules/fixtures { slide, usual_seat }
 import ./rules/geometry { Point, grid }
 import ./rules/plan { Id }
 import ./rules/roofs { remove, shift }
@@ -155,8 +155,8 @@ pub fn activate(drag: Drag, at: Point = Point { x: 0, y: 0 }) {
 // face that's selected.
 pub fn use_tool() {
   drag = @tool.drag(document.saved) else return
-  if drag is :new_part(part) and @selected is some(id) and document.saved.face(id) is some(face) {
-    seat = Seat { face: id, at: face.nearest_seat(face.shape.length / 3) }
+  if drag is :new_part(part) and @selected is some(id) and document.saved.face(id) is not none {
+    seat = usual_seat(document.saved, id, part) else return finish(none)
     return finish(added(document.saved, part, seat))
   }
 

@@ -81,7 +81,7 @@ view Wall(face: Face, eave: Eave, ruler: Ruler) {
   <rect class="fascia" x={left} y={fascia_top} width={width} height={wall_top - fascia_top}/>
   for fixture in face.fixtures {
     (:opening(opening), :eave) = (fixture.part, fixture.wall) else continue
-    if not (eave.from <= fixture.at <= eave.from + eave.length) { continue }
+    if not eave.reaches(fixture.at) { continue }
     top = wall_y(face, opening.sill + opening.height)
     <rect
       class="opening"

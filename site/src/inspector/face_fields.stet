@@ -47,8 +47,9 @@ pub view FaceFields(face: Face) {
     />
     "Has a gutter"
   </label>
-  if document.storm.gutters_on(index).first() is some(flow) {
-    <GutterFields face={face} capacity={flow.gutter.capacity(plan.faces)}/>
+  capacities = document.storm.gutters_on(index).map(flow => flow.gutter.capacity(plan.faces))
+  if capacities.min() is some(capacity) {
+    <GutterFields face={face} capacity={capacity}/>
   }
   <Measure
     label="Eave length"

@@ -4,6 +4,8 @@ import ./drags { Drag, Stroke, dragged }
 import ./faces { change_face }
 import ./fixtures { new_downspout, new_opening, slide }
 import ./geometry { Point, Side }
+import ./house { House }
+import ./model { Roofs }
 import ./plan { Id, Plan, read_plan }
 import ./roofs { Grip, RoofKind, remove, reshape, turned }
 import ./samples {
@@ -35,6 +37,14 @@ fn crowded_shed() -> Plan {
   fixtures = [downspout(2, 40), high_point(3, 200), window(4, 210, 100), downspout(5, 400)]
   gable_door = in_gable(:right, door(8, 200))
   plan_of([fitted(lean_to(1, 0, 200, 480, 200, 250), fixtures + [gable_door])])
+}
+
+// The shed with a wing in the middle of its eave.
+fn crowded_t() -> Plan {
+  var plan = crowded_shed()
+  plan.faces[0].height = RoofKind.gable.height
+  drag(edit plan, :new_roof(:gable), (8, 5), (16, 20))
+  plan
 }
 
 fn pick(ids: [Id], choice: Few) -> Id {
@@ -82,12 +92,29 @@ fn apply(edit plan: Plan, change: Edit) {
 }
 
 test "the downspouts and high points on an eave stay 30 cm apart" (changes: List<Edit>) {
-  var plan = crowded_shed()
+  var plan = each(crowded_shed(), crowded_t())
   for change in changes[..min(changes.size, 12)] {
     apply(edit plan, change)
     for face in plan.faces {
       places = face.fixtures.filter(it => it.part is not :opening(_)).map(it => it.at).sorted()
       for index in 1..places.size { expect places[index] - places[index - 1] >= 30 }
+    }
+  }
+}
+
+test "a downspout or a high point is only ever put where there's gutter" (changes: List<Edit>) {
+  var plan = crowded_t()
+  expect House(plan).joins.size == 1
+  for change in changes[..min(changes.size, 12)] {
+    before = copy plan
+    apply(edit plan, change)
+    if change is not :add_downspout(_) | :add_high_point(_) | :carry(..) | :slide(..) { continue }
+    roofs = Roofs(House(plan))
+    for index, face in plan.faces {
+      for fixture in face.fixtures {
+        if fixture.part is :opening(_) or before.faces[index].fixtures.has(fixture) { continue }
+        expect roofs.has_eave(index, fixture.at - 5) and roofs.has_eave(index, fixture.at + 5)
+      }
     }
   }
 }

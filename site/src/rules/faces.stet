@@ -19,11 +19,15 @@ pub fn set_profile(edit plan: Plan, id: Id, height: Height, pitch: Degrees) {
   }
 }
 
-// Sets the capacity of the whole gutter that this face's eave is part of.
+// Sets the capacity of each whole gutter that this face's eave is part of. Another face may have a
+// piece on some other gutter too, so it's never made smaller, which would shrink that one.
 pub fn set_capacity(edit plan: Plan, id: Id, capacity: Capacity) {
-  for gutter in gutters_of(House(plan)) {
-    if not gutter.eaves.any(eave => plan.faces[eave.face].id == id) { continue }
-    for eave in gutter.eaves { plan.faces[eave.face].capacity = capacity }
+  own = plan.faces.find_where(face => face.id == id) else return
+  gutters = gutters_of(House(plan))
+  for index, edit face in plan.faces {
+    if not gutters.any(it => it.is_on(index) and it.is_on(own)) { continue }
+    is_shared = gutters.any(it => it.is_on(index) and not it.is_on(own))
+    face.capacity = if is_shared { max(face.capacity, capacity) } else { capacity }
   }
 }
 

@@ -35,60 +35,84 @@ pub fn new_opening(kind: OpeningKind) -> Part {
   }
 }
 
+// A length of wall or gutter that takes a part, anywhere from `first` to `last`.
+data Site { face: Face, wall: Wall, first: Int, last: Int }
+
+// A door or a window needs a wall, and any other part needs a piece of gutter.
+fn sites_on(house: House, index: Size, part: Part) -> List<Site> {
+  face = house.plan.faces[index]
+  if part is :opening(_) {
+    return Wall.all
+      .filter(wall => face.shape.has_wall(wall))
+      .map(wall => Site { face, wall, first: grid, last: face.shape.frontage(wall).last })
+  }
+
+  if not face.has_gutter { return [] }
+  house.pieces_of(index)
+    .map(it => Site { face, wall: :eave, first: it.from + grid, last: it.to() - grid })
+}
+
+fn Site.seat_nearest(self, point: Point) -> Seat {
+  at = snap(@face.shape.frontage(@wall).place_of(point)).clamp(@first, @last)
+  Seat { face: @face.id, at, wall: @wall }
+}
+
+fn Site.distance(self, point: Point) -> F64 {
+  nearest = @face.shape.frontage(@wall).point(@seat_nearest(point).at)
+  F64(point.x - nearest.x).hypot(F64(point.y - nearest.y))
+}
+
 // The place for a part that's nearest to a point, if there's one within `reach`. `from` is the face
 // that the part is coming from.
 pub fn nearest_seat(plan: Plan, part: Part, point: Point, reach: F64, from: Face? = none) -> Seat? {
-  top_down = stacking_order(plan.faces).reversed().map(index => plan.faces[index])
-  walls = top_down
-    .flat_map(face => Wall.all.map(wall => (face, wall)))
-    .filter(((face, wall)) => takes(face, wall, part) and distance(face, wall, point) <= reach)
+  house = House(plan)
+  sites = stacking_order(plan.faces)
+    .reversed()
+    .flat_map(index => sites_on(house, index, part))
+    .filter(site => site.distance(point) <= reach)
 
   // Walls that are in line are equally near. Then the part keeps to its own face or roof.
-  ranks = walls.map(((face, wall)) => {
-    handicap = if from is none or from?.height == face.height { 0.0 } else { loyalty }
-    nearness = (distance(face, wall, point) + handicap).to_int_clamped()
-    (nearness, from?.id != face.id, from?.group != face.group)
+  ranks = sites.map(site => {
+    handicap = if from is none or from?.height == site.face.height { 0.0 } else { loyalty }
+    nearness = (site.distance(point) + handicap).to_int_clamped()
+    (nearness, from?.id != site.face.id, from?.group != site.face.group)
   })
 
   best = try ranks.min()
-  var tied = List<(Face, Wall)>()
+  var tied = List<Site>()
   for index, rank in ranks {
-    if rank == best { tied.push(walls[index]) }
+    if rank == best { tied.push(sites[index]) }
   }
 
   // Otherwise it goes to the top one of those that the point is over. But a porch's end may butt on
   // the house, and a door there is the house's, so with a gable the higher wall comes first.
-  has_gable = tied.any(((_, wall)) => wall != :eave)
-  (face, wall) = try tied.min_by(((face, wall)) => {
-    is_outside = face.shape.frontage(wall).distance_out(point) > 0
-    (if has_gable { -face.height } else { 0 }, wall != :eave, is_outside)
+  has_gable = tied.any(site => site.wall != :eave)
+  chosen = try tied.min_by(site => {
+    is_outside = site.face.shape.frontage(site.wall).distance_out(point) > 0
+    (if has_gable { -site.face.height } else { 0 }, site.wall != :eave, is_outside)
   })
 
-  Seat { face: face.id, at: place_nearest(face, wall, point), wall }
+  chosen.seat_nearest(point)
 }
 
-fn place_nearest(face: Face, wall: Wall, point: Point) -> Int {
-  face.nearest_seat(face.shape.frontage(wall).place_of(point), wall: wall)
-}
-
-fn distance(face: Face, wall: Wall, point: Point) -> F64 {
-  nearest = face.shape.frontage(wall).point(place_nearest(face, wall, point))
-  F64(point.x - nearest.x).hypot(F64(point.y - nearest.y))
-}
-
-// A door or a window needs a wall, and any other part needs a gutter.
-fn takes(face: Face, wall: Wall, part: Part) -> Bool {
-  if part is :opening(_) { face.shape.has_wall(wall) } else { wall == :eave and face.has_gutter }
+// Where the keyboard puts a new part on a face: a third of the way along its eave, or else as near
+// to that as there's gutter.
+pub fn usual_seat(plan: Plan, id: Id, part: Part) -> Seat? {
+  index = try plan.faces.find_where(face => face.id == id)
+  shape = plan.faces[index].shape
+  point = shape.point(shape.length / 3)
+  sites = sites_on(House(plan), index, part).filter(site => site.wall == :eave)
+  sites.min_by(site => site.distance(point).to_int_clamped())?.seat_nearest(point)
 }
 
 // Whether a part can go at a seat. The fixture with this id is the one being placed.
 pub fn has_room(plan: Plan, seat: Seat, part: Part, id: Id) -> Bool {
-  face = plan.face(seat.face) else return false
-  if not takes(face, seat.wall, part) or seat.at != face.nearest_seat(seat.at, wall: seat.wall) {
-    return false
-  }
+  index = plan.faces.find_where(face => face.id == seat.face) else return false
+  face = plan.faces[index]
+  if seat.at != face.nearest_seat(seat.at, wall: seat.wall) { return false }
+  if part is :opening(_) { return face.shape.has_wall(seat.wall) }
 
-  part is :opening(_) or face.fixtures.all(other => {
+  seat.wall == :eave and House(plan).has_gutter(index, seat.at) and face.fixtures.all(other => {
     other.id == id or other.part is :opening(_) or (other.at - seat.at).abs() >= min_gap
   })
 }
@@ -181,10 +205,35 @@ pub fn slide(edit plan: Plan, id: Id, distance: Int) {
     return
   }
 
+  house = House(plan)
   for extra in 0..=2 * min_gap by grid {
     further = distance + if distance < 0 { -extra } else { extra }
-    seat = seat_along(plan, Seat { face: face.id, at: fixture.at }, further) else return
+    seat = seat_along(house, Seat { face: face.id, at: fixture.at }, further)
+      else return slide_out(edit plan, house, face, fixture, distance)
     if place(edit plan, id, fixture.part, seat) { return }
+  }
+}
+
+// From a part of an eave that's gone, a fixture goes on to the next piece. If there's none that
+// way, it goes to the nearest gutter of its height.
+fn slide_out(edit plan: Plan, house: House, own: Face, fixture: Fixture, distance: Int) {
+  if not own.has_gutter { return }
+  start = own.shape.point(fixture.at)
+  var seats = List<(Bool, Int, Seat)>()
+  for index, face in house.plan.faces {
+    if face.height != own.height { continue }
+    for site in sites_on(house, index, fixture.part) {
+      for at in site.first..=site.last by grid {
+        is_ahead = face.id == own.id and (at - fixture.at) * distance > 0
+        point = face.shape.point(at)
+        away = (point.x - start.x).abs() + (point.y - start.y).abs()
+        seats.push((not is_ahead, away, Seat { face: face.id, at }))
+      }
+    }
+  }
+
+  for (_, _, seat) in seats.sorted_by(it => (it.0, it.1)) {
+    if place(edit plan, fixture.id, fixture.part, seat) { return }
   }
 }
 
@@ -199,10 +248,13 @@ fn seat_on_wall(plan: Plan, face: Face, fixture: Fixture, at: Int) -> Seat {
   Seat { face: face.id, at: face.nearest_seat(at, wall: wall), wall }
 }
 
-fn seat_along(plan: Plan, from: Seat, distance: Int) -> Seat? {
-  for gutter in gutters_of(House(plan)) {
-    eave = gutter.eaves.first_where(it => plan.faces[it.face].id == from.face and it.holds(from.at))
-      else continue
+// Returns none if there's no gutter at the seat, nor one that ends there.
+fn seat_along(house: House, from: Seat, distance: Int) -> Seat? {
+  plan = house.plan
+  for gutter in gutters_of(house) {
+    eave = gutter.eaves.first_where(
+      it => plan.faces[it.face].id == from.face and it.reaches(from.at)
+    ) else continue
     wanted = eave.place_of(from.at) + distance
     place = if gutter.is_loop {
       wanted.floor_mod(gutter.length)

@@ -1,7 +1,8 @@
+import ./faces { set_capacity }
 import ./geometry { Side }
 import ./samples {
   door, downspout, drawn, fitted, gabled_house, high_point, hip_roof, house_t, in_gable, lean_to,
-  plan_of,
+  plan_of, t_wing, with_main,
 }
 
 fn seat_of(plan: Plan, id: Id) -> Seat? {
@@ -103,4 +104,66 @@ test "a door slides from one half of a gable to the other, and stops at each eav
   var shed = plan_of([fitted(lean_to(1, 0, 0, 600, 300, 250), [in_gable(:left, door(2, 280))])])
   slide(edit shed, 2, 50)
   expect shed.fixtures() == [in_gable(:left, door(2, 300))]
+}
+
+// The faces' ids are 1 and 2 for the main roof's south and north, and 3 and 4 for the wing's east
+// and west. The wing's first 3 m are behind the eave.
+fn deep_t(face: Size, fixtures: List<Fixture>) -> Plan {
+  var plan = with_main([(:gable, (350, 300), (850, 1250))])
+  plan.faces[face].fixtures = fixtures
+  plan
+}
+
+test "nothing but a door or a window can be put where a join took the eave, or at a piece's end" {
+  plan = deep_t(0, [])
+  part = each(new_downspout(plan), Part.high_point)
+  for (face, at, is_gutter) in [
+    (1, 340, true), (1, 350, false), (1, 600, false), (1, 850, false), (1, 860, true),
+    (4, 100, false), (4, 300, false), (4, 310, true), (3, 640, true), (3, 650, false),
+  ] {
+    expect has_room(plan, Seat { face, at }, part, 9) == is_gutter
+    expect has_room(plan, Seat { face, at }, new_opening(:door), 9)
+  }
+
+  expect nearest_seat(plan, part, Point { x: 600, y: 600 }, 150.0) is none
+  expect nearest_seat(plan, part, Point { x: 370, y: 560 }, 150.0) == Seat { face: 1, at: 340 }
+  expect nearest_seat(plan, part, Point { x: 400, y: 640 }, 150.0) == Seat { face: 4, at: 340 }
+  expect usual_seat(plan, 1, part) == Seat { face: 1, at: 340 }
+  expect usual_seat(plan, 1, new_opening(:door)) == Seat { face: 1, at: 400 }
+}
+
+test "a downspout slides round an inside corner, both ways, and from a piece's very end" {
+  var plan = deep_t(0, [downspout(9, each(340, 350))])
+  slide(edit plan, 9, 10)
+  expect seat_of(plan, 9) == Seat { face: 4, at: 310 }
+  slide(edit plan, 9, -10)
+  expect seat_of(plan, 9) == Seat { face: 1, at: 340 }
+}
+
+test "from a part that's gone, it slides to the next piece, or else to the nearest gutter" {
+  (face, at, distance, seat) = each(
+    (0, 400, 10, Seat { face: 1, at: 860 }),
+    (0, 800, -10, Seat { face: 1, at: 340 }),
+    (3, 100, 10, Seat { face: 4, at: 310 }),
+    (3, 200, -10, Seat { face: 1, at: 340 }),
+  )
+
+  var plan = deep_t(face, [high_point(9, at)])
+  slide(edit plan, 9, distance)
+  expect seat_of(plan, 9) == seat
+}
+
+fn capacities(plan: Plan) -> List<Int> {
+  gutters_of(House(plan)).map(it => it.capacity(plan.faces))
+}
+
+test "the gutters on each side of a wing have their own capacities, and the main face sets both" {
+  var plan = with_main([t_wing])
+  for capacity in [160, 40] {
+    set_capacity(edit plan, 4, capacity)
+    expect capacities(plan) == [capacity, 90, 90]
+  }
+
+  set_capacity(edit plan, 1, 200)
+  expect capacities(plan) == [200, 90, 200]
 }

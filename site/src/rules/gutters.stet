@@ -19,8 +19,8 @@ pub fn Eave.end(self) -> Int { @start + @length }
 // The place on the gutter that's this far along the face's eave.
 pub fn Eave.place_of(self, at: Int) -> Int { @start + at - @from }
 
-// Whether a downspout or a high point that's this far along the face's eave would be on it.
-pub fn Eave.holds(self, at: Int) -> Bool { @from < at < @from + @length }
+// Whether a place along the face's eave is on it, or at one of its ends.
+pub fn Eave.reaches(self, at: Int) -> Bool { @from <= at <= @from + @length }
 
 // `corners` are the places where it turns.
 pub type Gutter {
@@ -374,7 +374,7 @@ fn marks_on(face: Face, eave: Eave) -> List<Mark> {
   }
 
   face.fixtures.filter_map(fixture => {
-    if not eave.holds(fixture.at) { return none }
+    if not (eave.from < fixture.at < eave.from + eave.length) { return none }
     role: Role = match fixture.part {
       :downspout(_) => :outlet(fixture.id)
       :high_point => :high_point(fixture.id)

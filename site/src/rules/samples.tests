@@ -70,6 +70,9 @@ pub fn with_main(roofs: List<Corners>) -> Plan {
   drawn(main + roofs)
 }
 
+// The wing of a T, which takes the main roof's south eave from 3.5 to 8.5 m.
+pub const t_wing: Corners = (:gable, (350, 600), (850, 1250))
+
 // Each side of the last gable roof becomes a lean-to of its own, which is never a wing.
 fn unjoined(take plan: Plan) -> Plan {
   plan.faces[3].group = 3
