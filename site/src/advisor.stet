@@ -38,7 +38,7 @@ task search {
     if best_advice(plan, search) is some(offer) { offers.push(offer) }
   }
 
-  offers.sort_by(offer => (offer.left.count(it => it.is_indoors()), offer.left.size, offer.cost))
+  offers.sort_by(offer => (offer.left.count(it => it.is_urgent()), offer.left.size, offer.cost))
   offers.truncate(letters.size)
   @found = Found { plan, advice: offers }
 }

@@ -65,7 +65,7 @@ pub view Findings() {
     } else {
       <h2 role="status">{problems.size.with_noun("problem", "problems")}</h2>
       <ol>
-        for i, problem in problems key problem.identity(document.plan) {
+        for i, problem in problems key problem.identity(document.storm.house) {
           <li><Finding problem={problem} number={i + 1}/></li>
         }
       </ol>

@@ -1,6 +1,7 @@
 // The sentences that describe a problem.
 import ./rules/fall { drop_needed }
 import ./rules/gutters { Gutter }
+import ./rules/house { House, Piece }
 import ./rules/plan { Face, Plan }
 import ./rules/problems { Problem }
 import ./rules/shape { Wall }
@@ -26,6 +27,7 @@ pub fn headline(plan: Plan, problem: Problem) -> Text {
     :empties_inside(spout, roof) => {
       "{spout.downspout.label()} empties inside {plan.faces[roof].name}"
     }
+    :no_gutter(_, downspout) => "{downspout.label()} has no gutter to drain"
   }
 }
 
@@ -48,20 +50,29 @@ pub fn explanation(plan: Plan, problem: Problem) -> Text {
       "Anywhere under that roof counts as indoors. Move it out along its gutter."
     :empties_inside(..) =>
       "Anywhere under that roof counts as indoors. Pipe its water somewhere else."
+    :no_gutter(..) => "Two roofs join there. Move it onto a gutter, or delete it."
   }
+}
+
+// The pieces of one eave are numbered from the left, if there's more than one.
+pub fn piece_name(house: House, piece: Piece) -> Text {
+  (name, pieces) = (house.plan.faces[piece.face].name, house.pieces_of(piece.face))
+  if pieces.size == 1 { name } else { "{name}, piece {pieces.count(it => it.from <= piece.from)}" }
 }
 
 pub fn suggested_place(suggestion: Suggestion) -> Text {
   // These words give the place where taking the suggestion puts a downspout.
-  claim any face in suggestion.house.plan.faces {
-    any fixture in face.fixtures {
+  claim any piece in suggestion.house.pieces {
+    any fixture in suggestion.house.plan.faces[piece.face].fixtures {
       fixture.id == suggestion.id
         and fixture.part is :downspout(_)
-        and result == "{face.name}, {meters(fixture.at)} from the left"
+        and piece.from < fixture.at < piece.to()
+        and result == "{piece_name(suggestion.house, piece)}, {meters(fixture.at - piece.from)} from the left"
     }
   }
 
-  "{suggestion.face().name}, {meters(suggestion.seat.at)} from the left"
+  piece = suggestion.piece()
+  "{piece_name(suggestion.house, piece)}, {meters(suggestion.seat.at - piece.from)} from the left"
 }
 
 pub fn destination(plan: Plan, spout: Spout) -> Text {

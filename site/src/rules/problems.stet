@@ -6,7 +6,7 @@ import ./geometry { Point, grid }
 import ./gutters { Gutter }
 import ./house { House, has_gutter_at }
 import ./indoors { goes_indoors, is_indoors, is_roof_over, roof_over }
-import ./plan { Fixture, Id, Paving, Plan }
+import ./plan { Downspout, Fixture, Id, Paving, Plan }
 import ./storm { GutterFlow, SpoutFlow, Storm, StretchFlow, storm_over }
 import ./wiring { Spout, is_on_plan, is_spout_of, spouts_of }
 
@@ -24,9 +24,38 @@ pub type Trouble =
   | blocks(Spout, Fixture)
   | comes_down_inside(Spout, roof: Size)
   | empties_inside(Spout, roof: Size)
+  | no_gutter(Id, Downspout)
 
-// `face` is the position of the face whose eave it's on.
-pub data Problem { trouble: Trouble, face: Size, point: Point }
+// `face` is the position of the face whose eave it's on, and `at` is how far along that eave.
+pub data Problem { trouble: Trouble, face: Size, at: Int, point: Point }
+
+// It's a downspout on a face with a gutter, but a join has left it without any.
+spec fn is_stranded(fixture: Fixture, face: Int, house: House) -> Bool {
+  0 <= face < house.plan.faces.size
+    and house.plan.faces[face].has_gutter
+    and house.plan.faces[face].fixtures.has(fixture)
+    and fixture.part is :downspout(_)
+    and not has_gutter_at(house, face, fixture.at)
+}
+
+// Just the stranded downspouts are listed as having no gutter.
+spec fn lists_the_stranded(problems: [Problem], house: House) -> Bool {
+  (every index, face in house.plan.faces {
+    every fixture in face.fixtures {
+      if is_stranded(fixture, index, house) {
+        any problem in problems { problem.trouble is :no_gutter(id, _) and id == fixture.id }
+      }
+    }
+  })
+    and every problem in problems {
+      if problem.trouble is :no_gutter(id, _) {
+        problem.face < house.plan.faces.size
+          and any fixture in house.plan.faces[problem.face].fixtures {
+            fixture.id == id and is_stranded(fixture, problem.face, house)
+          }
+      }
+    }
+}
 
 // The problem says that this very downspout is indoors, in the right way and under the right roof.
 spec fn names_indoors(problem: Problem, spout: Spout, house: House) -> Bool {
@@ -96,6 +125,7 @@ pub fn problems_of(storm: Storm) -> List<Problem> {
   }
 
   claim every problem in result { not is_false_alarm(problem) }
+  claim lists_the_stranded(result, storm.house)
 
   // Each downspout that comes down or empties indoors is listed.
   claim every index, face in storm.house.plan.faces {
@@ -119,7 +149,8 @@ pub fn problems_of(storm: Storm) -> List<Problem> {
   }
 
   (house, plan) = (storm.house, storm.house.plan)
-  var problems = spouts_of(house).filter_map(spout => indoor_problem(house, spout))
+  var problems = stranded_problems(house)
+  problems.append(spouts_of(house).filter_map(spout => indoor_problem(house, spout)))
   for flow in storm.gutters { problems.append(gutter_problems(plan, storm, flow)) }
   for flow in storm.spouts { problems.append(spout_problems(house, flow)) }
   for index, face in plan.faces {
@@ -135,24 +166,28 @@ pub fn Problem.spout(self) -> Id? {
     :backs_up(flow) => flow.spout.id
     :soaks(spout, _) | :blocks(spout, _) => spout.id
     :comes_down_inside(spout, _) | :empties_inside(spout, _) => spout.id
+    :no_gutter(id, _) => id
     else => none
   }
 }
 
 // What tells a problem from the others, and stays the same as its figures, names and places change.
-pub fn Problem.identity(self, plan: Plan) -> Text {
+pub fn Problem.identity(self, house: House) -> Text {
+  // Two pieces of one eave may each have a stretch with nothing at its ends.
+  piece = house.pieces_of(@face).count(it => it.from <= @at)
   what = match @trouble {
     :overflows(flow) => "overflows {flow.stretch.ends()}"
-    :no_outlet(flow) => "no outlet {flow.stretch.ends()}"
+    :no_outlet(flow) => "no outlet {piece} {flow.stretch.ends()}"
     :too_flat(flow) => "too flat {flow.stretch.ends()}"
     :backs_up(flow) => "backs up {flow.spout.id}"
     :soaks(spout, paving) => "soaks {spout.id} {paving.id}"
     :drips_on(paving) => "drips {paving.id}"
     :blocks(spout, _) => "blocks {spout.id}"
     :comes_down_inside(spout, _) | :empties_inside(spout, _) => "indoors {spout.id}"
+    :no_gutter(id, _) => "no gutter {id}"
   }
 
-  "{plan.faces[@face].id} {what}"
+  "{house.plan.faces[@face].id} {what}"
 }
 
 // Whether water is going over the side of a gutter.
@@ -160,12 +195,40 @@ pub fn Problem.spills(self) -> Bool { @trouble is :overflows(_) | :no_outlet(_) 
 
 pub fn Problem.is_indoors(self) -> Bool { @trouble is :comes_down_inside(..) | :empties_inside(..) }
 
+// Whether a downspout is somewhere that it can't stay.
+pub fn Problem.is_urgent(self) -> Bool { @is_indoors() or @trouble is :no_gutter(..) }
+
 pub fn Problem.overflow(self) -> Int {
   match @trouble {
     :overflows(flow) | :no_outlet(flow) => flow.overflow
     :backs_up(flow) => flow.overflow
     else => 0
   }
+}
+
+fn stranded_problems(house: House) -> List<Problem> {
+  claim lists_the_stranded(result, house)
+  claim every problem in result { problem.trouble is :no_gutter(..) }
+
+  var problems = List<Problem>()
+  for index, face in house.plan.faces {
+    for fixture in face.fixtures {
+      :downspout(downspout) = fixture.part else continue
+      if not face.has_gutter or house.has_gutter(index, fixture.at) { continue }
+      problems.push(Problem {
+        trouble: :no_gutter(fixture.id, downspout),
+        face: index,
+        at: fixture.at,
+        point: face.shape.point(fixture.at),
+      })
+    }
+  }
+
+  problems
+}
+
+fn at_spout(spout: Spout, point: Point, trouble: Trouble) -> Problem {
+  Problem { trouble, face: spout.face, at: spout.at, point }
 }
 
 fn indoor_problem(house: House, spout: Spout) -> Problem? {
@@ -176,17 +239,17 @@ fn indoor_problem(house: House, spout: Spout) -> Problem? {
   (face, lead) = (house.plan.faces[spout.face], spout.downspout.lead)
   is_drained = spout.downspout.is_drained
   if roof_over(face, spout.at, 0, house.surfaces, is_drained: is_drained) is some(roof) {
-    return Problem { trouble: :comes_down_inside(spout, roof), face: spout.face, point: spout.top }
+    return at_spout(spout, spout.top, :comes_down_inside(spout, roof))
   }
 
   if not spout.downspout.has_lead() { return none }
   roof = try roof_over(face, spout.at + lead.along, lead.out, house.surfaces)
-  Problem { trouble: :empties_inside(spout, roof), face: spout.face, point: spout.mouth }
+  at_spout(spout, spout.mouth, :empties_inside(spout, roof))
 }
 
 fn gutter_problems(plan: Plan, storm: Storm, gutter: GutterFlow) -> List<Problem> {
   claim every flow in gutter.stretches { lists_faults_of(result, flow, gutter.gutter) }
-  claim every problem in result { not problem.is_indoors() and not is_false_alarm(problem) }
+  claim every problem in result { not problem.is_urgent() and not is_false_alarm(problem) }
 
   var problems = List<Problem>()
   for flow in gutter.stretches {
@@ -207,30 +270,24 @@ fn gutter_problems(plan: Plan, storm: Storm, gutter: GutterFlow) -> List<Problem
 
 fn on_eave(plan: Plan, strip: Strip, trouble: Trouble) -> Problem {
   point = plan.faces[strip.face].shape.point(strip.index * grid + grid / 2)
-  Problem { trouble, face: strip.face, point }
+  Problem { trouble, face: strip.face, at: strip.index * grid, point }
 }
 
 fn spout_problems(house: House, flow: SpoutFlow) -> List<Problem> {
   claim flow.overflow <= 0 or any problem in result { problem.trouble == :backs_up(flow) }
-  claim every problem in result { not problem.is_indoors() and not is_false_alarm(problem) }
+  claim every problem in result { not problem.is_urgent() and not is_false_alarm(problem) }
 
   (plan, spout) = (house.plan, flow.spout)
   var problems = List<Problem>()
-  if flow.overflow > 0 {
-    problems.push(Problem { trouble: :backs_up(flow), face: spout.face, point: spout.top })
-  }
+  if flow.overflow > 0 { problems.push(at_spout(spout, spout.top, :backs_up(flow))) }
 
   if opening_behind(plan.faces[spout.face], spout.at, spout.downspout, house) is some(opening) {
-    problems.push(Problem { trouble: :blocks(spout, opening), face: spout.face, point: spout.top })
+    problems.push(at_spout(spout, spout.top, :blocks(spout, opening)))
   }
 
   for paving in plan.pavings {
     if spout.landing is :ground and paving.box().is_within(splash_radius, spout.mouth) {
-      problems.push(Problem {
-        trouble: :soaks(spout, paving),
-        face: spout.face,
-        point: spout.mouth,
-      })
+      problems.push(at_spout(spout, spout.mouth, :soaks(spout, paving)))
     }
   }
 
@@ -238,17 +295,17 @@ fn spout_problems(house: House, flow: SpoutFlow) -> List<Problem> {
 }
 
 fn drip_problems(house: House, face: Size) -> List<Problem> {
-  claim every problem in result { not problem.is_indoors() and not is_false_alarm(problem) }
+  claim every problem in result { not problem.is_urgent() and not is_false_alarm(problem) }
 
   (shape, height) = (house.surfaces[face].shape, house.surfaces[face].height)
   drips = List
     .filled_by(strip_count(shape), index => index * grid)
     .filter(at => house.surfaces[face].gap_at(at) is none)
-    .map(at => drip_point(shape, at))
-    .filter(point => strip_below(house.surfaces, point, height) is none)
+    .filter(at => strip_below(house.surfaces, drip_point(shape, at), height) is none)
 
   house.plan.pavings.filter_map(paving => {
-    wet = drips.filter(point => paving.box().is_within(splash_radius, point))
-    Problem { trouble: :drips_on(paving), face, point: try wet.get(wet.size / 2) }
+    wet = drips.filter(at => paving.box().is_within(splash_radius, drip_point(shape, at)))
+    at = try wet.get(wet.size / 2)
+    Problem { trouble: :drips_on(paving), face, at, point: drip_point(shape, at) }
   })
 }

@@ -2,8 +2,8 @@ import ./catchment { stacking_order }
 import ./examples { Example }
 import ./plan { Downspout, Face, Lead }
 import ./samples {
-  FaceRecipe, RoofRecipe, downspout, fitted, generated_house, generated_plan, high_point, hung,
-  lean_to, plan_of, window,
+  FaceRecipe, RoofRecipe, WingRecipe, generated_wings, with_main, t_wing, downspout, fitted,
+  generated_house, generated_plan, high_point, hung, lean_to, plan_of, window,
 }
 import ./storm { storm_over }
 
@@ -19,6 +19,7 @@ fn found(plan: Plan) -> List<Text> {
       :blocks(..) => "blocks"
       :comes_down_inside(_, above) => "comes down inside {plan.faces[above].name}"
       :empties_inside(_, above) => "empties inside {plan.faces[above].name}"
+      :no_gutter(..) => "no gutter"
     }
 
     "{what} at {problem.point.x}"
@@ -118,10 +119,32 @@ test "the examples have nothing indoors, even at the bungalow's inside corner" {
   expect not found(plan).any(problem => problem.contains("inside"))
 }
 
-test "no two problems have one identity" (faces: List<FaceRecipe>, roofs: List<RoofRecipe>) {
-  for plan in [generated_plan(faces), generated_house(roofs)] {
+test "a downspout has no gutter across a wing, or at a piece's end, and a high point there does nothing" {
+  var plan = with_main([t_wing])
+  plan.faces[1].has_gutter = false
+  for at in [350, 600, 850] {
+    plan.faces[0].fixtures = [downspout(5, 10), downspout(6, 1190), downspout(7, at)]
+    expect found(plan) == ["no gutter at {at}"]
+    plan.faces[0].fixtures[2] = high_point(7, at)
+    expect found(plan).is_empty()
+  }
+}
+
+test "a bare eave doesn't drip where a wing has taken it" {
+  var plan = with_main([t_wing])
+  for edit face in plan.faces { face.has_gutter = false }
+  plan.pavings = [Paving { id: 9, name: "Floor", left: 450, top: 600, right: 750, bottom: 700 }]
+  expect found(plan).is_empty()
+}
+
+test "no two problems have one identity" (
+  faces: List<FaceRecipe>,
+  roofs: List<RoofRecipe>,
+  wings: WingRecipe,
+) {
+  for plan in [generated_plan(faces), generated_house(roofs), generated_wings(wings)] {
     problems = problems_of(storm_over(plan))
-    expect Set.of(problems.map(problem => problem.identity(plan))).size == problems.size
+    expect Set.of(problems.map(problem => problem.identity(House(plan)))).size == problems.size
   }
 }
 

@@ -2,12 +2,12 @@
 //
 // The search is only a heuristic. Whatever it comes up with has to become a Suggestion, and that
 // type is what keeps it outdoors, and away from the doors and windows.
-import ./catchment { Survey, drip_point, strip_below, survey }
+import ./catchment { Strip, Survey, drip_point, strip_below, survey }
 import ./clearance { misses_every_opening, opening_behind }
 import ./fixtures { Seat, differ_only_in, is_placed, place, unused_number }
 import ./geometry { Point, grid }
 import ./gutters { Gutter }
-import ./house { House }
+import ./house { House, Piece, has_gutter_at }
 import ./indoors { is_indoors, roof_over }
 import ./plan { Downspout, Face, Id, Plan }
 import ./problems { Problem, problems_of, splash_radius }
@@ -20,7 +20,7 @@ const first_tries = 40
 // A new downspout has to be worth this much more than a moved one.
 const cost_of_adding = 2000
 
-// A downspout indoors is worse than all the water that a plan can spill.
+// A downspout that's indoors, or has no gutter, is worse than all the water that a plan can spill.
 const harm_indoors = 1_000_000_000
 
 // `house` has the whole plan with the suggestion taken, and `id` is the downspout that it places.
@@ -32,7 +32,10 @@ pub type Suggestion {
 }
   // It really is a downspout, with no pipe or drain, and it's on a gutter at its seat.
   claim is_placed(@house.plan, @id, :downspout(Downspout { number: @number }), @seat)
-  claim any face in @house.plan.faces { face.id == @seat.face and face.has_gutter }
+  claim any face in @house.plan.faces { face.id == @seat.face }
+  claim every index, face in @house.plan.faces {
+    face.id != @seat.face or has_gutter_at(@house, index, @seat.at)
+  }
   claim every face in @house.plan.faces {
     every fixture in face.fixtures {
       fixture.id != @id
@@ -55,9 +58,12 @@ fn suggest(before: Plan, id: Id, number: Id, seat: Seat) -> Suggestion? {
   var plan = before
   if not place(edit plan, id, :downspout(Downspout { number }), seat) { return none }
   house = House(plan)
-  is_misplaced =
-    house.plan.faces.any(face => face.id == seat.face and not is_clear(face, seat.at, house))
-  if is_misplaced { none } else { Suggestion { house, id, number, seat } }
+  for index, face in house.plan.faces {
+    if face.id != seat.face { continue }
+    if not house.has_gutter(index, seat.at) or not is_clear(face, seat.at, house) { return none }
+  }
+
+  Suggestion { house, id, number, seat }
 }
 
 // Whether a downspout with no pipe or drain can go here.
@@ -75,14 +81,14 @@ pub data Advice { suggestion: Suggestion, is_new: Bool, left: List<Problem>, cos
 
 // It's worth adding a downspout to a gutter that has a problem, or moving one that's on that gutter
 // or pours into it. One that goes into a drain stays there, unless it's in the way or indoors.
-// Those that are indoors come first, since the page may not get to every search.
+// Those that are indoors or have no gutter come first, since the page may not get to every search.
 pub fn searches(storm: Storm) -> List<Search> {
   (plan, problems) = (storm.house.plan, problems_of(storm))
-  troubled = storm.gutters
-    .map(flow => flow.gutter)
-    .filter(gutter => { problems.any(problem => gutter.is_on(problem.face)) })
+  on_gutters = problems.filter(it => it.trouble is not :no_gutter(..))
+  gutters = storm.gutters.map(flow => flow.gutter)
+  troubled = gutters.filter(gutter => on_gutters.any(it => gutter.is_at(it.face, it.at)))
 
-  indoors = problems.filter(it => it.is_indoors()).filter_map(it => it.spout())
+  urgent = problems.filter(it => it.is_urgent()).filter_map(it => it.spout())
   var found = troubled.map(gutter => {
     Search { id: plan.fresh_id(), number: unused_number(plan), gutter, is_new: true }
   })
@@ -90,18 +96,40 @@ pub fn searches(storm: Storm) -> List<Search> {
   for flow in storm.spouts {
     spout = flow.spout
     is_involved = troubled.any(gutter => {
-      gutter.is_on(spout.face) or spout.landing is :roof(strip) and gutter.is_on(strip.face)
+      gutter.is_at(spout.face, spout.at)
+        or spout.landing is :roof(strip) and drains(gutter, strip, storm.house)
     })
 
     is_in_the_way = problems.any(it => it.trouble is :blocks(other, _) and other.id == spout.id)
-    may_move = not spout.downspout.is_drained or is_in_the_way or indoors.has(spout.id)
+    may_move = not spout.downspout.is_drained or is_in_the_way or urgent.has(spout.id)
     if not (is_involved and may_move) { continue }
 
     gutter = storm.gutter_at(spout.face, spout.at)?.gutter else panic("a downspout is on a gutter")
     found.push(Search { id: spout.id, number: spout.downspout.number, gutter, is_new: false })
   }
 
-  found.sorted_by(search => (not indoors.has(search.id), search.gutter.eaves[0].face))
+  for problem in problems {
+    :no_gutter(id, downspout) = problem.trouble else continue
+    for gutter in gutters.filter(it => is_by_a_join_of(problem.face, it, storm.house)) {
+      found.push(Search { id, number: downspout.number, gutter, is_new: false })
+    }
+  }
+
+  found.sorted_by(search => (not urgent.has(search.id), search.gutter.eaves[0].face))
+}
+
+// Whether a gutter gets a strip's water, which may be by way of a valley.
+fn drains(gutter: Gutter, strip: Strip, house: House) -> Bool {
+  last = house.surfaces[strip.face].gap_at(strip.index * grid)?.foot else strip
+  gutter.is_at(last.face, last.index * grid)
+}
+
+// Whether a gutter is on a wing or on the face that it meets, in a join that cut this face.
+fn is_by_a_join_of(face: Size, gutter: Gutter, house: House) -> Bool {
+  house.joins.any(join => {
+    faces = join.wing.faces + [join.face]
+    faces.has(face) and faces.any(other => gutter.is_on(other))
+  })
 }
 
 // The advice is about the search's downspout, and leaves every roof, door and window as it was.
@@ -127,7 +155,7 @@ pub fn best_advice(plan: Plan, search: Search) -> Advice? {
   for index, seat in seats {
     // Each change in what's below is tried, so that a narrow gap there isn't stepped over.
     is_sampled = index % stride == 0 or outfalls[index] != outfalls[index - 1]
-    if is_sampled or corner_distance(plan, seat) <= 2 * grid { spread.push(seat) }
+    if is_sampled or corner_distance(house, seat) <= 2 * grid { spread.push(seat) }
   }
 
   rough = try cheapest(plan, roofs, search, spread)
@@ -175,7 +203,7 @@ fn try_seat(before: Plan, roofs: Survey, search: Search, seat: Seat) -> Advice? 
   left = problems_of(storm)
 
   // Among places that mend as much, it prefers room to spare, and then a pipe near a corner.
-  taste = fullness(storm) + min(corner_distance(before, seat), 200) / grid
+  taste = fullness(storm) + min(corner_distance(suggestion.house, seat), 200) / grid
   cost = harm(left) * 100 + taste + if search.is_new { cost_of_adding } else { 0 }
   Advice { suggestion, is_new: search.is_new, left, cost }
 }
@@ -183,7 +211,7 @@ fn try_seat(before: Plan, roofs: Survey, search: Search, seat: Seat) -> Advice? 
 // Water over the edge is the worst of the problems outdoors, and more of it is worse.
 fn harm(problems: [Problem]) -> Int {
   problems.sum(problem => match problem.trouble {
-    :comes_down_inside(..) | :empties_inside(..) => harm_indoors
+    :comes_down_inside(..) | :empties_inside(..) | :no_gutter(..) => harm_indoors
     :overflows(flow) => 100 + 4 * flow.overflow / centiliter
     :no_outlet(flow) => 300 + 4 * flow.overflow / centiliter
     :backs_up(flow) => 100 + 4 * flow.overflow / centiliter
@@ -201,16 +229,24 @@ fn fullness(storm: Storm) -> Int {
   })
 }
 
-fn corner_distance(plan: Plan, seat: Seat) -> Int {
-  face = plan.face(seat.face) else panic("a seat is on a face")
-  min(seat.at, face.shape.length - seat.at)
+fn corner_distance(house: House, seat: Seat) -> Int {
+  piece = piece_with(house, seat)
+  min(seat.at - piece.from, piece.to() - seat.at)
 }
 
-pub fn Suggestion.face(self) -> Face {
-  claim @house.plan.faces.has(result)
-  claim any fixture in result.fixtures { fixture.id == @id and fixture.at == @seat.at }
-
-  @house.plan.face(@seat.face) else panic("a seat is on a face")
+fn piece_with(house: House, seat: Seat) -> Piece {
+  face = house.plan.faces.find_where(it => it.id == seat.face) else panic("a seat is on a face")
+  house.piece_at(face, seat.at) else panic("a seat is on a gutter")
 }
 
+pub fn Suggestion.piece(self) -> Piece {
+  claim @house.pieces.has(result) and result.from < @seat.at < result.to()
+  claim any fixture in @house.plan.faces[result.face].fixtures {
+    fixture.id == @id and fixture.at == @seat.at
+  }
+
+  piece_with(@house, @seat)
+}
+
+pub fn Suggestion.face(self) -> Face { @house.plan.faces[@piece().face] }
 pub fn Suggestion.point(self) -> Point { @face().shape.point(@seat.at) }

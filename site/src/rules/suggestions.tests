@@ -1,10 +1,11 @@
 import ./examples { Example }
 import ./fixtures { has_room, new_downspout }
+import ./model { Roofs }
 import ./plan { Paving, Settings }
 import ./roofs { remove }
 import ./samples {
-  FaceRecipe, Few, RoofRecipe, Several, downspout, drawn, fitted, generated_house, generated_plan,
-  house_l, house_t, lean_to, plan_of, window,
+  FaceRecipe, Few, RoofRecipe, Several, WingRecipe, generated_wings, with_main, downspout, drawn,
+  fitted, generated_house, generated_plan, house_l, house_t, lean_to, plan_of, window,
 }
 import ./storm { storm_over }
 
@@ -188,4 +189,39 @@ test "an offer predicts just the problems that taking it leaves" (recipes: List<
     taken = advice.suggestion.house.plan
     expect advice.left == problems_of(storm_over(taken))
   }
+}
+
+test "on joined roofs, each offer is on an eave that's left, and predicts what it leaves" (
+  recipe: WingRecipe,
+) {
+  set_time_limit(120s)
+  plan = generated_wings(WingRecipe { ..recipe, more: recipe.more[..min(recipe.more.size, 1)] })
+  storm = storm_over(plan)
+  (roofs, wanted) = (Roofs(storm.house), searches(storm))
+  for search in wanted[..min(wanted.size, 2)] {
+    advice = best_advice(plan, search) else continue
+    (face, at) = (advice.suggestion.piece().face, advice.suggestion.seat.at)
+    expect roofs.has_eave(face, at - 5) and roofs.has_eave(face, at + 5)
+    expect not advice.left.any(it => it.is_urgent() and it.spout() == search.id)
+    expect advice.left == problems_of(storm_over(advice.suggestion.house.plan))
+  }
+}
+
+test "a downspout is moved first from any part that's gone, even a hip end or a drain" {
+  (face, at) = each((0, 600), (0, 350), (3, 800), (4, 250), (5, 100))
+  var plan = with_main([(:hip, (350, 300), (850, 1250))])
+  plan.faces[face].fixtures = [samples.drained(9, at)]
+  first = searches(storm_over(plan))[0]
+  advice = best_advice(plan, first) else panic("there's a place")
+  expect first.id == 9 and not advice.left.any(it => it.is_urgent())
+}
+
+test "a downspout above is moved if it overloads the wing's gutter by way of a valley" {
+  var plan = with_main([(:gable, (700, 600), (1200, 950))])
+  plan.faces[0].fixtures = [downspout(11, 690)]
+  plan.faces[1].fixtures = [downspout(12, 600)]
+  plan.faces[2].fixtures = [downspout(13, 10)]
+  plan.faces[2].capacity = 35
+  plan.faces.push(fitted(lean_to(9, 900, 350, 400, 300, 700), [downspout(14, 250)]))
+  expect advice_for(plan).any(it => it.suggestion.id == 14 and it.left.is_empty())
 }
