@@ -1,5 +1,5 @@
 import test_tabs { css, open_tab }
-import ./acting { drag, enter, first_loads, headlines, loads, open_plan, saved_plan }
+import ./acting { drag, enter, first_loads, headlines, loads, open_plan, saved_plan, unjoined_l }
 import ./rules/plan { Downspout, Face, Paving }
 import ./rules/samples {
   downspout, fitted, fitted_l, high_point, house_t, hung, lean_to, plan_of, window,
@@ -71,21 +71,23 @@ test "each other kind of problem has its own words" {
 test "a downspout that comes down indoors is on the plan, in the list and on the job sheet" {
   tab = open_plan(fitted_l(10))
   expect loads(tab) == "0.75 0.44 0.34 0.34"
-  expect headlines(tab) == ["D4 comes down inside Roof 1, south"]
-  expect (tab.attribute(css(".flag"), "transform") else "").starts_with("translate(700 310)")
+  expect headlines(tab) == unjoined_l + ["D4 comes down inside Roof 1, south"]
+  expect (tab.attribute(css(".flag", showing: "3"), "transform") else "").starts_with(
+    "translate(700 310)"
+  )
 
-  tab.click(css(".finding"))
+  tab.click(css(".finding", showing: "D4"))
   enter(tab, "From the left end", "3.1")
-  expect tab.is_visible("No problems at 75 mm/h")
+  expect headlines(tab) == unjoined_l
   enter(tab, "From the left end", "2.9")
-  expect headlines(tab) == ["D4 comes down inside Roof 1, south"]
+  expect headlines(tab) == unjoined_l + ["D4 comes down inside Roof 1, south"]
   tab.click("Into a drain")
-  expect headlines(tab) == ["D4 comes down inside Roof 1, south"]
+  expect headlines(tab) == unjoined_l + ["D4 comes down inside Roof 1, south"]
   expect not tab.is_visible("No problems at 75 mm/h")
 
   tab.click("Job sheet")
-  expect tab.texts(css(".sheet .alert strong")) == ["D4 comes down inside Roof 1, south."]
-  expect tab.texts(css(".sheet .flag")) == ["1"]
+  expect tab.texts(css(".sheet .alert strong"))[2..] == ["D4 comes down inside Roof 1, south."]
+  expect tab.texts(css(".sheet .flag")) == ["1", "2", "3"]
 }
 
 test "a downspout that's piped indoors is flagged where it empties, unless it's drained" {
@@ -93,12 +95,14 @@ test "a downspout that's piped indoors is flagged where it empties, unless it's 
   tab.press_in("Downspout D2", "enter")
   enter(tab, "Piped outward", "1.0")
   enter(tab, "Piped to the right", "2.0")
-  expect tab.is_visible("No problems at 75 mm/h")
+  expect headlines(tab) == unjoined_l
   enter(tab, "Piped to the right", "4.5")
-  expect headlines(tab) == ["D2 empties inside Roof 2, west"]
-  expect (tab.attribute(css(".flag"), "transform") else "").starts_with("translate(805 705)")
+  expect headlines(tab) == unjoined_l + ["D2 empties inside Roof 2, west"]
+  expect (tab.attribute(css(".flag", showing: "3"), "transform") else "").starts_with(
+    "translate(805 705)"
+  )
   tab.click("Into a drain")
-  expect tab.is_visible("No problems at 75 mm/h")
+  expect headlines(tab) == unjoined_l
 }
 
 test "a downspout is inside a wing that's as high or higher, and empties onto a lower one" {

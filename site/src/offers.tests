@@ -1,5 +1,5 @@
 import test_tabs { BrowserTab, css, open_tab, wait }
-import ./acting { enter, first_loads, headlines, hold, loads, open_plan, saved_plan }
+import ./acting { enter, first_loads, headlines, hold, loads, open_plan, saved_plan, unjoined_l }
 import ./rules/plan { Downspout, Face, Lead }
 import ./rules/samples { downspout, fitted, fitted_l, house_l, hung, lean_to, plan_of, window }
 
@@ -65,6 +65,8 @@ test "a suggestion goes in the gap between two windows, and there's none once th
     and tab.has_text(css(".offers"), "No place was found where one downspout helps.")
 }
 
+const only_unjoined = "Left to mend: {unjoined_l.join("; ")}."
+
 test "using suggestion A four times mends an L-shaped house, with every downspout outdoors" {
   tab = open_plan(house_l)
   tab.click("Suggest a fix")
@@ -80,16 +82,16 @@ test "using suggestion A four times mends an L-shaped house, with every downspou
     "Add one on Roof 2, east, 0.1 m from the left",
     "Add one on Roof 2, west, 6.2 m from the left",
   ]
-  expect tab.is_visible("No problems at 75 mm/h")
+  expect headlines(tab) == unjoined_l
 }
 
 test "a downspout that comes down indoors is moved out, even off its drain" {
   tab = open_plan(fitted_l(10, is_drained: true))
   tab.click("Suggest a fix")
   expect offers(tab)
-    == ["Move D4 to Roof 2, west, 6.2 m from the left, off its drain", "Leaves no problems."]
+    == ["Move D4 to Roof 2, west, 6.2 m from the left, off its drain", only_unjoined]
   tab.click("Use suggestion A")
-  expect tab.is_visible("No problems at 75 mm/h")
+  expect headlines(tab) == unjoined_l
 }
 
 test "a drain takes the example's D2 down through the kitchen, until it's moved or turned off" {
@@ -109,7 +111,7 @@ test "a downspout that empties indoors is moved without its pipe" {
   tab = open_plan(hung(fitted_l(640), "Roof 1, south", 350, piped))
   tab.click("Suggest a fix")
   expect offers(tab)
-    == ["Move D2 to Roof 1, south, 3.5 m from the left, without its pipe", "Leaves no problems."]
+    == ["Move D2 to Roof 1, south, 3.5 m from the left, without its pipe", only_unjoined]
 }
 
 test "moving a downspout out comes first on a plan full of problems, even if it then overflows" {

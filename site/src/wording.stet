@@ -2,6 +2,7 @@
 import ./rules/fall { drop_needed }
 import ./rules/gutters { Gutter }
 import ./rules/house { House, Piece }
+import ./rules/joins { Obstacle, Roof, min_free, refusal, roof_with }
 import ./rules/plan { Face, Plan }
 import ./rules/problems { Problem }
 import ./rules/shape { Wall }
@@ -28,6 +29,10 @@ pub fn headline(plan: Plan, problem: Problem) -> Text {
       "{spout.downspout.label()} empties inside {plan.faces[roof].name}"
     }
     :no_gutter(_, downspout) => "{downspout.label()} has no gutter to drain"
+    :unjoined(later, earlier) => {
+      names = [later, earlier].map(face => roof_name(plan, roof_with(plan.faces, face)))
+      "{names[0]} isn't joined to {names[1]}"
+    }
   }
 }
 
@@ -51,7 +56,50 @@ pub fn explanation(plan: Plan, problem: Problem) -> Text {
     :empties_inside(..) =>
       "Anywhere under that roof counts as indoors. Pipe its water somewhere else."
     :no_gutter(..) => "Two roofs join there. Move it onto a gutter, or delete it."
+    :unjoined(later, earlier) => {
+      why = refusal(plan.faces, later, earlier)
+      (wing, host) = (roof_name(plan, why.wing), roof_name(plan, why.host))
+      why.obstacles.map(obstacle => reason(obstacle, wing, host)).join(" ")
+    }
   }
+}
+
+fn reason(obstacle: Obstacle, wing: Str, host: Str) -> Text {
+  least = meters(min_free)
+  match obstacle {
+    :lean_to => "{wing} is a lean-to, and only a gable or hip roof can be a wing."
+    :reshaped => "{wing} has been reshaped, and a wing has to be a whole gable or hip roof."
+    :no_eave => "A wing has to stand out from an eave of the other roof, and neither does."
+    :ridge_along => "The ridge of {wing} runs along the eave, and has to be square to it."
+    :too_short(out) =>
+      "{wing} stands out only {meters(out)} from the eave, and has to stand out {least}."
+    :too_wide(width, most) =>
+      "{wing} is too wide: it’s {meters(width)}, and {host} takes a wing of up to {meters(most)}."
+    :past_the_end =>
+      "{wing} goes past the end of the eave. It has to be flush, or leave {least} free."
+    :too_little_free(free) =>
+      "{wing} leaves only {meters(free)} of the eave free. It has to be flush, or leave {least}."
+    :not_under =>
+      "{wing} goes right through {host}. All that’s behind the eave has to lie under it."
+    :valley_runs_off => "A valley of {wing} would run off the edge of {host}."
+    :second_eave => "{wing} meets more than one eave of {host}."
+    :near_a_wing => "{wing} has to leave {least} of the eave free between itself and the next wing."
+    :wing_on_a_wing => "That would make a wing on a wing, which can’t be joined."
+    :link => "{wing} is already a wing of another roof, and can only join one."
+  }
+}
+
+// A roof is called after what its faces' names share, or else its first face.
+fn roof_name(plan: Plan, roof: Roof) -> Text {
+  names = roof.faces.map(face => plan.faces[face].name)
+  shared_name(names) else names[0]
+}
+
+// Such as "Main roof", for "Main roof, south" and "Main roof, east".
+fn shared_name(names: [Text]) -> Text? {
+  if names.size == 1 { return names[0] }
+  roof = names[0].cut(',').0
+  if names.all(name => name.cut(',').0 == roof) { roof } else { none }
 }
 
 // The pieces of one eave are numbered from the left, if there's more than one.
@@ -67,7 +115,8 @@ pub fn suggested_place(suggestion: Suggestion) -> Text {
       fixture.id == suggestion.id
         and fixture.part is :downspout(_)
         and piece.from < fixture.at < piece.to()
-        and result == "{piece_name(suggestion.house, piece)}, {meters(fixture.at - piece.from)} from the left"
+        and result
+          == "{piece_name(suggestion.house, piece)}, {meters(fixture.at - piece.from)} from the left"
     }
   }
 
@@ -91,10 +140,7 @@ pub fn wall_name(face: Face, wall: Wall) -> Text {
 // face.
 pub fn gutter_name(plan: Plan, gutter: Gutter) -> Text {
   names = gutter.eaves.map(eave => plan.faces[eave.face].name)
-  if names.size == 1 { return names[0] }
-  roof = names[0].cut(',').0
-  if names.all(name => name.cut(',').0 == roof) { return roof }
-  "{names[0]} and {(names.size - 1).with_noun("more eave", "more eaves")}"
+  shared_name(names) else "{names[0]} and {(names.size - 1).with_noun("more eave", "more eaves")}"
 }
 
 // What the weather would be called. The limits are only a guide.

@@ -50,7 +50,7 @@ pub type Obstacle =
 data Attempt { obstacles: List<Obstacle>, join: Join? = none }
 
 // In the order that they were drawn.
-pub fn roofs_of(faces: [Face]) -> List<Roof> {
+fn roofs_of(faces: [Face]) -> List<Roof> {
   var groups = Map<(Int, Int), List<Size>>()
   for index, face in faces {
     groups.get_or_insert((face.group, face.height), []).push(index)
@@ -66,6 +66,10 @@ pub fn roofs_of(faces: [Face]) -> List<Roof> {
       is_whole: fill(shapes, bounds),
     }
   })
+}
+
+pub fn roof_with(faces: [Face], face: Size) -> Roof {
+  roofs_of(faces).first_where(roof => roof.faces.has(face)) else panic("each face is on a roof")
 }
 
 // Whether these are a lean-to, a gable roof or a hip roof that covers just this box.
@@ -292,7 +296,9 @@ fn covered_up_to(shapes: [Shape], start: Point, side: Side, limit: Int) -> Int {
 // Why two roofs aren't joined, told of the one that comes nearer to being the other's wing.
 pub data Refusal { wing: Roof, host: Roof, obstacles: List<Obstacle> }
 
-pub fn refusal(faces: [Face], later: Roof, earlier: Roof) -> Refusal {
+// The roofs are given by the position of a face of each.
+pub fn refusal(faces: [Face], later_face: Size, earlier_face: Size) -> Refusal {
+  (later, earlier) = (roof_with(faces, later_face), roof_with(faces, earlier_face))
   made = joins_of(faces)
   refusals = [(later, earlier), (earlier, later)].flat_map(((wing, host)) => {
     attempts(faces, wing, host).map(attempt => {
@@ -301,6 +307,6 @@ pub fn refusal(faces: [Face], later: Roof, earlier: Roof) -> Refusal {
     })
   })
 
-  refusals.min_by(it => (it.obstacles.has(:lean_to), it.obstacles.size))
+  refusals.min_by(it => it.obstacles.size)
     else Refusal { wing: later, host: earlier, obstacles: [:no_eave] }
 }

@@ -13,7 +13,7 @@ fn joined(plan: Plan) -> List<Text> {
 // Why the last roof isn't joined to another.
 fn obstacles(plan: Plan, other: Size = 0) -> List<Obstacle> {
   roofs = roofs_of(plan.faces)
-  refusal(plan.faces, roofs[roofs.size - 1], roofs[other]).obstacles
+  refusal(plan.faces, plan.faces.size - 1, roofs[other].faces[0]).obstacles
 }
 
 const on_the_south: List<Text> = ["Roof 2 on Roof 1, south"]

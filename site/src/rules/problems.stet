@@ -2,7 +2,7 @@
 import ./catchment { Strip, drip_point, strip_below, strip_count }
 import ./clearance { opening_behind }
 import ./fall { slopes }
-import ./geometry { Point, grid }
+import ./geometry { Box, Point, grid }
 import ./gutters { Gutter }
 import ./house { House, has_gutter_at }
 import ./indoors { goes_indoors, is_indoors, is_roof_over, roof_over }
@@ -13,7 +13,8 @@ import ./wiring { Spout, is_on_plan, is_spout_of, spouts_of }
 // How far water splashes from where it hits the ground.
 pub const splash_radius = 50
 
-// `roof` is the position of the face that's on top there.
+// `roof` is the position of the face that's on top there. `later` and `earlier` are those of a face
+// of each roof.
 pub type Trouble =
   | overflows(StretchFlow)
   | no_outlet(StretchFlow)
@@ -25,6 +26,7 @@ pub type Trouble =
   | comes_down_inside(Spout, roof: Size)
   | empties_inside(Spout, roof: Size)
   | no_gutter(Id, Downspout)
+  | unjoined(later: Size, earlier: Size)
 
 // `face` is the position of the face whose eave it's on, and `at` is how far along that eave.
 pub data Problem { trouble: Trouble, face: Size, at: Int, point: Point }
@@ -149,7 +151,7 @@ pub fn problems_of(storm: Storm) -> List<Problem> {
   }
 
   (house, plan) = (storm.house, storm.house.plan)
-  var problems = stranded_problems(house)
+  var problems = unjoined_problems(house) + stranded_problems(house)
   problems.append(spouts_of(house).filter_map(spout => indoor_problem(house, spout)))
   for flow in storm.gutters { problems.append(gutter_problems(plan, storm, flow)) }
   for flow in storm.spouts { problems.append(spout_problems(house, flow)) }
@@ -185,6 +187,8 @@ pub fn Problem.identity(self, house: House) -> Text {
     :blocks(spout, _) => "blocks {spout.id}"
     :comes_down_inside(spout, _) | :empties_inside(spout, _) => "indoors {spout.id}"
     :no_gutter(id, _) => "no gutter {id}"
+    :unjoined(later, earlier) =>
+      "unjoined {house.plan.faces[later].group} {house.plan.faces[earlier].group}"
   }
 
   "{house.plan.faces[@face].id} {what}"
@@ -204,6 +208,37 @@ pub fn Problem.overflow(self) -> Int {
     :backs_up(flow) => flow.overflow
     else => 0
   }
+}
+
+// One for each pair of equally high roofs where a gutter of one runs under or along the other.
+fn unjoined_problems(house: House) -> List<Problem> {
+  claim every problem in result { problem.trouble is :unjoined(..) }
+
+  faces = house.plan.faces
+  bounds = house.surfaces.map(surface => surface.outline.bounds())
+  var problems = List<Problem>(), pairs = Set<(Id, Id, Int)>()
+  for piece in house.pieces {
+    own = faces[piece.face]
+    if not own.has_gutter { continue }
+    start = own.shape.point(piece.from)
+    line = Box.between(start, own.shape.point(piece.to()))
+    for index, other in faces {
+      if other.height != own.height or other.group == own.group or not bounds[index].meets(line) {
+        continue
+      }
+
+      pair = (min(own.group, other.group), max(own.group, other.group), Int(own.height))
+      surface = house.surfaces[index]
+      if surface.is_gone or pairs.has(pair) { continue }
+      span = surface.outline.crossing(start, own.shape.side.along, piece.length) else continue
+      pairs.add(pair)
+      at = piece.from + (span.from + span.to) / 2
+      trouble: Trouble = :unjoined(max(piece.face, index), min(piece.face, index))
+      problems.push(Problem { trouble, face: piece.face, at, point: own.shape.point(at) })
+    }
+  }
+
+  problems
 }
 
 fn stranded_problems(house: House) -> List<Problem> {

@@ -1,5 +1,6 @@
 import ./catchment { stacking_order }
 import ./examples { Example }
+import ./joins
 import ./plan { Downspout, Face, Lead }
 import ./samples {
   FaceRecipe, RoofRecipe, WingRecipe, generated_wings, with_main, t_wing, downspout, fitted,
@@ -20,6 +21,7 @@ fn found(plan: Plan) -> List<Text> {
       :comes_down_inside(_, above) => "comes down inside {plan.faces[above].name}"
       :empties_inside(_, above) => "empties inside {plan.faces[above].name}"
       :no_gutter(..) => "no gutter"
+      :unjoined(..) => "unjoined"
     }
 
     "{what} at {problem.point.x}"
@@ -95,7 +97,7 @@ test "a downspout is inside the face that's on top, if that's as high as its own
   porch = fitted(roof, [downspout(2, 500)])
   (heights, inside) = each(
     ([249, 249], List<Text>()),
-    ([250, 249], ["comes down inside Face 3 at 500"]),
+    ([250, 249], ["unjoined at 500", "comes down inside Face 3 at 500"]),
     ([400, 300], ["comes down inside Face 3 at 500"]),
     ([300, 300], ["comes down inside Face 4 at 500"]),
   )
@@ -135,6 +137,40 @@ test "a bare eave doesn't drip where a wing has taken it" {
   for edit face in plan.faces { face.has_gutter = false }
   plan.pavings = [Paving { id: 9, name: "Floor", left: 450, top: 600, right: 750, bottom: 700 }]
   expect found(plan).is_empty()
+}
+
+test "a gutter under or along another roof of its height is one problem for the pair" {
+  (from, to, count) = each(
+    ((200, 100), (800, 500), 1),
+    ((1000, 0), (2000, 600), 1),
+    ((0, 600), (1200, 1200), 1),
+    ((1200, 0), (2000, 600), 0),
+    ((1200, 600), (2000, 1200), 0),
+    ((0, 610), (1200, 1200), 0),
+  )
+
+  var plan = with_main([(:gable, from, to)])
+  expect found(plan).count(it => it.starts_with("unjoined")) == count
+  is_bare = each(false, true)
+  for edit face in plan.faces {
+    if is_bare { face.has_gutter = false } else { face.height += face.group }
+  }
+
+  expect not found(plan).any(it => it.starts_with("unjoined"))
+}
+
+test "roofs that are joined are never said not to be, and others are given a reason" (
+  recipe: WingRecipe,
+) {
+  storm = storm_over(generated_wings(recipe))
+  for problem in problems_of(storm) {
+    :unjoined(later, earlier) = problem.trouble else continue
+    why = joins.refusal(storm.house.plan.faces, later, earlier)
+    expect not why.obstacles.is_empty()
+    expect not storm.house.joins.any(
+      it => [it.wing, it.host].has(why.wing) and [it.wing, it.host].has(why.host)
+    )
+  }
 }
 
 test "no two problems have one identity" (

@@ -84,7 +84,7 @@ pub data Advice { suggestion: Suggestion, is_new: Bool, left: List<Problem>, cos
 // Those that are indoors or have no gutter come first, since the page may not get to every search.
 pub fn searches(storm: Storm) -> List<Search> {
   (plan, problems) = (storm.house.plan, problems_of(storm))
-  on_gutters = problems.filter(it => it.trouble is not :no_gutter(..))
+  on_gutters = problems.filter(it => it.trouble is not :no_gutter(..) | :unjoined(..))
   gutters = storm.gutters.map(flow => flow.gutter)
   troubled = gutters.filter(gutter => on_gutters.any(it => gutter.is_at(it.face, it.at)))
 
@@ -218,6 +218,7 @@ fn harm(problems: [Problem]) -> Int {
     :too_flat(flow) => 50 + flow.stretch.length() / 100
     :blocks(..) => 80
     :soaks(..) | :drips_on(_) => 50
+    :unjoined(..) => 0
   })
 }
 

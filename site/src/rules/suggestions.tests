@@ -91,7 +91,7 @@ test "an L-shaped house is mended without a place indoors ever being offered" {
     plan = offers[0].suggestion.house.plan
   }
 
-  expect problems_of(storm_over(plan)).is_empty()
+  expect problems_of(storm_over(plan)).map(it => it.trouble) == [:unjoined(2, 0), :unjoined(3, 0)]
 }
 
 test "a T-shaped house's main gutter gets its downspout beside the wing" {
