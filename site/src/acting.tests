@@ -54,3 +54,9 @@ pub fn headlines(tab: BrowserTab) -> List<Text> { tab.texts(css(".finding strong
 // What's always listed for the L whose wing is two lean-tos.
 pub const unjoined_l: List<Text> =
   ["Roof 2, east isn't joined to Roof 1", "Roof 2, west isn't joined to Roof 1"]
+
+// The rows of one of the job sheet's tables.
+pub fn rows(tab: BrowserTab, label: Str, columns: Size) -> List<Text> {
+  cells = tab.texts(css("table[aria-label=\"{label}\"] tbody td"))
+  List.filled_by(cells.size / columns, row => cells[row * columns..(row + 1) * columns].join(" | "))
+}

@@ -77,7 +77,7 @@ pub view Plot() {
         <circle class="landing-spot" cx={spot.x} cy={spot.y} r={11.0 * pixel}/>
       }
       if editor.is_dragging and editor.subject is some(id) {
-        <Dimensions plan={plan} id={id} pixel={pixel}/>
+        <Dimensions house={storm.house} id={id} pixel={pixel}/>
       }
     </svg>
     <p class="hint">{hint(plan)}</p>

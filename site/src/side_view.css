@@ -1,4 +1,13 @@
-.side-view { min-height: 204px; border-top: 1px solid var(--border); background: var(--card) }
+.side-view {
+  display: flex;
+  min-height: 204px;
+  overflow-x: auto;
+  border-top: 1px solid var(--border);
+  background: var(--card);
+}
+
+.gutter { flex: 1; min-width: min(320px, 100%) }
+.gutter + .gutter { border-left: 1px solid var(--border) }
 
 header {
   display: flex;

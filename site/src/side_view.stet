@@ -6,32 +6,44 @@ import ./rules/storm { GutterFlow }
 import ./wording { gutter_name }
 import ./words
 
-// With nothing selected, it's the gutter of the first problem.
-fn gutter_shown() -> GutterFlow? {
+// A face has a gutter for each piece of its eave. With nothing selected, it's the gutter of the
+// first problem.
+fn gutters_shown() -> List<GutterFlow> {
   (plan, storm) = (document.plan, document.storm)
-  id = editor.subject
-  selected = plan.faces.find_where(face => face.id == id or face.fixtures.any(it => it.id == id))
-  if selected is some(face) { return storm.gutters_on(face).first() }
-  troubled = document.problems.filter_map(problem => storm.gutters_on(problem.face).first())
-  troubled.first() else try storm.gutters.first()
+  if editor.subject is some(id) {
+    if storm.house.piece_with(id) is some(piece) {
+      return storm.gutters.filter(flow => flow.gutter.is_at(piece.face, piece.from))
+    }
+
+    selected = plan.faces.find_where(face => face.id == id or face.fixtures.any(it => it.id == id))
+    if selected is some(face) { return storm.gutters_on(face) }
+  }
+
+  troubled = document.problems.filter_map(problem => storm.gutter_at(problem.face, problem.at))
+  [troubled.first() else (storm.gutters.first() else return [])]
 }
 
 pub view SideView() {
+  flows = gutters_shown()
+
   <section class="side-view" aria-label="Side view">
-    if gutter_shown() is some(flow) {
-      <header>
-        <h2>{gutter_name(document.plan, flow.gutter)}</h2>
-        <p class="muted">
-          "{words.meters(flow.gutter.length)} of gutter, seen from outside. The fall is exaggerated."
-        </p>
-      </header>
-      <Elevation
-        plan={document.plan}
-        storm={document.storm}
-        flow={flow}
-        width={max(editor.frame.width, 320.0)}
-      />
-    } else {
+    for i, flow in flows key i {
+      <div class="gutter">
+        <header>
+          <h2>{gutter_name(document.storm.house, flow.gutter)}</h2>
+          <p class="muted">
+            "{words.meters(flow.gutter.length)} of gutter, seen from outside. The fall is exaggerated."
+          </p>
+        </header>
+        <Elevation
+          plan={document.plan}
+          storm={document.storm}
+          flow={flow}
+          width={max(editor.frame.width / F64(flows.size), 320.0)}
+        />
+      </div>
+    }
+    if flows.is_empty() {
       <p class="muted nothing">"Select a roof that has a gutter, and its fall is shown here."</p>
     }
   </section>

@@ -1,11 +1,10 @@
 // The sentences that describe a problem.
 import ./rules/fall { drop_needed }
-import ./rules/gutters { Gutter }
+import ./rules/gutters { Eave, Gutter }
 import ./rules/house { House, Piece }
 import ./rules/joins { Obstacle, Roof, min_free, refusal, roof_with }
-import ./rules/plan { Face, Plan }
+import ./rules/plan { Face, Fixture, Plan }
 import ./rules/problems { Problem }
-import ./rules/shape { Wall }
 import ./rules/suggestions { Suggestion }
 import ./rules/wiring { Spout }
 import ./words { flow, liters, meters }
@@ -132,14 +131,17 @@ pub fn destination(plan: Plan, spout: Spout) -> Text {
   }
 }
 
-pub fn wall_name(face: Face, wall: Wall) -> Text {
-  if wall == :eave { face.name } else { "the {wall.name} end of {face.name}" }
+// The wall, or the piece of eave, that a fixture of this face is on.
+pub fn wall_name(house: House, face: Face, fixture: Fixture) -> Text {
+  if house.piece_with(fixture.id) is some(piece) { return piece_name(house, piece) }
+  if fixture.wall == :eave { face.name } else { "the {fixture.wall.name} end of {face.name}" }
 }
 
-// A gutter is called after what its faces' names share, such as "Main roof", or else its first
-// face.
-pub fn gutter_name(plan: Plan, gutter: Gutter) -> Text {
-  names = gutter.eaves.map(eave => plan.faces[eave.face].name)
+pub fn eave_name(house: House, eave: Eave) -> Text { piece_name(house, house.pieces[eave.piece]) }
+
+// A gutter is called after what its eaves' names share, or else its first eave.
+pub fn gutter_name(house: House, gutter: Gutter) -> Text {
+  names = gutter.eaves.map(eave => eave_name(house, eave))
   shared_name(names) else "{names[0]} and {(names.size - 1).with_noun("more eave", "more eaves")}"
 }
 

@@ -5,6 +5,7 @@ import ../rules/fall { Stretch }
 import ../rules/gutters { Eave, Gutter, Leg }
 import ../rules/plan { Face, Plan }
 import ../rules/storm { GutterFlow, Storm, StretchFlow }
+import ../wording { eave_name }
 import ../words
 import ./picture { hue, hue_of }
 
@@ -53,7 +54,7 @@ pub view Elevation(plan: Plan, storm: Storm, flow: GutterFlow, width: F64) {
     aria-label="The gutter from outside"
   >
     for eave in flow.gutter.eaves key eave.piece {
-      <Wall face={plan.faces[eave.face]} eave={eave} ruler={ruler}/>
+      <Wall face={plan.faces[eave.face]} name={eave_name(storm.house, eave)} eave={eave} ruler={ruler}/>
     }
     for i, stretch in flow.stretches key i {
       <Slope flow={stretch} tint={hue_of(storm, stretch.stretch)} ruler={ruler}/>
@@ -74,7 +75,7 @@ pub view Elevation(plan: Plan, storm: Storm, flow: GutterFlow, width: F64) {
   </svg>
 }
 
-view Wall(face: Face, eave: Eave, ruler: Ruler) {
+view Wall(face: Face, name: Text, eave: Eave, ruler: Ruler) {
   (left, width) = (ruler.x(eave.start), ruler.across(eave.length))
 
   <rect class="wall" x={left} y={wall_top} width={width} height={ground - wall_top}/>
@@ -92,8 +93,8 @@ view Wall(face: Face, eave: Eave, ruler: Ruler) {
       height={wall_y(face, opening.sill) - top}
     />
   }
-  if width > F64(face.name.char_count()) * 6.0 {
-    <text class="eave-name" x={left + width / 2.0} y={ground + 12.0}>{face.name}</text>
+  if width > F64(name.char_count()) * 6.0 {
+    <text class="eave-name" x={left + width / 2.0} y={ground + 12.0}>{name}</text>
   }
 }
 

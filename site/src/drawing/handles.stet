@@ -4,10 +4,12 @@ import ../rules/catchment { stacking_order }
 import ../rules/drags { Drag }
 import ../rules/fixtures { Seat }
 import ../rules/geometry { Box, Point }
+import ../rules/gutters { Eave }
+import ../rules/house { House }
 import ../rules/plan { Face, Fixture, Id, Opening, Plan }
 import ../rules/roofs { Grip }
 import ../rules/storm { SpoutFlow, Storm }
-import ../wording { wall_name }
+import ../wording { eave_name, wall_name }
 import ../words
 import ./outlines { Dot, beside, points }
 import ./picture { hue }
@@ -59,10 +61,11 @@ pub view Fixtures(plan: Plan, storm: Storm, selected: Id?, pixel: F64) {
     .filter(((face, fixture)) => face.has_gutter or fixture.part is :opening(_))
     .sorted_by(((_, fixture)) => (fixture.part is not :opening(_), fixture.id))
 
-  for i, (face, at) in midways(plan, storm) key i {
+  for i, (eave, along) in midways(storm) key i {
+    (face, at) = (plan.faces[eave.face], eave.from + along)
     <Handle
       drag={:midway(Seat { face: face.id, at })}
-      label="Halfway high point on {face.name}, at {words.meters(at)}"
+      label="Halfway high point on {eave_name(storm.house, eave)}, at {words.meters(along)}"
       is_selected={false}
     >
       <Pinned at={beside(face.shape, at, 0.0)} pixel={pixel}><Peak is_placed={false}/></Pinned>
@@ -71,7 +74,7 @@ pub view Fixtures(plan: Plan, storm: Storm, selected: Id?, pixel: F64) {
   for (face, fixture) in @mounted key fixture.id {
     <Handle
       drag={:fixture(fixture.id)}
-      label={name_of(face, fixture)}
+      label={name_of(storm.house, face, fixture)}
       is_selected={selected == fixture.id}
     >
       if fixture.part is :opening(opening) {
@@ -89,18 +92,15 @@ pub view Fixtures(plan: Plan, storm: Storm, selected: Id?, pixel: F64) {
   }
 }
 
-fn name_of(face: Face, fixture: Fixture) -> Text {
+fn name_of(house: House, face: Face, fixture: Fixture) -> Text {
   if fixture.part is :downspout(_) { return fixture.label() }
-  "{fixture.label()} on {wall_name(face, fixture.wall)}, at {words.meters(fixture.at)}"
+  "{fixture.label()} on {wall_name(house, face, fixture)}, at {words.meters(house.measured(fixture))}"
 }
 
 // The high points that the owner hasn't placed. Each starts exactly one stretch.
-fn midways(plan: Plan, storm: Storm) -> List<(Face, Int)> {
+fn midways(storm: Storm) -> List<(Eave, Size)> {
   storm.gutters.flat_map(flow => {
-    flow.gutter.stretches.filter(stretch => stretch.start.role is :midway).map(stretch => {
-      (eave, at) = flow.gutter.locate(stretch.start.at)
-      (plan.faces[eave.face], eave.from + at)
-    })
+    flow.gutter.stretches.filter(stretch => stretch.start.role is :midway).map(stretch => flow.gutter.locate(stretch.start.at))
   })
 }
 
@@ -188,19 +188,21 @@ view Knob(drag: Drag, at: Dot, pixel: F64) {
 }
 
 // The measurements of what's being dragged.
-pub view Dimensions(plan: Plan, id: Id, pixel: F64) {
-  if measurements(plan, id) is some((point, text)) {
+pub view Dimensions(house: House, id: Id, pixel: F64) {
+  if measurements(house, id) is some((point, text)) {
     <Pinned at={Dot.at(point)} pixel={pixel}>
       <text class="dimensions" y="-44">{text}</text>
     </Pinned>
   }
 }
 
-fn measurements(plan: Plan, id: Id) -> (Point, Text)? {
+fn measurements(house: House, id: Id) -> (Point, Text)? {
+  plan = house.plan
   if plan.face_with(id) is some(face) {
-    Fixture { at, wall, .. } = try plan.fixture(id)
-    start = if wall == :eave { "left" } else { "eave" }
-    return (face.shape.frontage(wall).point(at), "{words.meters(at)} from the {start}")
+    fixture = try plan.fixture(id)
+    start = if fixture.wall == :eave { "left" } else { "eave" }
+    point = face.shape.frontage(fixture.wall).point(fixture.at)
+    return (point, "{words.meters(house.measured(fixture))} from the {start}")
   }
 
   group = plan.face(id)?.group

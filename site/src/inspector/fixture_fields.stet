@@ -9,16 +9,24 @@ import ../wording { destination, wall_name }
 import ../words
 
 pub view FixtureFields(fixture: Fixture) {
-  fn move_to(seat: Seat) {
+  fn move_to(seat: Seat, is_gone: Bool) {
     if not has_room(document.saved, seat, fixture.part, fixture.id) {
-      return toasts.show("That’s within 0.3 m of another downspout or high point.", kind: :warning)
+      reason = if is_gone {
+        "Two roofs join there, so there’s no gutter."
+      } else {
+        "That’s within 0.3 m of another downspout or high point."
+      }
+
+      return toasts.show(reason, kind: :warning)
     }
 
     document.change(plan => place(edit plan, fixture.id, fixture.part, seat))
   }
 
-  face = document.plan.face_with(fixture.id) else return
-  wall = fixture.wall
+  house = document.storm.house
+  index = house.plan.faces.find_where(it => it.fixtures.has(fixture)) else return
+  (face, wall, piece) = (house.plan.faces[index], fixture.wall, house.piece_with(fixture.id))
+  (start, last) = if piece is some(it) { (Int(it.from), it.length - grid) } else { (0, face.shape.frontage(wall).last) }
   (label, seen) = if wall == :eave {
     ("From the left end", "them")
   } else {
@@ -26,15 +34,18 @@ pub view FixtureFields(fixture: Fixture) {
   }
 
   <p class="whole-row muted">
-    "On {wall_name(face, wall)}. Left and right are as you see {seen} from outside."
+    "On {wall_name(house, face, fixture)}. Left and right are as you see {seen} from outside."
+    if piece is none and fixture.part is not :opening(_) {
+      " A join has left no gutter here, so it’s measured along the eave as you drew it."
+    }
   </p>
   <Measure
     label={label}
-    amount={fixture.at}
+    amount={fixture.at - start}
     unit={:meters}
     low={grid}
-    high={face.shape.frontage(wall).last}
-    on.change={move_to(Seat { face: face.id, at: value, wall })}
+    high={last}
+    on.change={move_to(Seat { face: face.id, at: start + value, wall }, house.piece_at(index, start + value) is none)}
   />
   if fixture.part is :opening(opening) { <OpeningFields id={fixture.id} opening={opening}/> }
   if document.storm.spout(fixture.id) is some(flow) {

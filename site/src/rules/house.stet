@@ -5,7 +5,7 @@
 import ./catchment { Strip }
 import ./geometry { Point, grid }
 import ./joins { Join, joins_of }
-import ./plan { Face, Height, Plan }
+import ./plan { Face, Fixture, Height, Id, Plan }
 import ./shape { Extent, Shape, is_under }
 
 // A part of an eave that a join took away. What runs down to it goes along a valley to the `foot`.
@@ -204,6 +204,18 @@ pub fn House.pieces_of(self, face: Size) -> List<Piece> { @pieces.filter(it => i
 // count.
 pub fn House.piece_at(self, face: Size, at: Int) -> Piece? {
   @pieces.first_where(piece => piece.face == face and piece.from < at < piece.to())
+}
+
+// The piece that a downspout or a high point is on, and is measured along.
+pub fn House.piece_with(self, id: Id) -> Piece? {
+  face = try @plan.faces.find_where(face => face.fixtures.any(fixture => fixture.id == id))
+  fixture = try @plan.fixture(id)
+  if fixture.part is :opening(_) { none } else { @piece_at(face, fixture.at) }
+}
+
+// How far a fixture is from the start of its piece, or else from that of its wall.
+pub fn House.measured(self, fixture: Fixture) -> Int {
+  fixture.at - (@piece_with(fixture.id)?.from else 0)
 }
 
 // A face has a gutter at a place that's on a piece of its eave, and not at the piece's very end.

@@ -178,7 +178,9 @@ pub fn Storm.gutter_at(self, face: Size, at: Int) -> GutterFlow? {
   @gutters.first_where(flow => flow.gutter.is_at(face, at))
 }
 
-// Each piece of a face's eave may be on a gutter of its own.
+// Each piece of a face's eave may be on a gutter of its own. They're in order from the left.
 pub fn Storm.gutters_on(self, face: Size) -> List<GutterFlow> {
-  @gutters.filter(flow => flow.gutter.is_on(face))
+  @gutters
+    .filter(flow => flow.gutter.is_on(face))
+    .sorted_by(flow => flow.gutter.eaves.first_where(eave => eave.face == face)?.from else 0)
 }

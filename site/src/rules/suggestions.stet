@@ -231,11 +231,11 @@ fn fullness(storm: Storm) -> Int {
 }
 
 fn corner_distance(house: House, seat: Seat) -> Int {
-  piece = piece_with(house, seat)
+  piece = piece_under(house, seat)
   min(seat.at - piece.from, piece.to() - seat.at)
 }
 
-fn piece_with(house: House, seat: Seat) -> Piece {
+fn piece_under(house: House, seat: Seat) -> Piece {
   face = house.plan.faces.find_where(it => it.id == seat.face) else panic("a seat is on a face")
   house.piece_at(face, seat.at) else panic("a seat is on a gutter")
 }
@@ -246,7 +246,7 @@ pub fn Suggestion.piece(self) -> Piece {
     fixture.id == @id and fixture.at == @seat.at
   }
 
-  piece_with(@house, @seat)
+  piece_under(@house, @seat)
 }
 
 pub fn Suggestion.face(self) -> Face { @house.plan.faces[@piece().face] }

@@ -7,7 +7,7 @@ import ../rules/materials { Cuts, GutterParts, gutter_parts, lead_length, pipe_h
 import ../rules/plan { Plan }
 import ../rules/storm { GutterFlow, Storm, StretchFlow }
 import ../rules/wiring { Exit, centiliter }
-import ../wording { destination }
+import ../wording { destination, eave_name, piece_name }
 import ../words { area, decimal, exact_meters, flow, liters, meters }
 
 pub type Rows = List<List<Text>>
@@ -64,11 +64,12 @@ fn items(counted: List<(Text, Int)>) -> Rows {
 pub fn downspout_rows(plan: Plan, storm: Storm) -> Rows {
   storm.spouts.map(it => {
     spout = it.spout
+    piece = storm.house.piece_at(spout.face, spout.at) else panic("a downspout is on a gutter")
     lead = if spout.downspout.has_lead() { " + {meters(lead_length(spout))}" } else { "" }
     [
       spout.downspout.label(),
-      plan.faces[spout.face].name,
-      meters(spout.at),
+      piece_name(storm.house, piece),
+      meters(spout.at - piece.from),
       meters(pipe_height(plan.faces, spout)) + lead,
       flow(it.load - it.overflow),
       destination(plan, spout),
@@ -80,6 +81,7 @@ pub fn downspout_rows(plan: Plan, storm: Storm) -> Rows {
 pub fn water_rows(plan: Plan, storm: Storm) -> Rows {
   var rows = List<List<Text>>(), all_patches = List<Size>()
   for index, account in storm.accounts {
+    if storm.house.surfaces[index].is_gone { continue }
     patches = open_patches(storm.house.surfaces, index)
     rows.push([
       plan.faces[index].name,
@@ -115,15 +117,15 @@ fn exit_name(storm: Storm, exit: Exit) -> Text {
   }
 }
 
-pub fn stretch_rows(plan: Plan, storm: Storm, gutter: GutterFlow) -> Rows {
+pub fn stretch_rows(storm: Storm, gutter: GutterFlow) -> Rows {
   gutter.stretches.filter(it => it.stretch.length() > 0).map(it => {
     stretch = it.stretch
     is_leftward = stretch.start.role.is_outlet()
     high = if is_leftward { stretch.end } else { stretch.start }
     low = if is_leftward { stretch.start } else { stretch.end }
     [
-      station_name(plan, storm, gutter.gutter, high),
-      station_name(plan, storm, gutter.gutter, low),
+      station_name(storm, gutter.gutter, high),
+      station_name(storm, gutter.gutter, low),
       meters(stretch.length()),
       "{stretch.drop()} mm",
       flow(it.load),
@@ -132,12 +134,12 @@ pub fn stretch_rows(plan: Plan, storm: Storm, gutter: GutterFlow) -> Rows {
   })
 }
 
-fn station_name(plan: Plan, storm: Storm, gutter: Gutter, station: Station) -> Text {
+fn station_name(storm: Storm, gutter: Gutter, station: Station) -> Text {
   (eave, at) = gutter.locate(station.at)
   match station.role {
     :outlet(id) => storm.spout(id)?.spout.downspout.label() else panic("it's in the storm")
     :end => if station.at == 0 { "Left end" } else { "Right end" }
-    :midway | :high_point(_) => "High point at {meters(at)} on {plan.faces[eave.face].name}"
+    :midway | :high_point(_) => "High point at {meters(at)} on {eave_name(storm.house, eave)}"
   }
 }
 

@@ -9,7 +9,7 @@ import ../drawing/picture { Picture }
 import ../measure { Measure }
 import ../rules/plan { Plan }
 import ../rules/storm { GutterFlow, Storm }
-import ../wording { explanation, gutter_name, headline }
+import ../wording { eave_name, explanation, gutter_name, headline }
 import ../words
 import ./listing { Listing }
 import ./rows { bracket_rows, downspout_rows, shopping_lists, stretch_rows, water_rows }
@@ -43,6 +43,9 @@ pub view Sheet() {
           <p class="muted">
             "Face the wall, and set a level line at the eave’s height. Measure each bracket along from the left end, "
             "and down from that line. Where an outlet is in the way, set the bracket just beside it."
+            if not storm.house.joins.is_empty() {
+              " Beside a wing, measure each piece of eave from its own left end."
+            }
           </p>
         </section>
       }
@@ -147,7 +150,7 @@ view Water(plan: Plan, storm: Storm) {
 
 // A gutter on one eave has room for its brackets beside it.
 view Hanging(plan: Plan, storm: Storm, flow: GutterFlow) {
-  (name, is_short) = (gutter_name(plan, flow.gutter), flow.gutter.eaves.size == 1)
+  (name, is_short) = (gutter_name(storm.house, flow.gutter), flow.gutter.eaves.size == 1)
 
   <section class="hanging" class.short={is_short}>
     <h3>{name} " " <small class="muted">"{words.meters(flow.gutter.length)} of gutter"</small></h3>
@@ -164,12 +167,12 @@ view Hanging(plan: Plan, storm: Storm, flow: GutterFlow) {
         label="Stretches of {name}"
         headings={["From", "To", "Length", "Drop", "Gets", "In this storm"]}
         numbers={["Length", "Drop", "Gets"]}
-        rows={stretch_rows(plan, storm, flow)}
+        rows={stretch_rows(storm, flow)}
       />
     </div>
     <div class="side-by-side">
       for eave in flow.gutter.eaves key eave.piece {
-        title = "Brackets on {plan.faces[eave.face].name}"
+        title = "Brackets on {eave_name(storm.house, eave)}"
         <div class="brackets">
           <h4>{title}</h4>
           <Listing

@@ -1,5 +1,5 @@
 import test_tabs { BrowserTab, css, open_tab }
-import ../acting { enter, open_plan, saved_plan }
+import ../acting { enter, open_plan, rows, saved_plan }
 import ../rules/plan { Downspout, Lead, Plan }
 import ../rules/samples { downspout, fitted, high_point, hip_roof, lean_to, plan_of }
 
@@ -9,11 +9,6 @@ fn open_sheet() -> BrowserTab {
   tab = open_tab("/")
   tab.click("Job sheet")
   tab
-}
-
-fn rows(tab: BrowserTab, label: Str, columns: Size) -> List<Text> {
-  cells = tab.texts(css("table[aria-label=\"{label}\"] tbody td"))
-  List.filled_by(cells.size / columns, row => cells[row * columns..(row + 1) * columns].join(" | "))
 }
 
 test "the shopping list has each size of gutter, and the pipe" {

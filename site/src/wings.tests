@@ -1,0 +1,190 @@
+// Wings, from the tools to the job sheet. The numbered cases are the owner's.
+import test_tabs { BrowserTab, css, wait }
+import ./acting { click_at, drag, enter, headlines, hold, loads, open_plan, rows, saved_plan }
+import ./rules/fixtures { nearest_seat, new_downspout, place }
+import ./rules/geometry { Point }
+import ./rules/plan { Plan }
+import ./rules/roofs { RoofKind, add_roof }
+import ./rules/samples { Corners, drawn, t_wing, with_main }
+
+with test_tabs
+
+type Spot = (Int, Int)
+
+// The plan with more downspouts, each exactly at one of these spots.
+fn with_spouts(take plan: Plan, spots: [Spot]) -> Plan {
+  for (x, y) in spots {
+    part = new_downspout(plan)
+    seat = nearest_seat(plan, part, Point { x, y }, 0.0) else panic("there's no gutter there")
+    place(edit plan, plan.fresh_id(), part, seat)
+  }
+
+  plan
+}
+
+const t_spouts: List<Spot> = [(10, 600), (1190, 600), (600, 0)]
+const case_one = with_spouts(with_main([t_wing]), t_spouts)
+
+// The meters of gutter on the job sheet, and its corners, stop ends and outlets.
+fn bought(tab: BrowserTab) -> Text {
+  tab.click("Job sheet")
+  items = rows(tab, "Gutter that holds 0.90 L/s", 2)
+  tab.click("Plan")
+  length = items[0].replace("4.0 m lengths, for ", "").cut('|').0.trim()
+  fittings =
+    items[1..].filter(it => not it.starts_with("Unions") and not it.starts_with("Brackets"))
+  "{length}: {fittings.map(it => it.replace(" |", "")).join(", ")}"
+}
+
+fn spot_of(tab: BrowserTab, label: Str) -> Spot? {
+  plan = saved_plan(tab)
+  fixture = try plan.fixtures().first_where(it => it.label() == label)
+  point = try plan.face_with(fixture.id)?.shape.point(fixture.at)
+  (point.x, point.y)
+}
+
+test "1: a T is the same however far in its wing is drawn, and whichever roof is first" {
+  set_time_limit(120s)
+  main: Corners = (:gable, (0, 0), (1200, 600))
+  wing: Corners = (:gable, (350, each(600, 300, 0)), (850, 1250))
+  tab = open_plan(with_spouts(drawn(each([main, wing], [wing, main])), t_spouts))
+  tab.reload()
+  expect loads(tab) == "0.71 0.71 0.75" and tab.is_visible("2.18 L/s off the roofs")
+  expect tab.is_visible("No problems at 75 mm/h")
+  expect bought(tab) == "32.0 m: Inside corners 2, Stop ends 6, Outlets 3"
+
+  tab.click("Job sheet")
+  areas = rows(tab, "Where the rain ends up", 4).map(row => row.split('|').list()[1].trim())
+  expect areas.sorted() == ["104.5 m²", "19.4 m²", "19.4 m²", "29.8 m²", "36.0 m²"]
+
+  tab.click("Plan")
+  enter(tab, "Rainfall", "90")
+  expect tab.texts(css(".finding small"))
+    == List.filled(2, "It gets 0.85 L/s and holds 0.77, so 0.08 L/s goes over the edge.")
+}
+
+test "2: in an L of gables, the wing's gutter takes some of the main roof's water" {
+  plan = with_main([(:gable, (700, 300), (1200, 950))])
+  tab = open_plan(with_spouts(plan, [(690, 600), (1200, 940), (600, 0)]))
+  expect loads(tab) == "0.78 0.34 0.75" and tab.is_visible("No problems at 75 mm/h")
+  expect bought(tab) == "26.0 m: Inside corners 1, Stop ends 6, Outlets 3"
+  tab.press_in("Downspout D2", "enter")
+  expect tab.texts(css(".sources li span"))
+    == ["From Roof 1, south", "0.09 L/s", "From Roof 2, east", "0.25 L/s"]
+  expect tab.has_text(css(".side-view"), "3.5 m of gutter")
+}
+
+test "3: one gutter goes right round an L of hips" {
+  plan = drawn([(:hip, (0, 0), (1200, 600)), (:hip, (700, each(0, 300, 600)), (1200, 1100))])
+  tab = open_plan(with_spouts(plan, [(10, 600), (1190, 0), (1190, 1100)]))
+  expect loads(tab) == "0.85 0.66 0.51" and tab.is_visible("No problems at 75 mm/h")
+  expect bought(tab) == "46.0 m: Outside corners 5, Inside corners 1, Outlets 3"
+  tab.click("Job sheet")
+  expect not rows(tab, "Where the rain ends up", 4).any(row => row.starts_with("Roof 2, north"))
+}
+
+test "4: the middle of a U is measured from its own left end" {
+  tab = open_plan(with_main([]))
+  tab.click("Zoom out")
+  for left in [100.0, 700.0] {
+    tab.click("Gable roof")
+    drag(tab, (left, 600.0), (left + 400.0, 800.0))
+  }
+
+  expect saved_plan(tab).faces[2..].map(face => face.shape.side) == [:east, :west, :east, :west]
+  expect bought(tab) == "24.0 m: Inside corners 4, Stop ends 8"
+
+  for x in [600.0, 10.0, 1190.0] {
+    tab.click("Downspout")
+    click_at(tab, x, 600.0)
+  }
+
+  expect loads(tab) == "0.54 0.27 0.27"
+  tab.press_in("Downspout D1", "enter")
+  expect tab.value("From the left end") == "1.0"
+  expect tab.has_text(css(".inspector"), "On Roof 1, south, piece 2.")
+  tab.click("Job sheet")
+  expect rows(tab, "Downspouts", 6)[0].starts_with("D1 | Roof 1, south, piece 2 | 1.0 m |")
+  expect rows(tab, "Brackets on Roof 1, south, piece 2", 3).map(row => row.first_bytes(4))
+    == ["0.10", "0.55", "1.00", "1.45", "1.90"]
+}
+
+test "5: water from above goes down the valley on its side of the wing's ridge" {
+  var plan = case_one
+  _ = add_roof(edit plan, :lean_to, Point { x: 400, y: 300 }, Point { x: 800, y: 400 })
+  plan.faces[4].height = 700
+  (x, expected) = each((790, "0.67 0.76 0.75 0.08"), (410, "0.76 0.67 0.75 0.08"))
+  tab = open_plan(with_spouts(plan, [(x, 400)]))
+  expect loads(tab) == expected and tab.is_visible("2.18 L/s off the roofs")
+}
+
+test "7: a roof that isn't joined is worked out as it's drawn, and a problem says why" {
+  (from, to, why, length) = each(
+    ((670, 600), (1170, 1250), "Roof 2 leaves only 0.3 m of the eave free.", "37.0"),
+    (
+      (300, 600),
+      (910, 1250),
+      "Roof 2 is too wide: it’s 6.1 m, and Roof 1 takes a wing of up to 6.0 m.",
+      "37.0",
+    ),
+    ((350, -200), (850, 1250), "Roof 2 goes right through Roof 1.", "53.0"),
+    ((0, 600), (1200, 1200), "The ridge of Roof 2 runs along the eave", "48.0"),
+  )
+
+  tab = open_plan(with_main([(:gable, from, to)]))
+  expect headlines(tab).filter(it => it.contains("joined")) == ["Roof 2 isn't joined to Roof 1"]
+  expect tab.texts(css(".finding small"))[0].starts_with(why)
+  expect bought(tab) == "{length} m: Stop ends 8"
+}
+
+test "7: it joins once it leaves 0.5 m, or is no wider than the span" {
+  tab = open_plan(with_main([(:gable, (670, 600), (1170, 1250))]))
+  for key in ["enter", "left", "left"] { tab.press_in("Roof 2, west", key) }
+  expect not headlines(tab).any(it => it.contains("joined")) and bought(tab).starts_with("32.0 m")
+  expect bought(open_plan(with_main([(:gable, (300, 600), (900, 1250))]))).starts_with("31.0 m")
+}
+
+test "8: a downspout goes round the inside corner, and a door in the wing keeps it away" {
+  plan = with_main([(:gable, (350, each(600, 300)), (850, 1250))])
+  tab = open_plan(with_spouts(plan, [(340, 600), (1190, 600), (600, 0)]))
+  for key in ["enter", "right"] { tab.press_in("Downspout D1", key) }
+  expect spot_of(tab, "Downspout D1") == (350, 610) and tab.value("From the left end") == "0.1"
+  expect tab.has_text(css(".inspector"), "On Roof 2, west.")
+  hold(tab, (350.0, 610.0), (340.0, 800.0))
+  expect tab.texts(css(".dimensions")) == ["2.0 m from the left"]
+  tab.point_at("Roof plan", 200.0, 610.0)
+  tab.pointer_up()
+
+  tab.click("Door")
+  click_at(tab, 350.0, 650.0)
+  expect spot_of(tab, "Door") == (350, 650)
+  tab.press_in("Downspout D1", "enter")
+  enter(tab, "From the left end", "0.4")
+  expect headlines(tab).is_empty()
+  enter(tab, "From the left end", "0.5")
+  expect headlines(tab) == ["D1 passes in front of a door"]
+
+  tab.click("Suggest a fix")
+  wait(1s)
+  tab.click("Use suggestion A")
+  (x, y) = spot_of(tab, "Downspout D1") else panic("it's still there")
+  expect y > 600 or x < 50
+}
+
+test "a place on a piece is typed from its own left end, and can't be past its right" {
+  tab = open_plan(case_one)
+  tab.press_in("Downspout D2", "enter")
+  enter(tab, "From the left end", "3.5")
+  expect tab.is_visible("From the left end has to be a number from 0.1 to 3.4 m.")
+  enter(tab, "From the left end", "1")
+  expect spot_of(tab, "Downspout D2") == (950, 600)
+}
+
+test "a face shows the gutter of each of its pieces, and a downspout just its own" {
+  tab = open_plan(case_one)
+  tab.press_in("Roof 1, south", "enter")
+  expect tab.texts(css(".side-view h2"))
+    == ["Roof 1, south, piece 1 and 1 more eave", "Roof 2, east and 1 more eave"]
+  tab.press_in("Downspout D2", "enter")
+  expect tab.texts(css(".side-view .eave-name")) == ["Roof 2, east", "Roof 1, south, piece 2"]
+}
