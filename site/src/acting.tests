@@ -52,8 +52,10 @@ pub fn enter(tab: BrowserTab, field: Str, text: Str) {
 pub fn headlines(tab: BrowserTab) -> List<Text> { tab.texts(css(".finding strong")) }
 
 // What's always listed for the L whose wing is two lean-tos.
-pub const unjoined_l: List<Text> =
-  ["Roof 2, east isn't joined to Roof 1", "Roof 2, west isn't joined to Roof 1"]
+pub const unjoined_l: List<Text> = [
+  "Roof 2, east isn't joined to Roof 1",
+  "Roof 2, west isn't joined to Roof 1",
+]
 
 // The rows of one of the job sheet's tables.
 pub fn rows(tab: BrowserTab, label: Str, columns: Size) -> List<Text> {

@@ -66,7 +66,7 @@ pub view Plot() {
         height={2 * max_coordinate}
       />
       <Picture plan={plan} storm={storm} pixel={pixel}/>
-      <Bodies plan={plan} selected={editor.subject}/>
+      <Bodies house={storm.house} selected={editor.subject}/>
       <Flags plan={plan} problems={document.problems} pixel={pixel}/>
       <Fixtures plan={plan} storm={storm} selected={editor.subject} pixel={pixel}/>
       if editor.subject is some(id) {

@@ -6,7 +6,7 @@
   background: var(--card);
 }
 
-.gutter { flex: 1; min-width: min(320px, 100%) }
+.gutter { flex: 1; min-width: 240px }
 .gutter + .gutter { border-left: 1px solid var(--border) }
 
 header {
@@ -20,4 +20,5 @@ header {
 h2, p { margin: 0; overflow: hidden; text-overflow: ellipsis }
 h2 { font-size: 1.05rem }
 p { flex: 1; font-size: 0.93rem }
+.several :is(h2, p) { white-space: nowrap }
 .nothing { padding: 88px 24px; text-align: center }

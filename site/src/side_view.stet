@@ -6,6 +6,9 @@ import ./rules/storm { GutterFlow }
 import ./wording { gutter_name }
 import ./words
 
+// Gutters that would be narrower than this many pixels scroll instead.
+const min_width = 240.0
+
 // A face has a gutter for each piece of its eave. With nothing selected, it's the gutter of the
 // first problem.
 fn gutters_shown() -> List<GutterFlow> {
@@ -26,7 +29,7 @@ fn gutters_shown() -> List<GutterFlow> {
 pub view SideView() {
   flows = gutters_shown()
 
-  <section class="side-view" aria-label="Side view">
+  <section class="side-view" class.several={flows.size > 1} aria-label="Side view">
     for i, flow in flows key i {
       <div class="gutter">
         <header>
@@ -39,7 +42,7 @@ pub view SideView() {
           plan={document.plan}
           storm={document.storm}
           flow={flow}
-          width={max(editor.frame.width / F64(flows.size), 320.0)}
+          width={max(max(editor.frame.width, 320.0) / F64(flows.size), min_width)}
         />
       </div>
     }

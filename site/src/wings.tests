@@ -188,3 +188,104 @@ test "a face shows the gutter of each of its pieces, and a downspout just its ow
   tab.press_in("Downspout D2", "enter")
   expect tab.texts(css(".side-view .eave-name")) == ["Roof 2, east", "Roof 1, south, piece 2"]
 }
+
+fn names(tab: BrowserTab) -> List<Text> {
+  tab.texts(css("#plot .name")).map(name => name.replace(", ", "")).sorted()
+}
+
+test "6: a wing leaves a downspout with no gutter, until it's moved" {
+  tab = open_plan(with_spouts(with_main([]), t_spouts + [(600, 600)]))
+  for _ in 0..4 { tab.click("Zoom out") }
+  tab.click("Gable roof")
+  drag(tab, (350.0, 600.0), (850.0, 1250.0))
+  expect headlines(tab) == ["D4 has no gutter to drain"] and loads(tab) == "0.71 0.71 0.75"
+  expect bought(tab) == "32.0 m: Inside corners 2, Stop ends 6, Outlets 3"
+
+  tab.click("Suggest a fix")
+  wait(1s)
+  expect tab.texts(css(".offer strong"))[0].starts_with("Move D4 to ")
+  tab.click("Use suggestion A")
+  expect tab.is_visible("No problems at 75 mm/h") and tab.count(css("#plot .load")) == 4
+}
+
+fn with_stranded() -> Plan {
+  var plan = with_spouts(with_main([]), t_spouts + [(600, 600)])
+  _ = add_roof(edit plan, :gable, Point { x: 350, y: 600 }, Point { x: 850, y: 1250 })
+  plan
+}
+
+test "6: parting the roofs puts all back as it was, and Undo joins them again" {
+  tab = open_plan(with_stranded())
+  tab.press_in("Roof 2, west", "enter")
+  if each(true, false) {
+    hold(tab, (450.0, 1000.0), (450.0, 1100.0))
+    expect loads(tab).ends_with(" 0.37")
+    tab.pointer_up()
+  } else {
+    enter(tab, "Eave height", "2.6")
+  }
+
+  expect loads(tab).ends_with(" 0.37") and bought(tab) == "37.0 m: Stop ends 8, Outlets 4"
+  tab.click("Undo")
+  expect headlines(tab) == ["D4 has no gutter to drain"] and saved_plan(tab) == with_stranded()
+}
+
+test "a downspout with no gutter can be dragged, typed or deleted, but not put back" {
+  tab = open_plan(with_stranded())
+  expect tab.texts(css("#plot .spout.idle")) == ["D4"]
+  tab.click(css(".finding"))
+  enter(tab, "From the left end", "5")
+  expect tab.is_visible("Two roofs join there, so there’s no gutter.") and tab.is_disabled("Undo")
+  match each(0..3) {
+    0 => drag(tab, (600.0, 600.0), (900.0, 610.0))
+    1 => enter(tab, "From the left end", "9")
+    else => tab.click("Delete")
+  }
+
+  expect tab.is_visible("No problems at 75 mm/h")
+  expect spot_of(tab, "Downspout D4") is none | some((900, 600))
+}
+
+test "the plan shows the valleys, and the color of the downspout that each side's water goes to" {
+  main: Corners = (:gable, (0, 0), (1200, 600))
+  wing: Corners = (:gable, (700, 300), (1200, 950))
+  tab = open_plan(with_spouts(drawn(each([main, wing], [wing, main])), [(690, 600), (1200, 940)]))
+  expect tab.attribute(css("#plot .faces-west .shade"), "points")
+    == "700,600 700,950 950,950 950,350"
+  expect tab.attribute(css("#plot .faces-south .tint-2"), "points")
+    == "950,600 1200,600 1200,300 950,300"
+  expect tab.count(css("#plot .faces-south ~ .faces-west")) == 1
+
+  // The wing was drawn over the first of these spots, and not over the second.
+  for (x, y, side) in [(750.0, 400.0, "south"), (900.0, 500.0, "west")] {
+    click_at(tab, x, y)
+    expect tab.value("Name").ends_with(side)
+  }
+}
+
+test "every name is shown, and the main roof's is clear of the wing" {
+  tab = open_plan(case_one)
+  expect names(tab) == ["Roof 1north", "Roof 1south", "Roof 2east", "Roof 2west"]
+  name = tab.bounding_box(css("#plot .name", showing: "Roof 1, south"))
+  wing = tab.bounding_box(css("#plot .faces-west .shade"))
+
+  // Its bottom right corner is above the valley, which goes up from the wing's left at 45 degrees.
+  expect (name.x + name.width) + (name.y + name.height) < wing.x + wing.width + wing.y
+}
+
+test "a hip end that's gone isn't drawn, but the arrows go on moving one that's selected" {
+  tab = open_plan(drawn([(:hip, (0, 0), (1200, 600)), (:hip, (300, 610), (900, 800))]))
+  for key in ["enter", "up"] { tab.press_in("Roof 2, north", key) }
+  expect tab.count(css("#plot .roof")) == 7 and names(tab).size == 7
+  tab.press("down")
+  expect tab.count(css("#plot .roof")) == 8
+}
+
+test "the arrows go on moving a wing that was drawn first, as it joins and parts" {
+  tab = open_plan(drawn([(:gable, (350, 610), (850, 1250)), (:gable, (0, 0), (1200, 600))]))
+  tab.press_in("Roof 1, west", "enter")
+  for (key, gutters) in [("up", 3), ("down", 4), ("up", 3)] {
+    tab.press(key)
+    expect tab.count(css("#plot .gutter-bed")) == gutters
+  }
+}

@@ -54,7 +54,12 @@ pub view Elevation(plan: Plan, storm: Storm, flow: GutterFlow, width: F64) {
     aria-label="The gutter from outside"
   >
     for eave in flow.gutter.eaves key eave.piece {
-      <Wall face={plan.faces[eave.face]} name={eave_name(storm.house, eave)} eave={eave} ruler={ruler}/>
+      <Wall
+        face={plan.faces[eave.face]}
+        name={eave_name(storm.house, eave)}
+        eave={eave}
+        ruler={ruler}
+      />
     }
     for i, stretch in flow.stretches key i {
       <Slope flow={stretch} tint={hue_of(storm, stretch.stretch)} ruler={ruler}/>

@@ -6,6 +6,15 @@ text { text-anchor: middle; dominant-baseline: central }
 .handle:focus-visible .body { stroke: var(--ink); stroke-dasharray: 6 4 }
 .handle[aria-pressed=true] .body { stroke: var(--primary-text); cursor: move }
 
+.as-drawn {
+  fill: none;
+  stroke: var(--primary-text);
+  stroke-width: 1.5;
+  stroke-dasharray: 4 4;
+  vector-effect: non-scaling-stroke;
+  pointer-events: none;
+}
+
 .halo { fill: transparent; stroke-width: 2.5 }
 :is(.handle, .knob):hover .halo { fill: rgb(255 255 255 / 0.5) }
 .handle:focus-visible .halo { stroke: var(--ink); stroke-dasharray: 4 3 }
@@ -17,6 +26,8 @@ text { text-anchor: middle; dominant-baseline: central }
 .grate { fill: #5d6a76; stroke: white; stroke-width: 1.5; stroke-dasharray: 3 2 }
 .disc { fill: var(--strong); stroke: white; stroke-width: 2 }
 .spout > text { fill: white; font-size: 11px; font-weight: 700 }
+.idle .disc { stroke-dasharray: 4 3 }
+.idle .peak { opacity: 0.5 }
 .load { pointer-events: none }
 .load rect { fill: var(--card); stroke: var(--border) }
 .load text { fill: var(--foreground); font-size: 11px; font-variant-numeric: tabular-nums }

@@ -1,6 +1,6 @@
 // The things on the plan that can be picked up. They keep their size on the screen at any zoom.
 import ../editor
-import ../rules/catchment { stacking_order }
+import ../rules/catchment { painting_order }
 import ../rules/drags { Drag }
 import ../rules/fixtures { Seat }
 import ../rules/geometry { Box, Point }
@@ -40,15 +40,22 @@ pub view Pinned(at: Dot, pixel: F64, children: view()) {
   <g transform="translate({at.x} {at.y}) scale({pixel})">children()</g>
 }
 
-pub view Bodies(plan: Plan, selected: Id?) {
+pub view Bodies(house: House, selected: Id?) {
+  plan = house.plan
+
+  // A hip end that's gone is kept for as long as it's selected, so that the arrows go on moving it.
+  live faces = painting_order(house.surfaces)
+    .map(index => (house.plan.faces[index], house.surfaces[index]))
+    .filter(((face, surface)) => not surface.is_gone or selected == face.id)
+
   for paving in plan.pavings {
     <Handle drag={:body(paving.id)} label={paving.name} is_selected={selected == paving.id}>
       <polygon class="body" points={points(paving.box().corners())}/>
     </Handle>
   }
-  for face in stacking_order(plan.faces).map(index => plan.faces[index]) {
+  for (face, surface) in @faces key face.id {
     <Handle drag={:body(face.id)} label={face.name} is_selected={selected == face.id}>
-      <polygon class="body" points={points(face.shape.corners())}/>
+      <polygon class="body" points={points(surface.outline.corners())}/>
     </Handle>
   }
 }
@@ -83,8 +90,10 @@ pub view Fixtures(plan: Plan, storm: Storm, selected: Id?, pixel: F64) {
         <Pinned at={beside(face.shape, fixture.at, 0.0)} pixel={pixel}>
           if storm.spout(fixture.id) is some(flow) {
             <SpoutMark flow={flow} face={face}/>
+          } else if fixture.part is :downspout(downspout) {
+            <StrandedMark label={downspout.label()}/>
           } else {
-            <Peak is_placed={true}/>
+            <g class.idle={storm.house.piece_with(fixture.id) is none}><Peak is_placed={true}/></g>
           }
         </Pinned>
       }
@@ -100,7 +109,9 @@ fn name_of(house: House, face: Face, fixture: Fixture) -> Text {
 // The high points that the owner hasn't placed. Each starts exactly one stretch.
 fn midways(storm: Storm) -> List<(Eave, Size)> {
   storm.gutters.flat_map(flow => {
-    flow.gutter.stretches.filter(stretch => stretch.start.role is :midway).map(stretch => flow.gutter.locate(stretch.start.at))
+    flow.gutter.stretches
+      .filter(stretch => stretch.start.role is :midway)
+      .map(stretch => flow.gutter.locate(stretch.start.at))
   })
 }
 
@@ -128,6 +139,15 @@ view SpoutMark(flow: SpoutFlow, face: Face) {
   </g>
 }
 
+// A downspout that a join has left with no gutter.
+view StrandedMark(label: Str) {
+  <g class="spout idle tint-0">
+    <circle class="halo" r="18"/>
+    <circle class="disc" r="12.5"/>
+    <text>{label}</text>
+  </g>
+}
+
 view OpeningMark(face: Face, fixture: Fixture, opening: Opening, pixel: F64) {
   ends = [fixture.at - opening.width / 2, fixture.at + opening.width / 2].map(
     at => beside(face.shape, at, 11.0 * pixel, wall: fixture.wall).text()
@@ -143,7 +163,12 @@ view OpeningMark(face: Face, fixture: Fixture, opening: Opening, pixel: F64) {
 
 // The grips of whatever is selected. For the keyboard, the side panel has its sizes.
 pub view Grips(plan: Plan, storm: Storm, selected: Id, pixel: F64) {
-  if plan.face(selected) is some(face) {
+  if plan.faces.find_where(face => face.id == selected) is some(index) {
+    // The grips are on the face as it was drawn, which a join may have cut.
+    face = plan.faces[index]
+    if storm.house.surfaces[index].outline != face.shape {
+      <polygon class="as-drawn" points={points(face.shape.corners())}/>
+    }
     for grip in Grip.all {
       <Knob drag={:edge(face.id, grip)} at={grip_position(face, grip)} pixel={pixel}/>
     }

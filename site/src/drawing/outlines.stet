@@ -1,9 +1,14 @@
 // The geometry behind the plan's picture, as SVG points and paths.
-import ../rules/geometry { Point, grid }
+import ../rules/catchment { top_face }
+import ../rules/geometry { Box, Point, grid }
 import ../rules/gutters { Gutter, Leg }
+import ../rules/house { Surface }
 import ../rules/plan { Face }
 import ../rules/shape { Shape, Wall }
 import ../rules/storm { StepFlow }
+
+// How many places across a face, and down it, are tried for its name.
+const spot_tries = 16
 
 // A position that needn't be on a whole centimeter.
 pub data Dot { x: F64, y: F64 }
@@ -30,16 +35,17 @@ pub fn course(faces: [Face], gutter: Gutter) -> Text {
   "M{points([start] + ends)}" + if gutter.is_loop { "Z" } else { "" }
 }
 
-// The part of a face that drains to one leg of its gutter. A leg at an end of the eave gets the
-// valley that's beyond it.
-pub fn catchment_of(shape: Shape, leg: Leg) -> List<Point> {
-  var corners = shape.corners()
-  if leg.from > 0 {
-    corners = clipped(corners, shape.point(leg.from), shape.side.along)
+// The part of a face that drains to a length of its eave. One at an end of the eave gets the valley
+// that's beyond it.
+pub fn catchment_of(surface: Surface, from: Int, to: Int) -> List<Point> {
+  shape = surface.shape
+  var corners = surface.outline.corners()
+  if from > 0 {
+    corners = clipped(corners, shape.point(from), shape.side.along)
   }
 
-  if leg.to < shape.length {
-    corners = clipped(corners, shape.point(leg.to), shape.side.along.reversed())
+  if to < shape.length {
+    corners = clipped(corners, shape.point(to), shape.side.along.reversed())
   }
 
   corners
@@ -94,11 +100,12 @@ pub fn stream(shape: Shape, leg: Leg, steps: [StepFlow], capacity: Int, width: F
 }
 
 // Lines out from the eave, up to `length` pixels long, wherever water falls over its edge.
-pub fn spills(shape: Shape, steps: [StepFlow], length: F64, pixel: F64) -> Text {
+pub fn spills(surface: Surface, steps: [StepFlow], length: F64, pixel: F64) -> Text {
+  shape = surface.shape
   var path = "", next = 0.0
   for index, step in steps {
     along = index * grid + grid / 2
-    if step.spilled == 0 or F64(along) < next { continue }
+    if step.spilled == 0 or F64(along) < next or surface.gap_at(along) is not none { continue }
 
     // The lines are kept apart at any zoom, and start unevenly so that their drops aren't in step.
     next = F64(along) + 6.0 * pixel
@@ -117,10 +124,40 @@ pub fn middle(shape: Shape) -> Point {
   shape.point((shape.length + (shape.left.lean - shape.right.lean) * up) / 2, up: up)
 }
 
+// The spot nearest to a face's middle where it's open to the sky all round a name of this size, if
+// there's one. In a squeeze, the name's corners may go over other faces.
+pub fn open_spot(
+  surfaces: [Surface],
+  face: Size,
+  width: Int,
+  height: Int,
+  is_squeezed: Bool,
+) -> Point? {
+  outline = surfaces[face].outline
+  (usual, box) = (middle(outline), try Box.around(outline.corners()))
+  var spots: List<Point> = [usual]
+  for across in 1..spot_tries {
+    for down in 1..spot_tries {
+      spots.push(Point {
+        x: box.left + box.width() * across / spot_tries,
+        y: box.top + box.height() * down / spot_tries,
+      })
+    }
+  }
+
+  spots.sort_by(spot => (spot.x - usual.x).pow(2) + (spot.y - usual.y).pow(2))
+  spots.first_where(spot => {
+    [0, -2, 2, -1, 1].all(across => [0, -1, 1].all(down => {
+      if is_squeezed and across * down != 0 { return true }
+      point = Point { x: spot.x + across * width / 4, y: spot.y + down * height / 2 }
+      outline.contains(point) and top_face(surfaces, point, _ => true) == face
+    }))
+  })
+}
+
 test "a catchment is cut square to the eave, and keeps its hip or its valley" {
   shape = Shape { x: 0, y: 0, side: :south, length: 600, depth: 300, left: :hip, right: :valley }
-  expect points(catchment_of(shape, Leg { face: 0, from: 0, to: 200, start: 0 }))
-    == "0,0 200,0 200,-200"
-  expect points(catchment_of(shape, Leg { face: 0, from: 400, to: 600, start: 0 }))
-    == "400,0 600,0 900,-300 400,-300"
+  surface = Surface { shape, height: 250, outline: shape }
+  expect points(catchment_of(surface, 0, 200)) == "0,0 200,0 200,-200"
+  expect points(catchment_of(surface, 400, 600)) == "400,0 600,0 900,-300 400,-300"
 }

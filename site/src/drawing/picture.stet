@@ -1,20 +1,27 @@
 // The house from above, in the storm. It only shows things: the handles are drawn over it.
 //
 // Its coordinates are the plan's centimeters, and `pixel` is how many of those a screen pixel is.
-import ../rules/catchment { stacking_order }
+import ../rules/catchment { Strip, painting_order }
 import ../rules/fall { Stretch }
 import ../rules/geometry { Box, Point, grid }
 import ../rules/gutters { Leg }
+import ../rules/house { Piece, Surface }
 import ../rules/plan { Face, Paving, Plan }
 import ../rules/problems { splash_radius }
 import ../rules/storm { Storm, StretchFlow }
-import ./outlines { catchment_of, course, line, middle, points, rain_streaks, spills, stream }
+import ./outlines {
+  catchment_of, course, line, middle, open_spot, points, rain_streaks, spills, stream,
+}
 
 const gutter_pixels = 9.0
 
 // The room that a name needs, with enough above and below it to clear the gutters.
 const letter_pixels = 7.0
 const line_pixels = 44.0
+
+// On a face that a join has cut, it goes by the size of its own lines, and this much around them.
+const row_pixels = 14.0
+const margin_pixels = 16.0
 
 const hue_count = 8
 
@@ -34,22 +41,37 @@ pub fn legs_on(storm: Storm, face: Size) -> List<(Leg, StretchFlow)> {
   }))
 }
 
+// The color of the downspout that a strip's gutter falls to.
+fn hue_at(storm: Storm, strip: Strip) -> Int {
+  (_, flow) = legs_on(storm, strip.face)
+      .first_where(((leg, _)) => leg.from <= strip.index * grid < leg.to)
+    else return 0
+  hue_of(storm, flow.stretch)
+}
+
 pub view Picture(plan: Plan, storm: Storm, pixel: F64) {
+  faces = painting_order(storm.house.surfaces).filter(it => not storm.house.surfaces[it].is_gone)
+
   <g class="picture" class.dry={plan.settings.rainfall == 0} style.font-size="{12.0 * pixel}px">
     for paving in plan.pavings { <Paved paving={paving} pixel={pixel}/> }
     for flow in storm.spouts key flow.spout.id {
       if flow.spout.landing is :ground and flow.load > 0 { <Splash at={flow.spout.mouth}/> }
     }
-    for index in stacking_order(plan.faces) {
-      <polygon class="shadow" points={points(shadow_of(plan.faces[index]))}/>
+    for index in faces {
+      for piece in storm.house.pieces_of(index) key piece.from {
+        <polygon class="shadow" points={points(shadow_of(plan.faces[index], piece))}/>
+      }
       <Roof face={plan.faces[index]} index={index} storm={storm} pixel={pixel}/>
     }
     for i, flow in storm.gutters key i {
       <path class="gutter-rim" d={course(plan.faces, flow.gutter)}/>
       <path class="gutter-bed" d={course(plan.faces, flow.gutter)}/>
     }
-    for index in stacking_order(plan.faces) {
+    for index in faces {
       <Eave face={plan.faces[index]} index={index} storm={storm} pixel={pixel}/>
+    }
+    for index in faces.filter(it => storm.house.is_cut(it)) {
+      <JoinedName text={plan.faces[index].name} surfaces={storm.house.surfaces} face={index} pixel={pixel}/>
     }
     for flow in storm.spouts key flow.spout.id {
       spout = flow.spout
@@ -59,8 +81,8 @@ pub view Picture(plan: Plan, storm: Storm, pixel: F64) {
 }
 
 // Only the eave casts a shadow, since a whole face's would fall on the next face of its own roof.
-fn shadow_of(face: Face) -> List<Point> {
-  (left, right) = (face.shape.point(0), face.shape.point(face.shape.length))
+fn shadow_of(face: Face, piece: Piece) -> List<Point> {
+  (left, right) = (face.shape.point(piece.from), face.shape.point(piece.to()))
   cast = Point { x: 1, y: 1 }
   length = if face.shape.side is :south | :east { face.height / 12 } else { 0 }
   [left, right, right.moved(cast, length), left.moved(cast, length)]
@@ -79,23 +101,55 @@ view Paved(paving: Paving, pixel: F64) {
   />
 }
 
+fn halves(text: Str) -> (Str, Str?) {
+  if text.has(',') { text.cut(',') } else { text.cut_last(' ') }
+}
+
+fn split_width(text: Str) -> Int {
+  (first, rest) = halves(text)
+  max(first.char_count(), rest?.char_count() else 0)
+}
+
 // A name goes on two lines if one is too wide for its box, and is left out if that's still so.
 view Name(text: Text, at: Point, box: Box, pixel: F64) {
   (room, lines) =
     (F64(box.width()) / pixel / letter_pixels, F64(box.height()) / pixel / line_pixels)
-  (first, rest) = if text.has(',') { text.cut(',') } else { text.cut_last(' ') }
 
   if F64(text.char_count()) + 6.0 <= room and lines >= 1.0 {
-    <text class="name" x={at.x} y={at.y}>{text}</text>
-  } else if F64(max(first.char_count(), rest?.char_count() else 0)) <= room and lines >= 2.0 {
-    <text class="name" x={at.x} y={at.y}>
-      if rest is some(second) {
-        <tspan dy="-0.55em">{first}</tspan><tspan x={at.x} dy="1.15em">{second.trim()}</tspan>
-      } else {
-        {text}
-      }
-    </text>
+    <Lettering text={text} at={at} is_split={false}/>
+  } else if F64(split_width(text)) <= room and lines >= 2.0 {
+    <Lettering text={text} at={at} is_split={true}/>
   }
+}
+
+// A face that a join has cut is no simple shape, so its name goes wherever there's room.
+view JoinedName(text: Text, surfaces: List<Surface>, face: Size, pixel: F64) {
+  if room_for(text, surfaces, face, pixel) is some((at, is_split)) {
+    <Lettering text={text} at={at} is_split={is_split}/>
+  }
+}
+
+// Where a name goes, and whether it's on two lines.
+fn room_for(text: Str, surfaces: [Surface], face: Size, pixel: F64) -> (Point, Bool)? {
+  for (is_split, is_squeezed) in [(false, false), (true, false), (true, true)] {
+    (letters, rows) = if is_split { (split_width(text), 2.0) } else { (Int(text.char_count()), 1.0) }
+    margin = if is_squeezed { 0.0 } else { margin_pixels }
+    width = ((F64(letters) * letter_pixels + margin) * pixel).to_int_clamped()
+    height = ((rows * row_pixels + margin) * pixel).to_int_clamped()
+    if open_spot(surfaces, face, width, height, is_squeezed) is some(at) { return (at, is_split) }
+  }
+
+  none
+}
+
+view Lettering(text: Text, at: Point, is_split: Bool) {
+  <text class="name" x={at.x} y={at.y}>
+    if is_split and halves(text) is (first, some(second)) {
+      <tspan dy="-0.55em">{first}</tspan><tspan x={at.x} dy="1.15em">{second.trim()}</tspan>
+    } else {
+      {text}
+    }
+  </text>
 }
 
 view Splash(at: Point) {
@@ -106,7 +160,8 @@ view Splash(at: Point) {
 }
 
 view Roof(face: Face, index: Size, storm: Storm, pixel: F64) {
-  outline = points(face.shape.corners())
+  surface = storm.house.surfaces[index]
+  outline = points(surface.outline.corners())
   box = Box.between(
     face.shape.point(0),
     face.shape.point(face.shape.length, up: face.shape.reach()),
@@ -117,24 +172,32 @@ view Roof(face: Face, index: Size, storm: Storm, pixel: F64) {
     for i, (leg, flow) in legs_on(storm, index) key i {
       <polygon
         class="catchment tint-{hue_of(storm, flow.stretch)}"
-        points={points(catchment_of(face.shape, leg))}
+        points={points(catchment_of(surface, leg.from, leg.to))}
+      />
+    }
+    for gap in surface.gaps key gap.from {
+      <polygon
+        class="catchment tint-{hue_at(storm, gap.foot)}"
+        points={points(catchment_of(surface, gap.from, gap.to))}
       />
     }
     <polygon class="tiles" points={outline}/>
     <polygon class="shade" points={outline}/>
-    <path class="streaks" d={rain_streaks(face.shape)}/>
-    <Trails face={face} index={index} storm={storm}/>
-    <Name text={face.name} at={middle(face.shape)} box={box} pixel={pixel}/>
+    <path class="streaks" d={rain_streaks(surface.outline)}/>
+    <Trails index={index} storm={storm}/>
+    if not storm.house.is_cut(index) {
+      <Name text={face.name} at={middle(face.shape)} box={box} pixel={pixel}/>
+    }
   </g>
 }
 
 view Eave(face: Face, index: Size, storm: Storm, pixel: F64) {
-  (shape, steps) = (face.shape, storm.steps[index])
+  (shape, steps, surface) = (face.shape, storm.steps[index], storm.house.surfaces[index])
 
   if face.has_gutter {
-    <path class="spill" d={spills(shape, steps, 36.0, pixel)}/>
+    <path class="spill" d={spills(surface, steps, 36.0, pixel)}/>
   } else {
-    <path class="spill drip" d={spills(shape, steps, 20.0, pixel)}/>
+    <path class="spill drip" d={spills(surface, steps, 20.0, pixel)}/>
   }
   for i, (leg, flow) in legs_on(storm, index) key i {
     (from, to) = (shape.point(leg.from), shape.point(leg.to))
@@ -153,11 +216,15 @@ view Eave(face: Face, index: Size, storm: Storm, pixel: F64) {
 }
 
 // The way that the downspouts above send their water across a face.
-view Trails(face: Face, index: Size, storm: Storm) {
+view Trails(index: Size, storm: Storm) {
   for flow in storm.spouts key flow.spout.id {
     :roof(strip) = flow.spout.landing else continue
     if strip.face != index or flow.load == 0 { continue }
-    trail = line(flow.spout.mouth, face.shape.point(strip.index * grid + grid / 2))
+    end = storm.house.surfaces[index].gap_at(strip.index * grid)?.foot else strip
+    trail = line(
+      flow.spout.mouth,
+      storm.house.surfaces[end.face].shape.point(end.index * grid + grid / 2),
+    )
     <path class="trail" d={trail}/>
     <path class="current" d={trail}/>
   }

@@ -26,7 +26,12 @@ pub view FixtureFields(fixture: Fixture) {
   house = document.storm.house
   index = house.plan.faces.find_where(it => it.fixtures.has(fixture)) else return
   (face, wall, piece) = (house.plan.faces[index], fixture.wall, house.piece_with(fixture.id))
-  (start, last) = if piece is some(it) { (Int(it.from), it.length - grid) } else { (0, face.shape.frontage(wall).last) }
+  (start, last) = if piece is some(it) {
+    (Int(it.from), it.length - grid)
+  } else {
+    (0, face.shape.frontage(wall).last)
+  }
+
   (label, seen) = if wall == :eave {
     ("From the left end", "them")
   } else {
@@ -45,7 +50,10 @@ pub view FixtureFields(fixture: Fixture) {
     unit={:meters}
     low={grid}
     high={last}
-    on.change={move_to(Seat { face: face.id, at: start + value, wall }, house.piece_at(index, start + value) is none)}
+    on.change={move_to(
+      Seat { face: face.id, at: start + value, wall },
+      house.piece_at(index, start + value) is none,
+    )}
   />
   if fixture.part is :opening(opening) { <OpeningFields id={fixture.id} opening={opening}/> }
   if document.storm.spout(fixture.id) is some(flow) {

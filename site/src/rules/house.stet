@@ -197,6 +197,11 @@ pub fn Surface.contains(self, point: Point) -> Bool {
 // Of two surfaces, the one on the higher level is on top, or else the one that was drawn later.
 pub fn Surface.level(self) -> Int { 2 * @height + Int(@is_raised) }
 
+// Whether a face is a wing's, or has a wing on its eave.
+pub fn House.is_cut(self, face: Size) -> Bool {
+  @joins.any(join => join.face == face or join.wing.faces.has(face))
+}
+
 // From left to right.
 pub fn House.pieces_of(self, face: Size) -> List<Piece> { @pieces.filter(it => it.face == face) }
 

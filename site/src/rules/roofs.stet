@@ -2,6 +2,7 @@
 // nothing.
 import ./fixtures { refitted }
 import ./geometry { Box, Coordinate, Point, Side, snap }
+import ./house { House }
 import ./joins { joins_of }
 import ./plan { Face, Id, Paving, Plan, lowest_unused, max_faces }
 import ./shape { Edge, Extent, Shape, max_extent, min_extent }
@@ -74,10 +75,10 @@ pub fn roof_shapes(
   shapes
 }
 
-// Returns the id of the roof's first face. A gable's ridge goes the short way if that's what makes
-// it a wing.
+// Returns the id of the first of the roof's faces that a join leaves. A gable's ridge goes the
+// short way if that's what makes it a wing.
 pub fn add_roof(edit plan: Plan, kind: RoofKind, from: Point, to: Point) -> Id? {
-  (first, position) = (plan.fresh_id(), plan.faces.size)
+  position = plan.faces.size
   ways = [false, true].filter(is_turned => not is_turned or kind == :gable)
   plans = ways.map(way => with_roof(plan, kind, try roof_shapes(kind, from, to, is_turned: way)))
   joined = plans.find_where(made => {
@@ -85,7 +86,9 @@ pub fn add_roof(edit plan: Plan, kind: RoofKind, from: Point, to: Point) -> Id? 
   })
 
   plan = try plans[joined else 0]
-  first
+  shown =
+    House(plan).surfaces[position..].find_where(it => not it.is_gone) else panic("only a back goes")
+  plan.faces[position + shown].id
 }
 
 fn with_roof(take plan: Plan, kind: RoofKind, shapes: [Shape]) -> Plan? {

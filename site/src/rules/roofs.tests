@@ -127,3 +127,9 @@ test "an end with a door stays a gable, and a hip at the other end can cut it sh
   expect reshape(edit plan, 1, Shape { ..gabled_shed.shape, left: edge, length: 300 })
   expect plan.fixtures()[0].at == if edge == :hip { 300 } else { 400 }
 }
+
+test "the face that's returned is one that a join leaves" {
+  var plan = with_main([])
+  id = add_roof(edit plan, :hip, Point { x: 300, y: 0 }, Point { x: 800, y: -600 })
+  expect plan.face(id else 0)?.name == "Roof 2, east"
+}
