@@ -18,7 +18,7 @@ pub view Help() {
         </button>
       </header>
       <div class="parts">
-        <div><Reading/><Assumptions/></div>
+        <div><Reading/><Wings/><Assumptions/></div>
         <div>
           <h3>"Keys"</h3>
           <p>
@@ -42,10 +42,31 @@ view Reading() {
       "A stretch of gutter turns red if it gets more than it holds, and the rest spills onto whatever is below."
     </li>
     <li>
-      "Eaves that meet at the same height share one gutter. For an L-shaped roof, use lean-tos and give them hips and valleys."
+      "Eaves that meet at the same height share one gutter."
     </li>
     <li>
       "A door or a window goes under an eave, or in a gable, which is any straight end of a face."
+    </li>
+  </ul>
+}
+
+view Wings() {
+  <h3>"Wings"</h3>
+  <ul>
+    <li>
+      "For an L, a T or a U, draw a gable or hip roof against one eave of another, or into it, at the same height. It joins as a wing, with two valleys and no gutter between them."
+    </li>
+    <li>
+      "A wing has to stand out at least 0.5 m, with all the rest under the other roof. It can’t be wider than that roof’s span, or twice a lean-to’s depth, and a gable’s ridge has to be square to the eave."
+    </li>
+    <li>
+      "On each side, it has to be flush with the eave’s end, or leave 0.5 m free. A wing can’t have a wing of its own, and a link between two roofs only joins one. If roofs don’t join, a problem says why."
+    </li>
+    <li>
+      "A valley’s water goes to its foot. Downspouts, high points and brackets are measured from the left end of their own piece of eave."
+    </li>
+    <li>
+      "A downspout or a high point does nothing where a join has taken the gutter. Move the roofs apart, and all is as you drew it."
     </li>
   </ul>
 }

@@ -289,3 +289,9 @@ test "the arrows go on moving a wing that was drawn first, as it joins and parts
     expect tab.count(css("#plot .gutter-bed")) == gutters
   }
 }
+
+test "Help explains wings and their limits" {
+  tab = open_plan(case_one)
+  tab.click("Help")
+  expect tab.is_visible("Wings") and tab.has_text(css(".help"), "twice a lean-to’s depth")
+}
