@@ -41,9 +41,7 @@ view Reading() {
     <li>
       "A stretch of gutter turns red if it gets more than it holds, and the rest spills onto whatever is below."
     </li>
-    <li>
-      "Eaves that meet at the same height share one gutter."
-    </li>
+    <li>"Eaves that meet at the same height share one gutter."</li>
     <li>
       "A door or a window goes under an eave, or in a gable, which is any straight end of a face."
     </li>

@@ -135,7 +135,20 @@ pub fn open_spot(
 ) -> Point? {
   outline = surfaces[face].outline
   (usual, box) = (middle(outline), try Box.around(outline.corners()))
-  var spots: List<Point> = [usual]
+  if width > box.width() or height > box.height() { return none }
+
+  var edges = List<Point>()
+  for across in -2..=2 {
+    for down in -1..=1 {
+      if not is_squeezed or across * down == 0 {
+        edges.push(Point { x: across * width / 4, y: down * height / 2 })
+      }
+    }
+  }
+
+  if is_open_round(surfaces, face, usual, edges) { return usual }
+
+  var spots = List<Point>()
   for across in 1..spot_tries {
     for down in 1..spot_tries {
       spots.push(Point {
@@ -145,14 +158,15 @@ pub fn open_spot(
     }
   }
 
-  spots.sort_by(spot => (spot.x - usual.x).pow(2) + (spot.y - usual.y).pow(2))
-  spots.first_where(spot => {
-    [0, -2, 2, -1, 1].all(across => [0, -1, 1].all(down => {
-      if is_squeezed and across * down != 0 { return true }
-      point = Point { x: spot.x + across * width / 4, y: spot.y + down * height / 2 }
-      outline.contains(point) and top_face(surfaces, point, _ => true) == face
-    }))
-  })
+  spots
+    .sorted_by(spot => F64(spot.x - usual.x).hypot(F64(spot.y - usual.y)).sort_key())
+    .first_where(spot => is_open_round(surfaces, face, spot, edges))
+}
+
+// Most spots are too near the face's own edge, which is quicker to see than what's over it.
+fn is_open_round(surfaces: [Surface], face: Size, spot: Point, offsets: [Point]) -> Bool {
+  offsets.all(offset => surfaces[face].contains(spot.moved(offset, 1)))
+    and offsets.all(offset => top_face(surfaces, spot.moved(offset, 1), _ => true) == face)
 }
 
 test "a catchment is cut square to the eave, and keeps its hip or its valley" {

@@ -71,7 +71,12 @@ pub view Picture(plan: Plan, storm: Storm, pixel: F64) {
       <Eave face={plan.faces[index]} index={index} storm={storm} pixel={pixel}/>
     }
     for index in faces.filter(it => storm.house.is_cut(it)) {
-      <JoinedName text={plan.faces[index].name} surfaces={storm.house.surfaces} face={index} pixel={pixel}/>
+      <JoinedName
+        text={plan.faces[index].name}
+        surfaces={storm.house.surfaces}
+        face={index}
+        pixel={pixel}
+      />
     }
     for flow in storm.spouts key flow.spout.id {
       spout = flow.spout
@@ -132,7 +137,12 @@ view JoinedName(text: Text, surfaces: List<Surface>, face: Size, pixel: F64) {
 // Where a name goes, and whether it's on two lines.
 fn room_for(text: Str, surfaces: [Surface], face: Size, pixel: F64) -> (Point, Bool)? {
   for (is_split, is_squeezed) in [(false, false), (true, false), (true, true)] {
-    (letters, rows) = if is_split { (split_width(text), 2.0) } else { (Int(text.char_count()), 1.0) }
+    (letters, rows) = if is_split {
+      (split_width(text), 2.0)
+    } else {
+      (Int(text.char_count()), 1.0)
+    }
+
     margin = if is_squeezed { 0.0 } else { margin_pixels }
     width = ((F64(letters) * letter_pixels + margin) * pixel).to_int_clamped()
     height = ((rows * row_pixels + margin) * pixel).to_int_clamped()

@@ -56,20 +56,19 @@ fn roofs_of(faces: [Face]) -> List<Roof> {
     groups.get_or_insert((face.group, face.height), []).push(index)
   }
 
-  groups.values().map(members => {
-    shapes = members.map(index => faces[index].shape)
-    bounds = Box.around(shapes.flat_map(it => it.corners())) else panic("a roof has a face")
-    Roof {
-      faces: members,
-      height: faces[members[0]].height,
-      bounds,
-      is_whole: fill(shapes, bounds),
-    }
-  })
+  groups.values().map(members => roof_of(faces, members))
 }
 
 pub fn roof_with(faces: [Face], face: Size) -> Roof {
-  roofs_of(faces).first_where(roof => roof.faces.has(face)) else panic("each face is on a roof")
+  (group, height) = (faces[face].group, faces[face].height)
+  indexes = List.filled_by(faces.size, index => Size(index))
+  roof_of(faces, indexes.filter(it => faces[it].group == group and faces[it].height == height))
+}
+
+fn roof_of(faces: [Face], members: List<Size>) -> Roof {
+  shapes = members.map(index => faces[index].shape)
+  bounds = Box.around(shapes.flat_map(it => it.corners())) else panic("a roof has a face")
+  Roof { faces: members, height: faces[members[0]].height, bounds, is_whole: fill(shapes, bounds) }
 }
 
 // Whether these are a lean-to, a gable roof or a hip roof that covers just this box.
@@ -299,11 +298,10 @@ pub data Refusal { wing: Roof, host: Roof, obstacles: List<Obstacle> }
 // The roofs are given by the position of a face of each.
 pub fn refusal(faces: [Face], later_face: Size, earlier_face: Size) -> Refusal {
   (later, earlier) = (roof_with(faces, later_face), roof_with(faces, earlier_face))
-  made = joins_of(faces)
   refusals = [(later, earlier), (earlier, later)].flat_map(((wing, host)) => {
-    attempts(faces, wing, host).map(attempt => {
-      join = attempt.join else return Refusal { wing, host, obstacles: attempt.obstacles }
-      Refusal { wing, host, obstacles: [rival(join, made) else :wing_on_a_wing] }
+    attempts(faces, wing, host).filter_map(attempt => {
+      join = attempt.join else return some(Refusal { wing, host, obstacles: attempt.obstacles })
+      some(Refusal { wing, host, obstacles: [try rival(join, joins_of(faces))] })
     })
   })
 
