@@ -40,6 +40,11 @@ pub type House {
   claim every piece in @pieces {
     piece.face < @surfaces.size and is_clear_of_gaps(piece.from, piece.to(), @surfaces[piece.face])
   }
+  claim every join in @joins {
+    every piece in @pieces {
+      piece.face != join.face or piece.to() <= join.from or join.to <= piece.from
+    }
+  }
   claim every face, surface in @surfaces { make_up_the_rest(@pieces, face, surface) }
 
 spec fn are_surfaces_of(surfaces: [Surface], faces: [Face]) -> Bool {
@@ -57,6 +62,12 @@ spec fn make_up_the_rest(pieces: [Piece], face: Int, surface: Surface) -> Bool {
     (any gap in surface.gaps { gap.from <= at < gap.to })
       or any piece in pieces { piece.face == face and piece.from <= at < piece.to() }
   }
+}
+
+// All of the eave across the wing's width is in gaps.
+spec fn is_cut_across(surface: Surface, join: Join) -> Bool {
+  (any gap in surface.gaps { gap.from == join.from and gap.to == join.ridge })
+    and any gap in surface.gaps { gap.from == join.ridge and gap.to == join.to }
 }
 
 pub fn House.new(take plan: Plan) -> House {
@@ -79,6 +90,9 @@ fn first_of_house(joins: [Join], face: Size) -> Size {
 
 fn surfaces_of(faces: [Face], joins: [Join]) -> List<Surface> {
   claim are_surfaces_of(result, faces)
+  claim every index, surface in result {
+    every join in joins { join.face != index or is_cut_across(surface, join) }
+  }
 
   var surfaces = List<Surface>()
   for index, face in faces {

@@ -5,7 +5,7 @@ import ./audit {
 import ./catchment { Strip, Survey, survey }
 import ./fall { Stretch, is_well_laid }
 import ./gutters { Gutter, follows_its_eaves, follows_its_fixtures, gutters_of, has_each_eave_once }
-import ./house { House }
+import ./house { House, is_clear_of_gaps }
 import ./network { Flow, route }
 import ./patches { caught_by }
 import ./plan { Id, Plan }
@@ -59,6 +59,26 @@ pub spec fn shows_the_gutters(storm: Storm) -> Bool {
           is_well_laid(stretch, storm.house.plan.settings)
         }
     }
+}
+
+// No gutter or outlet is on a part of an eave that a join took away, and so no bracket is either,
+// since each is inside its own piece.
+pub proof fn nothing_hangs_in_a_gap(plan: Plan) {
+  claim if storm_over(plan) returns storm {
+    every flow in storm.gutters {
+      every eave in flow.gutter.eaves {
+        is_clear_of_gaps(eave.from, eave.from + eave.length, storm.house.surfaces[eave.face])
+      }
+    }
+  }
+
+  claim if storm_over(plan) returns storm {
+    every flow in storm.spouts {
+      every gap in storm.house.surfaces[flow.spout.face].gaps {
+        not (gap.from <= flow.spout.at <= gap.to)
+      }
+    }
+  }
 }
 
 pub fn storm_over(plan: Plan) -> Storm {

@@ -59,6 +59,13 @@ fn suggest(before: Plan, id: Id, number: Id, seat: Seat) -> Suggestion? {
   if not place(edit plan, id, :downspout(Downspout { number }), seat) { return none }
   house = House(plan)
   for index, face in house.plan.faces {
+    invariant every done, other in house.plan.faces[..index] {
+      other.id != seat.face
+        or has_gutter_at(house, done, seat.at)
+          and misses_every_opening(other, seat.at, Downspout { number }, house)
+          and not is_indoors(other, seat.at, 0, house.surfaces, false)
+    }
+
     if face.id != seat.face { continue }
     if not house.has_gutter(index, seat.at) or not is_clear(face, seat.at, house) { return none }
   }
