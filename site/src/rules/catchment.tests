@@ -3,7 +3,7 @@ import ./model { Roofs }
 import ./patches { patch_area }
 import ./samples {
   FaceRecipe, RoofRecipe, generated_house, generated_plan, hip_roof, lean_to, plan_of, surfaces_of,
-  generated_wings, WingRecipe,
+  generated_wings, WingRecipe, Several, Tweak, tweaked,
 }
 
 fn square_meters(faces: [Face]) -> List<F64> {
@@ -68,10 +68,11 @@ test "and where they're joined" (recipe: WingRecipe) {
 
 test "joining never changes the total rain, nor what a roof of another height catches" (
   recipe: WingRecipe,
+  tweaks: List<(Several, Tweak)>,
 ) {
-  faces = generated_wings(recipe).faces
+  faces = each(generated_wings(recipe), tweaked(generated_wings(recipe), tweaks)).faces
   apart = faces.map(face => Face { ..face, group: face.id })
-  for height in faces.map(face => face.height) {
+  for height in Set.of(faces.map(face => face.height)) {
     expect patches_at(height, faces) == patches_at(height, apart)
   }
 }

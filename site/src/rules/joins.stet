@@ -4,7 +4,7 @@
 // that face's slope. Its left and right are as they're seen from outside that eave.
 import ./geometry { Box, Point, Side, grid, snap }
 import ./plan { Face }
-import ./shape { Extent, Shape }
+import ./shape { Shape, min_extent }
 
 // A wing stands at least this far out, and leaves this much eave beside it unless it's flush.
 pub const min_free = 50
@@ -181,7 +181,15 @@ fn sides(faces: [Face], wing: Roof, eave: Shape) -> (Size, Size)? {
 // What's wrong with a roof's own faces, for a wing on this eave.
 fn misshapen(faces: [Face], wing: Roof, eave: Shape) -> Obstacle? {
   if wing.faces.size == 1 { return :lean_to }
-  if wing.faces.size == 4 and wing.is_whole { return none }
+  if wing.faces.size == 4 and wing.is_whole {
+    // Its sides are cut to half its width, and no face can be shallower than this.
+    return if snap(seen_from(eave, wing.bounds).width() / 2) < min_extent {
+      :reshaped
+    } else {
+      none
+    }
+  }
+
   [one, other] = wing.faces.map(index => faces[index].shape) else return :reshaped
   if not share_a_ridge(one, other) { return :reshaped }
   (left, right) = sides(faces, wing, eave).map(it => (faces[it.0].shape, faces[it.1].shape))

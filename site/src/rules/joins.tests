@@ -148,3 +148,10 @@ test "a hip roof joins just when the conditions hold" (
   plan = drawn([(each(RoofKind.gable, RoofKind.hip), (0, 0), corner), (:hip, from, to)])
   expect joined(plan).has(on_the_south[0]) == is_wing(from, to, corner)
 }
+
+test "a hip roof that's been made narrower than its tool allows isn't a wing" {
+  var plan = with_main([(:hip, (300, 600), (400, 900))])
+  for index in [2, 4] { plan.faces[index].shape.length = 60 }
+  for index in [3, 4] { plan.faces[index].shape.x = 360 }
+  expect joined(plan).is_empty() and obstacles(plan) == [:reshaped]
+}

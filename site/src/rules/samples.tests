@@ -3,7 +3,7 @@ import ./fixtures { Seat, place }
 import ./geometry { Point, Side }
 import ./house { House, Surface }
 import ./plan { Downspout, Face, Fixture, Id, Lead, Opening, Paving, Plan, Settings }
-import ./roofs { RoofKind, add_roof }
+import ./roofs { Grip, RoofKind, add_roof, pulled, remove, reshape }
 import ./shape { Edge, Shape, Wall }
 
 // A rectangle that slopes south. The west end of its eave is at (x, y).
@@ -255,6 +255,28 @@ pub fn generated_wings(recipe: WingRecipe) -> Plan {
       height: face.height + 120,
       fixtures,
     })
+  }
+
+  plan
+}
+
+pub type Tweak = pull(Grip, Several) | ends(Edge, Edge) | delete
+
+// The plan with a few of its faces changed one by one, so that its roofs may no longer be whole.
+pub fn tweaked(take plan: Plan, tweaks: [(Several, Tweak)]) -> Plan {
+  for (which, tweak) in tweaks[..min(tweaks.size, 2)] {
+    face = copy (plan.faces.get(which % max(plan.faces.size, 1)) else break)
+    shape = face.shape
+    match tweak {
+      :pull(grip, steps) => {
+        by = (steps - 12) * 10
+        along = if grip == :right { shape.length + by } else { by }
+        point = shape.point(along, up: if grip == :ridge { shape.depth + by } else { by })
+        reshape(edit plan, face.id, pulled(shape, grip, point) else continue)
+      }
+      :ends(left, right) => _ = reshape(edit plan, face.id, Shape { ..shape, left, right })
+      :delete => remove(edit plan, face.id)
+    }
   }
 
   plan

@@ -3,7 +3,7 @@ import ./model { Water, water_on }
 import ./plan { Downspout, Face, Lead }
 import ./samples {
   FaceRecipe, Few, RoofRecipe, downspout, fitted, generated_house, generated_plan, high_point,
-  hip_roof, lean_to, plan_of, WingRecipe, generated_wings,
+  hip_roof, lean_to, plan_of, WingRecipe, Several, Tweak, tweaked, generated_wings,
 }
 import ./wiring { centiliter }
 
@@ -175,4 +175,12 @@ test "doors and windows change no flow" (recipes: List<RoofRecipe>) {
 
   storm = storm_over(plan)
   expect Storm { ..storm_over(bare), house: storm.house } == storm
+}
+
+test "a storm adds up on joined roofs, however their faces have been changed" (
+  recipe: WingRecipe,
+  tweaks: List<(Several, Tweak)>,
+) {
+  storm = storm_over(tweaked(generated_wings(recipe), tweaks))
+  expect List.filled_by(storm.exits.size, exit => storm.landed(exit)).sum() == storm.rain()
 }
