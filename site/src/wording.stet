@@ -81,7 +81,7 @@ fn reason(obstacle: Obstacle, wing: Str, host: Str) -> Text {
     :not_under =>
       "{wing} goes right through {host}. All that’s behind the eave has to lie under it."
     :valley_runs_off => "A valley of {wing} would run off the edge of {host}."
-    :second_eave => "{wing} meets more than one eave of {host}."
+    :another_face => "{wing} runs into another face of {host}, and can only meet one eave."
     :near_a_wing => "{wing} has to leave {least} of the eave free between itself and the next wing."
     :wing_on_a_wing => "That would make a wing on a wing, which can’t be joined."
     :link => "{wing} is already a wing of another roof, and can only join one."

@@ -41,7 +41,7 @@ pub type Obstacle =
   | too_little_free(Int)
   | not_under
   | valley_runs_off
-  | second_eave
+  | another_face
   | near_a_wing
   | wing_on_a_wing
   | link
@@ -268,12 +268,11 @@ fn uncovered(faces: [Face], join: Join, behind: Int) -> Obstacle? {
   if join.host.is_whole { return none }
 
   shapes = join.host.faces.map(index => faces[index].shape)
-  for shape in shapes.filter(it => it != eave) {
-    is_touched = join.recuts().any(it => {
-      it.outline.crossing(shape.point(0), shape.side.along, shape.length) is not none
-    })
-
-    if is_touched { return :second_eave }
+  for recut in join.recuts() {
+    wing = recut.outline
+    if shapes.any(it => it != eave and (has_eave_on(wing, it) or has_eave_on(it, wing))) {
+      return :another_face
+    }
   }
 
   // Between them, these two lines go through all four patches of each grid square.
@@ -287,6 +286,10 @@ fn uncovered(faces: [Face], join: Join, behind: Int) -> Obstacle? {
   }
 
   none
+}
+
+fn has_eave_on(shape: Shape, other: Shape) -> Bool {
+  other.crossing(shape.point(0), shape.side.along, shape.length) is not none
 }
 
 // How far a line up a slope stays under these faces, as far as a limit.

@@ -117,7 +117,7 @@ test "a roof that isn't a rectangle takes a wing where it covers what's behind o
     ((100, 0), (500, 1300), none),
     ((100, -600), (500, 700), none),
     ((100, -600), (500, 710), some(Obstacle.not_under)),
-    ((300, 700), (700, 1300), some(Obstacle.second_eave)),
+    ((300, 700), (700, 1300), some(Obstacle.another_face)),
   )
 
   var plan = Example.bungalow.plan()
@@ -125,6 +125,12 @@ test "a roof that isn't a rectangle takes a wing where it covers what's behind o
   _ = add_roof(edit plan, :gable, Point { x: from.0, y: from.1 }, Point { x: to.0, y: to.1 })
   expect joined(plan).size == Int(why is none)
   if why is some(obstacle) { expect obstacles(plan) == [obstacle] }
+}
+
+test "a wing doesn't join where another face of that roof sticks out over its gutter" {
+  var plan = drawn([(:hip, (0, 0), (1200, 600)), (:gable, (50, 600), (550, 1250))])
+  plan.faces[3].shape.right = :valley
+  expect joined(plan).is_empty() and obstacles(plan) == [:another_face]
 }
 
 // The ticket's conditions, for a hip roof on the south eave of a roof from (0, 0) to `corner`.
