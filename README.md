@@ -65,6 +65,21 @@ first. A high point there does nothing. You can move or delete either, but can't
 **Otherwise.** Where a gutter still runs under or along another roof of its own height, the roofs
 just overlap. A problem says that they aren't joined, once for the pair, and why.
 
+**Limits.**
+
+- A wing on a wing stays unjoined, and a link between two roofs only joins the earlier one. So draw
+  the base of a U before its arms, if they're as wide as it is and overlap its corners.
+- Two wings on one eave need 0.5 m of it between them, or else only the earlier one joins.
+- A hip wing has to be whole. A gable's sides may differ in length and depth, so long as they meet at
+  a ridge, each reaches the eave, and neither valley runs off the other roof.
+- The Gable roof tool draws at 5.2 m, so it only turns a ridge for a roof of that height. For any
+  other, draw the wing further in, until it's longer than it's wide, and then set its height.
+- A face's fields and grips are for the face as you drew it. Doors and windows are measured along
+  that too, and so is a downspout or a high point with no gutter.
+- A face has one capacity, so setting it there sets the gutters of all its pieces. To set just one,
+  select the side of the wing that shares it.
+- A name is left out where it has no room, until you zoom in.
+
 ## The rules that it keeps
 
 The rules are in site/src/rules/, which has no vars or views. What's proved is proved of calls that
@@ -75,8 +90,10 @@ return. A check that's made on every call stops with an error if it fails.
 - It's proved that what reaches the ground from each face adds up to exactly the rain on its open
   area, however many roofs it crosses and wherever it overflows (storm.stet, network.stet).
 - It's proved that this area is exact, at any size and however roofs overlap. The claims count it
-  from the plan's own coordinates, and exactly one face catches each spot that's under a roof
-  (patches.stet). Turning that count into square meters and liters is only tested.
+  from the faces' outlines in the plan's own coordinates, and exactly one face catches each spot
+  that's under one (patches.stet). Turning that count into square meters and liters is only tested.
+- Which roofs join, the outlines that a join gives them, that those leave the total rain as it was,
+  and which foot each valley has, are only tested (joins.tests, catchment.tests, model.tests).
 - It's proved that the place found for water that leaves an eave or a downspout is on the top one of
   the lower faces there, or else on the ground (catchment.stet, wiring.stet).
 - The loads that are shown are checked on every call, and it's proved that none gets past the check
@@ -87,14 +104,28 @@ return. A check that's made on every call stops with an error if it fails.
 - That water only runs onward, and never in a circle, is checked on every call.
 - A stretch's capacity, and each face's share of a downspout's load, are only tested.
 
-The tests also compare areas, loads and overflows with a slow model, which takes the gutters'
-stretches as given and shares no other code (model.tests).
+The tests also compare areas, loads and overflows with a slow model, which shares no code. It takes
+as given the gutters' stretches, which roofs are joined, and which of two unjoined roofs is on top
+(model.tests).
+
+**No gutter, bracket or outlet is listed or suggested on a part of an eave that a join took away.**
+
+- It's proved that each gutter is made of pieces that miss every such part, that each bracket is
+  inside its piece, and that each outlet and suggestion is on a piece and not at its very end
+  (house.stet, storm.stet, brackets.stet, suggestions.stet).
+- It's proved that no piece of an eave is within the width that's recorded for a wing on it, and that
+  all of an eave that wasn't taken away is in a piece. Finding that width, and how much of the
+  wing's own eaves is behind it, is only tested.
+- It's proved that each downspout which a join leaves with no gutter is in the list of problems, and
+  that no other is listed so (problems.stet). That Suggest a fix offers to move it, that nothing can
+  be put there by hand, and the problem for roofs that aren't joined, are only tested.
 
 **Each gutter stretch slopes toward its outlet or is flagged.**
 
 - It's proved that each eave with a gutter is in exactly one gutter, whose eaves meet end to end at
   one height. Its stretches cover it with no gap, and their outlets are the downspouts that you
-  drew, where you drew them (gutters.stet).
+  drew on it, where you drew them (gutters.stet). Here and below, each piece that a join leaves
+  counts as an eave.
 - It's proved that a stretch with no flag has a downspout at one end, and drops to it by at least
   the fall that you set. None tips away from a downspout or sinks below the fascia, and one is only
   flagged if it has no downspout or the fascia has no room for its drop (fall.stet).
@@ -103,8 +134,8 @@ stretches as given and shares no other code (model.tests).
 - It's proved that an eave's brackets start and end 10 cm inside it, and that no gap is wider than
   you set. Each hangs on its stretch's slope, to the nearest millimeter, so none is higher than the
   one upstream of it, even round a corner (brackets.stet).
-- An eave's downspouts and high points stay 30 cm apart. Shortening it pushes them along, and is
-  refused if they wouldn't fit. That's only tested (edits.tests).
+- A face's downspouts and high points stay 30 cm apart, even from one with no gutter. Shortening
+  its eave pushes them along, and is refused if they wouldn't fit. That's only tested (edits.tests).
 - A plan that was saved earlier may have two of them in one place. The stretch between them has no
   length and isn't listed, and the bracket there takes the lower height. On such a gutter, the proof
   about heights leaves out the bracket at the very top of each stretch.
@@ -145,7 +176,8 @@ gives the right kind and the highest face there (problems.stet). That it's liste
 which of two equally high faces it names, are only tested.
 
 Suggest a fix offers to move either kind out before anything else, even off a drain, and even if its
-gutter would then overflow. It only looks along the downspout's own gutter. That's only tested.
+gutter would then overflow. It only looks along the downspout's own gutter. It's as quick to move one
+that has no gutter, onto the wing or the eave that it meets. That's only tested.
 
 Everything else is only tested: soaked paths, the shopping list, clicks, dragging, undo, saving, and
 all that the page draws, including the flags and "No problems". The page tests compare its figures
@@ -169,8 +201,9 @@ It's an aid to planning, and no substitute for a building code or a maker's tabl
 - Only the eaves' heights decide which roof is lower. So water can land on a roof that has risen
   above its outlet, by a pipe of no length.
 - A pipe that's led across a building isn't flagged, nor is a bare eave under a higher roof.
-- Gutter that's under another roof is bought, since the job sheet lists every eave at its full
-  length.
+- Gutter that's under another roof is bought, unless a join took it away.
+- Of two equally high faces that overlap, the later one catches the rain. But a wing that was drawn
+  before its roof is over that roof, and so is any third roof that was drawn over the wing.
 - Shortening an eave pushes its doors and windows along.
 - Where a gable is in line with another wall, a new door or window goes in the higher one, or under
   the eave if they're as high. To reach the other, drag one there from its own face.
