@@ -2,8 +2,8 @@ import ./house { House }
 import ./model { Roofs }
 import ./patches { patch_area }
 import ./samples {
-  FaceRecipe, RoofRecipe, generated_house, generated_plan, hip_roof, lean_to, plan_of, surfaces_of,
-  generated_wings, WingRecipe, Several, Tweak, tweaked,
+  FaceRecipe, RoofRecipe, Several, Tweak, WingRecipe, generated_house, generated_plan,
+  generated_wings, hip_roof, lean_to, plan_of, surfaces_of, tweaked,
 }
 
 fn square_meters(faces: [Face]) -> List<F64> {

@@ -3,7 +3,7 @@ import ./model { Roofs }
 import ./plan { Plan }
 import ./roofs { RoofKind }
 import ./samples {
-  FaceRecipe, WingRecipe, generated_wings, downspout, drawn, fitted, generated_plan, high_point,
+  FaceRecipe, WingRecipe, downspout, drawn, fitted, generated_plan, generated_wings, high_point,
   hip_roof, lean_to, plan_of,
 }
 

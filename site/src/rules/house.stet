@@ -36,7 +36,8 @@ pub type House {
   pub readonly pieces: List<Piece>,
 }
   claim are_surfaces_of(@surfaces, @plan.faces)
-  // No piece is on a part that a join took away, and all the rest of each eave is in a piece.
+  claim every face, surface in @surfaces { is_only_cut_by(@joins, face, surface) }
+  // No piece is on a part that a join took away, and all the rest of each eave is in just one.
   claim every piece in @pieces {
     piece.face < @surfaces.size and is_clear_of_gaps(piece.from, piece.to(), @surfaces[piece.face])
   }
@@ -53,15 +54,25 @@ spec fn are_surfaces_of(surfaces: [Surface], faces: [Face]) -> Bool {
   }
 }
 
+// A face that's no wing's is all there, and so is its eave if it has no wing on it.
+spec fn is_only_cut_by(joins: [Join], face: Size, surface: Surface) -> Bool {
+  (any join in joins { join.wing.faces.has(face) })
+    or surface.outline == surface.shape
+      and not surface.is_gone
+      and (surface.gaps.is_empty() or any join in joins { join.face == face })
+}
+
 pub spec fn is_clear_of_gaps(from: Int, to: Int, surface: Surface) -> Bool {
   to <= surface.shape.length and every gap in surface.gaps { to <= gap.from or gap.to <= from }
 }
 
 spec fn make_up_the_rest(pieces: [Piece], face: Int, surface: Surface) -> Bool {
-  every at in 0..surface.shape.length {
-    (any gap in surface.gaps { gap.from <= at < gap.to })
-      or any piece in pieces { piece.face == face and piece.from <= at < piece.to() }
-  }
+  every at in 0..surface.shape.length { is_accounted_for(at, pieces, face, surface) }
+}
+
+spec fn is_accounted_for(at: Int, pieces: [Piece], face: Int, surface: Surface) -> Bool {
+  (any gap in surface.gaps { gap.from <= at < gap.to })
+    or pieces.count(piece => piece.face == face and piece.from <= at < piece.to()) == 1
 }
 
 // All of the eave across the wing's width is in gaps.
@@ -76,7 +87,15 @@ pub fn House.new(take plan: Plan) -> House {
   joins = joins_of(plan.faces)
   surfaces = surfaces_of(plan.faces, joins)
   var pieces = List<Piece>()
-  for face, surface in surfaces { pieces.append(pieces_left(face, surface)) }
+  for face, surface in surfaces {
+    invariant every piece in pieces {
+      piece.face < face and is_clear_of_gaps(piece.from, piece.to(), surfaces[piece.face])
+    }
+
+    invariant every done in 0..face { make_up_the_rest(pieces, done, surfaces[done]) }
+
+    pieces.append(pieces_left(face, surface))
+  }
 
   // Where gutters meet at a point, the first piece is taken, and a house should keep to itself.
   pieces.sort_by(piece => first_of_house(joins, piece.face))
@@ -90,23 +109,42 @@ fn first_of_house(joins: [Join], face: Size) -> Size {
 
 fn surfaces_of(faces: [Face], joins: [Join]) -> List<Surface> {
   claim are_surfaces_of(result, faces)
+  claim every index, surface in result { is_only_cut_by(joins, index, surface) }
   claim every index, surface in result {
     every join in joins { join.face != index or is_cut_across(surface, join) }
   }
 
   var surfaces = List<Surface>()
-  for index, face in faces {
-    var surface = Surface { shape: face.shape, height: face.height, outline: face.shape }
-    for join in joins {
-      if join.face == index { surface.gaps.append(gaps_in_host(faces, join)) }
-      if join.wing.faces.has(index) { surface.recut(index, faces, join) }
-    }
-
+  for index in 0..faces.size {
+    var surface = cut_by(joins, index, faces)
     surface.is_raised = needs_raising(index, surface, surfaces, joins)
     surfaces.push(surface)
   }
 
   surfaces
+}
+
+fn cut_by(joins: [Join], index: Size, faces: [Face]) -> Surface {
+  claim result.shape == faces[index].shape and result.height == faces[index].height
+  claim is_only_cut_by(joins, index, result)
+  claim every join in joins { join.face != index or is_cut_across(result, join) }
+
+  face = faces[index]
+  var surface = Surface { shape: face.shape, height: face.height, outline: face.shape }
+  if joins.first_where(join => join.wing.faces.has(index)) is some(join) {
+    surface.recut(index, faces, join)
+  }
+
+  for done, join in joins {
+    invariant is_only_cut_by(joins, index, surface)
+    invariant every earlier in joins[..done] {
+      earlier.face != index or is_cut_across(surface, earlier)
+    }
+
+    if join.face == index { surface.gaps.append(gaps_in_host(faces, join)) }
+  }
+
+  surface
 }
 
 // The strips at the feet of a wing's left and right valleys, on the wing's own eaves.
@@ -177,6 +215,14 @@ fn pieces_left(face: Size, surface: Surface) -> List<Piece> {
 
   var pieces = List<Piece>(), from = 0
   while from < surface.shape.length {
+    invariant every piece in pieces {
+      piece.face == face
+        and piece.to() <= from
+        and is_clear_of_gaps(piece.from, piece.to(), surface)
+    }
+
+    invariant every at in 0..from { is_accounted_for(at, pieces, face, surface) }
+
     if surface.gap_at(from) is some(gap) {
       from = gap.to
       continue

@@ -3,8 +3,8 @@ import ./examples { Example }
 import ./joins
 import ./plan { Downspout, Face, Lead }
 import ./samples {
-  FaceRecipe, RoofRecipe, WingRecipe, generated_wings, with_main, t_wing, downspout, fitted,
-  generated_house, generated_plan, high_point, hung, lean_to, plan_of, window,
+  FaceRecipe, RoofRecipe, WingRecipe, downspout, fitted, generated_house, generated_plan,
+  generated_wings, high_point, hung, lean_to, plan_of, t_wing, window, with_main,
 }
 import ./storm { storm_over }
 

@@ -2,8 +2,8 @@ import ./examples { Example }
 import ./model { Water, water_on }
 import ./plan { Downspout, Face, Lead }
 import ./samples {
-  FaceRecipe, Few, RoofRecipe, downspout, fitted, generated_house, generated_plan, high_point,
-  hip_roof, lean_to, plan_of, WingRecipe, Several, Tweak, tweaked, generated_wings,
+  FaceRecipe, Few, RoofRecipe, Several, Tweak, WingRecipe, downspout, fitted, generated_house,
+  generated_plan, generated_wings, high_point, hip_roof, lean_to, plan_of, tweaked,
 }
 import ./wiring { centiliter }
 

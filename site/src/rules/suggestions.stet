@@ -256,5 +256,11 @@ pub fn Suggestion.piece(self) -> Piece {
   piece_under(@house, @seat)
 }
 
-pub fn Suggestion.face(self) -> Face { @house.plan.faces[@piece().face] }
+pub fn Suggestion.face(self) -> Face {
+  claim @house.plan.faces.has(result)
+  claim any fixture in result.fixtures { fixture.id == @id and fixture.at == @seat.at }
+
+  @house.plan.faces[@piece().face]
+}
+
 pub fn Suggestion.point(self) -> Point { @face().shape.point(@seat.at) }

@@ -4,8 +4,8 @@ import ./model { Roofs }
 import ./plan { Paving, Settings }
 import ./roofs { remove }
 import ./samples {
-  FaceRecipe, Few, RoofRecipe, Several, WingRecipe, generated_wings, with_main, downspout, drawn,
-  fitted, generated_house, generated_plan, house_l, house_t, lean_to, plan_of, window,
+  FaceRecipe, Few, RoofRecipe, Several, WingRecipe, downspout, drawn, fitted, generated_house,
+  generated_plan, generated_wings, house_l, house_t, lean_to, plan_of, window, with_main,
 }
 import ./storm { storm_over }
 
