@@ -1,6 +1,7 @@
 import json
 import ./examples { Example }
 import ./fixtures { new_opening }
+import ./house { House }
 import ./plan { read_plan }
 import ./samples { RoofRecipe, downspout, fitted, generated_house, hip_roof, lean_to, plan_of }
 import ./shape { Wall }
@@ -39,12 +40,14 @@ test "a fixture that's dragged along its own eave stays on it" (recipes: List<Ro
   var bare = generated_house(recipes)
   for edit face in bare.faces { face.fixtures = [] }
   id = bare.fresh_id()
-  for face in bare.faces {
+  for piece in House(bare).pieces {
+    face = bare.faces[piece.face]
+    (first, last) = (piece.from + 10, min(piece.from + 50, piece.to() - 10))
     var plan = copy bare
-    if not place(edit plan, id, :high_point, Seat { face: face.id, at: 10 }) { continue }
-    (from, to) = (face.shape.point(10), face.shape.point(50))
+    if not place(edit plan, id, :high_point, Seat { face: face.id, at: first }) { continue }
+    (from, to) = (face.shape.point(first), face.shape.point(last))
     moved = after(plan, :fixture(id), (from.x, from.y), (to.x, to.y))
-    expect moved?.face_with(id)?.id == face.id and moved?.fixture(id)?.at == 50
+    expect moved?.face_with(id)?.id == face.id and moved?.fixture(id)?.at == last
   }
 }
 
