@@ -80,6 +80,29 @@ just overlap. A problem says that they aren't joined, once for the pair, and why
   select the side of the wing that shares it.
 - A name is left out where it has no room, until you zoom in.
 
+## Pipes that keep a path dry
+
+When a downspout soaks a path, **Suggest a fix** also tries leaving it where it hangs and piping its
+water away, as in "Pipe D1's water 1.5 m outward". The offer's letter is where the water would land.
+Use lays the pipe as if you'd typed it in, in place of any that was there, and one Undo takes it back.
+
+**Which pipe.** It goes straight outward, or straight to the left or the right as seen from outside,
+and is 0.1 to 3.0 m long, in steps of 0.1 m. Its water has to land on open ground, so neither on a
+lower roof nor indoors, and soak no path. A downspout is offered only the shortest such pipe. In a
+tie, outward comes first, and then left.
+
+**Its rank.** There are three offers at most, and a pipe is ranked like the others. But it comes
+before a move that leaves the same problems and spills no less water.
+
+**Limits.**
+
+- No pipe is offered for a downspout that passes in front of a door or a window, or comes down
+  indoors, since no suggestion may do either. Move it first.
+- A pipe that's longer, slants or turns a corner is never offered, though you can lay one by hand.
+  Nor is one offered for any problem but a soaked path.
+- Only the place where the water lands is checked. On its way there, the pipe may cross a path, a
+  doorstep or another building.
+
 ## The rules that it keeps
 
 The rules are in site/src/rules/, which has no vars or views. What's proved is proved of calls that
@@ -209,8 +232,8 @@ It's an aid to planning, and no substitute for a building code or a maker's tabl
   the eave if they're as high. To reach the other, drag one there from its own face.
 - A door or window under a ridge belongs to just one of the two faces. The view under the plan only
   shows those that are under an eave.
-- A suggestion moves or adds one downspout. It never changes a gutter's size or a high point. The
-  search tries a sample of the places on a long gutter, so it can miss one that helps.
+- A suggestion moves, adds or pipes one downspout. It never changes a gutter's size or a high point.
+  The search tries a sample of the places on a long gutter, so it can miss one that helps.
 
 ## Stet's parts
 
