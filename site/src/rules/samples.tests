@@ -101,6 +101,22 @@ pub fn hung(take plan: Plan, eave: Str, at: Int, spout: Downspout) -> Plan {
   if is_placed { plan } else { panic("there's no room on {eave}") }
 }
 
+// The plan with these paths, each given by its north-west and south-east corners.
+pub fn paved(take plan: Plan, paths: [(Int, Int, Int, Int)]) -> Plan {
+  for (left, top, right, bottom) in paths {
+    (id, name) = (plan.fresh_id(), "Path {plan.pavings.size + 1}")
+    plan.pavings.push(Paving { id, name, left, top, right, bottom })
+  }
+
+  plan
+}
+
+// The main roof and then these, with D1 at (6, 6) and D2 at (6, 0).
+pub fn fitted_main(roofs: List<Corners> = []) -> Plan {
+  plan = hung(with_main(roofs), "Roof 1, south", 600, Downspout { number: 1 })
+  hung(plan, "Roof 1, north", 600, Downspout { number: 2 })
+}
+
 // The L with a downspout on each eave. D4's is under the main roof for its first 3 m.
 pub fn fitted_l(d4_at: Int, is_drained: Bool = false) -> Plan {
   var plan = hung(house_l, "Roof 1, north", 600, Downspout { number: 1 })
