@@ -3,7 +3,7 @@
 // which faces are raised over a third roof, and works out their shapes itself.
 import ./gutters { Gutter }
 import ./house { House }
-import ./plan { Face, Fixture, Id }
+import ./plan { Face, Fixture, Id, Paving }
 
 type Spot = (Int, Int)
 
@@ -336,4 +336,24 @@ fn Flood.pour(edit self, face: Face, fixture: Fixture, capacity: Int) {
   }
 
   @water.let_out[fixture.id] = let_out
+}
+
+// The pipe to offer a downspout, as how far it goes to the right and outward. It doesn't ask whether
+// the downspout may stay where it is.
+pub fn Roofs.dry_pipe(self, face: Size, at: Int, pavings: [Paving]) -> Spot? {
+  var fit = List<Spot>()
+  for (right, out) in [(0, 1), (-1, 0), (1, 0)] {
+    for steps in 1..=30 {
+      lead = (right * steps * 10, out * steps * 10)
+      (x, y) = spot_on(@faces[face], at + lead.0 + 5, -lead.1 - 5)
+      soaks = pavings.any(it => {
+        (east, south) = (max(0, max(it.left - x, x - it.right)), max(0, max(it.top - y, y - it.bottom)))
+        F64(east).hypot(F64(south)) < 50.0
+      })
+
+      if not soaks and @hit((x, y), 9999) is none { fit.push(lead) }
+    }
+  }
+
+  fit.sorted_by(lead => lead.0.abs() + lead.1).first()
 }

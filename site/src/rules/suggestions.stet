@@ -1,18 +1,19 @@
-// Looks for one downspout to move or to add that would make a plan better.
+// Looks for one downspout to move, to add or to pipe away that would make a plan better.
 //
 // The search is only a heuristic. Whatever it comes up with has to become a Suggestion, and that
 // type is what keeps it outdoors, and away from the doors and windows.
 import ./catchment { Strip, Survey, drip_point, strip_below, survey }
 import ./clearance { misses_every_opening, opening_behind }
-import ./fixtures { Seat, differ_only_in, is_placed, place, unused_number }
+import ./fixtures { Seat, change_part, differ_only_in, is_placed, place, unused_number }
 import ./geometry { Point, grid }
 import ./gutters { Gutter }
 import ./house { House, Piece, has_gutter_at }
 import ./indoors { is_indoors, roof_over }
-import ./plan { Downspout, Face, Id, Plan }
+import ./pipes { Pipe, shortest_pipe }
+import ./plan { Downspout, Face, Id, Lead, Plan }
 import ./problems { Problem, problems_of, splash_radius }
 import ./storm { Storm, surveyed_storm }
-import ./wiring { centiliter }
+import ./wiring { Spout, centiliter }
 
 // How many places along a gutter are tried before the search closes in on the best of them.
 const first_tries = 40
@@ -24,22 +25,23 @@ const cost_of_adding = 2000
 const harm_indoors = 1_000_000_000
 
 // `house` has the whole plan with the suggestion taken, and `id` is the downspout that it places.
+// If it has a `pipe`, that's all that it changes, and the downspout was at its seat already.
 pub type Suggestion {
   pub readonly house: House,
   pub readonly id: Id,
   pub readonly number: Id,
   pub readonly seat: Seat,
+  pub readonly pipe: Pipe?,
 }
-  // It really is a downspout, with no pipe or drain, and it's on a gutter at its seat.
-  claim is_placed(@house.plan, @id, :downspout(Downspout { number: @number }), @seat)
+  // It really is a downspout, with no drain and no other pipe, and it's on a gutter at its seat.
+  claim is_placed(@house.plan, @id, :downspout(piped(@number, @pipe)), @seat)
   claim any face in @house.plan.faces { face.id == @seat.face }
   claim every index, face in @house.plan.faces {
     face.id != @seat.face or has_gutter_at(@house, index, @seat.at)
   }
   claim every face in @house.plan.faces {
     every fixture in face.fixtures {
-      fixture.id != @id
-        or misses_every_opening(face, fixture.at, Downspout { number: @number }, @house)
+      fixture.id != @id or misses_every_opening(face, fixture.at, piped(@number, @pipe), @house)
     }
   }
   claim every face in @house.plan.faces {
@@ -48,34 +50,55 @@ pub type Suggestion {
     }
   }
 
-// This is the only way to make a Suggestion.
+fn piped(number: Id, pipe: Pipe?) -> Downspout {
+  Downspout { number, lead: pipe?.lead() else Lead {} }
+}
+
 fn suggest(before: Plan, id: Id, number: Id, seat: Seat) -> Suggestion? {
   claim if result is some(made) {
     (made.id, made.number, made.seat) == (id, number, seat)
+      and made.pipe is none
       and differ_only_in(before, made.house.plan, id)
   }
 
   var plan = before
   if not place(edit plan, id, :downspout(Downspout { number }), seat) { return none }
+  checked(plan, id, number, seat, none)
+}
+
+// The pipe is laid as the inspector lays one. Placing the downspout again could be refused, or put
+// it in another order, where an old plan has two in one place.
+fn suggest_pipe(before: Plan, spout: Spout, pipe: Pipe) -> Suggestion? {
+  (number, seat) =
+    (spout.downspout.number, Seat { face: before.faces[spout.face].id, at: spout.at })
+  var plan = before
+  change_part(edit plan, spout.id, :downspout(piped(number, pipe)))
+  checked(plan, spout.id, number, seat, pipe)
+}
+
+// This is the only way to make a Suggestion.
+fn checked(take plan: Plan, id: Id, number: Id, seat: Seat, pipe: Pipe?) -> Suggestion? {
   house = House(plan)
   for index, face in house.plan.faces {
     invariant every done, other in house.plan.faces[..index] {
       other.id != seat.face
         or has_gutter_at(house, done, seat.at)
-          and misses_every_opening(other, seat.at, Downspout { number }, house)
+          and misses_every_opening(other, seat.at, piped(number, pipe), house)
           and not is_indoors(other, seat.at, 0, house.surfaces, false)
     }
 
     if face.id != seat.face { continue }
-    if not house.has_gutter(index, seat.at) or not is_clear(face, seat.at, house) { return none }
+    if not house.has_gutter(index, seat.at) or not is_clear(face, seat.at, house, pipe: pipe) {
+      return none
+    }
   }
 
-  Suggestion { house, id, number, seat }
+  Suggestion { house, id, number, seat, pipe }
 }
 
-// Whether a downspout with no pipe or drain can go here.
-fn is_clear(face: Face, at: Int, house: House) -> Bool {
-  opening_behind(face, at, Downspout { number: 0 }, house) is none
+// Whether a downspout with no drain can go here.
+fn is_clear(face: Face, at: Int, house: House, pipe: Pipe? = none) -> Bool {
+  opening_behind(face, at, piped(0, pipe), house) is none
     and roof_over(face, at, 0, house.surfaces) is none
 }
 
@@ -144,6 +167,7 @@ spec fn answers(advice: Advice, plan: Plan, search: Search) -> Bool {
   made = advice.suggestion
   made.id == search.id
     and made.number == search.number
+    and made.pipe is none
     and differ_only_in(plan, made.house.plan, made.id)
 }
 
@@ -205,14 +229,32 @@ fn cheapest(plan: Plan, roofs: Survey, search: Search, seats: [Seat]) -> Advice?
 fn try_seat(before: Plan, roofs: Survey, search: Search, seat: Seat) -> Advice? {
   claim if result is some(advice) { answers(advice, before, search) }
 
-  suggestion = try suggest(before, search.id, search.number, seat)
+  weighed(try suggest(before, search.id, search.number, seat), roofs, search.is_new)
+}
+
+// The downspouts that soak a path, each of them once.
+pub fn soaking(storm: Storm) -> List<Spout> {
+  ids = Set.of(
+    problems_of(storm).filter(it => it.trouble is :soaks(..)).filter_map(it => it.spout())
+  )
+  storm.spouts.map(flow => flow.spout).filter(spout => ids.has(spout.id))
+}
+
+// The shortest pipe that keeps every path dry, for a downspout that soaks one. There's none for one
+// that passes a door or a window or comes down indoors, since a pipe would leave it there.
+pub fn pipe_advice(house: House, roofs: Survey, spout: Spout) -> Advice? {
+  pipe = try shortest_pipe(house.plan.faces[spout.face], spout.at, house)
+  weighed(try suggest_pipe(house.plan, spout, pipe), roofs, false)
+}
+
+fn weighed(take suggestion: Suggestion, roofs: Survey, is_new: Bool) -> Advice {
   storm = surveyed_storm(suggestion.house, roofs)
   left = problems_of(storm)
 
   // Among places that mend as much, it prefers room to spare, and then a pipe near a corner.
-  taste = fullness(storm) + min(corner_distance(suggestion.house, seat), 200) / grid
-  cost = harm(left) * 100 + taste + if search.is_new { cost_of_adding } else { 0 }
-  Advice { suggestion, is_new: search.is_new, left, cost }
+  taste = fullness(storm) + min(corner_distance(suggestion.house, suggestion.seat), 200) / grid
+  cost = harm(left) * 100 + taste + if is_new { cost_of_adding } else { 0 }
+  Advice { suggestion, is_new, left, cost }
 }
 
 // Water over the edge is the worst of the problems outdoors, and more of it is worse.
