@@ -1,9 +1,10 @@
 // Runs the search for suggestions, and keeps what it finds.
 import ./document
 import ./editor
+import ./rules/catchment { survey }
 import ./rules/plan { Plan }
 import ./rules/storm { storm_over }
-import ./rules/suggestions { Advice, best_advice, searches }
+import ./rules/suggestions { Advice, best_advice, pipe_advice, searches, soaking }
 
 pub const letters: List<Text> = ["A", "B", "C"]
 
@@ -29,13 +30,21 @@ task search {
   restart on document.saved
 
   plan = copy document.saved
+  storm = storm_over(plan)
   var offers = List<Advice>()
-  for index, search in searches(storm_over(plan)) {
+  for index, search in searches(storm) {
     if index >= enough_searches and offers.size >= letters.size { break }
 
     // The page gets a turn between searches, so it goes on drawing and answering.
     await sleep(10ms)
     if best_advice(plan, search) is some(offer) { offers.push(offer) }
+  }
+
+  // A pipe is far quicker to try than a search, so every one is.
+  roofs = survey(storm.house.surfaces)
+  for spout in soaking(storm) {
+    await sleep(1ms)
+    if pipe_advice(storm.house, roofs, spout) is some(offer) { offers.push(offer) }
   }
 
   offers.sort_by(offer => (offer.left.count(it => it.is_urgent()), offer.left.size, offer.cost))

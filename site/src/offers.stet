@@ -5,7 +5,7 @@ import ./document
 import ./rules/plan { Plan }
 import ./rules/problems { Problem }
 import ./rules/suggestions { Advice }
-import ./wording { headline, suggested_place }
+import ./wording { headline, suggested_pipe, suggested_place }
 import ./words
 
 pub view Offers() {
@@ -60,6 +60,7 @@ view Offer(offer: Advice, index: Size) {
 }
 
 fn proposal(before: Plan, offer: Advice) -> Text {
+  if suggested_pipe(offer.suggestion) is some(sentence) { return sentence }
   place = suggested_place(offer.suggestion)
   some(:downspout(moved)) =
     before.fixture(offer.suggestion.id)?.part else return "Add one on {place}"

@@ -3,7 +3,7 @@ import ./rules/fall { drop_needed }
 import ./rules/gutters { Eave, Gutter }
 import ./rules/house { House, Piece }
 import ./rules/joins { Obstacle, Roof, min_free, refusal, roof_with }
-import ./rules/plan { Face, Fixture, Plan }
+import ./rules/plan { Downspout, Face, Fixture, Plan }
 import ./rules/problems { Problem }
 import ./rules/suggestions { Suggestion }
 import ./rules/wiring { Spout }
@@ -121,6 +121,13 @@ pub fn suggested_place(suggestion: Suggestion) -> Text {
 
   piece = suggestion.piece()
   "{piece_name(suggestion.house, piece)}, {meters(suggestion.seat.at - piece.from)} from the left"
+}
+
+// The offer's words, if it's of a pipe.
+pub fn suggested_pipe(suggestion: Suggestion) -> Text? {
+  pipe = try suggestion.pipe
+  label = Downspout { number: suggestion.number }.label()
+  "Pipe {label}'s water {meters(pipe.length)} {pipe.way.label}"
 }
 
 pub fn destination(plan: Plan, spout: Spout) -> Text {

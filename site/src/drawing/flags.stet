@@ -28,18 +28,30 @@ pub view Flags(plan: Plan, problems: List<Problem>, pixel: F64) {
   }
 }
 
-// Where each suggested downspout would hang. One that would hide another steps up the roof, so
-// that it's still true to its place along the eave.
+// Where each suggested downspout would hang, or a pipe's water would land. One that would hide
+// another steps up the roof, so that it's still true to its place along the eave.
 pub view Ghosts(offers: List<Advice>, letters: List<Text>, pixel: F64) {
   for i, offer in offers key i {
     at = offer.suggestion.point()
-    step = -26 * offers[..i].count(other => is_near(other.suggestion.point(), at, pixel))
+    step = -26 * ahead_of(offers, i).count(other => is_near(other, at, pixel))
     out = offer.suggestion.face().shape.side.out
     <g class="ghost-spout" transform="translate({at.x} {at.y}) scale({pixel})">
       <circle cx={out.x * step} cy={out.y * step} r="12"/>
       <text x={out.x * step} y={out.y * step}>{letters[i]}</text>
     </g>
   }
+}
+
+// The places of the letters that this one makes way for. Those of pipes are put down first, since
+// one that had stepped could seem to land on the path or the roof.
+fn ahead_of(offers: [Advice], index: Size) -> List<Point> {
+  turn = (offers[index].suggestion.pipe is none, index)
+  var points = List<Point>()
+  for i, other in offers {
+    if (other.suggestion.pipe is none, i) < turn { points.push(other.suggestion.point()) }
+  }
+
+  points
 }
 
 fn is_near(a: Point, b: Point, pixel: F64) -> Bool {

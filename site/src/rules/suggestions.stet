@@ -305,4 +305,9 @@ pub fn Suggestion.face(self) -> Face {
   @house.plan.faces[@piece().face]
 }
 
-pub fn Suggestion.point(self) -> Point { @face().shape.point(@seat.at) }
+// Where the downspout would hang, or for a pipe, where its water would land.
+pub fn Suggestion.point(self) -> Point {
+  shape = @face().shape
+  lead = @pipe?.lead() else return shape.point(@seat.at)
+  drip_point(shape, @seat.at + lead.along, out: lead.out)
+}
