@@ -1,6 +1,7 @@
 // Runs the search for suggestions, and keeps what it finds.
 import ./document
 import ./editor
+import ./ranking { ranked }
 import ./rules/catchment { survey }
 import ./rules/plan { Plan }
 import ./rules/storm { storm_over }
@@ -47,7 +48,7 @@ task search {
     if pipe_advice(storm.house, roofs, spout) is some(offer) { offers.push(offer) }
   }
 
-  offers.sort_by(offer => (offer.left.count(it => it.is_urgent()), offer.left.size, offer.cost))
+  offers = ranked(offers)
   offers.truncate(letters.size)
   @found = Found { plan, advice: offers }
 }

@@ -1,7 +1,7 @@
-import test_tabs { BrowserTab, css, wait }
+import test_tabs { BrowserTab, css, open_tab, wait }
 import ./acting { enter, headlines, loads, open_plan, rows, saved_plan }
-import ./rules/plan { Downspout, Lead, Plan }
-import ./rules/samples { fitted_main, hung, paved, window }
+import ./rules/plan { Downspout, Face, Lead, Plan }
+import ./rules/samples { downspout, fitted, fitted_main, hung, lean_to, paved, plan_of, window }
 
 with test_tabs
 
@@ -83,4 +83,59 @@ test "the pipe goes past both paths, and takes the place of an old one" {
   tab.click("Use suggestion A")
   expect (tab.value("Piped outward"), tab.value("Piped to the right")) == ("2.5", "0.0")
   expect headlines(tab).is_empty()
+}
+
+test "a pipe comes before a move that leaves the same, and the move's letter makes way for it" {
+  tab = suggesting(paved(fitted_main(), [(500, 600, 650, 1100)]))
+  expect proposals(tab)
+    == ["Pipe D1's water 1.0 m to the right", "Move D1 to Roof 1, south, 7.0 m from the left"]
+  expect outlooks(tab) == ["Leaves no problems.", "Leaves no problems."]
+  expect [letter(tab, "A"), letter(tab, "B")]
+    == ["translate(705 605) 0 0", "translate(700 600) 0 -26"]
+}
+
+test "on the north side, to the right is to the west" {
+  tab = suggesting(paved(fitted_main(), [(550, -500, 700, 0)]))
+  expect proposals(tab)[0] == "Pipe D2's water 1.0 m to the right"
+  expect letter(tab, "A") == "translate(495 -5) 0 0"
+}
+
+test "a longer pipe is offered where the shortest would empty onto a lean-to" {
+  var plan = fitted_main()
+  plan.faces.push(lean_to(9, 670, 750, 330, 150, 260))
+  plan = hung(plan, "Face 9", 320, Downspout { number: 3 })
+  tab = suggesting(paved(plan, [(500, 600, 650, 1100)]))
+  expect proposals(tab)[0] == "Pipe D1's water 1.6 m to the left"
+  expect loads(tab) == "0.75 0.75 0.10"
+  tab.click("Use suggestion A")
+  expect loads(tab) == "0.75 0.75 0.10" and headlines(tab).is_empty()
+}
+
+test "on the house with a wet corner, the pipe is between the moves of D2 and D5" {
+  tab = open_tab("/")
+  tab.click("Suggest a fix")
+  wait(1s)
+  [a, b, c] = proposals(tab) else panic("there are three")
+  expect a.starts_with("Move D2 to ") and c.starts_with("Move D5 to ")
+  expect b == "Pipe D5's water 0.8 m to the left"
+  expect outlooks(tab)[1] == "Left to mend: Kitchen overflows its gutter."
+}
+
+test "a move that also cuts an overflow comes first, and the pipe's letter still keeps its place" {
+  roof = Face { ..fitted(lean_to(1, 0, 0, 1000, 400, 250), [downspout(2, 100)]), capacity: 20 }
+  tab = suggesting(paved(plan_of([roof]), [(0, 0, 150, 500), (260, 0, 1000, 500)]))
+  expect proposals(tab)[..2]
+    == ["Move D2 to Face 1, 2.0 m from the left", "Pipe D2's water 1.0 m to the right"]
+  expect outlooks(tab)[..2] == [
+    "Cuts the overflow to 0.12 L/s. Left to mend: Face 1 overflows its gutter.",
+    "Left to mend: Face 1 overflows its gutter.",
+  ]
+  expect [letter(tab, "A"), letter(tab, "B")] == ["translate(200 0) 0 -26", "translate(205 5) 0 0"]
+}
+
+test "a pipe is found on a plan with more problems than the page searches through" {
+  sheds = List.filled_by(11, index => lean_to(1 + index, index * 200, 500, 100, 100, 250))
+  porch = fitted(lean_to(20, 0, 0, 1000, 200, 250), [downspout(21, 500)])
+  tab = suggesting(paved(plan_of(sheds + [porch]), [(0, 0, 500, 100), (500, 0, 1000, 100)]))
+  expect proposals(tab).size == 3 and proposals(tab)[0] == "Pipe D21's water 1.5 m outward"
 }

@@ -1,0 +1,63 @@
+import ./rules/catchment { survey }
+import ./rules/plan { Face, Plan }
+import ./rules/samples { Few, Several, downspout, fitted, hip_roof, lean_to, paved, plan_of }
+import ./rules/storm { storm_over }
+import ./rules/suggestions { best_advice, pipe_advice, searches, soaking }
+
+fn offers_for(plan: Plan) -> List<Advice> {
+  storm = storm_over(plan)
+  roofs = survey(storm.house.surfaces)
+  searches(storm).filter_map(search => best_advice(plan, search))
+    + soaking(storm).filter_map(spout => pipe_advice(storm.house, roofs, spout))
+}
+
+test "a pipe comes before a move that leaves the same, even one to a better place" {
+  // Off the middle of the eave, the fuller stretch has less to spare.
+  roof = Face { ..fitted(lean_to(1, 0, 0, 1000, 400, 250), [downspout(2, 100)]), capacity: 40 }
+  [move, pipe] = offers_for(paved(plan_of([roof]), [(0, 0, 150, 500)])) else panic("there are two")
+  expect move.cost < pipe.cost and move.left.is_empty() and pipe.left.is_empty()
+  expect ranked([move, pipe]) == [pipe, move]
+}
+
+test "a downspout that backs up is the same problem once it's moved round a corner" {
+  var plan = plan_of(hip_roof())
+  plan.settings.downspout_capacity = 10
+  plan.faces[0].fixtures = [downspout(9, 500)]
+  offers = ranked(offers_for(paved(plan, [(-100, 600, 1100, 700)]))).filter(it => not it.is_new)
+  [pipe, move] = offers else panic("there are two")
+  expect pipe.suggestion.pipe is not none and move.suggestion.seat.face != 1
+  expect move.cost < pipe.cost and move.left.size == 1 and pipe.left.size == 1
+}
+
+test "pipes leave the other offers in their order, and only follow a move that does better" (
+  first: Several,
+  second: Several,
+  capacity: Several,
+  width: Few,
+) {
+  places = [10 + first * 20, 10 + second * 20]
+  faces = List.filled_by(2, index => {
+    shed = fitted(lean_to(1 + index, 0, index * 900, 500, 400, 250), [
+      downspout(11 + index, places[index]),
+    ])
+    Face { ..shed, capacity: 10 + capacity }
+  })
+
+  paths = List.filled_by(
+    2,
+    it => (places[it] - 10, it * 900, places[it] + 10 + width * 50, it * 900 + 100),
+  )
+  offers = offers_for(paved(plan_of(faces), paths))
+  (order, by_cost) = (ranked(offers), offers.sorted_by(it => (it.left.size, it.cost)))
+  expect order.size == offers.size
+  expect order.filter(it => it.suggestion.pipe is none)
+    == by_cost.filter(it => it.suggestion.pipe is none)
+  for index, offer in order {
+    for later in order[index + 1..] {
+      expect offer.left.size <= later.left.size
+      if later.suggestion.pipe is not none and later.suggestion.id == offer.suggestion.id {
+        expect offer.left.size < later.left.size or spilled(offer) < spilled(later)
+      }
+    }
+  }
+}
