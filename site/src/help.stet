@@ -18,7 +18,7 @@ pub view Help() {
         </button>
       </header>
       <div class="parts">
-        <div><Reading/><Wings/><Assumptions/></div>
+        <div><Reading/><Suggestions/><Wings/><Assumptions/></div>
         <div>
           <h3>"Keys"</h3>
           <p>
@@ -44,6 +44,21 @@ view Reading() {
     <li>"Eaves that meet at the same height share one gutter."</li>
     <li>
       "A door or a window goes under an eave, or in a gable, which is any straight end of a face."
+    </li>
+  </ul>
+}
+
+view Suggestions() {
+  <h3>"Suggestions"</h3>
+  <ul>
+    <li>
+      "Suggest a fix looks for one downspout to move or to add. If one soaks a path, it also tries leaving it where it hangs, and piping its water away."
+    </li>
+    <li>
+      "It offers the shortest pipe of up to 3.0 m that ends on open ground and soaks no path. That goes straight outward, or to the left or the right as seen from outside, and replaces any pipe that’s there. Its letter is where the water would land."
+    </li>
+    <li>
+      "No pipe is offered for a downspout that passes in front of a door or a window, or comes down indoors. Move it first."
     </li>
   </ul>
 }

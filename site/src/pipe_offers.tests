@@ -139,3 +139,9 @@ test "a pipe is found on a plan with more problems than the page searches throug
   tab = suggesting(paved(plan_of(sheds + [porch]), [(0, 0, 500, 100), (500, 0, 1000, 100)]))
   expect proposals(tab).size == 3 and proposals(tab)[0] == "Pipe D21's water 1.5 m outward"
 }
+
+test "Help tells of the pipe and its limits" {
+  tab = open_tab("/")
+  tab.click("Help")
+  expect tab.has_text(css(".help"), "the shortest pipe of up to 3.0 m")
+}
