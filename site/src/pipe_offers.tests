@@ -145,3 +145,10 @@ test "Help tells of the pipe and its limits" {
   tab.click("Help")
   expect tab.has_text(css(".help"), "the shortest pipe of up to 3.0 m")
 }
+
+test "the hint makes way for a pipe's letter, unless a tool is chosen" {
+  tab = suggesting(along_the_wall)
+  expect tab.count(css(".hint")) == 0
+  tab.click(each("Path", "Close suggestions", "Use suggestion A"))
+  expect tab.count(css(".hint")) == 1
+}

@@ -37,6 +37,7 @@ fn hint(plan: Plan) -> Text {
 
 pub view Plot() {
   (plan, storm, pixel) = (document.plan, document.storm, editor.pixel)
+  offers = advisor.advice else []
 
   <div class="board" on.mount={follow_size(element)}>
     <svg
@@ -72,7 +73,7 @@ pub view Plot() {
       if editor.subject is some(id) {
         <Grips plan={plan} storm={storm} selected={id} pixel={pixel}/>
       }
-      <Ghosts offers={advisor.advice else []} letters={advisor.letters} pixel={pixel}/>
+      <Ghosts offers={offers} letters={advisor.letters} pixel={pixel}/>
       if editor.landing_spot is some(spot) {
         <circle class="landing-spot" cx={spot.x} cy={spot.y} r={11.0 * pixel}/>
       }
@@ -80,7 +81,10 @@ pub view Plot() {
         <Dimensions house={storm.house} id={id} pixel={pixel}/>
       }
     </svg>
-    <p class="hint">{hint(plan)}</p>
+    // A pipe's letter is beyond the path, which is often just where the hint would cover it.
+    if editor.tool != :select or not offers.any(offer => offer.suggestion.pipe is not none) {
+      <p class="hint">{hint(plan)}</p>
+    }
     <div class="zoom">
       <button class="icon" aria-label="Zoom in" data-tip="Zoom in" on.click={editor.zoom(1.4)}>
         <Icon name={icons.plus}/>
