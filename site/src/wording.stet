@@ -123,8 +123,26 @@ pub fn suggested_place(suggestion: Suggestion) -> Text {
   "{piece_name(suggestion.house, piece)}, {meters(suggestion.seat.at - piece.from)} from the left"
 }
 
+spec fn tells_of(said: Str, downspout: Downspout) -> Bool {
+  (along, out) = (downspout.lead.along, downspout.lead.out)
+  way = if along == 0 { "outward" } else if along < 0 { "to the left" } else { "to the right" }
+  length = if along == 0 { out } else if along < 0 { -along } else { along }
+  (along == 0 or out == 0) and said == "Pipe {downspout.label()}'s water {meters(length)} {way}"
+}
+
 // The offer's words, if it's of a pipe.
 pub fn suggested_pipe(suggestion: Suggestion) -> Text? {
+  claim (result is none) == (suggestion.pipe is none)
+
+  // These words give the very pipe that taking the suggestion leaves on the plan.
+  claim every face in suggestion.house.plan.faces {
+    every fixture in face.fixtures {
+      if fixture.id == suggestion.id and result is some(said) {
+        fixture.part is :downspout(downspout) and tells_of(said, downspout)
+      }
+    }
+  }
+
   pipe = try suggestion.pipe
   label = Downspout { number: suggestion.number }.label()
   "Pipe {label}'s water {meters(pipe.length)} {pipe.way.label}"

@@ -161,6 +161,20 @@ pub spec fn is_placed(plan: Plan, id: Id, part: Part, seat: Seat) -> Bool {
   }
 }
 
+pub fn is_at(plan: Plan, id: Id, part: Part, seat: Seat) -> Bool {
+  claim result == is_placed(plan, id, part, seat)
+
+  placed = Fixture { id, at: seat.at, part, wall: seat.wall }
+  plan.faces.all(face => {
+    found = face.fixtures.filter(fixture => fixture.id == id)
+    if face.id == seat.face {
+      not found.is_empty() and found.all(it => it == placed)
+    } else {
+      found.is_empty()
+    }
+  })
+}
+
 spec fn keeps_the_rest(before: Face, after: Face, id: Id) -> Bool {
   Face { ..before, fixtures: [] } == Face { ..after, fixtures: [] }
     and (every fixture in before.fixtures { fixture.id == id or after.fixtures.has(fixture) })
@@ -173,6 +187,29 @@ pub spec fn differ_only_in(before: Plan, after: Plan, id: Id) -> Bool {
     and before.settings == after.settings
     and before.faces.size == after.faces.size
     and every index, face in after.faces { keeps_the_rest(before.faces[index], face, id) }
+}
+
+// Two plans are the same, even in their order, apart from the pipe of the downspout with this id.
+pub spec fn differ_only_in_pipe(before: Plan, after: Plan, id: Id) -> Bool {
+  before.pavings == after.pavings
+    and before.settings == after.settings
+    and before.faces.size == after.faces.size
+    and every index, face in after.faces {
+      earlier = before.faces[index]
+      Face { ..earlier, fixtures: [] } == Face { ..face, fixtures: [] }
+        and earlier.fixtures.size == face.fixtures.size
+        and every order, fixture in face.fixtures {
+          fixture == earlier.fixtures[order]
+            or fixture.id == id and is_repiped(earlier.fixtures[order], fixture)
+        }
+    }
+}
+
+spec fn is_repiped(before: Fixture, after: Fixture) -> Bool {
+  Fixture { ..before, part: after.part } == after
+    and before.part is :downspout(was)
+    and after.part is :downspout(now)
+    and Downspout { ..was, lead: now.lead } == now
 }
 
 // Puts a part at a seat, in place of any fixture that has this id. Returns false, and changes
@@ -269,11 +306,21 @@ fn seat_along(house: House, from: Seat, distance: Int) -> Seat? {
   none
 }
 
-pub fn change_part(edit plan: Plan, id: Id, part: Part) {
-  for edit face in plan.faces {
-    for edit fixture in face.fixtures {
-      if fixture.id == id { fixture.part = part }
+spec fn has_new_part(before: Face, after: Face, id: Id, part: Part) -> Bool {
+  Face { ..before, fixtures: [] } == Face { ..after, fixtures: [] }
+    and before.fixtures.size == after.fixtures.size
+    and every order, fixture in before.fixtures {
+      after.fixtures[order] == if fixture.id == id { Fixture { ..fixture, part } } else { fixture }
     }
+}
+
+pub fn change_part(edit plan: Plan, id: Id, part: Part) {
+  claim plan.pavings == old plan.pavings and plan.settings == old plan.settings
+  claim plan.faces.size == old plan.faces.size
+  claim every index, face in plan.faces { has_new_part((old plan).faces[index], face, id, part) }
+
+  for edit face in plan.faces {
+    face.fixtures = face.fixtures.map(it => if it.id == id { Fixture { ..it, part } } else { it })
   }
 }
 

@@ -338,8 +338,8 @@ fn Flood.pour(edit self, face: Face, fixture: Fixture, capacity: Int) {
   @water.let_out[fixture.id] = let_out
 }
 
-// The pipe to offer a downspout, as how far it goes to the right and outward. It doesn't ask whether
-// the downspout may stay where it is.
+// The pipe to offer a downspout, as how far it goes to the right and outward. It doesn't ask
+// whether the downspout may stay where it is.
 pub fn Roofs.dry_pipe(self, face: Size, at: Int, pavings: [Paving]) -> Spot? {
   var fit = List<Spot>()
   for (right, out) in [(0, 1), (-1, 0), (1, 0)] {
@@ -347,7 +347,8 @@ pub fn Roofs.dry_pipe(self, face: Size, at: Int, pavings: [Paving]) -> Spot? {
       lead = (right * steps * 10, out * steps * 10)
       (x, y) = spot_on(@faces[face], at + lead.0 + 5, -lead.1 - 5)
       soaks = pavings.any(it => {
-        (east, south) = (max(0, max(it.left - x, x - it.right)), max(0, max(it.top - y, y - it.bottom)))
+        (east, south) =
+          (max(0, max(it.left - x, x - it.right)), max(0, max(it.top - y, y - it.bottom)))
         F64(east).hypot(F64(south)) < 50.0
       })
 

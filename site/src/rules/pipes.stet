@@ -1,9 +1,10 @@
 // The straight pipes that can be offered for the foot of a downspout, to keep its water off a path.
 import ./catchment { drip_point }
 import ./geometry { grid }
-import ./house { House }
+import ./house { House, is_over }
 import ./plan { Face, Lead }
-import ./problems { splash_radius }
+import ./problems { is_splashed, splash_radius }
+import ./shape { spot }
 
 const longest_pipe = 300
 
@@ -22,9 +23,32 @@ pub fn Pipe.lead(self) -> Lead {
   Lead { along: @way.along * @length, out: @way.out * @length }
 }
 
+// What a pipe has to do, in the plan's own coordinates and without the code's help. Its water falls
+// under no roof, and splashes no path.
+pub spec fn lands_dry(pipe: Pipe, own: Face, at: Int, house: House) -> Bool {
+  (x, y) = match pipe.way {
+    :outward => spot(own.shape, at + 5, -pipe.length - 5)
+    :left => spot(own.shape, at - pipe.length + 5, -5)
+    :right => spot(own.shape, at + pipe.length + 5, -5)
+  }
+
+  (every surface in house.surfaces { not is_over(surface, x, y) })
+    and every paving in house.plan.pavings { not is_splashed(paving, x, y) }
+}
+
+spec fn is_no_worse(pipe: Pipe, other: Pipe) -> Bool {
+  pipe.length < other.length
+    or pipe.length == other.length
+      and (pipe.way == other.way
+        or pipe.way == :outward
+        or pipe.way == :left and other.way == :right)
+}
+
 // Whether a pipe from this place on an eave lets its water go on open ground, and soaks no path. A
 // lower roof would catch the water, and under any other it would be indoors.
 pub fn keeps_dry(pipe: Pipe, own: Face, at: Int, house: House) -> Bool {
+  claim result == lands_dry(pipe, own, at, house)
+
   lead = pipe.lead()
   mouth = drip_point(own.shape, at + lead.along, out: lead.out)
   not house.surfaces.any(surface => surface.contains(mouth))
@@ -32,6 +56,11 @@ pub fn keeps_dry(pipe: Pipe, own: Face, at: Int, house: House) -> Bool {
 }
 
 pub fn shortest_pipe(own: Face, at: Int, house: House) -> Pipe? {
+  claim if result is some(pipe) { lands_dry(pipe, own, at, house) and 10 <= pipe.length <= 300 }
+  claim every other: Pipe {
+    if lands_dry(other, own, at, house) { result is some(pipe) and is_no_worse(pipe, other) }
+  }
+
   for length in grid..=longest_pipe by grid {
     for way in Way.all {
       pipe = Pipe { way, length }

@@ -31,6 +31,13 @@ pub type Trouble =
 // `face` is the position of the face whose eave it's on, and `at` is how far along that eave.
 pub data Problem { trouble: Trouble, face: Size, at: Int, point: Point }
 
+// Some of the paving is less than 50 cm from a spot.
+pub spec fn is_splashed(paving: Paving, x: Int, y: Int) -> Bool {
+  (east, south) =
+    (x - max(paving.left, min(x, paving.right)), y - max(paving.top, min(y, paving.bottom)))
+  east * east + south * south < 50 * 50
+}
+
 // It's a downspout on a face with a gutter, but a join has left it without any.
 spec fn is_stranded(fixture: Fixture, face: Int, house: House) -> Bool {
   0 <= face < house.plan.faces.size
@@ -128,6 +135,15 @@ pub fn problems_of(storm: Storm) -> List<Problem> {
 
   claim every problem in result { not is_false_alarm(problem) }
   claim lists_the_stranded(result, storm.house)
+
+  // A path is only said to be soaked by a downspout of the storm that lets its water go beside it.
+  claim every problem in result {
+    if problem.trouble is :soaks(spout, paving) {
+      (any flow in storm.spouts { flow.spout == spout })
+        and storm.house.plan.pavings.has(paving)
+        and is_splashed(paving, spout.mouth.x, spout.mouth.y)
+    }
+  }
 
   // Each downspout that comes down or empties indoors is listed.
   claim every index, face in storm.house.plan.faces {
@@ -284,6 +300,7 @@ fn indoor_problem(house: House, spout: Spout) -> Problem? {
 
 fn gutter_problems(plan: Plan, storm: Storm, gutter: GutterFlow) -> List<Problem> {
   claim every flow in gutter.stretches { lists_faults_of(result, flow, gutter.gutter) }
+  claim every problem in result { problem.trouble is not :soaks(..) }
   claim every problem in result { not problem.is_urgent() and not is_false_alarm(problem) }
 
   var problems = List<Problem>()
@@ -311,6 +328,13 @@ fn on_eave(plan: Plan, strip: Strip, trouble: Trouble) -> Problem {
 fn spout_problems(house: House, flow: SpoutFlow) -> List<Problem> {
   claim flow.overflow <= 0 or any problem in result { problem.trouble == :backs_up(flow) }
   claim every problem in result { not problem.is_urgent() and not is_false_alarm(problem) }
+  claim every problem in result {
+    if problem.trouble is :soaks(spout, paving) {
+      spout == flow.spout
+        and house.plan.pavings.has(paving)
+        and is_splashed(paving, spout.mouth.x, spout.mouth.y)
+    }
+  }
 
   (plan, spout) = (house.plan, flow.spout)
   var problems = List<Problem>()
@@ -330,7 +354,7 @@ fn spout_problems(house: House, flow: SpoutFlow) -> List<Problem> {
 }
 
 fn drip_problems(house: House, face: Size) -> List<Problem> {
-  claim every problem in result { not problem.is_urgent() and not is_false_alarm(problem) }
+  claim every problem in result { problem.trouble is :drips_on(_) }
 
   (shape, height) = (house.surfaces[face].shape, house.surfaces[face].height)
   drips = List

@@ -4,15 +4,17 @@
 // type is what keeps it outdoors, and away from the doors and windows.
 import ./catchment { Strip, Survey, drip_point, strip_below, survey }
 import ./clearance { misses_every_opening, opening_behind }
-import ./fixtures { Seat, change_part, differ_only_in, is_placed, place, unused_number }
+import ./fixtures {
+  Seat, change_part, differ_only_in, differ_only_in_pipe, is_at, is_placed, place, unused_number,
+}
 import ./geometry { Point, grid }
 import ./gutters { Gutter }
 import ./house { House, Piece, has_gutter_at }
 import ./indoors { is_indoors, roof_over }
-import ./pipes { Pipe, shortest_pipe }
-import ./plan { Downspout, Face, Id, Lead, Plan }
+import ./pipes { Pipe, keeps_dry, lands_dry, shortest_pipe }
+import ./plan { Downspout, Face, Fixture, Id, Lead, Plan }
 import ./problems { Problem, problems_of, splash_radius }
-import ./storm { Storm, surveyed_storm }
+import ./storm { Storm, storm_over, surveyed_storm }
 import ./wiring { Spout, centiliter }
 
 // How many places along a gutter are tried before the search closes in on the best of them.
@@ -49,6 +51,20 @@ pub type Suggestion {
       fixture.id != @id or not is_indoors(face, fixture.at, 0, @house.surfaces, false)
     }
   }
+  claim every face in @house.plan.faces {
+    if face.id == @seat.face and @pipe is some(pipe) { lands_dry(pipe, face, @seat.at, @house) }
+  }
+
+// Once a pipe is taken, no problem says that its downspout soaks a path.
+pub proof fn a_pipe_soaks_no_path(made: Suggestion) {
+  claim if made.pipe is not none
+      and storm_over(made.house.plan) returns storm
+      and problems_of(storm) returns problems {
+    every problem in problems {
+      not (problem.trouble is :soaks(spout, _) and spout.id == made.id)
+    }
+  }
+}
 
 fn piped(number: Id, pipe: Pipe?) -> Downspout {
   Downspout { number, lead: pipe?.lead() else Lead {} }
@@ -69,8 +85,19 @@ fn suggest(before: Plan, id: Id, number: Id, seat: Seat) -> Suggestion? {
 // The pipe is laid as the inspector lays one. Placing the downspout again could be refused, or put
 // it in another order, where an old plan has two in one place.
 fn suggest_pipe(before: Plan, spout: Spout, pipe: Pipe) -> Suggestion? {
+  require not spout.downspout.is_drained
+  claim if result is some(made) {
+    made.id == spout.id
+      and made.pipe == pipe
+      and differ_only_in_pipe(before, made.house.plan, spout.id)
+  }
+
   (number, seat) =
     (spout.downspout.number, Seat { face: before.faces[spout.face].id, at: spout.at })
+  if not is_at(before, spout.id, :downspout(spout.downspout), seat) {
+    panic("no two things have one id")
+  }
+
   var plan = before
   change_part(edit plan, spout.id, :downspout(piped(number, pipe)))
   checked(plan, spout.id, number, seat, pipe)
@@ -78,6 +105,13 @@ fn suggest_pipe(before: Plan, spout: Spout, pipe: Pipe) -> Suggestion? {
 
 // This is the only way to make a Suggestion.
 fn checked(take plan: Plan, id: Id, number: Id, seat: Seat, pipe: Pipe?) -> Suggestion? {
+  proved require is_placed(plan, id, :downspout(piped(number, pipe)), seat)
+  proved require any face in plan.faces { face.id == seat.face }
+  claim if result is some(made) {
+    (made.id, made.number, made.seat, made.pipe) == (id, number, seat, pipe)
+      and made.house.plan == plan
+  }
+
   house = House(plan)
   for index, face in house.plan.faces {
     invariant every done, other in house.plan.faces[..index] {
@@ -85,6 +119,7 @@ fn checked(take plan: Plan, id: Id, number: Id, seat: Seat, pipe: Pipe?) -> Sugg
         or has_gutter_at(house, done, seat.at)
           and misses_every_opening(other, seat.at, piped(number, pipe), house)
           and not is_indoors(other, seat.at, 0, house.surfaces, false)
+          and if pipe is some(laid) { lands_dry(laid, other, seat.at, house) }
     }
 
     if face.id != seat.face { continue }
@@ -96,10 +131,11 @@ fn checked(take plan: Plan, id: Id, number: Id, seat: Seat, pipe: Pipe?) -> Sugg
   Suggestion { house, id, number, seat, pipe }
 }
 
-// Whether a downspout with no drain can go here.
+// Whether a downspout with no drain can go here, with this pipe or none.
 fn is_clear(face: Face, at: Int, house: House, pipe: Pipe? = none) -> Bool {
   opening_behind(face, at, piped(0, pipe), house) is none
     and roof_over(face, at, 0, house.surfaces) is none
+    and if pipe is some(laid) { keeps_dry(laid, face, at, house) } else { true }
 }
 
 // One downspout, old or new, to try along one gutter. An old one's drain and pipe stay behind,
@@ -243,11 +279,20 @@ pub fn soaking(storm: Storm) -> List<Spout> {
 // The shortest pipe that keeps every path dry, for a downspout that soaks one. There's none for one
 // that passes a door or a window or comes down indoors, since a pipe would leave it there.
 pub fn pipe_advice(house: House, roofs: Survey, spout: Spout) -> Advice? {
+  claim if result is some(advice) {
+    made = advice.suggestion
+    made.id == spout.id
+      and made.pipe is not none
+      and differ_only_in_pipe(house.plan, made.house.plan, spout.id)
+  }
+
   pipe = try shortest_pipe(house.plan.faces[spout.face], spout.at, house)
   weighed(try suggest_pipe(house.plan, spout, pipe), roofs, false)
 }
 
 fn weighed(take suggestion: Suggestion, roofs: Survey, is_new: Bool) -> Advice {
+  claim result.suggestion == suggestion
+
   storm = surveyed_storm(suggestion.house, roofs)
   left = problems_of(storm)
 

@@ -7,6 +7,7 @@ import ./gutters { Gutter }
 import ./house { House, Surface, has_gutter_at }
 import ./network { Channel, Flow }
 import ./plan { Downspout, Face, Fixture, Id, Lead }
+import ./shape { spot }
 
 // A gutter that turns a corner carries this much of what a straight one does, as in EN 12056-3.
 const corner_percent = 85
@@ -113,7 +114,8 @@ spec fn lands_as_drawn(spout: Spout, surfaces: [Surface]) -> Bool {
   opaque
   own = surfaces.get(spout.face) else return false
   (along, out) = (spout.at + spout.downspout.lead.along, spout.downspout.lead.out)
-  match spout.landing {
+  is_at_its_end = (spout.mouth.x, spout.mouth.y) == spot(own.shape, along + 5, -out - 5)
+  (spout.downspout.is_drained or is_at_its_end) and match spout.landing {
     :drain => spout.downspout.is_drained
     :ground => not spout.downspout.is_drained and falls_on(none, own, along, out, surfaces)
     :roof(strip) => not spout.downspout.is_drained and falls_on(strip, own, along, out, surfaces)
