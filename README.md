@@ -84,7 +84,9 @@ just overlap. A problem says that they aren't joined, once for the pair, and why
 
 When a downspout soaks a path, **Suggest a fix** also tries leaving it where it hangs and piping its
 water away, as in "Pipe D1's water 1.5 m outward". The offer's letter is where the water would land.
-Use lays the pipe as if you'd typed it in, in place of any that was there, and one Undo takes it back.
+Use lays the pipe as if you'd typed it in, in place of any that was there, and one Undo takes it
+back. The hint at the foot of the plan is hidden while a pipe is offered, so that it can't cover the
+letter.
 
 **Which pipe.** It goes straight outward, or straight to the left or the right as seen from outside,
 and is 0.1 to 3.0 m long, in steps of 0.1 m. Its water has to land on open ground, so neither on a
@@ -177,11 +179,11 @@ clearance.stet):
   there, and passes no opening whose top is at or below that face's eave. One that goes to the
   ground or a drain goes all the way down.
 
-It's also proved that a suggestion is a downspout on a gutter, at the place that the offer's words
-give, and that it changes nothing but the one fixture that it places (fixtures.stet,
-site/src/wording.stet). That this fixture is a new one or an old downspout, how a length is written,
-and that the search finds a good place, or any, are only tested. So is the flag on a downspout that
-you drag in front of an opening, which is allowed.
+It's also proved that a suggestion is a downspout on a gutter, that one which is moved or added is
+at the place that the offer's words give, and that it changes nothing but the one fixture that it
+places (fixtures.stet, site/src/wording.stet). That this fixture is a new one or an old downspout,
+how a length is written, and that the search finds a good place, or any, are only tested. So is the
+flag on a downspout that you drag in front of an opening, which is allowed.
 
 **No suggested downspout comes down indoors.** A spot is indoors for a downspout if it's under
 another face whose eave is as high as the downspout's own, or higher. A drained downspout goes to
@@ -202,9 +204,24 @@ Suggest a fix offers to move either kind out before anything else, even off a dr
 gutter would then overflow. It only looks along the downspout's own gutter. It's as quick to move one
 that has no gutter, onto the wing or the eave that it meets. That's only tested.
 
-Everything else is only tested: soaked paths, the shopping list, clicks, dragging, undo, saving, and
-all that the page draws, including the flags and "No problems". The page tests compare its figures
-with answers that were worked out by hand.
+**Once you take a pipe that's offered, that downspout soaks no path.**
+
+- Each pipe is checked as it's offered. It's proved that none can be offered unless its water lands
+  under no roof and at least 50 cm from every path, and that no problem then says that its downspout
+  soaks one (suggestions.stet, pipes.stet).
+- It's proved that the search for a pipe finds one whenever one of up to 3.0 m would do, and that
+  it's the shortest, with ties settled as above. It's also proved that the offer's words give the
+  pipe that's laid (site/src/wording.stet).
+- That each downspout which soaks a path gets its offer, the offer's rank, and where its letter is,
+  are only tested. The slow model works out the pipe too (model.tests).
+
+**Taking a pipe changes nothing else.** It's proved that the plan is the same but for that one
+downspout's pipe (suggestions.stet). That every load, drop and bracket then stays as it was is only
+tested, on generated plans (suggestions.tests).
+
+Everything else is only tested: that each soaked path is flagged, the shopping list, clicks,
+dragging, undo, saving, and all that the page draws, including the flags and "No problems". The page
+tests compare its figures with answers that were worked out by hand.
 
 ## What it assumes
 
