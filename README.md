@@ -202,7 +202,8 @@ which of two equally high faces it names, are only tested.
 
 Suggest a fix offers to move either kind out before anything else, even off a drain, and even if its
 gutter would then overflow. It only looks along the downspout's own gutter. It's as quick to move one
-that has no gutter, onto the wing or the eave that it meets. That's only tested.
+that has no gutter, onto the wing or the eave that it meets. If one empties indoors and soaks a path
+there, a new pipe that mends both may come first. That's only tested.
 
 **Once you take a pipe that's offered, that downspout soaks no path.**
 

@@ -116,8 +116,9 @@ test "on the house with a wet corner, the pipe is between the moves of D2 and D5
   tab.click("Suggest a fix")
   wait(1s)
   [a, b, c] = proposals(tab) else panic("there are three")
-  expect a.starts_with("Move D2 to ") and c.starts_with("Move D5 to ")
+  expect a == "Move D2 to Main roof, north, 0.1 m from the left"
   expect b == "Pipe D5's water 0.8 m to the left"
+  expect c == "Move D5 to Garage, south, 5.5 m from the left"
   expect outlooks(tab)[1] == "Left to mend: Kitchen overflows its gutter."
 }
 

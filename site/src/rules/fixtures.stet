@@ -161,6 +161,7 @@ pub spec fn is_placed(plan: Plan, id: Id, part: Part, seat: Seat) -> Bool {
   }
 }
 
+// Whether the fixture with this id is this part at this seat, and no other fixture has its id.
 pub fn is_at(plan: Plan, id: Id, part: Part, seat: Seat) -> Bool {
   claim result == is_placed(plan, id, part, seat)
 

@@ -17,6 +17,9 @@ pub table Way | label: Str     | along: Int | out: Int {
 
 pub type PipeLength = Int where grid <= it <= longest_pipe and it % grid == 0
 
+// The claims below are about every Pipe, and this says that those go up to 3.0 m by 0.1 m.
+claim every steps in 1..=30 { PipeLength.of(steps * 10) is not none }
+
 pub data Pipe { way: Way, length: PipeLength }
 
 pub fn Pipe.lead(self) -> Lead {

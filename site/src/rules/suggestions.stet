@@ -12,7 +12,7 @@ import ./gutters { Gutter }
 import ./house { House, Piece, has_gutter_at }
 import ./indoors { is_indoors, roof_over }
 import ./pipes { Pipe, keeps_dry, lands_dry, shortest_pipe }
-import ./plan { Downspout, Face, Fixture, Id, Lead, Plan }
+import ./plan { Downspout, Face, Id, Lead, Plan }
 import ./problems { Problem, problems_of, splash_radius }
 import ./storm { Storm, storm_over, surveyed_storm }
 import ./wiring { Spout, centiliter }
@@ -95,7 +95,7 @@ fn suggest_pipe(before: Plan, spout: Spout, pipe: Pipe) -> Suggestion? {
   (number, seat) =
     (spout.downspout.number, Seat { face: before.faces[spout.face].id, at: spout.at })
   if not is_at(before, spout.id, :downspout(spout.downspout), seat) {
-    panic("no two things have one id")
+    panic("a downspout has an id of its own")
   }
 
   var plan = before
