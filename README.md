@@ -107,122 +107,134 @@ before a move that leaves the same problems and spills no less water.
 
 ## The rules that it keeps
 
-The rules are in site/src/rules/, which has no vars or views. What's proved is proved of calls that
-return. A check that's made on every call stops with an error if it fails.
+The rules are in site/src/rules/. What's **proved** holds for every plan, whenever the page gives an
+answer. It isn't proved that the page never stops with an error instead. What's **checked** is
+tested afresh each time the plan changes, and stops the page with an error if it fails.
+
+Some gaps are shared by several rules:
+
+- The proofs take the joins as given. Which roofs join, the shapes and valleys that this gives them,
+  how much eave it takes away, and which of two equally high faces is on top, are only tested.
+- The proofs end at the figures. All that the page draws, writes or does with them is only tested,
+  unless it's named below. That includes the flags, "No problems", the job sheet and its shopping
+  list, clicks, dragging, undo and saving.
+- The rules on doors, windows and indoors are about a downspout's upright part. **A pipe at its foot
+  is only checked where it ends, and never against a door or a window.** So an offered pipe may lie
+  across a doorway, empty in it, or run through a building.
+- The proofs say where a suggested downspout can't be. That a place which helps is found, or any
+  place at all, is only tested.
 
 **Every roof face's water is counted exactly once at the ground.**
 
-- It's proved that what reaches the ground from each face adds up to exactly the rain on its open
-  area, however many roofs it crosses and wherever it overflows (storm.stet, network.stet).
-- It's proved that this area is exact, at any size and however roofs overlap. The claims count it
-  from the faces' outlines in the plan's own coordinates, and exactly one face catches each spot
-  that's under one (patches.stet). Turning that count into square meters and liters is only tested.
-- Which roofs join, the outlines that a join gives them, that those leave the total rain as it was,
-  and which foot each valley has, are only tested (joins.tests, catchment.tests, model.tests).
-- It's proved that the place found for water that leaves an eave or a downspout is on the top one of
+- Proved: what reaches the ground from each face adds up to exactly the rain on its open area,
+  however many roofs it crosses and wherever it overflows (storm.stet, network.stet).
+- Proved: that area is exact, at any size and however roofs overlap. Just one face catches the rain
+  on each spot that has a roof (patches.stet).
+- Proved: the place that's found for water which leaves an eave or a downspout is on the top one of
   the lower faces there, or else on the ground (catchment.stet, wiring.stet).
-- The loads that are shown are checked on every call, and it's proved that none gets past the check
-  unless it adds up (audit.stet). A stretch's load is its own rain and what falls on it from above,
-  a downspout's is what its stretches hold, and each overflows by just the excess. The check also
-  compares those with what's counted at the ground. The overflow that an offer predicts skips it,
-  and is only tested against the storm that follows.
-- That water only runs onward, and never in a circle, is checked on every call.
-- A stretch's capacity, and each face's share of a downspout's load, are only tested.
+- Checked: the loads add up, and agree with what's counted at the ground. A stretch gets its own
+  rain and what falls on it from above, a downspout gets what its stretches hold, and each overflows
+  by just the excess. It's proved that the check misses none of those three (audit.stet).
+- Checked: water only runs onward, and never in a circle.
+- Only tested: turning areas into square meters and liters, that a join leaves the total rain as it
+  was, a stretch's capacity, and each face's share of a downspout's load.
+- Only tested: the problems that an offer predicts, whose loads aren't checked. Its "Cuts the
+  overflow to" adds up what each gutter spills, so water that spills twice counts twice there.
 
-The tests also compare areas, loads and overflows with a slow model, which shares no code. It takes
-as given the gutters' stretches, which roofs are joined, and which of two unjoined roofs is on top
-(model.tests).
+The tests also compare areas, loads, overflows and offered pipes with a slow model, which shares no
+code. It takes as given the gutters' stretches, which roofs are joined, and which of two unjoined
+roofs is on top (model.tests). The page tests have answers that were worked out by hand.
 
 **No gutter, bracket or outlet is listed or suggested on a part of an eave that a join took away.**
 
-- It's proved that each gutter is made of pieces that miss every such part, that each bracket is
-  inside its piece, and that each outlet and suggestion is on a piece and not at its very end
-  (house.stet, storm.stet, brackets.stet, suggestions.stet).
-- It's proved that no piece of an eave is within the width that's recorded for a wing on it, and that
-  all of an eave that wasn't taken away is in a piece. Finding that width, and how much of the
-  wing's own eaves is behind it, is only tested.
-- It's proved that each downspout which a join leaves with no gutter is in the list of problems, and
-  that no other is listed so (problems.stet). That Suggest a fix offers to move it, that nothing can
-  be put there by hand, and the problem for roofs that aren't joined, are only tested.
+- Proved: gutters and brackets are only on the pieces of eave that are left. So are outlets and
+  suggestions, which are never at a piece's very end (storm.stet, brackets.stet, suggestions.stet).
+- Proved: no piece is left across a wing's width, and all of an eave that wasn't taken away is in a
+  piece (house.stet).
+- Proved: each downspout that a join leaves with no gutter is listed as a problem, and no other is
+  listed so (problems.stet).
+- Only tested: that Suggest a fix offers to move it, that nothing can be put there by hand, and the
+  problem for roofs that aren't joined.
 
-**Each gutter stretch slopes toward its outlet or is flagged.**
+**Each gutter stretch slopes toward its outlet or is flagged.** Here, each piece that a join leaves
+counts as an eave.
 
-- It's proved that each eave with a gutter is in exactly one gutter, whose eaves meet end to end at
-  one height. Its stretches cover it with no gap, and their outlets are the downspouts that you
-  drew on it, where you drew them (gutters.stet). Here and below, each piece that a join leaves
-  counts as an eave.
-- It's proved that a stretch with no flag has a downspout at one end, and drops to it by at least
-  the fall that you set. None tips away from a downspout or sinks below the fascia, and one is only
-  flagged if it has no downspout or the fascia has no room for its drop (fall.stet).
-- It's proved that each stretch that's flagged or overflows is in the list of problems, and so is
-  each downspout that backs up (problems.stet).
-- It's proved that an eave's brackets start and end 10 cm inside it, and that no gap is wider than
-  you set. Each hangs on its stretch's slope, to the nearest millimeter, so none is higher than the
-  one upstream of it, even round a corner (brackets.stet).
-- A face's downspouts and high points stay 30 cm apart, even from one with no gutter. Shortening
-  its eave pushes them along, and is refused if they wouldn't fit. That's only tested (edits.tests).
-- A plan that was saved earlier may have two of them in one place. The stretch between them has no
-  length and isn't listed, and the bracket there takes the lower height. On such a gutter, the proof
-  about heights leaves out the bracket at the very top of each stretch.
-- That eaves which meet are joined, and that a bracket isn't added where none is needed, are only
-  tested.
+- Proved: each eave with a gutter is in exactly one gutter, whose eaves meet end to end at one
+  height. Its stretches cover it with no gap, and their outlets are your downspouts, where you drew
+  them (gutters.stet).
+- Proved: a stretch with no flag has a downspout at one end, and drops to it by at least the fall
+  that you set. None tips away from a downspout or sinks below the fascia. Its slope is only flagged
+  if it has no downspout, or the fascia has no room for its drop (fall.stet).
+- Proved: each stretch that's flagged or overflows is listed as a problem, and so is each downspout
+  that backs up (problems.stet).
+- Proved: an eave's brackets start and end 10 cm inside it, and no gap is wider than you set. Each
+  hangs on its stretch's slope, to the nearest millimeter, so none is higher than the one upstream
+  of it, even round a corner (brackets.stet).
+- Only tested: that eaves which meet share a gutter, and that no needless bracket is added.
+- Only tested: a face's downspouts and high points stay 30 cm apart, even from one with no gutter.
+  Shortening its eave pushes them along, and is refused if they wouldn't fit.
 
-**No suggested downspout passes in front of a door or window,** under an eave or in a gable. Each
-suggestion is checked as it's made, and dropped if it fails. It's proved that no suggestion can
-exist without passing, and that the check refuses exactly these pipes (suggestions.stet,
-clearance.stet):
+An old saved plan may have two downspouts or high points in one place. No stretch is listed between
+them, and the bracket there takes the lower height. On such a gutter, the bracket at the very top of
+a stretch isn't proved to be its highest.
 
-- The pipe comes down from above the opening's sill, and less than 20 cm to its side.
+**No suggested downspout passes in front of a door or window,** under an eave or in a gable. A
+downspout passes in front of one if all of this holds:
+
+- It comes down from above the opening's sill, and less than 20 cm to its side.
 - It's between 60 cm behind that eave or gable end and 3 m in front of a door, or 1 m in front of a
   window. Both ends of that are included.
 - It hasn't ended above the opening. A downspout that empties onto a lower face, piped or not, ends
   there, and passes no opening whose top is at or below that face's eave. One that goes to the
   ground or a drain goes all the way down.
 
-It's also proved that a suggestion is a downspout on a gutter, that one which is moved or added is
-at the place that the offer's words give, and that it changes nothing but the one fixture that it
-places (fixtures.stet, site/src/wording.stet). That this fixture is a new one or an old downspout,
-how a length is written, and that the search finds a good place, or any, are only tested. So is the
-flag on a downspout that you drag in front of an opening, which is allowed.
+It's proved that no suggestion does so, and that no other place is taken to be in front of an
+opening (suggestions.stet, clearance.stet). You may drag a downspout there yourself. That it's then
+flagged is only tested.
 
-**No suggested downspout comes down indoors.** A spot is indoors for a downspout if it's under
-another face whose eave is as high as the downspout's own, or higher. A drained downspout goes to
-the ground, so it's indoors under a lower face too. A suggested one is never drained. A downspout
-comes down at the spot where its water would fall with no pipe. It's proved that no suggestion can
-exist that comes down indoors, and that the check takes no spot outdoors for one indoors
+**A suggestion does what it says.**
+
+- Proved: it's a downspout on a gutter, and one that's moved or added is at the place that the
+  offer's words give. All else on the plan stays as it was (fixtures.stet, site/src/wording.stet).
+- Only tested: that it never takes the place of a door, a window or a high point, whether it says
+  "Move" or "Add", and how a length or an eave's name is written.
+
+**No suggested downspout comes down indoors.** A downspout comes down where its water would fall
+with no pipe. That spot is indoors if it's under another face whose eave is as high as the
+downspout's own, or higher. A drained downspout goes to the ground, so it's indoors under a lower
+face too, but a suggested one is never drained. One that hangs over a lower face and is piped to the
+ground doesn't count as indoors.
+
+It's proved that no suggestion comes down indoors, and that no spot outdoors is taken to be indoors
 (suggestions.stet, indoors.stet). If no place outdoors helps, nothing is suggested for that gutter.
 
 **A downspout that comes down or empties indoors is a problem.** You may put one there, or move a
 roof over one. One that comes down indoors is flagged, drained or not. So is one that comes down
 outdoors, isn't drained, and is piped to a spot indoors. The flag names the face that's on top
-there, and changes no flow, drop, bracket or fitting. It's proved that each such downspout on a
-gutter is itself in the list of problems, that no other is listed as indoors, and that the problem
-gives the right kind and the highest face there (problems.stet). That it's listed only once, and
-which of two equally high faces it names, are only tested.
+there, and changes no flow, drop, bracket or fitting.
 
-Suggest a fix offers to move either kind out before anything else, even off a drain, and even if its
-gutter would then overflow. It only looks along the downspout's own gutter. It's as quick to move one
-that has no gutter, onto the wing or the eave that it meets. If one empties indoors and soaks a path
-there, a new pipe that mends both may come first. That's only tested.
+- Proved: each such downspout on a gutter is listed, and no other is listed as indoors. The problem
+  says rightly whether it comes down or empties there, and names the highest face (problems.stet).
+- Only tested: that it's listed just once.
+- Only tested: Suggest a fix offers to move it out before anything else, even off a drain, and even
+  if its gutter would then overflow. It only looks along the downspout's own gutter. One that has no
+  gutter is as urgent, and is moved onto the wing or the eave that it meets. If one empties indoors
+  and soaks a path there, a new pipe that mends both may come first.
 
 **Once you take a pipe that's offered, that downspout soaks no path.**
 
-- Each pipe is checked as it's offered. It's proved that none can be offered unless its water lands
-  under no roof and at least 50 cm from every path, and that no problem then says that its downspout
-  soaks one (suggestions.stet, pipes.stet).
-- It's proved that the search for a pipe finds one whenever one of up to 3.0 m would do, and that
-  it's the shortest, with ties settled as above. It's also proved that the offer's words give the
-  pipe that's laid (site/src/wording.stet).
-- That each downspout which soaks a path gets its offer, the offer's rank, and where its letter is,
-  are only tested. The slow model works out the pipe too (model.tests).
+- Proved: its water lands under no roof and at least 50 cm from every path, and no problem then says
+  that it soaks one (suggestions.stet, pipes.stet).
+- Proved: the offer's words give the pipe that's laid (site/src/wording.stet).
+- Proved: the search finds a straight pipe whenever one of up to 3.0 m would do, and finds the
+  shortest, with ties settled as above (pipes.stet).
+- Only tested: that each soaked path is flagged, that its downspout is offered the pipe which the
+  search found, the offer's rank, and where its letter is.
 
-**Taking a pipe changes nothing else.** It's proved that the plan is the same but for that one
-downspout's pipe (suggestions.stet). That every load, drop and bracket then stays as it was is only
-tested, on generated plans (suggestions.tests).
+**Taking a pipe changes nothing else.**
 
-Everything else is only tested: that each soaked path is flagged, the shopping list, clicks,
-dragging, undo, saving, and all that the page draws, including the flags and "No problems". The page
-tests compare its figures with answers that were worked out by hand.
+- Proved: the plan is the same but for that one downspout's pipe (suggestions.stet).
+- Only tested: that every load, drop and bracket then stays as it was.
 
 ## What it assumes
 
