@@ -70,3 +70,65 @@ first three, Main has D1 at (6, 6) and D2 at (6, 0). After Use, all four say "No
   tab that was frozen, or returned to by Back, picks up another tab's edits before it saves.
 - The largest plan, of ten hip roofs 40 m square with 40 downspouts. Opening it and searching took
   about 50 s on a busy machine. With roofs of 14 m by 9 m it took a few seconds.
+
+## 2027-01-09, at 7fe15d6
+
+A second look, where the first didn't go. No code has changed since, so its two bugs are still
+there. Places and "Main" are as above, and each case below was seen in Chromium.
+
+### Bugs
+
+No new one was found.
+
+### For the owner to decide, worst first
+
+README.md names the first, third and fifth as limits, and is silent on the others.
+
+1. **Should a gutter that runs through a taller building be a problem?** Main has D1 at (0.1, 6) and
+   D2 at (6, 0). A gable wing from (3.5, 3.5) to (8.5, 12.5) has a downspout 0.1 m from the far end
+   of each eave. At 90 mm/h, "Roof 2, east" overflows. Set the wing's height to 5.3, or to 8.0, and
+   it's "No problems", with no word that the roofs no longer join. The sheet has one stretch of
+   11.9 m to D1, with 5 m of it and six brackets inside the wing. As it could be built, the 3.5 m
+   east of the wing has no downspout.
+2. **Should drawing a wing shrink the gutter that she entered?** Main has D1 at (0.1, 6), D2 at
+   (6, 0) and D3 at (11.9, 6). Enter 1.6 in Gutter capacity on "Roof 1, south", and the sheet buys
+   12.0 m of that. Draw a gable wing from (3.5, 6) to (8.5, 12.5). The field now reads 0.90, which is
+   the wing's default, and the sheet buys no 1.60 at all. Nothing says so, and neither README.md nor
+   Help says that a shared gutter takes its smallest part's capacity.
+3. **Should water that ends indoors off a bare eave be a problem?** Main has D1 at (6, 6) and D2 at
+   (6, 0). A lean-to from (3, 6) to (9, 9) is 2.6 m high, slopes north, toward the house, and has no
+   gutter. Its rain and all of D1's, 1.13 L/s, go off its eave into Main, under "No problems". A
+   downspout that emptied there would be the most urgent problem of all.
+4. **Should a suggestion pour a downspout over a porch that has no gutter?** Main has D1 at (6, 6)
+   and D2 at (6, 0), and a patio from (-1, 6) to (13, 9). A lean-to from (7, 6) to (10, 10) is 2.6 m
+   high, slopes south, and has a door and no gutter. The only offer moves D1 to (7, 6), on the
+   porch's very edge, and "Leaves no problems". It doesn't say that D1's 0.75 L/s will then fall off
+   the porch's corner.
+5. **Should a slip that's corrected leave the doors where they were?** In the opening example, enter
+   0.6 in the Kitchen's Eave length, and then 6. D3, the door and the window were at 5.5, 1.3 and
+   2.9 m, and are now all at 0.5 m, with no warning. Only Undo puts them back. Pressing Down and then
+   Up in "Slopes to" likewise takes D3 to 3.7 m.
+6. **Should "Slopes to" move a door to the opposite wall?** A lean-to from (0, 0) to (6, 3) slopes
+   south, with a door in its west end. Choose North, and the door is in the east end. The plan shows
+   that, but suggestions then keep clear of the wrong wall.
+7. **Should scrolling on a phone change the rainfall?** In the opening example, at 390 by 800, swipe
+   up from the left end of the slider. The page scrolls, and the rainfall goes from 75 to 6, so the
+   Kitchen's overflow is gone. Any plain slider does this in Chromium, but this one is just where a
+   thumb starts. Also, if the system cancels a touch on it, the new rainfall is shown but isn't
+   saved until the focus moves, and a reload loses it.
+
+### What else was tried, with no bug found
+
+- The search against every place on every gutter, on 639 ordinary houses with one to three problems.
+  Whenever one added downspout, or one moved along its gutter, could mend everything, some offer did.
+  Of 1,461 offers, three spilled over 0.01 L/s more than before, by up to 0.1 L/s, for one problem
+  fewer. Each was C, and didn't mention the rise.
+- 1,917 houses with wings, with their roofs drawn in the opposite order. Loads and gutter parts were
+  the same, but for four where fewer roofs joined, and a problem said so. Every loop of gutter had
+  four more outside corners than inside ones.
+- About 1,000 random steps by mouse and keyboard. After every third, the problems, loads, drawing and
+  fields were compared with a fresh page that had the same plan, and now and then so was the sheet.
+- Entries that round or are refused, Ctrl+Z in a field, letters and Backspace in a list of choices,
+  Escape while dragging the slider, and dragging a downspout and a halfway high point by touch.
+- A 40 m eave with 135 brackets, which are all on the sheet. Eight 40 m faces that pour 2,133 L/s
+  into one gutter, which adds up. Dragging among 40 faces of a house's size takes about 80 ms a move.
