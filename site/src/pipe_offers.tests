@@ -1,7 +1,9 @@
 import test_tabs { BrowserTab, css, open_tab, wait }
 import ./acting { enter, headlines, loads, open_plan, rows, saved_plan }
-import ./rules/plan { Downspout, Face, Lead, Plan }
-import ./rules/samples { downspout, fitted, fitted_main, hung, lean_to, paved, plan_of, window }
+import ./rules/plan { Downspout, Face, Fixture, Lead, Plan }
+import ./rules/samples {
+  door, downspout, fitted, fitted_main, hung, lean_to, paved, plan_of, window,
+}
 
 with test_tabs
 
@@ -109,6 +111,37 @@ test "a longer pipe is offered where the shortest would empty onto a lean-to" {
   expect loads(tab) == "0.75 0.75 0.10"
   tab.click("Use suggestion A")
   expect loads(tab) == "0.75 0.75 0.10" and headlines(tab).is_empty()
+}
+
+fn with_opening(opening: Fixture, path: (Int, Int, Int, Int)) -> Plan {
+  var plan = fitted_main()
+  plan.faces[0].fixtures.push(opening)
+  paved(plan, [path])
+}
+
+fn expect_a_move_and_no_pipe(plan: Plan) {
+  offered = proposals(suggesting(plan))
+  expect offered[0].starts_with("Move D1 to ") and not offered.any(it => it.starts_with("Pipe"))
+}
+
+test "a pipe keeps off a doorway and a window that reaches the ground, but passes below another" {
+  (opening, words) = each(
+    (door(9, 700), "2.6 m to the left"),
+    (window(9, 700, 120, sill: 0), "2.6 m to the left"),
+    (window(9, 700, 120), "1.4 m to the right"),
+  )
+  tab = suggesting(with_opening(opening, (400, 600, 690, 1100)))
+  expect proposals(tab)[0] == "Pipe D1's water {words}"
+}
+
+test "a pipe may end just short of a doorway" {
+  (at, words) = each((770, "1.0 m to the right"), (760, "1.6 m to the left"))
+  tab = suggesting(with_opening(door(9, at), (500, 600, 650, 1100)))
+  expect proposals(tab)[0] == "Pipe D1's water {words}"
+}
+
+test "a downspout is moved if its only way off the path is across a doorway" {
+  expect_a_move_and_no_pipe(with_opening(door(9, 700), (300, 600, 700, 1100)))
 }
 
 test "on the house with a wet corner, the pipe is between the moves of D2 and D5" {
