@@ -20,10 +20,8 @@ table front_reach(kind: OpeningKind) -> Int {
 
 const overhang = 60
 
-// What mustn't happen, in the plan's own coordinates and without the code's help: a pipe that comes
-// down to the ground from a place on its `own` eave crosses an opening.
-spec fn crosses(own: Face, at: Int, face: Face, fixture: Fixture, opening: Opening) -> Bool {
-  (x, y) = spot(own.shape, at, 0)
+// A spot is in front of an opening, in the plan's own coordinates and without the code's help.
+spec fn is_before(x: Int, y: Int, face: Face, fixture: Fixture, opening: Opening) -> Bool {
   shape = face.shape
   (along, up) = match shape.side {
     :north => (shape.x - x, y - shape.y)
@@ -39,7 +37,25 @@ spec fn crosses(own: Face, at: Int, face: Face, fixture: Fixture, opening: Openi
   }
 
   reach = if opening.kind == :door { 300 } else { 100 }
-  own.height > opening.sill and sideways.abs() * 2 < opening.width + 40 and -60 <= outward <= reach
+  sideways.abs() * 2 < opening.width + 40 and -60 <= outward <= reach
+}
+
+// What mustn't happen: a pipe that comes down to the ground from a place on its `own` eave crosses
+// an opening.
+spec fn crosses(own: Face, at: Int, face: Face, fixture: Fixture, opening: Opening) -> Bool {
+  (x, y) = spot(own.shape, at, 0)
+  own.height > opening.sill and is_before(x, y, face, fixture, opening)
+}
+
+// A spot on the ground is in front of a door, or of a window whose sill is at the ground.
+pub spec fn is_on_a_doorstep(x: Int, y: Int, faces: [Face]) -> Bool {
+  any face in faces {
+    any fixture in face.fixtures {
+      fixture.part is :opening(opening)
+        and (opening.kind == :door or opening.sill == 0)
+        and is_before(x, y, face, fixture, opening)
+    }
+  }
 }
 
 // The downspout empties onto a lower face whose eave is at least this high, so it ends there.

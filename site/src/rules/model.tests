@@ -338,6 +338,24 @@ fn Flood.pour(edit self, face: Face, fixture: Fixture, capacity: Int) {
   @water.let_out[fixture.id] = let_out
 }
 
+// Whether a spot is in front of a door, or of a window whose sill is at the ground.
+fn Roofs.is_doorstep(self, spot: Spot) -> Bool {
+  @faces.any(face => face.fixtures.any(fixture => {
+    :opening(opening) = fixture.part else return false
+    (along, up) = place_on(face, spot)
+    (across, out) = match fixture.wall {
+      :eave => (along, -up)
+      :left => (up, -along)
+      :right => (up, along - face.shape.length)
+    }
+
+    reach = if opening.kind == :door { 300 } else { 100 }
+    (opening.kind == :door or opening.sill == 0)
+      and F64((across - fixture.at).abs()) < F64(opening.width) / 2.0 + 20.0
+      and -60 <= out <= reach
+  }))
+}
+
 // The pipe to offer a downspout, as how far it goes to the right and outward. It doesn't ask
 // whether the downspout may stay where it is.
 pub fn Roofs.dry_pipe(self, face: Size, at: Int, pavings: [Paving]) -> Spot? {
@@ -352,7 +370,10 @@ pub fn Roofs.dry_pipe(self, face: Size, at: Int, pavings: [Paving]) -> Spot? {
         F64(east).hypot(F64(south)) < 50.0
       })
 
-      if not soaks and @hit((x, y), 9999) is none { fit.push(lead) }
+      is_in_the_way = List
+        .filled_by(steps * 10 + 1, cm => spot_on(@faces[face], at + right * cm, -out * cm))
+        .any(spot => @is_doorstep(spot))
+      if not soaks and not is_in_the_way and @hit((x, y), 9999) is none { fit.push(lead) }
     }
   }
 

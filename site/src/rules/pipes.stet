@@ -1,5 +1,6 @@
 // The straight pipes that can be offered for the foot of a downspout, to keep its water off a path.
 import ./catchment { drip_point }
+import ./clearance { is_on_a_doorstep }
 import ./geometry { grid }
 import ./house { House, is_over }
 import ./plan { Face, Lead }
@@ -37,6 +38,23 @@ pub spec fn lands_dry(pipe: Pipe, own: Face, at: Int, house: House) -> Bool {
 
   (every surface in house.surfaces { not is_over(surface, x, y) })
     and every paving in house.plan.pavings { not is_splashed(paving, x, y) }
+}
+
+// The spot that's this far along a pipe, from a place on an eave.
+spec fn spot_along(way: Way, distance: Int, own: Face, at: Int) -> (Int, Int) {
+  match way {
+    :outward => spot(own.shape, at, -distance)
+    :left => spot(own.shape, at - distance, 0)
+    :right => spot(own.shape, at + distance, 0)
+  }
+}
+
+// No centimeter of a pipe is on a doorstep, from its start to its end.
+pub spec fn misses_every_doorstep(pipe: Pipe, own: Face, at: Int, house: House) -> Bool {
+  every distance in 0..=pipe.length {
+    (x, y) = spot_along(pipe.way, distance, own, at)
+    not is_on_a_doorstep(x, y, house.plan.faces)
+  }
 }
 
 spec fn is_no_worse(pipe: Pipe, other: Pipe) -> Bool {

@@ -11,7 +11,7 @@ import ./geometry { Point, grid }
 import ./gutters { Gutter }
 import ./house { House, Piece, has_gutter_at }
 import ./indoors { is_indoors, roof_over }
-import ./pipes { Pipe, keeps_dry, lands_dry, shortest_pipe }
+import ./pipes { Pipe, keeps_dry, lands_dry, misses_every_doorstep, shortest_pipe }
 import ./plan { Downspout, Face, Id, Lead, Plan }
 import ./problems { Problem, problems_of, splash_radius }
 import ./storm { Storm, storm_over, surveyed_storm }
@@ -53,6 +53,11 @@ pub type Suggestion {
   }
   claim every face in @house.plan.faces {
     if face.id == @seat.face and @pipe is some(pipe) { lands_dry(pipe, face, @seat.at, @house) }
+  }
+  claim every face in @house.plan.faces {
+    if face.id == @seat.face and @pipe is some(pipe) {
+      misses_every_doorstep(pipe, face, @seat.at, @house)
+    }
   }
 
 // Once a pipe is taken, no problem says that its downspout soaks a path.
