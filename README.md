@@ -90,8 +90,10 @@ letter.
 
 **Which pipe.** It goes straight outward, or straight to the left or the right as seen from outside,
 and is 0.1 to 3.0 m long, in steps of 0.1 m. Its water has to land on open ground, so neither on a
-lower roof nor indoors, and soak no path. A downspout is offered only the shortest such pipe. In a
-tie, outward comes first, and then left.
+lower roof nor indoors, and soak no path. No part of it, its end included, may be in front of a
+door, or of a window whose sill is at the ground. "In front" reaches as far as it does for a
+downspout, and a pipe may pass below any other window. A downspout is offered only the shortest such
+pipe. In a tie, outward comes first, and then left.
 
 **Its rank.** There are three offers at most, and a pipe is ranked like the others. But it comes
 before a move that leaves the same problems and spills no less water.
@@ -102,8 +104,7 @@ before a move that leaves the same problems and spills no less water.
   indoors, since no suggestion may do either. Move it first.
 - A pipe that's longer, slants or turns a corner is never offered, though you can lay one by hand.
   Nor is one offered for any problem but a soaked path.
-- Only the place where the water lands is checked. On its way there, the pipe may cross a path, a
-  doorstep or another building.
+- On its way, an offered pipe may cross a path or another building.
 
 ## The rules that it keeps
 
@@ -118,9 +119,8 @@ Some gaps are shared by several rules:
 - The proofs end at the figures. All that the page draws, writes or does with them is only tested,
   unless it's named below. That includes the flags, "No problems", the job sheet and its shopping
   list, clicks, dragging, undo and saving.
-- The rules on doors, windows and indoors are about a downspout's upright part. **A pipe at its foot
-  is only checked where it ends, and never against a door or a window.** So an offered pipe may lie
-  across a doorway, empty in it, or run through a building.
+- **A pipe that you lay by hand is only checked where it ends, and never against a door or a
+  window.** So it isn't flagged for lying across a doorway, or running through a building.
 - The proofs say where a suggested downspout can't be. That a place which helps is found, or any
   place at all, is only tested.
 
@@ -230,6 +230,9 @@ there, and changes no flow, drop, bracket or fitting.
   shortest, with ties settled as above (pipes.stet).
 - Only tested: that each soaked path is flagged, that its downspout is offered the pipe which the
   search found, the offer's rank, and where its letter is.
+
+**No offered pipe passes in front of a door,** or of a window whose sill is at the ground. That's
+proved of every centimeter of it, with both its ends (suggestions.stet, pipes.stet).
 
 **Taking a pipe changes nothing else.**
 

@@ -1,4 +1,4 @@
-// Whether a downspout would pass in front of a door or a window.
+// Whether a downspout, or a pipe on the ground, would pass in front of a door or a window.
 //
 // This goes by where things are, and not by which face they belong to. So a pipe from an upper roof
 // also has to miss the door under the porch roof that's in line with it. A join moves no opening.
@@ -106,6 +106,18 @@ fn ending_height(own: Face, at: Int, downspout: Downspout, house: House) -> Int?
   if downspout.is_drained { return none }
   mouth = drip_point(own.shape, at + downspout.lead.along, out: downspout.lead.out)
   house.surfaces[(try strip_below(house.surfaces, mouth, own.height)).face].height
+}
+
+// Whether a pipe on the ground would be in the way at this point. It can pass below a window that
+// doesn't reach the ground.
+pub fn is_doorstep(point: Point, faces: [Face]) -> Bool {
+  claim result == is_on_a_doorstep(point.x, point.y, faces)
+
+  faces.any(face => face.fixtures.any(fixture => {
+    fixture.part is :opening(opening)
+      and (opening.kind == :door or opening.sill == 0)
+      and is_in_front(point, face, fixture, opening)
+  }))
 }
 
 fn is_in_front(pipe: Point, face: Face, fixture: Fixture, opening: Opening) -> Bool {

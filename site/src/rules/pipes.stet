@@ -1,6 +1,6 @@
 // The straight pipes that can be offered for the foot of a downspout, to keep its water off a path.
 import ./catchment { drip_point }
-import ./clearance { is_on_a_doorstep }
+import ./clearance { is_doorstep, is_on_a_doorstep }
 import ./geometry { grid }
 import ./house { House, is_over }
 import ./plan { Face, Lead }
@@ -40,21 +40,26 @@ pub spec fn lands_dry(pipe: Pipe, own: Face, at: Int, house: House) -> Bool {
     and every paving in house.plan.pavings { not is_splashed(paving, x, y) }
 }
 
-// The spot that's this far along a pipe, from a place on an eave.
-spec fn spot_along(way: Way, distance: Int, own: Face, at: Int) -> (Int, Int) {
-  match way {
+// A pipe from a place on an eave is on a doorstep, this far from its start.
+spec fn meets_a_doorstep(way: Way, distance: Int, own: Face, at: Int, faces: [Face]) -> Bool {
+  (x, y) = match way {
     :outward => spot(own.shape, at, -distance)
     :left => spot(own.shape, at - distance, 0)
     :right => spot(own.shape, at + distance, 0)
   }
+
+  is_on_a_doorstep(x, y, faces)
 }
 
 // No centimeter of a pipe is on a doorstep, from its start to its end.
 pub spec fn misses_every_doorstep(pipe: Pipe, own: Face, at: Int, house: House) -> Bool {
   every distance in 0..=pipe.length {
-    (x, y) = spot_along(pipe.way, distance, own, at)
-    not is_on_a_doorstep(x, y, house.plan.faces)
+    not meets_a_doorstep(pipe.way, distance, own, at, house.plan.faces)
   }
+}
+
+pub spec fn is_fit(pipe: Pipe, own: Face, at: Int, house: House) -> Bool {
+  lands_dry(pipe, own, at, house) and misses_every_doorstep(pipe, own, at, house)
 }
 
 spec fn is_no_worse(pipe: Pipe, other: Pipe) -> Bool {
@@ -65,9 +70,45 @@ spec fn is_no_worse(pipe: Pipe, other: Pipe) -> Bool {
         or pipe.way == :left and other.way == :right)
 }
 
-// Whether a pipe from this place on an eave lets its water go on open ground, and soaks no path. A
-// lower roof would catch the water, and under any other it would be indoors.
-pub fn keeps_dry(pipe: Pipe, own: Face, at: Int, house: House) -> Bool {
+// Whether a pipe may be offered from this place on an eave.
+pub fn can_lay(pipe: Pipe, own: Face, at: Int, house: House) -> Bool {
+  claim result == is_fit(pipe, own, at, house)
+
+  keeps_dry(pipe, own, at, house) and keeps_off_doorsteps(pipe, own, at, house)
+}
+
+// A doorstep is wider than a step of the grid.
+proof fn no_doorstep_is_stepped_over(way: Way, distance: Size, own: Face, at: Int, faces: [Face]) {
+  claim if meets_a_doorstep(way, distance, own, at, faces) {
+    meets_a_doorstep(way, distance / 10 * 10, own, at, faces)
+      or meets_a_doorstep(way, (distance + 9) / 10 * 10, own, at, faces)
+  }
+}
+
+fn keeps_off_doorsteps(pipe: Pipe, own: Face, at: Int, house: House) -> Bool {
+  claim result == misses_every_doorstep(pipe, own, at, house)
+
+  faces = house.plan.faces
+  for step in 0..=pipe.length / grid {
+    invariant every done in 0..step { not meets_a_doorstep(pipe.way, done * 10, own, at, faces) }
+
+    distance = step * grid
+    point = own.shape.point(at + pipe.way.along * distance, up: -pipe.way.out * distance)
+    if is_doorstep(point, faces) { return false }
+  }
+
+  prove every distance in 0..=pipe.length {
+    not meets_a_doorstep(pipe.way, distance, own, at, faces)
+  } by {
+    no_doorstep_is_stepped_over(pipe.way, distance, own, at, faces)
+  }
+
+  true
+}
+
+// Whether a pipe lets its water go on open ground, and soaks no path. A lower roof would catch the
+// water, and under any other it would be indoors.
+fn keeps_dry(pipe: Pipe, own: Face, at: Int, house: House) -> Bool {
   claim result == lands_dry(pipe, own, at, house)
 
   lead = pipe.lead()
@@ -77,15 +118,15 @@ pub fn keeps_dry(pipe: Pipe, own: Face, at: Int, house: House) -> Bool {
 }
 
 pub fn shortest_pipe(own: Face, at: Int, house: House) -> Pipe? {
-  claim if result is some(pipe) { lands_dry(pipe, own, at, house) and 10 <= pipe.length <= 300 }
+  claim if result is some(pipe) { is_fit(pipe, own, at, house) and 10 <= pipe.length <= 300 }
   claim every other: Pipe {
-    if lands_dry(other, own, at, house) { result is some(pipe) and is_no_worse(pipe, other) }
+    if is_fit(other, own, at, house) { result is some(pipe) and is_no_worse(pipe, other) }
   }
 
   for length in grid..=longest_pipe by grid {
     for way in Way.all {
       pipe = Pipe { way, length }
-      if keeps_dry(pipe, own, at, house) { return pipe }
+      if can_lay(pipe, own, at, house) { return pipe }
     }
   }
 

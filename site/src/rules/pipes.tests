@@ -1,6 +1,6 @@
 import ./geometry { Side }
-import ./plan { Plan }
-import ./samples { fitted_main, lean_to, paved, plan_of }
+import ./plan { Fixture, Opening, Plan }
+import ./samples { door, fitted_main, in_gable, lean_to, paved, plan_of, window }
 import ./shape { Shape }
 
 // For the downspout in the middle of the first face's eave.
@@ -49,4 +49,31 @@ test "left and right are as seen from outside, on every side" {
   shape = Shape { x, y, side, length: 400, depth: 200 }
   plan = plan_of([Face { id: 1, group: 1, name: "Shed", shape, height: 250 }])
   expect pipe_on(paved(plan, [path])) == (Way.right, 100)
+}
+
+test "a pipe doesn't cross a doorstep to end beyond it, even if the door is up a step" {
+  var plan = fitted_main()
+  opening = Opening { kind: :door, width: 90, sill: each(0, 20), height: 210 }
+  plan.faces[0].fixtures.push(Fixture { id: 9, at: 700, part: :opening(opening) })
+  expect pipe_on(paved(plan, [(360, 600, 780, 1100)])) == (Way.left, 300)
+}
+
+test "a pipe keeps 3 m from a door in the gable opposite, and 1 m from a window at the ground" {
+  (opening, reach) = each((door(9, 100), 300), (window(9, 100, 120, sill: 0), 100))
+  for gap in [reach, reach + 10] {
+    // The shed's north gable is this far past the end of the pipe.
+    shape = Shape { x: 500, y: 750 + gap, side: :west, length: 300, depth: 200 }
+    var plan = fitted_main()
+    plan.faces.push(Face {
+      id: 8,
+      group: 8,
+      name: "Shed",
+      shape,
+      height: 250,
+      fixtures: [in_gable(:left, opening)],
+    })
+
+    pipe = pipe_on(paved(plan, [(-100, 600, 1300, 700)]))
+    if gap == reach { expect pipe is none } else { expect pipe == (Way.outward, 150) }
+  }
 }

@@ -11,7 +11,7 @@ import ./geometry { Point, grid }
 import ./gutters { Gutter }
 import ./house { House, Piece, has_gutter_at }
 import ./indoors { is_indoors, roof_over }
-import ./pipes { Pipe, keeps_dry, lands_dry, misses_every_doorstep, shortest_pipe }
+import ./pipes { Pipe, can_lay, is_fit, lands_dry, misses_every_doorstep, shortest_pipe }
 import ./plan { Downspout, Face, Id, Lead, Plan }
 import ./problems { Problem, problems_of, splash_radius }
 import ./storm { Storm, storm_over, surveyed_storm }
@@ -124,7 +124,7 @@ fn checked(take plan: Plan, id: Id, number: Id, seat: Seat, pipe: Pipe?) -> Sugg
         or has_gutter_at(house, done, seat.at)
           and misses_every_opening(other, seat.at, piped(number, pipe), house)
           and not is_indoors(other, seat.at, 0, house.surfaces, false)
-          and if pipe is some(laid) { lands_dry(laid, other, seat.at, house) }
+          and if pipe is some(laid) { is_fit(laid, other, seat.at, house) }
     }
 
     if face.id != seat.face { continue }
@@ -140,7 +140,7 @@ fn checked(take plan: Plan, id: Id, number: Id, seat: Seat, pipe: Pipe?) -> Sugg
 fn is_clear(face: Face, at: Int, house: House, pipe: Pipe? = none) -> Bool {
   opening_behind(face, at, piped(0, pipe), house) is none
     and roof_over(face, at, 0, house.surfaces) is none
-    and if pipe is some(laid) { keeps_dry(laid, face, at, house) } else { true }
+    and if pipe is some(laid) { can_lay(laid, face, at, house) } else { true }
 }
 
 // One downspout, old or new, to try along one gutter. An old one's drain and pipe stay behind,
