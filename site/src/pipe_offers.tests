@@ -2,7 +2,7 @@ import test_tabs { BrowserTab, css, open_tab, wait }
 import ./acting { enter, headlines, loads, open_plan, rows, saved_plan }
 import ./rules/plan { Downspout, Face, Fixture, Lead, Plan }
 import ./rules/samples {
-  door, downspout, fitted, fitted_main, hung, lean_to, paved, plan_of, window,
+  door, downspout, drained, fitted, fitted_main, hung, lean_to, paved, plan_of, window,
 }
 
 with test_tabs
@@ -142,6 +142,25 @@ test "a pipe may end just short of a doorway" {
 
 test "a downspout is moved if its only way off the path is across a doorway" {
   expect_a_move_and_no_pipe(with_opening(door(9, 700), (300, 600, 700, 1100)))
+}
+
+test "no pipe is offered in at one wall of a taller lean-to and out at the other" {
+  var plan = fitted_main()
+  plan.faces.push(fitted(lean_to(9, 620, 800, 200, 200, 600), [drained(10, 190)]))
+  expect_a_move_and_no_pipe(paved(plan, [(-100, 600, 600, 1100)]))
+}
+
+test "no pipe is offered through a wing that's joined" {
+  var plan = fitted_main(roofs: [(:gable, (650, 600), (850, 900))])
+  plan = hung(plan, "Roof 1, south", 1190, Downspout { number: 3 })
+  expect_a_move_and_no_pipe(paved(plan, [(200, 600, 650, 1100)]))
+}
+
+test "no pipe is offered for a downspout that hangs over a porch" {
+  var plan = fitted_main()
+  plan.faces.push(fitted(lean_to(9, 300, 750, 600, 150, 260), [drained(10, 590)]))
+  plan = hung(plan, "Roof 1, south", 600, Downspout { number: 1, lead: Lead { out: 200 } })
+  expect_a_move_and_no_pipe(paved(plan, [(-100, 760, 1300, 860)]))
 }
 
 test "on the house with a wet corner, the pipe is between the moves of D2 and D5" {
