@@ -371,9 +371,13 @@ pub fn Roofs.dry_pipe(self, face: Size, at: Int, pavings: [Paving]) -> Spot? {
       })
 
       is_in_the_way = List
-        .filled_by(steps * 10 + 1, cm => spot_on(@faces[face], at + right * cm, -out * cm))
-        .any(spot => @is_doorstep(spot))
-      if not soaks and not is_in_the_way and @hit((x, y), 9999) is none { fit.push(lead) }
+        .filled_by(steps * 10 + 1, cm => (at + right * cm, -out * cm))
+        .any(((along, up)) => {
+          @is_doorstep(spot_on(@faces[face], along, up))
+            or @hit(spot_on(@faces[face], along + 5, up - 5), 9999) is not none
+        })
+
+      if not soaks and not is_in_the_way { fit.push(lead) }
     }
   }
 

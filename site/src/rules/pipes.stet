@@ -2,7 +2,7 @@
 import ./catchment { drip_point }
 import ./clearance { is_doorstep, is_on_a_doorstep }
 import ./geometry { grid }
-import ./house { House, is_over }
+import ./house { House, Surface, is_over }
 import ./plan { Face, Lead }
 import ./problems { is_splashed, splash_radius }
 import ./shape { spot }
@@ -55,6 +55,25 @@ spec fn meets_a_doorstep(way: Way, distance: Int, own: Face, at: Int, faces: [Fa
 pub spec fn misses_every_doorstep(pipe: Pipe, own: Face, at: Int, house: House) -> Bool {
   every distance in 0..=pipe.length {
     not meets_a_doorstep(pipe.way, distance, own, at, house.plan.faces)
+  }
+}
+
+// A pipe lies where its water would fall, 5 cm to the right and outward, and so never along a
+// roof's very edge. This surface is over it, this far from its start.
+spec fn is_over_pipe(surface: Surface, way: Way, distance: Int, own: Face, at: Int) -> Bool {
+  (x, y) = match way {
+    :outward => spot(own.shape, at + 5, -distance - 5)
+    :left => spot(own.shape, at - distance + 5, -5)
+    :right => spot(own.shape, at + distance + 5, -5)
+  }
+
+  is_over(surface, x, y)
+}
+
+// No centimeter of a pipe is under any roof, however high or low, from its start to its end.
+pub spec fn misses_every_roof(pipe: Pipe, own: Face, at: Int, house: House) -> Bool {
+  every surface in house.surfaces {
+    every distance in 0..=pipe.length { not is_over_pipe(surface, pipe.way, distance, own, at) }
   }
 }
 

@@ -11,7 +11,9 @@ import ./geometry { Point, grid }
 import ./gutters { Gutter }
 import ./house { House, Piece, has_gutter_at }
 import ./indoors { is_indoors, roof_over }
-import ./pipes { Pipe, can_lay, is_fit, lands_dry, misses_every_doorstep, shortest_pipe }
+import ./pipes {
+  Pipe, can_lay, is_fit, lands_dry, misses_every_doorstep, misses_every_roof, shortest_pipe,
+}
 import ./plan { Downspout, Face, Id, Lead, Plan }
 import ./problems { Problem, problems_of, splash_radius }
 import ./storm { Storm, storm_over, surveyed_storm }
@@ -57,6 +59,7 @@ pub type Suggestion {
   claim every face in @house.plan.faces {
     if face.id == @seat.face and @pipe is some(pipe) {
       misses_every_doorstep(pipe, face, @seat.at, @house)
+        and misses_every_roof(pipe, face, @seat.at, @house)
     }
   }
 
