@@ -92,8 +92,9 @@ letter.
 and is 0.1 to 3.0 m long, in steps of 0.1 m. Its water has to land on open ground, so neither on a
 lower roof nor indoors, and soak no path. No part of it, its end included, may be in front of a
 door, or of a window whose sill is at the ground. "In front" reaches as far as it does for a
-downspout, and a pipe may pass below any other window. A downspout is offered only the shortest such
-pipe. In a tie, outward comes first, and then left.
+downspout, and a pipe may pass below any other window. Nor may any part of it be under a roof,
+however high or low. A downspout is offered only the shortest such pipe. In a tie, outward comes
+first, and then left.
 
 **Its rank.** There are three offers at most, and a pipe is ranked like the others. But it comes
 before a move that leaves the same problems and spills no less water.
@@ -102,9 +103,12 @@ before a move that leaves the same problems and spills no less water.
 
 - No pipe is offered for a downspout that passes in front of a door or a window, or comes down
   indoors, since no suggestion may do either. Move it first.
+- Nor is one offered for a downspout that hangs over a lower roof, since it would start under that.
 - A pipe that's longer, slants or turns a corner is never offered, though you can lay one by hand.
   Nor is one offered for any problem but a soaked path.
-- On its way, an offered pipe may cross a path or another building.
+- On its way, an offered pipe may cross a path.
+- For roofs, a pipe lies where its water would fall, 5 cm to the right and outward. So one that goes
+  outward may run along a roof that's on its left, but not along one that's on its right.
 
 ## The rules that it keeps
 
@@ -231,8 +235,9 @@ there, and changes no flow, drop, bracket or fitting.
 - Only tested: that each soaked path is flagged, that its downspout is offered the pipe which the
   search found, the offer's rank, and where its letter is.
 
-**No offered pipe passes in front of a door,** or of a window whose sill is at the ground. That's
-proved of every centimeter of it, with both its ends (suggestions.stet, pipes.stet).
+**No offered pipe passes in front of a door, or under a roof,** nor in front of a window whose sill
+is at the ground. That's proved of every centimeter of it, with both its ends (suggestions.stet,
+pipes.stet).
 
 **Taking a pipe changes nothing else.**
 

@@ -58,10 +58,10 @@ view Suggestions() {
       "It offers the shortest pipe of up to 3.0 m that ends on open ground and soaks no path. That goes straight outward, or to the left or the right as seen from outside, and replaces any pipe that’s there. Its letter is where the water would land."
     </li>
     <li>
-      "No part of that pipe is in front of a door, or of a window whose sill is at the ground. It may pass below any other window."
+      "No part of that pipe is under a roof, or in front of a door or a window whose sill is at the ground. It may pass below any other window."
     </li>
     <li>
-      "No pipe is offered for a downspout that passes in front of a door or a window, or comes down indoors. Move it first."
+      "No pipe is offered for a downspout that passes in front of a door or a window, comes down indoors, or hangs over a lower roof. Move it first."
     </li>
   </ul>
 }

@@ -1,11 +1,11 @@
 // The straight pipes that can be offered for the foot of a downspout, to keep its water off a path.
 import ./catchment { drip_point }
 import ./clearance { is_doorstep, is_on_a_doorstep }
-import ./geometry { grid }
+import ./geometry { Coordinate, grid }
 import ./house { House, Surface, is_over }
 import ./plan { Face, Lead }
 import ./problems { is_splashed, splash_radius }
-import ./shape { spot }
+import ./shape { is_under_a_middle, spot }
 
 const longest_pipe = 300
 
@@ -27,15 +27,19 @@ pub fn Pipe.lead(self) -> Lead {
   Lead { along: @way.along * @length, out: @way.out * @length }
 }
 
-// What a pipe has to do, in the plan's own coordinates and without the code's help. Its water falls
-// under no roof, and splashes no path.
-pub spec fn lands_dry(pipe: Pipe, own: Face, at: Int, house: House) -> Bool {
-  (x, y) = match pipe.way {
-    :outward => spot(own.shape, at + 5, -pipe.length - 5)
-    :left => spot(own.shape, at - pipe.length + 5, -5)
-    :right => spot(own.shape, at + pipe.length + 5, -5)
+// Where water would fall from this far along a pipe, in the plan's own coordinates and without the
+// code's help. That's 5 cm to the right and outward, and so never along a roof's very edge.
+pub spec fn spot_along(way: Way, distance: Int, own: Face, at: Int) -> (Int, Int) {
+  match way {
+    :outward => spot(own.shape, at + 5, -distance - 5)
+    :left => spot(own.shape, at - distance + 5, -5)
+    :right => spot(own.shape, at + distance + 5, -5)
   }
+}
 
+// A pipe's water falls under no roof, and splashes no path.
+pub spec fn lands_dry(pipe: Pipe, own: Face, at: Int, house: House) -> Bool {
+  (x, y) = spot_along(pipe.way, pipe.length, own, at)
   (every surface in house.surfaces { not is_over(surface, x, y) })
     and every paving in house.plan.pavings { not is_splashed(paving, x, y) }
 }
@@ -58,15 +62,8 @@ pub spec fn misses_every_doorstep(pipe: Pipe, own: Face, at: Int, house: House) 
   }
 }
 
-// A pipe lies where its water would fall, 5 cm to the right and outward, and so never along a
-// roof's very edge. This surface is over it, this far from its start.
 spec fn is_over_pipe(surface: Surface, way: Way, distance: Int, own: Face, at: Int) -> Bool {
-  (x, y) = match way {
-    :outward => spot(own.shape, at + 5, -distance - 5)
-    :left => spot(own.shape, at - distance + 5, -5)
-    :right => spot(own.shape, at + distance + 5, -5)
-  }
-
+  (x, y) = spot_along(way, distance, own, at)
   is_over(surface, x, y)
 }
 
@@ -78,7 +75,9 @@ pub spec fn misses_every_roof(pipe: Pipe, own: Face, at: Int, house: House) -> B
 }
 
 pub spec fn is_fit(pipe: Pipe, own: Face, at: Int, house: House) -> Bool {
-  lands_dry(pipe, own, at, house) and misses_every_doorstep(pipe, own, at, house)
+  lands_dry(pipe, own, at, house)
+    and misses_every_doorstep(pipe, own, at, house)
+    and misses_every_roof(pipe, own, at, house)
 }
 
 spec fn is_no_worse(pipe: Pipe, other: Pipe) -> Bool {
@@ -90,10 +89,14 @@ spec fn is_no_worse(pipe: Pipe, other: Pipe) -> Bool {
 }
 
 // Whether a pipe may be offered from this place on an eave.
-pub fn can_lay(pipe: Pipe, own: Face, at: Int, house: House) -> Bool {
+pub fn can_lay(pipe: Pipe, own: Face, at: Coordinate, house: House) -> Bool {
   claim result == is_fit(pipe, own, at, house)
 
-  keeps_dry(pipe, own, at, house) and keeps_off_doorsteps(pipe, own, at, house)
+  lead = pipe.lead()
+  mouth = drip_point(own.shape, at + lead.along, out: lead.out)
+  not house.plan.pavings.any(paving => paving.box().is_within(splash_radius, mouth))
+    and house.surfaces.all(surface => keeps_from_under(surface, pipe, own, at))
+    and keeps_off_doorsteps(pipe, own, at, house)
 }
 
 // A doorstep is wider than a step of the grid.
@@ -125,18 +128,39 @@ fn keeps_off_doorsteps(pipe: Pipe, own: Face, at: Int, house: House) -> Bool {
   true
 }
 
-// Whether a pipe lets its water go on open ground, and soaks no path. A lower roof would catch the
-// water, and under any other it would be indoors.
-fn keeps_dry(pipe: Pipe, own: Face, at: Int, house: House) -> Bool {
-  claim result == lands_dry(pipe, own, at, house)
+proof fn no_roof_is_stepped_over(surface: Surface, way: Way, distance: Size, own: Face, at: Int) {
+  require at % grid == 0
+  claim if is_over_pipe(surface, way, distance, own, at) {
+    is_over_pipe(surface, way, distance / 10 * 10, own, at)
+      or is_over_pipe(surface, way, (distance + 9) / 10 * 10, own, at)
+  }
 
-  lead = pipe.lead()
-  mouth = drip_point(own.shape, at + lead.along, out: lead.out)
-  not house.surfaces.any(surface => surface.contains(mouth))
-    and not house.plan.pavings.any(paving => paving.box().is_within(splash_radius, mouth))
+  (x, y) = spot_along(way, distance, own, at)
+  is_under_a_middle(x, y, surface.outline)
 }
 
-pub fn shortest_pipe(own: Face, at: Int, house: House) -> Pipe? {
+fn keeps_from_under(surface: Surface, pipe: Pipe, own: Face, at: Coordinate) -> Bool {
+  claim result
+    == every distance in 0..=pipe.length { not is_over_pipe(surface, pipe.way, distance, own, at) }
+
+  for step in 0..=pipe.length / grid {
+    invariant every done in 0..step { not is_over_pipe(surface, pipe.way, done * 10, own, at) }
+
+    distance = step * grid
+    point = drip_point(own.shape, at + pipe.way.along * distance, out: pipe.way.out * distance)
+    if surface.contains(point) { return false }
+  }
+
+  prove every distance in 0..=pipe.length {
+    not is_over_pipe(surface, pipe.way, distance, own, at)
+  } by {
+    no_roof_is_stepped_over(surface, pipe.way, distance, own, at)
+  }
+
+  true
+}
+
+pub fn shortest_pipe(own: Face, at: Coordinate, house: House) -> Pipe? {
   claim if result is some(pipe) { is_fit(pipe, own, at, house) and 10 <= pipe.length <= 300 }
   claim every other: Pipe {
     if is_fit(other, own, at, house) { result is some(pipe) and is_no_worse(pipe, other) }

@@ -77,3 +77,16 @@ test "a pipe keeps 3 m from a door in the gable opposite, and 1 m from a window 
     if gap == reach { expect pipe is none } else { expect pipe == (Way.outward, 150) }
   }
 }
+
+test "a pipe doesn't pass under a roof to end beyond it, however low or high that is" {
+  var plan = fitted_main()
+  plan.faces.push(lean_to(9, 620, 800, 50, 200, each(100, 520, 2000)))
+  expect pipe_on(paved(plan, [(500, 600, 650, 1100)])) == (Way.left, 160)
+}
+
+test "there's no pipe from over a lower roof, even at its very edge, but there is from beside it" {
+  (porch, pipe): (Int, (Way, Int)?) = each((600, none), (410, none), (400, (Way.outward, 150)))
+  var plan = fitted_main()
+  plan.faces.push(lean_to(9, porch, 650, 200, 50, 260))
+  expect pipe_on(paved(plan, [(-100, 600, 1300, 700)])) == pipe
+}

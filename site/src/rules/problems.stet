@@ -33,6 +33,7 @@ pub data Problem { trouble: Trouble, face: Size, at: Int, point: Point }
 
 // Some of the paving is less than 50 cm from a spot.
 pub spec fn is_splashed(paving: Paving, x: Int, y: Int) -> Bool {
+  opaque
   (east, south) =
     (x - max(paving.left, min(x, paving.right)), y - max(paving.top, min(y, paving.bottom)))
   east * east + south * south < 50 * 50

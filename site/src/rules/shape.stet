@@ -123,6 +123,19 @@ pub spec fn is_under(x: Int, y: Int, shape: Shape) -> Bool {
   0 <= up <= shape.depth and shape.left.lean * up <= along <= shape.length - shape.right.lean * up
 }
 
+// Edges run between points of the grid. So on the line between the middles of two squares that are
+// side by side, a face is only over a spot if it's over one of those.
+pub proof fn is_under_a_middle(x: Int, y: Int, shape: Shape) {
+  (west, north) = (x - (x - 5).floor_mod(10), y - (y - 5).floor_mod(10))
+  claim if is_under(x, y, shape) and y == north {
+    is_under(west, y, shape) or is_under(west + 10, y, shape)
+  }
+
+  claim if is_under(x, y, shape) and x == west {
+    is_under(x, north, shape) or is_under(x, north + 10, shape)
+  }
+}
+
 // The spot on the plan that's this far along a face's eave and up its slope, in the same way.
 pub spec fn spot(shape: Shape, along: Int, up: Int) -> (Int, Int) {
   match shape.side {

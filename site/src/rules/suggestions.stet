@@ -13,6 +13,7 @@ import ./house { House, Piece, has_gutter_at }
 import ./indoors { is_indoors, roof_over }
 import ./pipes {
   Pipe, can_lay, is_fit, lands_dry, misses_every_doorstep, misses_every_roof, shortest_pipe,
+  spot_along,
 }
 import ./plan { Downspout, Face, Id, Lead, Plan }
 import ./problems { Problem, problems_of, splash_radius }
@@ -70,6 +71,17 @@ pub proof fn a_pipe_soaks_no_path(made: Suggestion) {
       and problems_of(storm) returns problems {
     every problem in problems {
       not (problem.trouble is :soaks(spout, _) and spout.id == made.id)
+    }
+  }
+
+  // In the storm, the downspout lets its water go at the end of that pipe.
+  prove if made.pipe is some(pipe) and storm_over(made.house.plan) returns storm {
+    every flow in storm.spouts {
+      (spout, face) = (flow.spout, made.house.plan.faces[flow.spout.face])
+      spout.id != made.id
+        or face.id == made.seat.face
+          and (spout.mouth.x, spout.mouth.y)
+            == spot_along(pipe.way, pipe.length, face, made.seat.at)
     }
   }
 }
