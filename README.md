@@ -35,7 +35,7 @@ plan of your own, since Undo only lasts until the page is closed. Help lists the
 
 For an L, a T or a U, draw one roof and then another against it or into it. They join by themselves,
 as you drag and when a plan is opened. A join changes nothing that you drew, so all is as it was
-once they part.
+once they part, but for any capacity that you've entered.
 
 **When.** A gable or hip roof is a wing of another roof if all of this holds:
 
@@ -54,6 +54,13 @@ in valleys at 45°, whatever the pitches. The rest that's behind the eave is gon
 **Gutter.** There's none on that eave across the wing's width, nor on the wing behind it. The pieces
 that are left share a gutter where they meet. Downspouts, high points and brackets are measured from
 the left end of their own piece, and the pieces of one eave are numbered from the left.
+
+**Capacity.** An entry on a face sets each whole gutter that the face is on, and no other. So one on
+a side of a wing sets that side's gutter, and one on the main face sets the gutters of all its
+pieces. A capacity that you've replaced only comes back by Undo. When roofs join, a gutter that they
+share holds the smaller of their capacities. When they part, the main face has its own again, unless
+you've replaced that on every piece, and then it has the smallest of theirs. The pieces get theirs
+back if the roofs join again, unless you've made an entry on the main face since.
 
 **Water.** Whatever runs into a valley goes to its foot, and onto its own face's eave there, or onto
 the wing's if that face has none left. The line of the wing's ridge divides the two valleys' water.
@@ -76,8 +83,8 @@ just overlap. A problem says that they aren't joined, once for the pair, and why
   other, draw the wing further in, until it's longer than it's wide, and then set its height.
 - A face's fields and grips are for the face as you drew it. Doors and windows are measured along
   that too, and so is a downspout or a high point with no gutter.
-- A face has one capacity, so setting it there sets the gutters of all its pieces. To set just one,
-  select the side of the wing that shares it.
+- If a face's pieces have different capacities, its field shows the smallest. A piece can only be
+  set by itself from another face on its gutter, such as the side of the wing.
 - A name is left out where it has no room, until you zoom in.
 
 ## Pipes that keep a path dry
@@ -159,6 +166,10 @@ roofs is on top (model.tests). The page tests have answers that were worked out 
   listed so (problems.stet).
 - Only tested: that Suggest a fix offers to move it, that nothing can be put there by hand, and the
   problem for roofs that aren't joined.
+
+**Setting a capacity changes no gutter that the selected face isn't on,** and one that's been
+replaced never comes back. Both are only tested, on random houses with wings that are parted and
+joined between entries (faces.tests).
 
 **Each gutter stretch slopes toward its outlet or is flagged.** Here, each piece that a join leaves
 counts as an eave.

@@ -82,6 +82,9 @@ view Wings() {
       "A valley’s water goes to its foot. Downspouts, high points and brackets are measured from the left end of their own piece of eave."
     </li>
     <li>
+      "A capacity that you enter on a side of a wing is for that side’s gutter alone. One on the main face is for the gutters of all its pieces, and its field shows the smallest."
+    </li>
+    <li>
       "A downspout or a high point does nothing where a join has taken the gutter. Move the roofs apart, and all is as you drew it."
     </li>
   </ul>

@@ -48,7 +48,7 @@ pub view FaceFields(face: Face) {
     "Has a gutter"
   </label>
 
-  capacities = document.storm.gutters_on(index).map(flow => flow.gutter.capacity(plan.faces))
+  capacities = document.storm.gutters_on(index).map(flow => flow.gutter.capacity())
 
   if capacities.min() is some(capacity) {
     <GutterFields face={face} capacity={capacity}/>

@@ -2,8 +2,8 @@ import json
 import ./geometry { Point }
 import ./gutters { Gutter }
 import ./plan { read_plan }
-import ./roofs { remove, shift }
-import ./samples { Few, Several, WingRecipe, generated_wings }
+import ./roofs { RoofKind, add_roof, remove, shift }
+import ./samples { Few, Several, WingRecipe, drawn, generated_wings, t_wing, with_main }
 
 // The first number of each picks a face. A roof that's lifted parts from the others, and joins them
 // again if it's lifted once more.
@@ -29,7 +29,7 @@ fn take_step(edit plan: Plan, step: Step, turn: Size) {
 }
 
 fn gutters_in(plan: Plan) -> List<Gutter> { gutters_of(House(plan)) }
-fn capacities(plan: Plan) -> List<Int> { gutters_in(plan).map(it => it.capacity(plan.faces)) }
+fn capacities(plan: Plan) -> List<Int> { gutters_in(plan).map(it => it.capacity()) }
 
 test "an entry sets each gutter that its face is on, and no other" (
   recipe: WingRecipe,
@@ -54,21 +54,24 @@ test "an entry sets each gutter that its face is on, and no other" (
     for capacity in [25, 2000] {
       var after = copy plan
       set_capacity(edit after, face.id, capacity)
-      expect capacities(after) == gutters_in(plan)
-        .map(it => if it.is_on(index) { capacity } else { it.capacity(plan.faces) })
+      expect capacities(after)
+        == gutters_in(plan).map(it => if it.is_on(index) { capacity } else { it.capacity() })
     }
   }
 }
 
-// What was last entered for the 10 cm of a face's eave that begin at a place.
+// A capacity that's been given to the 10 cm of a face's eave that begin at a place.
 data Note { face: Size, at: Int, capacity: Int }
+
+fn notes_of(house: House) -> List<Note> {
+  house.pieces.flat_map(piece => List.filled_by(piece.length / 10, step => {
+    Note { face: piece.face, at: piece.from + step * 10, capacity: house.capacity(piece) }
+  }))
+}
 
 test "a capacity that's been replaced never comes back" (recipe: WingRecipe, steps: List<Step>) {
   var plan = numbered(generated_wings(recipe))
-  var notes = House(plan).pieces.flat_map(piece => List.filled_by(piece.length / 10, step => {
-    Note { face: piece.face, at: piece.from + step * 10, capacity: plan.faces[piece.face].capacity }
-  }))
-
+  var notes = notes_of(House(plan))
   var gone = Set<Int>()
   for turn, step in steps[..min(steps.size, 12)] {
     take_step(edit plan, step, turn)
@@ -89,8 +92,89 @@ test "a capacity that's been replaced never comes back" (recipe: WingRecipe, ste
       }
     }
 
+    // An eave that's whole again has one capacity all along it, which is then there to be replaced.
+    if step is :lift(_) { notes.append(notes_of(House(plan))) }
+
     var parted = copy plan
     for edit face in parted.faces { face.height = 100 + face.group }
     expect (capacities(plan) + capacities(parted)).all(capacity => not gone.has(capacity))
   }
+}
+
+// The gutters are the west one, the north one and the east one. Face 1 is the main roof's south
+// face, and 3 and 4 are the wing's east and west sides.
+fn uneven_t() -> Plan {
+  var plan = with_main([t_wing])
+  set_capacity(edit plan, 1, 40)
+  set_capacity(edit plan, 4, 160)
+  expect capacities(plan) == [160, 90, 40]
+  plan
+}
+
+test "a piece with a gutter to itself keeps its capacity, beside a side that has none" {
+  var plan = with_main([t_wing])
+  change_face(edit plan, 3, it => it.has_gutter = false)
+  for capacity in [160, 40] {
+    set_capacity(edit plan, 4, capacity)
+    expect capacities(plan) == [capacity, 90, 90]
+  }
+}
+
+test "once the roofs part, the main face has its own capacity, unless every piece's was replaced" {
+  (west, east, whole) = each((280, 90, 90), (40, 90, 90), (160, 160, 160), (280, 160, 160))
+  var plan = with_main([t_wing])
+  set_capacity(edit plan, 4, west)
+  set_capacity(edit plan, 3, east)
+  set_profile(edit plan, 4, 260, 35)
+  expect capacities(plan) == [whole, 90, east, west]
+  set_profile(edit plan, 4, 520, 35)
+  expect capacities(plan) == [west, 90, east]
+}
+
+test "an entry that's made while the roofs are apart still holds when they join again" {
+  (face, joined): (Id, List<Int>) =
+    each((4, [280, 90, 40]), (1, [160, 90, 40]), (2, [160, 280, 40]))
+  var plan = uneven_t()
+  set_profile(edit plan, 4, 260, 35)
+  set_capacity(edit plan, face, 280)
+  set_profile(edit plan, 4, 520, 35)
+  expect capacities(plan) == joined
+}
+
+test "an eave that a wing has taken all of is set with the gutter that it's part of once they part" {
+  // The first face slopes south, and is the one that's taken. A gable's north eave doesn't meet it.
+  (kind, south): (RoofKind, Int) = each((:hip, 160), (:gable, 90))
+  var plan = drawn([(kind, (0, 0), (600, 600)), (:gable, (0, 600), (600, 1300))])
+  expect House(plan).pieces_of(0).is_empty()
+  north = plan.faces.first_where(it => it.shape.side == :north)?.id else panic("there's one")
+  set_capacity(edit plan, north, 160)
+  set_profile(edit plan, north, 260, 35)
+  expect capacities(plan)[0] == south
+}
+
+test "each gutter keeps its capacity as its wing is moved along the eave" {
+  var plan = uneven_t()
+  shift(edit plan, 4, Point { x: each(-300, 300), y: 0 })
+  expect capacities(plan) == [160, 90, 40]
+}
+
+test "a second wing doesn't bring an old capacity back to the piece that it cuts" {
+  var plan = uneven_t()
+  _ = add_roof(edit plan, :gable, Point { x: 100, y: 600 }, Point { x: 250, y: 900 })
+  expect capacities(plan).sorted() == [40, 90, 90, 90]
+}
+
+test "a wing that's drawn in the place of a deleted one doesn't get its capacities" {
+  var plan = uneven_t()
+  for side in [3, 4] { remove(edit plan, side) }
+  _ = add_roof(edit plan, :gable, Point { x: 350, y: 600 }, Point { x: 850, y: 1250 })
+  expect capacities(plan) == [40, 90, 40]
+}
+
+test "a plan from before pieces had capacities opens with the smallest of each gutter's faces" {
+  var plan = with_main([t_wing])
+  for index, capacity in [160, 90, 40, 280] { plan.faces[index].capacity = capacity }
+  saved = json.encode(plan).replace(`"piece_capacities":[],`, "")
+  expect not saved.contains("piece")
+  expect read_plan(saved).map(capacities) == some([160, 90, 40])
 }

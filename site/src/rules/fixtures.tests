@@ -153,9 +153,7 @@ test "from a part that's gone, it slides to the next piece, or else to the neare
   expect seat_of(plan, 9) == seat
 }
 
-fn capacities(plan: Plan) -> List<Int> {
-  gutters_of(House(plan)).map(it => it.capacity(plan.faces))
-}
+fn capacities(plan: Plan) -> List<Int> { gutters_of(House(plan)).map(it => it.capacity()) }
 
 test "the gutters on each side of a wing have their own capacities, and the main face sets both" {
   var plan = with_main([t_wing])

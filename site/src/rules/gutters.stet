@@ -7,12 +7,12 @@ import ./catchment { Strip }
 import ./fall { Mark, Role, Stretch, has_level_ends, is_on_grid, is_well_laid, lay_out }
 import ./geometry { grid }
 import ./house { House, Piece }
-import ./plan { Face, Fixture }
+import ./plan { Capacity, Face, Fixture }
 import ./shape { Shape, min_extent, spot }
 
 // `piece` and `face` are positions in the house. It begins `from` this far along the face's eave,
 // and at the place `start` on the gutter.
-pub data Eave { piece: Size, face: Size, from: Size, start: Size, length: Size }
+pub data Eave { piece: Size, face: Size, from: Size, start: Size, length: Size, capacity: Capacity }
 
 pub fn Eave.end(self) -> Int { @start + @length }
 
@@ -325,7 +325,8 @@ fn end_to_end(house: House, chain: [Size]) -> List<Eave> {
     invariant every i, eave in eaves { eave.piece == chain[i] and is_a_piece(eave, house) }
 
     Piece { face, from, length } = house.pieces[piece]
-    eaves.push(Eave { piece, face, from, start, length })
+    capacity = house.capacity(house.pieces[piece])
+    eaves.push(Eave { piece, face, from, start, length, capacity })
     start += length
   }
 
@@ -466,6 +467,6 @@ pub fn Gutter.turns_in(self, stretch: Stretch) -> Bool {
 }
 
 // A gutter is as good as its smallest part.
-pub fn Gutter.capacity(self, faces: [Face]) -> Int {
-  @eaves.map(eave => faces[eave.face].capacity).min() else panic("a gutter has an eave")
+pub fn Gutter.capacity(self) -> Int {
+  @eaves.map(eave => eave.capacity).min() else panic("a gutter has an eave")
 }

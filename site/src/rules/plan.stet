@@ -46,8 +46,13 @@ fn Fixture.fits(self, shape: Shape) -> Bool {
   @part is :opening(_) and shape.has_wall(@wall) and 0 < @at <= shape.reach()
 }
 
+// The capacity of the piece of an eave that's `beside` one side of a wing. It goes by that side's
+// id, and so stays with the piece as the wing is moved.
+pub data PieceCapacity is Json { beside: Id, capacity: Capacity }
+
 // Faces that were drawn as one roof share a `group`. `height` is that of the eave, and `capacity`
-// is that of its gutter. Fixtures stay off the eave's very ends, so that none belongs to two eaves.
+// is that of its gutter, unless wings cut it into pieces that differ. Fixtures stay off the eave's
+// very ends, so that none belongs to two eaves.
 pub data Face is Json {
   key id: Id,
   group: Id,
@@ -57,6 +62,7 @@ pub data Face is Json {
   pitch: Degrees = 30,
   has_gutter: Bool = true,
   capacity: Capacity = 90,
+  piece_capacities: List<PieceCapacity> = [],
   fixtures: List<Fixture> = [],
 } where fixtures.all(fixture => fixture.fits(shape))
 

@@ -196,7 +196,7 @@ pub fn turned(shape: Shape, side: Side) -> Shape? {
 // changes nothing, if it has no room for them.
 pub fn reshape(edit plan: Plan, id: Id, shape: Shape) -> ignorable Bool {
   index = plan.faces.find_where(face => face.id == id) else return false
-  face = plan.faces[index]
+  face = copy plan.faces[index]
   fixtures = refitted(face, shape) else return false
   plan.faces[index] = Face { ..face, shape, fixtures }
   true
@@ -206,5 +206,8 @@ pub fn reshape(edit plan: Plan, id: Id, shape: Shape) -> ignorable Bool {
 pub fn remove(edit plan: Plan, id: Id) {
   plan.faces.retain(face => face.id != id)
   plan.pavings.retain(paving => paving.id != id)
-  for edit face in plan.faces { face.fixtures.retain(fixture => fixture.id != id) }
+  for edit face in plan.faces {
+    face.fixtures.retain(fixture => fixture.id != id)
+    face.piece_capacities.retain(it => it.beside != id)
+  }
 }

@@ -141,7 +141,7 @@ pub fn surveyed_storm(house: House, roofs: Survey) -> Storm {
     house,
     accounts,
     exits: wiring.exits,
-    gutters: gutters.map(gutter => gutter_flow(plan, gutter, steps)),
+    gutters: gutters.map(gutter => gutter_flow(gutter, steps)),
     spouts: wiring.spouts.map(spout => spout_flow(wiring, reached, spout)),
     steps,
   }
@@ -163,7 +163,7 @@ fn step_flow(wiring: Wiring, reached: [List<Flow>], node: Size) -> StepFlow {
   StepFlow { passed, spilled: load - passed }
 }
 
-fn gutter_flow(plan: Plan, gutter: Gutter, steps: [List<StepFlow>]) -> GutterFlow {
+fn gutter_flow(gutter: Gutter, steps: [List<StepFlow>]) -> GutterFlow {
   claim result.gutter == gutter
 
   var stretches = List<StretchFlow>()
@@ -172,7 +172,7 @@ fn gutter_flow(plan: Plan, gutter: Gutter, steps: [List<StepFlow>]) -> GutterFlo
     flows = strips.map(strip => steps[strip.face][strip.index])
     overflow = flows.sum(step => step.spilled)
     load = overflow + (flows.last()?.passed else 0)
-    capacity = stretch_capacity(plan.faces, gutter, stretch)
+    capacity = stretch_capacity(gutter, stretch)
     stretches.push(StretchFlow { stretch, strips, capacity, load, overflow })
   }
 

@@ -56,7 +56,7 @@ pub fn wire(house: House, gutters: [Gutter], survey: Survey) -> Wiring {
 
   for gutter in gutters {
     for stretch in gutter.stretches {
-      wiring.wire_stretch(gutter, stretch, stretch_capacity(plan.faces, gutter, stretch), survey)
+      wiring.wire_stretch(gutter, stretch, stretch_capacity(gutter, stretch), survey)
     }
   }
 
@@ -67,9 +67,9 @@ pub fn wire(house: House, gutters: [Gutter], survey: Survey) -> Wiring {
   wiring
 }
 
-pub fn stretch_capacity(faces: [Face], gutter: Gutter, stretch: Stretch) -> Flow {
+pub fn stretch_capacity(gutter: Gutter, stretch: Stretch) -> Flow {
   if stretch.outlet() is none { return 0 }
-  straight = gutter.capacity(faces) * centiliter
+  straight = gutter.capacity() * centiliter
   if gutter.turns_in(stretch) { straight * corner_percent / 100 } else { straight }
 }
 
