@@ -1,11 +1,12 @@
 // Wings, from the tools to the job sheet. The numbered cases are the owner's.
 import test_tabs { BrowserTab, css, wait }
 import ./acting { click_at, drag, enter, headlines, hold, loads, open_plan, rows, saved_plan }
+import ./rules/faces { set_profile }
 import ./rules/fixtures { nearest_seat, new_downspout, place }
 import ./rules/geometry { Point }
 import ./rules/plan { Plan }
 import ./rules/roofs { RoofKind, add_roof }
-import ./rules/samples { Corners, drawn, t_wing, with_main }
+import ./rules/samples { Corners, drawn, high_point, t_wing, with_main }
 
 with test_tabs
 
@@ -242,6 +243,40 @@ test "nor does one that's replaced on a hip wing, from the end that the join too
   enter_capacity(tab, "Roof 2, west", "1.6")
   enter(tab, "Eave height", "2.6")
   expect tab.value("Gutter capacity") == "1.60"
+}
+
+const runs_through = "Roof 1, south has a stretch that runs through Roof 2"
+
+// The wing is drawn into the main roof, and is too high to join it.
+fn with_taller_wing(height: Int) -> Plan {
+  var plan = with_main([(:gable, (350, 350), (850, 1250))])
+  plan = with_spouts(plan, [(10, 600), (600, 0), (350, 1240), (850, 1240)])
+  set_profile(edit plan, 4, height, 35)
+  plan.settings.rainfall = 90
+  plan
+}
+
+test "a stretch that runs through a taller wing is flagged under it, and a suggestion mends that" {
+  tab = open_plan(with_taller_wing(each(530, 800)))
+  expect headlines(tab) == [runs_through] and loads(tab).starts_with("0.59 ")
+  expect (tab.attribute(css(".flag"), "transform") else "").starts_with("translate(605 605)")
+
+  tab.click("Suggest a fix")
+  wait(1s)
+  expect tab.texts(css(".offer strong"))[0].starts_with("Add one on Roof 1, south")
+  expect tab.texts(css(".offer small"))[0] == "Leaves no problems."
+  tab.click("Use suggestion A")
+  expect tab.is_visible("No problems at 90 mm/h")
+}
+
+test "a high point anywhere under the taller wing mends it, but not one just outside" {
+  var plan = with_spouts(with_taller_wing(800), [(1190, 600)])
+  expect headlines(open_plan(plan)).is_empty()
+
+  (at, problems): (Int, List<Text>) =
+    each((350, []), (850, []), (340, [runs_through]), (860, [runs_through]))
+  plan.faces[0].fixtures.push(high_point(99, at))
+  expect headlines(open_plan(plan)) == problems
 }
 
 fn names(tab: BrowserTab) -> List<Text> {
