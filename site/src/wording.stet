@@ -15,6 +15,9 @@ pub fn headline(plan: Plan, problem: Problem) -> Text {
     :overflows(_) => "{eave} overflows its gutter"
     :no_outlet(_) => "{eave} has a stretch with no downspout"
     :too_flat(_) => "{eave} has a stretch that’s too flat"
+    :runs_through(_, roof) => {
+      "{eave} has a stretch that runs through {roof_name(plan, roof_with(plan.faces, roof))}"
+    }
     :backs_up(spout) => "{spout.spout.downspout.label()} backs up"
     :soaks(spout, paving) => "{spout.downspout.label()} soaks {paving.name}"
     :drips_on(paving) => "{eave} drips on {paving.name}"
@@ -46,6 +49,8 @@ pub fn explanation(plan: Plan, problem: Problem) -> Text {
       needed = drop_needed(it.stretch.length(), settings)
       "Its {meters(it.stretch.length())} need a drop of {needed} mm, and the fascia has room for {settings.max_drop}."
     }
+    :runs_through(..) =>
+      "The gutter beyond that roof needs a downspout of its own, with a high point under the roof."
     :backs_up(it) => "It gets {flow(it.load)} and takes {liters(it.load - it.overflow)}."
     :soaks(..) => "Move it, pipe its water away, or connect it to a drain."
     :drips_on(_) => "This eave has no gutter."

@@ -39,6 +39,13 @@ pub spec fn is_roof_over(roof: Int, own: Face, along: Int, out: Int, surfaces: [
     }
 }
 
+// A gutter is under a higher roof wherever a downspout would come down inside one.
+pub spec fn is_under_higher(own: Face, at: Int, surfaces: [Surface]) -> Bool {
+  any other in surfaces {
+    other.height > own.height and is_over_drip(other, own, at, 0)
+  }
+}
+
 // Whether a downspout comes down or empties indoors.
 pub spec fn goes_indoors(own: Face, at: Int, downspout: Downspout, surfaces: [Surface]) -> Bool {
   lead = downspout.lead

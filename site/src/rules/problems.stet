@@ -5,8 +5,9 @@ import ./fall { slopes }
 import ./geometry { Box, Point, grid }
 import ./gutters { Gutter }
 import ./house { House, has_gutter_at }
-import ./indoors { goes_indoors, is_indoors, is_roof_over, roof_over }
+import ./indoors { goes_indoors, is_indoors, is_roof_over, is_under_higher, roof_over }
 import ./plan { Downspout, Fixture, Id, Paving, Plan }
+import ./shape { spot }
 import ./storm { GutterFlow, SpoutFlow, Storm, StretchFlow, storm_over }
 import ./wiring { Spout, is_on_plan, is_spout_of, spouts_of }
 
@@ -19,6 +20,7 @@ pub type Trouble =
   | overflows(StretchFlow)
   | no_outlet(StretchFlow)
   | too_flat(StretchFlow)
+  | runs_through(StretchFlow, roof: Size)
   | backs_up(SpoutFlow)
   | soaks(Spout, Paving)
   | drips_on(Paving)
@@ -97,6 +99,41 @@ spec fn lists_faults_of(problems: [Problem], flow: StretchFlow, gutter: Gutter) 
     and (flow.overflow <= 0 or lists(problems, :overflows(flow), gutter))
 }
 
+spec fn is_in_the_open(face: Int, at: Int, house: House) -> Bool {
+  own = house.plan.faces.get(face) else return false
+  not is_under_higher(own, at, house.surfaces)
+}
+
+spec fn is_open_at(order: Int, flow: StretchFlow, house: House) -> Bool {
+  strip = flow.strips.get(order) else return false
+  is_in_the_open(strip.face, strip.index * 10, house)
+}
+
+// On the way to its downspout, a stretch goes in under a higher roof and comes out again, if only
+// at the downspout itself.
+spec fn goes_through(flow: StretchFlow, storm: Storm) -> Bool {
+  outlet = flow.stretch.outlet() else return false
+  any inside in 0..flow.strips.size {
+    not is_open_at(inside, flow, storm.house)
+      and (any before in 0..inside { is_open_at(before, flow, storm.house) })
+      and ((any after in inside + 1..flow.strips.size { is_open_at(after, flow, storm.house) })
+        or any it in storm.spouts {
+          it.spout.id == outlet and is_in_the_open(it.spout.face, it.spout.at, storm.house)
+        })
+  }
+}
+
+// The problem is on the stretch, and its point is under the roof that it names, which is higher.
+spec fn is_flagged_under(roof: Int, problem: Problem, flow: StretchFlow, house: House) -> Bool {
+  own = house.plan.faces.get(problem.face) else return false
+  (any strip in flow.strips {
+    strip.face == problem.face and strip.index * 10 == problem.at
+  })
+    and (problem.point.x, problem.point.y) == spot(own.shape, problem.at + 5, -5)
+    and is_roof_over(roof, own, problem.at, 0, house.surfaces)
+    and house.surfaces[roof].height > own.height
+}
+
 spec fn is_false_alarm(problem: Problem) -> Bool {
   match problem.trouble {
     :no_outlet(flow) => flow.stretch.fault is not some(:no_outlet)
@@ -136,6 +173,20 @@ pub fn problems_of(storm: Storm) -> List<Problem> {
 
   claim every problem in result { not is_false_alarm(problem) }
   claim lists_the_stranded(result, storm.house)
+
+  // Each stretch that runs through a higher roof is listed, and no other is said to.
+  claim every shown in storm.gutters {
+    every flow in shown.stretches {
+      not goes_through(flow, storm)
+        or any problem in result { problem.trouble is :runs_through(named, _) and named == flow }
+    }
+  }
+
+  claim every problem in result {
+    if problem.trouble is :runs_through(flow, roof) {
+      goes_through(flow, storm) and is_flagged_under(roof, problem, flow, storm.house)
+    }
+  }
 
   // A path is only said to be soaked by a downspout of the storm that lets its water go beside it.
   claim every problem in result {
@@ -198,6 +249,7 @@ pub fn Problem.identity(self, house: House) -> Text {
     :overflows(flow) => "overflows {flow.stretch.ends()}"
     :no_outlet(flow) => "no outlet {piece} {flow.stretch.ends()}"
     :too_flat(flow) => "too flat {flow.stretch.ends()}"
+    :runs_through(flow, _) => "runs through {flow.stretch.ends()}"
     :backs_up(flow) => "backs up {flow.spout.id}"
     :soaks(spout, paving) => "soaks {spout.id} {paving.id}"
     :drips_on(paving) => "drips {paving.id}"

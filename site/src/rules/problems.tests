@@ -14,6 +14,7 @@ fn found(plan: Plan) -> List<Text> {
       :overflows(_) => "overflows"
       :no_outlet(_) => "no outlet"
       :too_flat(_) => "too flat"
+      :runs_through(_, above) => "runs through {plan.faces[above].name}"
       :backs_up(_) => "backs up"
       :soaks(..) => "soaks"
       :drips_on(_) => "drips"

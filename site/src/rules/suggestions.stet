@@ -328,6 +328,7 @@ fn harm(problems: [Problem]) -> Int {
     :comes_down_inside(..) | :empties_inside(..) | :no_gutter(..) => harm_indoors
     :overflows(flow) => 100 + 4 * flow.overflow / centiliter
     :no_outlet(flow) => 300 + 4 * flow.overflow / centiliter
+    :runs_through(..) => 150
     :backs_up(flow) => 100 + 4 * flow.overflow / centiliter
     :too_flat(flow) => 50 + flow.stretch.length() / 100
     :blocks(..) => 80
