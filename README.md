@@ -87,6 +87,28 @@ just overlap. A problem says that they aren't joined, once for the pair, and why
   set by itself from another face on its gutter, such as the side of the wing.
 - A name is left out where it has no room, until you zoom in.
 
+## A gutter through a higher roof
+
+A stretch that has a downspout is a problem if it goes in under a higher roof and comes out again,
+as in "Roof 1, south has a stretch that runs through Roof 2". It's under one wherever a downspout
+would come down indoors there. It's listed once, and flagged under the first roof that it goes
+through. That changes no flow, drop, bracket or fitting.
+
+A stretch that only starts or ends under the roof isn't this problem, so a high point there mends
+it. **Suggest a fix** tries to mend it, like any other problem.
+
+**Limits.**
+
+- An overhang counts too, since the plan can't tell it from a room.
+- Gutter that's under a roof is still bought.
+- A roof of the gutter's own height isn't higher. There the problem is that they aren't joined.
+- A stretch that ends at the roof's far wall hasn't come out again, even if its downspout is there
+  and outdoors. That isn't flagged, though its water still runs through. So that place is only
+  suggested for a downspout that has no other.
+- Higher roofs that touch count as one, since the gutter doesn't come out between them.
+- A suggestion never places a high point. So it only mends this where the one that's halfway
+  between two downspouts would be under the roof, or where one is there already.
+
 ## Pipes that keep a path dry
 
 When a downspout soaks a path, **Suggest a fix** also tries leaving it where it hangs and piping its
@@ -152,9 +174,10 @@ Some gaps are shared by several rules:
 - Only tested: the problems that an offer predicts, whose loads aren't checked. Its "Cuts the
   overflow to" adds up what each gutter spills, so water that spills twice counts twice there.
 
-The tests also compare areas, loads, overflows and offered pipes with a slow model, which shares no
-code. It takes as given the gutters' stretches, which roofs are joined, and which of two unjoined
-roofs is on top (model.tests). The page tests have answers that were worked out by hand.
+The tests also compare areas, loads, overflows, offered pipes and stretches through roofs with a slow
+model, which shares no code. It takes as given the gutters' stretches, which roofs are joined, and
+which of two unjoined roofs is on top (model.tests). The page tests have answers that were worked
+out by hand.
 
 **No gutter, bracket or outlet is listed or suggested on a part of an eave that a join took away.**
 
@@ -192,6 +215,13 @@ counts as an eave.
 An old saved plan may have two downspouts or high points in one place. No stretch is listed between
 them, and the bracket there takes the lower height. On such a gutter, the bracket at the very top of
 a stretch isn't proved to be its highest.
+
+**Each stretch that runs through a higher roof is listed as a problem.**
+
+- Proved: each such stretch is listed, and no other is said to be one. Its problem is at a place on
+  the stretch that's under a higher roof, and gives the highest face there (problems.stet).
+- Only tested: that it's listed just once, that the place is where it goes right through, the
+  roof's name, and that Suggest a fix mends it.
 
 **No suggested downspout passes in front of a door or window,** under an eave or in a gable. A
 downspout passes in front of one if all of this holds:

@@ -43,6 +43,9 @@ view Reading() {
     </li>
     <li>"Eaves that meet at the same height share one gutter."</li>
     <li>
+      "A stretch is a problem if it goes in under a higher roof, even an overhang, and comes out again. Give it a downspout on each side, and a high point under that roof. Gutter that’s under a roof is still bought."
+    </li>
+    <li>
       "A door or a window goes under an eave, or in a gable, which is any straight end of a face."
     </li>
   </ul>

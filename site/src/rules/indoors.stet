@@ -1,5 +1,6 @@
 // Whether a spot is indoors for a downspout. The plan has no walls, so it goes by the roofs.
-import ./catchment { drip_point, top_face }
+import ./catchment { Strip, drip_point, top_face }
+import ./geometry { Box, grid }
 import ./house { Surface, is_over }
 import ./plan { Downspout, Face }
 
@@ -66,4 +67,32 @@ pub fn roof_over(
 
   spot = drip_point(own.shape, along, out: out)
   top_face(surfaces, spot, other => is_drained or other.height >= own.height)
+}
+
+// The position of the face that's on top over this place on a gutter, if that's a higher one.
+pub fn higher_roof(own: Face, at: Int, surfaces: [Surface]) -> Size? {
+  claim (result is not none) == is_under_higher(own, at, surfaces)
+  claim if result is some(roof) {
+    is_roof_over(roof, own, at, 0, surfaces) and surfaces[roof].height > own.height
+  }
+
+  top_face(surfaces, drip_point(own.shape, at), other => other.height > own.height)
+}
+
+// Whether each strip's gutter is under a higher roof. A search asks this of every stretch for each
+// place that it tries, so it only looks at the roofs that are near.
+pub fn are_under_higher(strips: [Strip], faces: [Face], surfaces: [Surface]) -> List<Bool> {
+  claim result.size == strips.size
+  claim every order, strip in strips {
+    strip.face < faces.size
+      and result[order] == is_under_higher(faces[strip.face], strip.index * 10, surfaces)
+  }
+
+  spots = strips.map(strip => drip_point(faces[strip.face].shape, strip.index * grid))
+  box = Box.around(spots) else return []
+  near = surfaces.filter(surface => surface.outline.bounds().meets(box))
+  List.filled_by(strips.size, order => {
+    height = faces[strips[order].face].height
+    near.any(other => other.height > height and other.contains(spots[order]))
+  })
 }

@@ -339,6 +339,32 @@ fn Flood.pour(edit self, face: Face, fixture: Fixture, capacity: Int) {
   @water.let_out[fixture.id] = let_out
 }
 
+// For each stretch with a downspout that goes in under a higher roof and comes out again, the
+// places in the middle of its grid squares that are under one.
+pub fn Roofs.covered_between(self, gutter: Gutter) -> List<List<Spot>> {
+  one_lap = gutter.eaves.flat_map(eave => {
+    List.filled_by(eave.length / 10, step => (eave.face, eave.from + step * 10))
+  })
+
+  gutter.stretches.filter_map(stretch => {
+    if stretch.start.role is not :outlet(_) and stretch.end.role is not :outlet(_) { return none }
+
+    var path = "", covered = List<Spot>()
+    for (face, at) in (one_lap + one_lap)[stretch.start.at / 10..stretch.end.at / 10] {
+      spot = spot_on(@faces[face], at + 5, -5)
+      is_under = @hit(spot, 9999) is some((top, _)) and @faces[top].height > @faces[face].height
+      path.add(if is_under { "#" } else { " " })
+      if is_under { covered.push(spot) }
+    }
+
+    if path.contains(" #") and path.cut_text(" #").1?.contains(" ") == true {
+      covered
+    } else {
+      none
+    }
+  })
+}
+
 // Whether a spot is in front of a door, or of a window whose sill is at the ground.
 fn Roofs.is_doorstep(self, spot: Spot) -> Bool {
   @faces.any(face => face.fixtures.any(fixture => {

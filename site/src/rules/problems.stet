@@ -5,7 +5,9 @@ import ./fall { slopes }
 import ./geometry { Box, Point, grid }
 import ./gutters { Gutter }
 import ./house { House, has_gutter_at }
-import ./indoors { goes_indoors, is_indoors, is_roof_over, is_under_higher, roof_over }
+import ./indoors {
+  are_under_higher, goes_indoors, higher_roof, is_indoors, is_roof_over, is_under_higher, roof_over,
+}
 import ./plan { Downspout, Fixture, Id, Paving, Plan }
 import ./shape { spot }
 import ./storm { GutterFlow, SpoutFlow, Storm, StretchFlow, storm_over }
@@ -99,32 +101,25 @@ spec fn lists_faults_of(problems: [Problem], flow: StretchFlow, gutter: Gutter) 
     and (flow.overflow <= 0 or lists(problems, :overflows(flow), gutter))
 }
 
-spec fn is_in_the_open(face: Int, at: Int, house: House) -> Bool {
-  own = house.plan.faces.get(face) else return false
-  not is_under_higher(own, at, house.surfaces)
-}
-
 spec fn is_open_at(order: Int, flow: StretchFlow, house: House) -> Bool {
   strip = flow.strips.get(order) else return false
-  is_in_the_open(strip.face, strip.index * 10, house)
+  own = house.plan.faces.get(strip.face) else return false
+  not is_under_higher(own, strip.index * 10, house.surfaces)
 }
 
-// On the way to its downspout, a stretch goes in under a higher roof and comes out again, if only
-// at the downspout itself.
-spec fn goes_through(flow: StretchFlow, storm: Storm) -> Bool {
-  outlet = flow.stretch.outlet() else return false
-  any inside in 0..flow.strips.size {
-    not is_open_at(inside, flow, storm.house)
-      and (any before in 0..inside { is_open_at(before, flow, storm.house) })
-      and ((any after in inside + 1..flow.strips.size { is_open_at(after, flow, storm.house) })
-        or any it in storm.spouts {
-          it.spout.id == outlet and is_in_the_open(it.spout.face, it.spout.at, storm.house)
-        })
+// A stretch has a downspout, and goes in under a higher roof and comes out again.
+spec fn goes_through(flow: StretchFlow, house: House) -> Bool {
+  opaque
+  flow.stretch.outlet() is not none and any inside in 0..flow.strips.size {
+    not is_open_at(inside, flow, house)
+      and (any before in 0..inside { is_open_at(before, flow, house) })
+      and any after in inside + 1..flow.strips.size { is_open_at(after, flow, house) }
   }
 }
 
 // The problem is on the stretch, and its point is under the roof that it names, which is higher.
 spec fn is_flagged_under(roof: Int, problem: Problem, flow: StretchFlow, house: House) -> Bool {
+  opaque
   own = house.plan.faces.get(problem.face) else return false
   (any strip in flow.strips {
     strip.face == problem.face and strip.index * 10 == problem.at
@@ -132,6 +127,20 @@ spec fn is_flagged_under(roof: Int, problem: Problem, flow: StretchFlow, house: 
     and (problem.point.x, problem.point.y) == spot(own.shape, problem.at + 5, -5)
     and is_roof_over(roof, own, problem.at, 0, house.surfaces)
     and house.surfaces[roof].height > own.height
+}
+
+spec fn lists_those_through(problems: [Problem], storm: Storm) -> Bool {
+  (every shown in storm.gutters {
+    every flow in shown.stretches {
+      not goes_through(flow, storm.house)
+        or any problem in problems { problem.trouble is :runs_through(named, _) and named == flow }
+    }
+  })
+    and every problem in problems {
+      if problem.trouble is :runs_through(flow, roof) {
+        goes_through(flow, storm.house) and is_flagged_under(roof, problem, flow, storm.house)
+      }
+    }
 }
 
 spec fn is_false_alarm(problem: Problem) -> Bool {
@@ -175,18 +184,7 @@ pub fn problems_of(storm: Storm) -> List<Problem> {
   claim lists_the_stranded(result, storm.house)
 
   // Each stretch that runs through a higher roof is listed, and no other is said to.
-  claim every shown in storm.gutters {
-    every flow in shown.stretches {
-      not goes_through(flow, storm)
-        or any problem in result { problem.trouble is :runs_through(named, _) and named == flow }
-    }
-  }
-
-  claim every problem in result {
-    if problem.trouble is :runs_through(flow, roof) {
-      goes_through(flow, storm) and is_flagged_under(roof, problem, flow, storm.house)
-    }
-  }
+  claim lists_those_through(result, storm)
 
   // A path is only said to be soaked by a downspout of the storm that lets its water go beside it.
   claim every problem in result {
@@ -227,7 +225,8 @@ pub fn problems_of(storm: Storm) -> List<Problem> {
     if not face.has_gutter { problems.append(drip_problems(house, index)) }
   }
 
-  problems
+  prove every problem in problems { problem.trouble is not :runs_through(..) }
+  problems + through_problems(storm)
 }
 
 // The downspout that a problem is about, if it's about one.
@@ -353,7 +352,7 @@ fn indoor_problem(house: House, spout: Spout) -> Problem? {
 
 fn gutter_problems(plan: Plan, storm: Storm, gutter: GutterFlow) -> List<Problem> {
   claim every flow in gutter.stretches { lists_faults_of(result, flow, gutter.gutter) }
-  claim every problem in result { problem.trouble is not :soaks(..) }
+  claim every problem in result { problem.trouble is not :soaks(..) | :runs_through(..) }
   claim every problem in result { not problem.is_urgent() and not is_false_alarm(problem) }
 
   var problems = List<Problem>()
@@ -373,6 +372,36 @@ fn gutter_problems(plan: Plan, storm: Storm, gutter: GutterFlow) -> List<Problem
   problems
 }
 
+fn through_problems(storm: Storm) -> List<Problem> {
+  claim lists_those_through(result, storm)
+  claim every problem in result { problem.trouble is :runs_through(..) }
+
+  storm.gutters.flat_map(
+    gutter => gutter.stretches.filter_map(it => through_problem(storm.house, it))
+  )
+}
+
+// It's flagged in the middle of the first part that goes in and comes out.
+fn through_problem(house: House, flow: StretchFlow) -> Problem? {
+  claim (result is not none) == goes_through(flow, house)
+  claim if result is some(problem) {
+    problem.trouble is :runs_through(named, roof)
+      and named == flow
+      and is_flagged_under(roof, problem, flow, house)
+  }
+
+  if flow.stretch.outlet() is none { return none }
+  (faces, surfaces) = (house.plan.faces, house.surfaces)
+  under = are_under_higher(flow.strips, faces, surfaces)
+  open = try under.find(false)
+  goes_in = open + try under[open..].find(true)
+  length = try under[goes_in..].find(false)
+  middle = goes_in + (length - 1) / 2
+  (face, at) = (flow.strips[middle].face, flow.strips[middle].index * grid)
+  roof = higher_roof(faces[face], at, surfaces) else panic("it's between going in and coming out")
+  Problem { trouble: :runs_through(flow, roof), face, at, point: drip_point(faces[face].shape, at) }
+}
+
 fn on_eave(plan: Plan, strip: Strip, trouble: Trouble) -> Problem {
   point = plan.faces[strip.face].shape.point(strip.index * grid + grid / 2)
   Problem { trouble, face: strip.face, at: strip.index * grid, point }
@@ -381,6 +410,7 @@ fn on_eave(plan: Plan, strip: Strip, trouble: Trouble) -> Problem {
 fn spout_problems(house: House, flow: SpoutFlow) -> List<Problem> {
   claim flow.overflow <= 0 or any problem in result { problem.trouble == :backs_up(flow) }
   claim every problem in result { not problem.is_urgent() and not is_false_alarm(problem) }
+  claim every problem in result { problem.trouble is not :runs_through(..) }
   claim every problem in result {
     if problem.trouble is :soaks(spout, paving) {
       spout == flow.spout

@@ -1,10 +1,11 @@
 import ./catchment { stacking_order }
 import ./examples { Example }
 import ./joins
+import ./model { Roofs }
 import ./plan { Downspout, Face, Lead }
 import ./samples {
-  FaceRecipe, RoofRecipe, WingRecipe, downspout, fitted, generated_house, generated_plan,
-  generated_wings, high_point, hung, lean_to, plan_of, t_wing, window, with_main,
+  FaceRecipe, Few, RoofRecipe, WingRecipe, downspout, fitted, generated_house, generated_plan,
+  generated_wings, high_point, hip_roof, hung, lean_to, plan_of, t_wing, window, with_main,
 }
 import ./storm { storm_over }
 
@@ -208,4 +209,63 @@ test "just the downspouts that go indoors are flagged, once each" (recipes: List
   }
 
   expect found(plan).filter(problem => problem.contains("inside")) == expected
+}
+
+// A roof with no gutter, over the eave that's at y = 0.
+fn cover(id: Id, from: Int, to: Int, height: Int = 400) -> Face {
+  Face { ..lean_to(id, from, 100, to - from, 200, height), has_gutter: false }
+}
+
+test "a stretch runs through a roof that's higher, and not one that's as high or lower" {
+  (height, problems): (Int, List<Text>) =
+    each((251, ["runs through Face 3 at 505"]), (250, ["unjoined at 500"]), (249, []))
+  expect found(plan_of([fitted(roof, [downspout(2, 100)]), cover(3, 400, 600, height: height)]))
+    == problems
+}
+
+test "a stretch is listed once, under a roof that it goes right through" {
+  covers = [cover(3, 900, 1000), cover(4, 600, 700), cover(5, 300, 400)]
+  expect found(plan_of([fitted(roof, [downspout(2, 100)])] + covers))
+    == ["runs through Face 4 at 655"]
+}
+
+test "a stretch that only starts or ends under a roof, or has no downspout, doesn't run through it" {
+  expect found(plan_of([fitted(roof, [downspout(2, 100)]), cover(3, 800, 1000)])).is_empty()
+  expect found(plan_of([fitted(roof, [downspout(2, 500)]), cover(3, 400, 600)]))
+    == ["comes down inside Face 3 at 500"]
+  expect found(plan_of([roof, cover(3, 400, 600)])) == ["no outlet at 505"]
+}
+
+test "a stretch comes out again once 10 cm of it are past the far wall" {
+  (at, count) = each((390, 1), (600, 0), (610, 1))
+  problems = found(plan_of([fitted(roof, [downspout(2, at)]), cover(3, 400, 600)]))
+  expect problems.size == count and problems.all(it => it.starts_with("runs through Face 3"))
+}
+
+test "a stretch runs through a roof that covers its corner" {
+  var faces = hip_roof()
+  faces[0].fixtures = [downspout(9, 600)]
+  faces.push(Face { ..lean_to(5, 900, 700, 200, 200, 600), has_gutter: false })
+  expect found(plan_of(faces)) == ["runs through Face 5 at 1005"]
+}
+
+test "just the stretches that the slow model has going through a roof are flagged, once each" (
+  faces: List<FaceRecipe>,
+  roofs: List<RoofRecipe>,
+  wings: WingRecipe,
+  lifted: Few,
+) {
+  var parted = generated_wings(wings)
+  for edit face in parted.faces {
+    if face.group == 1 + lifted { face.height += 10 }
+  }
+
+  for plan in [generated_plan(faces), generated_house(roofs), parted] {
+    storm = storm_over(plan)
+    model = Roofs(storm.house)
+    expected = storm.gutters.flat_map(flow => model.covered_between(flow.gutter))
+    flags = problems_of(storm).filter(it => it.trouble is :runs_through(..)).map(it => it.point)
+    expect flags.size == expected.size
+    for index, flag in flags { expect expected[index].has((flag.x, flag.y)) }
+  }
 }

@@ -10,7 +10,7 @@ import ./fixtures {
 import ./geometry { Point, grid }
 import ./gutters { Gutter }
 import ./house { House, Piece, has_gutter_at }
-import ./indoors { is_indoors, roof_over }
+import ./indoors { are_under_higher, is_indoors, roof_over }
 import ./pipes {
   Pipe, can_lay, is_fit, lands_dry, misses_every_doorstep, misses_every_roof, shortest_pipe,
   spot_along,
@@ -28,6 +28,10 @@ const cost_of_adding = 2000
 
 // A downspout that's indoors, or has no gutter, is worse than all the water that a plan can spill.
 const harm_indoors = 1_000_000_000
+
+// A place that only hides a problem is the last resort, for a downspout that has nowhere else to
+// go.
+const cost_of_hiding = harm_indoors
 
 // `house` has the whole plan with the suggestion taken, and `id` is the downspout that it places.
 // If it has a `pipe`, that's all that it changes, and the downspout was at its seat already.
@@ -318,8 +322,23 @@ fn weighed(take suggestion: Suggestion, roofs: Survey, is_new: Bool) -> Advice {
 
   // Among places that mend as much, it prefers room to spare, and then a pipe near a corner.
   taste = fullness(storm) + min(corner_distance(suggestion.house, suggestion.seat), 200) / grid
-  cost = harm(left) * 100 + taste + if is_new { cost_of_adding } else { 0 }
+  var cost = harm(left) * 100 + taste
+  if is_new { cost += cost_of_adding }
+  if suggestion.pipe is none and is_just_past_a_roof(suggestion.id, storm) {
+    cost += cost_of_hiding
+  }
+
   Advice { suggestion, is_new, left, cost }
+}
+
+// A stretch to a downspout at the far wall of a higher roof only ends under it, so it isn't listed
+// as running through. But the gutter beyond that roof would be no better off.
+fn is_just_past_a_roof(id: Id, storm: Storm) -> Bool {
+  storm.gutters.any(gutter => gutter.stretches.any(flow => {
+    if flow.stretch.outlet() != id { return false }
+    under = are_under_higher(flow.strips, storm.house.plan.faces, storm.house.surfaces)
+    under.last() == true and under.has(false)
+  }))
 }
 
 // Water over the edge is the worst of the problems outdoors, and more of it is worse.
@@ -328,11 +347,10 @@ fn harm(problems: [Problem]) -> Int {
     :comes_down_inside(..) | :empties_inside(..) | :no_gutter(..) => harm_indoors
     :overflows(flow) => 100 + 4 * flow.overflow / centiliter
     :no_outlet(flow) => 300 + 4 * flow.overflow / centiliter
-    :runs_through(..) => 150
     :backs_up(flow) => 100 + 4 * flow.overflow / centiliter
     :too_flat(flow) => 50 + flow.stretch.length() / 100
     :blocks(..) => 80
-    :soaks(..) | :drips_on(_) => 50
+    :runs_through(..) | :soaks(..) | :drips_on(_) => 50
     :unjoined(..) => 0
   })
 }

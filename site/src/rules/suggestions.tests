@@ -119,6 +119,25 @@ test "nothing is suggested for a gutter that's wholly under another roof" {
   expect problems_of(storm_over(plan)) is [Problem { trouble: :no_outlet(_), face: 2, .. }]
 }
 
+test "a stretch through a roof is mended by a downspout that puts the high point under it" (
+  from: Several,
+  width: Several,
+) {
+  cover = Face { ..lean_to(3, 50 + from * 20, 100, 50 + width * 10, 200, 400), has_gutter: false }
+  plan = plan_of([fitted(lean_to(1, 0, 0, 1200, 100, 250), [downspout(2, 10)]), cover])
+  expect problems_of(storm_over(plan)) is [Problem { trouble: :runs_through(..), .. }]
+  [advice] = advice_for(plan) else panic("moving the one downspout can't help")
+  expect advice.is_new and advice.left.is_empty()
+}
+
+test "a downspout isn't put at a roof's far wall, where it would only hide the stretch through it" {
+  cover = Face { ..lean_to(3, 400, 100, 200, 200, 400), has_gutter: false }
+  [first] = advice_for(plan_of([lean_to(1, 0, 0, 1200, 100, 250), cover])) else panic("there's one")
+  expect first.left is [Problem { trouble: :runs_through(..), .. }]
+  [second] = advice_for(first.suggestion.house.plan) else panic("there's one")
+  expect second.is_new and second.left.is_empty()
+}
+
 test "a new downspout gets the lowest number that's free" {
   drained = fitted(lean_to(5, 0, 0, 500, 200, 250), [downspout(1, 100), downspout(3, 400)])
   offers = advice_for(plan_of([drained, lean_to(6, 0, 900, 500, 200, 250)]))
