@@ -1,5 +1,7 @@
 import test_tabs { BrowserTab, css, open_tab, wait }
-import ./acting { enter, first_loads, headlines, hold, loads, open_plan, saved_plan, unjoined_l }
+import ./acting {
+  enter, first_loads, headlines, hold, loads, open_plan, rows, saved_plan, unjoined_l,
+}
 import ./rules/plan { Downspout, Face, Lead }
 import ./rules/samples { downspout, fitted, fitted_l, house_l, hung, lean_to, plan_of, window }
 
@@ -121,4 +123,39 @@ test "moving a downspout out comes first on a plan full of problems, even if it 
   tab = open_plan(plan_of(sheds + [porch, cover]))
   tab.click("Suggest a fix")
   expect offers(tab)[..2] == ["Move D21 to Face 20, 0.1 m from the left", "Leaves 12 problems."]
+}
+
+test "water that goes over three edges is only counted where it reaches the ground" {
+  steps = [(400, 400, 700), (500, 100, 500), (600, 100, 300)]
+  faces = List.filled_by(3, it => lean_to(1 + it, 0, steps[it].0, 1000, steps[it].1, steps[it].2))
+  tab = open_plan(plan_of(faces, rainfall: 75))
+  tab.click("Suggest a fix")
+  [a, after_a, b, after_b, c, after_c] = offers(tab) else panic("there are three")
+  expect tab.is_visible("1.25 L/s off the roofs")
+  expect a.starts_with("Add one on Face 3") and [b, c].all(it => it.starts_with("Add one on"))
+  expect after_a.starts_with("Cuts the overflow at the ground to 0.00 L/s. Left to mend: ")
+  expect [after_b, after_c].all(it => it.starts_with("Left to mend: "))
+}
+
+test "in a tropical storm, an offer's figure is what the job sheet then shows as overflow" {
+  (index, letter, figure) = each((1, "A", "4.09"), (5, "C", "4.45"))
+  tab = open_tab("/")
+  enter(tab, "Rainfall", "300")
+  tab.click("Suggest a fix")
+  said = offers(tab)
+  expect [said[0], said[2], said[4]] == [
+    "Move D2 to Main roof, north, 8.3 m from the left",
+    "Move D3 to Kitchen, 4.0 m from the left",
+    "Add one on Garage, south, 5.5 m from the left",
+  ]
+  expect said[index].starts_with("Cuts the overflow at the ground to {figure} L/s. ")
+
+  tab.click("Use suggestion {letter}")
+  tab.click("Job sheet")
+  shown = rows(tab, "Where the rain ends up", 4).filter_map(row => {
+    (before, some(_)) = row.cut_text(" as overflow") else return none
+    try before.cut_last(' ').1?.to_float()
+  })
+
+  expect shown.sum().to_fixed(2) == figure
 }
