@@ -3,10 +3,8 @@ import icons { Icon }
 import ./advisor { letters }
 import ./document
 import ./rules/plan { Plan }
-import ./rules/problems { Problem }
 import ./rules/suggestions { Advice }
-import ./wording { headline, suggested_pipe, suggested_place }
-import ./words
+import ./wording { headline, relief, suggested_pipe, suggested_place }
 
 pub view Offers() {
   if not advisor.is_open {
@@ -47,7 +45,7 @@ view Offer(offer: Advice, index: Size) {
     <span class="letter">{letters[index]}</span>
     <div>
       <strong>{proposal(document.saved, offer)}</strong>
-      <small>{outlook(document.problems, offer)}</small>
+      <small>{outlook(offer)}</small>
     </div>
     <button
       class="small"
@@ -75,16 +73,8 @@ fn proposal(before: Plan, offer: Advice) -> Text {
   "Move {moved.label()} to {place}{loss}"
 }
 
-fn outlook(before: [Problem], offer: Advice) -> Text {
-  (spilled, still) = (before.sum(it => it.overflow()), offer.left.sum(it => it.overflow()))
-  gain = if still >= spilled {
-    ""
-  } else if still == 0 {
-    "Stops the overflow. "
-  } else {
-    "Cuts the overflow to {words.flow(still)}. "
-  }
-
+fn outlook(offer: Advice) -> Text {
+  gain = relief(document.storm, document.problems, offer).map(sentence => "{sentence} ") else ""
   left = offer.left.map(problem => headline(offer.suggestion.house.plan, problem))
   match left.size {
     0 => "{gain}Leaves no problems."

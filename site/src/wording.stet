@@ -5,7 +5,8 @@ import ./rules/house { House, Piece }
 import ./rules/joins { Obstacle, Roof, min_free, refusal, roof_with }
 import ./rules/plan { Downspout, Face, Fixture, Plan }
 import ./rules/problems { Problem }
-import ./rules/suggestions { Suggestion }
+import ./rules/storm { Storm }
+import ./rules/suggestions { Advice, Suggestion }
 import ./rules/wiring { Spout }
 import ./words { flow, liters, meters }
 
@@ -151,6 +152,13 @@ pub fn suggested_pipe(suggestion: Suggestion) -> Text? {
   pipe = try suggestion.pipe
   label = Downspout { number: suggestion.number }.label()
   "Pipe {label}'s water {meters(pipe.length)} {pipe.way.label}"
+}
+
+// What an offer does for the overflow, in a storm that has these problems.
+pub fn relief(storm: Storm, problems: [Problem], offer: Advice) -> Text? {
+  (spilled, still) = (problems.sum(it => it.overflow()), offer.left.sum(it => it.overflow()))
+  if still >= spilled { return none }
+  if still == 0 { "Stops the overflow." } else { "Cuts the overflow to {flow(still)}." }
 }
 
 pub fn destination(plan: Plan, spout: Spout) -> Text {
