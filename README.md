@@ -25,6 +25,11 @@ It opens on a house with one wet corner. Drag D2 or D3 to dry it, or press **Sug
 - **Print the job sheet.** It has what to buy, where each face's rain ends up, and the place and
   height of every bracket.
 
+An offer says "Stops the overflow." if something spills now and nothing would then, not even onto a
+roof. Otherwise it may say "Cuts the overflow at the ground to 4.45 L/s." That's what the job sheet
+would then show "as overflow", from all the faces together, and it's only given if it's less than
+now. The figure plays no part in an offer's rank.
+
 What you type is taken when you press Enter or leave its field. If you leave it by a click or a tap
 in the side panel, that also acts on what you pressed, unless the entry does away with it.
 
@@ -171,8 +176,9 @@ Some gaps are shared by several rules:
 - Checked: water only runs onward, and never in a circle.
 - Only tested: turning areas into square meters and liters, that a join leaves the total rain as it
   was, a stretch's capacity, and each face's share of a downspout's load.
-- Only tested: the problems that an offer predicts, whose loads aren't checked. Its "Cuts the
-  overflow to" adds up what each gutter spills, so water that spills twice counts twice there.
+- Proved: a storm's overflow at the ground is never more than its rain (storm.stet).
+- Only tested: the problems that an offer predicts, whose loads aren't checked, and that its figure
+  is the overflow at the ground once it's taken.
 
 The tests also compare areas, loads, overflows, offered pipes and stretches through roofs with a slow
 model, which shares no code. It takes as given the gutters' stretches, which roofs are joined, and

@@ -66,6 +66,9 @@ view Suggestions() {
     <li>
       "No pipe is offered for a downspout that passes in front of a door or a window, comes down indoors, or hangs over a lower roof. Move it first."
     </li>
+    <li>
+      "An offer’s overflow is what would then reach the ground, as on the job sheet, and is only given if that’s less than now. “Stops the overflow” means that nothing would spill, not even onto a roof."
+    </li>
   </ul>
 }
 

@@ -180,7 +180,7 @@ test "a move that also cuts an overflow comes first, and the pipe's letter still
   expect proposals(tab)[..2]
     == ["Move D2 to Face 1, 2.0 m from the left", "Pipe D2's water 1.0 m to the right"]
   expect outlooks(tab)[..2] == [
-    "Cuts the overflow to 0.12 L/s. Left to mend: Face 1 overflows its gutter.",
+    "Cuts the overflow at the ground to 0.12 L/s. Left to mend: Face 1 overflows its gutter.",
     "Left to mend: Face 1 overflows its gutter.",
   ]
   expect [letter(tab, "A"), letter(tab, "B")] == ["translate(200 0) 0 -26", "translate(205 5) 0 0"]

@@ -156,9 +156,12 @@ pub fn suggested_pipe(suggestion: Suggestion) -> Text? {
 
 // What an offer does for the overflow, in a storm that has these problems.
 pub fn relief(storm: Storm, problems: [Problem], offer: Advice) -> Text? {
-  (spilled, still) = (problems.sum(it => it.overflow()), offer.left.sum(it => it.overflow()))
-  if still >= spilled { return none }
-  if still == 0 { "Stops the overflow." } else { "Cuts the overflow to {flow(still)}." }
+  if problems.any(it => it.overflow() > 0) and offer.left.all(it => it.overflow() == 0) {
+    return "Stops the overflow."
+  }
+
+  if offer.ground_overflow >= storm.ground_overflow() { return none }
+  "Cuts the overflow at the ground to {flow(offer.ground_overflow)}."
 }
 
 pub fn destination(plan: Plan, spout: Spout) -> Text {

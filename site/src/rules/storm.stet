@@ -191,6 +191,13 @@ pub fn Storm.rain(self) -> Int { @accounts.sum(account => account.rain) }
 // How much water gets to the ground by the exit at this position.
 pub fn Storm.landed(self, exit: Size) -> Int { @accounts.sum(account => account.landed[exit]) }
 
+// How much water gets to the ground over the side of a gutter, however many it spilled from before.
+pub fn Storm.ground_overflow(self) -> Int {
+  claim 0 <= result <= @rain()
+
+  @landed(@exits.find(:overflow) else panic("every storm has that exit"))
+}
+
 pub fn Storm.spout(self, id: Id) -> SpoutFlow? { @spouts.first_where(flow => flow.spout.id == id) }
 
 // The gutter that has the grid step which begins this far along a face's eave.
