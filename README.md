@@ -10,6 +10,14 @@ only been tried in Chromium.
     stet test           # needs Node 22.15 or later, and Chromium
     stet release        # writes the site to site/dist
 
+## Open questions for the owner
+
+- **Should a stretch be flagged if its downspout is right at the far wall of a higher roof?** Its
+  water runs through that roof, but it only ends under it. For now it isn't flagged, and Suggest a
+  fix avoids that place.
+- **Which capacity should the main face have once a wing parts from it, if its pieces differ?** For
+  now it keeps its own, as long as any piece still has that. See Capacity, under Wings.
+
 ## Using it
 
 It opens on a house with one wet corner. Drag D2 or D3 to dry it, or press **Suggest a fix**.
@@ -180,10 +188,10 @@ Some gaps are shared by several rules:
 - Only tested: the problems that an offer predicts, whose loads aren't checked, and that its figure
   is the overflow at the ground once it's taken.
 
-The tests also compare areas, loads, overflows, offered pipes and stretches through roofs with a slow
-model, which shares no code. It takes as given the gutters' stretches, which roofs are joined, and
-which of two unjoined roofs is on top (model.tests). The page tests have answers that were worked
-out by hand.
+The tests also compare areas, loads, overflows, offered pipes and stretches through roofs with a
+slow model, which shares no code. It takes as given the gutters' stretches, which roofs are joined,
+and which of two unjoined roofs is on top (model.tests). The page tests have answers that were
+worked out by hand.
 
 **No gutter, bracket or outlet is listed or suggested on a part of an eave that a join took away.**
 
@@ -277,8 +285,8 @@ there, and changes no flow, drop, bracket or fitting.
 - Proved: its water lands under no roof and at least 50 cm from every path, and no problem then says
   that it soaks one (suggestions.stet, pipes.stet).
 - Proved: the offer's words give the pipe that's laid (site/src/wording.stet).
-- Proved: the search finds a straight pipe whenever one of up to 3.0 m would do, and finds the
-  shortest, with ties settled as above (pipes.stet).
+- Proved: the search finds a straight pipe whenever one of up to 3.0 m would do, by the rules
+  under "Which pipe", and finds the shortest, with ties settled as they say (pipes.stet).
 - Only tested: that each soaked path is flagged, that its downspout is offered the pipe which the
   search found, the offer's rank, and where its letter is.
 
@@ -308,7 +316,7 @@ It's an aid to planning, and no substitute for a building code or a maker's tabl
 - The ground is level. An outlet soaks a path that's within 50 cm of it.
 - Only the eaves' heights decide which roof is lower. So water can land on a roof that has risen
   above its outlet, by a pipe of no length.
-- A pipe that's led across a building isn't flagged, nor is a bare eave under a higher roof.
+- A pipe that you lead across a building isn't flagged, nor is a bare eave under a higher roof.
 - Gutter that's under another roof is bought, unless a join took it away.
 - Of two equally high faces that overlap, the later one catches the rain. But a wing that was drawn
   before its roof is over that roof, and so is any third roof that was drawn over the wing.
