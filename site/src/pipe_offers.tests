@@ -197,6 +197,7 @@ test "Help tells of the pipe and its limits" {
   tab = open_tab("/")
   tab.click("Help")
   expect tab.has_text(css(".help"), "the shortest pipe of up to 3.0 m")
+  expect tab.has_text(css(".help"), "No part of that pipe is under a roof, or in front of a door")
 }
 
 test "the hint makes way for a pipe's letter, unless a tool is chosen" {

@@ -356,7 +356,11 @@ fn gutter_problems(plan: Plan, storm: Storm, gutter: GutterFlow) -> List<Problem
   claim every problem in result { not problem.is_urgent() and not is_false_alarm(problem) }
 
   var problems = List<Problem>()
-  for flow in gutter.stretches {
+  for done, flow in gutter.stretches {
+    invariant every earlier in gutter.stretches[..done] {
+      lists_faults_of(problems, earlier, gutter.gutter)
+    }
+
     strips = flow.strips
     middle = strips.get(strips.size / 2) else continue
     if flow.stretch.fault is some(fault) {

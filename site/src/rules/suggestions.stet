@@ -166,9 +166,15 @@ fn is_clear(face: Face, at: Int, house: House, pipe: Pipe? = none) -> Bool {
 // since there may be no room for them in the new place.
 pub data Search { id: Id, number: Id, gutter: Gutter, is_new: Bool }
 
-// A suggestion with the problems that it would leave, and the water that would then reach the ground
-// as overflow. A lower `cost` is better.
-pub data Advice { suggestion: Suggestion, is_new: Bool, left: List<Problem>, ground_overflow: Int, cost: Int }
+// A suggestion with the problems that it would leave, and the water that would then reach the
+// ground as overflow. A lower `cost` is better.
+pub data Advice {
+  suggestion: Suggestion,
+  is_new: Bool,
+  left: List<Problem>,
+  ground_overflow: Int,
+  cost: Int,
+}
 
 // It's worth adding a downspout to a gutter that has a problem, or moving one that's on that gutter
 // or pours into it. One that goes into a drain stays there, unless it's in the way or indoors.
