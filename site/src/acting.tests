@@ -1,6 +1,6 @@
 // What the page tests do and read again and again.
 import json
-import test_tabs { BrowserTab, css, open_blank_tab }
+import test_tabs { BrowserTab, css, open_blank_tab, wait }
 import ./rules/plan { Plan, read_plan }
 
 const plot = "Roof plan"
@@ -40,6 +40,16 @@ pub fn open_plan(plan: Plan) -> BrowserTab {
   tab
 }
 
+pub type Pointer = mouse | finger
+
+// Opens the example on a screen that's worked by this pointer.
+pub fn open_for(pointer: Pointer) -> BrowserTab {
+  tab = open_blank_tab()
+  if pointer == :finger { tab.add_touch_screen() }
+  tab.visit("/")
+  tab
+}
+
 pub fn saved_plan(tab: BrowserTab) -> Plan {
   read_plan(tab.stored(:local, "gutter-plan") else "") else panic("no plan is saved")
 }
@@ -61,4 +71,34 @@ pub const unjoined_l: List<Text> = [
 pub fn rows(tab: BrowserTab, label: Str, columns: Size) -> List<Text> {
   cells = tab.texts(css("table[aria-label=\"{label}\"] tbody td"))
   List.filled_by(cells.size / columns, row => cells[row * columns..(row + 1) * columns].join(" | "))
+}
+
+// What the job sheet buys of "Gutter" or of "Pipe", with a line for each size, such as "32.0 m of
+// 0.90". It goes on to count each of the `items` that's listed, as in ", Stop ends 6".
+pub fn bought(tab: BrowserTab, goods: Str, items: [Str] = []) -> List<Text> {
+  tab.click("Job sheet")
+  titles = tab.texts(css(".shopping thead th")).filter(title => title.starts_with(goods))
+  lines = titles.map(title => {
+    listed = rows(tab, title, 2).map(row => row.split_text(" | "))
+    [_, _, _, size, _] = title.words().list() else panic("it's like Pipe that takes 2.00 L/s")
+    (_, some(length)) = listed[0][0].cut_text(", for ") else panic("the lengths come first")
+    counts = items.filter_map(item => {
+      row = try listed.first_where(it => it[0].starts_with(item))
+      ", {item} {row[1]}"
+    })
+
+    "{length} of {size}{counts.join("")}"
+  })
+
+  tab.click("Plan")
+  lines
+}
+
+// What each offer would do, and what that would leave.
+pub data Offered { proposals: List<Text>, outlooks: List<Text> }
+
+// Waits for the search, and reads the offers in their order.
+pub fn offers(tab: BrowserTab) -> Offered {
+  wait(1s)
+  Offered { proposals: tab.texts(css(".offer strong")), outlooks: tab.texts(css(".offer small")) }
 }

@@ -1,6 +1,6 @@
 // A click in the side panel, while an entry is still in its field.
-import test_tabs { BrowserTab, css, open_blank_tab, open_tab, wait }
-import ./acting { headlines, saved_plan }
+import test_tabs { BrowserTab, css, open_tab, wait }
+import ./acting { Pointer, headlines, open_for, saved_plan }
 import ./rules/plan { Downspout, Lead }
 
 with test_tabs
@@ -22,15 +22,6 @@ test "one click on Close takes the capacity that was typed, and closes the detai
   expect tab.is_visible("Every gutter")
   tab.press_in("Kitchen", "enter")
   expect tab.value("Gutter capacity") == "1.60"
-}
-
-type Pointer = mouse | finger
-
-fn open_for(pointer: Pointer) -> BrowserTab {
-  tab = open_blank_tab()
-  if pointer == :finger { tab.add_touch_screen() }
-  tab.visit("/")
-  tab
 }
 
 // It's pressed and let go in one place, whatever has become of the target by then.

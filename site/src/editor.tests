@@ -1,5 +1,5 @@
-import test_tabs { BrowserTab, css, open_blank_tab, open_tab }
-import ./acting { click_at, drag, first_loads, hold, loads, saved_plan }
+import test_tabs { BrowserTab, css, open_tab }
+import ./acting { click_at, drag, first_loads, hold, loads, open_for, saved_plan }
 
 with test_tabs
 
@@ -43,9 +43,7 @@ test "Escape puts back what's being dragged" {
 }
 
 test "a touch that's interrupted, or joined by a second finger, changes nothing" {
-  tab = open_blank_tab()
-  tab.add_touch_screen()
-  tab.visit("/")
+  tab = open_for(:finger)
   for is_pinch in [false, true] {
     tab.finger_down("Roof plan", 1380.0, 100.0)
     tab.finger_move("Roof plan", 1380.0, 580.0)

@@ -1,26 +1,21 @@
-import test_tabs { BrowserTab, css, open_tab, wait }
+import test_tabs { css, open_tab }
 import ./acting {
-  enter, first_loads, headlines, hold, loads, open_plan, rows, saved_plan, unjoined_l,
+  enter, first_loads, headlines, hold, loads, offers, open_plan, rows, saved_plan, unjoined_l,
 }
 import ./rules/plan { Downspout, Face, Lead }
 import ./rules/samples { downspout, fitted, fitted_l, house_l, hung, lean_to, plan_of, window }
 
 with test_tabs
 
-fn offers(tab: BrowserTab) -> List<Text> {
-  wait(1s)
-  tab.texts(css(".offer strong, .offer small"))
-}
-
 test "two suggestions mend the example, as they say, and can be undone" {
   tab = open_tab("/")
   tab.click("Suggest a fix")
-  expect offers(tab)[1] == "Stops the overflow. Left to mend: D5 soaks Drive."
+  expect offers(tab).outlooks[0] == "Stops the overflow. Left to mend: D5 soaks Drive."
   expect tab.texts(css(".ghost-spout")) == ["A", "B", "C"]
   tab.click("Use suggestion A")
   expect headlines(tab) == ["D5 soaks Drive"]
 
-  expect offers(tab)[1] == "Leaves no problems."
+  expect offers(tab).outlooks[0] == "Leaves no problems."
   tab.click("Use suggestion A")
   expect tab.is_visible("No problems at 75 mm/h") and tab.count(css(".ghost-spout")) == 0
 
@@ -33,7 +28,7 @@ test "each offer's button puts a downspout where that offer's words say" {
   (index, letter) = each((0, "A"), (1, "B"), (2, "C"))
   tab = open_plan(house_l)
   tab.click("Suggest a fix")
-  said = offers(tab)[2 * index]
+  said = offers(tab).proposals[index]
   tab.click("Use suggestion {letter}")
 
   placed = saved_plan(tab).faces.flat_map(face => face.fixtures.map(fixture => {
@@ -46,24 +41,24 @@ test "each offer's button puts a downspout where that offer's words say" {
 test "a suggestion is withdrawn as soon as the plan changes" {
   tab = open_tab("/")
   tab.click("Suggest a fix")
-  expect not offers(tab).is_empty()
+  expect not offers(tab).proposals.is_empty()
   hold(tab, (1380.0, 100.0), (1380.0, 200.0))
-  expect offers(tab).is_empty()
+  expect offers(tab).proposals.is_empty()
   tab.pointer_up()
-  expect not offers(tab).is_empty()
+  expect not offers(tab).proposals.is_empty()
 }
 
 test "a suggestion goes in the gap between two windows, and there's none once that's closed" {
   wall = fitted(lean_to(1, 0, 0, 1000, 300, 250), [window(2, 200, 400), window(3, 720, 560)])
   tab = open_plan(plan_of([wall]))
   tab.click("Suggest a fix")
-  expect offers(tab)
-    == ["Add one on Face 1, 4.2 m from the left", "Stops the overflow. Leaves no problems."]
+  expect offers(tab).proposals == ["Add one on Face 1, 4.2 m from the left"]
+  expect offers(tab).outlooks == ["Stops the overflow. Leaves no problems."]
   expect (tab.attribute(css(".ghost-spout"), "transform") else "").starts_with("translate(420 0)")
 
   tab.press_in("Window on Face 1, at 2.0 m", "enter")
   enter(tab, "Width", "4.2")
-  expect offers(tab).is_empty()
+  expect offers(tab).proposals.is_empty()
     and tab.has_text(css(".offers"), "No place was found where one downspout helps.")
 }
 
@@ -74,7 +69,7 @@ test "using suggestion A four times mends an L-shaped house, with every downspou
   tab.click("Suggest a fix")
   var used = List<Text>()
   for _ in 0..4 {
-    used.push(offers(tab)[0])
+    used.push(offers(tab).proposals[0])
     tab.click("Use suggestion A")
   }
 
@@ -90,8 +85,8 @@ test "using suggestion A four times mends an L-shaped house, with every downspou
 test "a downspout that comes down indoors is moved out, even off its drain" {
   tab = open_plan(fitted_l(10, is_drained: true))
   tab.click("Suggest a fix")
-  expect offers(tab)
-    == ["Move D4 to Roof 2, west, 6.2 m from the left, off its drain", only_unjoined]
+  expect offers(tab).proposals == ["Move D4 to Roof 2, west, 6.2 m from the left, off its drain"]
+  expect offers(tab).outlooks == [only_unjoined]
   tab.click("Use suggestion A")
   expect headlines(tab) == unjoined_l
 }
@@ -103,7 +98,7 @@ test "a drain takes the example's D2 down through the kitchen, until it's moved 
   expect headlines(tab) == ["D2 comes down inside Kitchen", "D5 soaks Drive"]
   expect loads(tab) == "0.73 0.73 0.48 0.57 0.28 0.28"
   tab.click("Suggest a fix")
-  expect offers(tab)[0].starts_with("Move D2 to ")
+  expect offers(tab).proposals[0].starts_with("Move D2 to ")
   tab.click("Into a drain")
   expect headlines(tab) == ["Kitchen overflows its gutter", "D5 soaks Drive"]
 }
@@ -112,8 +107,9 @@ test "a downspout that empties indoors is moved without its pipe" {
   piped = Downspout { number: 2, lead: Lead { along: 450, out: 100 } }
   tab = open_plan(hung(fitted_l(640), "Roof 1, south", 350, piped))
   tab.click("Suggest a fix")
-  expect offers(tab)
-    == ["Move D2 to Roof 1, south, 3.5 m from the left, without its pipe", only_unjoined]
+  expect offers(tab).proposals
+    == ["Move D2 to Roof 1, south, 3.5 m from the left, without its pipe"]
+  expect offers(tab).outlooks == [only_unjoined]
 }
 
 test "moving a downspout out comes first on a plan full of problems, even if it then overflows" {
@@ -122,7 +118,8 @@ test "moving a downspout out comes first on a plan full of problems, even if it 
   cover = Face { ..lean_to(22, 20, 200, 980, 200, 500), has_gutter: false }
   tab = open_plan(plan_of(sheds + [porch, cover]))
   tab.click("Suggest a fix")
-  expect offers(tab)[..2] == ["Move D21 to Face 20, 0.1 m from the left", "Leaves 12 problems."]
+  expect offers(tab).proposals[0] == "Move D21 to Face 20, 0.1 m from the left"
+  expect offers(tab).outlooks[0] == "Leaves 12 problems."
 }
 
 test "water that goes over three edges is only counted where it reaches the ground" {
@@ -130,7 +127,8 @@ test "water that goes over three edges is only counted where it reaches the grou
   faces = List.filled_by(3, it => lean_to(1 + it, 0, steps[it].0, 1000, steps[it].1, steps[it].2))
   tab = open_plan(plan_of(faces, rainfall: 75))
   tab.click("Suggest a fix")
-  [a, after_a, b, after_b, c, after_c] = offers(tab) else panic("there are three")
+  [a, b, c] = offers(tab).proposals else panic("there are three")
+  [after_a, after_b, after_c] = offers(tab).outlooks else panic("there are three")
   expect tab.is_visible("1.25 L/s off the roofs")
   expect a.starts_with("Add one on Face 3") and [b, c].all(it => it.starts_with("Add one on"))
   expect after_a.starts_with("Cuts the overflow at the ground to 0.00 L/s. Left to mend: ")
@@ -138,17 +136,17 @@ test "water that goes over three edges is only counted where it reaches the grou
 }
 
 test "in a tropical storm, an offer's figure is what the job sheet then shows as overflow" {
-  (index, letter, figure) = each((1, "A", "4.09"), (5, "C", "4.45"))
+  (index, letter, figure) = each((0, "A", "4.09"), (2, "C", "4.45"))
   tab = open_tab("/")
   enter(tab, "Rainfall", "300")
   tab.click("Suggest a fix")
   said = offers(tab)
-  expect [said[0], said[2], said[4]] == [
+  expect said.proposals == [
     "Move D2 to Main roof, north, 8.3 m from the left",
     "Move D3 to Kitchen, 4.0 m from the left",
     "Add one on Garage, south, 5.5 m from the left",
   ]
-  expect said[index].starts_with("Cuts the overflow at the ground to {figure} L/s. ")
+  expect said.outlooks[index].starts_with("Cuts the overflow at the ground to {figure} L/s. ")
 
   tab.click("Use suggestion {letter}")
   tab.click("Job sheet")

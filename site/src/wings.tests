@@ -1,6 +1,8 @@
 // Wings, from the tools to the job sheet. The numbered cases are the owner's.
-import test_tabs { BrowserTab, css, wait }
-import ./acting { click_at, drag, enter, headlines, hold, loads, open_plan, rows, saved_plan }
+import test_tabs { BrowserTab, css }
+import ./acting {
+  bought, click_at, drag, enter, headlines, hold, loads, offers, open_plan, rows, saved_plan,
+}
 import ./rules/faces { set_profile }
 import ./rules/fixtures { nearest_seat, new_downspout, place }
 import ./rules/geometry { Point }
@@ -26,16 +28,8 @@ fn with_spouts(take plan: Plan, spots: [Spot]) -> Plan {
 const t_spouts: List<Spot> = [(10, 600), (1190, 600), (600, 0)]
 const case_one = with_spouts(with_main([t_wing]), t_spouts)
 
-// The meters of gutter on the job sheet, and its corners, stop ends and outlets.
-fn bought(tab: BrowserTab) -> Text {
-  tab.click("Job sheet")
-  items = rows(tab, "Gutter that holds 0.90 L/s", 2)
-  tab.click("Plan")
-  length = items[0].replace("4.0 m lengths, for ", "").cut('|').0.trim()
-  fittings =
-    items[1..].filter(it => not it.starts_with("Unions") and not it.starts_with("Brackets"))
-  "{length}: {fittings.map(it => it.replace(" |", "")).join(", ")}"
-}
+// The fittings that depend on how roofs join.
+const fittings: List<Str> = ["Outside corners", "Inside corners", "Stop ends", "Outlets"]
 
 fn spot_of(tab: BrowserTab, label: Str) -> Spot? {
   plan = saved_plan(tab)
@@ -52,7 +46,8 @@ test "1: a T is the same however far in its wing is drawn, and whichever roof is
   tab.reload()
   expect loads(tab) == "0.71 0.71 0.75" and tab.is_visible("2.18 L/s off the roofs")
   expect tab.is_visible("No problems at 75 mm/h")
-  expect bought(tab) == "32.0 m: Inside corners 2, Stop ends 6, Outlets 3"
+  expect bought(tab, "Gutter", items: fittings)
+    == ["32.0 m of 0.90, Inside corners 2, Stop ends 6, Outlets 3"]
 
   tab.click("Job sheet")
   areas = rows(tab, "Where the rain ends up", 4).map(row => row.split('|').list()[1].trim())
@@ -68,7 +63,8 @@ test "2: in an L of gables, the wing's gutter takes some of the main roof's wate
   plan = with_main([(:gable, (700, 300), (1200, 950))])
   tab = open_plan(with_spouts(plan, [(690, 600), (1200, 940), (600, 0)]))
   expect loads(tab) == "0.78 0.34 0.75" and tab.is_visible("No problems at 75 mm/h")
-  expect bought(tab) == "26.0 m: Inside corners 1, Stop ends 6, Outlets 3"
+  expect bought(tab, "Gutter", items: fittings)
+    == ["26.0 m of 0.90, Inside corners 1, Stop ends 6, Outlets 3"]
   tab.press_in("Downspout D2", "enter")
   expect tab.texts(css(".sources li span"))
     == ["From Roof 1, south", "0.09 L/s", "From Roof 2, east", "0.25 L/s"]
@@ -79,7 +75,8 @@ test "3: one gutter goes right round an L of hips" {
   plan = drawn([(:hip, (0, 0), (1200, 600)), (:hip, (700, each(0, 300, 600)), (1200, 1100))])
   tab = open_plan(with_spouts(plan, [(10, 600), (1190, 0), (1190, 1100)]))
   expect loads(tab) == "0.85 0.66 0.51" and tab.is_visible("No problems at 75 mm/h")
-  expect bought(tab) == "46.0 m: Outside corners 5, Inside corners 1, Outlets 3"
+  expect bought(tab, "Gutter", items: fittings)
+    == ["46.0 m of 0.90, Outside corners 5, Inside corners 1, Outlets 3"]
   tab.click("Job sheet")
   expect not rows(tab, "Where the rain ends up", 4).any(row => row.starts_with("Roof 2, north"))
 }
@@ -93,7 +90,7 @@ test "4: the middle of a U is measured from its own left end" {
   }
 
   expect saved_plan(tab).faces[2..].map(face => face.shape.side) == [:east, :west, :east, :west]
-  expect bought(tab) == "24.0 m: Inside corners 4, Stop ends 8"
+  expect bought(tab, "Gutter", items: fittings) == ["24.0 m of 0.90, Inside corners 4, Stop ends 8"]
 
   for x in [600.0, 10.0, 1190.0] {
     tab.click("Downspout")
@@ -135,14 +132,16 @@ test "7: a roof that isn't joined is worked out as it's drawn, and a problem say
   tab = open_plan(with_main([(:gable, from, to)]))
   expect headlines(tab).filter(it => it.contains("joined")) == ["Roof 2 isn't joined to Roof 1"]
   expect tab.texts(css(".finding small"))[0].starts_with(why)
-  expect bought(tab) == "{length} m: Stop ends 8"
+  expect bought(tab, "Gutter", items: fittings) == ["{length} m of 0.90, Stop ends 8"]
 }
 
 test "7: it joins once it leaves 0.5 m, or is no wider than the span" {
   tab = open_plan(with_main([(:gable, (670, 600), (1170, 1250))]))
   for key in ["enter", "left", "left"] { tab.press_in("Roof 2, west", key) }
-  expect not headlines(tab).any(it => it.contains("joined")) and bought(tab).starts_with("32.0 m")
-  expect bought(open_plan(with_main([(:gable, (300, 600), (900, 1250))]))).starts_with("31.0 m")
+  expect not headlines(tab).any(it => it.contains("joined"))
+    and bought(tab, "Gutter") == ["32.0 m of 0.90"]
+  as_wide = with_main([(:gable, (300, 600), (900, 1250))])
+  expect bought(open_plan(as_wide), "Gutter") == ["31.0 m of 0.90"]
 }
 
 test "8: a downspout goes round the inside corner, and a door in the wing keeps it away" {
@@ -166,7 +165,7 @@ test "8: a downspout goes round the inside corner, and a door in the wing keeps 
   expect headlines(tab) == ["D1 passes in front of a door"]
 
   tab.click("Suggest a fix")
-  wait(1s)
+  expect not offers(tab).proposals.is_empty()
   tab.click("Use suggestion A")
   (x, y) = spot_of(tab, "Downspout D1") else panic("it's still there")
   expect y > 600 or x < 50
@@ -200,18 +199,6 @@ fn enter_capacity(tab: BrowserTab, face: Str, capacity: Str) {
   enter(tab, "Gutter capacity", capacity)
 }
 
-// The meters of each size of gutter on the job sheet.
-fn sizes_bought(tab: BrowserTab) -> List<Text> {
-  tab.click("Job sheet")
-  sizes = ["0.40", "0.90", "1.60", "2.80"].filter_map(size => {
-    item = try rows(tab, "Gutter that holds {size} L/s", 2).first()
-    "{item.replace("4.0 m lengths, for ", "").cut('|').0}of {size}"
-  })
-
-  tab.click("Plan")
-  sizes
-}
-
 test "an entry on one side of a wing leaves the other side's gutter, and its overflow" {
   tab = open_plan(with_spouts(with_main([]), t_spouts))
   enter_capacity(tab, "Roof 1, south", "0.4")
@@ -225,7 +212,7 @@ test "an entry on one side of a wing leaves the other side's gutter, and its ove
   if each(false, true) { tab.reload() }
   expect capacity_of(tab, "Roof 2, east") == "0.40"
   expect tab.texts(css(".finding small")) == [overflow]
-  expect sizes_bought(tab) == ["10.0 m of 0.40", "12.0 m of 0.90", "10.0 m of 1.60"]
+  expect bought(tab, "Gutter") == ["10.0 m of 0.40", "12.0 m of 0.90", "10.0 m of 1.60"]
 
   enter_capacity(tab, "Roof 2, east", "1.6")
   expect tab.is_visible("No problems at 75 mm/h")
@@ -235,7 +222,7 @@ test "a capacity that's taken back on a wing doesn't turn up once the roofs part
   tab = open_plan(with_main([t_wing]))
   for capacity in ["2.8", "0.9"] { enter_capacity(tab, "Roof 2, west", capacity) }
   enter(tab, "Eave height", "2.6")
-  expect capacity_of(tab, "Roof 1, south") == "0.90" and sizes_bought(tab) == ["37.0 m of 0.90"]
+  expect capacity_of(tab, "Roof 1, south") == "0.90" and bought(tab, "Gutter") == ["37.0 m of 0.90"]
 }
 
 test "nor does one that's replaced on a hip wing, from the end that the join took away" {
@@ -262,9 +249,8 @@ test "a stretch that runs through a taller wing is flagged under it, and a sugge
   expect (tab.attribute(css(".flag"), "transform") else "").starts_with("translate(605 605)")
 
   tab.click("Suggest a fix")
-  wait(1s)
-  expect tab.texts(css(".offer strong"))[0].starts_with("Add one on Roof 1, south")
-  expect tab.texts(css(".offer small"))[0] == "Leaves no problems."
+  expect offers(tab).proposals[0].starts_with("Add one on Roof 1, south")
+  expect offers(tab).outlooks[0] == "Leaves no problems."
   tab.click("Use suggestion A")
   expect tab.is_visible("No problems at 90 mm/h")
 }
@@ -289,11 +275,11 @@ test "6: a wing leaves a downspout with no gutter, until it's moved" {
   tab.click("Gable roof")
   drag(tab, (350.0, 600.0), (850.0, 1250.0))
   expect headlines(tab) == ["D4 has no gutter to drain"] and loads(tab) == "0.71 0.71 0.75"
-  expect bought(tab) == "32.0 m: Inside corners 2, Stop ends 6, Outlets 3"
+  expect bought(tab, "Gutter", items: fittings)
+    == ["32.0 m of 0.90, Inside corners 2, Stop ends 6, Outlets 3"]
 
   tab.click("Suggest a fix")
-  wait(1s)
-  expect tab.texts(css(".offer strong"))[0].starts_with("Move D4 to ")
+  expect offers(tab).proposals[0].starts_with("Move D4 to ")
   tab.click("Use suggestion A")
   expect tab.is_visible("No problems at 75 mm/h") and tab.count(css("#plot .load")) == 4
 }
@@ -315,7 +301,8 @@ test "6: parting the roofs puts all back as it was, and Undo joins them again" {
     enter(tab, "Eave height", "2.6")
   }
 
-  expect loads(tab).ends_with(" 0.37") and bought(tab) == "37.0 m: Stop ends 8, Outlets 4"
+  expect loads(tab).ends_with(" 0.37")
+  expect bought(tab, "Gutter", items: fittings) == ["37.0 m of 0.90, Stop ends 8, Outlets 4"]
   tab.click("Undo")
   expect headlines(tab) == ["D4 has no gutter to drain"] and saved_plan(tab) == with_stranded()
 }

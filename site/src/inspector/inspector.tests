@@ -1,5 +1,5 @@
-import test_tabs { BrowserTab, css, open_blank_tab, open_tab }
-import ../acting { click_at, enter, first_loads, headlines, loads, open_plan, saved_plan }
+import test_tabs { css, open_tab }
+import ../acting { click_at, enter, first_loads, headlines, loads, open_for, open_plan, saved_plan }
 import ../rules/samples { downspout, fitted, high_point, lean_to, plan_of }
 
 with test_tabs
@@ -72,15 +72,8 @@ test "an entry that's left half made goes to the thing that it was typed for" {
   expect tab.value("Name") == "Garage, north"
 }
 
-fn open_on_phone() -> BrowserTab {
-  tab = open_blank_tab()
-  tab.add_touch_screen()
-  tab.visit("/")
-  tab
-}
-
 test "so does one that's left by a tap" {
-  tab = open_on_phone()
+  tab = open_for(:finger)
   tab.press_in("Kitchen", "enter")
   tab.type("Name", "Sun room")
   tab.finger_down("Roof plan", -300.0, 200.0)
@@ -93,7 +86,7 @@ type WayOut = tap_the_lawn | drag_a_downspout | tap_a_downspout | close | proble
 test "an entry is kept however a finger leaves it" {
   set_time_limit(120s)
   way = each(WayOut.all)
-  tab = open_on_phone()
+  tab = open_for(:finger)
   tab.press_in("Kitchen", "enter")
   tab.type("Gutter capacity", "1.1")
   match way {

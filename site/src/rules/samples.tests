@@ -117,6 +117,9 @@ pub fn fitted_main(roofs: List<Corners> = []) -> Plan {
   hung(plan, "Roof 1, north", 600, Downspout { number: 2 })
 }
 
+// The same with a path along the whole south wall, which D1 soaks wherever it hangs.
+pub const along_the_wall = paved(fitted_main(), [(-100, 600, 1300, 700)])
+
 // The L with a downspout on each eave. D4's is under the main roof for its first 3 m.
 pub fn fitted_l(d4_at: Int, is_drained: Bool = false) -> Plan {
   var plan = hung(house_l, "Roof 1, north", 600, Downspout { number: 1 })

@@ -5,9 +5,9 @@ import ./model { Roofs }
 import ./plan { Paving, Settings }
 import ./roofs { remove }
 import ./samples {
-  FaceRecipe, Few, RoofRecipe, Several, WingRecipe, downspout, drawn, fitted, generated_house,
-  generated_plan, generated_wings, house_l, house_t, lean_to, plan_of, window, with_main, door,
-  fitted_main, high_point, paved,
+  FaceRecipe, Few, RoofRecipe, Several, WingRecipe, along_the_wall, downspout, drawn, fitted,
+  generated_house, generated_plan, generated_wings, house_l, house_t, lean_to, plan_of, window,
+  with_main, door, fitted_main, high_point, paved,
 }
 import ./storm { storm_over }
 
@@ -254,8 +254,6 @@ fn pipes_for(plan: Plan) -> List<Advice> {
 }
 
 fn pipes_of(plan: Plan) -> List<Pipe> { pipes_for(plan).filter_map(it => it.suggestion.pipe) }
-
-const along_the_wall = paved(fitted_main(), [(-100, 600, 1300, 700)])
 
 test "a downspout gets one pipe however many paths it soaks, and none if it soaks none" {
   twice = paved(along_the_wall, [(500, 600, 700, 720)])
