@@ -61,8 +61,8 @@ pub fn enter(tab: BrowserTab, field: Str, text: Str) {
 
 pub fn headlines(tab: BrowserTab) -> List<Text> { tab.texts(css(".finding strong")) }
 
-// What's always listed for the L whose wing is two lean-tos.
-pub const unjoined_l: List<Text> = [
+// What's always listed for `unjoined_l`, whose arm is two lean-tos.
+pub const not_joined: List<Text> = [
   "Roof 2, east isn't joined to Roof 1",
   "Roof 2, west isn't joined to Roof 1",
 ]

@@ -1,8 +1,8 @@
 import test_tabs { css, open_tab }
-import ./acting { drag, enter, first_loads, headlines, loads, open_plan, saved_plan, unjoined_l }
+import ./acting { drag, enter, first_loads, headlines, loads, not_joined, open_plan, saved_plan }
 import ./rules/plan { Downspout, Face, Paving }
 import ./rules/samples {
-  downspout, fitted, fitted_l, high_point, house_t, hung, lean_to, plan_of, window,
+  downspout, fitted, fitted_unjoined_l, high_point, hung, lean_to, plan_of, unjoined_t, window,
 }
 
 with test_tabs
@@ -69,20 +69,20 @@ test "each other kind of problem has its own words" {
 }
 
 test "a downspout that comes down indoors is on the plan, in the list and on the job sheet" {
-  tab = open_plan(fitted_l(10))
+  tab = open_plan(fitted_unjoined_l(10))
   expect loads(tab) == "0.75 0.44 0.34 0.34"
-  expect headlines(tab) == unjoined_l + ["D4 comes down inside Roof 1, south"]
+  expect headlines(tab) == not_joined + ["D4 comes down inside Roof 1, south"]
   expect (tab.attribute(css(".flag", showing: "3"), "transform") else "").starts_with(
     "translate(700 310)"
   )
 
   tab.click(css(".finding", showing: "D4"))
   enter(tab, "From the left end", "3.1")
-  expect headlines(tab) == unjoined_l
+  expect headlines(tab) == not_joined
   enter(tab, "From the left end", "2.9")
-  expect headlines(tab) == unjoined_l + ["D4 comes down inside Roof 1, south"]
+  expect headlines(tab) == not_joined + ["D4 comes down inside Roof 1, south"]
   tab.click("Into a drain")
-  expect headlines(tab) == unjoined_l + ["D4 comes down inside Roof 1, south"]
+  expect headlines(tab) == not_joined + ["D4 comes down inside Roof 1, south"]
   expect not tab.is_visible("No problems at 75 mm/h")
 
   tab.click("Job sheet")
@@ -91,23 +91,23 @@ test "a downspout that comes down indoors is on the plan, in the list and on the
 }
 
 test "a downspout that's piped indoors is flagged where it empties, unless it's drained" {
-  tab = open_plan(fitted_l(640))
+  tab = open_plan(fitted_unjoined_l(640))
   tab.press_in("Downspout D2", "enter")
   enter(tab, "Piped outward", "1.0")
   enter(tab, "Piped to the right", "2.0")
-  expect headlines(tab) == unjoined_l
+  expect headlines(tab) == not_joined
   enter(tab, "Piped to the right", "4.5")
-  expect headlines(tab) == unjoined_l + ["D2 empties inside Roof 2, west"]
+  expect headlines(tab) == not_joined + ["D2 empties inside Roof 2, west"]
   expect (tab.attribute(css(".flag", showing: "3"), "transform") else "").starts_with(
     "translate(805 705)"
   )
   tab.click("Into a drain")
-  expect headlines(tab) == unjoined_l
+  expect headlines(tab) == not_joined
 }
 
-test "a downspout is inside a wing that's as high or higher, and empties onto a lower one" {
+test "a downspout is inside an unjoined roof that's as high or higher, and empties onto a lower one" {
   inside = "D1 comes down inside Roof 2, west"
-  tab = open_plan(hung(house_t, "Roof 1, south", 500, Downspout { number: 1 }))
+  tab = open_plan(hung(unjoined_t, "Roof 1, south", 500, Downspout { number: 1 }))
   expect headlines(tab).has(inside)
   tab.press_in("Roof 2, west", "enter")
   enter(tab, "Eave height", "6.0")
@@ -119,7 +119,7 @@ test "a downspout is inside a wing that's as high or higher, and empties onto a 
 }
 
 test "moving a roof over a downspout puts it indoors" {
-  var plan = fitted_l(640)
+  var plan = fitted_unjoined_l(640)
   for index in 2..4 {
     plan.faces[index] = Face { ..plan.faces[index], group: 2, height: 530 }
   }

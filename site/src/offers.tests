@@ -1,9 +1,11 @@
 import test_tabs { css, open_tab }
 import ./acting {
-  enter, first_loads, headlines, hold, loads, offers, open_plan, rows, saved_plan, unjoined_l,
+  enter, first_loads, headlines, hold, loads, not_joined, offers, open_plan, rows, saved_plan,
 }
 import ./rules/plan { Downspout, Face, Lead }
-import ./rules/samples { downspout, fitted, fitted_l, house_l, hung, lean_to, plan_of, window }
+import ./rules/samples {
+  downspout, fitted, fitted_unjoined_l, hung, lean_to, plan_of, unjoined_l, window,
+}
 
 with test_tabs
 
@@ -26,7 +28,7 @@ test "two suggestions mend the example, as they say, and can be undone" {
 
 test "each offer's button puts a downspout where that offer's words say" {
   (index, letter) = each((0, "A"), (1, "B"), (2, "C"))
-  tab = open_plan(house_l)
+  tab = open_plan(unjoined_l)
   tab.click("Suggest a fix")
   said = offers(tab).proposals[index]
   tab.click("Use suggestion {letter}")
@@ -62,10 +64,10 @@ test "a suggestion goes in the gap between two windows, and there's none once th
     and tab.has_text(css(".offers"), "No place was found where one downspout helps.")
 }
 
-const only_unjoined = "Left to mend: {unjoined_l.join("; ")}."
+const only_unjoined = "Left to mend: {not_joined.join("; ")}."
 
-test "using suggestion A four times mends an L-shaped house, with every downspout outdoors" {
-  tab = open_plan(house_l)
+test "using suggestion A four times mends an unjoined L, with every downspout outdoors" {
+  tab = open_plan(unjoined_l)
   tab.click("Suggest a fix")
   var used = List<Text>()
   for _ in 0..4 {
@@ -79,16 +81,16 @@ test "using suggestion A four times mends an L-shaped house, with every downspou
     "Add one on Roof 2, east, 0.1 m from the left",
     "Add one on Roof 2, west, 6.2 m from the left",
   ]
-  expect headlines(tab) == unjoined_l
+  expect headlines(tab) == not_joined
 }
 
 test "a downspout that comes down indoors is moved out, even off its drain" {
-  tab = open_plan(fitted_l(10, is_drained: true))
+  tab = open_plan(fitted_unjoined_l(10, is_drained: true))
   tab.click("Suggest a fix")
   expect offers(tab).proposals == ["Move D4 to Roof 2, west, 6.2 m from the left, off its drain"]
   expect offers(tab).outlooks == [only_unjoined]
   tab.click("Use suggestion A")
-  expect headlines(tab) == unjoined_l
+  expect headlines(tab) == not_joined
 }
 
 test "a drain takes the example's D2 down through the kitchen, until it's moved or turned off" {
@@ -105,7 +107,7 @@ test "a drain takes the example's D2 down through the kitchen, until it's moved 
 
 test "a downspout that empties indoors is moved without its pipe" {
   piped = Downspout { number: 2, lead: Lead { along: 450, out: 100 } }
-  tab = open_plan(hung(fitted_l(640), "Roof 1, south", 350, piped))
+  tab = open_plan(hung(fitted_unjoined_l(640), "Roof 1, south", 350, piped))
   tab.click("Suggest a fix")
   expect offers(tab).proposals
     == ["Move D2 to Roof 1, south, 3.5 m from the left, without its pipe"]

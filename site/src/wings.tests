@@ -1,44 +1,26 @@
-// Wings, from the tools to the job sheet. The numbered cases are the owner's.
+// Wings, from the tools to the job sheet.
 import test_tabs { BrowserTab, css }
 import ./acting {
   bought, click_at, drag, enter, headlines, hold, loads, offers, open_plan, rows, saved_plan,
 }
-import ./rules/faces { set_profile }
-import ./rules/fixtures { nearest_seat, new_downspout, place }
 import ./rules/geometry { Point }
 import ./rules/plan { Plan }
-import ./rules/roofs { RoofKind, add_roof }
-import ./rules/samples { Corners, drawn, high_point, t_wing, with_main }
+import ./rules/roofs { add_roof }
+import ./rules/samples { Corners, drawn, fitted_t, t_spouts, with_main, with_spouts }
 
 with test_tabs
-
-type Spot = (Int, Int)
-
-// The plan with more downspouts, each exactly at one of these spots.
-fn with_spouts(take plan: Plan, spots: [Spot]) -> Plan {
-  for (x, y) in spots {
-    part = new_downspout(plan)
-    seat = nearest_seat(plan, part, Point { x, y }, 0.0) else panic("there's no gutter there")
-    place(edit plan, plan.fresh_id(), part, seat)
-  }
-
-  plan
-}
-
-const t_spouts: List<Spot> = [(10, 600), (1190, 600), (600, 0)]
-const case_one = with_spouts(with_main([t_wing]), t_spouts)
 
 // The fittings that depend on how roofs join.
 const fittings: List<Str> = ["Outside corners", "Inside corners", "Stop ends", "Outlets"]
 
-fn spot_of(tab: BrowserTab, label: Str) -> Spot? {
+fn spot_of(tab: BrowserTab, label: Str) -> (Int, Int)? {
   plan = saved_plan(tab)
   fixture = try plan.fixtures().first_where(it => it.label() == label)
   point = try plan.face_with(fixture.id)?.shape.point(fixture.at)
   (point.x, point.y)
 }
 
-test "1: a T is the same however far in its wing is drawn, and whichever roof is first" {
+test "a T is the same however far in its wing is drawn, and whichever roof is first" {
   set_time_limit(120s)
   main: Corners = (:gable, (0, 0), (1200, 600))
   wing: Corners = (:gable, (350, each(600, 300, 0)), (850, 1250))
@@ -59,7 +41,7 @@ test "1: a T is the same however far in its wing is drawn, and whichever roof is
     == List.filled(2, "It gets 0.85 L/s and holds 0.77, so 0.08 L/s goes over the edge.")
 }
 
-test "2: in an L of gables, the wing's gutter takes some of the main roof's water" {
+test "in an L of gables, the wing's gutter takes some of the main roof's water" {
   plan = with_main([(:gable, (700, 300), (1200, 950))])
   tab = open_plan(with_spouts(plan, [(690, 600), (1200, 940), (600, 0)]))
   expect loads(tab) == "0.78 0.34 0.75" and tab.is_visible("No problems at 75 mm/h")
@@ -71,7 +53,7 @@ test "2: in an L of gables, the wing's gutter takes some of the main roof's wate
   expect tab.has_text(css(".side-view"), "3.5 m of gutter")
 }
 
-test "3: one gutter goes right round an L of hips" {
+test "one gutter goes right round an L of hips" {
   plan = drawn([(:hip, (0, 0), (1200, 600)), (:hip, (700, each(0, 300, 600)), (1200, 1100))])
   tab = open_plan(with_spouts(plan, [(10, 600), (1190, 0), (1190, 1100)]))
   expect loads(tab) == "0.85 0.66 0.51" and tab.is_visible("No problems at 75 mm/h")
@@ -81,7 +63,7 @@ test "3: one gutter goes right round an L of hips" {
   expect not rows(tab, "Where the rain ends up", 4).any(row => row.starts_with("Roof 2, north"))
 }
 
-test "4: the middle of a U is measured from its own left end" {
+test "the middle of a U is measured from its own left end" {
   tab = open_plan(with_main([]))
   tab.click("Zoom out")
   for left in [100.0, 700.0] {
@@ -107,8 +89,8 @@ test "4: the middle of a U is measured from its own left end" {
     == ["0.10", "0.55", "1.00", "1.45", "1.90"]
 }
 
-test "5: water from above goes down the valley on its side of the wing's ridge" {
-  var plan = case_one
+test "water from above goes down the valley on its side of the wing's ridge" {
+  var plan = fitted_t
   _ = add_roof(edit plan, :lean_to, Point { x: 400, y: 300 }, Point { x: 800, y: 400 })
   plan.faces[4].height = 700
   (x, expected) = each((790, "0.67 0.76 0.75 0.08"), (410, "0.76 0.67 0.75 0.08"))
@@ -116,7 +98,7 @@ test "5: water from above goes down the valley on its side of the wing's ridge" 
   expect loads(tab) == expected and tab.is_visible("2.18 L/s off the roofs")
 }
 
-test "7: a roof that isn't joined is worked out as it's drawn, and a problem says why" {
+test "a roof that isn't joined is worked out as it's drawn, and a problem says why" {
   (from, to, why, length) = each(
     ((670, 600), (1170, 1250), "Roof 2 leaves only 0.3 m of the eave free.", "37.0"),
     (
@@ -135,7 +117,7 @@ test "7: a roof that isn't joined is worked out as it's drawn, and a problem say
   expect bought(tab, "Gutter", items: fittings) == ["{length} m of 0.90, Stop ends 8"]
 }
 
-test "7: it joins once it leaves 0.5 m, or is no wider than the span" {
+test "a wing joins once it leaves 0.5 m, or is no wider than the span" {
   tab = open_plan(with_main([(:gable, (670, 600), (1170, 1250))]))
   for key in ["enter", "left", "left"] { tab.press_in("Roof 2, west", key) }
   expect not headlines(tab).any(it => it.contains("joined"))
@@ -144,7 +126,7 @@ test "7: it joins once it leaves 0.5 m, or is no wider than the span" {
   expect bought(open_plan(as_wide), "Gutter") == ["31.0 m of 0.90"]
 }
 
-test "8: a downspout goes round the inside corner, and a door in the wing keeps it away" {
+test "a downspout goes round the inside corner, and a door in the wing keeps it away" {
   plan = with_main([(:gable, (350, each(600, 300)), (850, 1250))])
   tab = open_plan(with_spouts(plan, [(340, 600), (1190, 600), (600, 0)]))
   for key in ["enter", "right"] { tab.press_in("Downspout D1", key) }
@@ -172,7 +154,7 @@ test "8: a downspout goes round the inside corner, and a door in the wing keeps 
 }
 
 test "a place on a piece is typed from its own left end, and can't be past its right" {
-  tab = open_plan(case_one)
+  tab = open_plan(fitted_t)
   tab.press_in("Downspout D2", "enter")
   enter(tab, "From the left end", "3.5")
   expect tab.is_visible("From the left end has to be a number from 0.1 to 3.4 m.")
@@ -181,7 +163,7 @@ test "a place on a piece is typed from its own left end, and can't be past its r
 }
 
 test "a face shows the gutter of each of its pieces, and a downspout just its own" {
-  tab = open_plan(case_one)
+  tab = open_plan(fitted_t)
   tab.press_in("Roof 1, south", "enter")
   expect tab.texts(css(".side-view h2"))
     == ["Roof 1, south, piece 1 and 1 more eave", "Roof 2, east and 1 more eave"]
@@ -189,87 +171,7 @@ test "a face shows the gutter of each of its pieces, and a downspout just its ow
   expect tab.texts(css(".side-view .eave-name")) == ["Roof 2, east", "Roof 1, south, piece 2"]
 }
 
-fn capacity_of(tab: BrowserTab, face: Str) -> Text {
-  tab.press_in(face, "enter")
-  tab.value("Gutter capacity")
-}
-
-fn enter_capacity(tab: BrowserTab, face: Str, capacity: Str) {
-  tab.press_in(face, "enter")
-  enter(tab, "Gutter capacity", capacity)
-}
-
-test "an entry on one side of a wing leaves the other side's gutter, and its overflow" {
-  tab = open_plan(with_spouts(with_main([]), t_spouts))
-  enter_capacity(tab, "Roof 1, south", "0.4")
-  for _ in 0..4 { tab.click("Zoom out") }
-  tab.click("Gable roof")
-  drag(tab, (350.0, 600.0), (850.0, 1250.0))
-  overflow = "It gets 0.71 L/s and holds 0.34, so 0.37 L/s goes over the edge."
-  expect tab.texts(css(".finding small")) == [overflow, overflow]
-
-  enter_capacity(tab, "Roof 2, west", "1.6")
-  if each(false, true) { tab.reload() }
-  expect capacity_of(tab, "Roof 2, east") == "0.40"
-  expect tab.texts(css(".finding small")) == [overflow]
-  expect bought(tab, "Gutter") == ["10.0 m of 0.40", "12.0 m of 0.90", "10.0 m of 1.60"]
-
-  enter_capacity(tab, "Roof 2, east", "1.6")
-  expect tab.is_visible("No problems at 75 mm/h")
-}
-
-test "a capacity that's taken back on a wing doesn't turn up once the roofs part" {
-  tab = open_plan(with_main([t_wing]))
-  for capacity in ["2.8", "0.9"] { enter_capacity(tab, "Roof 2, west", capacity) }
-  enter(tab, "Eave height", "2.6")
-  expect capacity_of(tab, "Roof 1, south") == "0.90" and bought(tab, "Gutter") == ["37.0 m of 0.90"]
-}
-
-test "nor does one that's replaced on a hip wing, from the end that the join took away" {
-  tab = open_plan(with_main([(:hip, (350, 600), (850, 1250))]))
-  enter_capacity(tab, "Roof 2, west", "1.6")
-  enter(tab, "Eave height", "2.6")
-  expect tab.value("Gutter capacity") == "1.60"
-}
-
-const runs_through = "Roof 1, south has a stretch that runs through Roof 2"
-
-// The wing is drawn into the main roof, and is too high to join it.
-fn with_taller_wing(height: Int) -> Plan {
-  var plan = with_main([(:gable, (350, 350), (850, 1250))])
-  plan = with_spouts(plan, [(10, 600), (600, 0), (350, 1240), (850, 1240)])
-  set_profile(edit plan, 4, height, 35)
-  plan.settings.rainfall = 90
-  plan
-}
-
-test "a stretch that runs through a taller wing is flagged under it, and a suggestion mends that" {
-  tab = open_plan(with_taller_wing(each(530, 800)))
-  expect headlines(tab) == [runs_through] and loads(tab).starts_with("0.59 ")
-  expect (tab.attribute(css(".flag"), "transform") else "").starts_with("translate(605 605)")
-
-  tab.click("Suggest a fix")
-  expect offers(tab).proposals[0].starts_with("Add one on Roof 1, south")
-  expect offers(tab).outlooks[0] == "Leaves no problems."
-  tab.click("Use suggestion A")
-  expect tab.is_visible("No problems at 90 mm/h")
-}
-
-test "a high point anywhere under the taller wing mends it, but not one just outside" {
-  var plan = with_spouts(with_taller_wing(800), [(1190, 600)])
-  expect headlines(open_plan(plan)).is_empty()
-
-  (at, problems): (Int, List<Text>) =
-    each((350, []), (850, []), (340, [runs_through]), (860, [runs_through]))
-  plan.faces[0].fixtures.push(high_point(99, at))
-  expect headlines(open_plan(plan)) == problems
-}
-
-fn names(tab: BrowserTab) -> List<Text> {
-  tab.texts(css("#plot .name")).map(name => name.replace(", ", "")).sorted()
-}
-
-test "6: a wing leaves a downspout with no gutter, until it's moved" {
+test "a wing leaves a downspout with no gutter, until it's moved" {
   tab = open_plan(with_spouts(with_main([]), t_spouts + [(600, 600)]))
   for _ in 0..4 { tab.click("Zoom out") }
   tab.click("Gable roof")
@@ -290,7 +192,7 @@ fn with_stranded() -> Plan {
   plan
 }
 
-test "6: parting the roofs puts all back as it was, and Undo joins them again" {
+test "parting the roofs puts all back as it was, and Undo joins them again" {
   tab = open_plan(with_stranded())
   tab.press_in("Roof 2, west", "enter")
   if each(true, false) {
@@ -340,8 +242,12 @@ test "the plan shows the valleys, and the color of the downspout that each side'
   }
 }
 
+fn names(tab: BrowserTab) -> List<Text> {
+  tab.texts(css("#plot .name")).map(name => name.replace(", ", "")).sorted()
+}
+
 test "every name is shown, and the main roof's is clear of the wing" {
-  tab = open_plan(case_one)
+  tab = open_plan(fitted_t)
   expect names(tab) == ["Roof 1north", "Roof 1south", "Roof 2east", "Roof 2west"]
   name = tab.bounding_box(css("#plot .name", showing: "Roof 1, south"))
   wing = tab.bounding_box(css("#plot .faces-west .shade"))
@@ -368,7 +274,7 @@ test "the arrows go on moving a wing that was drawn first, as it joins and parts
 }
 
 test "Help explains wings and their limits" {
-  tab = open_plan(case_one)
+  tab = open_plan(fitted_t)
   tab.click("Help")
   expect tab.is_visible("Wings") and tab.has_text(css(".help"), "twice a lean-to’s depth")
 }

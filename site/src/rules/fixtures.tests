@@ -1,8 +1,8 @@
 import ./faces { set_capacity }
 import ./geometry { Side }
 import ./samples {
-  door, downspout, drawn, fitted, gabled_house, high_point, hip_roof, house_t, in_gable, lean_to,
-  plan_of, t_wing, with_main,
+  door, downspout, drawn, fitted, gabled_house, high_point, hip_roof, in_gable, lean_to, plan_of,
+  t_wing, unjoined_t, with_main,
 }
 
 fn seat_of(plan: Plan, id: Id) -> Seat? {
@@ -89,9 +89,9 @@ test "where a porch's end butts on the house, a door is the house's unless it's 
     == Seat { face: 2, at: 50, wall: :left }
 }
 
-test "where a wing's gable butts on an eave that's as high, a door is under the eave" {
+test "where an unjoined roof's gable butts on an eave that's as high, a door is under the eave" {
   point = Point { x: 500, y: each(595, 605) }
-  expect nearest_seat(house_t, new_opening(:door), point, 100.0) == Seat { face: 1, at: 500 }
+  expect nearest_seat(unjoined_t, new_opening(:door), point, 100.0) == Seat { face: 1, at: 500 }
 }
 
 test "a door slides from one half of a gable to the other, and stops at each eave" {

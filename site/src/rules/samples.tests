@@ -1,5 +1,5 @@
 // Small plans for the tests of the rules.
-import ./fixtures { Seat, place }
+import ./fixtures { Seat, nearest_seat, new_downspout, place }
 import ./geometry { Point, Side }
 import ./house { House, Surface }
 import ./plan { Downspout, Face, Fixture, Id, Lead, Opening, Paving, Plan, Settings }
@@ -73,16 +73,22 @@ pub fn with_main(roofs: List<Corners>) -> Plan {
 // The wing of a T, which takes the main roof's south eave from 3.5 to 8.5 m.
 pub const t_wing: Corners = (:gable, (350, 600), (850, 1250))
 
+// A downspout at each end of the main roof's south eave, and one in the middle of its north eave.
+pub const t_spouts: List<(Int, Int)> = [(10, 600), (1190, 600), (600, 0)]
+
+// The T, joined, with a downspout on each of its three gutters.
+pub const fitted_t = with_spouts(with_main([t_wing]), t_spouts)
+
 // Each side of the last gable roof becomes a lean-to of its own, which is never a wing.
 fn unjoined(take plan: Plan) -> Plan {
   plan.faces[3].group = 3
   plan
 }
 
-// Roofs of one height that just overlap. The L's wing runs in under the main roof, and the T's
-// butts on it.
-pub const house_l = unjoined(with_main([(:gable, (700, 300), (1200, 950))]))
-pub const house_t = unjoined(with_main([(:gable, (350, 600), (850, 1200))]))
+// Roofs of one height that just overlap. The L's arm runs in under the main roof, and the T's butts
+// on it.
+pub const unjoined_l = unjoined(with_main([(:gable, (700, 300), (1200, 950))]))
+pub const unjoined_t = unjoined(with_main([(:gable, (350, 600), (850, 1200))]))
 
 // A gable roof over (0, 0) to (10, 6), with a porch against the middle of its east end.
 pub fn gabled_house(openings: List<Fixture>, on_porch: List<Fixture>) -> Plan {
@@ -99,6 +105,17 @@ pub fn hung(take plan: Plan, eave: Str, at: Int, spout: Downspout) -> Plan {
   face = plan.faces.first_where(it => it.name == eave)?.id else panic("there's no {eave}")
   is_placed = place(edit plan, 100 + spout.number, :downspout(spout), Seat { face, at })
   if is_placed { plan } else { panic("there's no room on {eave}") }
+}
+
+// The plan with more downspouts, each exactly at one of these spots.
+pub fn with_spouts(take plan: Plan, spots: [(Int, Int)]) -> Plan {
+  for (x, y) in spots {
+    part = new_downspout(plan)
+    seat = nearest_seat(plan, part, Point { x, y }, 0.0) else panic("there's no gutter there")
+    place(edit plan, plan.fresh_id(), part, seat)
+  }
+
+  plan
 }
 
 // The plan with these paths, each given by its north-west and south-east corners.
@@ -120,9 +137,9 @@ pub fn fitted_main(roofs: List<Corners> = []) -> Plan {
 // The same with a path along the whole south wall, which D1 soaks wherever it hangs.
 pub const along_the_wall = paved(fitted_main(), [(-100, 600, 1300, 700)])
 
-// The L with a downspout on each eave. D4's is under the main roof for its first 3 m.
-pub fn fitted_l(d4_at: Int, is_drained: Bool = false) -> Plan {
-  var plan = hung(house_l, "Roof 1, north", 600, Downspout { number: 1 })
+// The unjoined L with a downspout on each eave. D4's is under the main roof for its first 3 m.
+pub fn fitted_unjoined_l(d4_at: Int, is_drained: Bool = false) -> Plan {
+  var plan = hung(unjoined_l, "Roof 1, north", 600, Downspout { number: 1 })
   plan = hung(plan, "Roof 1, south", 350, Downspout { number: 2 })
   plan = hung(plan, "Roof 2, east", 10, Downspout { number: 3 })
   hung(plan, "Roof 2, west", d4_at, Downspout { number: 4, is_drained })

@@ -5,9 +5,9 @@ import ./model { Roofs }
 import ./plan { Paving, Settings }
 import ./roofs { remove }
 import ./samples {
-  FaceRecipe, Few, RoofRecipe, Several, WingRecipe, along_the_wall, downspout, drawn, fitted,
-  generated_house, generated_plan, generated_wings, house_l, house_t, lean_to, plan_of, window,
-  with_main, door, fitted_main, high_point, paved,
+  FaceRecipe, Few, RoofRecipe, Several, WingRecipe, along_the_wall, door, downspout, drawn, fitted,
+  fitted_main, generated_house, generated_plan, generated_wings, high_point, lean_to, paved,
+  plan_of, unjoined_l, unjoined_t, window, with_main,
 }
 import ./storm { storm_over }
 
@@ -80,8 +80,8 @@ test "nothing is suggested if every place is in front of a window" {
   expect advice_for(plan_of([wall])).is_empty()
 }
 
-test "an L-shaped house is mended without a place indoors ever being offered" {
-  var plan = house_l
+test "an unjoined L is mended without a place indoors ever being offered" {
+  var plan = unjoined_l
   for _ in 0..4 {
     offers = advice_for(plan)
     for offer in offers {
@@ -96,8 +96,8 @@ test "an L-shaped house is mended without a place indoors ever being offered" {
   expect problems_of(storm_over(plan)).map(it => it.trouble) == [:unjoined(2, 0), :unjoined(3, 0)]
 }
 
-test "a T-shaped house's main gutter gets its downspout beside the wing" {
-  offers = advice_for(house_t).filter(offer => offer.suggestion.face().name == "Roof 1, south")
+test "an unjoined T's main gutter gets its downspout beside the other roof" {
+  offers = advice_for(unjoined_t).filter(offer => offer.suggestion.face().name == "Roof 1, south")
   expect offers.size == 1 and offers[0].suggestion.seat.at is not 350..=840
 }
 
