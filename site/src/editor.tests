@@ -1,5 +1,7 @@
 import test_tabs { BrowserTab, css, open_tab }
-import ./acting { click_at, drag, first_loads, hold, loads, open_for, saved_plan }
+import ./acting { click_at, drag, first_loads, hold, loads, open_for, open_plan, saved_plan }
+import ./rules/plan { Plan }
+import ./rules/samples { paved }
 
 with test_tabs
 
@@ -105,4 +107,14 @@ test "a change in another tab cancels a drag here, and isn't undone from here" {
   second.press("delete")
   first.pointer_up()
   expect loads(first) == "0.73 0.73 0.94 1.14 0.28" and first.is_disabled("Undo")
+}
+
+test "Undo keeps 200 steps" {
+  set_time_limit(300s)
+  tab = open_plan(paved(Plan.empty(), [(0, 0, 100, 400)]))
+  tab.press_in("Path 1", "enter")
+  for _ in 0..201 { tab.press("right") }
+  expect saved_plan(tab).pavings[0].left == 2010
+  for _ in 0..200 { tab.click("Undo") }
+  expect saved_plan(tab).pavings[0].left == 10 and tab.is_disabled("Undo")
 }

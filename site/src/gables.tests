@@ -1,7 +1,7 @@
 // Doors and windows in a gable, from the tools to the list of problems.
 import test_tabs { BrowserTab, css }
 import ./acting { click_at, drag, enter, headlines, open_plan, saved_plan }
-import ./rules/samples { door, downspout, gabled_house, in_gable }
+import ./rules/samples { door, downspout, fitted, gabled_house, in_gable, lean_to, plan_of }
 
 with test_tabs
 
@@ -62,6 +62,16 @@ test "its end can't be made a hip or a valley, but the other end can" {
   expect tab.has_text(css("body"), "That end has a door or a window")
   tab.type("Left end", "Hip")
   expect saved_plan(tab).faces[0].shape.left == :hip
+}
+
+test "it turns with its face, and so can change walls" {
+  shed = fitted(lean_to(1, 0, 300, 600, 300, 260), [in_gable(:left, door(2, 100))])
+  tab = open_plan(plan_of([shed]))
+  tab.press_in("Face 1", "enter")
+  tab.type("Slopes to", "North")
+  expect openings(tab) == [(600, 100)]
+  tab.click("Undo")
+  expect openings(tab) == [(0, 200)]
 }
 
 fn flags_at(tab: BrowserTab, places: [Str]) -> List<Bool> {

@@ -4,7 +4,8 @@ import ./acting {
 }
 import ./rules/plan { Downspout, Face, Lead }
 import ./rules/samples {
-  downspout, fitted, fitted_unjoined_l, hung, lean_to, plan_of, unjoined_l, window,
+  door, downspout, fitted, fitted_main, fitted_unjoined_l, hung, lean_to, paved, plan_of,
+  unjoined_l, window,
 }
 
 with test_tabs
@@ -158,4 +159,20 @@ test "in a tropical storm, an offer's figure is what the job sheet then shows as
   })
 
   expect shown.sum().to_fixed(2) == figure
+}
+
+test "an offer may empty a downspout onto a porch that has no gutter" {
+  var plan = fitted_main()
+  porch = fitted(lean_to(9, 700, 1000, 300, 400, 260), [door(10, 150)])
+  plan.faces.push(Face { ..porch, has_gutter: false })
+  tab = open_plan(paved(plan, [(-100, 600, 1300, 900)]))
+  tab.click("Suggest a fix")
+  expect offers(tab).proposals == ["Move D1 to Roof 1, south, 7.0 m from the left"]
+  expect offers(tab).outlooks == ["Leaves no problems."]
+
+  tab.click("Use suggestion A")
+  tab.click("Job sheet")
+  ends = rows(tab, "Where the rain ends up", 4)
+  expect ends[0] == "Roof 1, south | 36.0 m² | 0.75 L/s | 0.75 off a bare eave"
+  expect ends[2] == "Face 9 | 12.0 m² | 0.25 L/s | 0.25 off a bare eave"
 }

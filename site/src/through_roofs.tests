@@ -2,8 +2,8 @@
 import test_tabs { css }
 import ./acting { headlines, loads, offers, open_plan }
 import ./rules/faces { set_profile }
-import ./rules/plan { Plan }
-import ./rules/samples { high_point, with_main, with_spouts }
+import ./rules/plan { Face, Plan }
+import ./rules/samples { downspout, fitted, high_point, lean_to, plan_of, with_main, with_spouts }
 
 with test_tabs
 
@@ -38,4 +38,22 @@ test "a high point anywhere under the taller wing mends it, but not one just out
     each((350, []), (850, []), (340, [runs_through]), (860, [runs_through]))
   plan.faces[0].fixtures.push(high_point(99, at))
   expect headlines(open_plan(plan)) == problems
+}
+
+// Two higher roofs are over the east end of a gutter. The first is from 6 to 8 m along it.
+fn under_two_roofs(second_from: Int) -> Plan {
+  low = fitted(lean_to(9, 0, 0, 1000, 400, 250), [downspout(1, 100)])
+  higher = [
+    lean_to(2, 600, 100, 200, 200, 400),
+    lean_to(3, second_from, 100, 1000 - second_from, 200, 400),
+  ]
+
+  plan_of([low] + higher.map(it => Face { ..it, has_gutter: false }), rainfall: 75)
+}
+
+test "higher roofs that touch count as one, so the gutter doesn't come out between them" {
+  tab = open_plan(under_two_roofs(800))
+  expect tab.is_visible("No problems at 75 mm/h") and loads(tab) == "0.75"
+  expect headlines(open_plan(under_two_roofs(810)))
+    == ["Face 9 has a stretch that runs through Face 2"]
 }
