@@ -17,7 +17,7 @@
   --timber: #c9772f;
   --water: light-dark(#1683e0, #45aaff);
   --flood: light-dark(#dc2f26, #ff6155);
-  --advice: light-dark(#14743a, #6fdc96);
+  --offer: light-dark(#14743a, #6fdc96);
   --caution: light-dark(#e08a00, #ffb534);
 }
 

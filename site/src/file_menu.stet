@@ -5,9 +5,9 @@ import json
 import widgets/dialog
 import widgets/menus
 import widgets/toasts
-import ./advisor
 import ./document
 import ./editor
+import ./offers/offering
 import ./rules/examples { Example }
 import ./rules/plan { Plan, read_plan }
 
@@ -31,7 +31,7 @@ action replace_plan(plan: Plan) {
   if plan != document.saved { toasts.show("Undo brings back the plan that you had.") }
   editor.choose(if plan.faces.is_empty() { :hip } else { :select })
   editor.select(none)
-  advisor.close()
+  offering.close()
   document.commit(plan)
   editor.fit()
 }

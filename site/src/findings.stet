@@ -5,7 +5,7 @@ import ./clicks { focus_when_pressed }
 import ./document
 import ./editor
 import ./measure { Measure }
-import ./offers { Offers }
+import ./offers/offer_list { OfferList }
 import ./rules/plan { Rainfall, max_rainfall }
 import ./rules/problems { Problem }
 import ./wording { explanation, headline, weather }
@@ -69,7 +69,7 @@ pub view Findings() {
           <li><Finding problem={problem} number={i + 1}/></li>
         }
       </ol>
-      <Offers/>
+      <OfferList/>
     }
   </section>
 }

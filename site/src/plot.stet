@@ -1,7 +1,6 @@
 // The drawing board: the picture, its handles, and the buttons that zoom it.
 import browser
 import icons { Icon }
-import ./advisor
 import ./clicks { focus_when_pressed }
 import ./commands
 import ./document
@@ -9,6 +8,7 @@ import ./drawing/flags { Flags, Ghosts }
 import ./drawing/handles { Bodies, Dimensions, Fixtures, Grips }
 import ./drawing/picture { Picture }
 import ./editor
+import ./offers/offering
 import ./rules/geometry { max_coordinate }
 import ./rules/plan { Plan }
 
@@ -37,7 +37,7 @@ fn hint(plan: Plan) -> Text {
 
 pub view Plot() {
   (plan, storm, pixel) = (document.plan, document.storm, editor.pixel)
-  offers = advisor.advice else []
+  offers = offering.offers else []
 
   <div class="board" on.mount={follow_size(element)}>
     <svg
@@ -73,7 +73,7 @@ pub view Plot() {
       if editor.subject is some(id) {
         <Grips plan={plan} storm={storm} selected={id} pixel={pixel}/>
       }
-      <Ghosts offers={offers} letters={advisor.letters} pixel={pixel}/>
+      <Ghosts offers={offers} letters={offering.letters} pixel={pixel}/>
       if editor.landing_spot is some(spot) {
         <circle class="landing-spot" cx={spot.x} cy={spot.y} r={11.0 * pixel}/>
       }
@@ -82,7 +82,7 @@ pub view Plot() {
       }
     </svg>
     // A pipe's letter is beyond the path, which is often just where the hint would cover it.
-    if editor.tool != :select or not offers.any(offer => offer.suggestion.pipe is not none) {
+    if editor.tool != :select or not offers.any(offer => offer.placement.pipe is not none) {
       <p class="hint">{hint(plan)}</p>
     }
     <div class="zoom">

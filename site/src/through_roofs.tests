@@ -18,7 +18,7 @@ fn with_taller_wing(height: Int) -> Plan {
   plan
 }
 
-test "a stretch that runs through a taller wing is flagged under it, and a suggestion mends that" {
+test "a stretch that runs through a taller wing is flagged under it, and an offer mends that" {
   tab = open_plan(with_taller_wing(each(530, 800)))
   expect headlines(tab) == [runs_through] and loads(tab).starts_with("0.59 ")
   expect (tab.attribute(css(".flag"), "transform") else "").starts_with("translate(605 605)")

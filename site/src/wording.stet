@@ -3,10 +3,10 @@ import ./rules/fall { drop_needed }
 import ./rules/gutters { Eave, Gutter }
 import ./rules/house { House, Piece }
 import ./rules/joins { Obstacle, Roof, min_free, refusal, roof_with }
+import ./rules/placement { Offer, Placement }
 import ./rules/plan { Downspout, Face, Fixture, Plan }
 import ./rules/problems { Problem }
 import ./rules/storm { Storm }
-import ./rules/suggestions { Advice, Suggestion }
 import ./rules/wiring { Spout }
 import ./words { flow, liters, meters }
 
@@ -113,20 +113,20 @@ pub fn piece_name(house: House, piece: Piece) -> Text {
   if pieces.size == 1 { name } else { "{name}, piece {pieces.count(it => it.from <= piece.from)}" }
 }
 
-pub fn suggested_place(suggestion: Suggestion) -> Text {
-  // These words give the place where taking the suggestion puts a downspout.
-  claim any piece in suggestion.house.pieces {
-    any fixture in suggestion.house.plan.faces[piece.face].fixtures {
-      fixture.id == suggestion.id
+pub fn offered_place(placement: Placement) -> Text {
+  // These words give the place where taking the offer puts a downspout.
+  claim any piece in placement.house.pieces {
+    any fixture in placement.house.plan.faces[piece.face].fixtures {
+      fixture.id == placement.id
         and fixture.part is :downspout(_)
         and piece.from < fixture.at < piece.to()
         and result
-          == "{piece_name(suggestion.house, piece)}, {meters(fixture.at - piece.from)} from the left"
+          == "{piece_name(placement.house, piece)}, {meters(fixture.at - piece.from)} from the left"
     }
   }
 
-  piece = suggestion.piece()
-  "{piece_name(suggestion.house, piece)}, {meters(suggestion.seat.at - piece.from)} from the left"
+  piece = placement.piece()
+  "{piece_name(placement.house, piece)}, {meters(placement.seat.at - piece.from)} from the left"
 }
 
 spec fn tells_of(said: Str, downspout: Downspout) -> Bool {
@@ -137,25 +137,25 @@ spec fn tells_of(said: Str, downspout: Downspout) -> Bool {
 }
 
 // The offer's words, if it's of a pipe.
-pub fn suggested_pipe(suggestion: Suggestion) -> Text? {
-  claim (result is none) == (suggestion.pipe is none)
+pub fn offered_pipe(placement: Placement) -> Text? {
+  claim (result is none) == (placement.pipe is none)
 
-  // These words give the very pipe that taking the suggestion leaves on the plan.
-  claim every face in suggestion.house.plan.faces {
+  // These words give the very pipe that taking the offer leaves on the plan.
+  claim every face in placement.house.plan.faces {
     every fixture in face.fixtures {
-      if fixture.id == suggestion.id and result is some(said) {
+      if fixture.id == placement.id and result is some(said) {
         fixture.part is :downspout(downspout) and tells_of(said, downspout)
       }
     }
   }
 
-  pipe = try suggestion.pipe
-  label = Downspout { number: suggestion.number }.label()
+  pipe = try placement.pipe
+  label = Downspout { number: placement.number }.label()
   "Pipe {label}'s water {meters(pipe.length)} {pipe.way.label}"
 }
 
 // What an offer does for the overflow, in a storm that has these problems.
-pub fn relief(storm: Storm, problems: [Problem], offer: Advice) -> Text? {
+pub fn relief(storm: Storm, problems: [Problem], offer: Offer) -> Text? {
   if problems.any(it => it.overflow() > 0) and offer.left.all(it => it.overflow() == 0) {
     return "Stops the overflow."
   }

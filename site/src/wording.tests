@@ -1,9 +1,9 @@
 import ./rules/gutters { gutters_of }
 import ./rules/model { Water, water_on }
+import ./rules/placement { best_move, searches }
 import ./rules/problems { problems_of }
 import ./rules/samples { FaceRecipe, Few, generated_plan }
 import ./rules/storm { storm_over }
-import ./rules/suggestions { best_advice, searches }
 
 fn water_in(house: House) -> Water { water_on(house, gutters_of(house)) }
 
@@ -19,8 +19,8 @@ test "an offer gives the slow model's overflow at the ground, if that's less tha
   plan.settings.downspout_capacity = 10 + pipe * pipe * 5
   storm = storm_over(plan)
   now = water_in(storm.house)
-  for offer in searches(storm).filter_map(search => best_advice(plan, search)) {
-    (then, said) = (water_in(offer.suggestion.house), relief(storm, problems_of(storm), offer))
+  for offer in searches(storm).filter_map(search => best_move(plan, search)) {
+    (then, said) = (water_in(offer.placement.house), relief(storm, problems_of(storm), offer))
     if spills(now) and not spills(then) {
       expect said == "Stops the overflow."
     } else if then.overflowed < now.overflowed {

@@ -12,11 +12,11 @@ text {
   dominant-baseline: central;
 }
 
-.ghost-spout { --text: var(--advice); pointer-events: none }
+.ghost-spout { --text: var(--offer); pointer-events: none }
 
 .ghost-spout circle {
   fill: var(--card);
-  stroke: var(--advice);
+  stroke: var(--offer);
   stroke-width: 2.5;
   stroke-dasharray: 5 2.5;
 }

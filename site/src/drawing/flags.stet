@@ -1,8 +1,8 @@
-// The numbers and letters that tie the problems and the suggestions to places on the plan.
+// The numbers and letters that tie the problems and the offers to places on the plan.
 import ../rules/geometry { Point }
+import ../rules/placement { Offer }
 import ../rules/plan { Plan }
 import ../rules/problems { Problem }
-import ../rules/suggestions { Advice }
 
 pub view Flags(plan: Plan, problems: List<Problem>, pixel: F64) {
   for i, problem in problems key i {
@@ -28,13 +28,13 @@ pub view Flags(plan: Plan, problems: List<Problem>, pixel: F64) {
   }
 }
 
-// Where each suggested downspout would hang, or a pipe's water would land. One that would hide
+// Where each offered downspout would hang, or a pipe's water would land. One that would hide
 // another steps up the roof, so that it's still true to its place along the eave.
-pub view Ghosts(offers: List<Advice>, letters: List<Text>, pixel: F64) {
+pub view Ghosts(offers: List<Offer>, letters: List<Text>, pixel: F64) {
   for i, offer in offers key i {
-    at = offer.suggestion.point()
+    at = offer.placement.point()
     step = -26 * ahead_of(offers, i).count(other => is_near(other, at, pixel))
-    out = offer.suggestion.face().shape.side.out
+    out = offer.placement.face().shape.side.out
     <g class="ghost-spout" transform="translate({at.x} {at.y}) scale({pixel})">
       <circle cx={out.x * step} cy={out.y * step} r="12"/>
       <text x={out.x * step} y={out.y * step}>{letters[i]}</text>
@@ -44,11 +44,11 @@ pub view Ghosts(offers: List<Advice>, letters: List<Text>, pixel: F64) {
 
 // The places of the letters that this one makes way for. Those of pipes are put down first, since
 // one that had stepped could seem to land on the path or the roof.
-fn ahead_of(offers: [Advice], index: Size) -> List<Point> {
-  turn = (offers[index].suggestion.pipe is none, index)
+fn ahead_of(offers: [Offer], index: Size) -> List<Point> {
+  turn = (offers[index].placement.pipe is none, index)
   var points = List<Point>()
   for i, other in offers {
-    if (other.suggestion.pipe is none, i) < turn { points.push(other.suggestion.point()) }
+    if (other.placement.pipe is none, i) < turn { points.push(other.placement.point()) }
   }
 
   points

@@ -1,4 +1,5 @@
 import ../wording { headline }
+import ./placement { best_move, searches }
 import ./plan { Downspout, Lead, Plan, Settings }
 import ./problems { problems_of }
 import ./samples {
@@ -6,16 +7,15 @@ import ./samples {
 }
 import ./shape { Wall }
 import ./storm { storm_over }
-import ./suggestions { best_advice, searches }
 
 fn headlines(plan: Plan) -> List<Text> {
   problems_of(storm_over(plan)).map(problem => headline(plan, problem))
 }
 
-// How far from the left the suggestions for one face are.
-fn suggested_on(plan: Plan, name: Str) -> List<Int> {
-  offers = searches(storm_over(plan)).filter_map(search => best_advice(plan, search))
-  offers.filter(it => it.suggestion.face().name == name).map(it => it.suggestion.seat.at)
+// How far from the left the offers for one face are.
+fn offered_on(plan: Plan, name: Str) -> List<Int> {
+  offers = searches(storm_over(plan)).filter_map(search => best_move(plan, search))
+  offers.filter(it => it.placement.face().name == name).map(it => it.placement.seat.at)
 }
 
 // A house whose south eave runs from (0, 6) to (10, 6), with a porch against it.
@@ -29,8 +29,8 @@ fn narrow_porch(opening: Fixture, depth: Int, fixtures: List<Fixture>) -> Plan {
   house_with([drained(1, 10), opening], porch)
 }
 
-test "on a porch that's 1.2 m deep, no downspout is suggested in line with the door" {
-  [at] = suggested_on(narrow_porch(door(20, 440), 120, []), "Porch") else panic("there's one")
+test "on a porch that's 1.2 m deep, no downspout is offered in line with the door" {
+  [at] = offered_on(narrow_porch(door(20, 440), 120, []), "Porch") else panic("there's one")
   expect at >= 110
   expect headlines(narrow_porch(door(20, 440), 120, [downspout(2, 100)]))
     == ["D2 passes in front of a door"]
@@ -78,9 +78,9 @@ test "a piped downspout ends where it empties, and not on what's under it" {
     == ["D1 passes in front of a door"]
 }
 
-test "a place over the porch's door is suggested, if the rest of the wall is glass" {
+test "a place over the porch's door is offered, if the rest of the wall is glass" {
   glass = [window(21, 210, 440, sill: 300), window(22, 790, 440, sill: 300)]
-  [at] = suggested_on(wide_porch(240, glass), "Face 10") else panic("there's one")
+  [at] = offered_on(wide_porch(240, glass), "Face 10") else panic("there's one")
   expect 450 <= at <= 550
 }
 
@@ -91,7 +91,7 @@ test "a door in the gable, under the ridge, keeps the porch's downspout from its
     expect headlines(gabled_house(openings, [downspout(13, at)])) == flags
   }
 
-  [offered] = suggested_on(gabled_house(openings, []), "Porch") else panic("there's one")
+  [offered] = offered_on(gabled_house(openings, []), "Porch") else panic("there's one")
   expect offered is not 40..=160
 }
 

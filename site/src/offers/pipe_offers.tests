@@ -1,7 +1,7 @@
 import test_tabs { BrowserTab, css, open_tab, wait }
-import ./acting { bought, enter, headlines, loads, offers, open_plan, saved_plan }
-import ./rules/plan { Downspout, Face, Fixture, Lead, Plan }
-import ./rules/samples {
+import ../acting { bought, enter, headlines, loads, offers, open_plan, saved_plan }
+import ../rules/plan { Downspout, Face, Fixture, Lead, Plan }
+import ../rules/samples {
   along_the_wall, door, downspout, drained, fitted, fitted_main, hung, lean_to, paved, plan_of,
   window,
 }

@@ -1,6 +1,6 @@
 // Looks for one downspout to move, to add or to pipe away that would make a plan better.
 //
-// The search is only a heuristic. Whatever it comes up with has to become a Suggestion, and that
+// The search is only a heuristic. Whatever it comes up with has to become a Placement, and that
 // type is what keeps it outdoors, and away from the doors and windows.
 import ./catchment { Strip, Survey, drip_point, strip_below, survey }
 import ./clearance { misses_every_opening, opening_behind }
@@ -33,9 +33,9 @@ const harm_indoors = 1_000_000_000
 // go.
 const cost_of_hiding = harm_indoors
 
-// `house` has the whole plan with the suggestion taken, and `id` is the downspout that it places.
+// `house` has the whole plan with the offer taken, and `id` is the downspout that it places.
 // If it has a `pipe`, that's all that it changes, and the downspout was at its seat already.
-pub type Suggestion {
+pub type Placement {
   pub readonly house: House,
   pub readonly id: Id,
   pub readonly number: Id,
@@ -69,7 +69,7 @@ pub type Suggestion {
   }
 
 // Once a pipe is taken, no problem says that its downspout soaks a path.
-pub proof fn a_pipe_soaks_no_path(made: Suggestion) {
+pub proof fn a_pipe_soaks_no_path(made: Placement) {
   claim if made.pipe is not none
       and storm_over(made.house.plan) returns storm
       and problems_of(storm) returns problems {
@@ -94,7 +94,7 @@ fn piped(number: Id, pipe: Pipe?) -> Downspout {
   Downspout { number, lead: pipe?.lead() else Lead {} }
 }
 
-fn suggest(before: Plan, id: Id, number: Id, seat: Seat) -> Suggestion? {
+fn hang_at(before: Plan, id: Id, number: Id, seat: Seat) -> Placement? {
   claim if result is some(made) {
     (made.id, made.number, made.seat) == (id, number, seat)
       and made.pipe is none
@@ -108,7 +108,7 @@ fn suggest(before: Plan, id: Id, number: Id, seat: Seat) -> Suggestion? {
 
 // The pipe is laid as the inspector lays one. Placing the downspout again could be refused, or put
 // it in another order, where an old plan has two in one place.
-fn suggest_pipe(before: Plan, spout: Spout, pipe: Pipe) -> Suggestion? {
+fn lay_pipe(before: Plan, spout: Spout, pipe: Pipe) -> Placement? {
   require not spout.downspout.is_drained
   claim if result is some(made) {
     made.id == spout.id
@@ -127,8 +127,8 @@ fn suggest_pipe(before: Plan, spout: Spout, pipe: Pipe) -> Suggestion? {
   checked(plan, spout.id, number, seat, pipe)
 }
 
-// This is the only way to make a Suggestion.
-fn checked(take plan: Plan, id: Id, number: Id, seat: Seat, pipe: Pipe?) -> Suggestion? {
+// This is the only way to make a Placement.
+fn checked(take plan: Plan, id: Id, number: Id, seat: Seat, pipe: Pipe?) -> Placement? {
   proved require is_placed(plan, id, :downspout(piped(number, pipe)), seat)
   proved require any face in plan.faces { face.id == seat.face }
   claim if result is some(made) {
@@ -152,7 +152,7 @@ fn checked(take plan: Plan, id: Id, number: Id, seat: Seat, pipe: Pipe?) -> Sugg
     }
   }
 
-  Suggestion { house, id, number, seat, pipe }
+  Placement { house, id, number, seat, pipe }
 }
 
 // Whether a downspout with no drain can go here, with this pipe or none.
@@ -166,10 +166,10 @@ fn is_clear(face: Face, at: Int, house: House, pipe: Pipe? = none) -> Bool {
 // since there may be no room for them in the new place.
 pub data Search { id: Id, number: Id, gutter: Gutter, is_new: Bool }
 
-// A suggestion with the problems that it would leave, and the water that would then reach the
+// A placement with the problems that it would leave, and the water that would then reach the
 // ground as overflow. A lower `cost` is better.
-pub data Advice {
-  suggestion: Suggestion,
+pub data Offer {
+  placement: Placement,
   is_new: Bool,
   left: List<Problem>,
   ground_overflow: Int,
@@ -229,9 +229,9 @@ fn is_by_a_join_of(face: Size, gutter: Gutter, house: House) -> Bool {
   })
 }
 
-// The advice is about the search's downspout, and leaves every roof, door and window as it was.
-spec fn answers(advice: Advice, plan: Plan, search: Search) -> Bool {
-  made = advice.suggestion
+// The offer is about the search's downspout, and leaves every roof, door and window as it was.
+spec fn answers(offer: Offer, plan: Plan, search: Search) -> Bool {
+  made = offer.placement
   made.id == search.id
     and made.number == search.number
     and made.pipe is none
@@ -239,8 +239,8 @@ spec fn answers(advice: Advice, plan: Plan, search: Search) -> Bool {
 }
 
 // The best place that a search finds, or none if that's no better than the plan as it is.
-pub fn best_advice(plan: Plan, search: Search) -> Advice? {
-  claim if result is some(advice) { answers(advice, plan, search) }
+pub fn best_move(plan: Plan, search: Search) -> Offer? {
+  claim if result is some(offer) { answers(offer, plan, search) }
 
   house = House(plan)
   seats = clear_seats(house, search.gutter)
@@ -257,7 +257,7 @@ pub fn best_advice(plan: Plan, search: Search) -> Advice? {
   }
 
   rough = try cheapest(plan, roofs, search, spread)
-  middle = seats.find(rough.suggestion.seat) else panic("it was chosen from these")
+  middle = seats.find(rough.placement.seat) else panic("it was chosen from these")
   nearby = seats[max(0, middle - stride)..min(seats.size, middle + stride + 1)]
   best = try cheapest(plan, roofs, search, nearby)
   if harm(best.left) < harm(problems_of(surveyed_storm(house, roofs))) { best } else { none }
@@ -286,17 +286,17 @@ fn clear_seats(house: House, gutter: Gutter) -> List<Seat> {
   seats
 }
 
-fn cheapest(plan: Plan, roofs: Survey, search: Search, seats: [Seat]) -> Advice? {
-  claim if result is some(advice) { answers(advice, plan, search) }
+fn cheapest(plan: Plan, roofs: Survey, search: Search, seats: [Seat]) -> Offer? {
+  claim if result is some(offer) { answers(offer, plan, search) }
 
   tried = seats.filter_map(seat => try_seat(plan, roofs, search, seat))
-  tried.min_by(advice => advice.cost)
+  tried.min_by(offer => offer.cost)
 }
 
-fn try_seat(before: Plan, roofs: Survey, search: Search, seat: Seat) -> Advice? {
-  claim if result is some(advice) { answers(advice, before, search) }
+fn try_seat(before: Plan, roofs: Survey, search: Search, seat: Seat) -> Offer? {
+  claim if result is some(offer) { answers(offer, before, search) }
 
-  weighed(try suggest(before, search.id, search.number, seat), roofs, search.is_new)
+  weighed(try hang_at(before, search.id, search.number, seat), roofs, search.is_new)
 }
 
 // The downspouts that soak a path, each of them once.
@@ -309,33 +309,31 @@ pub fn soaking(storm: Storm) -> List<Spout> {
 
 // The shortest pipe that keeps every path dry, for a downspout that soaks one. There's none for one
 // that passes a door or a window or comes down indoors, since a pipe would leave it there.
-pub fn pipe_advice(house: House, roofs: Survey, spout: Spout) -> Advice? {
-  claim if result is some(advice) {
-    made = advice.suggestion
+pub fn pipe_offer(house: House, roofs: Survey, spout: Spout) -> Offer? {
+  claim if result is some(offer) {
+    made = offer.placement
     made.id == spout.id
       and made.pipe is not none
       and differ_only_in_pipe(house.plan, made.house.plan, spout.id)
   }
 
   pipe = try shortest_pipe(house.plan.faces[spout.face], spout.at, house)
-  weighed(try suggest_pipe(house.plan, spout, pipe), roofs, false)
+  weighed(try lay_pipe(house.plan, spout, pipe), roofs, false)
 }
 
-fn weighed(take suggestion: Suggestion, roofs: Survey, is_new: Bool) -> Advice {
-  claim result.suggestion == suggestion
+fn weighed(take placement: Placement, roofs: Survey, is_new: Bool) -> Offer {
+  claim result.placement == placement
 
-  storm = surveyed_storm(suggestion.house, roofs)
+  storm = surveyed_storm(placement.house, roofs)
   left = problems_of(storm)
 
   // Among places that mend as much, it prefers room to spare, and then a pipe near a corner.
-  taste = fullness(storm) + min(corner_distance(suggestion.house, suggestion.seat), 200) / grid
+  taste = fullness(storm) + min(corner_distance(placement.house, placement.seat), 200) / grid
   var cost = harm(left) * 100 + taste
   if is_new { cost += cost_of_adding }
-  if suggestion.pipe is none and is_just_past_a_roof(suggestion.id, storm) {
-    cost += cost_of_hiding
-  }
+  if placement.pipe is none and is_just_past_a_roof(placement.id, storm) { cost += cost_of_hiding }
 
-  Advice { suggestion, is_new, left, ground_overflow: storm.ground_overflow(), cost }
+  Offer { placement, is_new, left, ground_overflow: storm.ground_overflow(), cost }
 }
 
 // A stretch to a downspout at the far wall of a higher roof only ends under it, so it isn't listed
@@ -380,7 +378,7 @@ fn piece_under(house: House, seat: Seat) -> Piece {
   house.piece_at(face, seat.at) else panic("a seat is on a gutter")
 }
 
-pub fn Suggestion.piece(self) -> Piece {
+pub fn Placement.piece(self) -> Piece {
   claim @house.pieces.has(result) and result.from < @seat.at < result.to()
   claim any fixture in @house.plan.faces[result.face].fixtures {
     fixture.id == @id and fixture.at == @seat.at
@@ -389,7 +387,7 @@ pub fn Suggestion.piece(self) -> Piece {
   piece_under(@house, @seat)
 }
 
-pub fn Suggestion.face(self) -> Face {
+pub fn Placement.face(self) -> Face {
   claim @house.plan.faces.has(result)
   claim any fixture in result.fixtures { fixture.id == @id and fixture.at == @seat.at }
 
@@ -397,7 +395,7 @@ pub fn Suggestion.face(self) -> Face {
 }
 
 // Where the downspout would hang, or for a pipe, where its water would land.
-pub fn Suggestion.point(self) -> Point {
+pub fn Placement.point(self) -> Point {
   shape = @face().shape
   lead = @pipe?.lead() else return shape.point(@seat.at)
   drip_point(shape, @seat.at + lead.along, out: lead.out)

@@ -1,17 +1,17 @@
-// The suggested downspouts, as a list.
+// The offers, as a list.
 import icons { Icon }
-import ./advisor { letters }
-import ./document
-import ./rules/plan { Plan }
-import ./rules/suggestions { Advice }
-import ./wording { headline, relief, suggested_pipe, suggested_place }
+import ../document
+import ../rules/placement { Offer }
+import ../rules/plan { Plan }
+import ../wording { headline, offered_pipe, offered_place, relief }
+import ./offering { letters }
 
-pub view Offers() {
-  if not advisor.is_open {
+pub view OfferList() {
+  if not offering.is_open {
     <button
       class="primary suggest"
       on.click={
-        advisor.open()
+        offering.open()
         Window.focus("offers")
       }
     >
@@ -23,12 +23,12 @@ pub view Offers() {
   <div class="offers" id="offers" tabindex="-1">
     <header>
       <h3>"Clear of every door and window"</h3>
-      <button class="ghost small icon" aria-label="Close suggestions" on.click={advisor.close()}>
+      <button class="ghost small icon" aria-label="Close suggestions" on.click={offering.close()}>
         <Icon name={icons.x}/>
       </button>
     </header>
-    if advisor.advice is some(offers) {
-      for i, offer in offers key i { <Offer offer={offer} index={i}/> }
+    if offering.offers is some(offers) {
+      for i, offer in offers key i { <OfferRow offer={offer} index={i}/> }
       if offers.is_empty() {
         <p>
           "No place was found where one downspout helps. Try a larger gutter, a drain, or moving a high point."
@@ -40,7 +40,7 @@ pub view Offers() {
   </div>
 }
 
-view Offer(offer: Advice, index: Size) {
+view OfferRow(offer: Offer, index: Size) {
   <div class="offer">
     <span class="letter">{letters[index]}</span>
     <div>
@@ -50,18 +50,18 @@ view Offer(offer: Advice, index: Size) {
     <button
       class="small"
       aria-label="Use suggestion {letters[index]}"
-      on.click={advisor.accept(index)}
+      on.click={offering.accept(index)}
     >
       "Use"
     </button>
   </div>
 }
 
-fn proposal(before: Plan, offer: Advice) -> Text {
-  if suggested_pipe(offer.suggestion) is some(sentence) { return sentence }
-  place = suggested_place(offer.suggestion)
+fn proposal(before: Plan, offer: Offer) -> Text {
+  if offered_pipe(offer.placement) is some(sentence) { return sentence }
+  place = offered_place(offer.placement)
   some(:downspout(moved)) =
-    before.fixture(offer.suggestion.id)?.part else return "Add one on {place}"
+    before.fixture(offer.placement.id)?.part else return "Add one on {place}"
   loss = if moved.is_drained {
     ", off its drain"
   } else if moved.has_lead() {
@@ -73,9 +73,9 @@ fn proposal(before: Plan, offer: Advice) -> Text {
   "Move {moved.label()} to {place}{loss}"
 }
 
-fn outlook(offer: Advice) -> Text {
+fn outlook(offer: Offer) -> Text {
   gain = relief(document.storm, document.problems, offer).map(sentence => "{sentence} ") else ""
-  left = offer.left.map(problem => headline(offer.suggestion.house.plan, problem))
+  left = offer.left.map(problem => headline(offer.placement.house.plan, problem))
   match left.size {
     0 => "{gain}Leaves no problems."
     1 | 2 => "{gain}Left to mend: {left.join("; ")}."

@@ -3,13 +3,13 @@
 .offers {
   margin: 8px -6px 0;
   padding: 4px 10px 6px;
-  border: 1.5px dashed var(--advice);
+  border: 1.5px dashed var(--offer);
   border-radius: var(--radius);
   outline: none;
 }
 
 header { display: flex; align-items: center; justify-content: space-between; margin-right: -6px }
-h3 { margin: 0; color: var(--advice); font-size: 0.93rem }
+h3 { margin: 0; color: var(--offer); font-size: 0.93rem }
 p { margin: 4px 0 }
 
 .offer {
@@ -25,7 +25,7 @@ small { display: block; color: var(--muted-foreground); font-size: 0.93rem }
 
 .letter {
   border-radius: 50%;
-  background: var(--advice);
+  background: var(--offer);
   color: var(--card);
   font-size: 12px;
   font-weight: 700;

@@ -11,15 +11,15 @@ import ./samples {
 }
 import ./storm { storm_over }
 
-fn advice_for(plan: Plan) -> List<Advice> {
-  found = searches(storm_over(plan)).filter_map(search => best_advice(plan, search))
-  found.sorted_by(advice => advice.cost)
+fn moves_for(plan: Plan) -> List<Offer> {
+  found = searches(storm_over(plan)).filter_map(search => best_move(plan, search))
+  found.sorted_by(offer => offer.cost)
 }
 
-test "taking the best advice each time mends an example" (example: Example) {
+test "taking the best offer each time mends an example" (example: Example) {
   var plan = example.plan()
   for _ in 0..5 {
-    plan = advice_for(plan).first()?.suggestion.house.plan else break
+    plan = moves_for(plan).first()?.placement.house.plan else break
   }
 
   expect problems_of(storm_over(plan)).is_empty()
@@ -27,7 +27,7 @@ test "taking the best advice each time mends an example" (example: Example) {
 
 test "the one gap in a wall of glass is found" {
   wall = fitted(lean_to(1, 0, 0, 2000, 100, 250), [window(2, 460, 920), window(3, 1480, 1040)])
-  expect advice_for(plan_of([wall])).map(advice => advice.suggestion.seat.at) == [940]
+  expect moves_for(plan_of([wall])).map(offer => offer.placement.seat.at) == [940]
 }
 
 // A downspout that soaks a path, on an eave with paving all along it apart from one gap.
@@ -42,8 +42,8 @@ fn paved_but_for(gap: Int, width: Int, length: Int) -> Plan {
 }
 
 test "the one dry place between two paths is found" {
-  advice = advice_for(paved_but_for(600, 120, 1600))
-  expect advice.size == 1 and advice[0].left.is_empty()
+  offers = moves_for(paved_but_for(600, 120, 1600))
+  expect offers.size == 1 and offers[0].left.is_empty()
 }
 
 // The same with two porches in place of the paving. Their gutters only hold their own rain.
@@ -72,50 +72,49 @@ test "a narrow place that mends everything is found, wherever it is" (
   }
 
   [search] = searches(storm_over(plan)).filter(it => it.id == 2) else panic("no search")
-  expect best_advice(plan, search)?.left.size == 0
+  expect best_move(plan, search)?.left.size == 0
 }
 
-test "nothing is suggested if every place is in front of a window" {
+test "nothing is offered if every place is in front of a window" {
   wall = fitted(lean_to(1, 0, 0, 600, 100, 250), [window(2, 300, 600)])
-  expect advice_for(plan_of([wall])).is_empty()
+  expect moves_for(plan_of([wall])).is_empty()
 }
 
 test "an unjoined L is mended without a place indoors ever being offered" {
   var plan = unjoined_l
   for _ in 0..4 {
-    offers = advice_for(plan)
+    offers = moves_for(plan)
     for offer in offers {
-      expect not (offer.suggestion.face().name == "Roof 2, west" and offer.suggestion.seat.at < 300)
-      expect not (offer.suggestion.face().name == "Roof 1, south"
-        and offer.suggestion.seat.at >= 700)
+      expect not (offer.placement.face().name == "Roof 2, west" and offer.placement.seat.at < 300)
+      expect not (offer.placement.face().name == "Roof 1, south" and offer.placement.seat.at >= 700)
     }
 
-    plan = offers[0].suggestion.house.plan
+    plan = offers[0].placement.house.plan
   }
 
   expect problems_of(storm_over(plan)).map(it => it.trouble) == [:unjoined(2, 0), :unjoined(3, 0)]
 }
 
 test "an unjoined T's main gutter gets its downspout beside the other roof" {
-  offers = advice_for(unjoined_t).filter(offer => offer.suggestion.face().name == "Roof 1, south")
-  expect offers.size == 1 and offers[0].suggestion.seat.at is not 350..=840
+  offers = moves_for(unjoined_t).filter(offer => offer.placement.face().name == "Roof 1, south")
+  expect offers.size == 1 and offers[0].placement.seat.at is not 350..=840
 }
 
 test "the one place where an eave is open to the sky is found" {
   covers = [lean_to(2, 0, 100, 940, 300, 500), lean_to(3, 950, 100, 1050, 300, 500)]
   faces = [lean_to(1, 0, 0, 2000, 100, 250)] + covers.map(it => Face { ..it, has_gutter: false })
-  expect advice_for(plan_of(faces)).map(advice => advice.suggestion.seat.at) == [940]
+  expect moves_for(plan_of(faces)).map(offer => offer.placement.seat.at) == [940]
 }
 
-test "nothing is suggested for a gutter that's wholly under another roof" {
+test "nothing is offered for a gutter that's wholly under another roof" {
   var plan = drawn([(:gable, (0, 0), (1200, 600)), (:lean_to, (200, 100), (600, 300))])
   for _ in 0..2 {
-    offers = advice_for(plan)
-    expect offers.all(offer => offer.suggestion.face().name != "Roof 2")
-    plan = offers[0].suggestion.house.plan
+    offers = moves_for(plan)
+    expect offers.all(offer => offer.placement.face().name != "Roof 2")
+    plan = offers[0].placement.house.plan
   }
 
-  expect advice_for(plan).is_empty()
+  expect moves_for(plan).is_empty()
   expect problems_of(storm_over(plan)) is [Problem { trouble: :no_outlet(_), face: 2, .. }]
 }
 
@@ -126,37 +125,37 @@ test "a stretch through a roof is mended by a downspout that puts the high point
   cover = Face { ..lean_to(3, 50 + from * 20, 100, 50 + width * 10, 200, 400), has_gutter: false }
   plan = plan_of([fitted(lean_to(1, 0, 0, 1200, 100, 250), [downspout(2, 10)]), cover])
   expect problems_of(storm_over(plan)) is [Problem { trouble: :runs_through(..), .. }]
-  [advice] = advice_for(plan) else panic("moving the one downspout can't help")
-  expect advice.is_new and advice.left.is_empty()
+  [offer] = moves_for(plan) else panic("moving the one downspout can't help")
+  expect offer.is_new and offer.left.is_empty()
 }
 
 test "a downspout isn't put at a roof's far wall, where it would only hide the stretch through it" {
   cover = Face { ..lean_to(3, 400, 100, 200, 200, 400), has_gutter: false }
-  [first] = advice_for(plan_of([lean_to(1, 0, 0, 1200, 100, 250), cover])) else panic("there's one")
+  [first] = moves_for(plan_of([lean_to(1, 0, 0, 1200, 100, 250), cover])) else panic("there's one")
   expect first.left is [Problem { trouble: :runs_through(..), .. }]
-  [second] = advice_for(first.suggestion.house.plan) else panic("there's one")
+  [second] = moves_for(first.placement.house.plan) else panic("there's one")
   expect second.is_new and second.left.is_empty()
 }
 
 test "a new downspout gets the lowest number that's free" {
   drained = fitted(lean_to(5, 0, 0, 500, 200, 250), [downspout(1, 100), downspout(3, 400)])
-  offers = advice_for(plan_of([drained, lean_to(6, 0, 900, 500, 200, 250)]))
-  expect offers.map(offer => offer.suggestion.number) == [2]
+  offers = moves_for(plan_of([drained, lean_to(6, 0, 900, 500, 200, 250)]))
+  expect offers.map(offer => offer.placement.number) == [2]
 }
 
 test "an overflow can be mended by moving the downspout above it" {
   upper = fitted(lean_to(1, 0, 0, 1000, 400, 500), [downspout(3, 100)])
   lower = fitted(lean_to(2, 0, 200, 300, 200, 250), [downspout(4, 280)])
-  best = advice_for(plan_of([upper, Face { ..lower, capacity: 20 }]))[0]
-  expect best.suggestion.id == 3 and best.suggestion.seat.at >= 300 and best.left.is_empty()
+  best = moves_for(plan_of([upper, Face { ..lower, capacity: 20 }]))[0]
+  expect best.placement.id == 3 and best.placement.seat.at >= 300 and best.left.is_empty()
 }
 
 test "outdoors, a downspout that's in a drain is only moved out of a window's way" {
   var face = fitted(lean_to(1, 0, 0, 1000, 400, 250), [downspout(2, 100)])
   face.fixtures[0].part = :downspout(Downspout { number: 1, is_drained: true })
-  expect advice_for(plan_of([Face { ..face, capacity: 30 }])).map(it => it.is_new) == [true]
+  expect moves_for(plan_of([Face { ..face, capacity: 30 }])).map(it => it.is_new) == [true]
   face.fixtures.push(window(3, 100, 100))
-  expect advice_for(plan_of([face])).map(it => it.is_new) == [false]
+  expect moves_for(plan_of([face])).map(it => it.is_new) == [false]
 }
 
 test "a downspout indoors is moved out whenever its gutter has a place" (
@@ -169,35 +168,35 @@ test "a downspout indoors is moved out whenever its gutter has a place" (
     part = new_downspout(plan)
     seats =
       clear_seats(storm.house, search.gutter).filter(it => has_room(plan, it, part, search.id))
-    if best_advice(plan, search) is some(advice) {
-      expect not advice.left.any(it => it.is_indoors() and it.spout() == search.id)
+    if best_move(plan, search) is some(offer) {
+      expect not offer.left.any(it => it.is_indoors() and it.spout() == search.id)
     } else {
       expect seats.is_empty()
     }
   }
 }
 
-test "a suggestion places its downspout where it says, and changes nothing else" (
+test "an offer places its downspout where it says, and changes nothing else" (
   recipes: List<FaceRecipe>,
 ) {
   plan = generated_plan(recipes[..min(recipes.size, 3)])
-  for advice in advice_for(plan) {
-    id = advice.suggestion.id
-    var before = copy plan, after = copy advice.suggestion.house.plan
-    expect after.face_with(id)?.id == advice.suggestion.seat.face
-      and after.fixture(id)?.at == advice.suggestion.seat.at
+  for offer in moves_for(plan) {
+    id = offer.placement.id
+    var before = copy plan, after = copy offer.placement.house.plan
+    expect after.face_with(id)?.id == offer.placement.seat.face
+      and after.fixture(id)?.at == offer.placement.seat.at
 
     // It takes the place of a downspout with the same number, or of nothing.
     expect match before.fixture(id)?.part {
-      some(:downspout(moved)) => not advice.is_new and moved.number == advice.suggestion.number
+      some(:downspout(moved)) => not offer.is_new and moved.number == offer.placement.number
       some(_) => false
-      none => advice.is_new
+      none => offer.is_new
     }
 
     label = after.fixture(id)?.label()
     expect after.fixtures().count(fixture => fixture.label() == label) == 1
 
-    expect not advice.left.any(it => it.trouble is :blocks(spout, _) and spout.id == id)
+    expect not offer.left.any(it => it.trouble is :blocks(spout, _) and spout.id == id)
     remove(edit before, id)
     remove(edit after, id)
     expect before == after
@@ -206,9 +205,9 @@ test "a suggestion places its downspout where it says, and changes nothing else"
 
 test "an offer predicts just the problems that taking it leaves" (recipes: List<RoofRecipe>) {
   plan = generated_house(recipes[..min(recipes.size, 2)])
-  for advice in advice_for(plan) {
-    taken = advice.suggestion.house.plan
-    expect advice.left == problems_of(storm_over(taken))
+  for offer in moves_for(plan) {
+    taken = offer.placement.house.plan
+    expect offer.left == problems_of(storm_over(taken))
   }
 }
 
@@ -220,11 +219,11 @@ test "on joined roofs, each offer is on an eave that's left, and predicts what i
   storm = storm_over(plan)
   (roofs, wanted) = (Roofs(storm.house), searches(storm))
   for search in wanted[..min(wanted.size, 2)] {
-    advice = best_advice(plan, search) else continue
-    (face, at) = (advice.suggestion.piece().face, advice.suggestion.seat.at)
+    offer = best_move(plan, search) else continue
+    (face, at) = (offer.placement.piece().face, offer.placement.seat.at)
     expect roofs.has_eave(face, at - 5) and roofs.has_eave(face, at + 5)
-    expect not advice.left.any(it => it.is_urgent() and it.spout() == search.id)
-    expect advice.left == problems_of(storm_over(advice.suggestion.house.plan))
+    expect not offer.left.any(it => it.is_urgent() and it.spout() == search.id)
+    expect offer.left == problems_of(storm_over(offer.placement.house.plan))
   }
 }
 
@@ -233,8 +232,8 @@ test "a downspout is moved first from any part that's gone, even a hip end or a 
   var plan = with_main([(:hip, (350, 300), (850, 1250))])
   plan.faces[face].fixtures = [samples.drained(9, at)]
   first = searches(storm_over(plan))[0]
-  advice = best_advice(plan, first) else panic("there's a place")
-  expect first.id == 9 and not advice.left.any(it => it.is_urgent())
+  offer = best_move(plan, first) else panic("there's a place")
+  expect first.id == 9 and not offer.left.any(it => it.is_urgent())
 }
 
 test "a downspout above is moved if it overloads the wing's gutter by way of a valley" {
@@ -244,16 +243,16 @@ test "a downspout above is moved if it overloads the wing's gutter by way of a v
   plan.faces[2].fixtures = [downspout(13, 10)]
   plan.faces[2].capacity = 35
   plan.faces.push(fitted(lean_to(9, 900, 350, 400, 300, 700), [downspout(14, 250)]))
-  expect advice_for(plan).any(it => it.suggestion.id == 14 and it.left.is_empty())
+  expect moves_for(plan).any(it => it.placement.id == 14 and it.left.is_empty())
 }
 
-fn pipes_for(plan: Plan) -> List<Advice> {
+fn pipes_for(plan: Plan) -> List<Offer> {
   storm = storm_over(plan)
   roofs = survey(storm.house.surfaces)
-  soaking(storm).filter_map(spout => pipe_advice(storm.house, roofs, spout))
+  soaking(storm).filter_map(spout => pipe_offer(storm.house, roofs, spout))
 }
 
-fn pipes_of(plan: Plan) -> List<Pipe> { pipes_for(plan).filter_map(it => it.suggestion.pipe) }
+fn pipes_of(plan: Plan) -> List<Pipe> { pipes_for(plan).filter_map(it => it.placement.pipe) }
 
 test "a downspout gets one pipe however many paths it soaks, and none if it soaks none" {
   twice = paved(along_the_wall, [(500, 600, 700, 720)])
@@ -280,9 +279,9 @@ test "an old pipe that soaks a path is replaced, even if it empties indoors or n
   var plan = paved(fitted_main(), [(800, 600, 1000, 700)])
   plan.faces[0].fixtures[0].part = :downspout(Downspout { number: 1, lead: Lead { along: 300 } })
   if each(false, true) { plan.faces.push(lean_to(9, 800, 700, 200, 100, 700)) }
-  [advice] = pipes_for(plan) else panic("there's one")
-  expect advice.suggestion.pipe == Pipe { way: :outward, length: 10 }
-  expect not advice.left.any(it => it.spout() == advice.suggestion.id)
+  [offer] = pipes_for(plan) else panic("there's one")
+  expect offer.placement.pipe == Pipe { way: :outward, length: 10 }
+  expect not offer.left.any(it => it.spout() == offer.placement.id)
 }
 
 fn loads_of(storm: Storm) -> List<(Id, Int, Int)> {
@@ -303,7 +302,7 @@ fn expect_right_pipes(plan: Plan) {
     own = problems.filter(it => it.spout() == spout.id)
     is_wanted = own.any(it => it.trouble is :soaks(..))
       and not own.any(it => it.trouble is :blocks(..) | :comes_down_inside(..))
-    found = offers.filter(it => it.suggestion.id == spout.id)
+    found = offers.filter(it => it.placement.id == spout.id)
     wanted = if is_wanted { model.dry_pipe(spout.face, spout.at, plan.pavings) } else { none }
     expect found.size == Int(wanted is not none)
 
@@ -314,7 +313,7 @@ fn expect_right_pipes(plan: Plan) {
       lead: Lead { along, out },
     }))
 
-    expect found[0].suggestion.house.plan == typed
+    expect found[0].placement.house.plan == typed
 
     after = storm_over(typed)
     expect found[0].left == problems_of(after)

@@ -1,14 +1,14 @@
-import ./rules/catchment { survey }
-import ./rules/plan { Face, Plan }
-import ./rules/samples { Few, Several, downspout, fitted, hip_roof, lean_to, paved, plan_of }
-import ./rules/storm { storm_over }
-import ./rules/suggestions { best_advice, pipe_advice, searches, soaking }
+import ../rules/catchment { survey }
+import ../rules/placement { best_move, pipe_offer, searches, soaking }
+import ../rules/plan { Face, Plan }
+import ../rules/samples { Few, Several, downspout, fitted, hip_roof, lean_to, paved, plan_of }
+import ../rules/storm { storm_over }
 
-fn offers_for(plan: Plan) -> List<Advice> {
+fn offers_for(plan: Plan) -> List<Offer> {
   storm = storm_over(plan)
   roofs = survey(storm.house.surfaces)
-  searches(storm).filter_map(search => best_advice(plan, search))
-    + soaking(storm).filter_map(spout => pipe_advice(storm.house, roofs, spout))
+  searches(storm).filter_map(search => best_move(plan, search))
+    + soaking(storm).filter_map(spout => pipe_offer(storm.house, roofs, spout))
 }
 
 test "a pipe comes before a move that leaves the same, even one to a better place" {
@@ -25,7 +25,7 @@ test "a downspout that backs up is the same problem once it's moved round a corn
   plan.faces[0].fixtures = [downspout(9, 500)]
   offers = ranked(offers_for(paved(plan, [(-100, 600, 1100, 700)]))).filter(it => not it.is_new)
   [pipe, move] = offers else panic("there are two")
-  expect pipe.suggestion.pipe is not none and move.suggestion.seat.face != 1
+  expect pipe.placement.pipe is not none and move.placement.seat.face != 1
   expect move.cost < pipe.cost and move.left.size == 1 and pipe.left.size == 1
 }
 
@@ -50,12 +50,12 @@ test "pipes leave the other offers in their order, and only follow a move that d
   offers = offers_for(paved(plan_of(faces), paths))
   (order, by_cost) = (ranked(offers), offers.sorted_by(it => (it.left.size, it.cost)))
   expect order.size == offers.size
-  expect order.filter(it => it.suggestion.pipe is none)
-    == by_cost.filter(it => it.suggestion.pipe is none)
+  expect order.filter(it => it.placement.pipe is none)
+    == by_cost.filter(it => it.placement.pipe is none)
   for index, offer in order {
     for later in order[index + 1..] {
       expect offer.left.size <= later.left.size
-      if later.suggestion.pipe is not none and later.suggestion.id == offer.suggestion.id {
+      if later.placement.pipe is not none and later.placement.id == offer.placement.id {
         expect offer.left.size < later.left.size or spilled(offer) < spilled(later)
       }
     }

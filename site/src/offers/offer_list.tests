@@ -1,16 +1,16 @@
 import test_tabs { css, open_tab }
-import ./acting {
+import ../acting {
   enter, first_loads, headlines, hold, loads, not_joined, offers, open_plan, rows, saved_plan,
 }
-import ./rules/plan { Downspout, Face, Lead }
-import ./rules/samples {
+import ../rules/plan { Downspout, Face, Lead }
+import ../rules/samples {
   door, downspout, fitted, fitted_main, fitted_unjoined_l, hung, lean_to, paved, plan_of,
   unjoined_l, window,
 }
 
 with test_tabs
 
-test "two suggestions mend the example, as they say, and can be undone" {
+test "two offers mend the example, as they say, and can be undone" {
   tab = open_tab("/")
   tab.click("Suggest a fix")
   expect offers(tab).outlooks[0] == "Stops the overflow. Left to mend: D5 soaks Drive."
@@ -41,7 +41,7 @@ test "each offer's button puts a downspout where that offer's words say" {
   expect placed == [said]
 }
 
-test "a suggestion is withdrawn as soon as the plan changes" {
+test "an offer is withdrawn as soon as the plan changes" {
   tab = open_tab("/")
   tab.click("Suggest a fix")
   expect not offers(tab).proposals.is_empty()
@@ -51,7 +51,7 @@ test "a suggestion is withdrawn as soon as the plan changes" {
   expect not offers(tab).proposals.is_empty()
 }
 
-test "a suggestion goes in the gap between two windows, and there's none once that's closed" {
+test "an offer goes in the gap between two windows, and there's none once that's closed" {
   wall = fitted(lean_to(1, 0, 0, 1000, 300, 250), [window(2, 200, 400), window(3, 720, 560)])
   tab = open_plan(plan_of([wall]))
   tab.click("Suggest a fix")
@@ -67,7 +67,7 @@ test "a suggestion goes in the gap between two windows, and there's none once th
 
 const only_unjoined = "Left to mend: {not_joined.join("; ")}."
 
-test "using suggestion A four times mends an unjoined L, with every downspout outdoors" {
+test "using offer A four times mends an unjoined L, with every downspout outdoors" {
   tab = open_plan(unjoined_l)
   tab.click("Suggest a fix")
   var used = List<Text>()
