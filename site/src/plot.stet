@@ -82,7 +82,7 @@ pub view Plot() {
       }
     </svg>
     // A pipe's letter is beyond the path, which is often just where the hint would cover it.
-    if editor.tool != :select or not offers.any(offer => offer.placement.pipe is not none) {
+    if editor.tool != :select or not offers.any(offer => offer.is_pipe()) {
       <p class="hint">{hint(plan)}</p>
     }
     <div class="zoom">

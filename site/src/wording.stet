@@ -1,15 +1,18 @@
 // The sentences that describe a problem.
+import ./offers/ranking { Offer }
 import ./rules/fall { drop_needed }
 import ./rules/gutters { Eave, Gutter }
 import ./rules/house { House, Piece }
 import ./rules/joins { Obstacle, Roof, min_free, refusal, roof_with }
-import ./rules/placement { Offer, Placement }
+import ./rules/placement { Placement }
 import ./rules/plan { Downspout, Face, Fixture, Plan }
 import ./rules/problems { Problem }
 import ./rules/storm { Storm }
 import ./rules/wiring { Spout }
 import ./words { flow, liters, meters }
 
+// Offers are ranked by whether they leave the same headlines, so one mustn't give a figure or a
+// place that would change as a downspout is moved.
 pub fn headline(plan: Plan, problem: Problem) -> Text {
   eave = plan.faces[problem.face].name
   match problem.trouble {

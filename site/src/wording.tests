@@ -1,6 +1,6 @@
+import ./offers/moves { best_move, searches }
 import ./rules/gutters { gutters_of }
 import ./rules/model { Water, water_on }
-import ./rules/placement { best_move, searches }
 import ./rules/problems { problems_of }
 import ./rules/samples { FaceRecipe, Few, generated_plan }
 import ./rules/storm { storm_over }

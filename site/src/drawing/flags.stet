@@ -1,6 +1,6 @@
 // The numbers and letters that tie the problems and the offers to places on the plan.
+import ../offers/ranking { Offer }
 import ../rules/geometry { Point }
-import ../rules/placement { Offer }
 import ../rules/plan { Plan }
 import ../rules/problems { Problem }
 
@@ -45,10 +45,10 @@ pub view Ghosts(offers: List<Offer>, letters: List<Text>, pixel: F64) {
 // The places of the letters that this one makes way for. Those of pipes are put down first, since
 // one that had stepped could seem to land on the path or the roof.
 fn ahead_of(offers: [Offer], index: Size) -> List<Point> {
-  turn = (offers[index].placement.pipe is none, index)
+  turn = (not offers[index].is_pipe(), index)
   var points = List<Point>()
   for i, other in offers {
-    if (other.placement.pipe is none, i) < turn { points.push(other.placement.point()) }
+    if (not other.is_pipe(), i) < turn { points.push(other.placement.point()) }
   }
 
   points

@@ -1,10 +1,10 @@
 // The offers, as a list.
 import icons { Icon }
 import ../document
-import ../rules/placement { Offer }
 import ../rules/plan { Plan }
-import ../wording { headline, offered_pipe, offered_place, relief }
+import ../wording { offered_pipe, offered_place, relief }
 import ./offering { letters }
+import ./ranking { Offer }
 
 pub view OfferList() {
   if not offering.is_open {
@@ -75,7 +75,7 @@ fn proposal(before: Plan, offer: Offer) -> Text {
 
 fn outlook(offer: Offer) -> Text {
   gain = relief(document.storm, document.problems, offer).map(sentence => "{sentence} ") else ""
-  left = offer.left.map(problem => headline(offer.placement.house.plan, problem))
+  left = offer.headlines_left()
   match left.size {
     0 => "{gain}Leaves no problems."
     1 | 2 => "{gain}Left to mend: {left.join("; ")}."

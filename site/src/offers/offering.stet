@@ -2,10 +2,11 @@
 import ../document
 import ../editor
 import ../rules/catchment { survey }
-import ../rules/placement { Offer, best_move, pipe_offer, searches, soaking }
 import ../rules/plan { Plan }
 import ../rules/storm { storm_over }
-import ./ranking { ranked }
+import ./moves { best_move, searches }
+import ./piping { pipe_offer, soaking }
+import ./ranking { Offer, ranked }
 
 pub const letters: List<Text> = ["A", "B", "C"]
 

@@ -1,8 +1,9 @@
 import ../rules/catchment { survey }
-import ../rules/placement { best_move, pipe_offer, searches, soaking }
 import ../rules/plan { Face, Plan }
 import ../rules/samples { Few, Several, downspout, fitted, hip_roof, lean_to, paved, plan_of }
 import ../rules/storm { storm_over }
+import ./moves { best_move, searches }
+import ./piping { pipe_offer, soaking }
 
 fn offers_for(plan: Plan) -> List<Offer> {
   storm = storm_over(plan)
@@ -25,7 +26,7 @@ test "a downspout that backs up is the same problem once it's moved round a corn
   plan.faces[0].fixtures = [downspout(9, 500)]
   offers = ranked(offers_for(paved(plan, [(-100, 600, 1100, 700)]))).filter(it => not it.is_new)
   [pipe, move] = offers else panic("there are two")
-  expect pipe.placement.pipe is not none and move.placement.seat.face != 1
+  expect pipe.is_pipe() and move.placement.seat.face != 1
   expect move.cost < pipe.cost and move.left.size == 1 and pipe.left.size == 1
 }
 
@@ -50,14 +51,24 @@ test "pipes leave the other offers in their order, and only follow a move that d
   offers = offers_for(paved(plan_of(faces), paths))
   (order, by_cost) = (ranked(offers), offers.sorted_by(it => (it.left.size, it.cost)))
   expect order.size == offers.size
-  expect order.filter(it => it.placement.pipe is none)
-    == by_cost.filter(it => it.placement.pipe is none)
+  expect order.filter(it => not it.is_pipe()) == by_cost.filter(it => not it.is_pipe())
   for index, offer in order {
     for later in order[index + 1..] {
       expect offer.left.size <= later.left.size
-      if later.placement.pipe is not none and later.placement.id == offer.placement.id {
+      if later.is_pipe() and later.placement.id == offer.placement.id {
         expect offer.left.size < later.left.size or spilled(offer) < spilled(later)
       }
     }
   }
+}
+
+test "problems that read the same are the same, even on two eaves that share a name" {
+  // The move takes D9 round a corner, and the stretch that's too flat is then on another eave.
+  var plan = plan_of(hip_roof().map(face => Face { ..face, name: "Roof" }))
+  plan.settings.max_drop = 20
+  plan.faces[0].fixtures = [downspout(9, 500)]
+  offers = ranked(offers_for(paved(plan, [(-100, 600, 1100, 700)]))).filter(it => not it.is_new)
+  [pipe, move] = offers else panic("there are two")
+  expect pipe.is_pipe() and move.cost < pipe.cost
+  expect move.left.map(it => it.face).sorted() != pipe.left.map(it => it.face).sorted()
 }

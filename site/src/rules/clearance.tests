@@ -1,5 +1,5 @@
+import ../offers/moves { best_move, searches }
 import ../wording { headline }
-import ./placement { best_move, searches }
 import ./plan { Downspout, Lead, Plan, Settings }
 import ./problems { problems_of }
 import ./samples {

@@ -1,37 +1,22 @@
-// Looks for one downspout to move, to add or to pipe away that would make a plan better.
+// One downspout in the place that an offer gives it, and the plan that this makes.
 //
-// The search is only a heuristic. Whatever it comes up with has to become a Placement, and that
-// type is what keeps it outdoors, and away from the doors and windows.
-import ./catchment { Strip, Survey, drip_point, strip_below, survey }
+// The searches in offers/ are only heuristics. Whatever they come up with has to become a
+// Placement, and that type is what keeps it outdoors, and away from the doors and windows.
+import ./catchment { drip_point }
 import ./clearance { misses_every_opening, opening_behind }
 import ./fixtures {
-  Seat, change_part, differ_only_in, differ_only_in_pipe, is_at, is_placed, place, unused_number,
+  Seat, change_part, differ_only_in, differ_only_in_pipe, is_at, is_placed, place,
 }
-import ./geometry { Point, grid }
-import ./gutters { Gutter }
+import ./geometry { Point }
 import ./house { House, Piece, has_gutter_at }
-import ./indoors { are_under_higher, is_indoors, roof_over }
+import ./indoors { is_indoors, roof_over }
 import ./pipes {
-  Pipe, can_lay, is_fit, lands_dry, misses_every_doorstep, misses_every_roof, shortest_pipe,
-  spot_along,
+  Pipe, can_lay, is_fit, lands_dry, misses_every_doorstep, misses_every_roof, spot_along,
 }
 import ./plan { Downspout, Face, Id, Lead, Plan }
-import ./problems { Problem, problems_of, splash_radius }
-import ./storm { Storm, storm_over, surveyed_storm }
-import ./wiring { Spout, centiliter }
-
-// How many places along a gutter are tried before the search closes in on the best of them.
-const first_tries = 40
-
-// A new downspout has to be worth this much more than a moved one.
-const cost_of_adding = 2000
-
-// A downspout that's indoors, or has no gutter, is worse than all the water that a plan can spill.
-const harm_indoors = 1_000_000_000
-
-// A place that only hides a problem is the last resort, for a downspout that has nowhere else to
-// go.
-const cost_of_hiding = harm_indoors
+import ./problems { problems_of }
+import ./storm { storm_over }
+import ./wiring { Spout }
 
 // `house` has the whole plan with the offer taken, and `id` is the downspout that it places.
 // If it has a `pipe`, that's all that it changes, and the downspout was at its seat already.
@@ -94,7 +79,8 @@ fn piped(number: Id, pipe: Pipe?) -> Downspout {
   Downspout { number, lead: pipe?.lead() else Lead {} }
 }
 
-fn hang_at(before: Plan, id: Id, number: Id, seat: Seat) -> Placement? {
+// Adds a downspout at a seat, or moves it there and leaves its drain and its pipe behind.
+pub fn hang_at(before: Plan, id: Id, number: Id, seat: Seat) -> Placement? {
   claim if result is some(made) {
     (made.id, made.number, made.seat) == (id, number, seat)
       and made.pipe is none
@@ -108,7 +94,7 @@ fn hang_at(before: Plan, id: Id, number: Id, seat: Seat) -> Placement? {
 
 // The pipe is laid as the inspector lays one. Placing the downspout again could be refused, or put
 // it in another order, where an old plan has two in one place.
-fn lay_pipe(before: Plan, spout: Spout, pipe: Pipe) -> Placement? {
+pub fn lay_pipe(before: Plan, spout: Spout, pipe: Pipe) -> Placement? {
   require not spout.downspout.is_drained
   claim if result is some(made) {
     made.id == spout.id
@@ -156,219 +142,14 @@ fn checked(take plan: Plan, id: Id, number: Id, seat: Seat, pipe: Pipe?) -> Plac
 }
 
 // Whether a downspout with no drain can go here, with this pipe or none.
-fn is_clear(face: Face, at: Int, house: House, pipe: Pipe? = none) -> Bool {
+pub fn is_clear(face: Face, at: Int, house: House, pipe: Pipe? = none) -> Bool {
   opening_behind(face, at, piped(0, pipe), house) is none
     and roof_over(face, at, 0, house.surfaces) is none
     and if pipe is some(laid) { can_lay(laid, face, at, house) } else { true }
 }
 
-// One downspout, old or new, to try along one gutter. An old one's drain and pipe stay behind,
-// since there may be no room for them in the new place.
-pub data Search { id: Id, number: Id, gutter: Gutter, is_new: Bool }
-
-// A placement with the problems that it would leave, and the water that would then reach the
-// ground as overflow. A lower `cost` is better.
-pub data Offer {
-  placement: Placement,
-  is_new: Bool,
-  left: List<Problem>,
-  ground_overflow: Int,
-  cost: Int,
-}
-
-// It's worth adding a downspout to a gutter that has a problem, or moving one that's on that gutter
-// or pours into it. One that goes into a drain stays there, unless it's in the way or indoors.
-// Those that are indoors or have no gutter come first, since the page may not get to every search.
-pub fn searches(storm: Storm) -> List<Search> {
-  (plan, problems) = (storm.house.plan, problems_of(storm))
-  on_gutters = problems.filter(it => it.trouble is not :no_gutter(..) | :unjoined(..))
-  gutters = storm.gutters.map(flow => flow.gutter)
-  troubled = gutters.filter(gutter => on_gutters.any(it => gutter.is_at(it.face, it.at)))
-
-  urgent = problems.filter(it => it.is_urgent()).filter_map(it => it.spout())
-  var found = troubled.map(gutter => {
-    Search { id: plan.fresh_id(), number: unused_number(plan), gutter, is_new: true }
-  })
-
-  for flow in storm.spouts {
-    spout = flow.spout
-    is_involved = troubled.any(gutter => {
-      gutter.is_at(spout.face, spout.at)
-        or spout.landing is :roof(strip) and drains(gutter, strip, storm.house)
-    })
-
-    is_in_the_way = problems.any(it => it.trouble is :blocks(other, _) and other.id == spout.id)
-    may_move = not spout.downspout.is_drained or is_in_the_way or urgent.has(spout.id)
-    if not (is_involved and may_move) { continue }
-
-    gutter = storm.gutter_at(spout.face, spout.at)?.gutter else panic("a downspout is on a gutter")
-    found.push(Search { id: spout.id, number: spout.downspout.number, gutter, is_new: false })
-  }
-
-  for problem in problems {
-    :no_gutter(id, downspout) = problem.trouble else continue
-    for gutter in gutters.filter(it => is_by_a_join_of(problem.face, it, storm.house)) {
-      found.push(Search { id, number: downspout.number, gutter, is_new: false })
-    }
-  }
-
-  found.sorted_by(search => (not urgent.has(search.id), search.gutter.eaves[0].face))
-}
-
-// Whether a gutter gets a strip's water, which may be by way of a valley.
-fn drains(gutter: Gutter, strip: Strip, house: House) -> Bool {
-  last = house.surfaces[strip.face].gap_at(strip.index * grid)?.foot else strip
-  gutter.is_at(last.face, last.index * grid)
-}
-
-// Whether a gutter is on a wing or on the face that it meets, in a join that cut this face.
-fn is_by_a_join_of(face: Size, gutter: Gutter, house: House) -> Bool {
-  house.joins.any(join => {
-    faces = join.wing.faces + [join.face]
-    faces.has(face) and faces.any(other => gutter.is_on(other))
-  })
-}
-
-// The offer is about the search's downspout, and leaves every roof, door and window as it was.
-spec fn answers(offer: Offer, plan: Plan, search: Search) -> Bool {
-  made = offer.placement
-  made.id == search.id
-    and made.number == search.number
-    and made.pipe is none
-    and differ_only_in(plan, made.house.plan, made.id)
-}
-
-// The best place that a search finds, or none if that's no better than the plan as it is.
-pub fn best_move(plan: Plan, search: Search) -> Offer? {
-  claim if result is some(offer) { answers(offer, plan, search) }
-
-  house = House(plan)
-  seats = clear_seats(house, search.gutter)
-  if seats.is_empty() { return none }
-
-  roofs = survey(house.surfaces)
-  stride = max(1, seats.size / first_tries)
-  outfalls = seats.map(seat => outfall(house, seat))
-  var spread = List<Seat>()
-  for index, seat in seats {
-    // Each change in what's below is tried, so that a narrow gap there isn't stepped over.
-    is_sampled = index % stride == 0 or outfalls[index] != outfalls[index - 1]
-    if is_sampled or corner_distance(house, seat) <= 2 * grid { spread.push(seat) }
-  }
-
-  rough = try cheapest(plan, roofs, search, spread)
-  middle = seats.find(rough.placement.seat) else panic("it was chosen from these")
-  nearby = seats[max(0, middle - stride)..min(seats.size, middle + stride + 1)]
-  best = try cheapest(plan, roofs, search, nearby)
-  if harm(best.left) < harm(problems_of(surveyed_storm(house, roofs))) { best } else { none }
-}
-
-// What a downspout would empty onto: a face, by its position, or the ground beside so many paths.
-type Outfall = roof(Size) | ground(paths: Int)
-
-fn outfall(house: House, seat: Seat) -> Outfall {
-  face = house.plan.face(seat.face) else panic("a seat is on a face")
-  mouth = drip_point(face.shape, seat.at)
-  if strip_below(house.surfaces, mouth, face.height) is some(strip) { return :roof(strip.face) }
-  :ground(house.plan.pavings.count(paving => paving.box().is_within(splash_radius, mouth)))
-}
-
-// Leaving out the places that aren't clear first means that a narrow gap isn't stepped over.
-fn clear_seats(house: House, gutter: Gutter) -> List<Seat> {
-  var seats = List<Seat>()
-  for eave in gutter.eaves {
-    face = house.plan.faces[eave.face]
-    for at in eave.from + grid..eave.from + eave.length by grid {
-      if is_clear(face, at, house) { seats.push(Seat { face: face.id, at }) }
-    }
-  }
-
-  seats
-}
-
-fn cheapest(plan: Plan, roofs: Survey, search: Search, seats: [Seat]) -> Offer? {
-  claim if result is some(offer) { answers(offer, plan, search) }
-
-  tried = seats.filter_map(seat => try_seat(plan, roofs, search, seat))
-  tried.min_by(offer => offer.cost)
-}
-
-fn try_seat(before: Plan, roofs: Survey, search: Search, seat: Seat) -> Offer? {
-  claim if result is some(offer) { answers(offer, before, search) }
-
-  weighed(try hang_at(before, search.id, search.number, seat), roofs, search.is_new)
-}
-
-// The downspouts that soak a path, each of them once.
-pub fn soaking(storm: Storm) -> List<Spout> {
-  ids = Set.of(
-    problems_of(storm).filter(it => it.trouble is :soaks(..)).filter_map(it => it.spout())
-  )
-  storm.spouts.map(flow => flow.spout).filter(spout => ids.has(spout.id))
-}
-
-// The shortest pipe that keeps every path dry, for a downspout that soaks one. There's none for one
-// that passes a door or a window or comes down indoors, since a pipe would leave it there.
-pub fn pipe_offer(house: House, roofs: Survey, spout: Spout) -> Offer? {
-  claim if result is some(offer) {
-    made = offer.placement
-    made.id == spout.id
-      and made.pipe is not none
-      and differ_only_in_pipe(house.plan, made.house.plan, spout.id)
-  }
-
-  pipe = try shortest_pipe(house.plan.faces[spout.face], spout.at, house)
-  weighed(try lay_pipe(house.plan, spout, pipe), roofs, false)
-}
-
-fn weighed(take placement: Placement, roofs: Survey, is_new: Bool) -> Offer {
-  claim result.placement == placement
-
-  storm = surveyed_storm(placement.house, roofs)
-  left = problems_of(storm)
-
-  // Among places that mend as much, it prefers room to spare, and then a pipe near a corner.
-  taste = fullness(storm) + min(corner_distance(placement.house, placement.seat), 200) / grid
-  var cost = harm(left) * 100 + taste
-  if is_new { cost += cost_of_adding }
-  if placement.pipe is none and is_just_past_a_roof(placement.id, storm) { cost += cost_of_hiding }
-
-  Offer { placement, is_new, left, ground_overflow: storm.ground_overflow(), cost }
-}
-
-// A stretch to a downspout at the far wall of a higher roof only ends under it, so it isn't listed
-// as running through. But the gutter beyond that roof would be no better off.
-fn is_just_past_a_roof(id: Id, storm: Storm) -> Bool {
-  storm.gutters.any(gutter => gutter.stretches.any(flow => {
-    if flow.stretch.outlet() != id { return false }
-    under = are_under_higher(flow.strips, storm.house.plan.faces, storm.house.surfaces)
-    under.last() == true and under.has(false)
-  }))
-}
-
-// Water over the edge is the worst of the problems outdoors, and more of it is worse.
-fn harm(problems: [Problem]) -> Int {
-  problems.sum(problem => match problem.trouble {
-    :comes_down_inside(..) | :empties_inside(..) | :no_gutter(..) => harm_indoors
-    :overflows(flow) => 100 + 4 * flow.overflow / centiliter
-    :no_outlet(flow) => 300 + 4 * flow.overflow / centiliter
-    :backs_up(flow) => 100 + 4 * flow.overflow / centiliter
-    :too_flat(flow) => 50 + flow.stretch.length() / 100
-    :blocks(..) => 80
-    :runs_through(..) | :soaks(..) | :drips_on(_) => 50
-    :unjoined(..) => 0
-  })
-}
-
-// The sum, over the gutters, of how many percent full each one's fullest stretch is.
-fn fullness(storm: Storm) -> Int {
-  storm.gutters.sum(gutter => {
-    drained = gutter.stretches.filter(flow => flow.capacity > 0)
-    drained.map(flow => min(100, flow.load * 100 / flow.capacity)).max() else 0
-  })
-}
-
-fn corner_distance(house: House, seat: Seat) -> Int {
+// How far a seat is from the nearer end of its piece of eave.
+pub fn corner_distance(house: House, seat: Seat) -> Int {
   piece = piece_under(house, seat)
   min(seat.at - piece.from, piece.to() - seat.at)
 }
