@@ -1,4 +1,4 @@
-import ./offers/moves { best_move, searches }
+import ./offers/gathering { offers_for }
 import ./rules/gutters { gutters_of }
 import ./rules/model { Water, water_on }
 import ./rules/problems { problems_of }
@@ -19,7 +19,7 @@ test "an offer gives the slow model's overflow at the ground, if that's less tha
   plan.settings.downspout_capacity = 10 + pipe * pipe * 5
   storm = storm_over(plan)
   now = water_in(storm.house)
-  for offer in searches(storm).filter_map(search => best_move(plan, search)) {
+  for offer in offers_for(plan) {
     (then, said) = (water_in(offer.placement.house), relief(storm, problems_of(storm), offer))
     if spills(now) and not spills(then) {
       expect said == "Stops the overflow."

@@ -10,16 +10,14 @@ import ../rules/samples {
   window, with_main,
 }
 import ../rules/storm { storm_over }
+import ./gathering { gather_moves, offers_for }
 
-fn moves_for(plan: Plan) -> List<Offer> {
-  found = searches(storm_over(plan)).filter_map(search => best_move(plan, search))
-  found.sorted_by(offer => offer.cost)
-}
-
-test "taking the best offer each time mends an example" (example: Example) {
+test "taking the best offer each time mends an example, even with no pipe" (example: Example) {
+  takes_pipes = each(true, false)
   var plan = example.plan()
   for _ in 0..5 {
-    plan = moves_for(plan).first()?.placement.house.plan else break
+    best = offers_for(plan).first_where(it => takes_pipes or not it.is_pipe()) else break
+    plan = best.placement.house.plan
   }
 
   expect problems_of(storm_over(plan)).is_empty()
@@ -27,7 +25,7 @@ test "taking the best offer each time mends an example" (example: Example) {
 
 test "the one gap in a wall of glass is found" {
   wall = fitted(lean_to(1, 0, 0, 2000, 100, 250), [window(2, 460, 920), window(3, 1480, 1040)])
-  expect moves_for(plan_of([wall])).map(offer => offer.placement.seat.at) == [940]
+  expect offers_for(plan_of([wall])).map(offer => offer.placement.seat.at) == [940]
 }
 
 // A downspout that soaks a path, on an eave with paving all along it apart from one gap.
@@ -42,8 +40,8 @@ fn paved_but_for(gap: Int, width: Int, length: Int) -> Plan {
 }
 
 test "the one dry place between two paths is found" {
-  offers = moves_for(paved_but_for(600, 120, 1600))
-  expect offers.size == 1 and offers[0].left.is_empty()
+  moves = gather_moves(storm_over(paved_but_for(600, 120, 1600)))
+  expect moves.size == 1 and moves[0].left.is_empty()
 }
 
 // The same with two porches in place of the paving. Their gutters only hold their own rain.
@@ -77,13 +75,13 @@ test "a narrow place that mends everything is found, wherever it is" (
 
 test "nothing is offered if every place is in front of a window" {
   wall = fitted(lean_to(1, 0, 0, 600, 100, 250), [window(2, 300, 600)])
-  expect moves_for(plan_of([wall])).is_empty()
+  expect offers_for(plan_of([wall])).is_empty()
 }
 
 test "an unjoined L is mended without a place indoors ever being offered" {
   var plan = unjoined_l
   for _ in 0..4 {
-    offers = moves_for(plan)
+    offers = offers_for(plan)
     for offer in offers {
       expect not (offer.placement.face().name == "Roof 2, west" and offer.placement.seat.at < 300)
       expect not (offer.placement.face().name == "Roof 1, south" and offer.placement.seat.at >= 700)
@@ -96,25 +94,25 @@ test "an unjoined L is mended without a place indoors ever being offered" {
 }
 
 test "an unjoined T's main gutter gets its downspout beside the other roof" {
-  offers = moves_for(unjoined_t).filter(offer => offer.placement.face().name == "Roof 1, south")
+  offers = offers_for(unjoined_t).filter(offer => offer.placement.face().name == "Roof 1, south")
   expect offers.size == 1 and offers[0].placement.seat.at is not 350..=840
 }
 
 test "the one place where an eave is open to the sky is found" {
   covers = [lean_to(2, 0, 100, 940, 300, 500), lean_to(3, 950, 100, 1050, 300, 500)]
   faces = [lean_to(1, 0, 0, 2000, 100, 250)] + covers.map(it => Face { ..it, has_gutter: false })
-  expect moves_for(plan_of(faces)).map(offer => offer.placement.seat.at) == [940]
+  expect offers_for(plan_of(faces)).map(offer => offer.placement.seat.at) == [940]
 }
 
 test "nothing is offered for a gutter that's wholly under another roof" {
   var plan = drawn([(:gable, (0, 0), (1200, 600)), (:lean_to, (200, 100), (600, 300))])
   for _ in 0..2 {
-    offers = moves_for(plan)
+    offers = offers_for(plan)
     expect offers.all(offer => offer.placement.face().name != "Roof 2")
     plan = offers[0].placement.house.plan
   }
 
-  expect moves_for(plan).is_empty()
+  expect offers_for(plan).is_empty()
   expect problems_of(storm_over(plan)) is [Problem { trouble: :no_outlet(_), face: 2, .. }]
 }
 
@@ -125,37 +123,37 @@ test "a stretch through a roof is mended by a downspout that puts the high point
   cover = Face { ..lean_to(3, 50 + from * 20, 100, 50 + width * 10, 200, 400), has_gutter: false }
   plan = plan_of([fitted(lean_to(1, 0, 0, 1200, 100, 250), [downspout(2, 10)]), cover])
   expect problems_of(storm_over(plan)) is [Problem { trouble: :runs_through(..), .. }]
-  [offer] = moves_for(plan) else panic("moving the one downspout can't help")
+  [offer] = offers_for(plan) else panic("moving the one downspout can't help")
   expect offer.is_new and offer.left.is_empty()
 }
 
 test "a downspout isn't put at a roof's far wall, where it would only hide the stretch through it" {
   cover = Face { ..lean_to(3, 400, 100, 200, 200, 400), has_gutter: false }
-  [first] = moves_for(plan_of([lean_to(1, 0, 0, 1200, 100, 250), cover])) else panic("there's one")
+  [first] = offers_for(plan_of([lean_to(1, 0, 0, 1200, 100, 250), cover])) else panic("there's one")
   expect first.left is [Problem { trouble: :runs_through(..), .. }]
-  [second] = moves_for(first.placement.house.plan) else panic("there's one")
+  [second] = offers_for(first.placement.house.plan) else panic("there's one")
   expect second.is_new and second.left.is_empty()
 }
 
 test "a new downspout gets the lowest number that's free" {
   drained = fitted(lean_to(5, 0, 0, 500, 200, 250), [downspout(1, 100), downspout(3, 400)])
-  offers = moves_for(plan_of([drained, lean_to(6, 0, 900, 500, 200, 250)]))
+  offers = offers_for(plan_of([drained, lean_to(6, 0, 900, 500, 200, 250)]))
   expect offers.map(offer => offer.placement.number) == [2]
 }
 
 test "an overflow can be mended by moving the downspout above it" {
   upper = fitted(lean_to(1, 0, 0, 1000, 400, 500), [downspout(3, 100)])
   lower = fitted(lean_to(2, 0, 200, 300, 200, 250), [downspout(4, 280)])
-  best = moves_for(plan_of([upper, Face { ..lower, capacity: 20 }]))[0]
+  best = offers_for(plan_of([upper, Face { ..lower, capacity: 20 }]))[0]
   expect best.placement.id == 3 and best.placement.seat.at >= 300 and best.left.is_empty()
 }
 
 test "outdoors, a downspout that's in a drain is only moved out of a window's way" {
   var face = fitted(lean_to(1, 0, 0, 1000, 400, 250), [downspout(2, 100)])
   face.fixtures[0].part = :downspout(Downspout { number: 1, is_drained: true })
-  expect moves_for(plan_of([Face { ..face, capacity: 30 }])).map(it => it.is_new) == [true]
+  expect offers_for(plan_of([Face { ..face, capacity: 30 }])).map(it => it.is_new) == [true]
   face.fixtures.push(window(3, 100, 100))
-  expect moves_for(plan_of([face])).map(it => it.is_new) == [false]
+  expect offers_for(plan_of([face])).map(it => it.is_new) == [false]
 }
 
 test "a downspout indoors is moved out whenever its gutter has a place" (
@@ -180,7 +178,7 @@ test "an offer places its downspout where it says, and changes nothing else" (
   recipes: List<FaceRecipe>,
 ) {
   plan = generated_plan(recipes[..min(recipes.size, 3)])
-  for offer in moves_for(plan) {
+  for offer in offers_for(plan) {
     id = offer.placement.id
     var before = copy plan, after = copy offer.placement.house.plan
     expect after.face_with(id)?.id == offer.placement.seat.face
@@ -205,7 +203,7 @@ test "an offer places its downspout where it says, and changes nothing else" (
 
 test "an offer predicts just the problems that taking it leaves" (recipes: List<RoofRecipe>) {
   plan = generated_house(recipes[..min(recipes.size, 2)])
-  for offer in moves_for(plan) {
+  for offer in offers_for(plan) {
     taken = offer.placement.house.plan
     expect offer.left == problems_of(storm_over(taken))
   }
@@ -243,5 +241,5 @@ test "a downspout above is moved if it overloads the wing's gutter by way of a v
   plan.faces[2].fixtures = [downspout(13, 10)]
   plan.faces[2].capacity = 35
   plan.faces.push(fitted(lean_to(9, 900, 350, 400, 300, 700), [downspout(14, 250)]))
-  expect moves_for(plan).any(it => it.placement.id == 14 and it.left.is_empty())
+  expect offers_for(plan).any(it => it.placement.id == 14 and it.left.is_empty())
 }

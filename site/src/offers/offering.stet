@@ -1,17 +1,11 @@
-// Runs the search for offers, and keeps what it finds.
+// Whether offers are asked for, and those that have been found for the plan that's open.
 import ../document
 import ../editor
-import ../rules/catchment { survey }
 import ../rules/plan { Plan }
-import ../rules/storm { storm_over }
-import ./moves { best_move, searches }
-import ./piping { pipe_offer, soaking }
-import ./ranking { Offer, ranked }
+import ./gathering { offers_for }
+import ./ranking { Offer }
 
 pub const letters: List<Text> = ["A", "B", "C"]
-
-// A plan that's full of problems has far more searches than anyone would wait for.
-const enough_searches = 10
 
 data Found { plan: Plan, offers: List<Offer> }
 
@@ -32,26 +26,8 @@ task search {
   restart on document.saved
 
   plan = copy document.saved
-  storm = storm_over(plan)
-  var gathered = List<Offer>()
-  for index, search in searches(storm) {
-    if index >= enough_searches and gathered.size >= letters.size { break }
-
-    // The page gets a turn between searches, so it goes on drawing and answering.
-    await sleep(10ms)
-    if best_move(plan, search) is some(offer) { gathered.push(offer) }
-  }
-
-  // A pipe is far quicker to try than a search, so every one is.
-  roofs = survey(storm.house.surfaces)
-  for spout in soaking(storm) {
-    await sleep(1ms)
-    if pipe_offer(storm.house, roofs, spout) is some(offer) { gathered.push(offer) }
-  }
-
-  gathered = ranked(gathered)
-  gathered.truncate(letters.size)
-  @found = Found { plan, offers: gathered }
+  best = await offers_for(plan, wanted: letters.size)
+  @found = Found { plan, offers: best }
 }
 
 pub fn accept(index: Size) {

@@ -1,5 +1,4 @@
 import ../rules/brackets { Bracket, brackets_on }
-import ../rules/catchment { survey }
 import ../rules/fixtures { change_part }
 import ../rules/model { Roofs }
 import ../rules/pipes { Pipe }
@@ -9,14 +8,11 @@ import ../rules/samples {
   generated_plan, generated_wings, high_point, lean_to, paved, window,
 }
 import ../rules/storm { storm_over }
+import ./gathering { gather_pipes }
 
-fn pipes_for(plan: Plan) -> List<Offer> {
-  storm = storm_over(plan)
-  roofs = survey(storm.house.surfaces)
-  soaking(storm).filter_map(spout => pipe_offer(storm.house, roofs, spout))
+fn pipes_of(plan: Plan) -> List<Pipe> {
+  gather_pipes(storm_over(plan)).filter_map(it => it.placement.pipe)
 }
-
-fn pipes_of(plan: Plan) -> List<Pipe> { pipes_for(plan).filter_map(it => it.placement.pipe) }
 
 test "a downspout gets one pipe however many paths it soaks, and none if it soaks none" {
   twice = paved(along_the_wall, [(500, 600, 700, 720)])
@@ -43,7 +39,7 @@ test "an old pipe that soaks a path is replaced, even if it empties indoors or n
   var plan = paved(fitted_main(), [(800, 600, 1000, 700)])
   plan.faces[0].fixtures[0].part = :downspout(Downspout { number: 1, lead: Lead { along: 300 } })
   if each(false, true) { plan.faces.push(lean_to(9, 800, 700, 200, 100, 700)) }
-  [offer] = pipes_for(plan) else panic("there's one")
+  [offer] = gather_pipes(storm_over(plan)) else panic("there's one")
   expect offer.placement.pipe == Pipe { way: :outward, length: 10 }
   expect not offer.left.any(it => it.spout() == offer.placement.id)
 }
@@ -60,7 +56,7 @@ fn brackets_of(storm: Storm) -> List<List<Bracket>> {
 // Checks the pipe for each downspout against the slow model, and against the storm that follows.
 fn expect_right_pipes(plan: Plan) {
   storm = storm_over(plan)
-  (problems, offers, model) = (problems_of(storm), pipes_for(plan), Roofs(storm.house))
+  (problems, offers, model) = (problems_of(storm), gather_pipes(storm), Roofs(storm.house))
   for flow in storm.spouts {
     spout = flow.spout
     own = problems.filter(it => it.spout() == spout.id)
@@ -91,7 +87,7 @@ fn expect_right_pipes(plan: Plan) {
 test "a pipe is offered where an old plan has two things in one place, and moves neither" {
   var plan = along_the_wall
   plan.faces[0].fixtures.insert(each(0, 1), each(high_point(200, 600), downspout(200, 600)))
-  expect not pipes_for(plan).is_empty()
+  expect not gather_pipes(storm_over(plan)).is_empty()
   expect_right_pipes(plan)
 }
 

@@ -1,30 +1,21 @@
-import ../rules/catchment { survey }
-import ../rules/plan { Face, Plan }
+import ../rules/plan { Face }
 import ../rules/samples { Few, Several, downspout, fitted, hip_roof, lean_to, paved, plan_of }
 import ../rules/storm { storm_over }
-import ./moves { best_move, searches }
-import ./piping { pipe_offer, soaking }
-
-fn offers_for(plan: Plan) -> List<Offer> {
-  storm = storm_over(plan)
-  roofs = survey(storm.house.surfaces)
-  searches(storm).filter_map(search => best_move(plan, search))
-    + soaking(storm).filter_map(spout => pipe_offer(storm.house, roofs, spout))
-}
+import ./gathering { gather_moves, gather_pipes, offers_for }
 
 test "a pipe comes before a move that leaves the same, even one to a better place" {
   // Off the middle of the eave, the fuller stretch has less to spare.
   roof = Face { ..fitted(lean_to(1, 0, 0, 1000, 400, 250), [downspout(2, 100)]), capacity: 40 }
-  [move, pipe] = offers_for(paved(plan_of([roof]), [(0, 0, 150, 500)])) else panic("there are two")
+  [pipe, move] = offers_for(paved(plan_of([roof]), [(0, 0, 150, 500)])) else panic("there are two")
+  expect pipe.is_pipe() and not move.is_pipe()
   expect move.cost < pipe.cost and move.left.is_empty() and pipe.left.is_empty()
-  expect ranked([move, pipe]) == [pipe, move]
 }
 
 test "a downspout that backs up is the same problem once it's moved round a corner" {
   var plan = plan_of(hip_roof())
   plan.settings.downspout_capacity = 10
   plan.faces[0].fixtures = [downspout(9, 500)]
-  offers = ranked(offers_for(paved(plan, [(-100, 600, 1100, 700)]))).filter(it => not it.is_new)
+  offers = offers_for(paved(plan, [(-100, 600, 1100, 700)])).filter(it => not it.is_new)
   [pipe, move] = offers else panic("there are two")
   expect pipe.is_pipe() and move.placement.seat.face != 1
   expect move.cost < pipe.cost and move.left.size == 1 and pipe.left.size == 1
@@ -48,7 +39,8 @@ test "pipes leave the other offers in their order, and only follow a move that d
     2,
     it => (places[it] - 10, it * 900, places[it] + 10 + width * 50, it * 900 + 100),
   )
-  offers = offers_for(paved(plan_of(faces), paths))
+  storm = storm_over(paved(plan_of(faces), paths))
+  offers = gather_moves(storm) + gather_pipes(storm)
   (order, by_cost) = (ranked(offers), offers.sorted_by(it => (it.left.size, it.cost)))
   expect order.size == offers.size
   expect order.filter(it => not it.is_pipe()) == by_cost.filter(it => not it.is_pipe())
@@ -67,7 +59,7 @@ test "problems that read the same are the same, even on two eaves that share a n
   var plan = plan_of(hip_roof().map(face => Face { ..face, name: "Roof" }))
   plan.settings.max_drop = 20
   plan.faces[0].fixtures = [downspout(9, 500)]
-  offers = ranked(offers_for(paved(plan, [(-100, 600, 1100, 700)]))).filter(it => not it.is_new)
+  offers = offers_for(paved(plan, [(-100, 600, 1100, 700)])).filter(it => not it.is_new)
   [pipe, move] = offers else panic("there are two")
   expect pipe.is_pipe() and move.cost < pipe.cost
   expect move.left.map(it => it.face).sorted() != pipe.left.map(it => it.face).sorted()

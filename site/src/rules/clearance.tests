@@ -1,4 +1,4 @@
-import ../offers/moves { best_move, searches }
+import ../offers/gathering { offers_for }
 import ../wording { headline }
 import ./plan { Downspout, Lead, Plan, Settings }
 import ./problems { problems_of }
@@ -14,8 +14,7 @@ fn headlines(plan: Plan) -> List<Text> {
 
 // How far from the left the offers for one face are.
 fn offered_on(plan: Plan, name: Str) -> List<Int> {
-  offers = searches(storm_over(plan)).filter_map(search => best_move(plan, search))
-  offers.filter(it => it.placement.face().name == name).map(it => it.placement.seat.at)
+  offers_for(plan).filter(it => it.placement.face().name == name).map(it => it.placement.seat.at)
 }
 
 // A house whose south eave runs from (0, 6) to (10, 6), with a porch against it.
