@@ -1,18 +1,16 @@
-// The sentences that describe a problem.
-import ./offers/ranking { Offer }
+// The words for problems, and the names of the roofs, eaves and gutters that they and the job sheet
+// speak of. An offer's words are in offers/sentences.stet.
 import ./rules/fall { drop_needed }
 import ./rules/gutters { Eave, Gutter }
 import ./rules/house { House, Piece }
 import ./rules/joins { Obstacle, Roof, min_free, refusal, roof_with }
-import ./rules/placement { Placement }
-import ./rules/plan { Downspout, Face, Fixture, Plan }
+import ./rules/plan { Face, Fixture, Plan }
 import ./rules/problems { Problem }
-import ./rules/storm { Storm }
 import ./rules/wiring { Spout }
 import ./words { flow, liters, meters }
 
-// Offers are ranked by whether they leave the same headlines, so one mustn't give a figure or a
-// place that would change as a downspout is moved.
+// A headline gives no figures, so that it reads the same as a downspout is moved along its eave.
+// offers/ranking.stet relies on that.
 pub fn headline(plan: Plan, problem: Problem) -> Text {
   eave = plan.faces[problem.face].name
   match problem.trouble {
@@ -114,57 +112,6 @@ fn shared_name(names: [Text]) -> Text? {
 pub fn piece_name(house: House, piece: Piece) -> Text {
   (name, pieces) = (house.plan.faces[piece.face].name, house.pieces_of(piece.face))
   if pieces.size == 1 { name } else { "{name}, piece {pieces.count(it => it.from <= piece.from)}" }
-}
-
-pub fn offered_place(placement: Placement) -> Text {
-  // These words give the place where taking the offer puts a downspout.
-  claim any piece in placement.house.pieces {
-    any fixture in placement.house.plan.faces[piece.face].fixtures {
-      fixture.id == placement.id
-        and fixture.part is :downspout(_)
-        and piece.from < fixture.at < piece.to()
-        and result
-          == "{piece_name(placement.house, piece)}, {meters(fixture.at - piece.from)} from the left"
-    }
-  }
-
-  piece = placement.piece()
-  "{piece_name(placement.house, piece)}, {meters(placement.seat.at - piece.from)} from the left"
-}
-
-spec fn tells_of(said: Str, downspout: Downspout) -> Bool {
-  (along, out) = (downspout.lead.along, downspout.lead.out)
-  way = if along == 0 { "outward" } else if along < 0 { "to the left" } else { "to the right" }
-  length = if along == 0 { out } else if along < 0 { -along } else { along }
-  (along == 0 or out == 0) and said == "Pipe {downspout.label()}'s water {meters(length)} {way}"
-}
-
-// The offer's words, if it's of a pipe.
-pub fn offered_pipe(placement: Placement) -> Text? {
-  claim (result is none) == (placement.pipe is none)
-
-  // These words give the very pipe that taking the offer leaves on the plan.
-  claim every face in placement.house.plan.faces {
-    every fixture in face.fixtures {
-      if fixture.id == placement.id and result is some(said) {
-        fixture.part is :downspout(downspout) and tells_of(said, downspout)
-      }
-    }
-  }
-
-  pipe = try placement.pipe
-  label = Downspout { number: placement.number }.label()
-  "Pipe {label}'s water {meters(pipe.length)} {pipe.way.label}"
-}
-
-// What an offer does for the overflow, in a storm that has these problems.
-pub fn relief(storm: Storm, problems: [Problem], offer: Offer) -> Text? {
-  if problems.any(it => it.overflow() > 0) and offer.left.all(it => it.overflow() == 0) {
-    return "Stops the overflow."
-  }
-
-  if offer.ground_overflow >= storm.ground_overflow() { return none }
-  "Cuts the overflow at the ground to {flow(offer.ground_overflow)}."
 }
 
 pub fn destination(plan: Plan, spout: Spout) -> Text {

@@ -1,10 +1,9 @@
 // The offers, as a list.
 import icons { Icon }
 import ../document
-import ../rules/plan { Plan }
-import ../wording { offered_pipe, offered_place, relief }
 import ./offering { letters }
 import ./ranking { Offer }
+import ./sentences { outlook, proposal }
 
 pub view OfferList() {
   if not offering.is_open {
@@ -45,7 +44,7 @@ view OfferRow(offer: Offer, index: Size) {
     <span class="letter">{letters[index]}</span>
     <div>
       <strong>{proposal(document.saved, offer)}</strong>
-      <small>{outlook(offer)}</small>
+      <small>{outlook(document.storm, document.problems, offer)}</small>
     </div>
     <button
       class="small"
@@ -55,30 +54,4 @@ view OfferRow(offer: Offer, index: Size) {
       "Use"
     </button>
   </div>
-}
-
-fn proposal(before: Plan, offer: Offer) -> Text {
-  if offered_pipe(offer.placement) is some(sentence) { return sentence }
-  place = offered_place(offer.placement)
-  some(:downspout(moved)) =
-    before.fixture(offer.placement.id)?.part else return "Add one on {place}"
-  loss = if moved.is_drained {
-    ", off its drain"
-  } else if moved.has_lead() {
-    ", without its pipe"
-  } else {
-    ""
-  }
-
-  "Move {moved.label()} to {place}{loss}"
-}
-
-fn outlook(offer: Offer) -> Text {
-  gain = relief(document.storm, document.problems, offer).map(sentence => "{sentence} ") else ""
-  left = offer.headlines_left()
-  match left.size {
-    0 => "{gain}Leaves no problems."
-    1 | 2 => "{gain}Left to mend: {left.join("; ")}."
-    else => "{gain}Leaves {left.size} problems."
-  }
 }

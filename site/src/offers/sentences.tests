@@ -1,9 +1,10 @@
-import ./offers/gathering { offers_for }
-import ./rules/gutters { gutters_of }
-import ./rules/model { Water, water_on }
-import ./rules/problems { problems_of }
-import ./rules/samples { FaceRecipe, Few, generated_plan }
-import ./rules/storm { storm_over }
+import ../rules/gutters { gutters_of }
+import ../rules/house { House }
+import ../rules/model { Water, water_on }
+import ../rules/problems { problems_of }
+import ../rules/samples { FaceRecipe, Few, generated_plan }
+import ../rules/storm { storm_over }
+import ./gathering { offers_for }
 
 fn water_in(house: House) -> Water { water_on(house, gutters_of(house)) }
 
