@@ -1,8 +1,9 @@
 import widgets/toasts
 import ../document
 import ../measure { Measure }
+import ../rules/capacity { set_capacity, shown_capacity }
 import ../rules/catchment { open_patches }
-import ../rules/faces { change_face, set_capacity, set_profile }
+import ../rules/faces { change_face, set_profile }
 import ../rules/fixtures { loses_a_wall }
 import ../rules/geometry { Side }
 import ../rules/plan { Capacity, Face }
@@ -48,9 +49,9 @@ pub view FaceFields(face: Face) {
     "Has a gutter"
   </label>
 
-  capacities = document.storm.gutters_on(index).map(flow => flow.gutter.capacity())
+  gutters = document.storm.gutters_on(index).map(flow => flow.gutter)
 
-  if capacities.min() is some(capacity) {
+  if shown_capacity(gutters) is some(capacity) {
     <GutterFields face={face} capacity={capacity}/>
   }
   <Measure

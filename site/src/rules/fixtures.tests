@@ -1,8 +1,7 @@
-import ./faces { set_capacity }
 import ./geometry { Side }
 import ./samples {
   door, downspout, drawn, fitted, gabled_house, high_point, hip_roof, in_gable, lean_to, plan_of,
-  t_wing, unjoined_t, with_main,
+  unjoined_t, with_main,
 }
 
 fn seat_of(plan: Plan, id: Id) -> Seat? {
@@ -151,17 +150,4 @@ test "from a part that's gone, it slides to the next piece, or else to the neare
   var plan = deep_t(face, [high_point(9, at)])
   slide(edit plan, 9, distance)
   expect seat_of(plan, 9) == seat
-}
-
-fn capacities(plan: Plan) -> List<Int> { gutters_of(House(plan)).map(it => it.capacity()) }
-
-test "the gutters on each side of a wing have their own capacities, and the main face sets both" {
-  var plan = with_main([t_wing])
-  for capacity in [160, 40] {
-    set_capacity(edit plan, 4, capacity)
-    expect capacities(plan) == [capacity, 90, 90]
-  }
-
-  set_capacity(edit plan, 1, 200)
-  expect capacities(plan) == [200, 90, 200]
 }

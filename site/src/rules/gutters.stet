@@ -3,6 +3,7 @@
 //
 // A place on a gutter is its distance from the left end of the first eave. The stretches of a loop
 // begin at a high point and go once round, so there a place can be more than the gutter's length.
+import ./capacity { gutter_capacity }
 import ./catchment { Strip }
 import ./fall { Mark, Role, Stretch, has_level_ends, is_on_grid, is_well_laid, lay_out }
 import ./geometry { grid }
@@ -12,7 +13,7 @@ import ./shape { Shape, min_extent, spot }
 
 // `piece` and `face` are positions in the house. It begins `from` this far along the face's eave,
 // and at the place `start` on the gutter.
-pub data Eave { piece: Size, face: Size, from: Size, start: Size, length: Size, capacity: Capacity }
+pub data Eave { piece: Size, face: Size, from: Size, start: Size, length: Size }
 
 pub fn Eave.end(self) -> Int { @start + @length }
 
@@ -28,6 +29,7 @@ pub type Gutter {
   pub readonly corners: List<Size>,
   pub readonly length: Size,
   pub readonly is_loop: Bool,
+  pub readonly capacity: Capacity,
   pub readonly stretches: List<Stretch>,
 }
   claim are_end_to_end(@eaves, @length)
@@ -309,6 +311,7 @@ fn hang(house: House, chain: [Size]) -> Gutter {
     corners,
     length,
     is_loop,
+    capacity: gutter_capacity(house, chain),
     stretches: lay_out(marks_along(house.plan.faces, eaves, length, is_loop), house.plan.settings),
   }
 }
@@ -325,8 +328,7 @@ fn end_to_end(house: House, chain: [Size]) -> List<Eave> {
     invariant every i, eave in eaves { eave.piece == chain[i] and is_a_piece(eave, house) }
 
     Piece { face, from, length } = house.pieces[piece]
-    capacity = house.capacity(house.pieces[piece])
-    eaves.push(Eave { piece, face, from, start, length, capacity })
+    eaves.push(Eave { piece, face, from, start, length })
     start += length
   }
 
@@ -464,9 +466,4 @@ pub fn Gutter.turns_in(self, stretch: Stretch) -> Bool {
   @corners.any(corner => {
     [corner, corner + @length].any(place => stretch.start.at < place < stretch.end.at)
   })
-}
-
-// A gutter is as good as its smallest part.
-pub fn Gutter.capacity(self) -> Int {
-  @eaves.map(eave => eave.capacity).min() else panic("a gutter has an eave")
 }

@@ -5,7 +5,7 @@
 import ./catchment { Strip }
 import ./geometry { Point, grid }
 import ./joins { Join, joins_of }
-import ./plan { Capacity, Face, Fixture, Height, Id, Plan }
+import ./plan { Face, Fixture, Height, Id, Plan }
 import ./shape { Extent, Shape, is_under }
 
 // A part of an eave that a join took away. What runs down to it goes along a valley to the `foot`.
@@ -264,28 +264,6 @@ pub fn House.is_cut(self, face: Size) -> Bool {
 
 // From left to right.
 pub fn House.pieces_of(self, face: Size) -> List<Piece> { @pieces.filter(it => it.face == face) }
-
-// The sides of the wings on a piece's eave that face toward it, each as its distance and its id.
-pub fn House.sides_facing(self, piece: Piece) -> List<(Int, Id)> {
-  @joins.filter(join => join.face == piece.face).map(join => {
-    if piece.to() <= join.from {
-      (join.from - piece.to(), @plan.faces[join.left.face].id)
-    } else {
-      (piece.from - join.to, @plan.faces[join.right.face].id)
-    }
-  })
-}
-
-// It goes by the nearest side that has a capacity, so a piece that a new wing cuts in two keeps its
-// own on both halves.
-pub fn House.capacity(self, piece: Piece) -> Capacity {
-  face = @plan.faces[piece.face]
-  entered = @sides_facing(piece).sorted().filter_map(((_, side)) => {
-    face.piece_capacities.first_where(it => it.beside == side)?.capacity
-  })
-
-  entered.first() else face.capacity
-}
 
 // The piece where a downspout or a high point could be at this place. A piece's very ends don't
 // count.

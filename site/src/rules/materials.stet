@@ -47,8 +47,8 @@ pub fn cuts_for(straights: [Int], stock: Int) -> Cuts {
 
 pub fn gutter_parts(plan: Plan, gutters: [Gutter]) -> List<GutterParts> {
   var parts = List<GutterParts>()
-  for capacity in Set.of(gutters.map(gutter => gutter.capacity()).sorted()) {
-    alike = gutters.filter(gutter => gutter.capacity() == capacity)
+  for capacity in Set.of(gutters.map(gutter => gutter.capacity).sorted()) {
+    alike = gutters.filter(gutter => gutter.capacity == capacity)
     outside_corners =
       alike.sum(gutter => gutter.corners.count(at => turns_outside(plan.faces, gutter, at)))
     parts.push(GutterParts {

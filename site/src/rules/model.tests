@@ -189,7 +189,8 @@ const units_of_capacity = 14_400
 data Flood { roofs: Roofs, arriving: List<List<Int>>, water: Water }
 
 // Follows the water from the highest eave down. It takes the gutters' stretches as they're given,
-// and is for plans where each face has one capacity. Entries that change that are in faces.tests.
+// and is for plans where each face has one capacity. Entries that change that are in
+// capacity.tests.
 pub fn water_on(house: House, gutters: [Gutter]) -> Water {
   (plan, roofs) = (house.plan, Roofs(house))
   arriving = roofs.areas().map(areas => areas.map(area => area / 25 * plan.settings.rainfall))

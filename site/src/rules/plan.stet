@@ -50,9 +50,9 @@ fn Fixture.fits(self, shape: Shape) -> Bool {
 // id, and so stays with the piece as the wing is moved.
 pub data PieceCapacity is Json { beside: Id, capacity: Capacity }
 
-// Faces that were drawn as one roof share a `group`. `height` is that of the eave, and `capacity`
-// is that of its gutter, unless wings cut it into pieces that differ. Fixtures stay off the eave's
-// very ends, so that none belongs to two eaves.
+// Faces that were drawn as one roof share a `group`. `height` is that of the eave, and
+// capacity.stet says what its gutter holds. Fixtures stay off the eave's very ends, so that none
+// belongs to two eaves.
 pub data Face is Json {
   key id: Id,
   group: Id,

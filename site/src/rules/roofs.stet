@@ -1,5 +1,6 @@
 // Drawing, moving and reshaping roofs and paving. A change that would leave the plan's limits does
 // nothing.
+import ./capacity { forget_capacities_beside }
 import ./fixtures { refitted }
 import ./geometry { Box, Coordinate, Point, Side, snap }
 import ./house { House }
@@ -206,8 +207,6 @@ pub fn reshape(edit plan: Plan, id: Id, shape: Shape) -> ignorable Bool {
 pub fn remove(edit plan: Plan, id: Id) {
   plan.faces.retain(face => face.id != id)
   plan.pavings.retain(paving => paving.id != id)
-  for edit face in plan.faces {
-    face.fixtures.retain(fixture => fixture.id != id)
-    face.piece_capacities.retain(it => it.beside != id)
-  }
+  for edit face in plan.faces { face.fixtures.retain(fixture => fixture.id != id) }
+  forget_capacities_beside(edit plan, id)
 }

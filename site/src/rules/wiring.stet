@@ -69,7 +69,7 @@ pub fn wire(house: House, gutters: [Gutter], survey: Survey) -> Wiring {
 
 pub fn stretch_capacity(gutter: Gutter, stretch: Stretch) -> Flow {
   if stretch.outlet() is none { return 0 }
-  straight = gutter.capacity() * centiliter
+  straight = gutter.capacity * centiliter
   if gutter.turns_in(stretch) { straight * corner_percent / 100 } else { straight }
 }
 

@@ -1,6 +1,6 @@
 import json
+import ./faces { change_face, set_profile }
 import ./geometry { Point }
-import ./gutters { Gutter }
 import ./plan { read_plan }
 import ./roofs { RoofKind, add_roof, remove, shift }
 import ./samples { Few, Several, WingRecipe, drawn, generated_wings, t_wing, with_main }
@@ -29,7 +29,7 @@ fn take_step(edit plan: Plan, step: Step, turn: Size) {
 }
 
 fn gutters_in(plan: Plan) -> List<Gutter> { gutters_of(House(plan)) }
-fn capacities(plan: Plan) -> List<Int> { gutters_in(plan).map(it => it.capacity()) }
+fn capacities(plan: Plan) -> List<Int> { gutters_in(plan).map(it => it.capacity) }
 
 test "an entry sets each gutter that its face is on, and no other" (
   recipe: WingRecipe,
@@ -55,7 +55,7 @@ test "an entry sets each gutter that its face is on, and no other" (
       var after = copy plan
       set_capacity(edit after, face.id, capacity)
       expect capacities(after)
-        == gutters_in(plan).map(it => if it.is_on(index) { capacity } else { it.capacity() })
+        == gutters_in(plan).map(it => if it.is_on(index) { capacity } else { it.capacity })
     }
   }
 }
@@ -65,7 +65,7 @@ data Note { face: Size, at: Int, capacity: Int }
 
 fn notes_of(house: House) -> List<Note> {
   house.pieces.flat_map(piece => List.filled_by(piece.length / 10, step => {
-    Note { face: piece.face, at: piece.from + step * 10, capacity: house.capacity(piece) }
+    Note { face: piece.face, at: piece.from + step * 10, capacity: piece_capacity(house, piece) }
   }))
 }
 
@@ -109,6 +109,17 @@ fn uneven_t() -> Plan {
   set_capacity(edit plan, 4, 160)
   expect capacities(plan) == [160, 90, 40]
   plan
+}
+
+test "the gutters on each side of a wing have their own capacities, and the main face sets both" {
+  var plan = with_main([t_wing])
+  for capacity in [160, 40] {
+    set_capacity(edit plan, 4, capacity)
+    expect capacities(plan) == [capacity, 90, 90]
+  }
+
+  set_capacity(edit plan, 1, 200)
+  expect capacities(plan) == [200, 90, 200]
 }
 
 test "a piece with a gutter to itself keeps its capacity, beside a side that has none" {
