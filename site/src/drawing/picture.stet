@@ -6,8 +6,8 @@ import ../rules/fall { Stretch }
 import ../rules/geometry { Box, Point, grid }
 import ../rules/gutters { Leg }
 import ../rules/house { Piece, Surface }
+import ../rules/landing { foot_of, splash_radius }
 import ../rules/plan { Face, Paving, Plan }
-import ../rules/problems { splash_radius }
 import ../rules/storm { Storm, StretchFlow }
 import ./outlines {
   catchment_of, course, line, middle, open_spot, points, rain_streaks, spills, stream,
@@ -230,7 +230,7 @@ view Trails(index: Size, storm: Storm) {
   for flow in storm.spouts key flow.spout.id {
     :roof(strip) = flow.spout.landing else continue
     if strip.face != index or flow.load == 0 { continue }
-    end = storm.house.surfaces[index].gap_at(strip.index * grid)?.foot else strip
+    end = foot_of(storm.house.surfaces, strip)
     trail = line(
       flow.spout.mouth,
       storm.house.surfaces[end.face].shape.point(end.index * grid + grid / 2),

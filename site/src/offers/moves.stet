@@ -1,12 +1,13 @@
 // The search for a place where one downspout would help. Adding a new one counts as a move too.
-import ../rules/catchment { Strip, Survey, drip_point, strip_below, survey }
+import ../rules/catchment { Strip, Survey, strip_below, survey }
 import ../rules/fixtures { Seat, differ_only_in, unused_number }
 import ../rules/geometry { grid }
 import ../rules/gutters { Gutter }
 import ../rules/house { House }
+import ../rules/landing { drip_point, foot_of, splashes }
 import ../rules/placement { corner_distance, hang_at, is_clear }
 import ../rules/plan { Id, Plan }
-import ../rules/problems { problems_of, splash_radius }
+import ../rules/problems { problems_of }
 import ../rules/storm { Storm, surveyed_storm }
 import ./ranking { Offer, harm, weighed }
 
@@ -58,7 +59,7 @@ pub fn searches(storm: Storm) -> List<Search> {
 
 // Whether a gutter gets a strip's water, which may be by way of a valley.
 fn drains(gutter: Gutter, strip: Strip, house: House) -> Bool {
-  last = house.surfaces[strip.face].gap_at(strip.index * grid)?.foot else strip
+  last = foot_of(house.surfaces, strip)
   gutter.is_at(last.face, last.index * grid)
 }
 
@@ -111,7 +112,7 @@ fn outfall(house: House, seat: Seat) -> Outfall {
   face = house.plan.face(seat.face) else panic("a seat is on a face")
   mouth = drip_point(face.shape, seat.at)
   if strip_below(house.surfaces, mouth, face.height) is some(strip) { return :roof(strip.face) }
-  :ground(house.plan.pavings.count(paving => paving.box().is_within(splash_radius, mouth)))
+  :ground(house.plan.pavings.count(paving => splashes(mouth, paving)))
 }
 
 // Leaving out the places that aren't clear first means that a narrow gap isn't stepped over.

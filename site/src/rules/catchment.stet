@@ -4,6 +4,7 @@
 // it was drawn.
 import ./geometry { Point, grid }
 import ./house { Surface, is_over }
+import ./landing { drip_point }
 import ./patches { caught_by, caught_in, columns_of, open_in_columns }
 import ./plan { Face }
 import ./shape { Shape, spot }
@@ -171,10 +172,4 @@ pub fn survey(surfaces: [Surface]) -> Survey {
       })
     }),
   }
-}
-
-// Water that leaves an eave falls in the middle of a grid square, and so never on a roof's very
-// edge. This is the square that's to the right of `along`, and beyond `out`.
-pub fn drip_point(shape: Shape, along: Int, out: Int = 0) -> Point {
-  shape.point(along + grid / 2, up: -out - grid / 2)
 }

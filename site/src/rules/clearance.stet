@@ -2,9 +2,10 @@
 //
 // This goes by where things are, and not by which face they belong to. So a pipe from an upper roof
 // also has to miss the door under the porch roof that's in line with it. A join moves no opening.
-import ./catchment { drip_point, strip_below }
+import ./catchment { strip_below }
 import ./geometry { Point }
 import ./house { House, is_over }
+import ./landing { mouth_of }
 import ./plan { Downspout, Face, Fixture, Opening, OpeningKind }
 import ./shape { spot }
 
@@ -104,7 +105,7 @@ fn ending_height(own: Face, at: Int, downspout: Downspout, house: House) -> Int?
   }
 
   if downspout.is_drained { return none }
-  mouth = drip_point(own.shape, at + downspout.lead.along, out: downspout.lead.out)
+  mouth = mouth_of(own.shape, at, downspout.lead)
   house.surfaces[(try strip_below(house.surfaces, mouth, own.height)).face].height
 }
 

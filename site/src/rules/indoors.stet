@@ -1,8 +1,9 @@
 // Whether a spot is indoors for a downspout. The plan has no walls, so it goes by the roofs.
-import ./catchment { Strip, drip_point, top_face }
+import ./catchment { Strip, top_face }
 import ./geometry { Box, grid }
 import ./house { Surface, is_over }
-import ./plan { Downspout, Face }
+import ./landing { drip_point, mouth_of }
+import ./plan { Downspout, Face, Lead }
 
 // What "indoors" means, in the plan's own coordinates and without the code's help. Water that's let
 // go `along` an eave and `out` from it falls in the middle of the next grid square. That's beyond
@@ -54,19 +55,20 @@ pub spec fn goes_indoors(own: Face, at: Int, downspout: Downspout, surfaces: [Su
     or not downspout.is_drained and is_indoors(own, at + lead.along, lead.out, surfaces, false)
 }
 
-// The position of the face that's on top where such water falls, or none if that's outdoors.
+// The position of the face that's on top where a downspout's water falls, or none if that's
+// outdoors.
 pub fn roof_over(
   own: Face,
-  along: Int,
-  out: Int,
+  at: Int,
+  lead: Lead,
   surfaces: [Surface],
   is_drained: Bool = false,
 ) -> Size? {
-  claim (result is not none) == is_indoors(own, along, out, surfaces, is_drained)
-  claim if result is some(roof) { is_roof_over(roof, own, along, out, surfaces) }
+  claim (result is not none) == is_indoors(own, at + lead.along, lead.out, surfaces, is_drained)
+  claim if result is some(roof) { is_roof_over(roof, own, at + lead.along, lead.out, surfaces) }
 
-  spot = drip_point(own.shape, along, out: out)
-  top_face(surfaces, spot, other => is_drained or other.height >= own.height)
+  mouth = mouth_of(own.shape, at, lead)
+  top_face(surfaces, mouth, other => is_drained or other.height >= own.height)
 }
 
 // The position of the face that's on top over this place on a gutter, if that's a higher one.

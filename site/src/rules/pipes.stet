@@ -1,10 +1,9 @@
 // The straight pipes that can be offered for the foot of a downspout, to keep its water off a path.
-import ./catchment { drip_point }
 import ./clearance { is_doorstep, is_on_a_doorstep }
 import ./geometry { Coordinate, grid }
 import ./house { House, Surface, is_over }
+import ./landing { is_splashed, mouth_of, splashes }
 import ./plan { Face, Lead }
-import ./problems { is_splashed, splash_radius }
 import ./shape { is_under_a_middle, spot }
 
 const longest_pipe = 300
@@ -23,9 +22,9 @@ claim every steps in 1..=30 { PipeLength.of(steps * 10) is not none }
 
 pub data Pipe { way: Way, length: PipeLength }
 
-pub fn Pipe.lead(self) -> Lead {
-  Lead { along: @way.along * @length, out: @way.out * @length }
-}
+fn Way.lead(self, distance: Int) -> Lead { Lead { along: @along * distance, out: @out * distance } }
+
+pub fn Pipe.lead(self) -> Lead { @way.lead(@length) }
 
 // Where water would fall from this far along a pipe, in the plan's own coordinates and without the
 // code's help. That's 5 cm to the right and outward, and so never along a roof's very edge.
@@ -92,11 +91,47 @@ spec fn is_no_worse(pipe: Pipe, other: Pipe) -> Bool {
 pub fn can_lay(pipe: Pipe, own: Face, at: Coordinate, house: House) -> Bool {
   claim result == is_fit(pipe, own, at, house)
 
-  lead = pipe.lead()
-  mouth = drip_point(own.shape, at + lead.along, out: lead.out)
-  not house.plan.pavings.any(paving => paving.box().is_within(splash_radius, mouth))
-    and house.surfaces.all(surface => keeps_from_under(surface, pipe, own, at))
-    and keeps_off_doorsteps(pipe, own, at, house)
+  mouth = mouth_of(own.shape, at, pipe.lead())
+  not house.plan.pavings.any(paving => splashes(mouth, paving))
+    and has_a_clear_way(pipe, own, at, house)
+}
+
+// Walks a pipe a step of the grid at a time, and looks at two spots that are 5 cm apart each way.
+//
+// A doorstep is looked for on the pipe's own line, since "in front" is measured from there, as it
+// is for a downspout. But that line starts on the very edge of its own roof, and may run along it,
+// so a roof is looked for where water would fall, as it is for a downspout that's indoors.
+fn has_a_clear_way(pipe: Pipe, own: Face, at: Coordinate, house: House) -> Bool {
+  claim result
+    == (misses_every_doorstep(pipe, own, at, house) and misses_every_roof(pipe, own, at, house))
+
+  (way, faces) = (pipe.way, house.plan.faces)
+  for step in 0..=pipe.length / grid {
+    invariant every done in 0..step { not meets_a_doorstep(way, done * 10, own, at, faces) }
+    invariant every surface in house.surfaces {
+      every done in 0..step { not is_over_pipe(surface, way, done * 10, own, at) }
+    }
+
+    lead = way.lead(step * grid)
+    (on_line, drip) =
+      (own.shape.point(at + lead.along, up: -lead.out), mouth_of(own.shape, at, lead))
+    if house.surfaces.any(surface => surface.contains(drip)) { return false }
+    if is_doorstep(on_line, faces) { return false }
+  }
+
+  prove every distance in 0..=pipe.length {
+    not meets_a_doorstep(way, distance, own, at, faces)
+  } by {
+    no_doorstep_is_stepped_over(way, distance, own, at, faces)
+  }
+
+  prove every surface in house.surfaces {
+    every distance in 0..=pipe.length { not is_over_pipe(surface, way, distance, own, at) }
+  } by {
+    no_roof_is_stepped_over(surface, way, distance, own, at)
+  }
+
+  true
 }
 
 // A doorstep is wider than a step of the grid.
@@ -105,27 +140,6 @@ proof fn no_doorstep_is_stepped_over(way: Way, distance: Size, own: Face, at: In
     meets_a_doorstep(way, distance / 10 * 10, own, at, faces)
       or meets_a_doorstep(way, (distance + 9) / 10 * 10, own, at, faces)
   }
-}
-
-fn keeps_off_doorsteps(pipe: Pipe, own: Face, at: Int, house: House) -> Bool {
-  claim result == misses_every_doorstep(pipe, own, at, house)
-
-  faces = house.plan.faces
-  for step in 0..=pipe.length / grid {
-    invariant every done in 0..step { not meets_a_doorstep(pipe.way, done * 10, own, at, faces) }
-
-    distance = step * grid
-    point = own.shape.point(at + pipe.way.along * distance, up: -pipe.way.out * distance)
-    if is_doorstep(point, faces) { return false }
-  }
-
-  prove every distance in 0..=pipe.length {
-    not meets_a_doorstep(pipe.way, distance, own, at, faces)
-  } by {
-    no_doorstep_is_stepped_over(pipe.way, distance, own, at, faces)
-  }
-
-  true
 }
 
 proof fn no_roof_is_stepped_over(surface: Surface, way: Way, distance: Size, own: Face, at: Int) {
@@ -137,27 +151,6 @@ proof fn no_roof_is_stepped_over(surface: Surface, way: Way, distance: Size, own
 
   (x, y) = spot_along(way, distance, own, at)
   is_under_a_middle(x, y, surface.outline)
-}
-
-fn keeps_from_under(surface: Surface, pipe: Pipe, own: Face, at: Coordinate) -> Bool {
-  claim result
-    == every distance in 0..=pipe.length { not is_over_pipe(surface, pipe.way, distance, own, at) }
-
-  for step in 0..=pipe.length / grid {
-    invariant every done in 0..step { not is_over_pipe(surface, pipe.way, done * 10, own, at) }
-
-    distance = step * grid
-    point = drip_point(own.shape, at + pipe.way.along * distance, out: pipe.way.out * distance)
-    if surface.contains(point) { return false }
-  }
-
-  prove every distance in 0..=pipe.length {
-    not is_over_pipe(surface, pipe.way, distance, own, at)
-  } by {
-    no_roof_is_stepped_over(surface, pipe.way, distance, own, at)
-  }
-
-  true
 }
 
 pub fn shortest_pipe(own: Face, at: Coordinate, house: House) -> Pipe? {

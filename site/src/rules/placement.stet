@@ -2,7 +2,6 @@
 //
 // The searches in offers/ are only heuristics. Whatever they come up with has to become a
 // Placement, and that type is what keeps it outdoors, and away from the doors and windows.
-import ./catchment { drip_point }
 import ./clearance { misses_every_opening, opening_behind }
 import ./fixtures {
   Seat, change_part, differ_only_in, differ_only_in_pipe, is_at, is_placed, place,
@@ -10,6 +9,7 @@ import ./fixtures {
 import ./geometry { Point }
 import ./house { House, Piece, has_gutter_at }
 import ./indoors { is_indoors, roof_over }
+import ./landing { mouth_of }
 import ./pipes {
   Pipe, can_lay, is_fit, lands_dry, misses_every_doorstep, misses_every_roof, spot_along,
 }
@@ -144,7 +144,7 @@ fn checked(take plan: Plan, id: Id, number: Id, seat: Seat, pipe: Pipe?) -> Plac
 // Whether a downspout with no drain can go here, with this pipe or none.
 pub fn is_clear(face: Face, at: Int, house: House, pipe: Pipe? = none) -> Bool {
   opening_behind(face, at, piped(0, pipe), house) is none
-    and roof_over(face, at, 0, house.surfaces) is none
+    and roof_over(face, at, Lead {}, house.surfaces) is none
     and if pipe is some(laid) { can_lay(laid, face, at, house) } else { true }
 }
 
@@ -179,5 +179,5 @@ pub fn Placement.face(self) -> Face {
 pub fn Placement.point(self) -> Point {
   shape = @face().shape
   lead = @pipe?.lead() else return shape.point(@seat.at)
-  drip_point(shape, @seat.at + lead.along, out: lead.out)
+  mouth_of(shape, @seat.at, lead)
 }

@@ -1,5 +1,5 @@
 // Everything that's wrong with a plan in its storm, and where.
-import ./catchment { Strip, drip_point, strip_below, strip_count }
+import ./catchment { Strip, strip_below, strip_count }
 import ./clearance { opening_behind }
 import ./fall { slopes }
 import ./geometry { Box, Point, grid }
@@ -8,13 +8,11 @@ import ./house { House, has_gutter_at }
 import ./indoors {
   are_under_higher, goes_indoors, higher_roof, is_indoors, is_roof_over, is_under_higher, roof_over,
 }
-import ./plan { Downspout, Fixture, Id, Paving, Plan }
+import ./landing { drip_point, is_splashed, splashes }
+import ./plan { Downspout, Fixture, Id, Lead, Paving, Plan }
 import ./shape { spot }
 import ./storm { GutterFlow, SpoutFlow, Storm, StretchFlow, storm_over }
 import ./wiring { Spout, is_on_plan, is_spout_of, spouts_of }
-
-// How far water splashes from where it hits the ground.
-pub const splash_radius = 50
 
 // `roof` is the position of the face that's on top there. `later` and `earlier` are those of a face
 // of each roof.
@@ -34,14 +32,6 @@ pub type Trouble =
 
 // `face` is the position of the face whose eave it's on, and `at` is how far along that eave.
 pub data Problem { trouble: Trouble, face: Size, at: Int, point: Point }
-
-// Some of the paving is less than 50 cm from a spot.
-pub spec fn is_splashed(paving: Paving, x: Int, y: Int) -> Bool {
-  opaque
-  (east, south) =
-    (x - max(paving.left, min(x, paving.right)), y - max(paving.top, min(y, paving.bottom)))
-  east * east + south * south < 50 * 50
-}
 
 // It's a downspout on a face with a gutter, but a join has left it without any.
 spec fn is_stranded(fixture: Fixture, face: Int, house: House) -> Bool {
@@ -341,12 +331,12 @@ fn indoor_problem(house: House, spout: Spout) -> Problem? {
 
   (face, lead) = (house.plan.faces[spout.face], spout.downspout.lead)
   is_drained = spout.downspout.is_drained
-  if roof_over(face, spout.at, 0, house.surfaces, is_drained: is_drained) is some(roof) {
+  if roof_over(face, spout.at, Lead {}, house.surfaces, is_drained: is_drained) is some(roof) {
     return at_spout(spout, spout.top, :comes_down_inside(spout, roof))
   }
 
   if not spout.downspout.has_lead() { return none }
-  roof = try roof_over(face, spout.at + lead.along, lead.out, house.surfaces)
+  roof = try roof_over(face, spout.at, lead, house.surfaces)
   at_spout(spout, spout.mouth, :empties_inside(spout, roof))
 }
 
@@ -432,7 +422,7 @@ fn spout_problems(house: House, flow: SpoutFlow) -> List<Problem> {
   }
 
   for paving in plan.pavings {
-    if spout.landing is :ground and paving.box().is_within(splash_radius, spout.mouth) {
+    if spout.landing is :ground and splashes(spout.mouth, paving) {
       problems.push(at_spout(spout, spout.mouth, :soaks(spout, paving)))
     }
   }
@@ -450,7 +440,7 @@ fn drip_problems(house: House, face: Size) -> List<Problem> {
     .filter(at => strip_below(house.surfaces, drip_point(shape, at), height) is none)
 
   house.plan.pavings.filter_map(paving => {
-    wet = drips.filter(at => paving.box().is_within(splash_radius, drip_point(shape, at)))
+    wet = drips.filter(at => splashes(drip_point(shape, at), paving))
     at = try wet.get(wet.size / 2)
     Problem { trouble: :drips_on(paving), face, at, point: drip_point(shape, at) }
   })

@@ -1,10 +1,11 @@
 // Turns a plan into a network. There's a channel for each grid step of each eave, and one for each
 // downspout.
-import ./catchment { Strip, Survey, drip_point, falls_on, strip_below, strip_count }
+import ./catchment { Strip, Survey, falls_on, strip_below, strip_count }
 import ./fall { Stretch }
 import ./geometry { Point, grid }
 import ./gutters { Gutter }
 import ./house { House, Surface, has_gutter_at }
+import ./landing { mouth_of }
 import ./network { Channel, Flow }
 import ./plan { Downspout, Face, Fixture, Id, Lead }
 import ./shape { spot }
@@ -163,7 +164,7 @@ fn spout_at(surfaces: [Surface], face: Size, fixture: Fixture, downspout: Downsp
 
   (shape, at) = (surfaces[face].shape, fixture.at)
   lead = if downspout.is_drained { Lead {} } else { downspout.lead }
-  mouth = drip_point(shape, at + lead.along, out: lead.out)
+  mouth = mouth_of(shape, at, lead)
   landing: Landing = match strip_below(surfaces, mouth, surfaces[face].height) {
     _ if downspout.is_drained => :drain
     some(strip) => :roof(strip)
