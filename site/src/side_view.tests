@@ -24,10 +24,10 @@ test "a loop is unfolded, and its short stretches drop as far as the long ones t
 test "the gutter is drawn lowest at its downspout" {
   tab = open_tab("/")
   brackets = tab.bounding_boxes(css(".side-view .bracket"))
-  pipe = tab.bounding_box(css(".side-view .pipe circle"))
+  outlet = tab.bounding_box(css(".side-view .pipe circle"))
   lowest = brackets.max_by(box => box.y.sort_key()) else panic("there are brackets")
   expect brackets.size == 9
-  expect (lowest.x + lowest.width / 2.0).is_near(pipe.x + pipe.width / 2.0, 1.0)
+  expect (lowest.x + lowest.width / 2.0).is_near(outlet.x + outlet.width / 2.0, 1.0)
 }
 
 test "the kitchen's door is drawn to scale on its wall" {

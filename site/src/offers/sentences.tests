@@ -14,10 +14,10 @@ fn spills(water: Water) -> Bool {
 
 test "an offer gives the slow model's overflow at the ground, if that's less than now" (
   recipes: List<FaceRecipe>,
-  pipe: Few,
+  bore: Few,
 ) {
   var plan = generated_plan(recipes[..min(recipes.size, 3)])
-  plan.settings.downspout_capacity = 10 + pipe * pipe * 5
+  plan.settings.downspout_capacity = 10 + bore * bore * 5
   storm = storm_over(plan)
   now = water_in(storm.house)
   for offer in offers_for(plan) {

@@ -2,7 +2,15 @@ import ./catchment { survey }
 import ./examples { Example }
 import ./storm { storm_over }
 
-type Slip = rainfall | pipe | spout_load | spout_overflow | passed | spilled | landing | exits
+type Slip =
+  | rainfall
+  | spout_capacity
+  | spout_load
+  | spout_overflow
+  | passed
+  | spilled
+  | landing
+  | exits
 
 test "a storm with one thing wrong doesn't add up" (slip: Slip) {
   var plan = Example.wet_corner.plan()
@@ -12,7 +20,7 @@ test "a storm with one thing wrong doesn't add up" (slip: Slip) {
 
   match slip {
     :rainfall => plan.settings.rainfall += 1
-    :pipe => plan.settings.downspout_capacity = 100
+    :spout_capacity => plan.settings.downspout_capacity = 100
     :spout_load => storm.spouts[0].load += 1
     :spout_overflow => storm.spouts[0].overflow += 1
     :passed => storm.steps[0][5].passed += 1

@@ -1,7 +1,8 @@
 // Whether a downspout, or a pipe on the ground, would pass in front of a door or a window.
 //
-// This goes by where things are, and not by which face they belong to. So a pipe from an upper roof
-// also has to miss the door under the porch roof that's in line with it. A join moves no opening.
+// This goes by where things are, and not by which face they belong to. So a downspout from an upper
+// roof also has to miss the door under the porch roof that's in line with it. A join moves no
+// opening.
 import ./catchment { strip_below }
 import ./geometry { Point }
 import ./house { House, is_over }
@@ -9,10 +10,10 @@ import ./landing { mouth_of }
 import ./plan { Downspout, Face, Fixture, Opening, OpeningKind }
 import ./shape { spot }
 
-// The room that a pipe leaves on each side of an opening.
+// The room that a downspout or a pipe leaves on each side of an opening.
 const side_margin = 20
 
-// A pipe is in front of an opening if it's up to this far outside the roof's edge, or under its
+// Either is in front of an opening if it's up to this far outside the roof's edge, or under its
 // overhang. People walk out of a door, so that needs more room.
 table front_reach(kind: OpeningKind) -> Int {
   :door   => 300
@@ -41,8 +42,8 @@ spec fn is_before(x: Int, y: Int, face: Face, fixture: Fixture, opening: Opening
   sideways.abs() * 2 < opening.width + 40 and -60 <= outward <= reach
 }
 
-// What mustn't happen: a pipe that comes down to the ground from a place on its `own` eave crosses
-// an opening.
+// What mustn't happen: a downspout that comes down to the ground from a place on its `own` eave
+// crosses an opening.
 spec fn crosses(own: Face, at: Int, face: Face, fixture: Fixture, opening: Opening) -> Bool {
   (x, y) = spot(own.shape, at, 0)
   own.height > opening.sill and is_before(x, y, face, fixture, opening)
@@ -81,14 +82,12 @@ pub spec fn misses_every_opening(own: Face, at: Int, downspout: Downspout, house
 pub fn opening_behind(own: Face, at: Int, downspout: Downspout, house: House) -> Fixture? {
   claim (result is none) == misses_every_opening(own, at, downspout, house)
 
-  (pipe, roof_height) = (own.shape.point(at), ending_height(own, at, downspout, house))
+  (top, roof_height) = (own.shape.point(at), ending_height(own, at, downspout, house))
   for face in house.plan.faces {
     for fixture in face.fixtures {
       :opening(opening) = fixture.part else continue
       is_covered = roof_height is some(eave) and opening.sill + opening.height <= eave
-      if own.height > opening.sill
-          and not is_covered
-          and is_in_front(pipe, face, fixture, opening) {
+      if own.height > opening.sill and not is_covered and is_in_front(top, face, fixture, opening) {
         return fixture
       }
     }
@@ -121,8 +120,8 @@ pub fn is_doorstep(point: Point, faces: [Face]) -> Bool {
   }))
 }
 
-fn is_in_front(pipe: Point, face: Face, fixture: Fixture, opening: Opening) -> Bool {
+fn is_in_front(point: Point, face: Face, fixture: Fixture, opening: Opening) -> Bool {
   wall = face.shape.frontage(fixture.wall)
-  2 * (wall.place_of(pipe) - fixture.at).abs() < opening.width + 2 * side_margin
-    and -overhang <= wall.distance_out(pipe) <= front_reach(opening.kind)
+  2 * (wall.place_of(point) - fixture.at).abs() < opening.width + 2 * side_margin
+    and -overhang <= wall.distance_out(point) <= front_reach(opening.kind)
 }

@@ -52,12 +52,12 @@ fn wide_porch(height: Int, fixtures: List<Fixture>) -> Plan {
   house_with([door(20, 500)] + fixtures, porch)
 }
 
-test "a pipe that ends on the porch roof only passes what's above that roof's eave" {
-  pipe = downspout(1, 500)
-  expect headlines(wide_porch(240, [pipe])).is_empty()
-  expect headlines(wide_porch(210, [pipe])).is_empty()
-  expect headlines(wide_porch(200, [pipe])) == ["D1 passes in front of a door"]
-  expect headlines(wide_porch(240, [pipe, window(21, 500, 120, sill: 360)]))
+test "a downspout that ends on the porch roof only passes what's above that roof's eave" {
+  over_the_door = downspout(1, 500)
+  expect headlines(wide_porch(240, [over_the_door])).is_empty()
+  expect headlines(wide_porch(210, [over_the_door])).is_empty()
+  expect headlines(wide_porch(200, [over_the_door])) == ["D1 passes in front of a door"]
+  expect headlines(wide_porch(240, [over_the_door, window(21, 500, 120, sill: 360)]))
     == ["D1 passes in front of a window"]
   expect headlines(wide_porch(240, [drained(1, 500)]))
     == ["D1 comes down inside Porch", "D1 passes in front of a door"]

@@ -7,7 +7,7 @@ import ./plan { Downspout, Face, Lead }
 
 // What "indoors" means, in the plan's own coordinates and without the code's help. Water that's let
 // go `along` an eave and `out` from it falls in the middle of the next grid square. That's beyond
-// the eave, so a face that's over it is always another one. A drained pipe goes to the ground,
+// the eave, so a face that's over it is always another one. A drained downspout goes to the ground,
 // so it's inside a lower face too.
 pub spec fn is_indoors(
   own: Face,

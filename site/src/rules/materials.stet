@@ -5,7 +5,7 @@ import ./gutters { Gutter }
 import ./plan { Face, Plan }
 import ./wiring { Spout }
 
-// Pipe clips are no further apart than this.
+// A downspout's clips are no further apart than this.
 const clip_spacing = 180
 
 // `length` is how much is hung, `lengths` is how many stock lengths that's cut from, and `joints`
@@ -23,7 +23,8 @@ pub data GutterParts {
   brackets: Int,
 }
 
-pub data PipeParts { cuts: Cuts, bends: Int, clips: Int, shoes: Int, drain_adapters: Int }
+// The parts for all the downspouts and their pipes, which are cut from the same stock.
+pub data DownspoutParts { cuts: Cuts, bends: Int, clips: Int, shoes: Int, drain_adapters: Int }
 
 // Each straight is made of whole lengths and one shorter piece. The short pieces are cut longest
 // first, each from the first offcut that's long enough.
@@ -84,22 +85,22 @@ fn turns_outside(faces: [Face], gutter: Gutter, corner: Size) -> Bool {
   faces[after.face].shape.side.out == faces[before.face].shape.side.along
 }
 
-// How much pipe hangs on the wall, from the eave to the ground or to the roof below.
-pub fn pipe_height(faces: [Face], spout: Spout) -> Int {
+// How much of a downspout hangs on the wall, from the eave to the ground or to the roof below.
+pub fn downspout_height(faces: [Face], spout: Spout) -> Int {
   faces[spout.face].height - spout.mouth_height(faces)
 }
 
-pub fn lead_length(spout: Spout) -> Int {
+pub fn pipe_length(spout: Spout) -> Int {
   if not spout.downspout.has_lead() { return 0 }
   F64(spout.downspout.lead.along).hypot(F64(spout.downspout.lead.out)).ceil().to_int_clamped()
 }
 
-// A downspout has two bends to get back to the wall, and a third if its water is led away.
-pub fn pipe_parts(plan: Plan, spouts: [Spout]) -> PipeParts {
-  heights = spouts.map(spout => pipe_height(plan.faces, spout))
+// A downspout has two bends to get back to the wall, and a third if it has a pipe.
+pub fn downspout_parts(plan: Plan, spouts: [Spout]) -> DownspoutParts {
+  heights = spouts.map(spout => downspout_height(plan.faces, spout))
   drained = spouts.count(spout => spout.downspout.is_drained)
-  PipeParts {
-    cuts: cuts_for(heights + spouts.map(lead_length), plan.settings.pipe_stock),
+  DownspoutParts {
+    cuts: cuts_for(heights + spouts.map(pipe_length), plan.settings.pipe_stock),
     bends: 2 * spouts.size + spouts.count(spout => spout.downspout.has_lead()),
     clips: heights.sum(height => height.ceil_div(clip_spacing) + 1),
     shoes: spouts.size - drained,

@@ -30,14 +30,14 @@ test "an L-shaped house has five outside corners and one inside" {
   expect parts.cuts == Cuts { length: 5000, lengths: 14, joints: 8 }
 }
 
-test "a pipe stops at the roof below, and a lead adds its own length" {
+test "a downspout stops at the roof below, and a pipe adds its own length" {
   upper = fitted(lean_to(1, 0, 0, 500, 400, 700), [downspout(3, 100)])
   var lower = Face { ..fitted(lean_to(2, 0, 200, 500, 200, 300), [downspout(4, 100)]), pitch: 45 }
   lower.fixtures[0].part = :downspout(Downspout { number: 4, lead: Lead { along: -30, out: 40 } })
   plan = plan_of([upper, lower])
 
-  // The lower roof has risen by 195 cm under the upper pipe, which leaves 205 cm.
-  expect pipe_parts(plan, spouts_of(House(plan))) == PipeParts {
+  // The lower roof has risen by 195 cm under the upper downspout, which leaves 205 cm.
+  expect downspout_parts(plan, spouts_of(House(plan))) == DownspoutParts {
     cuts: Cuts { length: 205 + 300 + 50, lengths: 3, joints: 1 },
     bends: 5,
     clips: 6,

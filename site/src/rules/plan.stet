@@ -16,7 +16,8 @@ pub type Degrees = Int where 0 <= it <= 70
 // In hundredths of a liter a second.
 pub type Capacity = Int where 10 <= it <= 2000
 
-// Where a downspout lets its water go, measured from the place where it hangs.
+// A downspout is the upright, and its pipe is what takes the water away from its foot. A Lead is
+// where that pipe ends, measured from the place where the downspout hangs. With no pipe, it's zero.
 pub data Lead is Json { along: Int = 0, out: Int = 0 }
   where -max_lead <= along <= max_lead and 0 <= out <= max_lead
 
@@ -89,6 +90,7 @@ pub type Spacing = Int where 30 <= it <= 120
 pub type StockLength = Int where 100 <= it <= 1200
 
 // `max_drop` is how far a gutter can sink before it runs off the bottom of the fascia board.
+// `pipe_stock` is for the downspouts as well as their pipes.
 pub data Settings is Json {
   rainfall: Rainfall = 75,
   fall: Fall = 3,

@@ -88,7 +88,7 @@ test "a downspout has to leave 20 cm beside a window" {
   expect found(plan_of([fitted(roof, [downspout(2, 430), window(3, 500, 100)])])).is_empty()
 }
 
-test "a pipe can block the window of another wall, but not one that's above its own eave" {
+test "a downspout can block the window of another wall, but not one that's above its own eave" {
   wall = Face { ..lean_to(4, 0, -50, 1000, 400, 600), has_gutter: false }
   porch = fitted(roof, [downspout(2, 500)])
   expect found(plan_of([porch, fitted(wall, [window(5, 500, 100)])])) == ["blocks at 500"]
@@ -187,7 +187,7 @@ test "no two problems have one identity" (
 }
 
 // The slow way: look down from the sky, and see whether the first face is as high as the eave, or
-// the pipe goes on through it to a drain.
+// the downspout goes on through it to a drain.
 fn seen_over(plan: Plan, spout: Spout, point: Point) -> Text? {
   stack = stacking_order(plan.faces).map(index => plan.faces[index])
   top = try stack.last_where(face => face.shape.contains(point))

@@ -142,21 +142,21 @@ fn expect_the_models_water(plan: Plan) {
   expect shown == water_on(storm.house, gutters_of(House(plan)))
 }
 
-test "every load and overflow is the slow model's" (recipes: List<FaceRecipe>, pipe: Few) {
+test "every load and overflow is the slow model's" (recipes: List<FaceRecipe>, bore: Few) {
   var plan = generated_plan(recipes)
-  plan.settings.downspout_capacity = 10 + pipe * pipe * 5
+  plan.settings.downspout_capacity = 10 + bore * bore * 5
   expect_the_models_water(plan)
 }
 
-test "the same holds round corners and loops" (recipes: List<RoofRecipe>, pipe: Few) {
+test "the same holds round corners and loops" (recipes: List<RoofRecipe>, bore: Few) {
   var plan = generated_house(recipes, rainfall: 300)
-  plan.settings.downspout_capacity = 10 + pipe * pipe * 5
+  plan.settings.downspout_capacity = 10 + bore * bore * 5
   expect_the_models_water(plan)
 }
 
-test "and down the valleys of joined roofs" (recipe: WingRecipe, pipe: Few) {
+test "and down the valleys of joined roofs" (recipe: WingRecipe, bore: Few) {
   var plan = generated_wings(recipe)
-  plan.settings.downspout_capacity = 10 + pipe * pipe * 5
+  plan.settings.downspout_capacity = 10 + bore * bore * 5
   expect_the_models_water(plan)
 }
 

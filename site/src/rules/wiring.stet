@@ -33,7 +33,7 @@ pub data Spout {
   landing: Landing,
 }
 
-// How far above the ground the pipe ends. A lower roof may rise as far as the pipe's own eave.
+// How far above the ground a downspout ends. A lower roof may rise as far as its own eave.
 pub fn Spout.mouth_height(self, faces: [Face]) -> Int {
   :roof(strip) = @landing else return 0
   min(faces[strip.face].height_at(@mouth), faces[@face].height)

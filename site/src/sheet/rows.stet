@@ -3,7 +3,9 @@ import ../rules/brackets { brackets_on }
 import ../rules/catchment { open_patches }
 import ../rules/fall { Station }
 import ../rules/gutters { Eave, Gutter }
-import ../rules/materials { Cuts, GutterParts, gutter_parts, lead_length, pipe_height, pipe_parts }
+import ../rules/materials {
+  Cuts, GutterParts, downspout_height, downspout_parts, gutter_parts, pipe_length,
+}
 import ../rules/plan { Plan }
 import ../rules/storm { GutterFlow, Storm, StretchFlow }
 import ../rules/wiring { Exit, centiliter }
@@ -23,17 +25,17 @@ pub fn shopping_lists(plan: Plan, storm: Storm) -> List<(Text, Rows)> {
   })
 
   if storm.spouts.is_empty() { return lists }
-  pipes = pipe_parts(plan, storm.spouts.map(it => it.spout))
+  downspouts = downspout_parts(plan, storm.spouts.map(it => it.spout))
   lists.push(
     (
       "Pipe that takes {flow(plan.settings.downspout_capacity * centiliter)}",
       items([
-        lengths(pipes.cuts, plan.settings.pipe_stock),
-        ("Couplers", pipes.cuts.joints),
-        ("Bends", pipes.bends),
-        ("Wall clips", pipes.clips),
-        ("Shoes", pipes.shoes),
-        ("Drain adapters", pipes.drain_adapters),
+        lengths(downspouts.cuts, plan.settings.pipe_stock),
+        ("Couplers", downspouts.cuts.joints),
+        ("Bends", downspouts.bends),
+        ("Wall clips", downspouts.clips),
+        ("Shoes", downspouts.shoes),
+        ("Drain adapters", downspouts.drain_adapters),
       ]),
     )
   )
@@ -65,12 +67,12 @@ pub fn downspout_rows(plan: Plan, storm: Storm) -> Rows {
   storm.spouts.map(it => {
     spout = it.spout
     piece = storm.house.piece_at(spout.face, spout.at) else panic("a downspout is on a gutter")
-    lead = if spout.downspout.has_lead() { " + {meters(lead_length(spout))}" } else { "" }
+    pipe = if spout.downspout.has_lead() { " + {meters(pipe_length(spout))}" } else { "" }
     [
       spout.downspout.label(),
       piece_name(storm.house, piece),
       meters(spout.at - piece.from),
-      meters(pipe_height(plan.faces, spout)) + lead,
+      meters(downspout_height(plan.faces, spout)) + pipe,
       flow(it.load - it.overflow),
       destination(plan, spout),
     ]
