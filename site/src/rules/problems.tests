@@ -1,8 +1,10 @@
 import ./catchment { stacking_order }
 import ./examples { Example }
+import ./geometry { Point }
 import ./joins
+import ./landing { drip_point }
 import ./model { Roofs }
-import ./plan { Downspout, Face, Lead }
+import ./plan { Downspout, Face, Lead, Plan }
 import ./samples {
   FaceRecipe, Few, RoofRecipe, WingRecipe, downspout, fitted, generated_house, generated_plan,
   generated_wings, high_point, hip_roof, hung, lean_to, plan_of, t_wing, window, with_main,
