@@ -66,12 +66,12 @@ pub view Plot() {
         width={2 * max_coordinate}
         height={2 * max_coordinate}
       />
-      <Picture plan={plan} storm={storm} pixel={pixel}/>
+      <Picture storm={storm} pixel={pixel}/>
       <Bodies house={storm.house} selected={editor.subject}/>
       <Flags plan={plan} problems={document.problems} pixel={pixel}/>
-      <Fixtures plan={plan} storm={storm} selected={editor.subject} pixel={pixel}/>
+      <Fixtures storm={storm} selected={editor.subject} pixel={pixel}/>
       if editor.subject is some(id) {
-        <Grips plan={plan} storm={storm} selected={id} pixel={pixel}/>
+        <Grips storm={storm} selected={id} pixel={pixel}/>
       }
       <Ghosts offers={offers} letters={offering.letters} pixel={pixel}/>
       if editor.landing_spot is some(spot) {

@@ -39,7 +39,6 @@ pub view SideView() {
           </p>
         </header>
         <Elevation
-          plan={document.plan}
           storm={document.storm}
           flow={flow}
           width={max(max(editor.frame.width, 320.0) / F64(flows.size), min_width)}

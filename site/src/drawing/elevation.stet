@@ -3,7 +3,7 @@
 import ../rules/brackets { brackets_on, depth_at }
 import ../rules/fall { Stretch }
 import ../rules/gutters { Eave, Gutter, Leg }
-import ../rules/plan { Face, Plan }
+import ../rules/plan { Face }
 import ../rules/storm { GutterFlow, Storm, StretchFlow }
 import ../wording { eave_name }
 import ../words
@@ -44,7 +44,8 @@ fn wall_y(face: Face, above_ground: Int) -> F64 {
   ground - (ground - wall_top) * min(1.0, F64(above_ground) / F64(max(face.height, 1)))
 }
 
-pub view Elevation(plan: Plan, storm: Storm, flow: GutterFlow, width: F64) {
+pub view Elevation(storm: Storm, flow: GutterFlow, width: F64) {
+  plan = storm.house.plan
   ruler = Ruler { gutter: flow.gutter, width, max_drop: plan.settings.max_drop }
 
   <svg
@@ -75,7 +76,7 @@ pub view Elevation(plan: Plan, storm: Storm, flow: GutterFlow, width: F64) {
       }
     }
     for i, stretch in flow.gutter.stretches key i {
-      <Station plan={plan} storm={storm} stretch={stretch} ruler={ruler}/>
+      <Station storm={storm} stretch={stretch} ruler={ruler}/>
     }
   </svg>
 }
@@ -138,13 +139,14 @@ fn caption(stretch: Stretch) -> Text {
 }
 
 // Whatever is at the start of a stretch. The last stretch ends at a stop end, or back at the first.
-view Station(plan: Plan, storm: Storm, stretch: Stretch, ruler: Ruler) {
+view Station(storm: Storm, stretch: Stretch, ruler: Ruler) {
   (eave, at) = ruler.gutter.locate(stretch.start.at)
   (x, y) = (ruler.x(eave.start + at), ruler.y(stretch.start.depth))
 
   match stretch.start.role {
     :outlet(id) => if storm.spout(id) is some(flow) {
-      bottom = wall_y(plan.faces[eave.face], flow.spout.mouth_height(plan.faces))
+      faces = storm.house.plan.faces
+      bottom = wall_y(faces[eave.face], flow.spout.mouth_height(faces))
       <g class="pipe tint-{hue(flow.spout.downspout.number)}">
         <path d="M{x},{y}V{bottom}"/>
         if flow.spout.landing is :roof(_) {

@@ -6,7 +6,7 @@ import ../rules/fixtures { Seat }
 import ../rules/geometry { Box, Point }
 import ../rules/gutters { Eave }
 import ../rules/house { House }
-import ../rules/plan { Face, Fixture, Id, Opening, Plan }
+import ../rules/plan { Face, Fixture, Id, Opening }
 import ../rules/roofs { Grip }
 import ../rules/storm { SpoutFlow, Storm }
 import ../wording { eave_name, wall_name }
@@ -60,16 +60,16 @@ pub view Bodies(house: House, selected: Id?) {
   }
 }
 
-pub view Fixtures(plan: Plan, storm: Storm, selected: Id?, pixel: F64) {
+pub view Fixtures(storm: Storm, selected: Id?, pixel: F64) {
   // These are in one list, so that a fixture keeps the focus as it goes round a corner. Openings
   // come first, and so are under the downspouts that pass them.
-  live mounted = plan.faces
+  live mounted = storm.house.plan.faces
     .flat_map(face => face.fixtures.map(fixture => (face, fixture)))
     .filter(((face, fixture)) => face.has_gutter or fixture.part is :opening(_))
     .sorted_by(((_, fixture)) => (fixture.part is not :opening(_), fixture.id))
 
   for i, (eave, along) in midways(storm) key i {
-    (face, at) = (plan.faces[eave.face], eave.from + along)
+    (face, at) = (storm.house.plan.faces[eave.face], eave.from + along)
     <Handle
       drag={:midway(Seat { face: face.id, at })}
       label="Halfway high point on {eave_name(storm.house, eave)}, at {words.meters(along)}"
@@ -162,7 +162,9 @@ view OpeningMark(face: Face, fixture: Fixture, opening: Opening, pixel: F64) {
 }
 
 // The grips of whatever is selected. For the keyboard, the side panel has its sizes.
-pub view Grips(plan: Plan, storm: Storm, selected: Id, pixel: F64) {
+pub view Grips(storm: Storm, selected: Id, pixel: F64) {
+  plan = storm.house.plan
+
   if plan.faces.find_where(face => face.id == selected) is some(index) {
     // The grips are on the face as it was drawn, which a join may have cut.
     face = plan.faces[index]

@@ -7,7 +7,7 @@ import ../rules/geometry { Box, Point, grid }
 import ../rules/gutters { Leg }
 import ../rules/house { Piece, Surface }
 import ../rules/landing { foot_of, splash_radius }
-import ../rules/plan { Face, Paving, Plan }
+import ../rules/plan { Face, Paving }
 import ../rules/storm { Storm, StretchFlow }
 import ./outlines {
   catchment_of, course, line, middle, open_spot, points, rain_streaks, spills, stream,
@@ -49,7 +49,8 @@ fn hue_at(storm: Storm, strip: Strip) -> Int {
   hue_of(storm, flow.stretch)
 }
 
-pub view Picture(plan: Plan, storm: Storm, pixel: F64) {
+pub view Picture(storm: Storm, pixel: F64) {
+  plan = storm.house.plan
   faces = painting_order(storm.house.surfaces).filter(it => not storm.house.surfaces[it].is_gone)
 
   <g class="picture" class.dry={plan.settings.rainfall == 0} style.font-size="{12.0 * pixel}px">

@@ -11,6 +11,7 @@ import ./wiring { Exit, centiliter }
 // The water that comes down each strip of a face, and to the ground by each exit.
 data Arrivals { on_strips: List<List<Int>>, by_exits: Map<Exit, Int> = Map() }
 
+// It's given the plan beside the storm on purpose, so that it doesn't take the storm's word for it.
 pub fn adds_up(storm: Storm, plan: Plan, roofs: Survey) -> Bool {
   claim if result {
     stretches_get_what_falls(storm, plan, roofs)

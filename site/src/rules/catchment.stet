@@ -6,7 +6,6 @@ import ./geometry { Point, grid }
 import ./house { Surface, is_over }
 import ./landing { drip_point }
 import ./patches { caught_by, caught_in, columns_of, open_in_columns }
-import ./plan { Face }
 import ./shape { Shape, spot }
 
 // One strip of one face, by their positions in the plan and along the eave.
@@ -20,12 +19,8 @@ fn strip_at(shape: Shape, along: Int) -> Size {
   along.floor_div(grid).clamp(0, strip_count(shape) - 1)
 }
 
-// Where two faces overlap, the one with the higher eave is on top, or else the one drawn later.
-pub fn stacking_order(faces: [Face]) -> List<Size> {
-  List.filled_by(faces.size, index => Size(index)).sorted_by(index => faces[index].height)
-}
-
-// The same for the faces as they're joined.
+// The faces from the bottom one to the top. Where two overlap, the one on the higher level is on
+// top, or else the one that was drawn later.
 pub fn painting_order(surfaces: [Surface]) -> List<Size> {
   List.filled_by(surfaces.size, index => Size(index)).sorted_by(index => surfaces[index].level())
 }

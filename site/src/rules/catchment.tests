@@ -1,6 +1,7 @@
 import ./house { House }
 import ./model { Roofs }
 import ./patches { patch_area }
+import ./plan { Face }
 import ./samples {
   FaceRecipe, RoofRecipe, Several, Tweak, WingRecipe, generated_house, generated_plan,
   generated_wings, hip_roof, lean_to, plan_of, surfaces_of, tweaked,

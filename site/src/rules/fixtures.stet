@@ -1,5 +1,4 @@
 // Placing and sliding downspouts, high points, doors and windows.
-import ./catchment { stacking_order }
 import ./geometry { Point, grid, snap }
 import ./gutters { gutters_of }
 import ./house { House }
@@ -66,7 +65,11 @@ fn Site.distance(self, point: Point) -> F64 {
 // that the part is coming from.
 pub fn nearest_seat(plan: Plan, part: Part, point: Point, reach: F64, from: Face? = none) -> Seat? {
   house = House(plan)
-  sites = stacking_order(plan.faces)
+
+  // The highest faces come first, and of those the latest. A join makes no difference to this.
+  sites = List
+    .filled_by(plan.faces.size, index => Size(index))
+    .sorted_by(index => plan.faces[index].height)
     .reversed()
     .flat_map(index => sites_on(house, index, part))
     .filter(site => site.distance(point) <= reach)

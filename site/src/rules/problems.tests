@@ -1,4 +1,3 @@
-import ./catchment { stacking_order }
 import ./examples { Example }
 import ./geometry { Point }
 import ./joins
@@ -191,7 +190,7 @@ test "no two problems have one identity" (
 // The slow way: look down from the sky, and see whether the first face is as high as the eave, or
 // the downspout goes on through it to a drain.
 fn seen_over(plan: Plan, spout: Spout, point: Point) -> Text? {
-  stack = stacking_order(plan.faces).map(index => plan.faces[index])
+  stack = plan.faces.sorted_by(face => face.height)
   top = try stack.last_where(face => face.shape.contains(point))
   is_inside = spout.downspout.is_drained or top.height >= plan.faces[spout.face].height
   if is_inside { top.name } else { none }

@@ -39,7 +39,7 @@ pub data SpoutFlow { spout: Spout, load: Int, overflow: Int, shares: List<Flow> 
 // a join took the eave away, all of it is spilled, into a valley.
 pub data StepFlow { passed: Int, spilled: Int }
 
-// `accounts` and `steps` have an item for each face.
+// The plan that it falls on is `house.plan`. `accounts` and `steps` have an item for each face.
 pub data Storm {
   house: House,
   accounts: List<Account>,

@@ -15,7 +15,8 @@ import ../words { area, decimal, exact_meters, flow, liters, meters }
 pub type Rows = List<List<Text>>
 
 // Each row is an item and how many to buy. Items that aren't needed are left out.
-pub fn shopping_lists(plan: Plan, storm: Storm) -> List<(Text, Rows)> {
+pub fn shopping_lists(storm: Storm) -> List<(Text, Rows)> {
+  plan = storm.house.plan
   sizes = gutter_parts(plan, storm.gutters.map(it => it.gutter))
   var lists = sizes.map(parts => {
     (
@@ -63,7 +64,8 @@ fn items(counted: List<(Text, Int)>) -> Rows {
   counted.filter(((_, count)) => count > 0).map(((item, count)) => [item, "{count}"])
 }
 
-pub fn downspout_rows(plan: Plan, storm: Storm) -> Rows {
+pub fn downspout_rows(storm: Storm) -> Rows {
+  plan = storm.house.plan
   storm.spouts.map(it => {
     spout = it.spout
     piece = storm.house.piece_at(spout.face, spout.at) else panic("a downspout is on a gutter")
@@ -80,13 +82,13 @@ pub fn downspout_rows(plan: Plan, storm: Storm) -> Rows {
 }
 
 // The last row has the totals. Its two sides are added up separately.
-pub fn water_rows(plan: Plan, storm: Storm) -> Rows {
+pub fn water_rows(storm: Storm) -> Rows {
   var rows = List<List<Text>>(), all_patches = List<Size>()
   for index, account in storm.accounts {
     if storm.house.surfaces[index].is_gone { continue }
     patches = open_patches(storm.house.surfaces, index)
     rows.push([
-      plan.faces[index].name,
+      storm.house.plan.faces[index].name,
       area(patches),
       flow(account.rain),
       exits_taken(storm, account.landed.map(it => Int(it))),

@@ -7,7 +7,6 @@ import ../drawing/flags { Flags }
 import ../drawing/handles { Fixtures }
 import ../drawing/picture { Picture }
 import ../measure { Measure }
-import ../rules/plan { Plan }
 import ../rules/storm { GutterFlow, Storm }
 import ../wording { eave_name, explanation, gutter_name, headline }
 import ../words
@@ -34,9 +33,9 @@ pub view Sheet() {
     if plan.faces.is_empty() {
       <p class="empty">"Draw a roof on the plan, and its gutters are listed here."</p>
     } else {
-      <Overview plan={plan} storm={storm}/>
-      <Shopping plan={plan} storm={storm}/>
-      <Water plan={plan} storm={storm}/>
+      <Overview storm={storm}/>
+      <Shopping storm={storm}/>
+      <Water storm={storm}/>
       if not storm.gutters.is_empty() {
         <section>
           <h3>"Hanging the gutters"</h3>
@@ -49,22 +48,23 @@ pub view Sheet() {
           </p>
         </section>
       }
-      for i, flow in storm.gutters key i { <Hanging plan={plan} storm={storm} flow={flow}/> }
+      for i, flow in storm.gutters key i { <Hanging storm={storm} flow={flow}/> }
     }
   </article>
 }
 
-view Overview(plan: Plan, storm: Storm) {
+view Overview(storm: Storm) {
   var width = min(full_width, F64(Window.size().0))
 
+  plan = storm.house.plan
   camera = Camera.fitting(plan)
   pixel = camera.pixel(Frame { width: @width, height: @width / 2.0 })
 
   <div class="overview" inert={true}>
     <svg class="plot" viewBox={camera.view_box()}>
-      <Picture plan={plan} storm={storm} pixel={pixel}/>
+      <Picture storm={storm} pixel={pixel}/>
       <Flags plan={plan} problems={document.problems} pixel={pixel}/>
-      <Fixtures plan={plan} storm={storm} selected={none} pixel={pixel}/>
+      <Fixtures storm={storm} selected={none} pixel={pixel}/>
     </svg>
   </div>
   if not document.problems.is_empty() {
@@ -78,8 +78,8 @@ view Overview(plan: Plan, storm: Storm) {
   }
 }
 
-view Shopping(plan: Plan, storm: Storm) {
-  settings = plan.settings
+view Shopping(storm: Storm) {
+  settings = storm.house.plan.settings
 
   <section>
     <h3>"What to buy"</h3>
@@ -110,7 +110,7 @@ view Shopping(plan: Plan, storm: Storm) {
       />
     </div>
     <div class="side-by-side shopping">
-      for (title, items) in shopping_lists(plan, storm) key title {
+      for (title, items) in shopping_lists(storm) key title {
         <Listing
           label={title}
           headings={[title, "Buy"]}
@@ -124,7 +124,7 @@ view Shopping(plan: Plan, storm: Storm) {
   </section>
 }
 
-view Water(plan: Plan, storm: Storm) {
+view Water(storm: Storm) {
   if not storm.spouts.is_empty() {
     <section>
       <h3>"Downspouts"</h3>
@@ -132,7 +132,7 @@ view Water(plan: Plan, storm: Storm) {
         label="Downspouts"
         headings={["Downspout", "Eave", "From the left", "Pipe", "Carries", "Empties"]}
         numbers={["From the left", "Pipe", "Carries"]}
-        rows={downspout_rows(plan, storm)}
+        rows={downspout_rows(storm)}
       />
     </section>
   }
@@ -142,26 +142,21 @@ view Water(plan: Plan, storm: Storm) {
       label="Where the rain ends up"
       headings={["Roof face", "Area", "Catches", "Reaches the ground, in L/s"]}
       numbers={["Area", "Catches"]}
-      rows={water_rows(plan, storm)}
+      rows={water_rows(storm)}
     />
     <p class="muted">"Each figure is rounded by itself, so a sum may be out in its last place."</p>
   </section>
 }
 
 // A gutter on one eave has room for its brackets beside it.
-view Hanging(plan: Plan, storm: Storm, flow: GutterFlow) {
+view Hanging(storm: Storm, flow: GutterFlow) {
   (name, is_short) = (gutter_name(storm.house, flow.gutter), flow.gutter.eaves.size == 1)
 
   <section class="hanging" class.short={is_short}>
     <h3>{name} " " <small class="muted">"{words.meters(flow.gutter.length)} of gutter"</small></h3>
     <div class="stack">
       <div class="side-drawing">
-        <Elevation
-          plan={plan}
-          storm={storm}
-          flow={flow}
-          width={if is_short { 700.0 } else { full_width }}
-        />
+        <Elevation storm={storm} flow={flow} width={if is_short { 700.0 } else { full_width }}/>
       </div>
       <Listing
         label="Stretches of {name}"
@@ -179,7 +174,7 @@ view Hanging(plan: Plan, storm: Storm, flow: GutterFlow) {
             label={title}
             headings={["Along", "Down", "Height"]}
             numbers={["Along", "Down", "Height"]}
-            rows={bracket_rows(plan, flow.gutter, eave)}
+            rows={bracket_rows(storm.house.plan, flow.gutter, eave)}
             is_narrow={true}
           />
         </div>
