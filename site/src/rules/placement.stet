@@ -9,12 +9,13 @@ import ./fixtures {
 import ./geometry { Point }
 import ./house { House, Piece, has_gutter_at }
 import ./indoors { is_indoors, roof_over }
-import ./landing { mouth_of }
+import ./landing { is_splashed, mouth_of }
 import ./pipes {
   Pipe, can_lay, is_fit, lands_dry, misses_every_doorstep, misses_every_roof, spot_along,
 }
 import ./plan { Downspout, Face, Id, Lead, Plan }
 import ./problems { problems_of }
+import ./problems/outlets { soaks }
 import ./storm { storm_over }
 import ./wiring { Spout }
 
@@ -71,6 +72,21 @@ pub proof fn a_pipe_soaks_no_path(made: Placement) {
         or face.id == made.seat.face
           and (spout.mouth.x, spout.mouth.y)
             == spot_along(pipe.way, pipe.length, face, made.seat.at)
+    }
+  }
+
+  // That splashes no path, and a problem only says that a path is soaked if it's splashed.
+  prove if made.pipe is not none and storm_over(made.house.plan) returns storm {
+    every flow in storm.spouts {
+      every paving in storm.house.plan.pavings {
+        flow.spout.id != made.id or not is_splashed(paving, flow.spout.mouth.x, flow.spout.mouth.y)
+      }
+    }
+  }
+
+  prove if storm_over(made.house.plan) returns storm and problems_of(storm) returns problems {
+    every problem in problems {
+      if problem.trouble is :soaks(spout, paving) { soaks(spout, paving, storm) }
     }
   }
 }
