@@ -358,6 +358,8 @@ fn marks_along(faces: [Face], eaves: [Eave], length: Size, is_loop: Bool) -> Lis
   }
 
   placed = eaves.flat_map(eave => marks_on(faces[eave.face], eave)).sorted_by(mark => mark.at)
+
+  // Until a loop is cut, every mark is on the first lap.
   prove every mark in placed { is_drawn(mark.at, mark.role, eaves, 0, faces) }
   if is_loop and not placed.is_empty() {
     cut_loop(placed, length)

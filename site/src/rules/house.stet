@@ -136,7 +136,10 @@ fn cut_by(joins: [Join], index: Size, faces: [Face]) -> Surface {
   }
 
   for done, join in joins {
+    // Only a wing on this face adds gaps.
     invariant is_only_cut_by(joins, index, surface)
+
+    // And a later one leaves those of the earlier ones.
     invariant every earlier in joins[..done] {
       earlier.face != index or is_cut_across(surface, earlier)
     }

@@ -143,6 +143,7 @@ pub fn spouts_of(house: House) -> List<Spout> {
 
   var spouts = List<Spout>()
   for index, face in house.plan.faces {
+    // Each that has been found is true to the plan.
     invariant every spout in spouts {
       is_on_plan(spout, house) and lands_as_drawn(spout, house.surfaces)
     }
